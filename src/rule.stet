@@ -1,0 +1,52 @@
+// All that the form sets for a stretch of meetings: a pattern, an ending and what to do about
+// holidays.
+import ./days { Day }
+import ./holidays { Holiday, is_holiday, is_working_day }
+import ./pattern { Pattern }
+
+// What happens to a meeting that's due on a holiday. `earlier` and `later` take it to the nearest
+// working day in that direction.
+pub type OnHoliday = meet | skip | earlier | later
+
+pub type Count = Int where it >= 1
+
+// A count is of the whole series, so it doesn't start again when the rule changes.
+pub type Ending = never_ends | on(Day) | after(Count)
+
+pub data Rule { pattern: Pattern, ending: Ending, holidays: List<Holiday>, on_holiday: OnHoliday }
+
+// Whether there's a meeting on this day, if the series has had `count` before it.
+pub fn Rule.meets_on(self, day: Day, count: Int) -> Bool {
+  not @ending.has_passed(day, count) and day >= @pattern.start and @falls_on(day)
+}
+
+pub fn Ending.has_passed(self, day: Day, count: Int) -> Bool {
+  match self {
+    :never_ends => false
+    :on(last) => day > last
+    :after(total) => count >= total
+  }
+}
+
+fn Rule.falls_on(self, day: Day) -> Bool {
+  if @pattern.is_due(@holidays, day) {
+    return @on_holiday is :meet or not is_holiday(@holidays, day)
+  }
+
+  @holiday_behind(day) is not none
+}
+
+// Returns the holiday whose meeting is taken to this day, if there is one.
+pub fn Rule.holiday_behind(self, day: Day) -> Day? {
+  if @on_holiday is :meet | :skip or not is_working_day(@holidays, day) { return none }
+
+  // Look through the days off that are next to this one.
+  step = if @on_holiday is :earlier { 1 } else { -1 }
+  for distance in 1..=days.last_day - days.first_day {
+    other = try Day.of(day + step * distance)
+    if is_working_day(@holidays, other) { break }
+    if is_holiday(@holidays, other) and @pattern.is_due(@holidays, other) { return other }
+  }
+
+  none
+}

@@ -1,0 +1,51 @@
+import ./helpers { listed, on }
+import ./pattern { Repeat }
+
+// Easter 2027 makes four days off in a row, from Friday 26 to Monday 29 March.
+fn around_easter(repeat: Repeat, on_holiday: OnHoliday, start: Str = "1 Jan 2027") -> Text {
+  rule = Rule {
+    pattern: Pattern { start: on(start), repeat },
+    ending: :never_ends,
+    holidays: holidays.parse("26 Mar 2027, 29 Mar 2027"),
+    on_holiday,
+  }
+
+  var met = List<Day>()
+  for day in on("22 Mar 2027")..=on("2 Apr 2027") {
+    if rule.meets_on(day, met.size) { met.push(day) }
+  }
+
+  listed(met)
+}
+
+test "a meeting on a holiday is kept, skipped or taken to a working day" {
+  expect around_easter(:weekly([:friday]), :meet) == "26 Mar, 2 Apr"
+  expect around_easter(:weekly([:friday]), :skip) == "2 Apr"
+  expect around_easter(:weekly([:friday]), :earlier) == "25 Mar, 2 Apr"
+  expect around_easter(:weekly([:friday]), :later) == "30 Mar, 2 Apr"
+  expect around_easter(:weekly([:monday]), :earlier) == "22 Mar, 25 Mar"
+}
+
+test "a weekend isn't a holiday" {
+  expect around_easter(:weekly([:saturday]), each(OnHoliday.all)) == "27 Mar"
+}
+
+test "meetings that land on one day become one" {
+  expect around_easter(:weekly([:monday, :tuesday, :friday]), :later)
+    == "22 Mar, 23 Mar, 30 Mar, 2 Apr"
+}
+
+test "a holiday doesn't take a meeting across the start" {
+  expect around_easter(:weekly([:friday]), :earlier, "26 Mar 2027") == "2 Apr"
+  expect around_easter(:weekly([:friday]), :later, "27 Mar 2027") == "2 Apr"
+}
+
+test "an ending includes its last date or its last meeting" {
+  expect not Ending.on(10).has_passed(10, 0) and Ending.on(10).has_passed(11, 0)
+  expect not Ending.after(3).has_passed(0, 2) and Ending.after(3).has_passed(0, 3)
+}
+
+test "the calendar's ends are no trouble" (rule: Rule) {
+  day: Day = each(days.first_day, days.last_day)
+  expect not rule.meets_on(day, 0) or day >= rule.pattern.start
+}
