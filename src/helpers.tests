@@ -1,9 +1,20 @@
-// Lets tests write dates as text.
-import ./days { Day }
+// Dates and rules that several modules' tests use.
+import ./days { Day, Weekday }
+import ./pattern { Interval, Pattern }
+import ./rule { Rule }
 
 pub fn on(typed: Str) -> Day { days.parse(typed) else panic("{typed} isn't a date") }
 
 // Such as "9 Mar, 16 Mar".
 pub fn listed(dates: [Day]) -> Text {
   dates.map(day => days.day_and_month_text(days.date(day).day, days.date(day).month)).join(", ")
+}
+
+// Every Tuesday from Friday 1 January 2027, with no end and no holidays.
+pub fn tuesdays() -> Rule {
+  Rule { pattern: weekly(:tuesday), ending: :never_ends, holidays: [], on_holiday: :skip }
+}
+
+pub fn weekly(weekday: Weekday, interval: Interval = 1) -> Pattern {
+  Pattern { start: on("1 Jan 2027"), interval, repeat: :weekly([weekday]) }
 }

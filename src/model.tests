@@ -1,0 +1,131 @@
+// A slow and obvious account of the dates that a rule gives, and small rules to generate. It lists
+// each period's meetings and then moves them, where the real code asks about one day at a time.
+import time { Date }
+import ./days { Day, Weekday }
+import ./holidays { Holiday }
+import ./pattern { DaysOfMonth, Pattern, Position, Positions, Repeat, Weekdays }
+import ./rule { OnHoliday, Rule }
+
+// Generated days are close together, so that they often collide. They run from 20 December 2027
+// over a new year and a leap day.
+pub type Near = Int where 0 <= it < 100
+
+pub fn near(offset: Near) -> Day { 21_172 + offset }
+
+pub const first_near: Day = near(0)
+pub const last_near: Day = near(99) + 60
+
+pub type Few = Int where 1 <= it <= 4
+pub type SampleEnding = never_ends | on(Near) | after(Few, Few)
+
+pub data SampleRule {
+  start: Near,
+  interval: Few,
+  repeat: Repeat,
+  ending: SampleEnding,
+  // Each is the first of a few holidays in a row.
+  breaks: List<(Near, Few)>,
+  on_holiday: OnHoliday,
+}
+
+pub fn SampleRule.rule(self) -> Rule {
+  var days_off: List<Holiday> = [:yearly(12, 25), :yearly(1, 1)]
+  for (first, length) in @breaks.first_items(6) {
+    for day in near(first)..near(first) + length { days_off.push_unique(:once(day)) }
+  }
+
+  Rule {
+    pattern: Pattern { start: near(@start), interval: @interval, repeat: @repeat },
+    ending: match @ending {
+      :never_ends => :never_ends
+      :on(last) => :on(near(last))
+      :after(a, b) => :after(a * b)
+    },
+    holidays: days_off,
+    on_holiday: @on_holiday,
+  }
+}
+
+// Lists the meetings up to `last_near`.
+pub fn expected_dates(rule: Rule) -> List<Day> {
+  start = Date.from_day_number(rule.pattern.start)
+  var met = List<Day>()
+  for period in 0..200 by rule.pattern.interval {
+    for due in due_in_period(rule, start, period) {
+      if due >= start and held_on(rule, due) is some(held) and held >= start {
+        met.push_unique(held.day_number())
+      }
+    }
+  }
+
+  met.sort()
+  match rule.ending {
+    :never_ends => {}
+    :on(last) => met.retain(day => day <= last)
+    :after(count) => met.truncate(Size(count))
+  }
+
+  met.filter(day => day <= last_near)
+}
+
+fn plus(date: Date, count: Int) -> Date {
+  date.plus_days(count) else panic("samples are mid-range")
+}
+
+fn due_in_period(rule: Rule, start: Date, period: Int) -> List<Date> {
+  match rule.pattern.repeat {
+    :daily => [plus(start, period)]
+    :weekly(weekdays) => weekdays.map(weekday => plus(start.monday(), period * 7 + Int(weekday)))
+    :monthly(chosen) if period < 8 => in_month(rule, start, period, chosen)
+    :yearly(month, chosen) if period < 2 => {
+      in_month(rule, start, period * 12 + month - start.month, chosen)
+    }
+    else => []
+  }
+}
+
+fn in_month(rule: Rule, start: Date, months_later: Int, chosen: DaysOfMonth) -> List<Date> {
+  month = start.year_month().plus_months(months_later) else panic("samples are mid-range")
+  all = month.first_day().through(month.last_day())
+  match chosen {
+    :numbered(number) => [all.get(number - 1) else month.last_day()]
+    :working_days(positions) => picked(all.filter(date => is_worked(rule, date)), positions)
+    :weekdays(positions, weekdays) => weekdays.flat_map(weekday => {
+      picked(all.filter(date => date.weekday() == Int(weekday) + 1), positions)
+    })
+  }
+}
+
+fn picked(dates: [Date], positions: [Position]) -> List<Date> {
+  positions.filter_map(position => match position {
+    :first => dates.get(0)
+    :second => dates.get(1)
+    :third => dates.get(2)
+    :fourth => dates.get(3)
+    :fifth => dates.get(4)
+    :last => dates.last()
+  })
+}
+
+fn held_on(rule: Rule, due: Date) -> Date? {
+  if not is_off(rule, due) { return due }
+  step = match rule.on_holiday {
+    :meet => return due
+    :skip => return none
+    :earlier => -1
+    :later => 1
+  }
+
+  var date = due
+  while not is_worked(rule, date) { date = plus(date, step) }
+  date
+}
+
+fn is_worked(rule: Rule, date: Date) -> Bool { date.weekday() <= 5 and not is_off(rule, date) }
+
+fn is_off(rule: Rule, date: Date) -> Bool {
+  rule.holidays.any(holiday => match holiday {
+    :yearly(month, day) => date.month == month and date.day == day
+    :once(day) => date.day_number() == day
+  })
+}
