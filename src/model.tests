@@ -4,7 +4,7 @@ import time { Date }
 import ./days { Day, Weekday }
 import ./holidays { Holiday }
 import ./pattern { DaysOfMonth, Pattern, Position, Positions, Repeat, Weekdays }
-import ./rule { OnHoliday, Rule }
+import ./rule { OnHoliday, Revision, Rule }
 
 // Generated days are close together, so that they often collide. They run from 20 December 2027
 // over a new year and a leap day.
@@ -128,4 +128,18 @@ fn is_off(rule: Rule, date: Date) -> Bool {
     :yearly(month, day) => date.month == month and date.day == day
     :once(day) => date.day_number() == day
   })
+}
+
+// Takes some of a rule's settings.
+pub data SampleRevision { to: SampleRule, has_pattern: Bool, has_ending: Bool, has_holidays: Bool }
+
+pub fn SampleRevision.revision(self) -> Revision {
+  rule = @to.rule()
+  Revision {
+    pattern: if @has_pattern { rule.pattern } else { none },
+    ending: if @has_ending { rule.ending } else { none },
+    on_holiday: if @has_holidays { rule.on_holiday } else { none },
+    added_holidays: if @has_holidays { rule.holidays[2..] } else { [] },
+    removed_holidays: if @has_holidays { [:yearly(1, 1)] } else { [] },
+  }
 }

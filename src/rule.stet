@@ -50,3 +50,35 @@ pub fn Rule.holiday_behind(self, day: Day) -> Day? {
 
   none
 }
+
+// The settings that were changed in the form. A series may have several rules, and each keeps its
+// own value for whatever was left alone.
+pub data Revision {
+  pattern: Pattern? = none,
+  ending: Ending? = none,
+  on_holiday: OnHoliday? = none,
+  added_holidays: List<Holiday> = [],
+  removed_holidays: List<Holiday> = [],
+}
+
+pub fn Revision.between(before: Rule, after: Rule) -> Revision {
+  Revision {
+    pattern: if after.pattern != before.pattern { after.pattern } else { none },
+    ending: if after.ending != before.ending { after.ending } else { none },
+    on_holiday: if after.on_holiday != before.on_holiday { after.on_holiday } else { none },
+    added_holidays: after.holidays.filter(holiday => not before.holidays.has(holiday)),
+    removed_holidays: before.holidays.filter(holiday => not after.holidays.has(holiday)),
+  }
+}
+
+pub fn Revision.is_empty(self) -> Bool { self == Revision {} }
+
+pub fn Rule.revised(self, revision: Revision) -> Rule {
+  kept = @holidays.filter(holiday => not revision.removed_holidays.has(holiday))
+  Rule {
+    pattern: revision.pattern else @pattern,
+    ending: revision.ending else @ending,
+    holidays: kept + revision.added_holidays.filter(holiday => not kept.has(holiday)),
+    on_holiday: revision.on_holiday else @on_holiday,
+  }
+}

@@ -49,3 +49,10 @@ test "the calendar's ends are no trouble" (rule: Rule) {
   day: Day = each(days.first_day, days.last_day)
   expect not rule.meets_on(day, 0) or day >= rule.pattern.start
 }
+
+test "the revision between two rules turns one into the other" (before: Rule, after: Rule) {
+  revised = before.revised(Revision.between(before, after))
+  expect Rule { ..revised, holidays: after.holidays } == after
+  expect Set.of(revised.holidays) == Set.of(after.holidays)
+  expect Revision.between(before, before).is_empty()
+}

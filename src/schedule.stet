@@ -4,7 +4,7 @@
 // how many meetings came before. That's why a change can't reach back, and why a split, which gives
 // the same rule to both sides, can't shift a fortnight or restart a count.
 import ./days { Day }
-import ./rule { Rule }
+import ./rule { Revision, Rule }
 
 // A rule governs from this day until the next part begins.
 pub data Part { from: Day, rule: Rule }
@@ -59,4 +59,38 @@ pub fn Schedule.earliest_start(self) -> Day {
 
 fn Schedule.is_over(self, day: Day, count: Int) -> Bool {
   day >= @parts[@parts.size - 1].from and @last_rule().ending.has_passed(day, count)
+}
+
+// Applies the revision to every day from `from` on. From `days.first_day`, that's the whole series.
+// An empty revision only splits it.
+pub fn Schedule.revised_from(self, from: Day, revision: Revision) -> Schedule {
+  split = @split_at(from)
+  if revision.is_empty() { return split }
+  split.with_later_parts_revised(from, revision).joined_after(from)
+}
+
+fn Schedule.split_at(self, from: Day) -> Schedule {
+  at = @index_on(from)
+  if @parts[at].from == from { return self }
+  var parts = copy @parts
+  parts.insert(at + 1, Part { from, rule: @parts[at].rule })
+  Schedule { parts }
+}
+
+fn Schedule.with_later_parts_revised(self, from: Day, revision: Revision) -> Schedule {
+  Schedule {
+    parts: @parts.map(part => {
+      if part.from < from { part } else { Part { ..part, rule: part.rule.revised(revision) } }
+    }),
+  }
+}
+
+// A revision can leave nothing to tell a later part from the one before it.
+fn Schedule.joined_after(self, from: Day) -> Schedule {
+  var joined = copy self
+  for at in reverse 1..@parts.size {
+    if @parts[at].from > from and @parts[at].rule == @parts[at - 1].rule { joined.parts.remove(at) }
+  }
+
+  joined
 }

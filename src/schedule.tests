@@ -1,5 +1,5 @@
 import ./helpers { listed, on, tuesdays, weekly }
-import ./model { Near, SampleRule, first_near, last_near, near }
+import ./model { Near, SampleRevision, SampleRule, last_near, near }
 import ./holidays
 
 fn all_dates(schedule: Schedule) -> Text { listed(schedule.planned(days.first_day, days.last_day)) }
@@ -36,4 +36,56 @@ test "parts have to be in order, and cover every day" {
 test "a series runs to the calendar's last day" {
   rule = Rule { ..tuesdays(), pattern: weekly(:friday) }
   expect listed(Schedule.new(rule).planned(on("20 Dec 9999"), days.last_day)) == "24 Dec, 31 Dec"
+}
+
+type History = List<(Near, SampleRevision)> where it.size <= 4
+
+test "a split keeps every date, and a revision keeps the earlier ones" (
+  sample: SampleRule,
+  history: History,
+) {
+  var schedule = Schedule.new(sample.rule())
+  for (offset, change) in history {
+    from = near(offset)
+    before = schedule.planned(days.first_day, last_near)
+    expect schedule.revised_from(from, Revision {}).planned(days.first_day, last_near) == before
+
+    schedule = schedule.revised_from(from, change.revision())
+    expect schedule.planned(days.first_day, from - 1) == before.filter(day => day < from)
+  }
+}
+
+test "a split on any day keeps a fortnight's rhythm and its count" {
+  schedule = Schedule.new(Rule { ..tuesdays(), pattern: weekly(:friday, 2), ending: :after(4) })
+  split = schedule.revised_from(on("30 Dec 2026") + each(0..60), Revision {})
+  expect split.parts.size == 2 and all_dates(split) == "1 Jan, 15 Jan, 29 Jan, 12 Feb"
+}
+
+test "a later ending doesn't bring back the meetings before the change" {
+  ended = Schedule.new(Rule { ..tuesdays(), ending: :after(2) })
+  resumed = ended.revised_from(on("1 Mar 2027"), Revision { ending: :after(4) })
+  expect all_dates(resumed) == "5 Jan, 12 Jan, 2 Mar, 9 Mar"
+}
+
+test "a holiday can't take a meeting back before the change" {
+  schedule = Schedule.new(Rule { ..tuesdays(), ending: :after(3), holidays: [:yearly(1, 12)] })
+  changed = schedule.revised_from(on("12 Jan 2027"), Revision { on_holiday: :earlier })
+  expect all_dates(changed) == "5 Jan, 19 Jan, 26 Jan"
+}
+
+fn thursdays_from_19_january() -> Schedule {
+  Schedule.new(Rule { ..tuesdays(), ending: :after(4) })
+    .revised_from(on("19 Jan 2027"), Revision { pattern: weekly(:thursday) })
+}
+
+test "each part keeps what a change to the whole series leaves alone" {
+  revision = Revision { ending: :after(5), added_holidays: [:yearly(1, 28)] }
+  changed = thursdays_from_19_january().revised_from(days.first_day, revision)
+  expect all_dates(changed) == "5 Jan, 12 Jan, 21 Jan, 4 Feb, 11 Feb"
+}
+
+test "parts that a change makes alike are joined" {
+  revision = Revision { pattern: weekly(:monday) }
+  changed = thursdays_from_19_january().revised_from(days.first_day, revision)
+  expect changed.parts.size == 1 and all_dates(changed) == "4 Jan, 11 Jan, 18 Jan, 25 Jan"
 }
