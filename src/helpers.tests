@@ -2,6 +2,8 @@
 import ./days { Day, Weekday }
 import ./pattern { Interval, Pattern }
 import ./rule { Rule }
+import ./schedule { Schedule }
+import ./series { Series }
 
 pub fn on(typed: Str) -> Day { days.parse(typed) else panic("{typed} isn't a date") }
 
@@ -18,3 +20,12 @@ pub fn tuesdays() -> Rule {
 pub fn weekly(weekday: Weekday, interval: Interval = 1) -> Pattern {
   Pattern { start: on("1 Jan 2027"), interval, repeat: :weekly([weekday]) }
 }
+
+// Meets on 5, 12, 19 and 26 January 2027.
+pub fn four_tuesdays() -> Series {
+  Series { title: "Chess club", schedule: Schedule.new(Rule { ..tuesdays(), ending: :after(4) }) }
+}
+
+pub fn all_dates(series: Series) -> Text { listed(series.dates(days.first_day, days.last_day)) }
+
+pub fn january(day: Int) -> Day { on("{day} Jan 2027") }

@@ -1,0 +1,94 @@
+// A series of meetings: what its rules plan, and the exceptions that were made by hand.
+import ./days { Day }
+import ./schedule { Schedule }
+
+// The exceptions are kept by date and apart from the schedule, so no edit to it can disturb them.
+pub data Series {
+  title: Text,
+  schedule: Schedule,
+  // Each day that a meeting was moved to, with the day that it was planned for.
+  moved: Map<Day, Day> = Map(),
+  // The days whose planned meeting was moved away or cancelled.
+  vacated: Set<Day> = Set(),
+}
+
+// A meeting that was moved, or cancelled if `held` is none.
+pub data Exception { planned: Day, held: Day? }
+
+pub table Refusal    | message: Str {
+  no_meeting         | "There's no meeting on that day."
+  day_taken          | "There's already a meeting on that day."
+  nothing_to_restore | "No meeting was moved or cancelled on that day."
+  origin_taken       | "Its original day has another meeting now."
+  origin_gone        | "Its original day is no longer in the pattern. Move or cancel it instead."
+}
+
+// Lists the days from `first` to `last` on which a meeting is held, in order.
+pub fn Series.dates(self, first: Day, last: Day) -> List<Day> {
+  var dates = @schedule.planned(first, last)
+  dates.retain(day => not @vacated.has(day) and not @moved.has(day))
+  dates.append(@moved.keys().filter(day => first <= day <= last))
+  dates.sort()
+  dates
+}
+
+pub fn Series.has_meeting_on(self, day: Day) -> Bool {
+  @moved.has(day) or (@schedule.has_meeting_on(day) and not @vacated.has(day))
+}
+
+// Lists them in the order that they were planned.
+pub fn Series.exceptions(self) -> List<Exception> {
+  var exceptions = @moved.map((held, planned) => Exception { planned, held })
+  origins = Set.of(@moved.values())
+  for planned in @vacated {
+    if not origins.has(planned) { exceptions.push(Exception { planned, held: none }) }
+  }
+
+  exceptions.sort_by(exception => exception.planned)
+  exceptions
+}
+
+// Returns the meeting that was moved to this day, or else the one that was taken off it.
+pub fn Series.exception_on(self, day: Day) -> Exception? {
+  if @moved.get(day) is some(planned) { return Exception { planned, held: day } }
+  @exceptions().first_where(exception => exception.planned == day)
+}
+
+pub fn Series.cancel(edit self, day: Day) {
+  if not @has_meeting_on(day) { fail Refusal.no_meeting }
+  _ = @moved.swap_remove(day)
+  if @schedule.has_meeting_on(day) { @vacated.add(day) }
+}
+
+pub fn Series.move(edit self, from: Day, to: Day) {
+  if not @has_meeting_on(from) { fail Refusal.no_meeting }
+  if @has_meeting_on(to) { fail Refusal.day_taken }
+  planned = @moved.get(from) else from
+  @cancel(from)
+  if to == planned and @schedule.has_meeting_on(to) {
+    _ = @vacated.swap_remove(to)
+  } else {
+    @moved[to] = planned
+  }
+}
+
+// Puts back the meeting that was moved to or from this day, or cancelled on it.
+pub fn Series.restore(edit self, day: Day) {
+  exception = @exception_on(day) else fail Refusal.nothing_to_restore
+  if exception.held is some(held) {
+    if not @schedule.has_meeting_on(exception.planned) { fail Refusal.origin_gone }
+    if held != exception.planned and @moved.has(exception.planned) { fail Refusal.origin_taken }
+  }
+
+  @forget(exception)
+}
+
+pub fn Series.forget(edit self, exception: Exception) {
+  if exception.held is some(held) { _ = @moved.swap_remove(held) }
+  _ = @vacated.swap_remove(exception.planned)
+}
+
+pub fn Series.add(edit self, exception: Exception) {
+  if exception.held is some(held) { @moved[held] = exception.planned }
+  @vacated.add(exception.planned)
+}

@@ -1,0 +1,72 @@
+import ./helpers { all_dates, four_tuesdays, january, weekly }
+import ./model { Near, SampleRule, last_near, near }
+import ./rule { Revision }
+
+test "a meeting that's moved twice remembers where it was planned" {
+  var series = four_tuesdays()
+  series.move(january(12), january(14))
+  series.move(january(14), january(28))
+  expect all_dates(series) == "5 Jan, 19 Jan, 26 Jan, 28 Jan"
+  expect series.exceptions() == [Exception { planned: january(12), held: january(28) }]
+
+  series.move(january(28), january(12))
+  expect series == four_tuesdays()
+}
+
+test "a move is restored from either of its days" {
+  var series = four_tuesdays()
+  series.move(january(12), january(14))
+  series.restore(january(each(12, 14)))
+  expect series == four_tuesdays()
+}
+
+test "a cancelled meeting isn't made up at the end, and can be restored" {
+  var series = four_tuesdays()
+  series.move(january(12), january(14))
+  series.cancel(january(14))
+  expect all_dates(series) == "5 Jan, 19 Jan, 26 Jan"
+  series.restore(january(12))
+  expect series == four_tuesdays()
+}
+
+test "what can't be done is refused" {
+  var series = four_tuesdays()
+  expect series.move(january(6), january(7)) fails :no_meeting
+  expect series.move(january(5), january(12)) fails :day_taken
+  expect series.cancel(january(6)) fails :no_meeting
+  expect series.restore(january(5)) fails :nothing_to_restore
+  expect series == four_tuesdays()
+}
+
+test "restoring never loses a meeting" {
+  var series = four_tuesdays()
+  series.move(january(12), january(14))
+  series.move(january(5), january(12))
+  expect series.restore(january(14)) fails :origin_taken
+
+  series.schedule = series.schedule.revised_from(january(1), Revision { pattern: weekly(:friday) })
+  expect series.restore(january(12)) fails :origin_gone
+}
+
+// The first number picks one of the meetings.
+type Step = move(u8, Near) | cancel(u8)
+
+test "moves and cancellations agree with a plain list" (sample: SampleRule, steps: List<Step>) {
+  var series = Series { title: "", schedule: Schedule.new(sample.rule()) }
+  var expected = model.expected_dates(sample.rule())
+  for step in steps.first_items(12) {
+    if expected.is_empty() { break }
+    match step {
+      :cancel(pick) => series.cancel(expected.remove(pick % expected.size))
+      :move(pick, to) if expected.has(near(to)) => {
+        expect series.move(expected[pick % expected.size], near(to)) fails :day_taken
+      }
+      :move(pick, to) => {
+        series.move(expected.remove(pick % expected.size), near(to))
+        expected.push(near(to))
+      }
+    }
+
+    expect series.dates(days.first_day, last_near) == expected.sorted()
+  }
+}
