@@ -1,0 +1,104 @@
+import ./helpers { all_dates, four_tuesdays, january, weekly }
+import ./model { Near, SampleRevision, SampleRule, last_near, near }
+import ./pattern { Pattern }
+import ./schedule { Schedule }
+
+fn with_move(from: Int, to: Int) -> Series {
+  var series = four_tuesdays()
+  series.move(january(from), january(to))
+  series
+}
+
+fn to_thursdays(series: Series, from: Day = days.first_day) -> Change {
+  Change.new(series, from, Revision { pattern: weekly(:thursday) })
+}
+
+fn dates_after(take change: Change, answer: Answer) -> Text {
+  expect change.questions.size == 1 and change.finished() is none
+  change.answer(answer)
+  all_dates(change.finished() else panic("there was one question"))
+}
+
+test "a move that still fits is kept with no question" {
+  pattern = Pattern { start: january(1), repeat: :weekly([:tuesday, :saturday]) }
+  change = Change.new(with_move(12, 13), days.first_day, Revision { pattern })
+  expect change.finished().map(series => all_dates(series)) == "2 Jan, 5 Jan, 9 Jan, 13 Jan"
+}
+
+test "a move that no longer fits is kept, dropped or transferred, as the user says" {
+  change = to_thursdays(with_move(12, 13))
+  expect dates_after(change, :keep) == "7 Jan, 13 Jan, 14 Jan, 21 Jan, 28 Jan"
+  expect dates_after(change, :drop) == "7 Jan, 14 Jan, 21 Jan, 28 Jan"
+  expect dates_after(change, :transfer) == "7 Jan, 13 Jan, 21 Jan, 28 Jan"
+}
+
+test "a cancellation that no longer fits can be transferred" {
+  var series = four_tuesdays()
+  series.cancel(january(12))
+  expect dates_after(to_thursdays(series), :transfer) == "7 Jan, 21 Jan, 28 Jan"
+}
+
+test "a kept move isn't asked about again, and rejoins the pattern if that comes back" {
+  var change = to_thursdays(with_move(12, 13))
+  change.answer(:keep)
+  back = Change.new(change.draft, days.first_day, Revision { pattern: weekly(:tuesday) })
+  expect back.finished() == with_move(12, 13)
+}
+
+test "a move onto a day that the new pattern also takes is put to the user" {
+  pattern = Pattern { start: january(1), repeat: :weekly([:tuesday, :thursday]) }
+  change = Change.new(with_move(12, 14), days.first_day, Revision { pattern })
+  expect change.substitute(change.questions[0]) is none
+  expect dates_after(change, :keep) == "5 Jan, 7 Jan, 14 Jan"
+  expect dates_after(change, :drop) == "5 Jan, 7 Jan, 12 Jan, 14 Jan"
+}
+
+test "an earlier ending puts a moved meeting to the user" {
+  change = Change.new(with_move(26, 27), january(10), Revision { ending: :on(january(20)) })
+  expect dates_after(change, :drop) == "5 Jan, 12 Jan, 19 Jan"
+}
+
+test "a meeting that was moved across the date of the change stays as it is" {
+  expect to_thursdays(with_move(19, 13), january(15)).finished().map(series => all_dates(series))
+    == "5 Jan, 12 Jan, 13 Jan, 21 Jan, 28 Jan"
+  expect to_thursdays(with_move(12, 22), january(15)).finished().map(series => all_dates(series))
+    == "5 Jan, 21 Jan, 22 Jan, 28 Jan"
+}
+
+test "a transfer never reaches an earlier meeting" {
+  change = Change.new(with_move(19, 20), january(19), Revision { ending: :after(2) })
+  expect change.substitute(change.questions[0]) is none
+}
+
+data Round { moves: List<(u8, Near)>, from: Near, change: SampleRevision, answers: [Answer; 3] }
+
+test "through any changes, earlier meetings stay and only a drop loses a moved one" (
+  sample: SampleRule,
+  rounds: List<Round>,
+) {
+  var series = Series { title: "", schedule: Schedule.new(sample.rule()) }
+  for round in rounds.first_items(3) {
+    for (pick, to) in round.moves.first_items(5) {
+      dates = series.dates(days.first_day, last_near)
+      if dates.is_empty() or dates.has(near(to)) { continue }
+      series.move(dates[pick % dates.size], near(to))
+    }
+
+    from = near(round.from)
+    before = series.dates(days.first_day, last_near)
+    split = Change.new(series, from, Revision {}).finished()
+    expect split.map(it => it.dates(days.first_day, last_near)) == before
+
+    var change = Change.new(series, from, round.change.revision()), kept = series.moved.keys()
+    while change.questions.first() is some(question) {
+      var answer = round.answers[change.questions.size % 3]
+      if answer is :transfer and change.substitute(question) is none { answer = :keep }
+      if answer is :drop { kept.retain(day => day != question.held) }
+      change.answer(answer)
+    }
+
+    series = change.finished() else panic("every question was answered")
+    expect series.dates(days.first_day, from - 1) == before.filter(day => day < from)
+    expect kept.all(day => series.has_meeting_on(day))
+  }
+}
