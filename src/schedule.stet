@@ -3,6 +3,8 @@
 // Each day is governed by one rule, and whether it has a meeting depends only on that rule and on
 // how many meetings came before. That's why a change can't reach back, and why a split, which gives
 // the same rule to both sides, can't shift a fortnight or restart a count.
+part proofs/schedule
+
 import ./days { Day }
 import ./rule { Revision, Rule }
 
@@ -11,7 +13,23 @@ pub data Part { from: Day, rule: Rule }
 
 pub type Schedule { pub readonly parts: List<Part> }
   claim @parts.size > 0 and @parts[0].from == days.first_day
-  claim every i in 1..@parts.size { @parts[i - 1].from < @parts[i].from }
+  claim every i in 0..@parts.size {
+    every j in 0..i { @parts[j].from < @parts[i].from }
+  }
+
+// What it means for a day to be planned. The claims are stated in these terms.
+pub spec fn is_planned(schedule: Schedule, day: Day) -> Bool {
+  schedule.rule_on(day).meets_on(day, count_before(schedule, day))
+}
+
+pub spec fn count_before(schedule: Schedule, day: Day) -> Int {
+  claim 0 <= result <= day - days.first_day
+  decreases day - days.first_day
+
+  if day == days.first_day { return 0 }
+  count = count_before(schedule, day - 1)
+  if schedule.rule_on(day - 1).meets_on(day - 1, count) { count + 1 } else { count }
+}
 
 pub fn Schedule.new(take rule: Rule) -> Schedule {
   Schedule { parts: [Part { from: days.first_day, rule }] }
@@ -25,6 +43,9 @@ pub fn Schedule.of(take parts: List<Part>) -> Schedule? {
 }
 
 pub fn Schedule.index_on(self, day: Day) -> Size {
+  claim result < @parts.size and @parts[result].from <= day
+  claim every later in result + 1..@parts.size { day < @parts[later].from }
+
   @parts.find_last_where(part => part.from <= day) else panic("the first part has no beginning")
 }
 
@@ -34,12 +55,35 @@ pub fn Schedule.last_rule(self) -> read Rule { @parts[@parts.size - 1].rule }
 
 // Lists the days from `first` to `last` that the rules put a meeting on, in order.
 pub fn Schedule.planned(self, first: Day, last: Day) -> List<Day> {
+  claim every day: Day {
+    result.has(day) == (first <= day <= last and is_planned(self, day))
+  }
+
+  claim every i in 0..result.size {
+    every j in 0..i { result[j] < result[i] }
+  }
+
   // Meetings before `first` matter only to an ending that counts them.
   is_counted = @parts.any(part => part.rule.ending is :after(_))
   begin = if is_counted { @earliest_start() } else { max(first, @earliest_start()) }
   var dates = List<Day>(), count = 0
+  proof none_before_the_start(self, @earliest_start())
   for day in begin..last + 1 {
-    if @is_over(day, count) { break }
+    invariant 0 <= count <= day - begin
+    invariant if is_counted and day <= last { count == count_before(self, day) }
+    invariant every other: Day {
+      dates.has(other) == (first <= other < day and is_planned(self, other))
+    }
+
+    prove @rule_on(day).meets_on(day, count) == is_planned(self, day)
+    if @is_over(day, count) {
+      prove every later: Day { later < day or not is_planned(self, later) } by {
+        none_once_over(self, day, later)
+      }
+
+      break
+    }
+
     if not @rule_on(day).meets_on(day, count) { continue }
     count += 1
     if day >= first { dates.push(day) }
@@ -48,10 +92,16 @@ pub fn Schedule.planned(self, first: Day, last: Day) -> List<Day> {
   dates
 }
 
-pub fn Schedule.has_meeting_on(self, day: Day) -> Bool { not @planned(day, day).is_empty() }
+pub fn Schedule.has_meeting_on(self, day: Day) -> Bool {
+  claim result == is_planned(self, day)
+
+  @planned(day, day).has(day)
+}
 
 // No meeting is planned before this day.
 pub fn Schedule.earliest_start(self) -> Day {
+  claim every part in @parts { result <= part.rule.pattern.start }
+
   var earliest = days.last_day
   for part in @parts { earliest = min(earliest, part.rule.pattern.start) }
   earliest
@@ -64,12 +114,40 @@ fn Schedule.is_over(self, day: Day, count: Int) -> Bool {
 // Applies the revision to every day from `from` on. From `days.first_day`, that's the whole series.
 // An empty revision only splits it.
 pub fn Schedule.revised_from(self, from: Day, revision: Revision) -> Schedule {
+  claim every day: Day {
+    day >= from or is_planned(result, day) == is_planned(self, day)
+  }
+
+  claim if revision.is_empty() {
+    every day: Day { is_planned(result, day) == is_planned(self, day) }
+  }
+
+  claim if not revision.is_empty() {
+    every day: Day {
+      day < from or result.rule_on(day) == @rule_on(day).revised(revision)
+    }
+  }
+
   split = @split_at(from)
-  if revision.is_empty() { return split }
-  split.with_later_parts_revised(from, revision).joined_after(from)
+  if revision.is_empty() {
+    proof same_rules_give_same_dates(self, split, days.last_day)
+    return split
+  }
+
+  revised = split.with_later_parts_revised(from, revision).joined_after(from)
+  prove every day: Day {
+    day >= from or is_planned(revised, day) == is_planned(self, day)
+  } by {
+    if day < from { same_rules_give_same_dates(self, revised, day) }
+  }
+
+  revised
 }
 
 fn Schedule.split_at(self, from: Day) -> Schedule {
+  claim result.parts.any(part => part.from == from)
+  claim every day: Day { result.rule_on(day) == @rule_on(day) }
+
   at = @index_on(from)
   if @parts[at].from == from { return self }
   var parts = copy @parts
@@ -78,6 +156,11 @@ fn Schedule.split_at(self, from: Day) -> Schedule {
 }
 
 fn Schedule.with_later_parts_revised(self, from: Day, revision: Revision) -> Schedule {
+  proved require @parts.any(part => part.from == from)
+  claim every day: Day {
+    result.rule_on(day) == if day < from { @rule_on(day) } else { @rule_on(day).revised(revision) }
+  }
+
   Schedule {
     parts: @parts.map(part => {
       if part.from < from { part } else { Part { ..part, rule: part.rule.revised(revision) } }
@@ -87,10 +170,30 @@ fn Schedule.with_later_parts_revised(self, from: Day, revision: Revision) -> Sch
 
 // A revision can leave nothing to tell a later part from the one before it.
 fn Schedule.joined_after(self, from: Day) -> Schedule {
+  claim every day: Day { result.rule_on(day) == @rule_on(day) }
+
   var joined = copy self
   for at in reverse 1..@parts.size {
-    if @parts[at].from > from and @parts[at].rule == @parts[at - 1].rule { joined.parts.remove(at) }
+    invariant at <= joined.parts.size
+    invariant every day: Day { joined.rule_on(day) == @rule_on(day) }
+
+    part = joined.parts[at]
+    if part.from > from and part.rule == joined.parts[at - 1].rule {
+      joined = joined.without_part(at)
+    }
   }
 
   joined
+}
+
+fn Schedule.without_part(self, at: Size) -> Schedule {
+  require 1 <= at < @parts.size
+  claim result.parts.size == @parts.size - 1
+  claim if @parts[at].rule == @parts[at - 1].rule {
+    every day: Day { result.rule_on(day) == @rule_on(day) }
+  }
+
+  var parts = copy @parts
+  _ = parts.remove(at)
+  Schedule { parts }
 }

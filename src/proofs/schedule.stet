@@ -1,0 +1,34 @@
+// Lemmas about a schedule, each by induction on the day.
+part of schedule
+
+proof fn none_before_the_start(schedule: Schedule, day: Day) {
+  require every part in schedule.parts { day <= part.rule.pattern.start }
+  claim count_before(schedule, day) == 0
+  claim every earlier: Day { earlier >= day or not is_planned(schedule, earlier) }
+  decreases day - days.first_day
+
+  if day > days.first_day { none_before_the_start(schedule, day - 1) }
+}
+
+proof fn counts_never_fall(schedule: Schedule, day: Day, later: Day) {
+  claim later < day or count_before(schedule, day) <= count_before(schedule, later)
+  decreases later - days.first_day
+
+  if later > day { counts_never_fall(schedule, day, later - 1) }
+}
+
+proof fn none_once_over(schedule: Schedule, day: Day, later: Day) {
+  require schedule.is_over(day, count_before(schedule, day))
+  claim later < day or not is_planned(schedule, later)
+
+  counts_never_fall(schedule, day, later)
+}
+
+proof fn same_rules_give_same_dates(a: Schedule, b: Schedule, last: Day) {
+  require every day: Day { day > last or a.rule_on(day) == b.rule_on(day) }
+  claim count_before(a, last) == count_before(b, last)
+  claim every day: Day { day > last or is_planned(a, day) == is_planned(b, day) }
+  decreases last - days.first_day
+
+  if last > days.first_day { same_rules_give_same_dates(a, b, last - 1) }
+}
