@@ -2,7 +2,8 @@
 // exception that no longer fits.
 import ./days { Day }
 import ./rule { Revision }
-import ./series { Exception, Series }
+import ./schedule { is_planned }
+import ./series { Exception, Series, is_held }
 
 // How far from an exception to look for a meeting of the new pattern that it could apply to.
 const days_to_search = 31
@@ -14,11 +15,35 @@ pub type Change {
   pub readonly draft: Series,
   pub readonly questions: List<Exception>,
 }
+  // Whatever is answered, the meetings before `from` stay as they were.
+  claim every day: Day {
+    day >= @from or is_held(@draft, day) == is_held(@original, day)
+  }
+  claim every question in @questions { is_from(question, @from) }
 
 // `transfer` applies the exception to the meeting that `Change.substitute` names.
 pub type Answer = keep | drop | transfer
 
 pub fn Change.new(take original: Series, from: Day, revision: Revision) -> Change {
+  claim identical(result.original, original) and result.from == from
+  claim identical(result.draft.moved, original.moved)
+    and identical(result.draft.vacated, original.vacated)
+
+  // A split leaves exactly the same dates, with nothing to ask.
+  claim if revision.is_empty() {
+    result.questions.is_empty()
+      and every day: Day { is_held(result.draft, day) == is_held(original, day) }
+  }
+
+  // A moved meeting whose place has left the pattern is put to the user.
+  claim every held, planned in original.moved {
+    if held >= from
+        and is_planned(original.schedule, planned)
+        and not is_planned(result.draft.schedule, planned) {
+      result.questions.has(Exception { planned, held })
+    }
+  }
+
   draft = Series { ..original, schedule: original.schedule.revised_from(from, revision) }
   Change { original, from, draft, questions: misfits(original, draft, from) }
 }
@@ -26,20 +51,56 @@ pub fn Change.new(take original: Series, from: Day, revision: Revision) -> Chang
 // An exception no longer fits if the meeting that it's about has left the pattern, or if the
 // pattern has put another meeting on the day that it was moved to.
 fn misfits(before: Series, after: Series, from: Day) -> List<Exception> {
-  // Dropping one that reaches back before `from` would alter the earlier meetings, so it's kept.
-  exceptions = before.exceptions().filter(exception => is_from(exception, from))
-  var last = from
-  for exception in exceptions {
-    last = max(last, max(exception.planned, exception.held else from))
+  claim every exception in result { is_from(exception, from) }
+  claim if every day: Day {
+    is_planned(before.schedule, day) == is_planned(after.schedule, day)
+  } {
+    result.is_empty()
   }
 
+  claim every held, planned in before.moved {
+    if min(held, planned) >= from
+        and is_planned(before.schedule, planned)
+        and not is_planned(after.schedule, planned) {
+      result.has(Exception { planned, held })
+    }
+  }
+
+  // Dropping one that reaches back before `from` would alter the earlier meetings, so it's kept.
+  exceptions = before.exceptions().filter(exception => is_from(exception, from))
+  last = last_day_of(exceptions)
   was_planned = Set.of(before.schedule.planned(from, last))
-  is_planned = Set.of(after.schedule.planned(from, last))
+  will_be_planned = Set.of(after.schedule.planned(from, last))
+  prove every exception in exceptions {
+    was_planned.has(exception.planned) == is_planned(before.schedule, exception.planned)
+      and will_be_planned.has(exception.planned) == is_planned(after.schedule, exception.planned)
+  }
+
+  prove every held, planned in before.moved {
+    min(held, planned) < from or exceptions.has(Exception { planned, held })
+  }
+
   exceptions.filter(exception => {
-    if was_planned.has(exception.planned) and not is_planned.has(exception.planned) { return true }
+    if was_planned.has(exception.planned) and not will_be_planned.has(exception.planned) {
+      return true
+    }
+
     held = exception.held else return false
-    is_planned.has(held) and not was_planned.has(held) and not after.vacated.has(held)
+    will_be_planned.has(held) and not was_planned.has(held) and not after.vacated.has(held)
   })
+}
+
+fn last_day_of(exceptions: [Exception]) -> Day {
+  claim every exception in exceptions {
+    exception.planned <= result and (exception.held else result) <= result
+  }
+
+  var last = days.first_day
+  for exception in exceptions {
+    last = max(last, max(exception.planned, exception.held else last))
+  }
+
+  last
 }
 
 fn is_from(exception: Exception, from: Day) -> Bool {
@@ -55,6 +116,8 @@ pub fn Change.is_clash(self, exception: Exception) -> Bool {
 // Returns the new pattern's nearest meeting that has no exception yet, or the later of two that are
 // equally near.
 pub fn Change.substitute(self, exception: Exception) -> Day? {
+  claim if result is some(day) { day >= @from }
+
   if @is_clash(exception) { return none }
   first = max(exception.planned - days_to_search, @from)
   last = min(exception.planned + days_to_search, days.last_day)
@@ -66,6 +129,13 @@ pub fn Change.substitute(self, exception: Exception) -> Day? {
 // Answers the first question. A transfer with no substitute leaves it open.
 pub fn Change.answer(edit self, answer: Answer) {
   require not @questions.is_empty()
+  claim identical(@original, old @original) and @from == old @from
+  claim @questions == (old @questions)[1..] or (answer is :transfer and identical(self, old self))
+
+  // The only way to lose a moved meeting is to be asked about it and to say so.
+  claim every held, _ in old @draft.moved {
+    @draft.moved.has(held) or (answer is :drop and (old @questions)[0].held == held)
+  }
 
   exception = @questions[0]
   match answer {
@@ -83,5 +153,8 @@ pub fn Change.answer(edit self, answer: Answer) {
 
 // Returns the changed series, once every question has been answered.
 pub fn Change.finished(self) -> Series? {
+  claim (result is not none) == @questions.is_empty()
+  claim if result is some(series) { identical(series, @draft) }
+
   if @questions.is_empty() { @draft } else { none }
 }

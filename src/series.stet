@@ -1,6 +1,6 @@
 // A series of meetings: what its rules plan, and the exceptions that were made by hand.
 import ./days { Day }
-import ./schedule { Schedule }
+import ./schedule { Schedule, is_planned }
 
 // The exceptions are kept by date and apart from the schedule, so no edit to it can disturb them.
 pub data Series {
@@ -23,8 +23,19 @@ pub table Refusal    | message: Str {
   origin_gone        | "Its original day is no longer in the pattern. Move or cancel it instead."
 }
 
+// What it means for a meeting to be held. The claims are stated in these terms.
+pub spec fn is_held(series: Series, day: Day) -> Bool {
+  series.moved.has(day) or (is_planned(series.schedule, day) and not series.vacated.has(day))
+}
+
 // Lists the days from `first` to `last` on which a meeting is held, in order.
 pub fn Series.dates(self, first: Day, last: Day) -> List<Day> {
+  claim every day: Day {
+    result.has(day) == (first <= day <= last and is_held(self, day))
+  }
+
+  claim result.is_sorted() and result.all_distinct(day => day)
+
   var dates = @schedule.planned(first, last)
   dates.retain(day => not @vacated.has(day) and not @moved.has(day))
   dates.append(@moved.keys().filter(day => first <= day <= last))
@@ -33,11 +44,15 @@ pub fn Series.dates(self, first: Day, last: Day) -> List<Day> {
 }
 
 pub fn Series.has_meeting_on(self, day: Day) -> Bool {
+  claim result == is_held(self, day)
+
   @moved.has(day) or (@schedule.has_meeting_on(day) and not @vacated.has(day))
 }
 
 // Lists them in the order that they were planned.
 pub fn Series.exceptions(self) -> List<Exception> {
+  claim every held, planned in @moved { result.has(Exception { planned, held }) }
+
   var exceptions = @moved.map((held, planned) => Exception { planned, held })
   origins = Set.of(@moved.values())
   for planned in @vacated {
@@ -55,12 +70,27 @@ pub fn Series.exception_on(self, day: Day) -> Exception? {
 }
 
 pub fn Series.cancel(edit self, day: Day) {
+  claim succeeds == is_held(old self, day)
+  claim every other: Day {
+    is_held(self, other) == (other != day and is_held(old self, other))
+  }
+
+  claim identical(@schedule, old @schedule)
+
   if not @has_meeting_on(day) { fail Refusal.no_meeting }
   _ = @moved.swap_remove(day)
   if @schedule.has_meeting_on(day) { @vacated.add(day) }
 }
 
 pub fn Series.move(edit self, from: Day, to: Day) {
+  claim succeeds == (is_held(old self, from) and not is_held(old self, to))
+  claim if fails { identical(self, old self) }
+  claim if succeeds {
+    every day: Day {
+      is_held(self, day) == (day == to or (day != from and is_held(old self, day)))
+    }
+  }
+
   if not @has_meeting_on(from) { fail Refusal.no_meeting }
   if @has_meeting_on(to) { fail Refusal.day_taken }
   planned = @moved.get(from) else from
