@@ -1,0 +1,126 @@
+// Restates rules and exceptions in plain English.
+import time
+import ./days { Day }
+import ./pattern { DaysOfMonth, Pattern, Positions, Weekdays }
+import ./rule { Ending, Rule }
+import ./schedule { Schedule }
+import ./series { Exception }
+
+// Returns a paragraph for each part of the schedule, beginning with the one that governs `from`.
+pub fn describe(schedule: Schedule, from: Day) -> List<Text> {
+  var paragraphs = List<Text>()
+  for at in schedule.index_on(from)..schedule.parts.size {
+    part = schedule.parts[at]
+    first = max(part.from, part.rule.pattern.start)
+    last = if schedule.parts.get(at + 1) is some(next) { Day(next.from - 1) } else { none }
+    if part.rule.ending.has_passed(first, 0) or (last is some(day) and day < first) {
+      paragraphs.push(
+        if at == 0 { "No meetings." } else { "No meetings from {days.text(part.from)}." }
+      )
+    } else {
+      span = span_text(part.rule.pattern, first) + ending_text(part.rule.ending, last)
+      paragraphs.push("{pattern_text(part.rule.pattern)}, {span}. {holiday_text(part.rule)}")
+    }
+  }
+
+  paragraphs
+}
+
+fn pattern_text(pattern: Pattern) -> Text {
+  interval = pattern.interval
+  match pattern.repeat {
+    :daily if interval == 1 => "Every day"
+    :daily => "Every {interval} days"
+    :weekly(weekdays) if interval == 1 => "Every {weekdays_text(weekdays)}"
+    :weekly(weekdays) => "Every {interval} weeks on {weekdays_text(weekdays)}"
+    :monthly(chosen) => {
+      months = if interval == 1 { "each month" } else { "every {ordinal(interval)} month" }
+      "The {days_text(chosen)} of {months}{short_month_text(chosen, 28)}"
+    }
+    :yearly(month, chosen) => {
+      years = if interval == 1 { "each year" } else { "every {interval} years" }
+      caveat = short_month_text(chosen, time.days_in_month(common_year, month))
+      "The {days_text(chosen)} of {time.month_names[month - 1]} {years}{caveat}"
+    }
+  }
+}
+
+const common_year = 2027
+
+fn days_text(chosen: DaysOfMonth) -> Text {
+  match chosen {
+    :numbered(31) => "last day"
+    :numbered(number) => ordinal(number)
+    :weekdays(positions, weekdays) => "{positions_text(positions)} {weekdays_text(weekdays)}"
+    :working_days(positions) => "{positions_text(positions)} working day"
+  }
+}
+
+fn short_month_text(chosen: DaysOfMonth, shortest_month: Int) -> Str {
+  if chosen is :numbered(number) and shortest_month < number < 31 {
+    " (or the last day of a shorter month)"
+  } else {
+    ""
+  }
+}
+
+fn span_text(pattern: Pattern, first: Day) -> Text {
+  if pattern.interval == 1 or first == pattern.start { return "from {days.text(first)}" }
+  "from {days.text(first)} (counting from {days.text(pattern.start)})"
+}
+
+// `last` is the day before the next part begins.
+fn ending_text(ending: Ending, last: Day?) -> Text {
+  match (ending, last) {
+    (:never_ends, none) => ", with no end"
+    (:never_ends, some(day)) | (:on(day), none) => " until {days.text(day)}"
+    (:on(end), some(day)) => " until {days.text(min(end, day))}"
+    (:after(count), none) => ", for {count.with_noun("meeting", "meetings")} in all"
+    (:after(count), some(day)) => " until {days.text(day)} or the {ordinal(count)} meeting"
+  }
+}
+
+fn holiday_text(rule: Rule) -> Str {
+  if rule.pattern.repeat is :monthly(:working_days(_)) | :yearly(_, :working_days(_)) {
+    return "Weekends and holidays aren't working days."
+  }
+
+  match rule.on_holiday {
+    :meet => "Holidays make no difference."
+    :skip => "A meeting on a holiday is skipped."
+    :earlier => "A meeting on a holiday goes to the working day before."
+    :later => "A meeting on a holiday goes to the working day after."
+  }
+}
+
+// Such as "The meeting of Tue 9 Mar 2027 was cancelled."
+pub fn exception_text(exception: Exception) -> Text {
+  fate = if exception.held is some(held) { "moved to {days.full_text(held)}" } else { "cancelled" }
+  "The meeting of {days.full_text(exception.planned)} was {fate}."
+}
+
+fn weekdays_text(weekdays: Weekdays) -> Text { list_text(weekdays.map(weekday => weekday.title)) }
+
+fn positions_text(positions: Positions) -> Text {
+  list_text(positions.map(position => position.name))
+}
+
+// Such as "a, b and c".
+fn list_text(words: [Text]) -> Text {
+  require words.size > 0
+
+  last = words.size - 1
+  if last == 0 { words[0] } else { "{words[..last].join(", ")} and {words[last]}" }
+}
+
+fn ordinal(number: Int) -> Text {
+  suffix = match number % 10 {
+    _ if 11 <= number % 100 <= 13 => "th"
+    1 => "st"
+    2 => "nd"
+    3 => "rd"
+    else => "th"
+  }
+
+  "{number}{suffix}"
+}

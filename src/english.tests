@@ -1,0 +1,43 @@
+import ./helpers { four_tuesdays, january, on, tuesdays, weekly }
+import ./pattern { Interval, Repeat }
+import ./rule { Revision }
+
+fn said(interval: Interval, repeat: Repeat) -> Text {
+  pattern_text(Pattern { start: january(1), interval, repeat })
+}
+
+test said {
+  1, :daily                                  => "Every day"
+  3, :daily                                  => "Every 3 days"
+  1, :weekly([:monday, :wednesday, :friday]) => "Every Monday, Wednesday and Friday"
+  2, :weekly([:tuesday])                     => "Every 2 weeks on Tuesday"
+  1, :monthly(:working_days([:last]))        => "The last working day of each month"
+  3, :monthly(:weekdays([:first, :third], [:monday])) => "The first and third Monday of every 3rd month"
+  1, :monthly(:numbered(12))                 => "The 12th of each month"
+  1, :monthly(:numbered(30))                 => "The 30th of each month (or the last day of a shorter month)"
+  1, :monthly(:numbered(31))                 => "The last day of each month"
+  1, :yearly(4, :numbered(30))               => "The 30th of April each year"
+  2, :yearly(6, :numbered(22))               => "The 22nd of June every 2 years"
+}
+
+test "a rule is restated with its start, its ending and its holidays" {
+  expect describe(four_tuesdays().schedule, days.first_day)
+    == ["Every Tuesday, from 1 Jan 2027, for 4 meetings in all. A meeting on a holiday is skipped."]
+}
+
+test "each part of a split series says when it applies" {
+  schedule = Schedule.new(Rule { ..tuesdays(), pattern: weekly(:friday, 2), on_holiday: :meet })
+    .revised_from(on("9 Mar 2027"), Revision {})
+    .revised_from(on("1 Jun 2027"), Revision { ending: :on(on("31 May 2027")) })
+  expect describe(schedule, days.first_day) == [
+    "Every 2 weeks on Friday, from 1 Jan 2027 until 8 Mar 2027. Holidays make no difference.",
+    "Every 2 weeks on Friday, from 9 Mar 2027 (counting from 1 Jan 2027) until 31 May 2027. "
+      + "Holidays make no difference.",
+    "No meetings from 1 Jun 2027.",
+  ]
+  expect describe(schedule, on("9 Mar 2027")).size == 2
+}
+
+test "any rule can be restated" (rule: Rule, from: Day) {
+  expect describe(Schedule.new(rule).revised_from(from, Revision {}), from).size == 1
+}
