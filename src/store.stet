@@ -1,0 +1,121 @@
+// Keeps a series in a JSON file.
+import io
+import json { Json }
+import time { Date }
+import ./days { Day }
+import ./holidays
+import ./pattern { Interval, Pattern, Repeat }
+import ./rule { Count, OnHoliday, Rule }
+import ./schedule { Part, Schedule }
+import ./series { Series }
+
+// The file has dates where the program has day numbers, so that a person can read it.
+data SavedSeries {
+  title: Text,
+  parts: List<SavedPart>,
+  moved: Map<Date, Date>,
+  vacated: List<Date>,
+}
+
+SavedSeries is Json { is_saved = true }
+
+data SavedPart {
+  from: Date?,  // The first part has none.
+  start: Date,
+  interval: Interval,
+  repeat: Repeat,
+  ending: SavedEnding,
+  holidays: Text,
+  on_holiday: OnHoliday,
+}
+
+type SavedEnding = never_ends | on(Date) | after(Count)
+
+pub type Problem =
+  | damaged(LogLine)
+  // The file no longer holds the series that the change was made to. This is what it does hold.
+  | changed(Series)
+
+// Returns none if there's no file yet.
+pub fn load(path: Path) -> Series? {
+  contents = io.read(path) catch io.Error { reason: :missing, .. } { return none }
+  decode(contents)
+}
+
+// Replaces `before` with `after` in one step, unless another program has changed the file.
+pub fn save(path: Path, before: Series?, after: Series) {
+  io.update(path, wait: 2s, contents => {
+    if contents is some(bytes) {
+      found = decode(bytes)
+      if found != before { fail Problem.changed(found) }
+    }
+
+    encode(after).into_bytes()
+  })
+}
+
+fn encode(series: Series) -> Text {
+  saved = SavedSeries {
+    title: series.title,
+    parts: series.schedule.parts.map(part => saved_part(part)),
+    moved: Map.of(
+      series.moved.keys().sorted(),
+      held => (days.date(held), days.date(series.moved[held])),
+    ),
+    vacated: series.vacated.keys().sorted().map(day => days.date(day)),
+  }
+
+  json.pretty(json.encode(saved)) + "\n"
+}
+
+fn saved_part(part: Part) -> SavedPart {
+  rule = part.rule
+  SavedPart {
+    from: if part.from == days.first_day { none } else { days.date(part.from) },
+    start: days.date(rule.pattern.start),
+    interval: rule.pattern.interval,
+    repeat: rule.pattern.repeat,
+    ending: match rule.ending {
+      :never_ends => :never_ends
+      :on(last) => :on(days.date(last))
+      :after(count) => :after(count)
+    },
+    holidays: holidays.text(rule.holidays),
+    on_holiday: rule.on_holiday,
+  }
+}
+
+fn decode(contents: [u8]) -> Series {
+  saved = json.decode_saved<SavedSeries>(contents) catch e { fail Problem.damaged("{e}") }
+  schedule = Schedule.of(saved.parts.map(part => read_part(part)))
+    else fail Problem.damaged("its parts are missing or out of order")
+  Series {
+    title: saved.title,
+    schedule,
+    moved: Map.of_pairs(
+      saved.moved.map((held, planned) => (held.day_number(), planned.day_number()))
+    ),
+    vacated: Set.of(saved.vacated.map(date => date.day_number())),
+  }
+}
+
+fn read_part(saved: SavedPart) -> Part {
+  rule = Rule {
+    pattern: Pattern {
+      start: saved.start.day_number(),
+      interval: saved.interval,
+      repeat: saved.repeat,
+    },
+    ending: match saved.ending {
+      :never_ends => :never_ends
+      :on(last) => :on(last.day_number())
+      :after(count) => :after(count)
+    },
+    holidays: holidays.parse(saved.holidays) catch e {
+      fail Problem.damaged("the holiday {e.entry} isn't a date")
+    },
+    on_holiday: saved.on_holiday,
+  }
+
+  Part { from: saved.from.map(date => date.day_number()) else days.first_day, rule }
+}

@@ -1,0 +1,67 @@
+import system { FakeDisk }
+import ./helpers { all_dates, four_tuesdays, january }
+import ./model { Near, SampleRevision, SampleRule, near }
+import ./series { Exception }
+
+with Fs, Disk, FileInfo, FileControl = FakeDisk.new()
+
+const sample = `
+  {"title":"Chess club","parts":[
+  {"start":"2027-01-01","interval":1,"repeat":{"weekly":["tuesday"]},"ending":"never_ends",
+    "holidays":"1 Jan, 26 Feb 2027","on_holiday":"skip"},
+  {"from":"2027-01-20","start":"2027-01-20","interval":1,
+    "repeat":{"monthly":{"working_days":["last"]}},"ending":{"after":5},
+    "holidays":"1 Jan, 26 Feb 2027","on_holiday":"skip"}],
+  "moved":{"2027-01-13":"2027-01-12"},"vacated":["2027-01-12","2027-01-19"]}
+  `
+
+fn load_text(contents: Str) -> Series? {
+  Fs.files["club.json"] = copy contents.bytes
+  load("club.json")
+}
+
+test "a saved file is read" {
+  expect load_text(sample).map(series => all_dates(series)) == "5 Jan, 13 Jan, 29 Jan, 25 Feb"
+}
+
+test "a missing file is a new series" { expect load("club.json") is none }
+
+test "a series reads back as it was saved" (
+  title: Text,
+  rule: SampleRule,
+  changes: List<(Near, SampleRevision)>,
+  exceptions: List<(Near, Near?)>,
+) {
+  var series = Series { title, schedule: Schedule.new(rule.rule()) }
+  for (from, change) in changes.first_items(3) {
+    series.schedule = series.schedule.revised_from(near(from), change.revision())
+  }
+
+  for (planned, held) in exceptions {
+    series.add(Exception { planned: near(planned), held: held.map(offset => near(offset)) })
+  }
+
+  expect decode(encode(series)) == series
+}
+
+test "a damaged file is refused, and never overwritten" {
+  damaged = each(
+    "shopping list",
+    sample.replace(`"interval":1`, `"interval":0`),
+    sample.replace(`["tuesday"]`, "[]"),
+    sample.replace(`"from":"2027-01-20",`, ""),
+    sample.replace("26 Feb", "30 Feb"),
+  )
+  expect load_text(damaged) fails Problem.damaged(_)
+  expect save("club.json", none, four_tuesdays()) fails Problem.damaged(_)
+  expect Fs.files["club.json"] == damaged
+}
+
+test "a save doesn't overwrite someone else's change" {
+  var theirs = four_tuesdays()
+  theirs.cancel(january(5))
+  save("club.json", none, theirs)
+  expect save("club.json", four_tuesdays(), four_tuesdays()) fails Problem.changed(_)
+  expect save("club.json", none, four_tuesdays()) fails Problem.changed(_)
+  expect load("club.json") == theirs
+}
