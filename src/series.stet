@@ -2,6 +2,9 @@
 import ./days { Day }
 import ./schedule { Schedule, is_planned }
 
+const days_in_first_search = 31
+const search_growth = 8
+
 // The exceptions are kept by date and apart from the schedule, so no edit to it can disturb them.
 pub data Series {
   title: Text,
@@ -48,6 +51,31 @@ pub fn Series.has_meeting_on(self, day: Day) -> Bool {
 
   @moved.has(day) or (@schedule.has_meeting_on(day) and not @vacated.has(day))
 }
+
+// Returns the first meeting on or after this day. A series may have no end, so this looks through
+// ever longer stretches.
+pub fn Series.next_meeting(self, from: Day) -> Day? {
+  var span = days_in_first_search
+  loop {
+    last = Day(min(from + span, days.last_day))
+    if @dates(from, last).first() is some(day) { return day }
+    if last == days.last_day { return none }
+    span *= search_growth
+  }
+}
+
+// Returns the last meeting on or before this day.
+pub fn Series.previous_meeting(self, from: Day) -> Day? {
+  var span = days_in_first_search
+  loop {
+    first = Day(max(from - span, days.first_day))
+    if @dates(first, from).last() is some(day) { return day }
+    if first == days.first_day { return none }
+    span *= search_growth
+  }
+}
+
+pub fn Series.has_end(self) -> Bool { @schedule.last_rule().ending is not :never_ends }
 
 // Lists them in the order that they were planned.
 pub fn Series.exceptions(self) -> List<Exception> {

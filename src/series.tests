@@ -70,3 +70,14 @@ test "moves and cancellations agree with a plain list" (sample: SampleRule, step
     expect series.dates(days.first_day, last_near) == expected.sorted()
   }
 }
+
+test "the next and previous meetings are found however far away they are" {
+  var series = four_tuesdays()
+  series.move(january(5), days.first_day)
+  series.move(january(26), days.last_day)
+  expect series.next_meeting(january(12)) == january(12)
+  expect series.next_meeting(january(20)) == days.last_day
+  expect series.previous_meeting(january(11)) == days.first_day
+  expect four_tuesdays().next_meeting(january(27)) is none
+  expect four_tuesdays().previous_meeting(january(4)) is none
+}
