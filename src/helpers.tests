@@ -1,9 +1,14 @@
-// Dates and rules that several modules' tests use.
+// Keys, dates and rules that several modules' tests use.
 import ./days { Day, Weekday }
 import ./pattern { Interval, Pattern }
 import ./rule { Rule }
 import ./schedule { Schedule }
 import ./series { Series }
+
+pub const up = "\x1b[A"
+pub const down = "\x1b[B"
+pub const right = "\x1b[C"
+pub const left = "\x1b[D"
 
 pub fn on(typed: Str) -> Day { days.parse(typed) else panic("{typed} isn't a date") }
 
