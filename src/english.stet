@@ -4,7 +4,7 @@ import ./days { Day }
 import ./pattern { DaysOfMonth, Pattern, Positions, Weekdays }
 import ./rule { Ending, Rule }
 import ./schedule { Schedule }
-import ./series { Exception }
+import ./series { Exception, Series }
 
 // Returns a paragraph for each part of the schedule, beginning with the one that governs `from`.
 pub fn describe(schedule: Schedule, from: Day) -> List<Text> {
@@ -90,6 +90,21 @@ fn holiday_text(rule: Rule) -> Str {
     :skip => "A meeting on a holiday is skipped."
     :earlier => "A meeting on a holiday goes to the working day before."
     :later => "A meeting on a holiday goes to the working day after."
+  }
+}
+
+// Says how many meetings there are, or for a series with no end, when the next one is.
+pub fn outlook(series: Series, today: Day) -> Text {
+  if not series.has_end() {
+    next = series.next_meeting(today) else return "No meeting is coming."
+    return "The next meeting is on {days.full_text(next)}."
+  }
+
+  match series.dates(days.first_day, days.last_day) {
+    [] => "That gives no meetings."
+    [only] => "That's one meeting, on {days.full_text(only)}."
+    dates => "That's {dates.size.with_commas()} meetings, from {days.full_text(dates[0])} "
+      + "to {days.full_text(dates[dates.size - 1])}."
   }
 }
 

@@ -19,7 +19,7 @@ pub table Field | label: Str {
   last_date     | "Last date"
   count         | "Meetings"
   holidays      | "Holidays"
-  on_holiday    | "On one"
+  on_holiday    | "If holiday"
 }
 
 pub table Frequency | unit: Str {

@@ -1,0 +1,193 @@
+// The form's screen: its fields, the coming dates on calendars, and the pattern in plain English.
+import time
+import extra/term_ui as ui
+import extra/tui { Style }
+import ./calendars
+import ./change { Change }
+import ./controls { choice, ticks }
+import ./days { Day, Weekday }
+import ./editor { Editor }
+import ./english
+import ./form { DayKind, EndingKind, Field, Frequency, Mistake }
+import ./pattern { Position }
+import ./rule { OnHoliday }
+
+pub type Outcome = submitted(Change) | abandoned
+
+type Preview = ready(Change) | mistaken(Mistake)
+
+const form_width = 35
+const label_width = 12
+const summary_height = 6
+const all_months: List<time.Month> = [1, 2, 3, 4, 5, 6, 7, 8, 9, 10, 11, 12]
+
+// Returns an outcome when the user is done with the form.
+pub fn show(edit editor: Editor, today: Day) -> Outcome? {
+  preview = Preview.ready(editor.change()) catch mistake { Preview.mistaken(mistake) }
+  ui.row(height: :fill, gap: 1, () => {
+    ui.panel("New series", width: :fixed(form_width), height: :fill, () => {
+      fields(edit editor, if preview is :mistaken(mistake) { mistake.field } else { none })
+    })
+
+    coming_dates(editor, preview, today)
+  })
+
+  ui.column(height: :fixed(summary_height), padding: (1, 0), () => summary(preview, today))
+  ui.label(
+    " ↑↓ field  ←→ choose  Space tick  PgUp/PgDn months  Enter save  Esc cancel",
+    style: ui.theme().muted,
+  )
+
+  if ui.is_pressed(:page_down) { editor.page += 1 }
+  if ui.is_pressed(:page_up) and editor.page > 0 { editor.page -= 1 }
+  if ui.is_pressed(:escape) { return :abandoned }
+  if not is_enter_pressed() { return none }
+  match preview {
+    :ready(change) => return :submitted(change)
+    :mistaken(mistake) => ui.focus(mistake.field.name)
+  }
+
+  none
+}
+
+// A text input would take Enter for itself.
+fn is_enter_pressed() -> Bool {
+  var is_pressed = false
+  ui.intercept_keys(event => {
+    is_pressed = event is :key(:enter, :plain)
+    is_pressed
+  })
+
+  is_pressed
+}
+
+fn fields(edit editor: Editor, mistaken: Field?) {
+  shown = editor.fields()
+  focused = shown.find_where(field => ui.has_focus(field.name)) else 0
+  if ui.is_pressed(:down) { ui.focus(shown[(focused + 1) % shown.size].name) }
+  if ui.is_pressed(:up) { ui.focus(shown[(focused - 1).floor_mod(shown.size)].name) }
+
+  for at, field in shown {
+    ui.row(() => {
+      style = if field == mistaken {
+        ui.theme().error
+      } else if at == focused {
+        ui.theme().focus
+      } else {
+        Style {}
+      }
+
+      marker = if at == focused { "›" } else { " " }
+      ui.label("{marker}{field.label}", style: style, width: :fixed(label_width))
+      control(edit editor, field)
+    })
+  }
+
+  ui.spacer()
+  ui.text(hint(editor, shown[focused]), style: ui.theme().muted)
+}
+
+fn control(edit editor: Editor, field: Field) {
+  name = field.name
+  edit form = editor.form
+  match field {
+    :title => _ = ui.text_input(name, edit form.title, placeholder: "Meeting")
+    :start => _ = ui.text_input(name, edit form.start)
+    :frequency => choice(name, Frequency.all, edit form.frequency, it => it.name)
+    :interval => {
+      _ = ui.text_input(name, edit form.interval, width: :fit)
+      ui.label(
+        if form.interval.trim() == "1" { form.frequency.unit } else { "{form.frequency.unit}s" }
+      )
+    }
+    :month => choice(name, all_months, edit form.month, it => time.month_names[it - 1])
+    :day_kind => choice(name, DayKind.all, edit form.day_kind, it => day_kind_title(it))
+    :day_number => _ = ui.text_input(name, edit form.day_number)
+    :positions => ticks(
+      name,
+      Position.all,
+      edit form.positions,
+      edit editor.position_cursor,
+      it => {
+        if it is :last { "last" } else { "{Int(it) + 1}" }
+      },
+    )
+    :weekdays => ticks(name, Weekday.all, edit form.weekdays, edit editor.weekday_cursor, it => {
+      it.title.first_bytes(1)
+    })
+    :ending_kind => choice(name, EndingKind.all, edit form.ending_kind, it => ending_title(it))
+    :last_date => _ = ui.text_input(name, edit form.last_date, placeholder: "31 Dec 2030")
+    :count => _ = ui.text_input(name, edit form.count)
+    :holidays => _ = ui.text_input(name, edit form.holidays, placeholder: "none", max_rows: 3)
+    :on_holiday => choice(name, OnHoliday.all, edit form.on_holiday, it => on_holiday_title(it))
+  }
+}
+
+table day_kind_title(kind: DayKind) -> Str {
+  :numbered     => "a day by number"
+  :weekdays     => "a weekday"
+  :working_days => "a working day"
+}
+
+table ending_title(kind: EndingKind) -> Str {
+  :never_ends  => "never"
+  :on_date     => "on a date"
+  :after_count => "after so many"
+}
+
+table on_holiday_title(on_holiday: OnHoliday) -> Str {
+  :meet    => "meet anyway"
+  :skip    => "skip the meeting"
+  :earlier => "workday before"
+  :later   => "workday after"
+}
+
+fn hint(editor: Editor, field: Field) -> Text {
+  match field {
+    :start | :last_date => form.date_advice
+    :day_number => "31 is the last day of any month."
+    :positions => "Space ticks the {editor.position_cursor.name} in the month."
+    :weekdays => "Space ticks {editor.weekday_cursor.title}."
+    :count => "In the whole series, counting any that you cancel."
+    :holidays => "Put commas between dates. One with no year comes every year."
+    :on_holiday => "What happens to a meeting that falls on a holiday."
+    :title | :frequency | :interval | :month | :day_kind | :ending_kind => ""
+  }
+}
+
+fn coming_dates(editor: Editor, preview: Preview, today: Day) {
+  ui.column(width: :fill, () => {
+    ui.with_size((columns, rows) => {
+      count = calendars.capacity(columns, rows)
+      page = match preview {
+        :ready(change) => preview_page(change, today, editor.page, count)
+        :mistaken(_) => calendars.Page {
+          months: calendars.months_from(days.month_of(today), count),
+        }
+      }
+
+      calendars.show(page, today)
+    })
+
+    calendars.legend([:meeting, :holiday])
+  })
+}
+
+fn preview_page(change: Change, today: Day, page: Size, count: Size) -> calendars.Page {
+  months = calendars.months_with_meetings(change.draft, days.month_of(today), (page + 1) * count)
+  calendars.marked(months.last_items(count), change.draft)
+}
+
+fn summary(preview: Preview, today: Day) {
+  match preview {
+    :mistaken(mistake) =>
+      ui.text("{mistake.field.label}: {mistake.message}", style: ui.theme().error)
+    :ready(change) => {
+      ui.text(english.describe(change.draft.schedule, change.from).join("\n"), style: Style {
+        bold: true,
+      })
+
+      ui.text(english.outlook(change.draft, today))
+    }
+  }
+}

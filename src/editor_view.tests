@@ -1,0 +1,45 @@
+import ./helpers { all_dates, down, january, left, right, up }
+
+data Typed { screen: Text, focus: Text?, outcome: Outcome? }
+
+// Types into a new form on Wednesday 6 January 2027.
+fn after_typing(keys: Str) -> Typed {
+  var editor = Editor.new(january(6)), session = ui.Session.new((80, 24)), outcome: Outcome? = none
+  session.send_keys(keys)
+  frame = session.render((edit provider) => with ui.View = edit provider {
+    if show(edit editor, january(6)) is some(done) { outcome = done }
+  })
+
+  Typed { screen: frame.text(), focus: session.focused_name(), outcome }
+}
+
+const last_working_day = "Committee{down}{down}{right}{down}{down}{right}{down} {left} "
+
+test "the last working day of each month is restated and marked" {
+  screen = after_typing(last_working_day).screen
+  expect screen.contains("The last working day of each month, from 6 Jan 2027, with no end.")
+  expect screen.contains("The next meeting is on Fri 29 Jan 2027.")
+  expect ["29*", "26*", "31*", "30*"].all(mark => screen.contains(mark))
+}
+
+test "Enter submits the series from any field" {
+  keys = "{last_working_day}{down}{left}{down}\x153{each("", up, down)}\r"
+  expect after_typing(keys).outcome is some(:submitted(change))
+    and change.draft.title == "Committee"
+    and all_dates(change.draft) == "29 Jan, 26 Feb, 31 Mar"
+}
+
+test "a mistake is explained, and Enter goes to it" {
+  typed = after_typing("{down}x{down}{down}\r")
+  expect typed.screen.contains("Starts: Type a date such as")
+  expect typed.focus == "start" and typed.outcome is none
+}
+
+test "a series can't end before it starts" {
+  expect after_typing("{up}{up}{up}{right}{down}1 Jan 2027").screen.contains("is before the start")
+}
+
+test "Page Down shows later months" {
+  expect after_typing("\x1b[6~").screen.contains("August 2027")
+  expect after_typing("\x1b[6~\x1b[5~\x1b[5~").screen.contains("January 2027")
+}
