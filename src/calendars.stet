@@ -50,7 +50,7 @@ pub fn marked(take months: List<Month>, series: Series, before: Series? = none) 
   first = days.month_start(months[0])
   last = days.month_end(months[months.size - 1])
   held = Set.of(series.dates(first, last))
-  was_held = if before is some(earlier) { Set.of(earlier.dates(first, last)) } else { held }
+  was_held = if before is some(earlier) { Set.of(earlier.dates(first, last)) } else { copy held }
 
   var marks = Map<Day, Mark>()
   for month in months {

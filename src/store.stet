@@ -31,10 +31,10 @@ data SavedPart {
 
 type SavedEnding = never_ends | on(Date) | after(Count)
 
-pub type Problem =
-  | damaged(LogLine)
-  // The file no longer holds the series that the change was made to. This is what it does hold.
-  | changed(Series)
+pub data Damaged { reason: LogLine }
+
+// The file no longer holds the series that the change was made to, but `found`.
+pub data Changed { found: Series }
 
 // Returns none if there's no file yet.
 pub fn load(path: Path) -> Series? {
@@ -47,7 +47,7 @@ pub fn save(path: Path, before: Series?, after: Series) {
   io.update(path, wait: 2s, contents => {
     if contents is some(bytes) {
       found = decode(bytes)
-      if found != before { fail Problem.changed(found) }
+      if found != before { fail Changed { found } }
     }
 
     encode(after).into_bytes()
@@ -86,9 +86,9 @@ fn saved_part(part: Part) -> SavedPart {
 }
 
 fn decode(contents: [u8]) -> Series {
-  saved = json.decode_saved<SavedSeries>(contents) catch e { fail Problem.damaged("{e}") }
+  saved = json.decode_saved<SavedSeries>(contents) catch e { fail Damaged { reason: "{e}" } }
   schedule = Schedule.of(saved.parts.map(part => read_part(part)))
-    else fail Problem.damaged("its parts are missing or out of order")
+    else fail Damaged { reason: "its parts are missing or out of order" }
   Series {
     title: saved.title,
     schedule,
@@ -112,7 +112,7 @@ fn read_part(saved: SavedPart) -> Part {
       :after(count) => :after(count)
     },
     holidays: holidays.parse(saved.holidays) catch e {
-      fail Problem.damaged("the holiday {e.entry} isn't a date")
+      fail Damaged { reason: "the holiday {e.entry} isn't a date" }
     },
     on_holiday: saved.on_holiday,
   }

@@ -52,8 +52,8 @@ test "a damaged file is refused, and never overwritten" {
     sample.replace(`"from":"2027-01-20",`, ""),
     sample.replace("26 Feb", "30 Feb"),
   )
-  expect load_text(damaged) fails Problem.damaged(_)
-  expect save("club.json", none, four_tuesdays()) fails Problem.damaged(_)
+  expect load_text(damaged) fails Damaged { .. }
+  expect save("club.json", none, four_tuesdays()) fails Damaged { .. }
   expect Fs.files["club.json"] == damaged
 }
 
@@ -61,7 +61,7 @@ test "a save doesn't overwrite someone else's change" {
   var theirs = four_tuesdays()
   theirs.cancel(january(5))
   save("club.json", none, theirs)
-  expect save("club.json", four_tuesdays(), four_tuesdays()) fails Problem.changed(_)
-  expect save("club.json", none, four_tuesdays()) fails Problem.changed(_)
+  expect save("club.json", four_tuesdays(), four_tuesdays()) fails Changed { found: theirs }
+  expect save("club.json", none, four_tuesdays()) fails Changed { found: theirs }
   expect load("club.json") == theirs
 }
