@@ -3,6 +3,7 @@ import io
 import ./change { Change }
 import ./days { Day }
 import ./editor { Editor }
+import ./form
 import ./series { Series }
 import ./store
 
@@ -17,6 +18,8 @@ pub type App {
   pub readonly saved: Series?,
   pub mode: Mode,
   pub cursor: Day,
+  // What's been typed, while the user is being asked for a date to go to.
+  pub sought_date: Text? = none,
   pub notice: Notice? = none,
 }
 
@@ -34,6 +37,26 @@ fn nearest_meeting(series: Series, day: Day) -> Day {
 
 // Only the first form is shown without a series.
 pub fn App.series(self) -> read Series { @saved else panic("a series has been saved") }
+
+// The cursor stays where it is at either end of the calendar.
+pub fn App.step_days(edit self, count: Int) { @cursor = Day.of(@cursor + count) else @cursor }
+
+pub fn App.step_months(edit self, count: Int) {
+  if days.date(@cursor).plus_months(count) is some(date) { @cursor = date.day_number() }
+}
+
+pub fn App.go_to_next_meeting(edit self) {
+  @cursor = @series().meeting_after(@cursor) else return @warn("There's no later meeting.")
+}
+
+pub fn App.go_to_previous_meeting(edit self) {
+  @cursor = @series().meeting_before(@cursor) else return @warn("There's no earlier meeting.")
+}
+
+pub fn App.go_to(edit self, typed: Str) {
+  @cursor = days.parse(typed) else return @warn(form.date_advice)
+  @sought_date = none
+}
 
 pub fn App.submit(edit self, change: Change) {
   series = change.finished() else panic("a new series has no exceptions")

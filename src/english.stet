@@ -1,6 +1,7 @@
 // Restates rules and exceptions in plain English.
 import time
 import ./days { Day }
+import ./holidays { is_holiday }
 import ./pattern { DaysOfMonth, Pattern, Positions, Weekdays }
 import ./rule { Ending, Rule }
 import ./schedule { Schedule }
@@ -106,6 +107,27 @@ pub fn outlook(series: Series, today: Day) -> Text {
     dates => "That's {dates.size.with_commas()} meetings, from {days.full_text(dates[0])} "
       + "to {days.full_text(dates[dates.size - 1])}."
   }
+}
+
+// Says why a meeting isn't on its usual day, or nothing if it is.
+pub fn meeting_note(series: Series, day: Day) -> Text {
+  if series.moved.get(day) is some(planned) { return "Moved from {days.full_text(planned)}" }
+  rule = series.schedule.rule_on(day)
+  if rule.pattern.is_due(rule.holidays, day) { return "" }
+  holiday = rule.holiday_behind(day) else return ""
+  "In place of the holiday on {days.full_text(holiday)}"
+}
+
+// Says what happens on this day.
+pub fn day_text(series: Series, day: Day) -> Text {
+  date = days.full_text(day)
+  if series.has_meeting_on(day) {
+    note = meeting_note(series, day)
+    return if note.is_empty() { "{date}: a meeting." } else { "{date}: a meeting. {note}." }
+  }
+
+  if series.exception_on(day) is some(exception) { return exception_text(exception) }
+  if is_holiday(series.schedule.rule_on(day).holidays, day) { "{date}: a holiday." } else { date }
 }
 
 // Such as "The meeting of Tue 9 Mar 2027 was cancelled."

@@ -41,3 +41,19 @@ test "each part of a split series says when it applies" {
 test "any rule can be restated" (rule: Rule, from: Day) {
   expect describe(Schedule.new(rule).revised_from(from, Revision {}), from).size == 1
 }
+
+test "a day's text says why a meeting is or isn't there" {
+  rule = Rule { ..tuesdays(), holidays: [:yearly(1, 5)], on_holiday: :later }
+  var series = Series { title: "", schedule: Schedule.new(rule) }
+  series.move(january(12), january(14))
+  series.cancel(january(19))
+  expect [5, 6, 12, 14, 19, 26, 27].map(day => day_text(series, january(day))) == [
+    "Tue 5 Jan 2027: a holiday.",
+    "Wed 6 Jan 2027: a meeting. In place of the holiday on Tue 5 Jan 2027.",
+    "The meeting of Tue 12 Jan 2027 was moved to Thu 14 Jan 2027.",
+    "Thu 14 Jan 2027: a meeting. Moved from Tue 12 Jan 2027.",
+    "The meeting of Tue 19 Jan 2027 was cancelled.",
+    "Tue 26 Jan 2027: a meeting.",
+    "Wed 27 Jan 2027",
+  ]
+}

@@ -75,6 +75,10 @@ pub fn Series.previous_meeting(self, from: Day) -> Day? {
   }
 }
 
+pub fn Series.meeting_after(self, day: Day) -> Day? { @next_meeting(try Day.of(day + 1)) }
+
+pub fn Series.meeting_before(self, day: Day) -> Day? { @previous_meeting(try Day.of(day - 1)) }
+
 pub fn Series.has_end(self) -> Bool { @schedule.last_rule().ending is not :never_ends }
 
 // Lists them in the order that they were planned.

@@ -3,7 +3,7 @@ import extra/term_ui as ui
 import extra/tui { Style }
 import ./app { App }
 import ./editor_view
-import ./english
+import ./overview
 
 // This runs several times for each key, so it changes the state only inside a handler.
 pub fn show(edit app: App) {
@@ -13,7 +13,7 @@ pub fn show(edit app: App) {
   })
 
   match app.mode {
-    :browsing => overview(app)
+    :browsing => overview.show(edit app)
     :editing(_) => form(edit app)
   }
 
@@ -31,12 +31,4 @@ fn form(edit app: App) {
     :submitted(change) => app.submit(change)
     :abandoned => if app.saved is none { ui.quit() } else { app.mode = :browsing }
   }
-}
-
-fn overview(app: App) {
-  ui.panel(app.series().title, height: :fill, () => {
-    ui.text(english.describe(app.series().schedule, app.cursor).join("\n"))
-  })
-
-  if ui.is_pressed(:char('q')) { ui.quit() }
 }

@@ -1,6 +1,6 @@
 // These tests type into the whole interface, with a fake disk, on Wednesday 6 January 2027.
 import system { FakeDisk }
-import ./helpers { all_dates, four_tuesdays, january }
+import ./helpers { all_dates, down, four_tuesdays, january, left, right, up }
 import ./store
 
 with Fs, Disk, FileInfo, FileControl = FakeDisk.new()
@@ -51,4 +51,33 @@ test "a series that someone else saved meanwhile is shown, and not overwritten" 
   screen = user.press("Bridge club\r")
   expect screen.contains("the file has changed") and screen.contains("Chess club")
   expect store.load("club.json") == four_tuesdays()
+}
+
+// Opens a series that meets on 5, 12, 19 and 26 January. The cursor starts on the 12th.
+fn secretary(size: (Int, Int) = (80, 24)) -> User {
+  store.save("club.json", none, four_tuesdays())
+  User.new(size)
+}
+
+test "a saved series opens at its next meeting" {
+  var user = secretary()
+  screen = user.press("")
+  expect screen.contains("Tue 12 Jan 2027: a meeting.") and screen.contains("25 26*27")
+  expect screen.contains("Tue 26 Jan 2027") and not screen.contains("Tue 5 Jan 2027")
+}
+
+test "the cursor goes by days, weeks, months and meetings" {
+  var user = secretary()
+  expect user.press("{right}{down}{down}{up}").contains("Wed 20 Jan 2027")
+  expect user.press("nn").contains("no later meeting") and user.app.cursor == january(26)
+  expect user.press("pppp").contains("no earlier meeting") and user.app.cursor == january(5)
+  expect user.press("\x1b[5~").contains("December 2026")
+  expect user.press("t\x1b[6~").contains("Sat 6 Feb 2027")
+}
+
+test "g goes to any date, and the cursor stops at the calendar's ends" {
+  var user = secretary()
+  expect user.press("gsoon\r").contains("Type a date such as")
+  expect user.press("\x1531 Dec 9999\r{right}{down}\x1b[6~n").contains("Fri 31 Dec 9999")
+  expect user.press("g0000-01-01\r{left}{up}\x1b[5~p").contains("Sat 1 Jan 0000")
 }

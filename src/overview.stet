@@ -1,0 +1,86 @@
+// The screen of a saved series, with a cursor on its calendars.
+import extra/term_ui as ui
+import extra/tui { Style }
+import ./app { App }
+import ./calendars
+import ./days { Day, Month }
+import ./english
+import ./series { Series }
+
+const side_width = 35
+
+pub fn show(edit app: App) {
+  ui.row(height: :fill, gap: 1, () => {
+    ui.column(width: :fixed(side_width), () => side_panels(app.series(), app.cursor))
+    months(app)
+  })
+
+  ui.column(padding: (1, 0), () => {
+    ui.label(english.day_text(app.series(), app.cursor), style: Style { bold: true })
+    ui.text(help, style: ui.theme().muted)
+  })
+
+  cursor_keys(edit app)
+  if is_typed('q') { ui.quit() }
+  if app.sought_date is not none { go_to_dialog(edit app) }
+}
+
+const help = "Arrows, PgUp/PgDn  n/p next/previous meeting  t today  g go to  q quit"
+
+fn is_typed(letter: Char) -> Bool { ui.is_pressed(:char(letter)) }
+
+fn side_panels(series: Series, cursor: Day) {
+  ui.panel(series.title, height: :at_most(13), () => {
+    ui.text(english.describe(series.schedule, cursor).join("\n\n"))
+  })
+
+  ui.panel("Next meetings", height: :fill, () => ui.with_size((_, rows) => {
+    var from = cursor
+    for _ in 0..rows {
+      day = series.next_meeting(from) else return ui.label("No more.", style: ui.theme().muted)
+      remark = if series.moved.has(day) { "  moved" } else { "" }
+      ui.label("{days.full_text(day)}{remark}")
+      from = Day.of(day + 1) else break
+    }
+  }))
+}
+
+fn months(app: App) {
+  ui.column(width: :fill, () => {
+    ui.with_size((columns, rows) => {
+      // The months turn a page at a time, and one page begins with this month.
+      count = calendars.capacity(columns, rows)
+      month = days.month_of(app.cursor)
+      first = Month(max(month - (month - days.month_of(app.today)).floor_mod(count), 0))
+      page = calendars.marked(calendars.months_from(first, count), app.series())
+      calendars.show(page, app.today, if app.sought_date is none { app.cursor } else { none })
+    })
+
+    calendars.legend([:meeting, :moved_here, :vacated, :holiday])
+  })
+}
+
+fn cursor_keys(edit app: App) {
+  if ui.is_pressed(:left) { app.step_days(-1) }
+  if ui.is_pressed(:right) { app.step_days(1) }
+  if ui.is_pressed(:up) { app.step_days(-7) }
+  if ui.is_pressed(:down) { app.step_days(7) }
+  if ui.is_pressed(:page_up) { app.step_months(-1) }
+  if ui.is_pressed(:page_down) { app.step_months(1) }
+  if is_typed('n') { app.go_to_next_meeting() }
+  if is_typed('p') { app.go_to_previous_meeting() }
+  if is_typed('t') { app.cursor = app.today }
+  if is_typed('g') { app.sought_date = "" }
+}
+
+fn go_to_dialog(edit app: App) {
+  ui.dialog("go to", "Go to a date", () => {
+    edit typed = app.sought_date else return
+    if ui.text_input("date", edit typed, placeholder: days.text(app.today)) {
+      app.go_to(copy typed)
+    }
+
+    ui.label("Enter go  Esc cancel", style: ui.theme().muted)
+    if ui.is_pressed(:escape) { app.sought_date = none }
+  })
+}
