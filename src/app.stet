@@ -4,10 +4,10 @@ import ./change { Change }
 import ./days { Day }
 import ./editor { Editor }
 import ./form
-import ./series { Series }
+import ./series { Refusal, Series }
 import ./store
 
-pub type Mode = browsing | editing(Editor)
+pub type Mode = browsing | moving(from: Day) | editing(Editor)
 
 pub data Notice { text: Text, is_error: Bool = false }
 
@@ -16,6 +16,8 @@ pub type App {
   pub readonly today: Day,
   // What the file holds. There's none until the first form is saved.
   pub readonly saved: Series?,
+  // What it held before each of this session's changes.
+  history: List<Frozen<Series>> = [],
   pub mode: Mode,
   pub cursor: Day,
   // What's been typed, while the user is being asked for a date to go to.
@@ -58,12 +60,48 @@ pub fn App.go_to(edit self, typed: Str) {
   @sought_date = none
 }
 
+pub fn App.begin_move(edit self) {
+  if not @series().has_meeting_on(@cursor) { return @warn(Refusal.no_meeting.message) }
+  @mode = :moving(@cursor)
+}
+
+pub fn App.move_to_cursor(edit self, from: Day) {
+  var series = copy @series()
+  series.move(from, @cursor) catch refusal { return @warn(refusal.message) }
+  _ = @apply(series, "Moved, and saved.")
+}
+
+pub fn App.cancel_meeting(edit self) {
+  var series = copy @series()
+  series.cancel(@cursor) catch refusal { return @warn(refusal.message) }
+  _ = @apply(series, "Cancelled, and saved.")
+}
+
+pub fn App.restore_meeting(edit self) {
+  var series = copy @series()
+  series.restore(@cursor) catch refusal { return @warn(refusal.message) }
+  _ = @apply(series, "Restored, and saved.")
+}
+
+pub fn App.undo(edit self) {
+  earlier: Series = copy @history.last() else return @warn("There's nothing to undo.")
+  if @save(earlier, "Undone, and saved.") { _ = @history.pop() }
+}
+
 pub fn App.submit(edit self, change: Change) {
   series = change.finished() else panic("a new series has no exceptions")
-  if @save(series, "Saved.") { @cursor = nearest_meeting(series, @cursor) }
+  if @apply(series, "Saved.") { @cursor = nearest_meeting(series, @cursor) }
 }
 
 pub fn App.warn(edit self, message: Str) { @notice = Notice { text: message, is_error: true } }
+
+// Saves a change that can be undone.
+fn App.apply(edit self, series: Series, message: Str) -> Bool {
+  before = @saved
+  if not @save(series, message) { return false }
+  if before is some(earlier) and earlier != series { @history.push(Frozen.of(earlier)) }
+  true
+}
 
 // Every change goes through here, and takes effect only once it's in the file. If the disk fails,
 // the mode is left as it is, so that the user can try again.
@@ -73,7 +111,8 @@ fn App.save(edit self, series: Series, message: Str) -> Bool {
       io.Error(error) => @warn("Not saved: {error}")
       store.Damaged(damage) => @warn("Not saved, since the file is damaged: {damage.reason}")
       store.Changed(changed) => {
-        (@saved, @mode) = (changed.found, :browsing)
+        // An undo would take the other program's change with it.
+        (@saved, @mode, @history) = (changed.found, :browsing, [])
         @warn("Not saved: the file has changed. This is what it holds now, so check and try again.")
       }
     }

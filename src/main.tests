@@ -1,7 +1,8 @@
 // These tests run the real main on a simulated machine, where it's Monday 1 March 2027.
+import json
 import extra/tui
 import server/scenarios {
-  HostProcess, becomes_true, read_file, run_command, start_command, write_file,
+  HostProcess, becomes_true, power_loss, wait, read_file, run_command, start_command, write_file,
 }
 
 fn on_machine(scene: fn()) { scenarios.run(main, autostart: false, scene) }
@@ -29,6 +30,54 @@ test "a series is there the next time" with scenarios {
     press(second, "", "Chess club")
     second.type_text("\x03")
     expect second.wait_for_exit(5s) == 130
+  })
+}
+
+const four_mondays = "Chess club\t\t\t\t\t\x1b[D\t\x154\r"
+
+fn create_series() {
+  program = start_command("", has_terminal: true)
+  press(program, four_mondays, "Saved.")
+  program.type_text("q")
+  expect program.wait_for_exit(5s) == 0
+}
+
+fn vacated_count() -> Int {
+  json.parse(read_file("meetings.json") else panic("it was saved")).at("vacated").items().count()
+}
+
+test "of two changes at the same moment, one is saved and the other is told so" with scenarios {
+  on_machine(() => {
+    create_series()
+    copies = [start_command("", has_terminal: true), start_command("", has_terminal: true)]
+    press(copies[0], "", "Chess club")
+    press(copies[1], "n", "Mon 8 Mar 2027: a meeting")
+    simulate(only: [], () => {
+      for program in copies { program.type_text("c") }
+      wait(5s)
+    })
+
+    expect copies.count(program => screen(program).contains("Cancelled, and saved.")) == 1
+    expect copies.count(program => screen(program).contains("the file has changed")) == 1
+    expect vacated_count() == 1
+  })
+}
+
+test "whatever fails, the file is whole, and has any change that was shown as saved"
+    with scenarios {
+  on_machine(() => {
+    create_series()
+    program = start_command("", has_terminal: true)
+    press(program, "", "Chess club")
+    simulate(() => {
+      program.type_text("c")
+      wait(5s)
+    })
+
+    was_shown = program.terminal_output().contains("Cancelled, and saved.")
+    power_loss()
+    expect vacated_count() == 1 or (vacated_count() == 0 and not was_shown)
+    press(start_command("", has_terminal: true), "", "Chess club")
   })
 }
 

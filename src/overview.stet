@@ -9,6 +9,12 @@ import ./series { Series }
 
 const side_width = 35
 
+const moving_help = "Arrows, PgUp/PgDn  t today  g go to  Enter move it here  Esc leave it"
+const browsing_help = """
+  Arrows, PgUp/PgDn  n/p next/previous meeting  t today  g go to  u undo  q quit
+  This day: m move  c cancel  r restore
+  """
+
 pub fn show(edit app: App) {
   ui.row(height: :fill, gap: 1, () => {
     ui.column(width: :fixed(side_width), () => side_panels(app.series(), app.cursor))
@@ -17,15 +23,21 @@ pub fn show(edit app: App) {
 
   ui.column(padding: (1, 0), () => {
     ui.label(english.day_text(app.series(), app.cursor), style: Style { bold: true })
-    ui.text(help, style: ui.theme().muted)
+    if app.mode is :moving(from) {
+      ui.text(
+        "Choose a new day for the meeting of {days.full_text(from)}.",
+        style: ui.theme().focus,
+      )
+      ui.text(moving_help, style: ui.theme().muted)
+    } else {
+      ui.text(browsing_help, style: ui.theme().muted)
+    }
   })
 
   cursor_keys(edit app)
-  if is_typed('q') { ui.quit() }
+  if app.mode is :moving(from) { moving_keys(edit app, from) } else { browsing_keys(edit app) }
   if app.sought_date is not none { go_to_dialog(edit app) }
 }
-
-const help = "Arrows, PgUp/PgDn  n/p next/previous meeting  t today  g go to  q quit"
 
 fn is_typed(letter: Char) -> Bool { ui.is_pressed(:char(letter)) }
 
@@ -71,6 +83,19 @@ fn cursor_keys(edit app: App) {
   if is_typed('p') { app.go_to_previous_meeting() }
   if is_typed('t') { app.cursor = app.today }
   if is_typed('g') { app.sought_date = "" }
+}
+
+fn browsing_keys(edit app: App) {
+  if is_typed('m') { app.begin_move() }
+  if is_typed('c') { app.cancel_meeting() }
+  if is_typed('r') { app.restore_meeting() }
+  if is_typed('u') { app.undo() }
+  if is_typed('q') { ui.quit() }
+}
+
+fn moving_keys(edit app: App, from: Day) {
+  if ui.is_pressed(:enter) { app.move_to_cursor(from) }
+  if ui.is_pressed(:escape) { (app.mode, app.cursor) = (:browsing, from) }
 }
 
 fn go_to_dialog(edit app: App) {

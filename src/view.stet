@@ -13,7 +13,7 @@ pub fn show(edit app: App) {
   })
 
   match app.mode {
-    :browsing => overview.show(edit app)
+    :browsing | :moving(_) => overview.show(edit app)
     :editing(_) => form(edit app)
   }
 

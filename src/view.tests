@@ -81,3 +81,47 @@ test "g goes to any date, and the cursor stops at the calendar's ends" {
   expect user.press("\x1531 Dec 9999\r{right}{down}\x1b[6~n").contains("Fri 31 Dec 9999")
   expect user.press("g0000-01-01\r{left}{up}\x1b[5~p").contains("Sat 1 Jan 0000")
 }
+
+test "a meeting is moved to the day that's chosen, and restored" {
+  var user = secretary()
+  expect user.press("m").contains("Choose a new day for the meeting of Tue 12 Jan 2027")
+  expect user.press("{down}\r").contains("already a meeting on that day")
+  screen = user.press("{right}\r")
+  expect screen.contains("11 12x13") and screen.contains("18 19*20>21")
+  expect saved_dates() == "5 Jan, 19 Jan, 20 Jan, 26 Jan"
+
+  _ = user.press("r")
+  expect store.load("club.json") == four_tuesdays()
+}
+
+test "Esc leaves a meeting where it is" {
+  var user = secretary()
+  expect user.press("m{right}{escape}\r").contains("Tue 12 Jan 2027: a meeting.")
+  expect store.load("club.json") == four_tuesdays()
+  expect user.press("{right}{each("m", "c")}").contains("no meeting on that day")
+}
+
+test "changes are undone one at a time" {
+  var user = secretary()
+  _ = user.press("cnc")
+  expect saved_dates() == "5 Jan, 26 Jan"
+  _ = user.press("u")
+  expect saved_dates() == "5 Jan, 19 Jan, 26 Jan"
+  expect user.press("uu").contains("nothing to undo") and store.load("club.json") == four_tuesdays()
+}
+
+test "a change that isn't saved isn't shown" {
+  var user = secretary()
+  Fs.free_bytes = 0
+  screen = user.press("c")
+  expect screen.contains("Not saved") and screen.contains("11 12*13")
+}
+
+test "an undo doesn't take back someone else's change" {
+  var user = secretary(), other = User.new()
+  _ = user.press("c")
+  expect other.press("nc").contains("the file has changed")
+  _ = other.press("c")
+  expect user.press("u").contains("the file has changed")
+  expect user.press("u").contains("nothing to undo") and saved_dates() == "5 Jan, 26 Jan"
+}
