@@ -2,13 +2,18 @@
 import ./change { Change }
 import ./days { Day, Weekday }
 import ./form { Field, Form, Mistake }
-import ./pattern { Position }
-import ./rule { Revision, Rule }
+import ./pattern { Pattern, Position }
+import ./rule { Ending, Revision, Rule }
 import ./schedule { Schedule }
 import ./series { Series }
 
+// A saved series that's being changed from a day onward. `shown` is what the form said at first.
+pub data Subject { series: Series, from: Day, shown: Rule }
+
 pub data Editor {
   form: Form,
+  // There's none for a new series.
+  subject: Subject? = none,
   weekday_cursor: Weekday = :monday,
   position_cursor: Position = :first,
   // How many screens of calendars have been turned past.
@@ -17,16 +22,75 @@ pub data Editor {
 
 pub fn Editor.new(today: Day) -> Editor { Editor { form: Form.new(today) } }
 
-pub fn Editor.fields(self) -> List<Field> { Field.all.filter(field => @form.uses(field)) }
+// Opens the form on the series from this day onward, or on all of it for `days.first_day`.
+pub fn Editor.of(series: Series, from: Day) -> Editor {
+  // The pattern is the one in force on that day, but the ending is the series' own.
+  var rule = Rule { ..series.schedule.rule_on(from), ending: series.schedule.last_rule().ending }
+  rule.pattern.start = restart(rule.pattern, from)
+  form = Form.of(series.title, rule)
+  shown = form.rule() catch _ { panic("a form that's filled in from a rule has no mistake") }
+  Editor { form, subject: Subject { series, from, shown } }
+}
+
+// Returns the first day from `from` on that the pattern could start from with no change of rhythm,
+// so that a fortnightly meeting keeps its weeks when only its weekday is edited.
+fn restart(pattern: Pattern, from: Day) -> Day {
+  for day in max(from, pattern.start)..=days.last_day {
+    if pattern.is_in_active_period(day) { return day }
+  }
+
+  pattern.start
+}
+
+// Returns the day from which the form applies, unless it applies to the whole series.
+pub fn Editor.onward_from(self) -> Day? {
+  if @subject is some(subject) and subject.from > days.first_day { subject.from } else { none }
+}
+
+// The name belongs to the earlier meetings too, so it can't be changed from a day onward.
+pub fn Editor.fields(self) -> List<Field> {
+  Field.all.filter(field => @form.uses(field) and (field is not :title or @onward_from() is none))
+}
 
 pub fn Editor.change(self) -> Change fails Mistake {
   rule = @form.rule()
+  subject = @subject else {
+    check_ending_follows_start(rule)
+    return Change.new(
+      Series { title: @title(), schedule: Schedule.new(rule) },
+      days.first_day,
+      Revision {},
+    )
+  }
+
+  revision = Revision.between(subject.shown, rule)
+  if revision.ending is some(ending) {
+    if subject.from == days.first_day {
+      check_ending_follows_start(rule)
+    } else {
+      check_ending_spares_earlier(subject, ending)
+    }
+  }
+
+  Change.new(Series { ..subject.series, title: @title() }, subject.from, revision)
+}
+
+fn check_ending_follows_start(rule: Rule) {
   if rule.ending.has_passed(rule.pattern.start, 0) {
     fail Mistake { field: :last_date, message: "The last date is before the start." }
   }
+}
 
-  series = Series { title: @title(), schedule: Schedule.new(rule) }
-  Change.new(series, days.first_day, Revision {})
+// The earlier meetings would stay regardless, so the series wouldn't end where the form said.
+fn check_ending_spares_earlier(subject: Subject, ending: Ending) {
+  earlier = subject.series.schedule.planned(days.first_day, Day(subject.from - 1))
+  last = earlier.last() else return
+  if not ending.has_passed(last, earlier.size - 1) { return }
+  fail Mistake {
+    field: if ending is :after(_) { :count } else { :last_date },
+    message: "That's too soon for the {earlier.size.with_noun("meeting", "meetings")} up to "
+      + "{days.text(last)}, which this change leaves alone.",
+  }
 }
 
 fn Editor.title(self) -> Text {

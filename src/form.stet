@@ -65,6 +65,47 @@ pub fn Form.new(start: Day) -> Form {
   }
 }
 
+// A form that's filled in with this rule.
+pub fn Form.of(title: Str, rule: Rule) -> Form {
+  var form = Form {
+    ..Form.new(rule.pattern.start),
+    title,
+    interval: "{rule.pattern.interval}",
+    holidays: holidays.text(rule.holidays),
+    on_holiday: rule.on_holiday,
+  }
+
+  match rule.pattern.repeat {
+    :daily => form.frequency = :daily
+    :weekly(weekdays) => (form.frequency, form.weekdays) = (:weekly, weekdays)
+    :monthly(chosen) => {
+      form.frequency = :monthly
+      form.set_days_of_month(chosen)
+    }
+    :yearly(month, chosen) => {
+      (form.frequency, form.month) = (:yearly, month)
+      form.set_days_of_month(chosen)
+    }
+  }
+
+  match rule.ending {
+    :never_ends => form.ending_kind = :never_ends
+    :on(last) => (form.ending_kind, form.last_date) = (:on_date, days.text(last))
+    :after(count) => (form.ending_kind, form.count) = (:after_count, "{count}")
+  }
+
+  form
+}
+
+fn Form.set_days_of_month(edit self, chosen: DaysOfMonth) {
+  match chosen {
+    :numbered(number) => (@day_kind, @day_number) = (:numbered, "{number}")
+    :weekdays(positions, weekdays) =>
+      (@day_kind, @positions, @weekdays) = (:weekdays, positions, weekdays)
+    :working_days(positions) => (@day_kind, @positions) = (:working_days, positions)
+  }
+}
+
 // Whether the field matters, given the choices in the others.
 pub fn Form.uses(self, field: Field) -> Bool {
   is_by_month = @frequency is :monthly | :yearly

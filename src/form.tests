@@ -1,4 +1,5 @@
 import ./helpers { january }
+import ./model { SampleRule }
 
 test "a new form meets on its first day, at any frequency" (day: Day, frequency: Frequency) {
   day_kind: DayKind = each(:numbered, :weekdays)
@@ -45,4 +46,9 @@ test "a mistake names its field" {
 test "a hidden field is never the mistake" (generated: Form) {
   form = Form { ..generated, start: "6 Jan 2027", interval: "1", holidays: "" }
   if mistaken_field(form) is some(field) { expect form.uses(field) }
+}
+
+test "a form that's filled in from a rule gives that rule's dates" (sample: SampleRule) {
+  expect model.expected_dates(Form.of("", sample.rule()).rule())
+    == model.expected_dates(sample.rule())
 }
