@@ -1,9 +1,11 @@
 // The state of the interface, and what the user can do to it.
 import io
-import ./change { Change }
+import ./change { Answer, Change }
 import ./days { Day }
 import ./editor { Editor }
 import ./form
+import ./holidays { Holiday, is_holiday }
+import ./rule { Revision }
 import ./series { Refusal, Series }
 import ./store
 
@@ -20,6 +22,8 @@ pub type App {
   history: List<Frozen<Series>> = [],
   pub mode: Mode,
   pub cursor: Day,
+  // A change that's waiting for the user's answers. It has at least one question.
+  pub readonly review: Change? = none,
   // What's been typed, while the user is being asked for a date to go to.
   pub sought_date: Text? = none,
   pub notice: Notice? = none,
@@ -88,10 +92,50 @@ pub fn App.undo(edit self) {
   if @save(earlier, "Undone, and saved.") { _ = @history.pop() }
 }
 
-pub fn App.submit(edit self, change: Change) {
-  series = change.finished() else panic("a new series has no exceptions")
-  if @apply(series, "Saved.") { @cursor = nearest_meeting(series, @cursor) }
+pub fn App.edit_whole_series(edit self) { @mode = :editing(Editor.of(@series(), days.first_day)) }
+
+pub fn App.edit_from_cursor(edit self) {
+  // A split here would leave an empty part behind.
+  if @cursor <= @series().schedule.earliest_start() and @series().meeting_before(@cursor) is none {
+    return @edit_whole_series()
+  }
+
+  @mode = :editing(Editor.of(@series(), @cursor))
 }
+
+// Makes the cursor's day a holiday for the whole series, or an ordinary day again.
+pub fn App.toggle_holiday(edit self) {
+  holidays = @series().schedule.rule_on(@cursor).holidays
+  holiday = Holiday.once(@cursor)
+  revision = if holidays.has(holiday) {
+    Revision { removed_holidays: [holiday] }
+  } else if is_holiday(holidays, @cursor) {
+    return @warn("That holiday comes every year. Press e or f to edit the list.")
+  } else {
+    Revision { added_holidays: [holiday] }
+  }
+
+  @submit(Change.new(@series(), days.first_day, revision))
+}
+
+// Saves the change, or holds it for review if it has questions left.
+pub fn App.submit(edit self, take change: Change) {
+  series = change.finished() else {
+    @review = change
+    return
+  }
+
+  is_new = @saved is none
+  if @apply(series, "Saved.") and is_new { @cursor = nearest_meeting(series, @today) }
+}
+
+pub fn App.answer(edit self, answer: Answer) {
+  var change = @review.take() else panic("a question is being asked")
+  change.answer(answer)
+  @submit(change)
+}
+
+pub fn App.abandon_review(edit self) { @review = none }
 
 pub fn App.warn(edit self, message: Str) { @notice = Notice { text: message, is_error: true } }
 

@@ -107,6 +107,17 @@ fn is_from(exception: Exception, from: Day) -> Bool {
   exception.planned >= from and (exception.held else from) >= from
 }
 
+// Returns the first later day on which the series had gone over to a different pattern, if this
+// change does away with that one too.
+pub fn Change.first_replaced_pattern(self) -> Day? {
+  edited = @original.schedule.rule_on(@from).pattern
+  @original.schedule.parts.first_where(part => {
+    part.from > @from
+      and part.rule.pattern != edited
+      and part.rule.pattern != @draft.schedule.rule_on(part.from).pattern
+  })?.from
+}
+
 // Whether the new pattern has a meeting of its own on the day that this one was moved to.
 pub fn Change.is_clash(self, exception: Exception) -> Bool {
   held = exception.held else return false

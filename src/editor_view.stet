@@ -25,7 +25,7 @@ const all_months: List<time.Month> = [1, 2, 3, 4, 5, 6, 7, 8, 9, 10, 11, 12]
 pub fn show(edit editor: Editor, today: Day) -> Outcome? {
   preview = Preview.ready(editor.change()) catch mistake { Preview.mistaken(mistake) }
   ui.row(height: :fill, gap: 1, () => {
-    ui.panel("New series", width: :fixed(form_width), height: :fill, () => {
+    ui.panel(heading(editor), width: :fixed(form_width), height: :fill, () => {
       fields(edit editor, if preview is :mistaken(mistake) { mistake.field } else { none })
     })
 
@@ -48,6 +48,11 @@ pub fn show(edit editor: Editor, today: Day) -> Outcome? {
   }
 
   none
+}
+
+fn heading(editor: Editor) -> Text {
+  if editor.onward_from() is some(from) { return "From {days.full_text(from)} onward" }
+  if editor.subject is none { "New series" } else { "The whole series" }
 }
 
 // A text input would take Enter for itself.
@@ -156,26 +161,32 @@ fn hint(editor: Editor, field: Field) -> Text {
 }
 
 fn coming_dates(editor: Editor, preview: Preview, today: Day) {
+  first = editor.onward_from() else today
   ui.column(width: :fill, () => {
     ui.with_size((columns, rows) => {
       count = calendars.capacity(columns, rows)
       page = match preview {
-        :ready(change) => preview_page(change, today, editor.page, count)
+        :ready(change) => preview_page(change, first, editor.page, count)
         :mistaken(_) => calendars.Page {
-          months: calendars.months_from(days.month_of(today), count),
+          months: calendars.months_from(days.month_of(first), count),
         }
       }
 
       calendars.show(page, today)
     })
 
-    calendars.legend([:meeting, :holiday])
+    if editor.subject is none {
+      calendars.legend([:meeting, :holiday])
+    } else {
+      calendars.legend([:meeting, :added, :removed, :holiday])
+    }
   })
 }
 
-fn preview_page(change: Change, today: Day, page: Size, count: Size) -> calendars.Page {
-  months = calendars.months_with_meetings(change.draft, days.month_of(today), (page + 1) * count)
-  calendars.marked(months.last_items(count), change.draft)
+fn preview_page(change: Change, first: Day, page: Size, count: Size) -> calendars.Page {
+  month = days.month_of(first)
+  months = calendars.months_with_meetings(change.draft, month, (page + 1) * count)
+  calendars.marked(months.last_items(count), change.draft, change.original)
 }
 
 fn summary(preview: Preview, today: Day) {
@@ -183,11 +194,31 @@ fn summary(preview: Preview, today: Day) {
     :mistaken(mistake) =>
       ui.text("{mistake.field.label}: {mistake.message}", style: ui.theme().error)
     :ready(change) => {
-      ui.text(english.describe(change.draft.schedule, change.from).join("\n"), style: Style {
-        bold: true,
+      paragraphs = english.describe(change.draft.schedule, change.from)
+      ui.column(height: :fill, () => {
+        ui.text(paragraphs.join("\n"), style: Style { bold: true })
+        ui.text(english.outlook(change.draft, max(today, change.from)))
       })
 
-      ui.text(english.outlook(change.draft, today))
+      sentences = cautions(change)
+      if not sentences.is_empty() {
+        ui.text(sentences.join(" "), style: Style { color: :yellow })
+      }
     }
   }
+}
+
+fn cautions(change: Change) -> List<Text> {
+  var sentences = List<Text>()
+  if change.first_replaced_pattern() is some(day) {
+    sentences.push("This replaces the other pattern that begins on {days.text(day)}.")
+  }
+
+  if not change.questions.is_empty() {
+    meetings =
+      change.questions.size.with_noun("moved or cancelled meeting", "moved or cancelled meetings")
+    sentences.push("You'll be asked about {meetings} that won't fit.")
+  }
+
+  sentences
 }

@@ -12,7 +12,7 @@ const side_width = 35
 const moving_help = "Arrows, PgUp/PgDn  t today  g go to  Enter move it here  Esc leave it"
 const browsing_help = """
   Arrows, PgUp/PgDn  n/p next/previous meeting  t today  g go to  u undo  q quit
-  This day: m move  c cancel  r restore
+  m move  c cancel  r restore  h holiday  e edit all  f edit from here
   """
 
 pub fn show(edit app: App) {
@@ -65,7 +65,11 @@ fn months(app: App) {
       month = days.month_of(app.cursor)
       first = Month(max(month - (month - days.month_of(app.today)).floor_mod(count), 0))
       page = calendars.marked(calendars.months_from(first, count), app.series())
-      calendars.show(page, app.today, if app.sought_date is none { app.cursor } else { none })
+      calendars.show(
+        page,
+        app.today,
+        if app.sought_date is none and app.review is none { app.cursor } else { none },
+      )
     })
 
     calendars.legend([:meeting, :moved_here, :vacated, :holiday])
@@ -89,6 +93,9 @@ fn browsing_keys(edit app: App) {
   if is_typed('m') { app.begin_move() }
   if is_typed('c') { app.cancel_meeting() }
   if is_typed('r') { app.restore_meeting() }
+  if is_typed('h') { app.toggle_holiday() }
+  if is_typed('e') { app.edit_whole_series() }
+  if is_typed('f') { app.edit_from_cursor() }
   if is_typed('u') { app.undo() }
   if is_typed('q') { ui.quit() }
 }

@@ -2,7 +2,10 @@
 import extra/term_ui as ui
 import extra/tui { Style }
 import ./app { App }
+import ./change { Change }
+import ./days
 import ./editor_view
+import ./english
 import ./overview
 
 // This runs several times for each key, so it changes the state only inside a handler.
@@ -17,6 +20,7 @@ pub fn show(edit app: App) {
     :editing(_) => form(edit app)
   }
 
+  if app.review is some(change) { question_dialog(edit app, change) }
   if app.notice is some(notice) {
     style = if notice.is_error { ui.theme().error } else { Style { color: :green } }
     ui.column(padding: (1, 0), () => ui.text(notice.text, style: style))
@@ -28,7 +32,60 @@ fn form(edit app: App) {
   :editing(editor) = edit app.mode else return
   outcome = editor_view.show(edit editor, today) else return
   match outcome {
-    :submitted(change) => app.submit(change)
+    // The form sees Enter even under a dialog.
+    :submitted(change) => if app.review is none { app.submit(change) }
     :abandoned => if app.saved is none { ui.quit() } else { app.mode = :browsing }
   }
+}
+
+// Each answer has a letter of its own, so that an Enter meant for the form can't drop a meeting.
+fn question_dialog(edit app: App, change: Change) {
+  exception = change.questions[0]
+  is_clash = change.is_clash(exception)
+  left = if change.questions.size > 1 {
+    " ({change.questions.size - 1} more after this)"
+  } else {
+    ""
+  }
+
+  ui.dialog("question", "This no longer fits{left}", width: :fixed(66), gap: 1, () => {
+    ui.text(english.exception_text(exception), style: Style { bold: true })
+    ui.text(
+      if is_clash {
+        "The new pattern puts another meeting on the day that it moved to."
+      } else {
+        "The new pattern has no meeting on {days.full_text(exception.planned)}."
+      }
+    )
+
+    ui.column(() => {
+      (keep, drop) = if is_clash {
+        ("Keep the move, and hold one meeting that day", "Drop the move")
+      } else if exception.held is none {
+        ("Keep the cancellation, in case that day comes back", "Drop the cancellation")
+      } else {
+        ("Keep it, as an extra meeting", "Drop the meeting")
+      }
+
+      if option('k', keep) { app.answer(:keep) }
+      if change.substitute(exception) is some(day) {
+        action = if exception.held is none {
+          "Transfer it: cancel"
+        } else {
+          "Transfer it: hold it in place of"
+        }
+
+        if option('t', "{action} {days.full_text(day)}") { app.answer(:transfer) }
+      }
+
+      if option('d', drop) { app.answer(:drop) }
+      ui.label("Esc  Go back, and change nothing")
+      if ui.is_pressed(:escape) { app.abandon_review() }
+    })
+  })
+}
+
+fn option(letter: Char, meaning: Str) -> Bool {
+  ui.label("  {letter}  {meaning}")
+  ui.is_pressed(:char(letter))
 }

@@ -125,3 +125,65 @@ test "an undo doesn't take back someone else's change" {
   expect user.press("u").contains("the file has changed")
   expect user.press("u").contains("nothing to undo") and saved_dates() == "5 Jan, 26 Jan"
 }
+
+// From the form's Starts field, these keys untick Tuesday and tick Thursday.
+const to_thursdays = "{down}{down}{down}{right} {right}{right} "
+
+test "a change from a date onward is previewed, and leaves the earlier meetings" {
+  var user = secretary()
+  screen = user.press("nf{to_thursdays}")
+  expect screen.contains("From Tue 19 Jan 2027 onward") and screen.contains("Every Thursday")
+  expect screen.contains("11 12*13 14 15") and screen.contains("18 19-20 21+22")
+  _ = user.press("\r")
+  expect saved_dates() == "5 Jan, 12 Jan, 21 Jan, 28 Jan"
+}
+
+test "f and Enter split the series, with the same dates" {
+  var user = secretary()
+  screen = user.press("f\r")
+  expect screen.contains("Saved.") and user.app.series().schedule.parts.size == 2
+  expect saved_dates() == "5 Jan, 12 Jan, 19 Jan, 26 Jan"
+}
+
+test "a change to the whole series warns that it replaces a later pattern" {
+  var user = secretary()
+  screen = user.press("nf{to_thursdays}\re{down}{down}{down}{down} ")
+  expect screen.contains("This replaces the other pattern that begins on 19 Jan 2027.")
+  _ = user.press("\r")
+  expect saved_dates() == "4 Jan, 5 Jan, 11 Jan, 12 Jan"
+}
+
+test "a moved meeting that no longer fits is put to the user before anything is saved" {
+  var user = secretary()
+  expect user.press("m{right}\re{down}{to_thursdays}").contains("asked about 1 moved or cancelled")
+  screen = user.press("\r\r\r")
+  expect screen.contains("The meeting of Tue 12 Jan 2027 was moved to Wed 13 Jan 2027.")
+  expect screen.contains("in place of Thu 14 Jan 2027")
+  expect user.press(escape).contains("Every Thursday")
+  expect saved_dates() == "5 Jan, 13 Jan, 19 Jan, 26 Jan"
+
+  (key, dates) = each(
+    ("k", "7 Jan, 13 Jan, 14 Jan, 21 Jan, 28 Jan"),
+    ("t", "7 Jan, 13 Jan, 21 Jan, 28 Jan"),
+    ("d", "7 Jan, 14 Jan, 21 Jan, 28 Jan"),
+  )
+  _ = user.press("\r{key}")
+  expect saved_dates() == dates
+}
+
+test "going back at the second question takes back the first answer" {
+  var user = secretary()
+  expect user.press("m{right}\rnce{down}{to_thursdays}\r").contains("1 more after this")
+  expect user.press("d\r").contains("was cancelled")
+  _ = user.press("{escape}\rkt")
+  expect saved_dates() == "7 Jan, 13 Jan, 14 Jan, 28 Jan"
+}
+
+test "h makes a holiday, and asks about a meeting that was moved from it" {
+  var user = secretary()
+  _ = user.press("h")
+  expect saved_dates() == "5 Jan, 19 Jan, 26 Jan, 2 Feb"
+  expect user.press("hm{right}\r{left}h").contains("no longer fits")
+  _ = user.press("k")
+  expect saved_dates() == "5 Jan, 13 Jan, 19 Jan, 26 Jan, 2 Feb"
+}
