@@ -19,7 +19,7 @@ pub fn describe(schedule: Schedule, from: Day) -> List<Text> {
         if at == 0 { "No meetings." } else { "No meetings from {days.text(part.from)}." }
       )
     } else {
-      span = span_text(part.rule.pattern, first) + ending_text(part.rule.ending, last)
+      span = span_text(part.rule.pattern, first) + ending_text(part.rule.ending, at == 0, last)
       paragraphs.push("{pattern_text(part.rule.pattern)}, {span}. {holiday_text(part.rule)}")
     }
   }
@@ -71,12 +71,14 @@ fn span_text(pattern: Pattern, first: Day) -> Text {
 }
 
 // `last` is the day before the next part begins.
-fn ending_text(ending: Ending, last: Day?) -> Text {
+fn ending_text(ending: Ending, is_first_part: Bool, last: Day?) -> Text {
   match (ending, last) {
     (:never_ends, none) => ", with no end"
     (:never_ends, some(day)) | (:on(day), none) => " until {days.text(day)}"
     (:on(end), some(day)) => " until {days.text(min(end, day))}"
-    (:after(count), none) => ", for {count.with_noun("meeting", "meetings")} in all"
+    (:after(count), none) if is_first_part =>
+      ", for {count.with_noun("meeting", "meetings")} in all"
+    (:after(count), none) => " until the {ordinal(count)} meeting of the series"
     (:after(count), some(day)) => " until {days.text(day)} or the {ordinal(count)} meeting"
   }
 }

@@ -57,3 +57,9 @@ test "a day's text says why a meeting is or isn't there" {
     "Wed 27 Jan 2027",
   ]
 }
+
+test "a later part's count is plainly of the whole series" {
+  schedule = four_tuesdays().schedule.revised_from(january(19), Revision {})
+  expect describe(schedule, january(19))[0]
+    .starts_with("Every Tuesday, from 19 Jan 2027 until the 4th meeting of the series.")
+}
