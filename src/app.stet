@@ -3,13 +3,14 @@ import io
 import ./change { Answer, Change }
 import ./days { Day }
 import ./editor { Editor }
+import ./export
 import ./form
 import ./holidays { Holiday, is_holiday }
 import ./rule { Revision }
 import ./series { Refusal, Series }
 import ./store
 
-pub type Mode = browsing | moving(from: Day) | editing(Editor)
+pub type Mode = browsing | moving(from: Day) | editing(Editor) | exporting(export.Request)
 
 pub data Notice { text: Text, is_error: Bool = false }
 
@@ -43,6 +44,10 @@ fn nearest_meeting(series: Series, day: Day) -> Day {
 
 // Only the first form is shown without a series.
 pub fn App.series(self) -> read Series { @saved else panic("a series has been saved") }
+
+pub fn App.has_dialog(self) -> Bool {
+  @sought_date is not none or @review is not none or @mode is :exporting(_)
+}
 
 // The cursor stays where it is at either end of the calendar.
 pub fn App.step_days(edit self, count: Int) { @cursor = Day.of(@cursor + count) else @cursor }
@@ -136,6 +141,27 @@ pub fn App.answer(edit self, answer: Answer) {
 }
 
 pub fn App.abandon_review(edit self) { @review = none }
+
+pub fn App.begin_export(edit self) { @mode = :exporting(export.Request.new(@series(), @today)) }
+
+pub fn App.export(edit self) {
+  series = @saved else panic("a series has been saved")
+  :exporting(request) = edit @mode else return
+  last = days.parse(request.last_date) else return @warn(form.date_advice)
+  dates = series.dates(days.first_day, last)
+  request.save(series, dates, @file) catch e {
+    return match e {
+      export.Problem(problem) => @warn(problem.message)
+      io.Error(error) => @warn("Not exported: {error}")
+    }
+  }
+
+  @notice = Notice {
+    text: "Exported {dates.size.with_noun("date", "dates")} to {request.name.trim()}.",
+  }
+
+  @mode = :browsing
+}
 
 pub fn App.warn(edit self, message: Str) { @notice = Notice { text: message, is_error: true } }
 

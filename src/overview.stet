@@ -12,7 +12,7 @@ const side_width = 35
 const moving_help = "Arrows, PgUp/PgDn  t today  g go to  Enter move it here  Esc leave it"
 const browsing_help = """
   Arrows, PgUp/PgDn  n/p next/previous meeting  t today  g go to  u undo  q quit
-  m move  c cancel  r restore  h holiday  e edit all  f edit from here
+  m move  c cancel  r restore  h holiday  e edit all  f edit from here  x export
   """
 
 pub fn show(edit app: App) {
@@ -37,6 +37,7 @@ pub fn show(edit app: App) {
   cursor_keys(edit app)
   if app.mode is :moving(from) { moving_keys(edit app, from) } else { browsing_keys(edit app) }
   if app.sought_date is not none { go_to_dialog(edit app) }
+  if app.mode is :exporting(_) { export_dialog(edit app) }
 }
 
 fn is_typed(letter: Char) -> Bool { ui.is_pressed(:char(letter)) }
@@ -65,11 +66,7 @@ fn months(app: App) {
       month = days.month_of(app.cursor)
       first = Month(max(month - (month - days.month_of(app.today)).floor_mod(count), 0))
       page = calendars.marked(calendars.months_from(first, count), app.series())
-      calendars.show(
-        page,
-        app.today,
-        if app.sought_date is none and app.review is none { app.cursor } else { none },
-      )
+      calendars.show(page, app.today, if app.has_dialog() { none } else { app.cursor })
     })
 
     calendars.legend([:meeting, :moved_here, :vacated, :holiday])
@@ -96,6 +93,7 @@ fn browsing_keys(edit app: App) {
   if is_typed('h') { app.toggle_holiday() }
   if is_typed('e') { app.edit_whole_series() }
   if is_typed('f') { app.edit_from_cursor() }
+  if is_typed('x') { app.begin_export() }
   if is_typed('u') { app.undo() }
   if is_typed('q') { ui.quit() }
 }
@@ -115,4 +113,26 @@ fn go_to_dialog(edit app: App) {
     ui.label("Enter go  Esc cancel", style: ui.theme().muted)
     if ui.is_pressed(:escape) { app.sought_date = none }
   })
+}
+
+fn export_dialog(edit app: App) {
+  ui.dialog("export", "Export the dates as CSV", gap: 1, () => {
+    :exporting(request) = edit app.mode else return
+    is_name_entered = labeled_input("File", edit request.name)
+    is_date_entered = labeled_input("Up to", edit request.last_date)
+    ui.label("↑↓ field  Enter export  Esc cancel", style: ui.theme().muted)
+    if is_name_entered or is_date_entered { app.export() }
+    if ui.is_pressed(:escape) { app.mode = :browsing }
+  })
+}
+
+// Returns true when Enter is pressed in it.
+fn labeled_input(label: Str, edit value: Text) -> Bool {
+  var is_entered = false
+  ui.row(() => {
+    ui.label(label, width: :fixed(7))
+    is_entered = ui.text_input(label, edit value)
+  })
+
+  is_entered
 }

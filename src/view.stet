@@ -16,7 +16,7 @@ pub fn show(edit app: App) {
   })
 
   match app.mode {
-    :browsing | :moving(_) => overview.show(edit app)
+    :browsing | :moving(_) | :exporting(_) => overview.show(edit app)
     :editing(_) => form(edit app)
   }
 

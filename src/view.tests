@@ -187,3 +187,12 @@ test "h makes a holiday, and asks about a meeting that was moved from it" {
   _ = user.press("k")
   expect saved_dates() == "5 Jan, 13 Jan, 19 Jan, 26 Jan, 2 Feb"
 }
+
+test "x exports the dates up to the one that's typed" {
+  var user = secretary()
+  expect user.press("x\r").contains("Exported 4 dates to dates.csv.")
+  expect user.press("x{down}\x15soon\r").contains("Type a date such as")
+  expect user.press("\x1519 Jan 2027\r").contains("Press Enter again to replace it")
+  expect user.press("\r").contains("Exported 3 dates")
+  expect Fs.files["dates.csv"].ends_with("2027-01-19,Tuesday,Chess club,\r\n")
+}
