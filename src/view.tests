@@ -196,3 +196,48 @@ test "x exports the dates up to the one that's typed" {
   expect user.press("\r").contains("Exported 3 dates")
   expect Fs.files["dates.csv"].ends_with("2027-01-19,Tuesday,Chess club,\r\n")
 }
+
+// Random keys rarely finish a form, so some of these are several keys that do.
+const gestures: List<Text> = [
+  up,
+  down,
+  left,
+  right,
+  escape,
+  "\r",
+  " ",
+  "\t",
+  "\x15",
+  "2",
+  "\x1b[5~",
+  "\x1b[6~",
+  "n",
+  "p",
+  "m",
+  "c",
+  "r",
+  "h",
+  "e",
+  "f",
+  "u",
+  "g",
+  "x",
+  "k",
+  "t",
+  "d",
+  "m{right}\r",
+  "f{to_thursdays}\r",
+  "e{down}{down}{right}\r",
+]
+
+test "whatever is typed, at any size, the series on the screen is the one in the file" (
+  choices: List<u8>,
+  columns: u8,
+  rows: u8,
+) {
+  var user = secretary((Int(columns) % 130, Int(rows) % 45))
+  for choice in choices.first_items(40) {
+    _ = user.press(gestures[choice % gestures.size])
+    expect store.load("club.json") == user.app.saved
+  }
+}
