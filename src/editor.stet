@@ -16,8 +16,8 @@ pub data Editor {
   subject: Subject? = none,
   weekday_cursor: Weekday = :monday,
   position_cursor: Position = :first,
-  // How many screens of calendars have been turned past.
-  page: Size = 0,
+  // How many screens of calendars have been turned past. It's negative for past months.
+  page: Int = 0,
 }
 
 pub fn Editor.new(today: Day) -> Editor { Editor { form: Form.new(today) } }

@@ -1,11 +1,11 @@
 // The form's screen: its fields, the coming dates on calendars, and the pattern in plain English.
 import time
 import extra/term_ui as ui
-import extra/tui { Style }
+import extra/tui { Key, Style }
 import ./calendars
 import ./change { Change }
 import ./controls { choice, ticks }
-import ./days { Day, Weekday }
+import ./days { Day, Month, Weekday }
 import ./editor { Editor }
 import ./english
 import ./form { DayKind, EndingKind, Field, Frequency, Mistake }
@@ -17,7 +17,7 @@ pub type Outcome = submitted(Change) | abandoned
 type Preview = ready(Change) | mistaken(Mistake)
 
 const form_width = 35
-const label_width = 12
+const label_width = 11
 const summary_height = 6
 const all_months: List<time.Month> = [1, 2, 3, 4, 5, 6, 7, 8, 9, 10, 11, 12]
 
@@ -38,10 +38,10 @@ pub fn show(edit editor: Editor, today: Day) -> Outcome? {
     style: ui.theme().muted,
   )
 
-  if ui.is_pressed(:page_down) { editor.page += 1 }
-  if ui.is_pressed(:page_up) and editor.page > 0 { editor.page -= 1 }
+  if is_intercepted(:page_down) { editor.page += 1 }
+  if is_intercepted(:page_up) { editor.page -= 1 }
   if ui.is_pressed(:escape) { return :abandoned }
-  if not is_enter_pressed() { return none }
+  if not is_intercepted(:enter) { return none }
   match preview {
     :ready(change) => return :submitted(change)
     :mistaken(mistake) => ui.focus(mistake.field.name)
@@ -55,11 +55,11 @@ fn heading(editor: Editor) -> Text {
   if editor.subject is none { "New series" } else { "The whole series" }
 }
 
-// A text input would take Enter for itself.
-fn is_enter_pressed() -> Bool {
+// A text input would take Enter for itself, and the scrolling fields would take the page keys.
+fn is_intercepted(key: Key) -> Bool {
   var is_pressed = false
   ui.intercept_keys(event => {
-    is_pressed = event is :key(:enter, :plain)
+    is_pressed = event == :key(key, :plain)
     is_pressed
   })
 
@@ -72,24 +72,29 @@ fn fields(edit editor: Editor, mistaken: Field?) {
   if ui.is_pressed(:down) { ui.focus(shown[(focused + 1) % shown.size].name) }
   if ui.is_pressed(:up) { ui.focus(shown[(focused - 1).floor_mod(shown.size)].name) }
 
-  for at, field in shown {
-    ui.row(() => {
-      style = if field == mistaken {
-        ui.theme().error
-      } else if at == focused {
-        ui.theme().focus
-      } else {
-        Style {}
-      }
+  ui.scroll("fields", takes_focus: false, () => {
+    for at, field in shown {
+      labeled_control(edit editor, field, at == focused, field == mistaken)
+    }
+  })
 
-      marker = if at == focused { "›" } else { " " }
-      ui.label("{marker}{field.label}", style: style, width: :fixed(label_width))
-      control(edit editor, field)
-    })
+  ui.text(hint(editor, shown[focused]), style: ui.theme().muted)
+}
+
+fn labeled_control(edit editor: Editor, field: Field, is_focused: Bool, is_mistaken: Bool) {
+  style = if is_mistaken {
+    ui.theme().error
+  } else if is_focused {
+    ui.theme().focus
+  } else {
+    Style {}
   }
 
-  ui.spacer()
-  ui.text(hint(editor, shown[focused]), style: ui.theme().muted)
+  marker = if is_focused { "›" } else { " " }
+  ui.row(() => {
+    ui.label("{marker}{field.label}", style: style, width: :fixed(label_width))
+    control(edit editor, field)
+  })
 }
 
 fn control(edit editor: Editor, field: Field) {
@@ -183,9 +188,14 @@ fn coming_dates(editor: Editor, preview: Preview, today: Day) {
   })
 }
 
-fn preview_page(change: Change, first: Day, page: Size, count: Size) -> calendars.Page {
+fn preview_page(change: Change, first: Day, page: Int, count: Size) -> calendars.Page {
   month = days.month_of(first)
-  months = calendars.months_with_meetings(change.draft, month, (page + 1) * count)
+  months = if page < 0 {
+    calendars.months_from(Month(max(month + page * count, 0)), count)
+  } else {
+    calendars.months_with_meetings(change.draft, month, (page + 1) * count)
+  }
+
   calendars.marked(months.last_items(count), change.draft, change.original)
 }
 

@@ -3,8 +3,10 @@ import ./helpers { all_dates, down, january, left, right, up }
 data Typed { screen: Text, focus: Text?, outcome: Outcome? }
 
 // Types into a new form on Wednesday 6 January 2027.
-fn after_typing(keys: Str) -> Typed {
-  var editor = Editor.new(january(6)), session = ui.Session.new((80, 24)), outcome: Outcome? = none
+fn after_typing(keys: Str, rows: Int = 24) -> Typed {
+  var editor = Editor.new(january(6))
+  var session = ui.Session.new((80, rows))
+  var outcome: Outcome? = none
   session.send_keys(keys)
   frame = session.render((edit provider) => with ui.View = edit provider {
     if show(edit editor, january(6)) is some(done) { outcome = done }
@@ -18,6 +20,7 @@ const last_working_day = "Committee{down}{down}{right}{down}{down}{right}{down} 
 test "the last working day of each month is restated and marked" {
   screen = after_typing(last_working_day).screen
   expect screen.contains("The last working day of each month, from 6 Jan 2027, with no end.")
+  expect screen.contains("1  2  3  4  5 [last]")
   expect screen.contains("The next meeting is on Fri 29 Jan 2027.")
   expect ["29*", "26*", "31*", "30*"].all(mark => screen.contains(mark))
 }
@@ -39,7 +42,13 @@ test "a series can't end before it starts" {
   expect after_typing("{up}{up}{up}{right}{down}1 Jan 2027").screen.contains("is before the start")
 }
 
-test "Page Down shows later months" {
+test "the page keys show later and earlier months" {
   expect after_typing("\x1b[6~").screen.contains("August 2027")
-  expect after_typing("\x1b[6~\x1b[5~\x1b[5~").screen.contains("January 2027")
+  expect after_typing("\x1b[6~\x1b[5~").screen.contains("January 2027")
+  expect after_typing("\x1b[5~").screen.contains("September 2026")
+}
+
+test "on a short screen, the fields scroll to the one with the focus" {
+  expect not after_typing("", rows: 15).screen.contains("On those")
+  expect after_typing(up, rows: 15).screen.contains("›On those")
 }

@@ -19,7 +19,7 @@ pub table Field | label: Str {
   last_date     | "Last date"
   count         | "Meetings"
   holidays      | "Holidays"
-  on_holiday    | "If holiday"
+  on_holiday    | "On those"
 }
 
 pub table Frequency | unit: Str {
