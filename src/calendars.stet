@@ -36,7 +36,7 @@ pub fn months_from(first: Month, count: Size) -> List<Month> {
 // Lists `count` months, leaving out the empty ones until the meetings run out.
 pub fn months_with_meetings(series: Series, first: Month, count: Size) -> List<Month> {
   var months = List<Month>(), next = first
-  while months.size < count and series.next_meeting(days.month_start(next)) is some(day) {
+  while months.size < count and series.coming(days.month_start(next), 1) is [day] {
     months.push(days.month_of(day))
     next = Month.of(days.month_of(day) + 1) else return months
   }

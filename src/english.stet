@@ -5,7 +5,7 @@ import ./holidays { is_holiday }
 import ./pattern { DaysOfMonth, Pattern, Positions, Weekdays }
 import ./rule { Ending, Rule }
 import ./schedule { Schedule }
-import ./series { Exception, Series }
+import ./series { Exception, Series, horizon }
 
 // Returns a paragraph for each part of the schedule, beginning with the one that governs `from`.
 pub fn describe(schedule: Schedule, from: Day) -> List<Text> {
@@ -96,10 +96,10 @@ fn holiday_text(rule: Rule) -> Str {
   }
 }
 
-// Says how many meetings there are, or for a series with no end, when the next one is.
+// Says how many meetings there are, or if the end is out of sight, when the next one is.
 pub fn outlook(series: Series, today: Day) -> Text {
-  if not series.has_end() {
-    next = series.next_meeting(today) else return "No meeting is coming."
+  if not series.schedule.has_ended_by(horizon(today)) {
+    next = series.coming(today, 1).first() else return "No meeting is in sight."
     return "The next meeting is on {days.full_text(next)}."
   }
 

@@ -63,3 +63,25 @@ test "a later part's count is plainly of the whole series" {
   expect describe(schedule, january(19))[0]
     .starts_with("Every Tuesday, from 19 Jan 2027 until the 4th meeting of the series.")
 }
+
+fn outlook_for(rule: Rule) -> Text {
+  outlook(Series { title: "", schedule: Schedule.new(rule) }, january(6))
+}
+
+test "the outlook counts the meetings, unless the end is out of sight" {
+  expect outlook_for(Rule { ..tuesdays(), ending: each(:after(3), :on(january(25))) })
+    == "That's 3 meetings, from Tue 5 Jan 2027 to Tue 19 Jan 2027."
+  expect outlook_for(Rule { ..tuesdays(), ending: :after(1) })
+    == "That's one meeting, on Tue 5 Jan 2027."
+  expect outlook_for(Rule { ..tuesdays(), ending: :on(january(4)) }) == "That gives no meetings."
+  expect outlook_for(Rule {
+    ..tuesdays(),
+    ending: each(:never_ends, :after(999_999), :on(days.last_day)),
+  }) == "The next meeting is on Tue 12 Jan 2027."
+}
+
+test "the outlook says so if every meeting falls on a holiday" {
+  pattern = Pattern { start: january(1), repeat: :yearly(12, :numbered(25)) }
+  expect outlook_for(Rule { ..tuesdays(), pattern, holidays: [:yearly(12, 25)] })
+    == "No meeting is in sight."
+}

@@ -48,12 +48,11 @@ fn side_panels(series: Series, cursor: Day) {
   })
 
   ui.panel("Next meetings", height: :fill, () => ui.with_size((_, rows) => {
-    var from = cursor
-    for _ in 0..rows {
-      day = series.next_meeting(from) else return ui.label("No more.", style: ui.theme().muted)
+    coming = series.coming(cursor, rows)
+    if coming.is_empty() { ui.label("None in sight.", style: ui.theme().muted) }
+    for day in coming {
       remark = if series.moved.has(day) { "  moved" } else { "" }
       ui.label("{days.full_text(day)}{remark}")
-      from = Day.of(day + 1) else break
     }
   }))
 }

@@ -61,13 +61,20 @@ fn DaysOfMonth.includes(self, holidays: [Holiday], day: Day) -> Bool {
 
 fn is_working_day_at(positions: [Position], holidays: [Holiday], day: Day) -> Bool {
   month = days.month_of(day)
-  var earlier = 0, later = 0
-  for other in days.month_start(month)..=days.month_end(month) {
-    if not is_working_day(holidays, other) { continue }
-    if other < day { earlier += 1 } else if other > day { later += 1 }
+  earlier = count_working_days(holidays, days.month_start(month), day - 1, Position.all.size)
+  later = count_working_days(holidays, day + 1, days.month_end(month), 1)
+  is_at(positions, earlier, later)
+}
+
+// Stops counting at `enough`, past which no position can tell the difference.
+fn count_working_days(holidays: [Holiday], first: Int, last: Int, enough: Int) -> Int {
+  var count = 0
+  for day in first..=last {
+    if is_working_day(holidays, Day(day)) { count += 1 }
+    if count == enough { break }
   }
 
-  is_at(positions, earlier, later)
+  count
 }
 
 // Whether a day is at one of these positions, given how many like it come earlier and later in its

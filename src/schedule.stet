@@ -107,6 +107,15 @@ pub fn Schedule.earliest_start(self) -> Day {
   earliest
 }
 
+// If this is true, nothing is planned after this day.
+pub fn Schedule.has_ended_by(self, day: Day) -> Bool {
+  match @last_rule().ending {
+    :never_ends => false
+    :on(_) => @is_over(day, 0)
+    :after(_) => @is_over(day, @planned(days.first_day, day).size)
+  }
+}
+
 fn Schedule.is_over(self, day: Day, count: Int) -> Bool {
   day >= @parts[@parts.size - 1].from and @last_rule().ending.has_passed(day, count)
 }

@@ -4,6 +4,11 @@ import ./schedule { Schedule, is_planned }
 
 const days_in_first_search = 31
 const search_growth = 8
+const days_in_century = 36_525
+
+// What's redrawn after each key looks no further ahead than this, since a walk to the year 9999
+// would be felt.
+pub fn horizon(from: Day) -> Day { min(from + days_in_century, days.last_day) }
 
 // The exceptions are kept by date and apart from the schedule, so no edit to it can disturb them.
 pub data Series {
@@ -52,14 +57,23 @@ pub fn Series.has_meeting_on(self, day: Day) -> Bool {
   @moved.has(day) or (@schedule.has_meeting_on(day) and not @vacated.has(day))
 }
 
-// Returns the first meeting on or after this day. A series may have no end, so this looks through
-// ever longer stretches.
+// Lists the first `count` meetings from this day on, as far as its `horizon`.
+pub fn Series.coming(self, from: Day, count: Size) -> List<Day> {
+  @first_meetings(from, horizon(from), count)
+}
+
+// Returns the first meeting on or after this day, however far off it is.
 pub fn Series.next_meeting(self, from: Day) -> Day? {
+  @first_meetings(from, days.last_day, 1).first()
+}
+
+// A series may have no end, so this looks through ever longer stretches.
+fn Series.first_meetings(self, from: Day, limit: Day, count: Size) -> List<Day> {
   var span = days_in_first_search
   loop {
-    last = Day(min(from + span, days.last_day))
-    if @dates(from, last).first() is some(day) { return day }
-    if last == days.last_day { return none }
+    last = Day(min(from + span, limit))
+    dates = @dates(from, last)
+    if dates.size >= count or last == limit { return dates.first_items(count) }
     span *= search_growth
   }
 }
