@@ -29,6 +29,14 @@ pub fn Change.new(take original: Series, from: Day, revision: Revision) -> Chang
   claim identical(result.draft.moved, original.moved)
     and identical(result.draft.vacated, original.vacated)
 
+  // Anything but a split takes effect from that day on.
+  claim if not revision.is_empty() {
+    every day: Day {
+      day < from
+        or result.draft.schedule.rule_on(day) == original.schedule.rule_on(day).revised(revision)
+    }
+  }
+
   // A split leaves exactly the same dates, with nothing to ask.
   claim if revision.is_empty() {
     result.questions.is_empty()
