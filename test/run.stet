@@ -1,7 +1,7 @@
-// Types into the built program, PROGRAM, on a terminal of its own, and checks what it draws.
-//
-// Keep this to starting, a key or two and quitting. Test whole screens with a ui.Session.
+// Types into the built program, PROGRAM, on a terminal of its own. It makes the longest series that
+// the calendar allows, moves a meeting and exports every date.
 import exec
+import io
 import net
 import settings
 import tasks
@@ -10,9 +10,24 @@ import extra/tui
 // Plays the program's output on `screen`, which is a terminal emulator, until that shows `text`.
 fn wait_for(terminal: net.Conn, edit screen: tui.Pane, text: Str) {
   while not screen.frame(0).text().contains(text) {
-    output = tasks.limit_waits(10s, () => terminal.next()) catch _ { none }
+    output = tasks.limit_waits(60s, () => terminal.next()) catch _ { none }
     _ = screen.push(output else panic("it didn't show {text}, but {screen.frame(0).text()}"))
   }
+}
+
+fn press(terminal: net.Conn, edit screen: tui.Pane, keys: Str, expected: Str) {
+  terminal.add(keys.bytes)
+  wait_for(terminal, edit screen, expected)
+}
+
+fn check_export() {
+  contents = io.read_text("dates.csv")
+  next_row = "\r\n0000-01-03,Monday,Vigil,\r\n"
+  if not contents.first_bytes(200).contains("Moved from Sun 2 Jan 0000{next_row}") {
+    panic("the export begins {contents.first_bytes(200)}")
+  }
+
+  if not contents.ends_with("9999-12-31,Friday,Vigil,\r\n") { panic("the export ends too soon") }
 }
 
 fn main() {
@@ -25,16 +40,20 @@ fn main() {
     input_permit: exec.any_input(),
   }
 
-  // To pass arguments, write "{program} ARG" in place of `program`.
-  :started(child) = exec.start(program, options) else panic("it didn't start")
+  :started(child) = exec.start("{program} vigil.json", options) else panic("it didn't start")
   terminal = Exec.stream(child, :input) else panic("it has no terminal")
   var screen = tui.Pane.new(80, 24, 0)
   wait_for(terminal, edit screen, "New series")
-  terminal.add("Chess club\r".bytes)
-  wait_for(terminal, edit screen, "Saved.")
+
+  // Ctrl-U clears a field. The arrows choose "daily" and "on a date".
+  press(terminal, edit screen, "Vigil\t\x152 Jan 0000\t\x1b[D", "Every day, from 2 Jan 0000")
+  press(terminal, edit screen, "\t\t\x1b[C\t31 Dec 9999\t\x15\r", "Saved.")
+  press(terminal, edit screen, "g2 Jan 0000\rm\x1b[D\r", "Moved, and saved.")
+  press(terminal, edit screen, "x\r", "Exported 3,652,424 dates")
+  check_export()
   terminal.add("q".bytes)
 
   // Read to the end, since it can't end while the terminal's buffer is full.
-  while tasks.limit_waits(10s, () => terminal.next()) is not none {}
+  while tasks.limit_waits(60s, () => terminal.next()) is not none {}
   if not exec.wait_for_end(child) is :exited(0) { panic("it didn't end cleanly") }
 }
