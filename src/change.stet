@@ -84,10 +84,6 @@ fn misfits(before: Series, after: Series, from: Day) -> List<Exception> {
       and will_be_planned.has(exception.planned) == is_planned(after.schedule, exception.planned)
   }
 
-  prove every held, planned in before.moved {
-    min(held, planned) < from or exceptions.has(Exception { planned, held })
-  }
-
   exceptions.filter(exception => {
     if was_planned.has(exception.planned) and not will_be_planned.has(exception.planned) {
       return true

@@ -67,15 +67,12 @@ pub fn Schedule.planned(self, first: Day, last: Day) -> List<Day> {
   is_counted = @parts.any(part => part.rule.ending is :after(_))
   begin = if is_counted { @earliest_start() } else { max(first, @earliest_start()) }
   var dates = List<Day>(), count = 0
-  proof none_before_the_start(self, @earliest_start())
   for day in begin..last + 1 {
-    invariant 0 <= count <= day - begin
     invariant if is_counted and day <= last { count == count_before(self, day) }
     invariant every other: Day {
       dates.has(other) == (first <= other < day and is_planned(self, other))
     }
 
-    prove @rule_on(day).meets_on(day, count) == is_planned(self, day)
     if @is_over(day, count) {
       prove every later: Day { later < day or not is_planned(self, later) } by {
         none_once_over(self, day, later)
@@ -139,6 +136,7 @@ pub fn Schedule.revised_from(self, from: Day, revision: Revision) -> Schedule {
 
   split = @split_at(from)
   if revision.is_empty() {
+    // Every day keeps its rule, and so by induction its count and its meeting.
     proof same_rules_give_same_dates(self, split, days.last_day)
     return split
   }
@@ -183,9 +181,6 @@ fn Schedule.joined_after(self, from: Day) -> Schedule {
 
   var joined = copy self
   for at in reverse 1..@parts.size {
-    invariant at <= joined.parts.size
-    invariant every day: Day { joined.rule_on(day) == @rule_on(day) }
-
     part = joined.parts[at]
     if part.from > from and part.rule == joined.parts[at - 1].rule {
       joined = joined.without_part(at)

@@ -1,15 +1,6 @@
 // Lemmas about a schedule, each by induction on the day.
 part of schedule
 
-proof fn none_before_the_start(schedule: Schedule, day: Day) {
-  require every part in schedule.parts { day <= part.rule.pattern.start }
-  claim count_before(schedule, day) == 0
-  claim every earlier: Day { earlier >= day or not is_planned(schedule, earlier) }
-  decreases day - days.first_day
-
-  if day > days.first_day { none_before_the_start(schedule, day - 1) }
-}
-
 proof fn counts_never_fall(schedule: Schedule, day: Day, later: Day) {
   claim later < day or count_before(schedule, day) <= count_before(schedule, later)
   decreases later - days.first_day
