@@ -20,3 +20,37 @@ The spec is silent on these, so each has an answer that the owner may want to ch
 5. The dates are the ones that the plain English says, on the calendars and in the export alike.
 6. A change that's shown as saved is in the file. A crash, a full disk or a second copy of the
    program never damages or silently overwrites what was saved.
+
+## Other rules
+Patterns
+- "Every 2 weeks" counts from the week that holds the start, and weeks begin on Monday. Months and
+  years count the same way.
+- The 29th, 30th or 31st falls on the last day of a shorter month. A month with no fifth Tuesday has
+  no meeting for it.
+- A day has one meeting at most. Two that a holiday brings together become one.
+- Only a listed holiday skips or shifts a meeting. A weekend doesn't.
+- A holiday never shifts a meeting to before the start or after the last date. It's skipped then.
+- "After 10 meetings" counts through every part of the series. A cancelled meeting counts, and one
+  that a holiday skipped doesn't.
+- Dates run from the year 0 to 9999. The previews look 100 years ahead.
+
+Edits
+- An edit changes only the settings that were touched, in every part from its date on. The start
+  belongs to the pattern, and the form warns if a later part's pattern will be replaced.
+- Later parts that an edit makes alike are joined.
+- An edit from a date governs the days on which meetings are held. So a holiday can't shift a
+  meeting back before that date, and one that was already shifted there stays.
+- An edit from a date can't rename the series, or end it before a meeting that's earlier.
+- `f` on or before the very start edits the whole series. `h` always applies to the whole series.
+
+Exceptions
+- A move that reaches back before an edit's date, from either of its days, is kept with no question.
+- A kept exception isn't asked about again, and rejoins its meeting if the pattern comes back.
+- A transfer is offered only to a meeting within 31 days that has no exception of its own.
+
+Files
+- A change that can't be saved isn't made. If another program has changed the file, its series is
+  shown instead, and the undo history is cleared. Undo lasts for one session.
+- A file that doesn't hold a series is left alone, and the program exits with 1.
+- An export runs from the first meeting to the date that's given. It replaces a file only after a
+  warning, and never the series' own.
