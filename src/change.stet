@@ -152,6 +152,11 @@ pub fn Change.answer(edit self, answer: Answer) {
     @draft.moved.has(held) or (answer is :drop and (old @questions)[0].held == held)
   }
 
+  // An answer leaves the other exceptions alone.
+  claim every day in old @draft.vacated {
+    @draft.vacated.has(day) or (answer is not :keep and (old @questions)[0].planned == day)
+  }
+
   exception = @questions[0]
   match answer {
     :keep => {}

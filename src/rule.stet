@@ -74,6 +74,15 @@ pub fn Revision.between(before: Rule, after: Rule) -> Revision {
 pub fn Revision.is_empty(self) -> Bool { self == Revision {} }
 
 pub fn Rule.revised(self, revision: Revision) -> Rule {
+  claim result.pattern == (revision.pattern else @pattern)
+  claim result.ending == (revision.ending else @ending)
+  claim result.on_holiday == (revision.on_holiday else @on_holiday)
+  claim every holiday: Holiday {
+    result.holidays.has(holiday)
+      == (revision.added_holidays.has(holiday)
+        or (@holidays.has(holiday) and not revision.removed_holidays.has(holiday)))
+  }
+
   kept = @holidays.filter(holiday => not revision.removed_holidays.has(holiday))
   Rule {
     pattern: revision.pattern else @pattern,
