@@ -65,6 +65,7 @@ test "of two changes at the same moment, one is saved and the other is told so" 
 
 test "whatever fails, the file is whole, and has any change that was shown as saved"
     with scenarios {
+  set_time_limit(120s)
   on_machine(() => {
     create_series()
     program = start_command("", has_terminal: true)

@@ -235,6 +235,7 @@ test "whatever is typed, at any size, the series on the screen is the one in the
   columns: u8,
   rows: u8,
 ) {
+  set_time_limit(120s)
   var user = secretary((Int(columns) % 130, Int(rows) % 45))
   for choice in choices.first_items(40) {
     _ = user.press(gestures[choice % gestures.size])
