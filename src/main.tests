@@ -1,5 +1,8 @@
 // These tests run the real main on a simulated machine, where it's Monday 1 March 2027.
 import json
+import sockets { FakeSignals }
+import system { FakeDisk, FakeEnv, FakeLog, FakeStdin, FakeStdout }
+import unix { FakeTerminal, SignalKind }
 import extra/tui
 import server/scenarios {
   HostProcess, becomes_true, power_loss, wait, read_file, run_command, start_command, write_file,
@@ -96,4 +99,46 @@ test "it says so if there's no terminal" with scenarios {
     result = run_command("")
     expect result.exit_code == 1 and result.stderr.contains("can't use the terminal")
   })
+}
+
+const enter_full_screen = "\x1b[?1049h"
+const leave_full_screen = "\x1b[?1049l"
+
+type Exit = by_key(Text, code: u8) | by_signal(SignalKind)
+
+// A scenario doesn't show its terminal's mode, so this calls main on fakes.
+test "however it's ended, the terminal is put back and what was saved stays"
+    with Env = FakeEnv.new(),
+      Fs, Disk, FileInfo, FileControl = FakeDisk.new(),
+      Log = FakeLog.new(),
+      Signals = FakeSignals.new(),
+      Stdin = FakeStdin { input: [], stays_open: true },
+      Stdout, Console = FakeStdout.new(),
+      Terminal = FakeTerminal.new() {
+  run_as_written()  // If a key or a signal were lost, the program would rightly keep running.
+  Stdin.after(1s, "Chess club\r")
+  exit: Exit = each(
+    :by_key("q", 0),
+    :by_key("\x03", 130),
+    :by_signal(:term),
+    :by_signal(:hup),
+    :by_signal(:int),
+  )
+  match exit {
+    :by_key(key, code) => {
+      Stdin.after(2s, key)
+      expect main() == code
+    }
+    :by_signal(signal) => {
+      Stdin.after(2s, "e, half renamed")
+      Signals.after(3s, signal)
+      _ = main()
+      expect Signals.exit_signal == signal
+    }
+  }
+
+  expect Terminal.has_set_mode and Terminal.mode is :normal
+  expect Stdout.out.cut_bytes(enter_full_screen).1 is some(rest)
+    and rest.contains(leave_full_screen)
+  expect store.load("meetings.json")?.title == "Chess club"
 }
