@@ -37,6 +37,9 @@ Patterns
 Edits
 - An edit changes only the settings that were touched, in every part from its date on. The start
   belongs to the pattern, and the form warns if a later part's pattern will be replaced.
+- From a date onward, the form's start is that date. It's earlier if the date is in a week, month or
+  year that the pattern leaves out, or follows a holiday whose meeting is still to be held. A new
+  "Every" counts from that start.
 - Later parts that an edit makes alike are joined.
 - An edit from a date governs the days on which meetings are held. So a holiday can't shift a
   meeting back before that date, and one that was already shifted there stays.

@@ -2,7 +2,7 @@
 import ./change { Change }
 import ./days { Day, Weekday }
 import ./form { Field, Form, Mistake }
-import ./pattern { Pattern, Position }
+import ./pattern { Position }
 import ./rule { Ending, Revision, Rule }
 import ./schedule { Schedule }
 import ./series { Series }
@@ -26,20 +26,10 @@ pub fn Editor.new(today: Day) -> Editor { Editor { form: Form.new(today) } }
 pub fn Editor.of(series: Series, from: Day) -> Editor {
   // The pattern is the one in force on that day, but the ending is the series' own.
   var rule = Rule { ..series.schedule.rule_on(from), ending: series.schedule.last_rule().ending }
-  rule.pattern.start = restart(rule.pattern, from)
+  rule.pattern.start = rule.restart(from)
   form = Form.of(series.title, rule)
   shown = form.rule() catch _ { panic("a form that's filled in from a rule has no mistake") }
   Editor { form, subject: Subject { series, from, shown } }
-}
-
-// Returns the first day from `from` on that the pattern could start from with no change of rhythm,
-// so that a fortnightly meeting keeps its weeks when only its weekday is edited.
-fn restart(pattern: Pattern, from: Day) -> Day {
-  for day in max(from, pattern.start)..=days.last_day {
-    if pattern.is_in_active_period(day) { return day }
-  }
-
-  pattern.start
 }
 
 // Returns the day from which the form applies, unless it applies to the whole series.

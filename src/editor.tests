@@ -1,5 +1,7 @@
-import ./helpers { all_dates, four_tuesdays, january, tuesdays, weekly }
+import ./helpers { all_dates, four_tuesdays, january, listed, on, tuesdays, weekly }
 import ./model { Near, SampleRevision, SampleRule, last_near, near }
+import ./pattern { Interval, Pattern }
+import ./rule { OnHoliday }
 
 test "an untouched form splits the series and changes no date" (
   sample: SampleRule,
@@ -28,6 +30,50 @@ test "a fortnightly meeting keeps its weeks when its weekday changes, even from 
   var editor = Editor.of(series, january(each(8..=19)))
   editor.form.weekdays = [:thursday]
   expect all_dates(editor.change().draft) == "5 Jan, 21 Jan, 4 Feb"
+}
+
+test "an edit from a week off applies to that week" {
+  pattern = Pattern { ..weekly(:tuesday, 2), start: january(5) }
+  series = Series { title: "", schedule: Schedule.new(Rule { ..tuesdays(), pattern }) }
+  var editor = Editor.of(series, january(11))
+  editor.form.interval = "1"
+  expect listed(editor.change().draft.coming(january(1), 3)) == "5 Jan, 12 Jan, 19 Jan"
+}
+
+// Saturday 1 January 2028 is a holiday, between the working days of 31 December and 3 January.
+fn firsts_of_months(interval: Interval, on_holiday: OnHoliday) -> Series {
+  rule = Rule {
+    pattern: Pattern { start: on("1 Nov 2027"), interval, repeat: :monthly(:numbered(1)) },
+    ending: :after(4),
+    holidays: [:yearly(1, 1), :yearly(12, 25)],
+    on_holiday,
+  }
+
+  Series { title: "", schedule: Schedule.new(rule) }
+}
+
+test "an edit keeps a meeting that a holiday put off until after its date" {
+  var editor = Editor.of(firsts_of_months(1, :later), on(each("2 Jan 2028", "3 Jan 2028")))
+  editor.form.interval = "2"
+  expect all_dates(editor.change().draft) == "1 Nov, 1 Dec, 3 Jan, 1 Mar"
+}
+
+test "an edit keeps a meeting that a holiday brought forward into a month off" {
+  var editor = Editor.of(firsts_of_months(2, :earlier), on(each("2 Dec 2027", "31 Dec 2027")))
+  editor.form.interval = "1"
+  expect all_dates(editor.change().draft) == "1 Nov, 31 Dec, 1 Feb, 1 Mar"
+}
+
+test "the start that's filled in gives the same meetings from the form's date on" (
+  sample: SampleRule,
+) {
+  rule = Rule { ..sample.rule(), ending: :never_ends }
+  series = Series { title: "", schedule: Schedule.new(rule) }
+  expected = model.expected_dates(rule)
+  for from in near(0)..=near(99) {
+    shown = Schedule.new(Editor.of(series, from).form.rule())
+    expect shown.planned(from, from + 14) == expected.filter(day => from <= day <= from + 14)
+  }
 }
 
 test "a later start makes a pause" {

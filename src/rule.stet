@@ -39,9 +39,12 @@ fn Rule.falls_on(self, day: Day) -> Bool {
 // Returns the holiday whose meeting is taken to this day, if there is one.
 pub fn Rule.holiday_behind(self, day: Day) -> Day? {
   if @on_holiday is :meet | :skip or not is_working_day(@holidays, day) { return none }
+  @due_holiday_beside(day, if @on_holiday is :earlier { 1 } else { -1 })
+}
 
-  // Look through the days off that are next to this one.
-  step = if @on_holiday is :earlier { 1 } else { -1 }
+// Looks through the days off that are next to this one, forward for a step of 1 and back for -1,
+// and returns the nearest holiday that a meeting is due on.
+fn Rule.due_holiday_beside(self, day: Day, step: Int) -> Day? {
   for distance in 1..=days.last_day - days.first_day {
     other = try Day.of(day + step * distance)
     if is_working_day(@holidays, other) { break }
@@ -49,6 +52,16 @@ pub fn Rule.holiday_behind(self, day: Day) -> Day? {
   }
 
   none
+}
+
+// Returns a start that's as close to `from` as it can be without changing a meeting from then on.
+// It's in one of the pattern's own weeks or months, so that a fortnight keeps its rhythm, and it
+// takes in a holiday whose meeting is still to be held.
+pub fn Rule.restart(self, from: Day) -> Day {
+  if from <= @pattern.start { return @pattern.start }
+  var day = if @on_holiday is :later { @due_holiday_beside(from, -1) else from } else { from }
+  while not @pattern.is_in_active_period(day) { day -= 1 }
+  day
 }
 
 // The settings that were changed in the form. A series may have several rules, and each keeps its
