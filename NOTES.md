@@ -33,6 +33,7 @@ Patterns
 - "After 10 meetings" counts through every part of the series. A cancelled meeting counts, and one
   that a holiday skipped doesn't.
 - Dates run from the year 0 to 9999. The previews look 100 years ahead.
+- The form's calendars skip a month only if it has no meeting either before or after the edit.
 
 Edits
 - An edit changes only the settings that were touched, in every part from its date on. The start

@@ -33,10 +33,18 @@ pub fn months_from(first: Month, count: Size) -> List<Month> {
   List.filled_by(count, offset => first + offset).filter_map(month => Month.of(month))
 }
 
-// Lists `count` months, leaving out the empty ones until the meetings run out.
-pub fn months_with_meetings(series: Series, first: Month, count: Size) -> List<Month> {
+// Lists `count` months. Until the meetings run out, it leaves out those that have none in either
+// version of the series.
+pub fn months_with_meetings(
+  series: Series,
+  before: Series,
+  first: Month,
+  count: Size,
+) -> List<Month> {
   var months = List<Month>(), next = first
-  while months.size < count and series.coming(days.month_start(next), 1) is [day] {
+  while months.size < count {
+    from = days.month_start(next)
+    day = (series.coming(from, 1) + before.coming(from, 1)).min() else break
     months.push(days.month_of(day))
     next = Month.of(days.month_of(day) + 1) else return months
   }

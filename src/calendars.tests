@@ -42,12 +42,22 @@ test "empty months are left out until the meetings run out" {
     schedule: Schedule.new(Rule { ..tuesdays(), pattern, ending: :after(2) }),
   }
 
-  expect months_with_meetings(series, january_2027, 3).map(month => days.month_text(month))
+  expect months_with_meetings(series, series, january_2027, 3).map(month => days.month_text(month))
     == ["March 2027", "March 2028", "April 2028"]
+}
+
+test "a month that a change empties isn't left out" {
+  pattern = Pattern { start: january(1), interval: 3, repeat: :monthly(:numbered(9)) }
+  quarterly = Series { title: "", schedule: Schedule.new(Rule { ..tuesdays(), pattern }) }
+  revision = Revision { pattern: Pattern { ..pattern, interval: 5 } }
+  changed = Series { title: "", schedule: quarterly.schedule.revised_from(january(1), revision) }
+  expect months_with_meetings(changed, quarterly, january_2027, 4)
+      .map(month => days.month_text(month))
+    == ["January 2027", "April 2027", "June 2027", "July 2027"]
 }
 
 test "the months stop where the calendar does" {
   series = Series { title: "", schedule: Schedule.new(tuesdays()) }
-  expect months_with_meetings(series, 119_999, 4) == [119_999]
+  expect months_with_meetings(series, series, 119_999, 4) == [119_999]
   expect months_from(119_998, 4) == [119_998, 119_999]
 }

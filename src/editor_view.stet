@@ -193,7 +193,7 @@ fn preview_page(change: Change, first: Day, page: Int, count: Size) -> calendars
   months = if page < 0 {
     calendars.months_from(Month(max(month + page * count, 0)), count)
   } else {
-    calendars.months_with_meetings(change.draft, month, (page + 1) * count)
+    calendars.months_with_meetings(change.draft, change.original, month, (page + 1) * count)
   }
 
   calendars.marked(months.last_items(count), change.draft, change.original)

@@ -1,6 +1,8 @@
 // These tests type into the whole interface, with a fake disk, on Wednesday 6 January 2027.
 import system { FakeDisk }
-import ./helpers { all_dates, down, four_tuesdays, january, left, right, up }
+import ./helpers { all_dates, down, four_tuesdays, january, left, right, tuesdays, up }
+import ./schedule { Schedule }
+import ./series { Series }
 import ./store
 
 with Fs, Disk, FileInfo, FileControl = FakeDisk.new()
@@ -136,6 +138,13 @@ test "a change from a date onward is previewed, and leaves the earlier meetings"
   expect screen.contains("11 12*13 14 15") and screen.contains("18 19-20 21+22")
   _ = user.press("\r")
   expect saved_dates() == "5 Jan, 12 Jan, 21 Jan, 28 Jan"
+}
+
+test "the preview shows the meetings that go, even if their month has no others" {
+  store.save("club.json", none, Series { title: "", schedule: Schedule.new(tuesdays()) })
+  var user = User.new()
+  screen = user.press("g2 Feb 2027\rf\x151 Mar 2027")
+  expect screen.contains("February 2027") and screen.contains("15 16-17")
 }
 
 test "f and Enter split the series, with the same dates" {
