@@ -25,9 +25,8 @@ pub fn Editor.new(today: Day) -> Editor { Editor { form: Form.new(today) } }
 // Opens the form on the series from this day onward, or on all of it for `days.first_day`.
 pub fn Editor.of(series: Series, from: Day) -> Editor {
   // The pattern is the one in force on that day, but the ending is the series' own.
-  var rule = Rule { ..series.schedule.rule_on(from), ending: series.schedule.last_rule().ending }
-  rule.pattern.start = rule.restart(from)
-  form = Form.of(series.title, rule)
+  rule = Rule { ..series.schedule.rule_on(from), ending: series.schedule.last_rule().ending }
+  form = Form.of(series.title, rule.starting_on(rule.restart(from)))
   shown = form.rule() catch _ { panic("a form that's filled in from a rule has no mistake") }
   Editor { form, subject: Subject { series, from, shown } }
 }

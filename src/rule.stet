@@ -1,5 +1,7 @@
 // All that the form sets for a stretch of meetings: a pattern, an ending and what to do about
 // holidays.
+part proofs/rule
+
 import ./days { Day }
 import ./holidays { Holiday, is_holiday, is_working_day }
 import ./pattern { Pattern }
@@ -42,10 +44,37 @@ pub fn Rule.holiday_behind(self, day: Day) -> Day? {
   @due_holiday_beside(day, if @on_holiday is :earlier { 1 } else { -1 })
 }
 
+spec fn is_between(day: Int, a: Int, b: Int) -> Bool { a < day < b or b < day < a }
+
+// Whether a meeting is due on this holiday, with only days off between it and `day`.
+spec fn is_due_beside(rule: Rule, day: Day, step: Int, holiday: Day) -> Bool {
+  (if step > 0 { holiday > day } else { holiday < day })
+    and is_holiday(rule.holidays, holiday)
+    and rule.pattern.is_due(rule.holidays, holiday)
+    and every other: Day {
+      not is_between(other, day, holiday) or not is_working_day(rule.holidays, other)
+    }
+}
+
 // Looks through the days off that are next to this one, forward for a step of 1 and back for -1,
 // and returns the nearest holiday that a meeting is due on.
 fn Rule.due_holiday_beside(self, day: Day, step: Int) -> Day? {
-  for distance in 1..=days.last_day - days.first_day {
+  require step == 1 or step == -1
+  claim if result is some(found) { is_due_beside(self, day, step, found) }
+  claim every holiday: Day {
+    if is_due_beside(self, day, step, holiday) {
+      result is some(found) and not is_between(holiday, day, found)
+    }
+  }
+
+  for distance in 1..days.last_day - days.first_day + 1 {
+    invariant every passed: Day {
+      if is_between(passed, day, day + step * distance) {
+        not is_working_day(@holidays, passed)
+          and not (is_holiday(@holidays, passed) and @pattern.is_due(@holidays, passed))
+      }
+    }
+
     other = try Day.of(day + step * distance)
     if is_working_day(@holidays, other) { break }
     if is_holiday(@holidays, other) and @pattern.is_due(@holidays, other) { return other }
@@ -54,14 +83,37 @@ fn Rule.due_holiday_beside(self, day: Day, step: Int) -> Day? {
   none
 }
 
+pub fn Rule.starting_on(self, start: Day) -> Rule {
+  Rule { ..self, pattern: Pattern { ..@pattern, start } }
+}
+
 // Returns a start that's as close to `from` as it can be without changing a meeting from then on.
 // It's in one of the pattern's own weeks or months, so that a fortnight keeps its rhythm, and it
 // takes in a holiday whose meeting is still to be held.
 pub fn Rule.restart(self, from: Day) -> Day {
+  claim @pattern.start <= result <= max(from, @pattern.start)
+  claim meet_alike_from(@starting_on(result), self, from)
+
   if from <= @pattern.start { return @pattern.start }
-  var day = if @on_holiday is :later { @due_holiday_beside(from, -1) else from } else { from }
-  while not @pattern.is_in_active_period(day) { day -= 1 }
-  day
+  latest = if @on_holiday is :later { @due_holiday_beside(from, -1) else from } else { from }
+  var start = latest
+  while not @pattern.is_in_active_period(start) {
+    invariant @pattern.start <= start <= latest
+
+    start -= 1
+  }
+
+  proof later_start_keeps_meetings(self, start, from)
+  start
+}
+
+// Whether two rules give the same meetings from this day on, however many there have been.
+pub spec fn meet_alike_from(a: Rule, b: Rule, from: Day) -> Bool {
+  every day: Day {
+    every count: Int {
+      day < from or a.meets_on(day, count) == b.meets_on(day, count)
+    }
+  }
 }
 
 // The settings that were changed in the form. A series may have several rules, and each keeps its

@@ -1,0 +1,48 @@
+// Lemmas about giving a rule a later start.
+part of rule
+
+proof fn later_start_keeps_meetings(rule: Rule, start: Day, from: Day) {
+  require rule.pattern.start <= start <= from and rule.pattern.is_in_active_period(start)
+  require rule.on_holiday is not :later or start <= (rule.due_holiday_beside(from, -1) else from)
+  claim meet_alike_from(rule.starting_on(start), rule, from)
+
+  restarted = rule.starting_on(start)
+  prove every day: Day {
+    restarted.pattern.is_due(rule.holidays, day)
+      == (day >= start and rule.pattern.is_due(rule.holidays, day))
+  } by {
+    pattern.later_start_keeps_rhythm(rule.pattern, start, day)
+  }
+
+  prove every day: Day { day < from or restarted.falls_on(day) == rule.falls_on(day) } by {
+    if day >= from { same_shifts(rule, restarted, from, day) }
+  }
+}
+
+proof fn same_shifts(rule: Rule, restarted: Rule, from: Day, day: Day) {
+  require restarted.holidays == rule.holidays and restarted.on_holiday == rule.on_holiday
+  require restarted.pattern.start <= from <= day
+  require rule.on_holiday is not :later
+    or restarted.pattern.start <= (rule.due_holiday_beside(from, -1) else from)
+  require every due: Day {
+    restarted.pattern.is_due(rule.holidays, due)
+      == (due >= restarted.pattern.start and rule.pattern.is_due(rule.holidays, due))
+  }
+
+  claim (restarted.holiday_behind(day) is none) == (rule.holiday_behind(day) is none)
+
+  step = if rule.on_holiday is :earlier { 1 } else { -1 }
+  if restarted.holiday_behind(day) is some(holiday) {
+    prove is_due_beside(rule, day, step, holiday)
+  }
+
+  if rule.holiday_behind(day) is some(holiday) {
+    if holiday < from {
+      prove is_due_beside(rule, from, -1, holiday)
+      nearest = rule.due_holiday_beside(from, -1) else from
+      prove is_due_beside(restarted, day, step, nearest)
+    } else {
+      prove is_due_beside(restarted, day, step, holiday)
+    }
+  }
+}
