@@ -36,6 +36,17 @@ pub spec fn is_held(series: Series, day: Day) -> Bool {
   series.moved.has(day) or (is_planned(series.schedule, day) and not series.vacated.has(day))
 }
 
+// Whether the series has this move or cancellation.
+pub spec fn has_exception(series: Series, exception: Exception) -> Bool {
+  if exception.held is some(held) { return series.moved.get(held) == exception.planned }
+  series.vacated.has(exception.planned) and not is_origin(series, exception.planned)
+}
+
+// Whether the meeting that was planned for this day has been moved.
+pub spec fn is_origin(series: Series, day: Day) -> Bool {
+  any _, planned in series.moved { planned == day }
+}
+
 // Lists the days from `first` to `last` on which a meeting is held, in order.
 pub fn Series.dates(self, first: Day, last: Day) -> List<Day> {
   claim every day: Day {
@@ -97,21 +108,52 @@ pub fn Series.has_end(self) -> Bool { @schedule.last_rule().ending is not :never
 
 // Lists them in the order that they were planned.
 pub fn Series.exceptions(self) -> List<Exception> {
-  claim every held, planned in @moved { result.has(Exception { planned, held }) }
+  claim every exception: Exception { result.has(exception) == has_exception(self, exception) }
+  claim result.all_distinct(exception => exception)
 
-  var exceptions = @moved.map((held, planned) => Exception { planned, held })
+  moves = @moved.map((held, planned) => Exception { planned, held })
   origins = Set.of(@moved.values())
-  for planned in @vacated {
-    if not origins.has(planned) { exceptions.push(Exception { planned, held: none }) }
+  cancelled = @vacated.keys().filter(planned => not origins.has(planned))
+  cancellations = cancelled.map(planned => Exception { planned, held: none })
+  prove every day: Day { origins.has(day) == is_origin(self, day) }
+  prove every exception in moves {
+    exception.held is not none and has_exception(self, exception)
   }
 
-  exceptions.sort_by(exception => exception.planned)
-  exceptions
+  prove every held, planned in @moved { moves.has(Exception { planned, held }) }
+  prove every exception in cancellations {
+    exception.held is none and has_exception(self, exception)
+  }
+
+  prove every planned in @vacated {
+    is_origin(self, planned) or cancellations.has(Exception { planned, held: none })
+  }
+
+  prove moves.all_distinct(exception => exception)
+  prove cancellations.all_distinct(exception => exception)
+  prove (moves + cancellations).all_distinct(exception => exception)
+  prove every exception: Exception {
+    (moves + cancellations).has(exception) == has_exception(self, exception)
+  }
+
+  (moves + cancellations).sorted_by(exception => exception.planned)
 }
 
 // Returns the meeting that was moved to this day, or else the one that was taken off it.
 pub fn Series.exception_on(self, day: Day) -> Exception? {
+  claim if result is some(exception) {
+    has_exception(self, exception)
+      and if @moved.has(day) { exception.held == day } else { exception.planned == day }
+  }
+
+  claim if @moved.has(day) or @vacated.has(day) { result is not none }
+
   if @moved.get(day) is some(planned) { return Exception { planned, held: day } }
+  prove every held, planned in @moved { has_exception(self, Exception { planned, held }) }
+  prove if @vacated.has(day) {
+    is_origin(self, day) or has_exception(self, Exception { planned: day, held: none })
+  }
+
   @exceptions().first_where(exception => exception.planned == day)
 }
 
@@ -121,7 +163,17 @@ pub fn Series.cancel(edit self, day: Day) {
     is_held(self, other) == (other != day and is_held(old self, other))
   }
 
-  claim identical(@schedule, old @schedule)
+  claim identical(@schedule, old @schedule) and @title == old @title
+  claim if fails { identical(self, old self) }
+
+  // The other exceptions stay as they were.
+  claim every other: Day {
+    other == day
+      or (@moved.get(other) == (old @moved).get(other)
+        and @vacated.has(other) == (old @vacated).has(other))
+  }
+
+  claim @vacated.has(day) == ((old @vacated).has(day) or is_planned(@schedule, day))
 
   if not @has_meeting_on(day) { fail Refusal.no_meeting }
   _ = @moved.swap_remove(day)
@@ -134,6 +186,28 @@ pub fn Series.move(edit self, from: Day, to: Day) {
   claim if succeeds {
     every day: Day {
       is_held(self, day) == (day == to or (day != from and is_held(old self, day)))
+    }
+  }
+
+  claim identical(@schedule, old @schedule) and @title == old @title
+
+  // However often it's moved, it keeps its original day, until it's back there in the pattern.
+  spec origin = (old @moved).get(from) else from
+  spec is_back = to == origin and is_planned(old @schedule, to)
+  claim if succeeds {
+    @moved.get(to) == if is_back { none } else { origin }
+  }
+
+  // The other exceptions stay as they were.
+  claim every other: Day {
+    other == from or other == to or @moved.get(other) == (old @moved).get(other)
+  }
+
+  claim if succeeds {
+    every day: Day {
+      @vacated.has(day)
+        == (((old @vacated).has(day) and not (is_back and day == to))
+          or (day == from and is_planned(@schedule, day)))
     }
   }
 
@@ -150,6 +224,24 @@ pub fn Series.move(edit self, from: Day, to: Day) {
 
 // Puts back the meeting that was moved to or from this day, or cancelled on it.
 pub fn Series.restore(edit self, day: Day) {
+  claim succeeds == ((old self).exception_on(day) is some(found) and can_restore(old self, found))
+  claim if fails { identical(self, old self) }
+  claim identical(@schedule, old @schedule) and @title == old @title
+  claim if succeeds and (old self).exception_on(day) is some(restored) {
+    is_without(self, old self, restored)
+  }
+
+  // A moved meeting isn't lost on the way back, and no other date changes.
+  claim if succeeds and (old self).exception_on(day) is some(restored) {
+    is_held(self, restored.planned)
+        == (restored.held is not none or is_planned(@schedule, restored.planned))
+      and every other: Day {
+        other == restored.planned
+          or other == restored.held
+          or is_held(self, other) == is_held(old self, other)
+      }
+  }
+
   exception = @exception_on(day) else fail Refusal.nothing_to_restore
   if exception.held is some(held) {
     if not @schedule.has_meeting_on(exception.planned) { fail Refusal.origin_gone }
@@ -157,6 +249,21 @@ pub fn Series.restore(edit self, day: Day) {
   }
 
   @forget(exception)
+}
+
+// A moved meeting needs its original day to be in the pattern, and free.
+pub spec fn can_restore(series: Series, exception: Exception) -> Bool {
+  exception.held is none
+    or (is_planned(series.schedule, exception.planned)
+      and (exception.held == exception.planned or not series.moved.has(exception.planned)))
+}
+
+// Whether `after` has the exceptions of `before`, apart from this one.
+pub spec fn is_without(after: Series, before: Series, exception: Exception) -> Bool {
+  every day: Day {
+    after.moved.get(day) == (if day == exception.held { none } else { before.moved.get(day) })
+      and after.vacated.has(day) == (day != exception.planned and before.vacated.has(day))
+  }
 }
 
 pub fn Series.forget(edit self, exception: Exception) {

@@ -48,6 +48,17 @@ test "restoring never loses a meeting" {
   expect series.restore(january(12)) fails :origin_gone
 }
 
+test "two meetings that swapped days are put back by way of a free one" {
+  var series = four_tuesdays()
+  for (from, to) in [(5, 6), (12, 5), (6, 12)] { series.move(january(from), january(to)) }
+  expect series.restore(january(each(5, 12))) fails :origin_taken
+
+  series.move(january(5), january(7))
+  series.restore(january(12))
+  series.restore(january(7))
+  expect series == four_tuesdays()
+}
+
 // The first number picks one of the meetings.
 type Step = move(u8, Near) | cancel(u8)
 
