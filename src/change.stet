@@ -3,7 +3,7 @@
 import ./days { Day }
 import ./rule { Revision }
 import ./schedule { is_planned }
-import ./series { Exception, Series, is_held }
+import ./series { Exception, Series, has_exception, is_held, is_held_as_planned }
 
 // How far from an exception to look for a meeting of the new pattern that it could apply to.
 const days_to_search = 31
@@ -52,26 +52,49 @@ pub fn Change.new(take original: Series, from: Day, revision: Revision) -> Chang
     }
   }
 
+  // So is a cancellation whose day has left the pattern.
+  claim every planned: Day {
+    if has_exception(original, Exception { planned, held: none })
+        and is_planned(original.schedule, planned)
+        and not is_planned(result.draft.schedule, planned) {
+      result.questions.has(Exception { planned, held: none })
+    }
+  }
+
+  // So is a meeting that was moved to a day that the pattern now takes.
+  claim every held, planned in original.moved {
+    if planned >= from
+        and not is_held_as_planned(original, held)
+        and is_held_as_planned(result.draft, held) {
+      result.questions.has(Exception { planned, held })
+    }
+  }
+
+  // Nothing else is asked about, so an exception that was kept doesn't come up again.
+  claim every question in result.questions {
+    has_exception(original, question) and stops_fitting(question, original, result.draft)
+  }
+
   draft = Series { ..original, schedule: original.schedule.revised_from(from, revision) }
   Change { original, from, draft, questions: misfits(original, draft, from) }
 }
 
 // An exception no longer fits if the meeting that it's about has left the pattern, or if the
 // pattern has put another meeting on the day that it was moved to.
-fn misfits(before: Series, after: Series, from: Day) -> List<Exception> {
-  claim every exception in result { is_from(exception, from) }
-  claim if every day: Day {
-    is_planned(before.schedule, day) == is_planned(after.schedule, day)
-  } {
-    result.is_empty()
-  }
+pub spec fn stops_fitting(exception: Exception, before: Series, after: Series) -> Bool {
+  (is_planned(before.schedule, exception.planned)
+      and not is_planned(after.schedule, exception.planned))
+    or (exception.held is some(held)
+      and not is_planned(before.schedule, held)
+      and is_held_as_planned(after, held))
+}
 
-  claim every held, planned in before.moved {
-    if min(held, planned) >= from
-        and is_planned(before.schedule, planned)
-        and not is_planned(after.schedule, planned) {
-      result.has(Exception { planned, held })
-    }
+fn misfits(before: Series, after: Series, from: Day) -> List<Exception> {
+  claim every exception: Exception {
+    result.has(exception)
+      == (has_exception(before, exception)
+        and is_from(exception, from)
+        and stops_fitting(exception, before, after))
   }
 
   // Dropping one that reaches back before `from` would alter the earlier meetings, so it's kept.
@@ -82,6 +105,13 @@ fn misfits(before: Series, after: Series, from: Day) -> List<Exception> {
   prove every exception in exceptions {
     was_planned.has(exception.planned) == is_planned(before.schedule, exception.planned)
       and will_be_planned.has(exception.planned) == is_planned(after.schedule, exception.planned)
+  }
+
+  prove every exception in exceptions {
+    if exception.held is some(held) {
+      was_planned.has(held) == is_planned(before.schedule, held)
+        and will_be_planned.has(held) == is_planned(after.schedule, held)
+    }
   }
 
   exceptions.filter(exception => {

@@ -33,7 +33,11 @@ pub table Refusal    | message: Str {
 
 // What it means for a meeting to be held. The claims are stated in these terms.
 pub spec fn is_held(series: Series, day: Day) -> Bool {
-  series.moved.has(day) or (is_planned(series.schedule, day) and not series.vacated.has(day))
+  series.moved.has(day) or is_held_as_planned(series, day)
+}
+
+pub spec fn is_held_as_planned(series: Series, day: Day) -> Bool {
+  is_planned(series.schedule, day) and not series.vacated.has(day)
 }
 
 // Whether the series has this move or cancellation.
