@@ -50,6 +50,8 @@ Edits
 Exceptions
 - A move that reaches back before an edit's date, from either of its days, is kept with no question.
 - A kept exception isn't asked about again, and rejoins its meeting if the pattern comes back.
+- Dropping a move whose original day is still in the pattern puts the meeting back there. If another
+  was moved to that day, I'm asked about that one too.
 - A transfer is offered only to a meeting within 31 days that has no exception of its own.
 
 Files

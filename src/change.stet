@@ -175,7 +175,22 @@ pub fn Change.substitute(self, exception: Exception) -> Day? {
 pub fn Change.answer(edit self, answer: Answer) {
   require not @questions.is_empty()
   claim identical(@original, old @original) and @from == old @from
-  claim @questions == (old @questions)[1..] or (answer is :transfer and identical(self, old self))
+  claim @questions == (old @questions)[1..]
+    or (answer is :transfer and identical(self, old self))
+    or (answer is :drop
+      and @questions.last() is some(added)
+      and added.held == (old @questions)[0].planned
+      and @questions == (old @questions)[1..] + [added])
+
+  // No drop brings two meetings together on one day without a question.
+  claim every held, planned in @draft.moved {
+    if answer is :drop
+        and planned >= @from
+        and is_held_as_planned(@draft, held)
+        and not is_held_as_planned(old @draft, held) {
+      @questions.has(Exception { planned, held })
+    }
+  }
 
   // The only way to lose a moved meeting is to be asked about it and to say so.
   claim every held, _ in old @draft.moved {
@@ -190,7 +205,16 @@ pub fn Change.answer(edit self, answer: Answer) {
   exception = @questions[0]
   match answer {
     :keep => {}
-    :drop => @draft.forget(exception)
+    :drop => {
+      @draft.forget(exception)
+
+      // A meeting that goes back to its own day may find that another was moved there.
+      if @draft.moved.get(exception.planned) is some(planned)
+          and planned >= @from
+          and @draft.schedule.has_meeting_on(exception.planned) {
+        @questions.push_unique(Exception { planned, held: exception.planned })
+      }
+    }
     :transfer => {
       planned = @substitute(exception) else return
       @draft.forget(exception)

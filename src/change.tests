@@ -1,4 +1,4 @@
-import ./helpers { all_dates, four_tuesdays, january, weekly }
+import ./helpers { all_dates, four_tuesdays, january, tuesdays, weekly }
 import ./model { Near, SampleRevision, SampleRule, last_near, near }
 import ./pattern { Pattern }
 import ./schedule { Schedule }
@@ -51,6 +51,18 @@ test "a move onto a day that the new pattern also takes is put to the user" {
   expect change.substitute(change.questions[0]) is none
   expect dates_after(change, :keep) == "5 Jan, 7 Jan, 14 Jan"
   expect dates_after(change, :drop) == "5 Jan, 7 Jan, 12 Jan, 14 Jan"
+}
+
+test "a drop that puts a meeting back on a day that another moved to asks about that one" {
+  var series = Series { title: "", schedule: Schedule.new(tuesdays()) }
+  series.move(january(12), january(13))
+  series.move(january(5), january(12))
+  pattern = Pattern { start: january(1), repeat: :weekly([:tuesday, :wednesday]) }
+  var change = Change.new(series, days.first_day, Revision { pattern, ending: :after(4) })
+  change.answer(:drop)
+  expect change.questions == [Exception { planned: january(5), held: january(12) }]
+  expect dates_after(change, :keep) == "6 Jan, 12 Jan, 13 Jan"
+  expect dates_after(change, :drop) == "5 Jan, 6 Jan, 12 Jan, 13 Jan"
 }
 
 test "an earlier ending puts a moved meeting to the user" {
