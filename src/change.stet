@@ -3,7 +3,7 @@
 import ./days { Day }
 import ./rule { Revision }
 import ./schedule { is_planned }
-import ./series { Exception, Series, has_exception, is_held, is_held_as_planned }
+import ./series { Exception, Series, has_exception, is_held, is_held_as_planned, is_without }
 
 // How far from an exception to look for a meeting of the new pattern that it could apply to.
 const days_to_search = 31
@@ -20,6 +20,17 @@ pub type Change {
     day >= @from or is_held(@draft, day) == is_held(@original, day)
   }
   claim every question in @questions { is_from(question, @from) }
+  // Each question is about one of the draft's exceptions, and no answer makes another one stale.
+  claim every question in @questions {
+    has_exception(@draft, question) and is_misfit(question, @draft)
+  }
+  claim @questions.all_distinct(question => question)
+
+// The meeting that it's about isn't in the pattern, or another is on the day that it was moved to.
+pub spec fn is_misfit(exception: Exception, series: Series) -> Bool {
+  not is_planned(series.schedule, exception.planned)
+    or (exception.held is some(held) and is_held_as_planned(series, held))
+}
 
 // `transfer` applies the exception to the meeting that `Change.substitute` names.
 pub type Answer = keep | drop | transfer
@@ -97,6 +108,8 @@ fn misfits(before: Series, after: Series, from: Day) -> List<Exception> {
         and stops_fitting(exception, before, after))
   }
 
+  claim result.all_distinct(exception => exception)
+
   // Dropping one that reaches back before `from` would alter the earlier meetings, so it's kept.
   exceptions = before.exceptions().filter(exception => is_from(exception, from))
   last = last_day_of(exceptions)
@@ -154,14 +167,32 @@ pub fn Change.first_replaced_pattern(self) -> Day? {
 
 // Whether the new pattern has a meeting of its own on the day that this one was moved to.
 pub fn Change.is_clash(self, exception: Exception) -> Bool {
+  claim result == (exception.held is some(day) and is_held_as_planned(@draft, day))
+
   held = exception.held else return false
   @draft.schedule.has_meeting_on(held) and not @draft.vacated.has(held)
+}
+
+// Whether the pattern has a meeting near this exception on this day, with no exception of its own.
+pub spec fn can_stand_in(change: Change, exception: Exception, day: Day) -> Bool {
+  day >= change.from
+    and -31 <= day - exception.planned <= 31
+    and is_held_as_planned(change.draft, day)
+    and not change.draft.moved.has(day)
 }
 
 // Returns the new pattern's nearest meeting that has no exception yet, or the later of two that are
 // equally near.
 pub fn Change.substitute(self, exception: Exception) -> Day? {
-  claim if result is some(day) { day >= @from }
+  claim if result is some(day) {
+    can_stand_in(self, exception, day) and not @is_clash(exception)
+  }
+
+  claim every other: Day {
+    if can_stand_in(self, exception, other) and not @is_clash(exception) {
+      result is some(day) and (day - exception.planned).abs() <= (other - exception.planned).abs()
+    }
+  }
 
   if @is_clash(exception) { return none }
   first = max(exception.planned - days_to_search, @from)
@@ -169,6 +200,20 @@ pub fn Change.substitute(self, exception: Exception) -> Day? {
   @draft.schedule.planned(first, last)
     .filter(day => not @draft.vacated.has(day) and not @draft.moved.has(day))
     .min_by(day => ((day - exception.planned).abs(), -day))
+}
+
+// Whether `after` has the exceptions of `before`, with this one applied to `substitute` instead.
+pub spec fn is_transferred(
+  after: Series,
+  before: Series,
+  exception: Exception,
+  substitute: Day,
+) -> Bool {
+  every day: Day {
+    after.moved.get(day) == (if day == exception.held { substitute } else { before.moved.get(day) })
+      and after.vacated.has(day)
+        == (day == substitute or (day != exception.planned and before.vacated.has(day)))
+  }
 }
 
 // Answers the first question. A transfer with no substitute leaves it open.
@@ -182,10 +227,35 @@ pub fn Change.answer(edit self, answer: Answer) {
       and added.held == (old @questions)[0].planned
       and @questions == (old @questions)[1..] + [added])
 
-  // No drop brings two meetings together on one day without a question.
+  claim identical(@draft.schedule, old @draft.schedule) and @draft.title == old @draft.title
+
+  spec asked = (old @questions)[0]
+  claim if answer is :keep { identical(@draft, old @draft) }
+  claim if answer is :drop { is_without(@draft, old @draft, asked) }
+  claim if answer is :transfer {
+    if (old self).substitute(asked) is some(substitute) {
+      @questions == (old @questions)[1..] and is_transferred(@draft, old @draft, asked, substitute)
+    } else {
+      identical(self, old self)
+    }
+  }
+
+  // In dates, a drop leaves the day that was moved to empty, unless the pattern has a meeting
+  // there.
+  claim if answer is :drop and asked.held is some(held) {
+    is_held(@draft, held) == is_held_as_planned(old @draft, held)
+  }
+
+  // A transfer takes away the substitute, and changes no other date.
+  claim if answer is :transfer {
+    every day: Day {
+      is_held(@draft, day) == (is_held(old @draft, day) and day != (old self).substitute(asked))
+    }
+  }
+
+  // No answer brings two meetings together on one day without a question.
   claim every held, planned in @draft.moved {
-    if answer is :drop
-        and planned >= @from
+    if planned >= @from
         and is_held_as_planned(@draft, held)
         and not is_held_as_planned(old @draft, held) {
       @questions.has(Exception { planned, held })

@@ -82,6 +82,18 @@ test "a transfer never reaches an earlier meeting" {
   expect change.substitute(change.questions[0]) is none
 }
 
+test "a transfer with no substitute leaves the question open" {
+  var change = Change.new(with_move(19, 20), january(19), Revision { ending: :after(2) })
+  change.answer(:transfer)
+  expect dates_after(change, :keep) == "5 Jan, 12 Jan, 20 Jan"
+}
+
+test "of two meetings that are equally near, the later is the substitute" {
+  pattern = Pattern { start: january(1), repeat: :weekly([:monday, :wednesday]) }
+  change = Change.new(with_move(12, 15), days.first_day, Revision { pattern })
+  expect dates_after(change, :transfer) == "4 Jan, 6 Jan, 11 Jan, 15 Jan"
+}
+
 data Round { moves: List<(u8, Near)>, from: Near, change: SampleRevision, answers: [Answer; 3] }
 
 test "through any changes, earlier meetings stay and only a drop loses a moved one" (
