@@ -40,6 +40,13 @@ pub fn Change.new(take original: Series, from: Day, revision: Revision) -> Chang
   claim identical(result.draft.moved, original.moved)
     and identical(result.draft.vacated, original.vacated)
 
+  claim result.draft.title == original.title
+  claim every day: Day {
+    if day < from or revision.is_empty() {
+      result.draft.schedule.rule_on(day) == original.schedule.rule_on(day)
+    }
+  }
+
   // Anything but a split takes effect from that day on.
   claim if not revision.is_empty() {
     every day: Day {

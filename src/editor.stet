@@ -2,10 +2,11 @@
 import ./change { Change }
 import ./days { Day, Weekday }
 import ./form { Field, Form, Mistake }
+import ./holidays { Holiday }
 import ./pattern { Position }
 import ./rule { Ending, Revision, Rule }
 import ./schedule { Schedule }
-import ./series { Series }
+import ./series { Series, is_held }
 
 // A saved series that's being changed from a day onward. `shown` is what the form said at first.
 pub data Subject { series: Series, from: Day, shown: Rule }
@@ -24,9 +25,16 @@ pub fn Editor.new(today: Day) -> Editor { Editor { form: Form.new(today) } }
 
 // Opens the form on the series from this day onward, or on all of it for `days.first_day`.
 pub fn Editor.of(series: Series, from: Day) -> Editor {
+  claim result.subject is some(subject)
+    and identical(subject.series, series)
+    and subject.from == from
+  claim result.subject is some(subject) and result.form.rule() == subject.shown  // It's untouched.
+  claim result.form.start == days.text(series.schedule.rule_on(from).restart(from))
+
   // The pattern is the one in force on that day, but the ending is the series' own.
-  rule = Rule { ..series.schedule.rule_on(from), ending: series.schedule.last_rule().ending }
-  form = Form.of(series.title, rule.starting_on(rule.restart(from)))
+  rule = series.schedule.rule_on(from)
+  ending = series.schedule.last_rule().ending
+  form = Form.of(series.title, Rule { ..rule.starting_on(rule.restart(from)), ending })
   shown = form.rule() catch _ { panic("a form that's filled in from a rule has no mistake") }
   Editor { form, subject: Subject { series, from, shown } }
 }
@@ -42,6 +50,56 @@ pub fn Editor.fields(self) -> List<Field> {
 }
 
 pub fn Editor.change(self) -> Change fails Mistake {
+  // It's a change to the series that the form was opened on, from the day that was chosen.
+  claim if succeeds and @subject is some(opened) {
+    result.from == opened.from
+      and identical(result.original, Series { ..opened.series, title: result.draft.title })
+      and (opened.from == days.first_day or result.draft.title == opened.series.title)
+  }
+
+  // Nothing has been answered yet.
+  claim if succeeds and @subject is some(opened) {
+    identical(
+      result,
+      Change.new(result.original, opened.from, Revision.between(opened.shown, @form.rule())),
+    )
+  }
+
+  // An untouched form asks nothing and changes no date.
+  claim if @form.rule() returns typed and @subject is some(opened) and typed == opened.shown {
+    succeeds
+      and result.questions.is_empty()
+      and every day: Day { is_held(result.draft, day) == is_held(opened.series, day) }
+  }
+
+  // A form with no mistake is refused only for a new ending.
+  claim if @form.rule() returns typed
+      and @subject is some(opened)
+      and typed.ending == opened.shown.ending {
+    succeeds
+  }
+
+  // What was edited applies from that day on, and what wasn't stays as it was.
+  claim if succeeds and @subject is some(opened) {
+    every day: Day {
+      day < opened.from
+        or has_edits(
+          result.draft.schedule.rule_on(day),
+          opened.series.schedule.rule_on(day),
+          opened.shown,
+          @form.rule(),
+        )
+    }
+  }
+
+  // A new series has the form's rule, and nothing else.
+  claim if succeeds and @subject is none {
+    result.questions.is_empty()
+      and result.draft.moved.is_empty()
+      and result.draft.vacated.is_empty()
+      and every day: Day { result.draft.schedule.rule_on(day) == @form.rule() }
+  }
+
   rule = @form.rule()
   subject = @subject else {
     check_ending_follows_start(rule)
@@ -61,7 +119,22 @@ pub fn Editor.change(self) -> Change fails Mistake {
     }
   }
 
-  Change.new(Series { ..subject.series, title: @title() }, subject.from, revision)
+  title = if @onward_from() is none { @title() } else { subject.series.title }
+  Change.new(Series { ..subject.series, title }, subject.from, revision)
+}
+
+// Whether `after` has each setting that was changed from `shown` to `typed`, and the rest of
+// `before`.
+pub spec fn has_edits(after: Rule, before: Rule, shown: Rule, typed: Rule) -> Bool {
+  after.pattern == (if typed.pattern == shown.pattern { before } else { typed }).pattern
+    and after.ending == (if typed.ending == shown.ending { before } else { typed }).ending
+    and after.on_holiday
+      == (if typed.on_holiday == shown.on_holiday { before } else { typed }).on_holiday
+    and every holiday: Holiday {
+      is_untouched = typed.holidays.has(holiday) == shown.holidays.has(holiday)
+      after.holidays.has(holiday)
+        == (if is_untouched { before } else { typed }).holidays.has(holiday)
+    }
 }
 
 fn check_ending_follows_start(rule: Rule) {

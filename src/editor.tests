@@ -95,7 +95,17 @@ test "a series can be ended at the change, but not before it" {
   expect editor.change() fails Mistake { field: :last_date, .. }
 }
 
+test "the whole series can't end before it starts" {
+  var editor = Editor.of(four_tuesdays(), days.first_day)
+  (editor.form.ending_kind, editor.form.last_date) = (:on_date, "31 Dec 2026")
+  expect editor.change() fails Mistake { field: :last_date, .. }
+}
+
 test "only the whole series can be renamed" {
   expect Editor.of(four_tuesdays(), days.first_day).fields().has(:title)
   expect not Editor.of(four_tuesdays(), january(19)).fields().has(:title)
+
+  // A file that was edited by hand can have a name that the form would tidy.
+  title: Text = each("", " Chess ")
+  expect Editor.of(Series { ..four_tuesdays(), title }, january(19)).change().draft.title == title
 }

@@ -52,3 +52,16 @@ test "a form that's filled in from a rule gives that rule's dates" (sample: Samp
   expect model.expected_dates(Form.of("", sample.rule()).rule())
     == model.expected_dates(sample.rule())
 }
+
+test "any start, interval and ending read back from the form" (
+  pattern: Pattern,
+  ending: Ending,
+  on_holiday: OnHoliday,
+) {
+  rule = Rule { pattern, ending, holidays: [:once(pattern.start), :yearly(2, 29)], on_holiday }
+  var read_back = Form.of("", rule).rule()
+
+  // The form puts ticks in order, so the test above compares those by their dates.
+  read_back.pattern.repeat = pattern.repeat
+  expect read_back == rule
+}

@@ -127,6 +127,13 @@ pub data Revision {
 }
 
 pub fn Revision.between(before: Rule, after: Rule) -> Revision {
+  claim if before == after { result.is_empty() }
+  claim every holiday: Holiday {
+    (was_off, is_off) = (before.holidays.has(holiday), after.holidays.has(holiday))
+    result.added_holidays.has(holiday) == (is_off and not was_off)
+      and result.removed_holidays.has(holiday) == (was_off and not is_off)
+  }
+
   Revision {
     pattern: if after.pattern != before.pattern { after.pattern } else { none },
     ending: if after.ending != before.ending { after.ending } else { none },

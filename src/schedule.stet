@@ -128,6 +128,10 @@ pub fn Schedule.revised_from(self, from: Day, revision: Revision) -> Schedule {
     every day: Day { is_planned(result, day) == is_planned(self, day) }
   }
 
+  claim every day: Day {
+    if day < from or revision.is_empty() { result.rule_on(day) == @rule_on(day) }
+  }
+
   claim if not revision.is_empty() {
     every day: Day {
       day < from or result.rule_on(day) == @rule_on(day).revised(revision)
