@@ -7,7 +7,7 @@ import ./export
 import ./form
 import ./holidays { Holiday, is_holiday }
 import ./rule { Revision }
-import ./series { Refusal, Series }
+import ./series { Refusal, Series, is_held }
 import ./store
 
 pub type Mode = browsing | moving(from: Day) | editing(Editor) | exporting(export.Request)
@@ -97,9 +97,20 @@ pub fn App.undo(edit self) {
   if @save(earlier, "Undone, and saved.") { _ = @history.pop() }
 }
 
-pub fn App.edit_whole_series(edit self) { @mode = :editing(Editor.of(@series(), days.first_day)) }
+pub fn App.edit_whole_series(edit self) {
+  claim @mode is :editing(editor) and identical(editor, Editor.of(@series(), days.first_day))
+
+  @mode = :editing(Editor.of(@series(), days.first_day))
+}
 
 pub fn App.edit_from_cursor(edit self) {
+  // The form opens from the cursor's day, or on the whole series if that has no earlier meeting.
+  claim @mode is :editing(editor)
+    and (identical(editor, Editor.of(@series(), old @cursor))
+      or (identical(editor, Editor.of(@series(), days.first_day))
+        and old @cursor <= @series().schedule.earliest_start()
+        and every day: Day { day >= old @cursor or not is_held(@series(), day) }))
+
   // A split here would leave an empty part behind.
   if @cursor <= @series().schedule.earliest_start() and @series().meeting_before(@cursor) is none {
     return @edit_whole_series()
@@ -125,6 +136,30 @@ pub fn App.toggle_holiday(edit self) {
 
 // Saves the change, or holds it for review if it has questions left.
 pub fn App.submit(edit self, take change: Change) {
+  // A change to an older version of the series would undo what was done since.
+  require if @saved is some(current) {
+    change.original == Series { ..current, title: change.original.title }
+  }
+
+  claim before store.save(_, _, after) {
+    change.questions.is_empty() and identical(after, change.draft)
+  }
+
+  claim if change.questions.is_empty() {
+    store.save called
+  } else {
+    @review is some(held) and identical(held, change) and identical(@saved, old @saved)
+  }
+
+  // The meetings before the change's date are saved just as they were.
+  claim before store.save(_, before, after) {
+    if before is some(was) {
+      every day: Day {
+        day >= change.from or is_held(after, day) == is_held(was, day)
+      }
+    }
+  }
+
   series = change.finished() else {
     @review = change
     return
@@ -135,9 +170,18 @@ pub fn App.submit(edit self, take change: Change) {
 }
 
 pub fn App.answer(edit self, answer: Answer) {
-  var change = @review.take() else panic("a question is being asked")
+  claim before App.submit(_, change) {
+    old @review is some(asked) and identical(change, answered(asked, answer))
+  }
+
+  claim App.submit.calls.size == 1
+
+  @submit(answered(@review.take() else panic("a question is being asked"), answer))
+}
+
+fn answered(take change: Change, answer: Answer) -> Change {
   change.answer(answer)
-  @submit(change)
+  change
 }
 
 pub fn App.abandon_review(edit self) { @review = none }

@@ -23,6 +23,10 @@ const all_months: List<time.Month> = [1, 2, 3, 4, 5, 6, 7, 8, 9, 10, 11, 12]
 
 // Returns an outcome when the user is done with the form.
 pub fn show(edit editor: Editor, today: Day) -> Outcome? {
+  // No key changes which series is being edited, or from when.
+  claim identical(editor.subject, old editor.subject)
+  claim if result is some(:submitted(change)) { identical(change, (old editor).change()) }
+
   preview = Preview.ready(editor.change()) catch mistake { Preview.mistaken(mistake) }
   ui.row(height: :fill, gap: 1, () => {
     ui.panel(heading(editor), width: :fixed(form_width), height: :fill, () => {

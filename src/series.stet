@@ -95,6 +95,11 @@ fn Series.first_meetings(self, from: Day, limit: Day, count: Size) -> List<Day> 
 
 // Returns the last meeting on or before this day.
 pub fn Series.previous_meeting(self, from: Day) -> Day? {
+  claim if result is some(day) { day <= from and is_held(self, day) }
+  claim every day: Day {
+    if day <= from and is_held(self, day) { result is some(last) and day <= last }
+  }
+
   var span = days_in_first_search
   loop {
     first = Day(max(from - span, days.first_day))

@@ -28,6 +28,10 @@ pub fn show(edit app: App) {
 }
 
 fn form(edit app: App) {
+  claim before App.submit(_, change) {
+    old app.mode is :editing(opened) and identical(change, opened.change())
+  }
+
   today = app.today
   :editing(editor) = edit app.mode else return
   outcome = editor_view.show(edit editor, today) else return
@@ -40,6 +44,14 @@ fn form(edit app: App) {
 
 // Each answer has a letter of its own, so that an Enter meant for the form can't drop a meeting.
 fn question_dialog(edit app: App, change: Change) {
+  claim before App.answer(_, answer) {
+    match answer {
+      :keep => last option('k', _) returned true
+      :transfer => last option('t', _) returned true
+      :drop => last option('d', _) returned true
+    }
+  }
+
   exception = change.questions[0]
   is_clash = change.is_clash(exception)
   left = if change.questions.size > 1 {

@@ -147,6 +147,25 @@ test "the preview shows the meetings that go, even if their month has no others"
   expect screen.contains("February 2027") and screen.contains("15 16-17")
 }
 
+test "f on a meeting that a holiday put off keeps it when only Every is changed" {
+  var user = User.new()
+  _ = user.press("{down}\x151 Nov 2027{down}{right}{down}{down}{left}{down}\x151")
+  _ = user.press("{down}{left}{down}\x154{down}{down}{right}{right}\r")
+  expect saved_dates() == "1 Nov, 1 Dec, 3 Jan, 1 Feb"
+
+  screen = user.press("g3 Jan 2028\rf{down}{down}\x152")
+  expect screen.contains("January 2028") and screen.contains(" 3* 4") and screen.contains(" 1- 2")
+  _ = user.press("\r")
+  expect saved_dates() == "1 Nov, 1 Dec, 3 Jan, 1 Mar"
+}
+
+test "f at the very start edits the whole series, unless a meeting was moved to before it" {
+  var user = secretary()
+  expect user.press("g1 Jan 2027\rf").contains("The whole series")
+  screen = user.press("{escape}nm{up}\rg1 Jan 2027\rf")
+  expect screen.contains("From Fri 1 Jan 2027 onward")
+}
+
 test "f and Enter split the series, with the same dates" {
   var user = secretary()
   screen = user.press("f\r")
@@ -195,6 +214,18 @@ test "h makes a holiday, and asks about a meeting that was moved from it" {
   expect user.press("hm{right}\r{left}h").contains("no longer fits")
   _ = user.press("k")
   expect saved_dates() == "5 Jan, 13 Jan, 19 Jan, 26 Jan, 2 Feb"
+}
+
+test "while a question is open, no other key changes the series or the answer" {
+  var user = secretary()
+  (keys, dates) = each(
+    ("{left}h", "5 Jan, 13 Jan, 19 Jan, 26 Jan, 2 Feb"),
+    ("e{down}{to_thursdays}\r", "7 Jan, 13 Jan, 14 Jan, 21 Jan, 28 Jan"),
+  )
+  expect user.press("m{right}\r{keys}ucrhefx {down}{right}m{right}\r").contains("no longer fits")
+  expect saved_dates() == "5 Jan, 13 Jan, 19 Jan, 26 Jan"
+  _ = user.press("k")
+  expect saved_dates() == dates
 }
 
 test "x exports the dates up to the one that's typed" {
