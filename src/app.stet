@@ -75,12 +75,24 @@ pub fn App.begin_move(edit self) {
 }
 
 pub fn App.move_to_cursor(edit self, from: Day) {
+  claim before store.save(_, before, after) {
+    before is some(was) and every day: Day {
+      is_held(after, day) == (day == old @cursor or (day != from and is_held(was, day)))
+    }
+  }
+
   var series = copy @series()
   series.move(from, @cursor) catch refusal { return @warn(refusal.message) }
   _ = @apply(series, "Moved, and saved.")
 }
 
 pub fn App.cancel_meeting(edit self) {
+  claim before store.save(_, before, after) {
+    before is some(was) and every day: Day {
+      is_held(after, day) == (day != old @cursor and is_held(was, day))
+    }
+  }
+
   var series = copy @series()
   series.cancel(@cursor) catch refusal { return @warn(refusal.message) }
   _ = @apply(series, "Cancelled, and saved.")
@@ -220,6 +232,18 @@ fn App.apply(edit self, series: Series, message: Str) -> Bool {
 // Every change goes through here, and takes effect only once it's in the file. If the disk fails,
 // the mode is left as it is, so that the user can try again.
 fn App.save(edit self, series: Series, message: Str) -> Bool {
+  claim before store.save(path, before, after) {
+    path == old @file and identical(before, old @saved) and identical(after, series)
+  }
+
+  claim result == (store.save returned _)
+  claim @notice is some(notice) and notice.is_error == not result
+  claim if result {
+    @saved is some(shown) and identical(shown, series)
+  } else {
+    identical(@saved, old @saved) or (store.save failed store.Changed and @history.is_empty())
+  }
+
   store.save(@file, @saved, series) catch e {
     match e {
       io.Error(error) => @warn("Not saved: {error}")

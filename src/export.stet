@@ -37,9 +37,21 @@ pub fn Request.new(series: Series, today: Day) -> Request {
 
 // Saves these dates in the working folder. The first try at a file that's already there fails.
 pub fn Request.save(edit self, series: Series, dates: [Day], series_file: Path) {
+  claim never uses files except [files.read, io.save, io.save_new]
+
+  // A file is replaced only after a warning about its name, and never if it holds the series.
+  claim before io.save(replaced, _, _) {
+    old @warned_about is some(warned)
+      and replaced == path_of(warned)
+      and last io.is_same_file(replaced, series_file) returned false
+  }
+
+  claim @warned_about == old @warned_about or fails Problem.exists
+  claim if succeeds { io.save returned _ or io.save_new returned _ }
+
   name = @name.trim()
   if name is "" | "." | ".." or name.has('/') { fail Problem.bad_name }
-  path: Path = "./{name}"
+  path = path_of(name)
   if io.is_same_file(path, series_file) { fail Problem.is_series_file }
 
   contents = csv_text(series, dates)
@@ -49,6 +61,8 @@ pub fn Request.save(edit self, series: Series, dates: [Day], series_file: Path) 
     fail Problem.exists
   }
 }
+
+fn path_of(name: Str) -> Path { "./{name}" }
 
 fn csv_text(series: Series, dates: [Day]) -> Text {
   var writer = csv.Writer.for_people(',', [:general, :words, :words, :words])

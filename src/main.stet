@@ -9,6 +9,8 @@ import terminal
 import zone
 import extra/term_ui as ui
 import ./app { App }
+import ./change
+import ./export
 import ./store
 import ./view
 
@@ -16,6 +18,21 @@ import ./view
 data Options { file: cli.File? }
 
 Options is cli.Cli { file as "FILE" }
+
+// The claims about what's saved are on these functions, so there mustn't be a way around them.
+claim never uses files except [files.read, store.save, export.Request.save]
+claim never uses store.save except [App.save]
+
+claim never uses App.save except [
+  App.submit,
+  App.move_to_cursor,
+  App.cancel_meeting,
+  App.restore_meeting,
+  App.undo,
+]
+
+claim never uses App.submit except [view.form, App.answer, App.toggle_holiday]
+claim never uses change.Change.answer except [view.question_dialog]
 
 // How long the program has to finish after a signal such as SIGTERM.
 const time_to_stop = 5s

@@ -44,14 +44,29 @@ pub fn load(path: Path) -> Series? {
 
 // Replaces `before` with `after` in one step, unless another program has changed the file.
 pub fn save(path: Path, before: Series?, after: Series) {
-  io.update(path, wait: 2s, contents => {
-    if contents is some(bytes) {
-      found = decode(bytes)
-      if found != before { fail Changed { found } }
-    }
+  claim succeeds == (io.update returned _)
+  claim if succeeds { replacement returned _ }
+  claim before replacement(_, was, now) { identical(was, before) and identical(now, after) }
 
-    encode(after).into_bytes()
-  })
+  io.update(path, wait: 2s, contents => replacement(contents, before, after))
+}
+
+// Returns what to write over the file's contents, which are none if there's no file.
+fn replacement(contents: [u8]?, before: Series?, after: Series) -> List<u8> {
+  claim if contents is some(bytes) {
+    succeeds == (decode(bytes) returns held and held == before)
+  } else {
+    succeeds
+  }
+
+  claim if succeeds { result == encode(after).bytes }
+
+  if contents is some(bytes) {
+    found = decode(bytes)
+    if found != before { fail Changed { found } }
+  }
+
+  encode(after).into_bytes()
 }
 
 fn encode(series: Series) -> Text {
