@@ -201,6 +201,16 @@ pub fn App.abandon_review(edit self) { @review = none }
 pub fn App.begin_export(edit self) { @mode = :exporting(export.Request.new(@series(), @today)) }
 
 pub fn App.export(edit self) {
+  // It exports every meeting up to the date that was typed, in order and once each.
+  claim before export.Request.save(asked, _, listed, series_file) {
+    series_file == old @file
+      and listed.is_sorted()
+      and listed.all_distinct(day => day)
+      and old @saved is some(current)
+      and days.parse(asked.last_date) is some(until)
+      and every day: Day { listed.has(day) == (day <= until and is_held(current, day)) }
+  }
+
   series = @saved else panic("a series has been saved")
   :exporting(request) = edit @mode else return
   last = days.parse(request.last_date) else return @warn(form.date_advice)

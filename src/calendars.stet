@@ -3,7 +3,7 @@ import extra/term_ui as ui
 import extra/tui { Frame, Run, Style }
 import ./days { Day, Month, Weekday }
 import ./holidays { is_holiday }
-import ./series { Series }
+import ./series { Series, is_held }
 
 // Each mark has a symbol as well as a color, so that it shows on any terminal.
 pub table Mark | symbol: Str | meaning: Str | style: Style {
@@ -52,17 +52,51 @@ pub fn months_with_meetings(
   months + months_from(next, Size(count - months.size))
 }
 
-// Marks the series on these months, which are in order, and how it differs from `before`.
+// Whether a day's mark, or its lack of one, tells the truth about its meeting.
+pub spec fn is_true_mark(mark: Mark?, day: Day, series: Series, before: Series?) -> Bool {
+  (is_now, was) = (is_held(series, day), is_held(before else series, day))
+  (mark is some(:meeting | :moved_here)) == (is_now and was)
+    and (mark is some(:added)) == (is_now and not was)
+    and (mark is some(:removed)) == (was and not is_now)
+}
+
+// Marks the series on these months, and how it differs from `before`.
 pub fn marked(take months: List<Month>, series: Series, before: Series? = none) -> Page {
-  if months.is_empty() { return Page { months } }
-  first = days.month_start(months[0])
-  last = days.month_end(months[months.size - 1])
+  claim result.months == months
+  claim every day, mark in result.marks { is_true_mark(mark, day, series, before) }
+  claim every month in months {
+    every day in days.month_start(month)..=days.month_end(month) {
+      is_true_mark(result.marks.get(day), day, series, before)
+    }
+  }
+
+  first = months.map(month => days.month_start(month)).min() else return Page { months }
+  last = months.map(month => days.month_end(month)).max() else first
   held = Set.of(series.dates(first, last))
   was_held = if before is some(earlier) { Set.of(earlier.dates(first, last)) } else { copy held }
 
   var marks = Map<Day, Mark>()
-  for month in months {
-    for day in days.month_start(month)..=days.month_end(month) {
+  for at, month in months {
+    invariant every other, mark in marks { is_true_mark(mark, other, series, before) }
+    invariant every done in months[..at] {
+      every other in days.month_start(done)..=days.month_end(done) {
+        marks.has(other) or is_true_mark(none, other, series, before)
+      }
+    }
+
+    for day in days.month_start(month)..days.month_end(month) + 1 {
+      invariant every other, mark in marks { is_true_mark(mark, other, series, before) }
+      invariant every done in months[..at] {
+        every other in days.month_start(done)..=days.month_end(done) {
+          marks.has(other) or is_true_mark(none, other, series, before)
+        }
+      }
+
+      invariant every other in days.month_start(month)..day {
+        marks.has(other) or is_true_mark(none, other, series, before)
+      }
+
+      prove first <= day <= last
       if mark_on(series, day, held.has(day), was_held.has(day)) is some(mark) { marks[day] = mark }
     }
   }
@@ -70,12 +104,12 @@ pub fn marked(take months: List<Month>, series: Series, before: Series? = none) 
   Page { months, marks }
 }
 
-fn mark_on(series: Series, day: Day, is_held: Bool, was_held: Bool) -> Mark? {
-  if is_held != was_held {
-    return if is_held { :added } else { :removed }
+fn mark_on(series: Series, day: Day, has_meeting: Bool, had_meeting: Bool) -> Mark? {
+  if has_meeting != had_meeting {
+    return if has_meeting { :added } else { :removed }
   }
 
-  if is_held {
+  if has_meeting {
     return if series.moved.has(day) { :moved_here } else { :meeting }
   }
 

@@ -22,6 +22,25 @@ pub fn Rule.meets_on(self, day: Day, count: Int) -> Bool {
   not @ending.has_passed(day, count) and day >= @pattern.start and @falls_on(day)
 }
 
+// Between the start and the end, a meeting is on its due day unless that's a holiday that the rule
+// avoids. Then it's on the nearest working day in the direction that was chosen, if any was.
+pub proof fn holidays_are_handled_as_chosen(rule: Rule, day: Day, count: Int) {
+  spec is_running = day >= rule.pattern.start and match rule.ending {
+    :never_ends => true
+    :on(last) => day <= last
+    :after(total) => count < total
+  }
+
+  spec stays = rule.pattern.is_due(rule.holidays, day)
+    and (rule.on_holiday is :meet or not is_holiday(rule.holidays, day))
+  spec is_shifted_here = is_working_day(rule.holidays, day) and any holiday: Day {
+    (rule.on_holiday is :earlier and is_due_beside(rule, day, 1, holiday))
+      or (rule.on_holiday is :later and is_due_beside(rule, day, -1, holiday))
+  }
+
+  claim rule.meets_on(day, count) == (is_running and (stays or is_shifted_here))
+}
+
 pub fn Ending.has_passed(self, day: Day, count: Int) -> Bool {
   match self {
     :never_ends => false
