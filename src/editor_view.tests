@@ -32,6 +32,28 @@ test "Enter submits the series from any field" {
     and all_dates(change.draft) == "29 Jan, 26 Feb, 31 Mar"
 }
 
+test "each choice about holidays is named, restated and applied alike" {
+  (presses, label, sentence, dates) = each(
+    (0, "skip the meeting", "is skipped.", "6 Jan, 20 Jan"),
+    (1, "workday before", "goes to the working day before.", "6 Jan, 12 Jan"),
+    (2, "workday after", "goes to the working day after.", "6 Jan, 14 Jan"),
+    (3, "meet anyway", "Holidays make no difference.", "6 Jan, 13 Jan"),
+  )
+  typed =
+    after_typing("{up}{up}{up}{left}{down}\x152{down}\x1513 Jan{down}{right.repeat(presses)}\r")
+  expect typed.screen.contains(label) and typed.screen.words().list().join(" ").contains(sentence)
+  expect typed.outcome is some(:submitted(change)) and all_dates(change.draft) == dates
+}
+
+test "a yearly meeting is in the month that's chosen" {
+  screen = after_typing(
+    "{down}{down}{right}{right}{down}\x152{down}{right}{down}{left}{down}\x1529"
+  ).screen
+  expect screen.contains("‹ February ›") and screen.contains("The 29th of February every 2 years")
+  expect screen.contains("The next meeting is on Sun 28 Feb 2027.")
+    and screen.contains("February 2029")
+}
+
 test "a mistake is explained, and Enter goes to it" {
   typed = after_typing("{down}x{down}{down}\r")
   expect typed.screen.contains("Starts: Type a date such as")

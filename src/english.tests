@@ -38,6 +38,16 @@ test "each part of a split series says when it applies" {
   expect describe(schedule, on("9 Mar 2027")).size == 2
 }
 
+test "a part runs until its ending or the next part, whichever is first" {
+  (ending, span): (Ending, Text) = each(
+    (:on(january(12)), "until 12 Jan 2027."),
+    (:on(january(26)), "until 18 Jan 2027."),
+    (:after(3), "until 18 Jan 2027 or the 3rd meeting."),
+  )
+  schedule = Schedule.new(Rule { ..tuesdays(), ending }).revised_from(january(19), Revision {})
+  expect describe(schedule, days.first_day)[0].starts_with("Every Tuesday, from 1 Jan 2027 {span}")
+}
+
 test "any rule can be restated" (rule: Rule, from: Day) {
   expect describe(Schedule.new(rule).revised_from(from, Revision {}), from).size == 1
 }

@@ -1,5 +1,6 @@
 import system { FakeDisk }
-import ./helpers { four_tuesdays, january, tuesdays }
+import ./helpers { four_tuesdays, january, on, tuesdays }
+import ./model { SampleRule, last_near }
 import ./rule { Revision }
 import ./schedule { Schedule }
 
@@ -22,6 +23,14 @@ test "each meeting has a row, which says why it isn't on its usual day" {
     ["2027-01-14", "Thursday", series.title, "Moved from Tue 5 Jan 2027"],
     ["2027-01-25", "Monday", series.title, "In place of the holiday on Tue 26 Jan 2027"],
   ]
+}
+
+test "the rows have the model's dates" (sample: SampleRule) {
+  series = Series { title: "", schedule: Schedule.new(sample.rule()) }
+  var request = Request { last_date: "" }
+  request.save(series, series.dates(days.first_day, last_near), "club.json")
+  written = csv.rows(io.read_text("dates.csv").trim_prefix(byte_order_mark), ',')
+  expect written[1..].map(row => on(row[0])) == model.expected_dates(sample.rule())
 }
 
 test "a name can't run as a formula" {

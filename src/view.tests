@@ -119,6 +119,26 @@ test "a change that isn't saved isn't shown" {
   expect screen.contains("Not saved") and screen.contains("11 12*13")
 }
 
+test "an undo that can't be saved can be tried again" {
+  var user = secretary()
+  _ = user.press("c")
+  Fs.free_bytes = 0
+  expect user.press("u").contains("Not saved") and saved_dates() == "5 Jan, 19 Jan, 26 Jan"
+  Fs.free_bytes = 1 << 20
+  expect user.press("u").contains("Undone") and store.load("club.json") == four_tuesdays()
+}
+
+test "answers don't overwrite a change that someone else saved while they were being given" {
+  var user = secretary()
+  expect user.press("m{right}\re{down}{to_thursdays}\r").contains("no longer fits")
+  var other = User.new()
+  _ = other.press("nc")
+  expect user.press("d").contains("the file has changed")
+    and saved_dates() == "5 Jan, 13 Jan, 26 Jan"
+  _ = user.press("e{down}{to_thursdays}\rdt")
+  expect saved_dates() == "7 Jan, 14 Jan, 28 Jan"
+}
+
 test "an undo doesn't take back someone else's change" {
   var user = secretary(), other = User.new()
   _ = user.press("c")
