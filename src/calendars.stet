@@ -41,15 +41,23 @@ pub fn months_with_meetings(
   first: Month,
   count: Size,
 ) -> List<Month> {
+  var months = (busy_months(series, first, count) + busy_months(before, first, count)).sorted()
+  months.dedup()
+  months.truncate(count)
+  last = months.last() else return months_from(first, count)
+  next = Month.of(last + 1) else return months
+  months + months_from(next, Size(count - months.size))
+}
+
+// Lists the first `count` months that have a meeting, or as many as are in sight.
+fn busy_months(series: Series, first: Month, count: Size) -> List<Month> {
   var months = List<Month>(), next = first
-  while months.size < count {
-    from = days.month_start(next)
-    day = (series.coming(from, 1) + before.coming(from, 1)).min() else break
+  while months.size < count and series.coming(days.month_start(next), 1) is [day] {
     months.push(days.month_of(day))
-    next = Month.of(days.month_of(day) + 1) else return months
+    next = Month.of(days.month_of(day) + 1) else break
   }
 
-  months + months_from(next, Size(count - months.size))
+  months
 }
 
 // Whether a day's mark, or its lack of one, tells the truth about its meeting.
