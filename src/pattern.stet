@@ -38,11 +38,6 @@ pub fn Pattern.is_in_active_period(self, day: Day) -> Bool {
   (@repeat.period_number(day) - @repeat.period_number(@start)) % @interval == 0
 }
 
-pub proof fn later_start_keeps_rhythm(pattern: Pattern, start: Day, day: Day) {
-  require pattern.is_in_active_period(start)
-  claim Pattern { ..pattern, start }.is_in_active_period(day) == pattern.is_in_active_period(day)
-}
-
 fn Repeat.period_number(self, day: Day) -> Int {
   match self {
     :daily => day

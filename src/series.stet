@@ -124,12 +124,10 @@ pub fn Series.exceptions(self) -> List<Exception> {
   origins = Set.of(@moved.values())
   cancelled = @vacated.keys().filter(planned => not origins.has(planned))
   cancellations = cancelled.map(planned => Exception { planned, held: none })
-  prove every day: Day { origins.has(day) == is_origin(self, day) }
   prove every exception in moves {
     exception.held is not none and has_exception(self, exception)
   }
 
-  prove every held, planned in @moved { moves.has(Exception { planned, held }) }
   prove every exception in cancellations {
     exception.held is none and has_exception(self, exception)
   }
@@ -138,8 +136,6 @@ pub fn Series.exceptions(self) -> List<Exception> {
     is_origin(self, planned) or cancellations.has(Exception { planned, held: none })
   }
 
-  prove moves.all_distinct(exception => exception)
-  prove cancellations.all_distinct(exception => exception)
   prove (moves + cancellations).all_distinct(exception => exception)
   prove every exception: Exception {
     (moves + cancellations).has(exception) == has_exception(self, exception)
@@ -158,7 +154,6 @@ pub fn Series.exception_on(self, day: Day) -> Exception? {
   claim if @moved.has(day) or @vacated.has(day) { result is not none }
 
   if @moved.get(day) is some(planned) { return Exception { planned, held: day } }
-  prove every held, planned in @moved { has_exception(self, Exception { planned, held }) }
   prove if @vacated.has(day) {
     is_origin(self, day) or has_exception(self, Exception { planned: day, held: none })
   }

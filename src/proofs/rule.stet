@@ -7,13 +7,6 @@ proof fn later_start_keeps_meetings(rule: Rule, start: Day, from: Day) {
   claim meet_alike_from(rule.starting_on(start), rule, from)
 
   restarted = rule.starting_on(start)
-  prove every day: Day {
-    restarted.pattern.is_due(rule.holidays, day)
-      == (day >= start and rule.pattern.is_due(rule.holidays, day))
-  } by {
-    pattern.later_start_keeps_rhythm(rule.pattern, start, day)
-  }
-
   prove every day: Day { day < from or restarted.falls_on(day) == rule.falls_on(day) } by {
     if day >= from { same_shifts(rule, restarted, from, day) }
   }
@@ -31,18 +24,9 @@ proof fn same_shifts(rule: Rule, restarted: Rule, from: Day, day: Day) {
 
   claim (restarted.holiday_behind(day) is none) == (rule.holiday_behind(day) is none)
 
-  step = if rule.on_holiday is :earlier { 1 } else { -1 }
-  if restarted.holiday_behind(day) is some(holiday) {
-    prove is_due_beside(rule, day, step, holiday)
-  }
-
-  if rule.holiday_behind(day) is some(holiday) {
-    if holiday < from {
-      prove is_due_beside(rule, from, -1, holiday)
-      nearest = rule.due_holiday_beside(from, -1) else from
-      prove is_due_beside(restarted, day, step, nearest)
-    } else {
-      prove is_due_beside(restarted, day, step, holiday)
-    }
+  // A holiday before `from` that reaches `day` is beside `from` too. The new start takes in the
+  // nearest such holiday, whose meeting goes to the same day.
+  if rule.holiday_behind(day) is some(holiday) and holiday < from {
+    prove is_due_beside(rule, from, -1, holiday)
   }
 }
