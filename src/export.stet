@@ -46,7 +46,8 @@ pub fn Request.save(edit self, series: Series, dates: [Day], series_file: Path) 
       and last io.is_same_file(replaced, series_file) returned false
   }
 
-  claim @warned_about == old @warned_about or fails Problem.exists
+  claim @warned_about == old @warned_about
+    or (fails Problem.exists and @warned_about == (old @name).trim())
   claim if succeeds { io.save returned _ or io.save_new returned _ }
 
   name = @name.trim()
