@@ -10,6 +10,9 @@ The spec is silent on these, so each has an answer that the owner may want to ch
   "the whole series" and the export still cover every meeting.
 - **What's an "earlier" meeting?** One that's held before the date of the change, wherever the
   pattern first put it.
+- **Which month does a meeting belong to if a holiday brought it forward?** Say that 1 January's is
+  held on 31 December. A change from that day to every 2 months counts from December, since no
+  meeting is held before the start. So January's meeting goes, and the preview shows it as gone.
 
 ## Rules that must always hold
 1. Changing the series from a date onward never adds, moves or removes a meeting before that date.

@@ -64,6 +64,12 @@ test "an edit keeps a meeting that a holiday brought forward into a month off" {
   expect all_dates(editor.change().draft) == "1 Nov, 31 Dec, 1 Feb, 1 Mar"
 }
 
+test "a new interval counts from the month in which a meeting that was brought forward is held" {
+  var editor = Editor.of(firsts_of_months(1, :earlier), on("31 Dec 2027"))
+  editor.form.interval = "2"
+  expect all_dates(editor.change().draft) == "1 Nov, 1 Dec, 1 Feb, 1 Apr"
+}
+
 test "the start that's filled in gives the same meetings from the form's date on" (
   sample: SampleRule,
 ) {
