@@ -1,11 +1,13 @@
 // These tests run the real main on a simulated machine, where it's Monday 1 March 2027.
 import json
+import sim
 import sockets { FakeSignals }
 import system { FakeDisk, FakeEnv, FakeLog, FakeStdin, FakeStdout }
 import unix { FakeTerminal, SignalKind }
 import extra/tui
 import server/scenarios {
-  HostProcess, becomes_true, power_loss, wait, read_file, run_command, start_command, write_file,
+  HostProcess, becomes_true, power_loss, wait, read_file, run_command, set_disk_fault,
+  start_command, write_file,
 }
 
 fn on_machine(scene: fn()) { scenarios.run(main, autostart: false, scene) }
@@ -49,12 +51,23 @@ fn vacated_count() -> Int {
   json.parse(read_file("meetings.json") else panic("it was saved")).at("vacated").items().count()
 }
 
+// Starts two copies of the program, each with its cursor on a different meeting.
+fn start_two_copies() -> List<HostProcess> {
+  create_series()
+  copies: List<HostProcess> = [
+    start_command("", has_terminal: true),
+    start_command("", has_terminal: true),
+  ]
+  press(copies[0], "", "Chess club")
+  press(copies[1], "n", "Mon 8 Mar 2027: a meeting")
+  copies
+}
+
 test "of two changes at the same moment, one is saved and the other is told so" with scenarios {
   on_machine(() => {
-    create_series()
-    copies = [start_command("", has_terminal: true), start_command("", has_terminal: true)]
-    press(copies[0], "", "Chess club")
-    press(copies[1], "n", "Mon 8 Mar 2027: a meeting")
+    // Longer delays can add up to more than a save waits for its turn, which is the next test.
+    sim.set_max_delay(10ms)
+    copies = start_two_copies()
     simulate(only: [], () => {
       for program in copies { program.type_text("c") }
       wait(5s)
@@ -62,6 +75,22 @@ test "of two changes at the same moment, one is saved and the other is told so" 
 
     expect copies.count(program => screen(program).contains("Cancelled, and saved.")) == 1
     expect copies.count(program => screen(program).contains("the file has changed")) == 1
+    expect vacated_count() == 1
+  })
+}
+
+test "a change that waits too long for another copy's save isn't made, and says so" with scenarios {
+  on_machine(() => {
+    copies = start_two_copies()
+    set_disk_fault(:slow(4s))
+    copies[0].type_text("c")
+    wait(500ms)
+    copies[1].type_text("c")
+    wait(20s)
+
+    expect screen(copies[0]).contains("Cancelled, and saved.")
+    expect screen(copies[1]).contains("Not saved: \"meetings.json\"")
+    expect screen(copies[1]).contains("Mon 8 Mar 2027: a meeting")
     expect vacated_count() == 1
   })
 }

@@ -1,4 +1,6 @@
+import sim
 import system { FakeDisk }
+import tasks
 import ./helpers { all_dates, four_tuesdays, january }
 import ./model { Near, SampleRevision, SampleRule, near }
 import ./series { Exception }
@@ -64,4 +66,20 @@ test "a save doesn't overwrite someone else's change" {
   expect save("club.json", four_tuesdays(), four_tuesdays()) fails Changed { found: theirs }
   expect save("club.json", none, four_tuesdays()) fails Changed { found: theirs }
   expect load("club.json") == theirs
+}
+
+test "of three saves at once, one is kept and the others are shown it" {
+  sim.set_max_delay(10ms)  // Each gets its turn before it gives up waiting.
+  save("club.json", none, four_tuesdays())
+  titles: List<Text> = ["Bridge", "Go", "Whist"]
+  seen = simulate(only: [], () => tasks.map(titles, title => {
+    save("club.json", four_tuesdays(), Series { ..four_tuesdays(), title }) catch Changed(changed) {
+      return changed.found.title
+    }
+
+    copy title
+  }))
+
+  kept = load("club.json")?.title
+  expect titles.any(title => title == kept) and seen.all(title => title == kept)
 }
