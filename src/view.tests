@@ -219,6 +219,29 @@ test "a moved meeting that no longer fits is put to the user before anything is 
   expect saved_dates() == dates
 }
 
+test "a meeting that was put off past an edit's date isn't merged with another unasked" {
+  var user = secretary()
+  screen = user.press("mg21 Jan 2027\r\rg15 Jan 2027\rf{to_thursdays}\r")
+  expect screen.contains("puts another meeting on the day that it moved to")
+
+  // Dropping the move would put a meeting back on the 12th.
+  expect not user.press("dt").contains("Drop") and saved_dates() == "5 Jan, 19 Jan, 21 Jan, 26 Jan"
+  _ = user.press("k")
+  expect saved_dates() == "5 Jan, 21 Jan, 28 Jan"
+}
+
+test "a meeting that was brought forward past an edit's date isn't held twice unasked" {
+  var user = secretary()
+  screen = user.press("nmg13 Jan 2027\r\rg15 Jan 2027\rf{to_thursdays}\r")
+  expect screen.contains("The new pattern has no meeting on Tue 19 Jan 2027.")
+  expect not user.press("d").contains("Drop") and saved_dates() == "5 Jan, 12 Jan, 13 Jan, 26 Jan"
+
+  (key, dates) =
+    each(("k", "5 Jan, 12 Jan, 13 Jan, 21 Jan, 28 Jan"), ("t", "5 Jan, 12 Jan, 13 Jan, 28 Jan"))
+  _ = user.press(key)
+  expect saved_dates() == dates
+}
+
 test "going back at the second question takes back the first answer" {
   var user = secretary()
   expect user.press("m{right}\rnce{down}{to_thursdays}\r").contains("1 more after this")
