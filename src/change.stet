@@ -63,9 +63,7 @@ pub fn Change.new(take original: Series, from: Day, revision: Revision) -> Chang
 
   // A moved meeting whose place has left the pattern is put to the user.
   claim every held, planned in original.moved {
-    if held >= from
-        and is_planned(original.schedule, planned)
-        and not is_planned(result.draft.schedule, planned) {
+    if is_planned(original.schedule, planned) and not is_planned(result.draft.schedule, planned) {
       result.questions.has(Exception { planned, held })
     }
   }
@@ -81,9 +79,7 @@ pub fn Change.new(take original: Series, from: Day, revision: Revision) -> Chang
 
   // So is a meeting that was moved to a day that the pattern now takes.
   claim every held, planned in original.moved {
-    if planned >= from
-        and not is_held_as_planned(original, held)
-        and is_held_as_planned(result.draft, held) {
+    if not is_held_as_planned(original, held) and is_held_as_planned(result.draft, held) {
       result.questions.has(Exception { planned, held })
     }
   }
@@ -262,9 +258,7 @@ pub fn Change.answer(edit self, answer: Answer) {
 
   // No answer brings two meetings together on one day without a question.
   claim every held, planned in @draft.moved {
-    if planned >= @from
-        and is_held_as_planned(@draft, held)
-        and not is_held_as_planned(old @draft, held) {
+    if is_held_as_planned(@draft, held) and not is_held_as_planned(old @draft, held) {
       @questions.has(Exception { planned, held })
     }
   }
