@@ -51,7 +51,8 @@ Edits
 - `f` on or before the very start edits the whole series. `h` always applies to the whole series.
 
 Exceptions
-- A move that reaches back before an edit's date, from either of its days, is kept with no question.
+- A transfer changes the day that a move is said to be from, even if it's held before the edit's
+  date.
 - A kept exception isn't asked about again, and rejoins its meeting if the pattern comes back.
 - Dropping a move whose original day is still in the pattern puts the meeting back there. If another
   was moved to that day, I'm asked about that one too.

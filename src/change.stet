@@ -19,7 +19,6 @@ pub type Change {
   claim every day: Day {
     day >= @from or is_held(@draft, day) == is_held(@original, day)
   }
-  claim every question in @questions { is_from(question, @from) }
   // Each question is about one of the draft's exceptions, and no answer makes another one stale.
   claim every question in @questions {
     has_exception(@draft, question) and is_misfit(question, @draft)
@@ -90,7 +89,7 @@ pub fn Change.new(take original: Series, from: Day, revision: Revision) -> Chang
   }
 
   draft = Series { ..original, schedule: original.schedule.revised_from(from, revision) }
-  Change { original, from, draft, questions: misfits(original, draft, from) }
+  Change { original, from, draft, questions: misfits(original, draft) }
 }
 
 // An exception no longer fits if the meeting that it's about has left the pattern, or if the
@@ -103,21 +102,18 @@ pub spec fn stops_fitting(exception: Exception, before: Series, after: Series) -
       and is_held_as_planned(after, held))
 }
 
-fn misfits(before: Series, after: Series, from: Day) -> List<Exception> {
+fn misfits(before: Series, after: Series) -> List<Exception> {
   claim every exception: Exception {
     result.has(exception)
-      == (has_exception(before, exception)
-        and is_from(exception, from)
-        and stops_fitting(exception, before, after))
+      == (has_exception(before, exception) and stops_fitting(exception, before, after))
   }
 
   claim result.all_distinct(exception => exception)
 
-  // Dropping one that reaches back before `from` would alter the earlier meetings, so it's kept.
-  exceptions = before.exceptions().filter(exception => is_from(exception, from))
+  exceptions = before.exceptions()
   last = last_day_of(exceptions)
-  was_planned = Set.of(before.schedule.planned(from, last))
-  will_be_planned = Set.of(after.schedule.planned(from, last))
+  was_planned = Set.of(before.schedule.planned(days.first_day, last))
+  will_be_planned = Set.of(after.schedule.planned(days.first_day, last))
   prove every exception in exceptions {
     was_planned.has(exception.planned) == is_planned(before.schedule, exception.planned)
       and will_be_planned.has(exception.planned) == is_planned(after.schedule, exception.planned)
@@ -153,8 +149,11 @@ fn last_day_of(exceptions: [Exception]) -> Day {
   last
 }
 
-fn is_from(exception: Exception, from: Day) -> Bool {
-  exception.planned >= from and (exception.held else from) >= from
+// Dropping a move that has a day before the change's date would alter the earlier meetings.
+pub fn Change.can_drop(self, exception: Exception) -> Bool {
+  claim result == not (exception.planned < @from or (exception.held is some(held) and held < @from))
+
+  exception.planned >= @from and (exception.held else @from) >= @from
 }
 
 // Returns the first later day on which the series had gone over to a different pattern, if this
@@ -219,12 +218,13 @@ pub spec fn is_transferred(
   }
 }
 
-// Answers the first question. A transfer with no substitute leaves it open.
+// Answers the first question. A transfer with no substitute leaves it open, and so does a drop that
+// `can_drop` rules out.
 pub fn Change.answer(edit self, answer: Answer) {
   require not @questions.is_empty()
   claim identical(@original, old @original) and @from == old @from
   claim @questions == (old @questions)[1..]
-    or (answer is :transfer and identical(self, old self))
+    or (answer is not :keep and identical(self, old self))
     or (answer is :drop
       and @questions.last() is some(added)
       and added.held == (old @questions)[0].planned
@@ -233,8 +233,13 @@ pub fn Change.answer(edit self, answer: Answer) {
   claim identical(@draft.schedule, old @draft.schedule) and @draft.title == old @draft.title
 
   spec asked = (old @questions)[0]
+  spec is_dropped = answer is :drop and (old self).can_drop(asked)
   claim if answer is :keep { identical(@draft, old @draft) }
-  claim if answer is :drop { is_without(@draft, old @draft, asked) }
+  claim if is_dropped {
+    is_without(@draft, old @draft, asked) and not @questions.has(asked)
+  }
+
+  claim if answer is :drop and not is_dropped { identical(self, old self) }
   claim if answer is :transfer {
     if (old self).substitute(asked) is some(substitute) {
       @questions == (old @questions)[1..] and is_transferred(@draft, old @draft, asked, substitute)
@@ -245,7 +250,7 @@ pub fn Change.answer(edit self, answer: Answer) {
 
   // In dates, a drop leaves the day that was moved to empty, unless the pattern has a meeting
   // there.
-  claim if answer is :drop and asked.held is some(held) {
+  claim if is_dropped and asked.held is some(held) {
     is_held(@draft, held) == is_held_as_planned(old @draft, held)
   }
 
@@ -277,11 +282,11 @@ pub fn Change.answer(edit self, answer: Answer) {
   match answer {
     :keep => {}
     :drop => {
+      if not @can_drop(exception) { return }
       @draft.forget(exception)
 
       // A meeting that goes back to its own day may find that another was moved there.
       if @draft.moved.get(exception.planned) is some(planned)
-          and planned >= @from
           and @draft.schedule.has_meeting_on(exception.planned) {
         @questions.push_unique(Exception { planned, held: exception.planned })
       }

@@ -71,10 +71,17 @@ test "an earlier ending puts a moved meeting to the user" {
 }
 
 test "a meeting that was moved across the date of the change stays as it is" {
-  expect to_thursdays(with_move(19, 13), january(15)).finished().map(series => all_dates(series))
+  expect dates_after(to_thursdays(with_move(19, 13), january(15)), :keep)
     == "5 Jan, 12 Jan, 13 Jan, 21 Jan, 28 Jan"
   expect to_thursdays(with_move(12, 22), january(15)).finished().map(series => all_dates(series))
     == "5 Jan, 21 Jan, 22 Jan, 28 Jan"
+}
+
+test "a drop that would alter the earlier meetings leaves the question open" {
+  var change = to_thursdays(each(with_move(19, 13), with_move(12, 21)), january(15))
+  unanswered = copy change
+  change.answer(:drop)
+  expect change == unanswered and change.questions.size == 1
 }
 
 test "a transfer never reaches an earlier meeting" {
@@ -117,6 +124,7 @@ test "through any changes, earlier meetings stay and only a drop loses a moved o
     while change.questions.first() is some(question) {
       var answer = round.answers[change.questions.size % 3]
       if answer is :transfer and change.substitute(question) is none { answer = :keep }
+      if answer is :drop and not change.can_drop(question) { answer = :keep }
       if answer is :drop { kept.retain(day => day != question.held) }
       change.answer(answer)
     }

@@ -90,7 +90,7 @@ fn question_dialog(edit app: App, change: Change) {
         if option('t', "{action} {days.full_text(day)}") { app.answer(:transfer) }
       }
 
-      if option('d', drop) { app.answer(:drop) }
+      if change.can_drop(exception) and option('d', drop) { app.answer(:drop) }
       ui.label("Esc  Go back, and change nothing")
       if ui.is_pressed(:escape) { app.abandon_review() }
     })

@@ -222,7 +222,7 @@ test "a moved meeting that no longer fits is put to the user before anything is 
 test "a meeting that was put off past an edit's date isn't merged with another unasked" {
   var user = secretary()
   screen = user.press("mg21 Jan 2027\r\rg15 Jan 2027\rf{to_thursdays}\r")
-  expect screen.contains("puts another meeting on the day that it moved to")
+  expect screen.contains("The new pattern puts another meeting on the day that it moved")
 
   // Dropping the move would put a meeting back on the 12th.
   expect not user.press("dt").contains("Drop") and saved_dates() == "5 Jan, 19 Jan, 21 Jan, 26 Jan"
