@@ -107,6 +107,15 @@ test "the whole series can't end before it starts" {
   expect editor.change() fails Mistake { field: :last_date, .. }
 }
 
+test "a start can't be put after a last date that was left alone" {
+  schedule = Schedule.new(Rule { ..tuesdays(), ending: :on(january(26)) })
+  var editor = Editor.of(Series { title: "", schedule }, each(days.first_day, january(19)))
+  editor.form.start = "27 Jan 2027"
+  expect editor.change() fails Mistake { field: :last_date, .. }
+  editor.form.start = "26 Jan 2027"
+  expect all_dates(editor.change().draft).ends_with("26 Jan")
+}
+
 test "only the whole series can be renamed" {
   expect Editor.of(four_tuesdays(), days.first_day).fields().has(:title)
   expect not Editor.of(four_tuesdays(), january(19)).fields().has(:title)
