@@ -79,6 +79,13 @@ pub fn Editor.change(self) -> Change fails Mistake {
     succeeds
   }
 
+  // A start that was typed is never saved after the last date.
+  claim if succeeds and @form.rule().ending is :on(last) and last < @form.rule().pattern.start {
+    @subject is some(opened)
+      and opened.shown.pattern.start == @form.rule().pattern.start
+      and (opened.from > days.first_day or opened.shown.ending == @form.rule().ending)
+  }
+
   // What was edited applies from that day on, and what wasn't stays as it was.
   claim if succeeds and @subject is some(opened) {
     every day: Day {
