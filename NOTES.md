@@ -47,6 +47,7 @@ Edits
 - Later parts that an edit makes alike are joined.
 - An edit from a date governs the days on which meetings are held. So a holiday can't shift a
   meeting back before that date, and one that was already shifted there stays.
+- A start that's typed can't be after the last date.
 - An edit from a date can't rename the series, or end it before a meeting that's earlier.
 - `f` on or before the very start edits the whole series. `h` always applies to the whole series.
 

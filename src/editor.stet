@@ -72,10 +72,12 @@ pub fn Editor.change(self) -> Change fails Mistake {
       and every day: Day { is_held(result.draft, day) == is_held(opened.series, day) }
   }
 
-  // A form with no mistake is refused only for a new ending.
+  // A form with no mistake is refused only for a new ending, or a new start that's after the end.
   claim if @form.rule() returns typed
       and @subject is some(opened)
-      and typed.ending == opened.shown.ending {
+      and typed.ending == opened.shown.ending
+      and (typed.pattern.start == opened.shown.pattern.start
+        or not (typed.ending is :on(last) and last < typed.pattern.start)) {
     succeeds
   }
 
@@ -118,6 +120,7 @@ pub fn Editor.change(self) -> Change fails Mistake {
   }
 
   revision = Revision.between(subject.shown, rule)
+  if rule.pattern.start != subject.shown.pattern.start { check_ending_follows_start(rule) }
   if revision.ending is some(ending) {
     if subject.from == days.first_day {
       check_ending_follows_start(rule)
