@@ -116,6 +116,35 @@ test "a start can't be put after a last date that was left alone" {
   expect all_dates(editor.change().draft).ends_with("26 Jan")
 }
 
+// Meets every Tuesday from 5 January, with one ending at first and another that's set from a date.
+fn ended_twice(first: Ending, from: Day, second: Ending) -> Series {
+  schedule = Schedule.new(Rule { ..tuesdays(), ending: first })
+  Series { title: "", schedule: schedule.revised_from(from, Revision { ending: second }) }
+}
+
+test "a new pattern stops at the ending in the form, though that was set from a later date" {
+  (ending, dates): (Ending, Text) = each(
+    (:after(3), "4 Jan, 6 Jan, 11 Jan"),
+    (:on(january(19)), "4 Jan, 6 Jan, 11 Jan, 13 Jan, 18 Jan"),
+  )
+  var editor = Editor.of(ended_twice(:never_ends, january(26), ending), days.first_day)
+  editor.form.weekdays = [:monday, :wednesday]
+  expect all_dates(editor.change().draft) == dates
+}
+
+test "a count that was raised from a later date leaves no gap in a new pattern" {
+  var editor = Editor.of(ended_twice(:after(3), january(19), :after(5)), days.first_day)
+  editor.form.weekdays = [:monday, :wednesday]
+  expect all_dates(editor.change().draft) == "4 Jan, 6 Jan, 11 Jan, 13 Jan, 18 Jan"
+}
+
+test "a new pattern keeps the break in a series that ended and was resumed" {
+  series = ended_twice(:on(january(12)), on("1 Mar 2027"), :after(5))
+  var editor = Editor.of(series, days.first_day)
+  editor.form.weekdays = [:monday, :wednesday]
+  expect all_dates(editor.change().draft) == "4 Jan, 6 Jan, 11 Jan, 1 Mar, 3 Mar"
+}
+
 test "only the whole series can be renamed" {
   expect Editor.of(four_tuesdays(), days.first_day).fields().has(:title)
   expect not Editor.of(four_tuesdays(), january(19)).fields().has(:title)
