@@ -1,6 +1,7 @@
 import ./helpers { all_dates, four_tuesdays, january, tuesdays, weekly }
 import ./model { Near, SampleRevision, SampleRule, last_near, near }
 import ./pattern { Pattern }
+import ./rule { Ending }
 import ./schedule { Schedule }
 
 fn with_move(from: Int, to: Int) -> Series {
@@ -133,4 +134,56 @@ test "through any changes, earlier meetings stay and only a drop loses a moved o
     expect series.dates(days.first_day, from - 1) == before.filter(day => day < from)
     expect kept.all(day => series.has_meeting_on(day))
   }
+}
+
+fn with_ending(series: Series, from: Day, ending: Ending) -> Series {
+  Change.new(series, from, Revision { ending }).draft
+}
+
+// Changes anything but the ending. It's dense, so that it often runs into one.
+fn with_other_edit(series: Series, from: Day, change: SampleRevision, is_daily: Bool) -> Series {
+  var revision = Revision { ..change.revision(), ending: none }
+  if is_daily or revision.is_empty() {
+    revision.pattern = Pattern { start: near(0), repeat: :daily }
+  }
+
+  Change.new(series, from, revision).draft
+}
+
+test "however a series got its ending, no edit plans a meeting past it" (
+  sample: SampleRule,
+  endings: List<(Near, SampleRule)>,
+  from: Near?,
+  change: SampleRevision,
+  is_daily: Bool,
+) {
+  var series = Series { title: "", schedule: Schedule.new(sample.rule()) }
+  for (day, other) in endings.first_items(3) {
+    series = with_ending(series, near(day), other.rule().ending)
+  }
+
+  first = from.map(offset => near(offset)) else days.first_day
+  dates = with_other_edit(series, first, change, is_daily).dates(days.first_day, last_near)
+  edited = dates.filter(day => day >= first)
+  match series.schedule.last_rule().ending {
+    :never_ends => {}
+    :on(last) => expect edited.all(day => day <= last)
+    :after(count) => expect edited.is_empty() or dates.size <= count
+  }
+}
+
+test "an ending that changed no earlier date acts alike, from whichever date it was set" (
+  sample: SampleRule,
+  other: SampleRule,
+  set_from: Near,
+  from: Near,
+  change: SampleRevision,
+  is_daily: Bool,
+) {
+  series = Series { title: "", schedule: Schedule.new(sample.rule()) }
+  onward = with_ending(series, near(set_from), other.rule().ending)
+  whole = with_ending(series, days.first_day, other.rule().ending)
+  if onward.dates(days.first_day, last_near) != whole.dates(days.first_day, last_near) { return }
+  expect with_other_edit(onward, near(from), change, is_daily).dates(days.first_day, last_near)
+    == with_other_edit(whole, near(from), change, is_daily).dates(days.first_day, last_near)
 }
