@@ -41,6 +41,9 @@ Patterns
 Edits
 - An edit changes only the settings that were touched, in every part from its date on. The start
   belongs to the pattern, and the form warns if a later part's pattern will be replaced.
+- The form shows the last part's ending, and any edit applies that to every part from its date on.
+  But if the series ended and was resumed, the parts keep their own endings and so their break,
+  unless the ending is edited or the series would run past it.
 - From a date onward, the form's start is that date. It's earlier if the date is in a week, month or
   year that the pattern leaves out, or follows a holiday whose meeting is still to be held. A new
   "Every" counts from that start.

@@ -50,7 +50,8 @@ pub fn Change.new(take original: Series, from: Day, revision: Revision) -> Chang
   claim if not revision.is_empty() {
     every day: Day {
       day < from
-        or result.draft.schedule.rule_on(day) == original.schedule.rule_on(day).revised(revision)
+        or result.draft.schedule.rule_on(day) == original.schedule.rule_on(day)
+          .revised(original.schedule.with_own_ending(from, revision))
     }
   }
 
@@ -88,7 +89,8 @@ pub fn Change.new(take original: Series, from: Day, revision: Revision) -> Chang
     has_exception(original, question) and stops_fitting(question, original, result.draft)
   }
 
-  draft = Series { ..original, schedule: original.schedule.revised_from(from, revision) }
+  applied = original.schedule.with_own_ending(from, revision)
+  draft = Series { ..original, schedule: original.schedule.revised_from(from, applied) }
   Change { original, from, draft, questions: misfits(original, draft) }
 }
 

@@ -97,6 +97,7 @@ pub fn Editor.change(self) -> Change fails Mistake {
           opened.series.schedule.rule_on(day),
           opened.shown,
           @form.rule(),
+          opened.series.schedule.last_rule().ending,
         )
     }
   }
@@ -134,10 +135,11 @@ pub fn Editor.change(self) -> Change fails Mistake {
 }
 
 // Whether `after` has each setting that was changed from `shown` to `typed`, and the rest of
-// `before`.
-pub spec fn has_edits(after: Rule, before: Rule, shown: Rule, typed: Rule) -> Bool {
+// `before`. An ending that was left alone may give way to the series' own.
+pub spec fn has_edits(after: Rule, before: Rule, shown: Rule, typed: Rule, own: Ending) -> Bool {
   after.pattern == (if typed.pattern == shown.pattern { before } else { typed }).pattern
-    and after.ending == (if typed.ending == shown.ending { before } else { typed }).ending
+    and (after.ending == (if typed.ending == shown.ending { before } else { typed }).ending
+      or (typed.ending == shown.ending and after.ending == own))
     and after.on_holiday
       == (if typed.on_holiday == shown.on_holiday { before } else { typed }).on_holiday
     and every holiday: Holiday {

@@ -6,7 +6,7 @@
 part proofs/schedule
 
 import ./days { Day }
-import ./rule { Revision, Rule }
+import ./rule { Ending, Revision, Rule }
 
 // A rule governs from this day until the next part begins.
 pub data Part { from: Day, rule: Rule }
@@ -115,6 +115,31 @@ pub fn Schedule.has_ended_by(self, day: Day) -> Bool {
 
 fn Schedule.is_over(self, day: Day, count: Int) -> Bool {
   day >= @parts[@parts.size - 1].from and @last_rule().ending.has_passed(day, count)
+}
+
+// The series' ending is that of its last part. An earlier part may still have one that was
+// replaced, which other settings could run into, or past the series' own. So this adds the series'
+// ending to the revision, unless that would fill in a break and isn't needed to end the series.
+pub fn Schedule.with_own_ending(self, from: Day, revision: Revision) -> Revision {
+  claim result == revision
+    or (not revision.is_empty()
+      and revision.ending is none
+      and result == Revision { ..revision, ending: @last_rule().ending })
+
+  ending = @last_rule().ending
+  if revision.is_empty() or revision.ending is not none { return revision }
+  if @parts.all(part => part.rule.ending == ending) { return revision }
+
+  last = @parts[@parts.size - 1].from
+  has_break = @revised_from(from, Revision { ending }).planned(from, last) != @planned(from, last)
+  if has_break and not @revised_from(from, revision).runs_past(ending, last) { return revision }
+  Revision { ..revision, ending }
+}
+
+// Whether a meeting that's planned on or before `last` is past this ending.
+fn Schedule.runs_past(self, ending: Ending, last: Day) -> Bool {
+  dates = @planned(days.first_day, last)
+  dates.last() is some(day) and ending.has_passed(day, dates.size - 1)
 }
 
 // Applies the revision to every day from `from` on. From `days.first_day`, that's the whole series.
