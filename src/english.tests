@@ -95,3 +95,15 @@ test "the outlook says so if every meeting falls on a holiday" {
   expect outlook_for(Rule { ..tuesdays(), pattern, holidays: [:yearly(12, 25)] })
     == "No meeting is in sight."
 }
+
+test "a part with no meetings doesn't speak for the parts after it" {
+  schedule = four_tuesdays().schedule
+    .revised_from(january(12), Revision { on_holiday: :meet })
+    .revised_from(january(19), Revision { on_holiday: :later })
+    .revised_from(days.first_day, Revision {
+      pattern: Pattern { ..weekly(:tuesday), start: january(26) },
+    })
+
+  expect describe(schedule, days.first_day)[..2]
+    == ["No meetings before 12 Jan 2027.", "No meetings from 12 Jan 2027 until 18 Jan 2027."]
+}
