@@ -1,4 +1,5 @@
 import ./helpers { four_tuesdays, january, on, tuesdays, weekly }
+import ./model { Near, SampleRevision, SampleRule, last_near, near }
 import ./pattern { Interval, Repeat }
 import ./rule { Revision }
 
@@ -106,4 +107,27 @@ test "a part with no meetings doesn't speak for the parts after it" {
 
   expect describe(schedule, days.first_day)[..2]
     == ["No meetings before 12 Jan 2027.", "No meetings from 12 Jan 2027 until 18 Jan 2027."]
+}
+
+// Reads the date that follows this word.
+fn date_after(word: Str, sentence: Str) -> Day? {
+  on((try sentence.cut_text(" {word} ").1).trim_suffix(".").words().list()[..3].join(" "))
+}
+
+test "wherever the English says that there are no meetings, none is planned" (
+  sample: SampleRule,
+  changes: List<(Near, SampleRevision)>,
+) {
+  var schedule = Schedule.new(sample.rule())
+  for (from, change) in changes.first_items(4) {
+    schedule = schedule.revised_from(near(from), change.revision())
+  }
+
+  for paragraph in describe(schedule, days.first_day) {
+    if not paragraph.starts_with("No meetings") { continue }
+    first = date_after("from", paragraph) else days.first_day
+    last = date_after("until", paragraph) else last_near
+    end = date_after("before", paragraph) else last + 1
+    expect schedule.planned(first, end - 1).is_empty()
+  }
 }
