@@ -15,9 +15,7 @@ pub fn describe(schedule: Schedule, from: Day) -> List<Text> {
     first = max(part.from, part.rule.pattern.start)
     last = if schedule.parts.get(at + 1) is some(next) { Day(next.from - 1) } else { none }
     if part.rule.ending.has_passed(first, 0) or (last is some(day) and day < first) {
-      paragraphs.push(
-        if at == 0 { "No meetings." } else { "No meetings from {days.text(part.from)}." }
-      )
+      paragraphs.push(no_meetings_text(part.from, last))
     } else {
       span = span_text(part.rule.pattern, first) + ending_text(part.rule.ending, at == 0, last)
       paragraphs.push("{pattern_text(part.rule.pattern)}, {span}. {holiday_text(part.rule)}")
@@ -25,6 +23,16 @@ pub fn describe(schedule: Schedule, from: Day) -> List<Text> {
   }
 
   paragraphs
+}
+
+// `last` is the day before the next part begins.
+fn no_meetings_text(from: Day, last: Day?) -> Text {
+  match (from == days.first_day, last) {
+    (true, none) => "No meetings."
+    (true, some(day)) => "No meetings before {days.text(day + 1)}."
+    (false, none) => "No meetings from {days.text(from)}."
+    (false, some(day)) => "No meetings from {days.text(from)} until {days.text(day)}."
+  }
 }
 
 fn pattern_text(pattern: Pattern) -> Text {
