@@ -242,6 +242,13 @@ test "a meeting that was brought forward past an edit's date isn't held twice un
   expect saved_dates() == dates
 }
 
+test "r doesn't say that a meeting is restored if its day has left the pattern" {
+  var user = secretary()
+  screen = user.press("ce{down}{to_thursdays}\rkr")
+  expect saved_dates() == "7 Jan, 14 Jan, 21 Jan, 28 Jan" and user.app.series().vacated.is_empty()
+  expect not screen.contains("Restored") and screen.contains("the pattern has no meeting that day")
+}
+
 test "going back at the second question takes back the first answer" {
   var user = secretary()
   expect user.press("m{right}\rnce{down}{to_thursdays}\r").contains("1 more after this")
