@@ -7,7 +7,7 @@ import ./export
 import ./form
 import ./holidays { Holiday, is_holiday }
 import ./rule { Revision }
-import ./series { Refusal, Series, is_held }
+import ./series { Refusal, Series, is_held, is_without }
 import ./store
 
 pub type Mode = browsing | moving(from: Day) | editing(Editor) | exporting(export.Request)
@@ -98,10 +98,21 @@ pub fn App.cancel_meeting(edit self) {
   _ = @apply(series, "Cancelled, and saved.")
 }
 
+const restored_message = "Restored, and saved."
+
 pub fn App.restore_meeting(edit self) {
+  // It saves the series without the cursor's exception, and says truly whether a meeting is back.
+  claim before App.apply(_, after, message) {
+    old @saved is some(was)
+      and was.exception_on(old @cursor) is some(restored)
+      and is_without(after, was, restored)
+      and identical(after.schedule, was.schedule)
+      and (message == restored_message) == is_held(after, restored.planned)
+  }
+
   var series = copy @series()
   series.restore(@cursor) catch refusal { return @warn(refusal.message) }
-  _ = @apply(series, "Restored, and saved.")
+  _ = @apply(series, restored_message)
 }
 
 pub fn App.undo(edit self) {
