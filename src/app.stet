@@ -112,7 +112,14 @@ pub fn App.restore_meeting(edit self) {
 
   var series = copy @series()
   series.restore(@cursor) catch refusal { return @warn(refusal.message) }
-  _ = @apply(series, restored_message)
+  exception = @series().exception_on(@cursor) else panic("it was just restored")
+  message = if series.has_meeting_on(exception.planned) {
+    restored_message
+  } else {
+    "The cancellation is removed, but the pattern has no meeting that day."
+  }
+
+  _ = @apply(series, message)
 }
 
 pub fn App.undo(edit self) {
