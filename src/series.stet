@@ -74,16 +74,45 @@ pub fn Series.has_meeting_on(self, day: Day) -> Bool {
 
 // Lists the first `count` meetings from this day on, as far as its `horizon`.
 pub fn Series.coming(self, from: Day, count: Size) -> List<Day> {
+  claim are_first_meetings(result, self, from, horizon(from), count)
+
   @first_meetings(from, horizon(from), count)
 }
 
 // Returns the first meeting on or after this day, however far off it is.
 pub fn Series.next_meeting(self, from: Day) -> Day? {
+  claim if result is some(day) { day >= from and is_held(self, day) }
+  claim every day: Day {
+    if day >= from and is_held(self, day) { result is some(next) and next <= day }
+  }
+
   @first_meetings(from, days.last_day, 1).first()
+}
+
+// Whether these are meetings from `from` to `limit`, in order, with none left out until there are
+// `count` of them.
+pub spec fn are_first_meetings(
+  dates: [Day],
+  series: Series,
+  from: Day,
+  limit: Day,
+  count: Size,
+) -> Bool {
+  dates.size <= count
+    and dates.is_sorted()
+    and dates.all_distinct(day => day)
+    and dates.all(day => from <= day <= limit and is_held(series, day))
+    and every day: Day {
+      if from <= day <= limit and is_held(series, day) {
+        dates.has(day) or (dates.size == count and dates.all(listed => listed < day))
+      }
+    }
 }
 
 // A series may have no end, so this looks through ever longer stretches.
 fn Series.first_meetings(self, from: Day, limit: Day, count: Size) -> List<Day> {
+  claim are_first_meetings(result, self, from, limit, count)
+
   var span = days_in_first_search
   loop {
     last = Day(min(from + span, limit))
