@@ -13,6 +13,15 @@ The spec is silent on these, so each has an answer that the owner may want to ch
 - **Which month does a meeting belong to if a holiday brought it forward?** Say that 1 January's is
   held on 31 December. A change from that day to every 2 months counts from December, since no
   meeting is held before the start. So January's meeting goes, and the preview shows it as gone.
+- **Is a shifted meeting still the same meeting across an edit's date?** Here each side follows its
+  own rule. So changing "workday before" to "workday after" from 1 January holds that day's meeting
+  twice, and the opposite change loses it. The form could ask instead.
+- **Does the last date go by the day that a meeting is due, or held?** Held. So a series that ends
+  on 31 December gets 1 January's meeting, if the holiday brings that forward.
+- **Does a moved meeting still fit if it's held after a new last date, or on a new holiday?** Here it
+  does while its original day is in the pattern, so it stays, with no question.
+- **Should a new ending fill in a break?** If a series ended and was later resumed, editing the
+  ending of the whole series brings back the meetings in between, even past ones.
 
 ## Rules that must always hold
 1. Changing the series from a date onward never adds, moves or removes a meeting before that date.
@@ -51,7 +60,8 @@ Edits
 - An edit from a date governs the days on which meetings are held. So a holiday can't shift a
   meeting back before that date, and one that was already shifted there stays.
 - A start that's typed can't be after the last date.
-- An edit from a date can't rename the series, or end it before a meeting that's earlier.
+- An edit from a date can't rename the series, or end it before a meeting that the pattern has
+  before that date.
 - `f` on or before the very start edits the whole series. `h` always applies to the whole series.
 
 Exceptions
@@ -66,5 +76,6 @@ Files
 - A change that can't be saved isn't made. If another program has changed the file, its series is
   shown instead, and the undo history is cleared. Undo lasts for one session.
 - A file that doesn't hold a series is left alone, and the program exits with 1.
+- A series' file in the working folder can't be a link that leads out of it.
 - An export runs from the first meeting to the date that's given. It replaces a file only after a
   warning, and never the series' own.

@@ -70,6 +70,22 @@ test "a new interval counts from the month in which a meeting that was brought f
   expect all_dates(editor.change().draft) == "1 Nov, 1 Dec, 1 Feb, 1 Apr"
 }
 
+test "a new choice for holidays can double or lose a meeting that's shifted across its date" {
+  (was, chosen, dates): (OnHoliday, OnHoliday, Text) = each(
+    (:earlier, :later, "1 Nov, 1 Dec, 31 Dec, 3 Jan"),
+    (:later, :earlier, "1 Nov, 1 Dec, 1 Feb, 1 Mar"),
+  )
+  var editor = Editor.of(firsts_of_months(1, was), on("1 Jan 2028"))
+  editor.form.on_holiday = chosen
+  expect all_dates(editor.change().draft) == dates
+}
+
+test "a meeting that's due after the last date is held if a holiday brings it forward" {
+  var editor = Editor.of(firsts_of_months(1, :earlier), days.first_day)
+  (editor.form.ending_kind, editor.form.last_date) = (:on_date, "31 Dec 2027")
+  expect all_dates(editor.change().draft) == "1 Nov, 1 Dec, 31 Dec"
+}
+
 test "the start that's filled in gives the same meetings from the form's date on" (
   sample: SampleRule,
 ) {
@@ -143,6 +159,20 @@ test "a new pattern keeps the break in a series that ended and was resumed" {
   var editor = Editor.of(series, days.first_day)
   editor.form.weekdays = [:monday, :wednesday]
   expect all_dates(editor.change().draft) == "4 Jan, 6 Jan, 11 Jan, 1 Mar, 3 Mar"
+}
+
+test "a new ending for the whole series fills in a break" {
+  var editor = Editor.of(ended_twice(:on(january(12)), on("1 Mar 2027"), :after(4)), days.first_day)
+  editor.form.count = "5"
+  expect all_dates(editor.change().draft) == "5 Jan, 12 Jan, 19 Jan, 26 Jan, 2 Feb"
+}
+
+test "a meeting that was moved to after a new last date stays, with no question" {
+  var series = four_tuesdays()
+  series.move(january(12), january(25))
+  var editor = Editor.of(series, days.first_day)
+  (editor.form.ending_kind, editor.form.last_date) = (:on_date, "20 Jan 2027")
+  expect editor.change().finished().map(it => all_dates(it)) == "5 Jan, 19 Jan, 25 Jan"
 }
 
 test "only the whole series can be renamed" {
