@@ -1,4 +1,6 @@
-import ./helpers { all_dates, four_tuesdays, january, listed, on, tuesdays, weekly }
+import ./helpers {
+  all_dates, four_tuesdays, january, listed, on, tuesdays, weekly, with_summer_break,
+}
 import ./model { Near, SampleRevision, SampleRule, last_near, near }
 import ./pattern { Interval, Pattern }
 import ./rule { OnHoliday }
@@ -161,10 +163,47 @@ test "a new pattern keeps the break in a series that ended and was resumed" {
   expect all_dates(editor.change().draft) == "4 Jan, 6 Jan, 11 Jan, 1 Mar, 3 Mar"
 }
 
-test "a new ending for the whole series fills in a break" {
+fn with_last_date(series: Series, last_date: Str, from: Day = days.first_day) -> Series {
+  var editor = Editor.of(series, from)
+  (editor.form.ending_kind, editor.form.last_date) = (:on_date, last_date)
+  editor.change().draft
+}
+
+fn with_count(series: Series, count: Int) -> Series {
+  var editor = Editor.of(series, days.first_day)
+  (editor.form.ending_kind, editor.form.count) = (:after_count, "{count}")
+  editor.change().draft
+}
+
+fn meetings(series: Series) -> List<Day> { series.dates(days.first_day, days.last_day) }
+
+test "a later last date keeps a break, unless it's set from inside it" {
+  (from, count, resumed): (Day, Int, Text) = each(
+    (days.first_day, 43, "1 Sep 2027"),
+    (on("2 Jun 2027"), 43, "1 Sep 2027"),
+    (on("30 Jun 2027"), 43, "1 Sep 2027"),
+    (on("1 Jul 2027"), 51, "7 Jul 2027"),
+    (on("18 Aug 2027"), 45, "18 Aug 2027"),
+    (on("1 Sep 2027"), 43, "1 Sep 2027"),
+  )
+  series = with_last_date(with_summer_break(), "22 Dec 2027", from)
+  expect meetings(series).size == count and series.meeting_after(on("30 Jun 2027")) == on(resumed)
+}
+
+test "a count goes on across a break" {
+  dates = meetings(with_count(with_summer_break(), 30))
+  expect dates.size == 30 and listed(dates[25..]) == "30 Jun, 1 Sep, 8 Sep, 15 Sep, 22 Sep"
+}
+
+test "an ending in or before a break adds no meeting there" {
+  expect meetings(with_count(with_summer_break(), 10)).last() == on("10 Mar 2027")
+  expect meetings(with_last_date(with_summer_break(), "31 Jul 2027")).last() == on("30 Jun 2027")
+}
+
+test "a new count keeps a break that began on a date" {
   var editor = Editor.of(ended_twice(:on(january(12)), on("1 Mar 2027"), :after(4)), days.first_day)
   editor.form.count = "5"
-  expect all_dates(editor.change().draft) == "5 Jan, 12 Jan, 19 Jan, 26 Jan, 2 Feb"
+  expect all_dates(editor.change().draft) == "5 Jan, 12 Jan, 2 Mar, 9 Mar, 16 Mar"
 }
 
 test "a meeting that was moved to after a new last date stays, with no question" {

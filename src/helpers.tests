@@ -1,7 +1,7 @@
 // Keys, dates and rules that several modules' tests use.
 import ./days { Day, Weekday }
 import ./pattern { Interval, Pattern }
-import ./rule { Rule }
+import ./rule { Ending, OnHoliday, Revision, Rule }
 import ./schedule { Schedule }
 import ./series { Series }
 
@@ -29,6 +29,20 @@ pub fn weekly(weekday: Weekday, interval: Interval = 1) -> Pattern {
 // Meets on 5, 12, 19 and 26 January 2027.
 pub fn four_tuesdays() -> Series {
   Series { title: "Chess club", schedule: Schedule.new(Rule { ..tuesdays(), ending: :after(4) }) }
+}
+
+// Every Wednesday from 6 January 2027, with the holidays that a new form has.
+pub fn wednesdays(ending: Ending = :never_ends, on_holiday: OnHoliday = :skip) -> Series {
+  pattern = Pattern { start: january(6), repeat: :weekly([:wednesday]) }
+  rule = Rule { pattern, ending, holidays: [:yearly(1, 1), :yearly(12, 25)], on_holiday }
+  Series { title: "Chess club", schedule: Schedule.new(rule) }
+}
+
+// Those Wednesdays until 30 June, and again from 1 September until 15 December.
+pub fn with_summer_break() -> Series {
+  resumption = Revision { ending: :on(on("15 Dec 2027")) }
+  spring = wednesdays(:on(on("30 Jun 2027")))
+  Series { ..spring, schedule: spring.schedule.revised_from(on("1 Sep 2027"), resumption) }
 }
 
 pub fn all_dates(series: Series) -> Text { listed(series.dates(days.first_day, days.last_day)) }
