@@ -1,5 +1,6 @@
 // A change to a series' rules, which isn't finished until the user has been asked about each
 // exception that no longer fits.
+import ./breaks { is_in_break, is_stopped_since }
 import ./days { Day }
 import ./rule { Revision }
 import ./schedule { is_planned }
@@ -52,6 +53,15 @@ pub fn Change.new(take original: Series, from: Day, revision: Revision) -> Chang
       day < from
         or result.draft.schedule.rule_on(day) == original.schedule.rule_on(day)
           .revised(original.schedule.with_own_ending(from, revision))
+    }
+  }
+
+  // A new ending puts no meeting in a break, unless it's set from inside that break.
+  claim if revision.ending is not none {
+    every day: Day {
+      if is_in_break(original.schedule, day) and is_planned(result.draft.schedule, day) {
+        is_stopped_since(original.schedule, from, day)
+      }
     }
   }
 
