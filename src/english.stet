@@ -8,13 +8,17 @@ import ./schedule { Schedule }
 import ./series { Exception, Series, horizon }
 
 // Returns a paragraph for each part of the schedule, beginning with the one that governs `from`.
+// A later pause needs none, since the dates on either side of it show it.
 pub fn describe(schedule: Schedule, from: Day) -> List<Text> {
   var paragraphs = List<Text>()
   for at in schedule.index_on(from)..schedule.parts.size {
     part = schedule.parts[at]
+    if part.rule.is_paused and part.from > from { continue }
     first = max(part.from, part.rule.pattern.start)
     last = if schedule.parts.get(at + 1) is some(next) { Day(next.from - 1) } else { none }
-    if part.rule.ending.has_passed(first, 0) or (last is some(day) and day < first) {
+    if part.rule.is_paused
+        or part.rule.ending.has_passed(first, 0)
+        or (last is some(day) and day < first) {
       paragraphs.push(no_meetings_text(part.from, last))
     } else {
       span = span_text(part.rule.pattern, first) + ending_text(part.rule.ending, at == 0, last)

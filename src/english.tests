@@ -49,6 +49,16 @@ test "a part runs until its ending or the next part, whichever is first" {
   expect describe(schedule, days.first_day)[0].starts_with("Every Tuesday, from 1 Jan 2027 {span}")
 }
 
+test "a pause has a paragraph of its own only from inside it" {
+  schedule = Schedule.new(tuesdays()).with_pause(january(13), january(26), true)
+  skipped = "A meeting on a holiday is skipped."
+  resumed = "Every Tuesday, from 26 Jan 2027, with no end. {skipped}"
+  expect describe(schedule, january(12))
+    == ["Every Tuesday, from 1 Jan 2027 until 12 Jan 2027. {skipped}", resumed]
+  expect describe(schedule, january(13))
+    == ["No meetings from 13 Jan 2027 until 25 Jan 2027.", resumed]
+}
+
 test "any rule can be restated" (rule: Rule, from: Day) {
   expect describe(Schedule.new(rule).revised_from(from, Revision {}), from).size == 1
 }

@@ -15,17 +15,24 @@ pub type Count = Int where it >= 1
 // A count is of the whole series, so it doesn't start again when the rule changes.
 pub type Ending = never_ends | on(Day) | after(Count)
 
-pub data Rule { pattern: Pattern, ending: Ending, holidays: List<Holiday>, on_holiday: OnHoliday }
+pub data Rule {
+  pattern: Pattern,
+  ending: Ending,
+  holidays: List<Holiday>,
+  on_holiday: OnHoliday,
+  // A paused rule has no meetings, whatever its settings become. The form doesn't show this.
+  is_paused: Bool = false,
+}
 
 // Whether there's a meeting on this day, if the series has had `count` before it.
 pub fn Rule.meets_on(self, day: Day, count: Int) -> Bool {
-  not @ending.has_passed(day, count) and day >= @pattern.start and @falls_on(day)
+  not @is_paused and not @ending.has_passed(day, count) and day >= @pattern.start and @falls_on(day)
 }
 
 // Between the start and the end, a meeting is on its due day unless that's a holiday that the rule
 // avoids. Then it's on the nearest working day in the direction that was chosen, if any was.
 pub proof fn holidays_are_handled_as_chosen(rule: Rule, day: Day, count: Int) {
-  spec is_running = day >= rule.pattern.start and match rule.ending {
+  spec is_running = not rule.is_paused and day >= rule.pattern.start and match rule.ending {
     :never_ends => true
     :on(last) => day <= last
     :after(total) => count < total
@@ -168,6 +175,7 @@ pub fn Rule.revised(self, revision: Revision) -> Rule {
   claim result.pattern == (revision.pattern else @pattern)
   claim result.ending == (revision.ending else @ending)
   claim result.on_holiday == (revision.on_holiday else @on_holiday)
+  claim result.is_paused == @is_paused
   claim every holiday: Holiday {
     result.holidays.has(holiday)
       == (revision.added_holidays.has(holiday)
@@ -180,5 +188,6 @@ pub fn Rule.revised(self, revision: Revision) -> Rule {
     ending: revision.ending else @ending,
     holidays: kept + revision.added_holidays.filter(holiday => not kept.has(holiday)),
     on_holiday: revision.on_holiday else @on_holiday,
+    is_paused: @is_paused,
   }
 }

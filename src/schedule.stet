@@ -180,8 +180,27 @@ pub fn Schedule.revised_from(self, from: Day, revision: Revision) -> Schedule {
   revised
 }
 
+// Pauses the days from `first` to the one before `end`, or lets them have meetings again.
+pub fn Schedule.with_pause(self, first: Day, end: Day, is_paused: Bool) -> Schedule {
+  claim every day: Day {
+    result.rule_on(day)
+      == if first <= day < end { Rule { ..@rule_on(day), is_paused } } else { @rule_on(day) }
+  }
+
+  Schedule {
+    parts: @split_at(first).split_at(end).parts.map(part => {
+      if first <= part.from < end {
+        Part { ..part, rule: Rule { ..part.rule, is_paused } }
+      } else {
+        part
+      }
+    }),
+  }
+}
+
 fn Schedule.split_at(self, from: Day) -> Schedule {
   claim result.parts.any(part => part.from == from)
+  claim every kept in @parts { result.parts.any(part => part.from == kept.from) }
   claim every day: Day { result.rule_on(day) == @rule_on(day) }
 
   at = @index_on(from)

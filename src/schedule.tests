@@ -67,6 +67,14 @@ test "a later ending doesn't bring back the meetings before the change" {
   expect all_dates(resumed) == "5 Jan, 12 Jan, 2 Mar, 9 Mar"
 }
 
+test "a paused part has no meetings under any revision, and a count goes on across it" {
+  paused = Schedule.new(tuesdays()).with_pause(on("12 Jan 2027"), on("26 Jan 2027"), true)
+  counted = paused.revised_from(days.first_day, Revision { ending: :after(3) })
+  expect all_dates(counted) == "5 Jan, 26 Jan, 2 Feb"
+  expect all_dates(counted.with_pause(on("19 Jan 2027"), on("26 Jan 2027"), false))
+    == "5 Jan, 19 Jan, 26 Jan"
+}
+
 test "a holiday can't take a meeting back before the change" {
   schedule = Schedule.new(Rule { ..tuesdays(), ending: :after(3), holidays: [:yearly(1, 12)] })
   changed = schedule.revised_from(on("12 Jan 2027"), Revision { on_holiday: :earlier })

@@ -27,6 +27,7 @@ data SavedPart {
   ending: SavedEnding,
   holidays: Text,
   on_holiday: OnHoliday,
+  is_paused: Bool = false,
 }
 
 type SavedEnding = never_ends | on(Date) | after(Count)
@@ -97,6 +98,7 @@ fn saved_part(part: Part) -> SavedPart {
     },
     holidays: holidays.text(rule.holidays),
     on_holiday: rule.on_holiday,
+    is_paused: rule.is_paused,
   }
 }
 
@@ -104,6 +106,7 @@ fn decode(contents: [u8]) -> Series {
   saved = json.decode_saved<SavedSeries>(contents) catch e { fail Damaged { reason: "{e}" } }
   schedule = Schedule.of(saved.parts.map(part => read_part(part)))
     else fail Damaged { reason: "its parts are missing or out of order" }
+  if schedule.last_rule().is_paused { fail Damaged { reason: "its last part is paused" } }
   Series {
     title: saved.title,
     schedule,
@@ -130,6 +133,7 @@ fn read_part(saved: SavedPart) -> Part {
       fail Damaged { reason: "the holiday {e.entry} isn't a date" }
     },
     on_holiday: saved.on_holiday,
+    is_paused: saved.is_paused,
   }
 
   Part { from: saved.from.map(date => date.day_number()) else days.first_day, rule }

@@ -46,6 +46,12 @@ test "a series reads back as it was saved" (
   expect decode(encode(series)) == series
 }
 
+test "a pause reads back as it was saved" {
+  schedule = four_tuesdays().schedule.with_pause(january(6), january(19), true)
+  series = Series { ..four_tuesdays(), schedule }
+  expect decode(encode(series)) == series
+}
+
 test "a damaged file is refused, and never overwritten" {
   damaged = each(
     "shopping list",
@@ -53,6 +59,7 @@ test "a damaged file is refused, and never overwritten" {
     sample.replace(`["tuesday"]`, "[]"),
     sample.replace(`"from":"2027-01-20",`, ""),
     sample.replace("26 Feb", "30 Feb"),
+    sample.replace(`"interval":1`, `"interval":1,"is_paused":true`),
   )
   expect load_text(damaged) fails Damaged { .. }
   expect save("club.json", none, four_tuesdays()) fails Damaged { .. }
