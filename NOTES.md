@@ -20,8 +20,6 @@ The spec is silent on these, so each has an answer that the owner may want to ch
   on 31 December gets 1 January's meeting, if the holiday brings that forward.
 - **Does a moved meeting still fit if it's held after a new last date, or on a new holiday?** Here it
   does while its original day is in the pattern, so it stays, with no question.
-- **Should a new ending fill in a break?** If a series ended and was later resumed, editing the
-  ending of the whole series brings back the meetings in between, even past ones.
 
 ## Rules that must always hold
 1. Changing the series from a date onward never adds, moves or removes a meeting before that date.
@@ -32,6 +30,7 @@ The spec is silent on these, so each has an answer that the owner may want to ch
 5. The dates are the ones that the plain English says, on the calendars and in the export alike.
 6. A change that's shown as saved is in the file. A crash, a full disk or a second copy of the
    program never damages or silently overwrites what was saved.
+7. Changing the ending never puts a meeting in a break, unless I edit from inside that break.
 
 ## Other rules
 Patterns
@@ -51,8 +50,8 @@ Edits
 - An edit changes only the settings that were touched, in every part from its date on. The start
   belongs to the pattern, and the form warns if a later part's pattern will be replaced.
 - The form shows the last part's ending, and any edit applies that to every part from its date on.
-  But if the series ended and was resumed, the parts keep their own endings and so their break,
-  unless the ending is edited or the series would run past it.
+  But an edit that leaves the ending alone lets the parts keep their own endings if there's a break,
+  unless the series would run past its ending.
 - From a date onward, the form's start is that date. It's earlier if the date is in a week, month or
   year that the pattern leaves out, or follows a holiday whose meeting is still to be held. A new
   "Every" counts from that start.
@@ -63,6 +62,12 @@ Edits
 - An edit from a date can't rename the series, or end it before a meeting that the pattern has
   before that date.
 - `f` on or before the very start edits the whole series. `h` always applies to the whole series.
+
+Breaks
+- A gap that leaves out no meeting isn't a break, so a new pattern may meet in it. Nor is the time
+  after an ending, if `f` there only split the series or set an ending that had already passed.
+- A break that began with a count follows that count until the ending is next changed. From then on
+  every break keeps its days, whatever the pattern becomes.
 
 Exceptions
 - A transfer changes the day that a move is said to be from, even if it's held before the edit's

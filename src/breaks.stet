@@ -1,7 +1,8 @@
-// A break runs from where a series ended to where it was resumed.
+// A break runs from where a series ended to where it was resumed. At first it's just what follows
+// an earlier part's ending. A new ending would replace that one, so the break is paused beforehand.
 import ./days { Day }
-import ./rule { Rule }
-import ./schedule { Schedule, count_before }
+import ./rule { Ending, Rule }
+import ./schedule { Part, Schedule, count_before, is_planned, same_meetings_give_same_dates }
 
 // What it means for a day to be in a break. A gap that leaves out no meeting isn't one, since
 // that's just a series which was extended from its next meeting.
@@ -21,15 +22,159 @@ spec fn is_stopped_throughout(schedule: Schedule, first: Day, last: Day) -> Bool
   every day: Day { day < first or day > last or is_stopped(schedule, day) }
 }
 
-// Whether the series had ended by this day, and a later part gives it another ending to run to.
+// Whether the series is paused on this day, or had ended by it and a later part gives it another
+// ending to run to.
 spec fn is_stopped(schedule: Schedule, day: Day) -> Bool {
-  ending = schedule.rule_on(day).ending
-  ending.has_passed(day, count_before(schedule, day)) and any part in schedule.parts {
-    part.from > day and part.rule.ending != ending and not part.rule.ending.has_passed(part.from, 0)
+  rule = schedule.rule_on(day)
+  if rule.is_paused { return day < schedule.last_change() }
+  rule.ending.has_passed(day, count_before(schedule, day)) and any part in schedule.parts {
+    part.from > day
+      and part.rule.ending != rule.ending
+      and not part.rule.ending.has_passed(part.from, 0)
   }
 }
 
-// Whether there'd be a meeting on this day, if the series weren't stopped.
+// Whether there'd be a meeting on this day, if the series weren't stopped. A pause stays a break
+// whatever its pattern becomes.
 spec fn is_missed(rule: Rule, day: Day) -> Bool {
-  Rule { ..rule, ending: :never_ends }.meets_on(day, 0)
+  rule.is_paused or Rule { ..rule, ending: :never_ends }.meets_on(day, 0)
+}
+
+pub data Break { first: Day, resumed: Day }
+
+// Whether this is the whole of one break.
+spec fn is_whole(schedule: Schedule, found: Break) -> Bool {
+  found.first < found.resumed
+    and (found.first == days.first_day or not is_stopped(schedule, found.first - 1))
+    and not is_stopped(schedule, found.resumed)
+    and every day: Day {
+      if found.first <= day < found.resumed {
+        is_stopped(schedule, day) and is_in_break(schedule, day)
+      }
+    }
+}
+
+// Lists the breaks in order.
+pub fn find(schedule: Schedule) -> List<Break> {
+  claim every found in result { is_whole(schedule, found) }
+  claim every day: Day {
+    is_in_break(schedule, day) == result.any(found => found.first <= day < found.resumed)
+  }
+
+  var breaks = List<Break>()
+  ending = schedule.last_rule().ending
+  if schedule.parts.all(part => part.rule.ending == ending and not part.rule.is_paused) {
+    return breaks
+  }
+
+  // The days since `first` are stopped, and `missed` is one of them that leaves out a meeting.
+  begin = first_day_of_note(schedule)
+  var first: Int = begin, missed: Day? = none, count = 0
+  for day in begin..schedule.last_change() + 1 {
+    invariant if day <= schedule.last_change() { count == count_before(schedule, day) }
+    invariant begin <= first <= day
+    invariant every other: Day { other != first - 1 or not is_stopped(schedule, other) }
+    invariant every other: Day {
+      if first <= other < day {
+        is_stopped(schedule, other)
+          and (missed is not none or not is_missed(schedule.rule_on(other), other))
+      }
+    }
+
+    invariant if missed is some(other) {
+      first <= other < day and is_missed(schedule.rule_on(other), other)
+    }
+
+    invariant every found in breaks { is_whole(schedule, found) }
+    invariant every other: Day {
+      if other < first
+          and is_stopped(schedule, other)
+          and is_missed(schedule.rule_on(other), other) {
+        breaks.any(found => found.first <= other < found.resumed)
+      }
+    }
+
+    rule = schedule.rule_on(day)
+    if stops_on(schedule, day, count) {
+      if rule.is_paused or (day >= rule.pattern.start and rule.falls_on(day)) { missed = day }
+      continue
+    }
+
+    if missed is not none { breaks.push(Break { first: Day(first), resumed: day }) }
+    (first, missed) = (day + 1, none)
+    if rule.meets_on(day, count) { count += 1 }
+  }
+
+  prove every day: Day {
+    if is_stopped(schedule, day) and is_missed(schedule.rule_on(day), day) {
+      breaks.any(found => found.first <= day < found.resumed)
+    }
+  }
+
+  breaks
+}
+
+fn stops_on(schedule: Schedule, day: Day, count: Int) -> Bool {
+  rule = schedule.rule_on(day)
+  if rule.is_paused { return day < schedule.last_change() }
+  rule.ending.has_passed(day, count)
+    and schedule.parts.any(part => part.from > day and resumes(part, rule.ending))
+}
+
+// A part that only inherited the ending, or was given one that's already past, resumes nothing.
+fn resumes(part: Part, ended: Ending) -> Bool {
+  part.rule.ending != ended and not part.rule.ending.has_passed(part.from, 0)
+}
+
+// Before this day, the series has neither met nor stopped.
+fn first_day_of_note(schedule: Schedule) -> Day {
+  claim result <= schedule.last_change()
+  claim every part in schedule.parts {
+    result <= part.rule.pattern.start
+      and (not part.rule.is_paused or result <= part.from)
+      and not part.rule.ending.has_passed(result, 0)
+  }
+
+  var first = min(schedule.earliest_start(), schedule.last_change())
+  for part in schedule.parts {
+    if part.rule.is_paused { first = min(first, part.from) }
+    if part.rule.ending is :on(last) { first = min(first, last) }
+  }
+
+  first
+}
+
+// The rule of this day, once the breaks have been made ready for a new ending from `from` on.
+pub spec fn paused_rule(schedule: Schedule, from: Day, day: Day) -> Rule {
+  rule = schedule.rule_on(day)
+  if not is_in_break(schedule, day) { return rule }
+  Rule { ..rule, is_paused: not is_stopped_since(schedule, from, day) }
+}
+
+// Pauses every break, so that a new ending leaves it empty. One that holds `from` is cut short
+// there.
+pub fn paused(schedule: Schedule, from: Day) -> Schedule {
+  claim every day: Day { result.rule_on(day) == paused_rule(schedule, from, day) }
+  claim every day: Day {
+    day >= from or is_planned(result, day) == is_planned(schedule, day)
+  }
+
+  var kept = copy schedule
+  breaks = find(schedule)
+  for at, found in breaks {
+    invariant every day: Day {
+      kept.rule_on(day)
+        == if breaks[..at].any(done => done.first <= day < done.resumed) {
+          paused_rule(schedule, from, day)
+        } else {
+          schedule.rule_on(day)
+        }
+    }
+
+    end = if found.first <= from < found.resumed { from } else { found.resumed }
+    kept = kept.with_pause(found.first, end, true).with_pause(end, found.resumed, false)
+  }
+
+  proof same_meetings_give_same_dates(schedule, kept, from)
+  kept
 }

@@ -1,9 +1,9 @@
 // A change to a series' rules, which isn't finished until the user has been asked about each
 // exception that no longer fits.
-import ./breaks { is_in_break, is_stopped_since }
+import ./breaks { is_in_break, is_stopped_since, paused_rule }
 import ./days { Day }
-import ./rule { Revision }
-import ./schedule { is_planned }
+import ./rule { Revision, Rule }
+import ./schedule { Schedule, is_planned }
 import ./series { Exception, Series, has_exception, is_held, is_held_as_planned, is_without }
 
 // How far from an exception to look for a meeting of the new pattern that it could apply to.
@@ -43,7 +43,7 @@ pub fn Change.new(take original: Series, from: Day, revision: Revision) -> Chang
   claim result.draft.title == original.title
   claim every day: Day {
     if day < from or revision.is_empty() {
-      result.draft.schedule.rule_on(day) == original.schedule.rule_on(day)
+      result.draft.schedule.rule_on(day) == rule_to_revise(original.schedule, from, revision, day)
     }
   }
 
@@ -51,8 +51,9 @@ pub fn Change.new(take original: Series, from: Day, revision: Revision) -> Chang
   claim if not revision.is_empty() {
     every day: Day {
       day < from
-        or result.draft.schedule.rule_on(day) == original.schedule.rule_on(day)
-          .revised(original.schedule.with_own_ending(from, revision))
+        or result.draft.schedule.rule_on(day)
+          == rule_to_revise(original.schedule, from, revision, day)
+            .revised(original.schedule.with_own_ending(from, revision))
     }
   }
 
@@ -100,8 +101,21 @@ pub fn Change.new(take original: Series, from: Day, revision: Revision) -> Chang
   }
 
   applied = original.schedule.with_own_ending(from, revision)
-  draft = Series { ..original, schedule: original.schedule.revised_from(from, applied) }
-  Change { original, from, draft, questions: misfits(original, draft) }
+  kept = if revision.ending is none {
+    original.schedule
+  } else {
+    breaks.paused(original.schedule, from)
+  }
+
+  draft = Series { ..original, schedule: kept.revised_from(from, applied) }
+  questions = misfits(original, draft)
+  prove if questions.first() is some(question) { stops_fitting(question, original, draft) }
+  Change { original, from, draft, questions }
+}
+
+// Only a new ending pauses a break, or resumes one.
+pub spec fn rule_to_revise(schedule: Schedule, from: Day, revision: Revision, day: Day) -> Rule {
+  if revision.ending is none { schedule.rule_on(day) } else { paused_rule(schedule, from, day) }
 }
 
 // An exception no longer fits if the meeting that it's about has left the pattern, or if the

@@ -1,7 +1,7 @@
 import ./helpers { all_dates, four_tuesdays, january, tuesdays, weekly }
 import ./model { Near, SampleRevision, SampleRule, last_near, near }
 import ./pattern { Pattern }
-import ./rule { Ending }
+import ./rule { Ending, Rule }
 import ./schedule { Schedule }
 
 fn with_move(from: Int, to: Int) -> Series {
@@ -186,4 +186,31 @@ test "an ending that changed no earlier date acts alike, from whichever date it 
   if onward.dates(days.first_day, last_near) != whole.dates(days.first_day, last_near) { return }
   expect with_other_edit(onward, near(from), change, is_daily).dates(days.first_day, last_near)
     == with_other_edit(whole, near(from), change, is_daily).dates(days.first_day, last_near)
+}
+
+test "through any new endings, the dates are the pattern's outside the break, up to the last ending" (
+  sample: SampleRule,
+  ended: Near,
+  length: Near,
+  endings: List<SampleRule>,
+) {
+  // The break begins after `ended`, and it leaves out a meeting.
+  endless = Rule { ..sample.rule(), ending: :never_ends }
+  all = model.expected_dates(endless)
+  missed = all.first_where(day => day > near(ended)) else return
+  resumed = Day(missed + 1 + length % 20)
+  expected = all.filter(day => day <= near(ended) or day >= resumed)
+  had = all.count(day => day <= near(ended))
+  first: Ending = if length % 2 == 0 and had > 0 { :after(had) } else { :on(near(ended)) }
+
+  var series = Series { title: "", schedule: Schedule.new(Rule { ..endless, ending: first }) }
+  series = with_ending(series, resumed, :never_ends)
+  for other in endings.first_items(4) {
+    series = with_ending(series, days.first_day, other.rule().ending)
+    expect series.dates(days.first_day, last_near) == match other.rule().ending {
+      :never_ends => copy expected
+      :on(last) => expected.filter(day => day <= last)
+      :after(count) => copy expected.first_items(Size(count))
+    }
+  }
 }

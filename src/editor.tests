@@ -200,6 +200,54 @@ test "an ending in or before a break adds no meeting there" {
   expect meetings(with_last_date(with_summer_break(), "31 Jul 2027")).last() == on("30 Jun 2027")
 }
 
+test "a break is remembered through an ending in or before it" {
+  series = with_summer_break()
+  shortened = each(
+    with_count(series, each(10, 26)),
+    with_last_date(series, each("10 Mar 2027", "30 Jun 2027", "31 Jul 2027")),
+    with_last_date(series, "30 Jun 2027", on("1 Sep 2027")),
+  )
+  expect meetings(with_last_date(shortened, "15 Dec 2027")) == meetings(series)
+
+  resumed = with_last_date(shortened, "15 Dec 2027", on("18 Aug 2027"))
+  expect resumed.meeting_after(on("17 Aug 2027")) == on("18 Aug 2027")
+}
+
+test "a series that was never resumed has no break" {
+  var series = helpers.wednesdays(:on(on("30 Jun 2027")))
+  revision =
+    each(Revision {}, Revision { on_holiday: :meet }, Revision { ending: :on(on("31 Jul 2027")) })
+  series.schedule = series.schedule.revised_from(on("1 Sep 2027"), revision)
+  expect meetings(with_last_date(series, "22 Dec 2027")).size == 51
+}
+
+test "a break is kept whole, and resumed whole, though it was split" {
+  series = Editor.of(with_summer_break(), on("26 Aug 2027")).change().draft
+  var editor = Editor.of(series, each(days.first_day, on("18 Aug 2027")))
+  (editor.form.last_date, editor.form.weekdays) = ("22 Dec 2027", [:friday])
+  expect listed(editor.change().draft.coming(on("1 Jul 2027"), 2))
+    == if editor.onward_from() is none { "3 Sep, 10 Sep" } else { "20 Aug, 27 Aug" }
+}
+
+test "resuming from inside one break keeps the next" {
+  series = with_last_date(with_summer_break(), "8 Mar 2028", on("1 Mar 2028"))
+  dates = meetings(with_last_date(series, "15 Mar 2028", on("25 Aug 2027")))
+  expect listed(dates[25..28]) == "30 Jun, 25 Aug, 1 Sep"
+  expect listed(dates.last_items(4)) == "15 Dec, 1 Mar, 8 Mar, 15 Mar"
+}
+
+test "a break that began with a count keeps its days, though the pattern changes with the ending" {
+  var editor = Editor.of(ended_twice(:after(2), on("1 Mar 2027"), :after(4)), days.first_day)
+  (editor.form.count, editor.form.weekdays) = ("3", [:thursday])
+  expect all_dates(editor.change().draft) == "7 Jan, 4 Mar, 11 Mar"
+}
+
+test "a series that was extended from its next meeting has no break" {
+  var editor = Editor.of(ended_twice(:after(2), january(19), :after(4)), days.first_day)
+  (editor.form.count, editor.form.weekdays) = ("3", [:thursday])
+  expect all_dates(editor.change().draft) == "7 Jan, 14 Jan, 21 Jan"
+}
+
 test "a new count keeps a break that began on a date" {
   var editor = Editor.of(ended_twice(:on(january(12)), on("1 Mar 2027"), :after(4)), days.first_day)
   editor.form.count = "5"

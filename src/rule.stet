@@ -56,7 +56,8 @@ pub fn Ending.has_passed(self, day: Day, count: Int) -> Bool {
   }
 }
 
-fn Rule.falls_on(self, day: Day) -> Bool {
+// Whether the pattern and the holidays give this day a meeting, whatever the start and the ending.
+pub fn Rule.falls_on(self, day: Day) -> Bool {
   if @pattern.is_due(@holidays, day) {
     return @on_holiday is :meet or not is_holiday(@holidays, day)
   }

@@ -53,6 +53,9 @@ pub fn Schedule.rule_on(self, day: Day) -> read Rule { @parts[@index_on(day)].ru
 
 pub fn Schedule.last_rule(self) -> read Rule { @parts[@parts.size - 1].rule }
 
+// The day on which the last part begins.
+pub fn Schedule.last_change(self) -> Day { @parts[@parts.size - 1].from }
+
 // Lists the days from `first` to `last` that the rules put a meeting on, in order.
 pub fn Schedule.planned(self, first: Day, last: Day) -> List<Day> {
   claim every day: Day {
@@ -114,7 +117,7 @@ pub fn Schedule.has_ended_by(self, day: Day) -> Bool {
 }
 
 fn Schedule.is_over(self, day: Day, count: Int) -> Bool {
-  day >= @parts[@parts.size - 1].from and @last_rule().ending.has_passed(day, count)
+  day >= @last_change() and @last_rule().ending.has_passed(day, count)
 }
 
 // The series' ending is that of its last part. An earlier part may still have one that was
@@ -130,7 +133,7 @@ pub fn Schedule.with_own_ending(self, from: Day, revision: Revision) -> Revision
   if revision.is_empty() or revision.ending is not none { return revision }
   if @parts.all(part => part.rule.ending == ending) { return revision }
 
-  last = @parts[@parts.size - 1].from
+  last = @last_change()
   has_break = @revised_from(from, Revision { ending }).planned(from, last) != @planned(from, last)
   if has_break and not @revised_from(from, revision).runs_past(ending, last) { return revision }
   Revision { ..revision, ending }

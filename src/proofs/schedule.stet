@@ -23,3 +23,15 @@ proof fn same_rules_give_same_dates(a: Schedule, b: Schedule, last: Day) {
 
   if last > days.first_day { same_rules_give_same_dates(a, b, last - 1) }
 }
+
+pub proof fn same_meetings_give_same_dates(a: Schedule, b: Schedule, end: Day) {
+  require every day: Day {
+    day >= end or b.rule_on(day).meets_on(day, count_before(a, day)) == is_planned(a, day)
+  }
+
+  claim count_before(a, end) == count_before(b, end)
+  claim every day: Day { day >= end or is_planned(a, day) == is_planned(b, day) }
+  decreases end - days.first_day
+
+  if end > days.first_day { same_meetings_give_same_dates(a, b, end - 1) }
+}
