@@ -177,6 +177,24 @@ fn with_count(series: Series, count: Int) -> Series {
 
 fn meetings(series: Series) -> List<Day> { series.dates(days.first_day, days.last_day) }
 
+fn summer_break_on_thursdays(from: Day) -> Series {
+  var editor = Editor.of(with_summer_break(), from)
+  editor.form.weekdays = [:thursday]
+  editor.change().draft
+}
+
+test "a new weekday keeps the summer break" {
+  series = summer_break_on_thursdays(days.first_day)
+  dates = meetings(series)
+  expect dates.size == 40 and listed([dates[0], dates[39]]) == "7 Jan, 9 Dec"
+  expect series.meeting_after(on("24 Jun 2027")) == on("2 Sep 2027")
+}
+
+test "a new weekday keeps the rest of a break, even from after the last meeting that it left out" {
+  series = summer_break_on_thursdays(on(each("18 Aug 2027", "26 Aug 2027")))
+  expect series.meeting_after(on("30 Jun 2027")) == on("2 Sep 2027")
+}
+
 test "a later last date keeps a break, unless it's set from inside it" {
   (from, count, resumed): (Day, Int, Text) = each(
     (days.first_day, 43, "1 Sep 2027"),
