@@ -40,6 +40,14 @@ spec fn is_missed(rule: Rule, day: Day) -> Bool {
   rule.is_paused or Rule { ..rule, ending: :never_ends }.meets_on(day, 0)
 }
 
+// Whether this day of a break is still under the same ending. It then has no meeting, unless that's
+// a count which an edit has made last longer.
+pub spec fn keeps_break(after: Schedule, before: Schedule, day: Day) -> Bool {
+  rule = before.rule_on(day)
+  after.rule_on(day).ending == rule.ending
+    and (not is_planned(after, day) or (rule.ending is :after(_) and not rule.is_paused))
+}
+
 pub data Break { first: Day, resumed: Day }
 
 // Whether this is the whole of one break.

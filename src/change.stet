@@ -1,9 +1,9 @@
 // A change to a series' rules, which isn't finished until the user has been asked about each
 // exception that no longer fits.
-import ./breaks { is_in_break, is_stopped_since, paused_rule }
+import ./breaks { is_in_break, is_stopped_since, keeps_break, paused_rule }
 import ./days { Day }
 import ./rule { Revision, Rule }
-import ./schedule { Schedule, is_planned }
+import ./schedule { Schedule, is_planned, overruns }
 import ./series { Exception, Series, has_exception, is_held, is_held_as_planned, is_without }
 
 // How far from an exception to look for a meeting of the new pattern that it could apply to.
@@ -62,6 +62,19 @@ pub fn Change.new(take original: Series, from: Day, revision: Revision) -> Chang
     every day: Day {
       if is_in_break(original.schedule, day) and is_planned(result.draft.schedule, day) {
         is_stopped_since(original.schedule, from, day)
+      }
+    }
+  }
+
+  // Any other edit keeps a break, unless the series would then run past its ending.
+  claim if revision.ending is none
+      and not overruns(
+        original.schedule.revised_from(from, revision),
+        original.schedule.last_rule().ending,
+      ) {
+    every day: Day {
+      if is_in_break(original.schedule, day) {
+        keeps_break(result.draft.schedule, original.schedule, day)
       }
     }
   }

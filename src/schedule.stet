@@ -31,6 +31,13 @@ pub spec fn count_before(schedule: Schedule, day: Day) -> Int {
   if schedule.rule_on(day - 1).meets_on(day - 1, count) { count + 1 } else { count }
 }
 
+// Whether any meeting is planned past this ending.
+pub spec fn overruns(schedule: Schedule, ending: Ending) -> Bool {
+  any day: Day {
+    is_planned(schedule, day) and ending.has_passed(day, count_before(schedule, day))
+  }
+}
+
 pub fn Schedule.new(take rule: Rule) -> Schedule {
   Schedule { parts: [Part { from: days.first_day, rule }] }
 }
