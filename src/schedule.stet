@@ -5,6 +5,7 @@
 // the same rule to both sides, can't shift a fortnight or restart a count.
 part proofs/schedule
 
+import ./breaks { is_in_break }
 import ./days { Day }
 import ./rule { Ending, Revision, Rule }
 
@@ -73,12 +74,24 @@ pub fn Schedule.planned(self, first: Day, last: Day) -> List<Day> {
     every j in 0..i { result[j] < result[i] }
   }
 
+  claim if first == days.first_day and result.last() is some(day) {
+    count_before(self, day) == result.size - 1
+  }
+
   // Meetings before `first` matter only to an ending that counts them.
   is_counted = @parts.any(part => part.rule.ending is :after(_))
   begin = if is_counted { @earliest_start() } else { max(first, @earliest_start()) }
   var dates = List<Day>(), count = 0
   for day in begin..last + 1 {
-    invariant if is_counted and day <= last { count == count_before(self, day) }
+    invariant if (is_counted or first == days.first_day) and day <= last {
+      count == count_before(self, day)
+    }
+
+    invariant if first == days.first_day {
+      count == dates.size
+        and (dates.is_empty() or count_before(self, dates[count - 1]) == count - 1)
+    }
+
     invariant every other: Day {
       dates.has(other) == (first <= other < day and is_planned(self, other))
     }
@@ -136,19 +149,31 @@ pub fn Schedule.with_own_ending(self, from: Day, revision: Revision) -> Revision
       and revision.ending is none
       and result == Revision { ..revision, ending: @last_rule().ending })
 
+  claim if result != revision and not overruns(@revised_from(from, revision), @last_rule().ending) {
+    every day: Day { day < from or not is_in_break(self, day) }
+  }
+
   ending = @last_rule().ending
   if revision.is_empty() or revision.ending is not none { return revision }
   if @parts.all(part => part.rule.ending == ending) { return revision }
 
+  // The second test is for days that the series stopped short of its ending, and never resumed.
   last = @last_change()
-  has_break = @revised_from(from, Revision { ending }).planned(from, last) != @planned(from, last)
-  if has_break and not @revised_from(from, revision).runs_past(ending, last) { return revision }
+  has_gap = breaks.find(self).any(found => found.resumed > from)
+    or @revised_from(from, Revision { ending }).planned(from, last) != @planned(from, last)
+  if has_gap and not @revised_from(from, revision).runs_past(ending, last) { return revision }
   Revision { ..revision, ending }
 }
 
 // Whether a meeting that's planned on or before `last` is past this ending.
 fn Schedule.runs_past(self, ending: Ending, last: Day) -> Bool {
+  claim if result { overruns(self, ending) }
+
   dates = @planned(days.first_day, last)
+  prove if dates.last() is some(day) {
+    is_planned(self, day) and count_before(self, day) == dates.size - 1
+  }
+
   dates.last() is some(day) and ending.has_passed(day, dates.size - 1)
 }
 
