@@ -272,12 +272,13 @@ test "a new count keeps a break that began on a date" {
   expect all_dates(editor.change().draft) == "5 Jan, 12 Jan, 2 Mar, 9 Mar, 16 Mar"
 }
 
-test "a meeting that was moved to after a new last date stays, with no question" {
+test "a meeting that was moved to after a new last date is put to the user" {
   var series = four_tuesdays()
   series.move(january(12), january(25))
   var editor = Editor.of(series, days.first_day)
   (editor.form.ending_kind, editor.form.last_date) = (:on_date, "20 Jan 2027")
-  expect editor.change().finished().map(it => all_dates(it)) == "5 Jan, 19 Jan, 25 Jan"
+  change = editor.change()
+  expect change.questions.size == 1 and all_dates(change.draft) == "5 Jan, 19 Jan, 25 Jan"
 }
 
 test "only the whole series can be renamed" {

@@ -1,6 +1,8 @@
 // These tests type into the whole interface, with a fake disk, on Wednesday 6 January 2027.
 import system { FakeDisk }
-import ./helpers { all_dates, down, four_tuesdays, january, left, right, tuesdays, up }
+import ./helpers {
+  listed, all_dates, down, four_tuesdays, january, left, right, tuesdays, up, wednesdays,
+}
 import ./schedule { Schedule }
 import ./series { Series }
 import ./store
@@ -264,6 +266,58 @@ test "h makes a holiday, and asks about a meeting that was moved from it" {
   expect user.press("hm{right}\r{left}h").contains("no longer fits")
   _ = user.press("k")
   expect saved_dates() == "5 Jan, 13 Jan, 19 Jan, 26 Jan, 2 Feb"
+}
+
+// Opens a series of Wednesdays, and moves the meeting of 27 January. The cursor is left on it.
+fn after_moving_27_january(take series: Series, to: Str) -> User {
+  store.save("club.json", none, series)
+  var user = User.new()
+  _ = user.press("g27 Jan 2027\rmg{to}\r\r")
+  user
+}
+
+// These keys go from the name in a weekly form to Ends.
+const to_ends = "{down}{down}{down}{down}{down}"
+
+test "a meeting that was moved to after a new last date is asked about, once" {
+  var user = after_moving_27_january(wednesdays(), "5 Feb 2027")
+  screen = user.press("e{to_ends}{right}{down}31 Jan 2027\r")
+  expect screen.contains("Fri 5 Feb 2027 is after the last date.")
+  expect ["more after this", "has no meeting", "Transfer"].all(text => not screen.contains(text))
+
+  _ = user.press("td")
+  expect saved_dates() == "6 Jan, 13 Jan, 20 Jan, 27 Jan"
+  _ = user.press("ue{to_ends}{right}{down}31 Jan 2027\rk")
+  expect saved_dates() == "6 Jan, 13 Jan, 20 Jan, 5 Feb"
+  expect user.press("e{to_ends}{down}\x1530 Jan 2027\r").contains("Saved.")
+  expect saved_dates() == "6 Jan, 13 Jan, 20 Jan, 5 Feb"
+}
+
+test "a meeting that was moved to after the last of a count isn't asked about" {
+  var user = after_moving_27_january(wednesdays(), "5 Feb 2027")
+  expect user.press("e{to_ends}{left}{down}\x154\r").contains("Saved.")
+  expect saved_dates() == "6 Jan, 13 Jan, 20 Jan, 5 Feb"
+}
+
+test "h asks about a meeting that was moved to that day" {
+  var user = after_moving_27_january(wednesdays(), "28 Jan 2027")
+  screen = user.press("h")
+  expect screen.contains("Thu 28 Jan 2027 is a holiday.")
+  expect ["more after this", "has no meeting", "Transfer"].all(text => not screen.contains(text))
+
+  (key, dates, is_holiday) =
+    each(("d", "27 Jan", true), ("k", "28 Jan", true), (escape, "28 Jan", false))
+  _ = user.press(key)
+  series = store.load("club.json") else panic("it was saved")
+  expect user.app.review is none and listed(series.dates(january(21), january(31))) == dates
+  expect series.schedule.last_rule().holidays.has(:once(january(28))) == is_holiday
+}
+
+test "a meeting that was moved to a holiday is asked about only once holidays are avoided" {
+  var user = after_moving_27_january(wednesdays(on_holiday: :meet), "28 Jan 2027")
+  expect user.press("h").contains("Saved.")
+  expect user.press("e{up}{right}\r").contains("Thu 28 Jan 2027 is a holiday.")
+  expect user.press("ke{up}{right}\r").contains("Saved.")
 }
 
 test "while a question is open, no other key changes the series or the answer" {
