@@ -2,6 +2,7 @@
 // exception that no longer fits.
 import ./breaks { is_in_break, is_stopped_since, keeps_break, paused_rule }
 import ./days { Day }
+import ./holidays { is_holiday }
 import ./rule { Revision, Rule }
 import ./schedule { Schedule, is_planned, overruns }
 import ./series { Exception, Series, has_exception, is_held, is_held_as_planned, is_without }
@@ -108,6 +109,13 @@ pub fn Change.new(take original: Series, from: Day, revision: Revision) -> Chang
     }
   }
 
+  // So is one that's newly left after the last date, or on a holiday that the series avoids.
+  claim every held, planned in original.moved {
+    if is_stranded(held, original.schedule, result.draft.schedule) {
+      result.questions.has(Exception { planned, held })
+    }
+  }
+
   // Nothing else is asked about, so an exception that was kept doesn't come up again.
   claim every question in result.questions {
     has_exception(original, question) and stops_fitting(question, original, result.draft)
@@ -124,6 +132,24 @@ pub fn Change.new(take original: Series, from: Day, revision: Revision) -> Chang
   questions = misfits(original, draft)
   prove if questions.first() is some(question) { stops_fitting(question, original, draft) }
   Change { original, from, draft, questions }
+}
+
+pub spec fn is_stranded(day: Day, before: Schedule, after: Schedule) -> Bool {
+  (is_past_end(after, day) and not is_past_end(before, day))
+    or (is_day_off(after, day) and not is_day_off(before, day))
+}
+
+// An ending by count has no last date.
+pub spec fn is_past_end(schedule: Schedule, day: Day) -> Bool {
+  schedule.rule_on(days.last_day).ending is :on(last) and day > last
+}
+
+// A pattern of working days avoids holidays by itself, and its form hides the choice about them.
+pub spec fn is_day_off(schedule: Schedule, day: Day) -> Bool {
+  rule = schedule.rule_on(day)
+  is_holiday(rule.holidays, day)
+    and (rule.on_holiday is :skip | :earlier | :later
+      or rule.pattern.repeat is :monthly(:working_days(_)) | :yearly(_, :working_days(_)))
 }
 
 // Only a new ending pauses a break, or resumes one.
