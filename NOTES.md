@@ -18,8 +18,6 @@ The spec is silent on these, so each has an answer that the owner may want to ch
   twice, and the opposite change loses it. The form could ask instead.
 - **Does the last date go by the day that a meeting is due, or held?** Held. So a series that ends
   on 31 December gets 1 January's meeting, if the holiday brings that forward.
-- **Does a moved meeting still fit if it's held after a new last date, or on a new holiday?** Here it
-  does while its original day is in the pattern, so it stays, with no question.
 
 ## Rules that must always hold
 1. Changing the series from a date onward never adds, moves or removes a meeting before that date.
@@ -31,6 +29,8 @@ The spec is silent on these, so each has an answer that the owner may want to ch
 6. A change that's shown as saved is in the file. A crash, a full disk or a second copy of the
    program never damages or silently overwrites what was saved.
 7. Changing the ending never puts a meeting in a break, unless I edit from inside that break.
+8. An edit never leaves a moved meeting newly past the last date, or on a holiday that we avoid,
+   without asking me.
 
 ## Other rules
 Patterns
@@ -72,7 +72,9 @@ Breaks
 Exceptions
 - A transfer changes the day that a move is said to be from, even if it's held before the edit's
   date.
-- A kept exception isn't asked about again, and rejoins its meeting if the pattern comes back.
+- A kept exception is asked about again only for a new reason, and rejoins its meeting if the
+  pattern comes back.
+- A pattern of working days always counts as avoiding holidays.
 - Dropping a move whose original day is still in the pattern puts the meeting back there. If another
   was moved to that day, I'm asked about that one too.
 - A transfer is offered only to a meeting within 31 days that has no exception of its own.

@@ -21,17 +21,29 @@ pub type Change {
   claim every day: Day {
     day >= @from or is_held(@draft, day) == is_held(@original, day)
   }
+  // From then on, the pattern has no meeting of its own on a day that was stranded.
+  claim every day: Day {
+    day < @from
+      or not (is_stranded(day, @original.schedule, @draft.schedule)
+        and is_planned(@draft.schedule, day))
+  }
   // Each question is about one of the draft's exceptions, and no answer makes another one stale.
   claim every question in @questions {
-    has_exception(@draft, question) and is_misfit(question, @draft)
+    has_exception(@draft, question) and is_misfit(question, @original, @draft)
   }
   claim @questions.all_distinct(question => question)
 
-// The meeting that it's about isn't in the pattern, or another is on the day that it was moved to.
-pub spec fn is_misfit(exception: Exception, series: Series) -> Bool {
-  not is_planned(series.schedule, exception.planned)
-    or (exception.held is some(held) and is_held_as_planned(series, held))
+// The meeting that it's about has left the pattern, or the day that it was moved to has another
+// meeting or was stranded.
+pub spec fn is_misfit(exception: Exception, before: Series, after: Series) -> Bool {
+  (is_planned(before.schedule, exception.planned)
+      and not is_planned(after.schedule, exception.planned))
+    or (exception.held is some(held)
+      and (is_held_as_planned(after, held) or is_stranded(held, before.schedule, after.schedule)))
 }
+
+// Why an exception is asked about.
+pub type Reason = clash | left_pattern | past_end(Day) | holiday(Day)
 
 // `transfer` applies the exception to the meeting that `Change.substitute` names.
 pub type Answer = keep | drop | transfer
@@ -158,13 +170,14 @@ pub spec fn rule_to_revise(schedule: Schedule, from: Day, revision: Revision, da
 }
 
 // An exception no longer fits if the meeting that it's about has left the pattern, or if the
-// pattern has put another meeting on the day that it was moved to.
+// pattern has put another meeting on the day that it was moved to, or if that day was stranded.
 pub spec fn stops_fitting(exception: Exception, before: Series, after: Series) -> Bool {
   (is_planned(before.schedule, exception.planned)
       and not is_planned(after.schedule, exception.planned))
     or (exception.held is some(held)
       and not is_planned(before.schedule, held)
       and is_held_as_planned(after, held))
+    or (exception.held is some(day) and is_stranded(day, before.schedule, after.schedule))
 }
 
 fn misfits(before: Series, after: Series) -> List<Exception> {
@@ -197,8 +210,22 @@ fn misfits(before: Series, after: Series) -> List<Exception> {
     }
 
     held = exception.held else return false
-    will_be_planned.has(held) and not was_planned.has(held) and not after.vacated.has(held)
+    (will_be_planned.has(held) and not was_planned.has(held) and not after.vacated.has(held))
+      or newly_ends_before(held, before.schedule, after.schedule)
+      or newly_avoids(held, before.schedule, after.schedule)
   })
+}
+
+fn newly_ends_before(day: Day, before: Schedule, after: Schedule) -> Bool {
+  claim result == (is_past_end(after, day) and not is_past_end(before, day))
+
+  after.last_rule().ending.has_passed(day, 0) and not before.last_rule().ending.has_passed(day, 0)
+}
+
+fn newly_avoids(day: Day, before: Schedule, after: Schedule) -> Bool {
+  claim result == (is_day_off(after, day) and not is_day_off(before, day))
+
+  after.rule_on(day).avoids(day) and not before.rule_on(day).avoids(day)
 }
 
 fn last_day_of(exceptions: [Exception]) -> Day {
@@ -240,6 +267,45 @@ pub fn Change.is_clash(self, exception: Exception) -> Bool {
   @draft.schedule.has_meeting_on(held) and not @draft.vacated.has(held)
 }
 
+// Lists what this change did to the exception. A clash is given in place of its leaving the
+// pattern.
+pub fn Change.reasons(self, exception: Exception) -> List<Reason> {
+  claim result.is_empty() == not is_misfit(exception, @original, @draft)
+  claim every reason: Reason {
+    result.has(reason) == match reason {
+      :clash => @is_clash(exception)
+      :left_pattern => not @is_clash(exception)
+        and is_planned(@original.schedule, exception.planned)
+        and not is_planned(@draft.schedule, exception.planned)
+      :past_end(day) => day == exception.held
+        and is_past_end(@draft.schedule, day)
+        and not is_past_end(@original.schedule, day)
+      :holiday(day) => day == exception.held
+        and is_day_off(@draft.schedule, day)
+        and not is_day_off(@original.schedule, day)
+    }
+  }
+
+  var reasons = List<Reason>()
+  if @is_clash(exception) {
+    reasons.push(:clash)
+  } else if @original.schedule.has_meeting_on(exception.planned) and not @keeps_place(exception) {
+    reasons.push(:left_pattern)
+  }
+
+  held = exception.held else return reasons
+  if newly_ends_before(held, @original.schedule, @draft.schedule) { reasons.push(:past_end(held)) }
+  if newly_avoids(held, @original.schedule, @draft.schedule) { reasons.push(:holiday(held)) }
+  reasons
+}
+
+// Whether the meeting that it's about is still in the pattern.
+pub fn Change.keeps_place(self, exception: Exception) -> Bool {
+  claim result == is_planned(@draft.schedule, exception.planned)
+
+  @draft.schedule.has_meeting_on(exception.planned)
+}
+
 // Whether the pattern has a meeting near this exception on this day, with no exception of its own.
 pub spec fn can_stand_in(change: Change, exception: Exception, day: Day) -> Bool {
   day >= change.from
@@ -249,19 +315,21 @@ pub spec fn can_stand_in(change: Change, exception: Exception, day: Day) -> Bool
 }
 
 // Returns the new pattern's nearest meeting that has no exception yet, or the later of two that are
-// equally near.
+// equally near. A meeting that's still in the pattern needs none.
 pub fn Change.substitute(self, exception: Exception) -> Day? {
   claim if result is some(day) {
-    can_stand_in(self, exception, day) and not @is_clash(exception)
+    can_stand_in(self, exception, day) and not @is_clash(exception) and not @keeps_place(exception)
   }
 
   claim every other: Day {
-    if can_stand_in(self, exception, other) and not @is_clash(exception) {
+    if can_stand_in(self, exception, other)
+        and not @is_clash(exception)
+        and not @keeps_place(exception) {
       result is some(day) and (day - exception.planned).abs() <= (other - exception.planned).abs()
     }
   }
 
-  if @is_clash(exception) { return none }
+  if @is_clash(exception) or @keeps_place(exception) { return none }
   first = max(exception.planned - days_to_search, @from)
   last = min(exception.planned + days_to_search, days.last_day)
   @draft.schedule.planned(first, last)

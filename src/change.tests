@@ -71,6 +71,36 @@ test "an earlier ending puts a moved meeting to the user" {
   expect dates_after(change, :drop) == "5 Jan, 12 Jan, 19 Jan"
 }
 
+test "a move is asked about once, with every reason that the edit gave it" {
+  revision = Revision { ending: :on(january(20)), added_holidays: [:once(january(27))] }
+  change = Change.new(with_move(26, 27), days.first_day, revision)
+  expect change.reasons(change.questions[0])
+    == [:left_pattern, :past_end(january(27)), :holiday(january(27))]
+  expect dates_after(change, :transfer) == "5 Jan, 12 Jan, 27 Jan"
+}
+
+test "a move that was kept is asked about again only for a new reason, and only that is given" {
+  var kept = Change.new(with_move(26, 27), days.first_day, Revision { ending: :on(january(20)) })
+  kept.answer(:keep)
+  change = Change.new(kept.draft, days.first_day, Revision { added_holidays: [:once(january(27))] })
+  expect change.questions.map(question => change.reasons(question)) == [[:holiday(january(27))]]
+}
+
+test "a stranded move from before the edit's date can only be kept" {
+  var change = Change.new(with_move(12, 28), january(20), Revision { ending: :on(january(27)) })
+  change.answer(each(:drop, :transfer))
+  expect dates_after(change, :keep) == "5 Jan, 19 Jan, 26 Jan, 28 Jan"
+}
+
+test "a pattern of working days avoids holidays, whatever its hidden choice about them" {
+  pattern = Pattern { start: january(1), repeat: :monthly(:working_days([:last])) }
+  rule = Rule { ..tuesdays(), pattern, on_holiday: each(:meet, :skip) }
+  var series = Series { title: "", schedule: Schedule.new(rule) }
+  series.move(january(29), january(20))
+  change = Change.new(series, days.first_day, Revision { added_holidays: [:once(january(20))] })
+  expect change.questions.map(question => change.reasons(question)) == [[:holiday(january(20))]]
+}
+
 test "a meeting that was moved across the date of the change stays as it is" {
   expect dates_after(to_thursdays(with_move(19, 13), january(15)), :keep)
     == "5 Jan, 12 Jan, 13 Jan, 21 Jan, 28 Jan"

@@ -96,9 +96,7 @@ fn ending_text(ending: Ending, is_first_part: Bool, last: Day?) -> Text {
 }
 
 fn holiday_text(rule: Rule) -> Str {
-  if rule.pattern.repeat is :monthly(:working_days(_)) | :yearly(_, :working_days(_)) {
-    return "Weekends and holidays aren't working days."
-  }
+  if rule.pattern.repeat.is_by_working_day() { return "Weekends and holidays aren't working days." }
 
   match rule.on_holiday {
     :meet => "Holidays make no difference."

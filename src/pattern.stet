@@ -38,6 +38,10 @@ pub fn Pattern.is_in_active_period(self, day: Day) -> Bool {
   (@repeat.period_number(day) - @repeat.period_number(@start)) % @interval == 0
 }
 
+pub fn Repeat.is_by_working_day(self) -> Bool {
+  self is :monthly(:working_days(_)) | :yearly(_, :working_days(_))
+}
+
 fn Repeat.period_number(self, day: Day) -> Int {
   match self {
     :daily => day

@@ -65,6 +65,11 @@ pub fn Rule.falls_on(self, day: Day) -> Bool {
   @holiday_behind(day) is not none
 }
 
+// Whether this day is a holiday that the rule skips or shifts meetings from.
+pub fn Rule.avoids(self, day: Day) -> Bool {
+  is_holiday(@holidays, day) and (@on_holiday is not :meet or @pattern.repeat.is_by_working_day())
+}
+
 // Returns the holiday whose meeting is taken to this day, if there is one.
 pub fn Rule.holiday_behind(self, day: Day) -> Day? {
   if @on_holiday is :meet | :skip or not is_working_day(@holidays, day) { return none }

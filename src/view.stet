@@ -2,8 +2,8 @@
 import extra/term_ui as ui
 import extra/tui { Style }
 import ./app { App }
-import ./change { Change }
-import ./days
+import ./change { Change, Reason }
+import ./days { Day }
 import ./editor_view
 import ./english
 import ./overview
@@ -63,11 +63,7 @@ fn question_dialog(edit app: App, change: Change) {
   ui.dialog("question", "This no longer fits{left}", width: :fixed(66), gap: 1, () => {
     ui.text(english.exception_text(exception), style: Style { bold: true })
     ui.text(
-      if is_clash {
-        "The new pattern puts another meeting on the day that it moved to."
-      } else {
-        "The new pattern has no meeting on {days.full_text(exception.planned)}."
-      }
+      change.reasons(exception).map(reason => reason_text(reason, exception.planned)).join("\n")
     )
 
     ui.column(() => {
@@ -75,6 +71,8 @@ fn question_dialog(edit app: App, change: Change) {
         ("Keep the move, and hold one meeting that day", "Drop the move")
       } else if exception.held is none {
         ("Keep the cancellation, in case that day comes back", "Drop the cancellation")
+      } else if change.keeps_place(exception) {
+        ("Keep the move", "Drop the move, and meet on the original day")
       } else {
         ("Keep it, as an extra meeting", "Drop the meeting")
       }
@@ -95,6 +93,15 @@ fn question_dialog(edit app: App, change: Change) {
       if ui.is_pressed(:escape) { app.abandon_review() }
     })
   })
+}
+
+fn reason_text(reason: Reason, planned: Day) -> Text {
+  match reason {
+    :clash => "The new pattern puts another meeting on the day that it moved to."
+    :left_pattern => "The new pattern has no meeting on {days.full_text(planned)}."
+    :past_end(held) => "{days.full_text(held)} is after the last date."
+    :holiday(held) => "{days.full_text(held)} is a holiday."
+  }
 }
 
 fn option(letter: Char, meaning: Str) -> Bool {
