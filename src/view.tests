@@ -1,8 +1,10 @@
 // These tests type into the whole interface, with a fake disk, on Wednesday 6 January 2027.
 import system { FakeDisk }
 import ./helpers {
-  listed, all_dates, down, four_tuesdays, january, left, right, tuesdays, up, wednesdays,
+  all_dates, down, four_tuesdays, january, left, listed, on, right, tuesdays, up, wednesdays,
+  weekly,
 }
+import ./rule { Revision }
 import ./schedule { Schedule }
 import ./series { Series }
 import ./store
@@ -179,6 +181,51 @@ test "f on a meeting that a holiday put off keeps it when only Every is changed"
   expect screen.contains("January 2028") and screen.contains(" 3* 4") and screen.contains(" 1- 2")
   _ = user.press("\r")
   expect saved_dates() == "1 Nov, 1 Dec, 3 Jan, 1 Mar"
+}
+
+// Joins the lines, so that a sentence is found wherever it wraps.
+fn unwrapped(screen: Str) -> Text { screen.words().list().join(" ") }
+
+const advice = "To avoid that, edit from an earlier date."
+
+test "the form warns of a meeting that would be held on both sides of its date, and still saves" {
+  var user = User.new()
+  _ = user.press("{down}\x151 Nov 2027{down}{right}{down}{down}{left}{down}\x151")
+  _ = user.press("{down}{left}{down}\x155{down}{down}{right}\r")
+  expect saved_dates() == "1 Nov, 1 Dec, 31 Dec, 1 Feb, 1 Mar"
+  expect not unwrapped(user.press("g1 Jan 2028\rf")).contains(advice)
+
+  screen = unwrapped(user.press("{up}{right}"))
+  expect screen.contains("The meeting due on 1 Jan 2028 would be held twice. {advice}")
+  _ = user.press("\r")
+  expect saved_dates() == "1 Nov, 1 Dec, 31 Dec, 3 Jan, 1 Feb"
+
+  expect not unwrapped(user.press("ug31 Dec 2027\rf{up}{right}")).contains(advice)
+  _ = user.press("\r")
+  expect saved_dates() == "1 Nov, 1 Dec, 3 Jan, 1 Feb, 1 Mar"
+}
+
+test "the form warns of a meeting that would be lost to a day before its date, and still saves" {
+  store.save("club.json", none, wednesdays(on_holiday: :earlier))
+  var user = User.new()
+  (from, is_lost, dates) = each((10, true, "3 Mar, 17 Mar"), (9, false, "3 Mar, 9 Mar, 17 Mar"))
+  screen = unwrapped(user.press("g{from} Mar 2027\rf{up}{up}, 10 Mar 2027"))
+  expect screen.contains("The meeting due on 10 Mar 2027 would be lost. {advice}") == is_lost
+  expect screen.contains(advice) == is_lost and user.press("\r").contains("Saved.")
+  expect listed(user.app.series().dates(on("1 Mar 2027"), on("20 Mar 2027"))) == dates
+}
+
+test "that warning is shown along with the others" {
+  var series = wednesdays(on_holiday: :earlier)
+  series.cancel(on("17 Mar 2027"))
+  series.schedule =
+    series.schedule.revised_from(on("1 Jun 2027"), Revision { pattern: weekly(:friday) })
+  store.save("club.json", none, series)
+  var user = User.new()
+  screen = unwrapped(user.press("g10 Mar 2027\rf{down}{down}\x152{down}{down}{down}, 10 Mar 2027"))
+  expect screen.contains("This replaces the other pattern that begins on 1 Jun 2027.")
+  expect screen.contains("You'll be asked about 1 moved or cancelled meeting that won't fit.")
+  expect screen.contains("The meeting due on 10 Mar 2027 would be lost. {advice}")
 }
 
 test "f at the very start edits the whole series, unless a meeting was moved to before it" {
