@@ -1,4 +1,8 @@
 import ./helpers { all_dates, down, january, left, right, up }
+import ./model { SampleRule, near }
+import ./rule { Revision, Rule }
+import ./schedule { Schedule }
+import ./series { Series }
 
 data Typed { screen: Text, focus: Text?, outcome: Outcome? }
 
@@ -73,4 +77,57 @@ test "the page keys show later and earlier months" {
 test "on a short screen, the fields scroll to the one with the focus" {
   expect not after_typing("", rows: 15).screen.contains("On those")
   expect after_typing(up, rows: 15).screen.contains("›On those")
+}
+
+// Whether the meeting that's due on this day has become one with another day's own.
+fn is_merged(placed: Map<Day, Day>, due: Day) -> Bool {
+  placed[due] != due and placed.get(placed[due]) == placed[due]
+}
+
+// Lists the due days whose meetings a change of rule on this day doubles, and those that it loses.
+fn expected_crossings(before: Rule, after: Rule, from: Day) -> (List<Day>, List<Day>) {
+  (old_days, new_days) = (model.placements(before), model.placements(after))
+  var doubled = List<Day>(), lost = List<Day>()
+  for due in old_days.keys().sorted() {
+    (was, some(will_be)) = (old_days[due], new_days.get(due)) else continue
+    if was < before.pattern.start or is_merged(old_days, due) { continue }
+    if was < from <= will_be and will_be >= after.pattern.start and not is_merged(new_days, due) {
+      doubled.push(due)
+    }
+
+    if will_be < from <= was and not model.expected_dates(before).has(will_be) { lost.push(due) }
+  }
+
+  (doubled, lost)
+}
+
+// Lists the days that are named in the warning which says this.
+fn days_warned_of(change: Change, fate: Str) -> List<Day> {
+  warning = cautions(change).first_where(sentence => sentence.contains(fate)) else return []
+  words = warning.replace(",", "").words().map(word => Text(word))
+  List
+    .filled_by(Size(words.size - 2), at => days.parse(words[at..at + 3].join(" ")))
+    .filter_map(day => day)
+}
+
+test "from any date, the form names just the meetings that new holiday settings double or lose" (
+  sample: SampleRule,
+  other: SampleRule,
+  is_every_week: Bool,
+  has_new_pattern: Bool,
+) {
+  set_time_limit(120s)
+  var before = Rule { ..sample.rule(), ending: :never_ends }
+  if is_every_week {
+    (before.pattern.start, before.pattern.interval) = (near(0), 1)
+  }
+
+  series = Series { title: "", schedule: Schedule.new(before) }
+  pattern = if has_new_pattern { other.rule().pattern } else { before.pattern }
+  after = Rule { ..other.rule(), pattern, ending: :never_ends }
+  for from in near(0)..near(30) {
+    change = Change.new(series, from, Revision.between(before, after))
+    expect (days_warned_of(change, "twice"), days_warned_of(change, "lost"))
+      == expected_crossings(before, after, from)
+  }
 }

@@ -46,19 +46,25 @@ pub fn SampleRule.rule(self) -> Rule {
   }
 }
 
-// Lists the meetings up to `last_near`.
-pub fn expected_dates(rule: Rule) -> List<Day> {
+// Gives each day that a meeting is due on, with the day that the holidays put it on.
+pub fn placements(rule: Rule) -> Map<Day, Day> {
   start = Date.from_day_number(rule.pattern.start)
-  var met = List<Day>()
+  var placed = Map<Day, Day>()
   for period in 0..200 by rule.pattern.interval {
     for due in due_in_period(rule, start, period) {
-      if due >= start and held_on(rule, due) is some(held) and held >= start {
-        met.push_unique(held.day_number())
+      if due >= start and held_on(rule, due) is some(held) {
+        placed[due.day_number()] = held.day_number()
       }
     }
   }
 
-  met.sort()
+  placed
+}
+
+// Lists the meetings up to `last_near`.
+pub fn expected_dates(rule: Rule) -> List<Day> {
+  var met = placements(rule).values().filter(held => held >= rule.pattern.start).sorted()
+  met.dedup()
   match rule.ending {
     :never_ends => {}
     :on(last) => met.retain(day => day <= last)
