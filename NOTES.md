@@ -13,9 +13,6 @@ The spec is silent on these, so each has an answer that the owner may want to ch
 - **Which month does a meeting belong to if a holiday brought it forward?** Say that 1 January's is
   held on 31 December. A change from that day to every 2 months counts from December, since no
   meeting is held before the start. So January's meeting goes, and the preview shows it as gone.
-- **Is a shifted meeting still the same meeting across an edit's date?** Here each side follows its
-  own rule. So changing "workday before" to "workday after" from 1 January holds that day's meeting
-  twice, and the opposite change loses it. The form could ask instead.
 - **Does the last date go by the day that a meeting is due, or held?** Held. So a series that ends
   on 31 December gets 1 January's meeting, if the holiday brings that forward.
 
@@ -58,6 +55,8 @@ Edits
 - Later parts that an edit makes alike are joined.
 - An edit from a date governs the days on which meetings are held. So a holiday can't shift a
   meeting back before that date, and one that was already shifted there stays.
+- The form doesn't warn of a doubled or lost meeting if it becomes one with another day's own, or
+  was cancelled. Nor is one "lost" if it wasn't going to be held, or was moved, which is asked about.
 - A start that's typed can't be after the last date.
 - An edit from a date can't rename the series, or end it before a meeting that the pattern has
   before that date.

@@ -5,6 +5,7 @@ import extra/tui { Key, Style }
 import ./calendars
 import ./change { Change }
 import ./controls { choice, ticks }
+import ./crossings
 import ./days { Day, Month, Weekday }
 import ./editor { Editor }
 import ./english
@@ -232,6 +233,14 @@ fn cautions(change: Change) -> List<Text> {
     meetings =
       change.questions.size.with_noun("moved or cancelled meeting", "moved or cancelled meetings")
     sentences.push("You'll be asked about {meetings} that won't fit.")
+  }
+
+  crossed = crossings.find(change)
+  for (due, fate) in [(crossed.doubled, "held twice"), (crossed.lost, "lost")] {
+    if due.is_empty() { continue }
+    sentences.push(
+      "{english.due_meetings_text(due)} would be {fate}. To avoid that, edit from an earlier date."
+    )
   }
 
   sentences

@@ -148,6 +148,12 @@ pub fn exception_text(exception: Exception) -> Text {
   "The meeting of {days.full_text(exception.planned)} was {fate}."
 }
 
+// Such as "The meeting due on 1 Jan 2028".
+pub fn due_meetings_text(due: [Day]) -> Text {
+  noun = if due.size == 1 { "meeting" } else { "meetings" }
+  "The {noun} due on {list_text(due.map(day => days.text(day)))}"
+}
+
 fn weekdays_text(weekdays: Weekdays) -> Text { list_text(weekdays.map(weekday => weekday.title)) }
 
 fn positions_text(positions: Positions) -> Text {

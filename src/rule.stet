@@ -65,6 +65,22 @@ pub fn Rule.falls_on(self, day: Day) -> Bool {
   @holiday_behind(day) is not none
 }
 
+// Whether a meeting is due on this day, and no holiday takes it away.
+pub fn Rule.stays_on(self, day: Day) -> Bool {
+  @pattern.is_due(@holidays, day) and not @avoids(day)
+}
+
+// Lists every holiday whose meeting is taken to this day.
+pub fn Rule.shifted_to(self, day: Day) -> List<Day> {
+  var shifted = List<Day>(), next = @holiday_behind(day)
+  while next is some(holiday) {
+    shifted.push(holiday)
+    next = @due_holiday_beside(holiday, if holiday > day { 1 } else { -1 })
+  }
+
+  shifted
+}
+
 // Whether this day is a holiday that the rule skips or shifts meetings from.
 pub fn Rule.avoids(self, day: Day) -> Bool {
   is_holiday(@holidays, day) and (@on_holiday is not :meet or @pattern.repeat.is_by_working_day())

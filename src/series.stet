@@ -4,7 +4,7 @@ import ./schedule { Schedule, is_planned }
 
 const days_in_first_search = 31
 const search_growth = 8
-const days_in_century = 36_525
+pub const days_in_century = 36_525
 
 // What's redrawn after each key looks no further ahead than this, since a walk to the year 9999
 // would be felt.
