@@ -67,6 +67,8 @@ Breaks
   after an ending, if `f` there only split the series or set an ending that had already passed.
 - A break that began with a count follows that count until the ending is next changed. From then on
   every break keeps its days, whatever the pattern becomes.
+- Until then, a break is forgotten if another edit leaves it with no meeting to leave out, or uses
+  up the series' count before it.
 
 Exceptions
 - A transfer changes the day that a move is said to be from, even if it's held before the edit's

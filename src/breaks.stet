@@ -1,8 +1,8 @@
 // A break runs from where a series ended to where it was resumed. At first it's just what follows
 // an earlier part's ending. A new ending would replace that one, so the break is paused beforehand.
 import ./days { Day }
-import ./rule { Ending, Rule }
-import ./schedule { Part, Schedule, count_before, is_planned, same_meetings_give_same_dates }
+import ./rule { Rule }
+import ./schedule { Schedule, count_before, is_planned, same_meetings_give_same_dates }
 
 // What it means for a day to be in a break. A gap that leaves out no meeting isn't one, since
 // that's just a series which was extended from its next meeting.
@@ -22,15 +22,13 @@ spec fn is_stopped_throughout(schedule: Schedule, first: Day, last: Day) -> Bool
   every day: Day { day < first or day > last or is_stopped(schedule, day) }
 }
 
-// Whether the series is paused on this day, or had ended by it and a later part gives it another
-// ending to run to.
+// Whether the series is paused on this day, or had ended by it and a later part has an ending
+// that's still to come.
 spec fn is_stopped(schedule: Schedule, day: Day) -> Bool {
-  rule = schedule.rule_on(day)
+  (rule, count) = (schedule.rule_on(day), count_before(schedule, day))
   if rule.is_paused { return day < schedule.last_change() }
-  rule.ending.has_passed(day, count_before(schedule, day)) and any part in schedule.parts {
-    part.from > day
-      and part.rule.ending != rule.ending
-      and not part.rule.ending.has_passed(part.from, 0)
+  rule.ending.has_passed(day, count) and any part in schedule.parts {
+    part.from > day and not part.rule.ending.has_passed(part.from, count)
   }
 }
 
@@ -126,12 +124,9 @@ fn stops_on(schedule: Schedule, day: Day, count: Int) -> Bool {
   rule = schedule.rule_on(day)
   if rule.is_paused { return day < schedule.last_change() }
   rule.ending.has_passed(day, count)
-    and schedule.parts.any(part => part.from > day and resumes(part, rule.ending))
-}
-
-// A part that only inherited the ending, or was given one that's already past, resumes nothing.
-fn resumes(part: Part, ended: Ending) -> Bool {
-  part.rule.ending != ended and not part.rule.ending.has_passed(part.from, 0)
+    and schedule.parts.any(
+      part => part.from > day and not part.rule.ending.has_passed(part.from, count)
+    )
 }
 
 // Before this day, the series has neither met nor stopped.

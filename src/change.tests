@@ -218,6 +218,17 @@ test "an ending that changed no earlier date acts alike, from whichever date it 
     == with_other_edit(whole, near(from), change, is_daily).dates(days.first_day, last_near)
 }
 
+test "a count that was used up when it was set makes no break" {
+  ended = Series {
+    title: "",
+    schedule: Schedule.new(Rule { ..tuesdays(), ending: :on(january(12)) }),
+  }
+
+  series = with_ending(ended, january(26), :after(2))
+  change = Change.new(series, days.first_day, Revision { added_holidays: [:once(january(12))] })
+  expect all_dates(change.draft) == "5 Jan, 19 Jan"
+}
+
 test "through any new endings, the dates are the pattern's outside the break, up to the last ending" (
   sample: SampleRule,
   ended: Near,

@@ -233,8 +233,11 @@ test "a break is remembered through an ending in or before it" {
 
 test "a series that was never resumed has no break" {
   var series = helpers.wednesdays(:on(on("30 Jun 2027")))
-  revision =
-    each(Revision {}, Revision { on_holiday: :meet }, Revision { ending: :on(on("31 Jul 2027")) })
+  revision = each(
+    Revision {},
+    Revision { on_holiday: :meet },
+    Revision { ending: each(:on(on("31 Jul 2027")), :after(26)) },
+  )
   series.schedule = series.schedule.revised_from(on("1 Sep 2027"), revision)
   expect meetings(with_last_date(series, "22 Dec 2027")).size == 51
 }
