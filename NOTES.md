@@ -47,8 +47,8 @@ Edits
 - An edit changes only the settings that were touched, in every part from its date on. The start
   belongs to the pattern, and the form warns if a later part's pattern will be replaced.
 - The form shows the last part's ending, and any edit applies that to every part from its date on.
-  But an edit that leaves the ending alone lets the parts keep their own endings if there's a break,
-  unless the series would run past its ending.
+  But if the series was resumed and its ending hasn't been changed since, the parts keep their own
+  endings and so their break, unless the ending is edited or the series would run past it.
 - From a date onward, the form's start is that date. It's earlier if the date is in a week, month or
   year that the pattern leaves out, or follows a holiday whose meeting is still to be held. A new
   "Every" counts from that start.

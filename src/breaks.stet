@@ -38,12 +38,16 @@ spec fn is_missed(rule: Rule, day: Day) -> Bool {
   rule.is_paused or Rule { ..rule, ending: :never_ends }.meets_on(day, 0)
 }
 
-// Whether this day of a break is still under the same ending. It then has no meeting, unless that's
-// a count which an edit has made last longer.
+// Whether this day of a break is still paused, or under the same ending. It then has no meeting,
+// unless that's a count which an edit has made last longer.
 pub spec fn keeps_break(after: Schedule, before: Schedule, day: Day) -> Bool {
   rule = before.rule_on(day)
+  if rule.is_paused {
+    return after.rule_on(day).is_paused and not is_planned(after, day)
+  }
+
   after.rule_on(day).ending == rule.ending
-    and (not is_planned(after, day) or (rule.ending is :after(_) and not rule.is_paused))
+    and (not is_planned(after, day) or rule.ending is :after(_))
 }
 
 pub data Break { first: Day, resumed: Day }
@@ -118,6 +122,32 @@ pub fn find(schedule: Schedule) -> List<Break> {
   }
 
   breaks
+}
+
+// Whether a day from `from` on is in a break that only its part's own ending keeps.
+pub fn has_unpaused(schedule: Schedule, from: Day) -> Bool {
+  claim result or every day: Day {
+    day < from or not is_in_break(schedule, day) or schedule.rule_on(day).is_paused
+  }
+
+  breaks = find(schedule)
+  for at, found in breaks {
+    invariant every day: Day {
+      if day >= from and breaks[..at].any(done => done.first <= day < done.resumed) {
+        schedule.rule_on(day).is_paused
+      }
+    }
+
+    for day in max(found.first, from)..found.resumed {
+      invariant every other: Day {
+        if max(found.first, from) <= other < day { schedule.rule_on(other).is_paused }
+      }
+
+      if not schedule.rule_on(day).is_paused { return true }
+    }
+  }
+
+  false
 }
 
 fn stops_on(schedule: Schedule, day: Day, count: Int) -> Bool {

@@ -231,6 +231,14 @@ test "a break is remembered through an ending in or before it" {
   expect resumed.meeting_after(on("17 Aug 2027")) == on("18 Aug 2027")
 }
 
+test "a count that was raised from a later date leaves no new gap beside a paused break" {
+  var raised = Editor.of(with_count(with_summer_break(), 30), on("22 Sep 2027"))
+  raised.form.count = "53"
+  var editor = Editor.of(raised.change().draft, days.first_day)
+  editor.form.weekdays = [:monday, :wednesday]
+  expect listed(meetings(editor.change().draft)[49..]) == "28 Jun, 30 Jun, 1 Sep, 6 Sep"
+}
+
 test "a series that was never resumed has no break" {
   var series = helpers.wednesdays(:on(on("30 Jun 2027")))
   revision = each(

@@ -150,7 +150,9 @@ pub fn Schedule.with_own_ending(self, from: Day, revision: Revision) -> Revision
       and result == Revision { ..revision, ending: @last_rule().ending })
 
   claim if result != revision and not overruns(@revised_from(from, revision), @last_rule().ending) {
-    every day: Day { day < from or not is_in_break(self, day) }
+    every day: Day {
+      day < from or not is_in_break(self, day) or @rule_on(day).is_paused
+    }
   }
 
   ending = @last_rule().ending
@@ -159,7 +161,7 @@ pub fn Schedule.with_own_ending(self, from: Day, revision: Revision) -> Revision
 
   // The second test is for days that the series stopped short of its ending, and never resumed.
   last = @last_change()
-  has_gap = breaks.find(self).any(found => found.resumed > from)
+  has_gap = breaks.has_unpaused(self, from)
     or @revised_from(from, Revision { ending }).planned(from, last) != @planned(from, last)
   if has_gap and not @revised_from(from, revision).runs_past(ending, last) { return revision }
   Revision { ..revision, ending }
