@@ -1,20 +1,8 @@
 # Notes
 
 ## Open questions
-The spec is silent on these, so each has an answer that the owner may want to change.
-
-- **Which days are holidays?** It names no country. Each series has its own list, which begins as
-  1 January and 25 December and is edited in the form. A working day is Monday to Friday, unless
-  it's in that list.
-- **Does a split make two series?** Here it makes two parts of one series, in one file, so that
-  "the whole series" and the export still cover every meeting.
-- **What's an "earlier" meeting?** One that's held before the date of the change, wherever the
-  pattern first put it.
-- **Which month does a meeting belong to if a holiday brought it forward?** Say that 1 January's is
-  held on 31 December. A change from that day to every 2 months counts from December, since no
-  meeting is held before the start. So January's meeting goes, and the preview shows it as gone.
-- **Does the last date go by the day that a meeting is due, or held?** Held. So a series that ends
-  on 31 December gets 1 January's meeting, if the holiday brings that forward.
+- **Is a meeting "lost" if it wasn't going to be held?** Here it isn't. So changing "skip the
+  meeting" to "workday before" from a holiday leaves that day's meeting skipped, with no warning.
 
 ## Rules that must always hold
 1. Changing the series from a date onward never adds, moves or removes a meeting before that date.
@@ -31,6 +19,10 @@ The spec is silent on these, so each has an answer that the owner may want to ch
 
 ## Other rules
 Patterns
+- Each series has its own list of holidays, which begins as 1 January and 25 December and is edited
+  in the form. A working day is Monday to Friday, unless it's in that list.
+- The last date goes by the day that a meeting is held. So a series that ends on 31 December gets
+  1 January's meeting, if the holiday brings that forward.
 - "Every 2 weeks" counts from the week that holds the start, and weeks begin on Monday. Months and
   years count the same way.
 - The 29th, 30th or 31st falls on the last day of a shorter month. A month with no fifth Tuesday has
@@ -44,6 +36,10 @@ Patterns
 - The form's calendars skip a month only if it has no meeting either before or after the edit.
 
 Edits
+- A split makes two parts of one series, in one file, so "the whole series" and the export still
+  cover every meeting.
+- An "earlier" meeting is one that's held before the date of the change, wherever the pattern first
+  put it.
 - An edit changes only the settings that were touched, in every part from its date on. The start
   belongs to the pattern, and the form warns if a later part's pattern will be replaced.
 - The form shows the last part's ending, and any edit applies that to every part from its date on.
@@ -51,12 +47,13 @@ Edits
   endings and so their break, unless the ending is edited or the series would run past it.
 - From a date onward, the form's start is that date. It's earlier if the date is in a week, month or
   year that the pattern leaves out, or follows a holiday whose meeting is still to be held. A new
-  "Every" counts from that start.
+  "Every" counts from that start, so a meeting that a holiday brought forward counts in the month
+  that it's held in.
 - Later parts that an edit makes alike are joined.
 - An edit from a date governs the days on which meetings are held. So a holiday can't shift a
   meeting back before that date, and one that was already shifted there stays.
 - The form doesn't warn of a doubled or lost meeting if it becomes one with another day's own, or
-  was cancelled. Nor is one "lost" if it wasn't going to be held, or was moved, which is asked about.
+  was cancelled. Nor is a moved one "lost", since that's asked about.
 - A start that's typed can't be after the last date.
 - An edit from a date can't rename the series, or end it before a meeting that the pattern has
   before that date.

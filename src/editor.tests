@@ -72,6 +72,12 @@ test "a new interval counts from the month in which a meeting that was brought f
   expect all_dates(editor.change().draft) == "1 Nov, 1 Dec, 1 Feb, 1 Apr"
 }
 
+test "a start in an earlier month that should count keeps a meeting that was brought forward" {
+  var editor = Editor.of(firsts_of_months(1, :earlier), on("31 Dec 2027"))
+  (editor.form.interval, editor.form.start) = ("2", "1 Nov 2027")
+  expect all_dates(editor.change().draft) == "1 Nov, 1 Dec, 31 Dec, 1 Mar"
+}
+
 test "a new choice for holidays can double or lose a meeting that's shifted across its date" {
   (was, chosen, dates): (OnHoliday, OnHoliday, Text) = each(
     (:earlier, :later, "1 Nov, 1 Dec, 31 Dec, 3 Jan"),
