@@ -229,7 +229,7 @@ test "a count that was used up when it was set makes no break" {
   expect all_dates(change.draft) == "5 Jan, 19 Jan"
 }
 
-test "through any new endings, the dates are the pattern's outside the break, up to the last ending" (
+test "through any new endings, the dates are the pattern's own outside the break" (
   sample: SampleRule,
   ended: Near,
   length: Near,

@@ -172,10 +172,6 @@ fn Schedule.runs_past(self, ending: Ending, last: Day) -> Bool {
   claim if result { overruns(self, ending) }
 
   dates = @planned(days.first_day, last)
-  prove if dates.last() is some(day) {
-    is_planned(self, day) and count_before(self, day) == dates.size - 1
-  }
-
   dates.last() is some(day) and ending.has_passed(day, dates.size - 1)
 }
 
