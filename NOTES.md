@@ -1,8 +1,9 @@
 # Notes
 
 ## Open questions
-- **Is a meeting "lost" if it wasn't going to be held?** Here it isn't. So changing "skip the
-  meeting" to "workday before" from a holiday leaves that day's meeting skipped, with no warning.
+- **Does a closure that's added from a date skip a meeting that was due just before that date?** Here
+  it does, if the range holds the due day and a holiday had put the meeting off until the edit's date
+  or later. So `f` on 31 Aug 2027, closed `1 Jul to 30 Aug`, skips the meeting put off from the 30th.
 
 ## Rules that must always hold
 1. Changing the series from a date onward never adds, moves or removes a meeting before that date.
@@ -16,6 +17,10 @@
 7. Changing the ending never puts a meeting in a break, unless I edit from inside that break.
 8. An edit never leaves a moved meeting newly past the last date, or on a holiday that we avoid,
    without asking me.
+9. No meeting is on a closed day, unless I moved it there while it was closed, or was asked and kept
+   it.
+10. A closure takes away only the meetings that are due or would be held in it.
+11. No ending lifts a closure, and a break isn't forgotten because a closure covers it.
 
 ## Other rules
 Patterns
@@ -31,9 +36,16 @@ Patterns
 - Only a listed holiday skips or shifts a meeting. A weekend doesn't.
 - A holiday never shifts a meeting to before the start or after the last date. It's skipped then.
 - "After 10 meetings" counts through every part of the series. A cancelled meeting counts, and one
-  that a holiday skipped doesn't.
+  that a holiday or a closure skipped doesn't.
 - Dates run from the year 0 to 9999. The previews look 100 years ahead.
 - The form's calendars skip a month only if it has no meeting either before or after the edit.
+
+Holidays and closures
+- A month or a weekday may be cut to three letters or more.
+- `29 Feb observed` is a holiday only in leap years, and `29 Feb to 29 Feb` closes nothing in others.
+- `h` on a day that's listed by its date, and also comes every year, removes the dated entry and says
+  that the day is still a holiday.
+- Closures don't change which days are working days, or the rhythm of "every 2 weeks".
 
 Edits
 - A split makes two parts of one series, in one file, so "the whole series" and the export still
@@ -41,7 +53,8 @@ Edits
 - An "earlier" meeting is one that's held before the date of the change, wherever the pattern first
   put it.
 - An edit changes only the settings that were touched, in every part from its date on. The start
-  belongs to the pattern, and the form warns if a later part's pattern will be replaced.
+  belongs to the pattern, and the form warns if a later part's pattern will be replaced. Of the
+  holidays and closures, only the entries that were added or removed change.
 - The form shows the last part's ending, and any edit applies that to every part from its date on.
   But if the series was resumed and its ending hasn't been changed since, the parts keep their own
   endings and so their break, unless the ending is edited or the series would run past it.
@@ -53,7 +66,8 @@ Edits
 - An edit from a date governs the days on which meetings are held. So a holiday can't shift a
   meeting back before that date, and one that was already shifted there stays.
 - The form doesn't warn of a doubled or lost meeting if it becomes one with another day's own, or
-  was cancelled. Nor is a moved one "lost", since that's asked about.
+  was cancelled. Nor is a moved one "lost", since that's asked about, or one that wasn't going to be
+  held, or one that a closure skips.
 - A start that's typed can't be after the last date.
 - An edit from a date can't rename the series, or end it before a meeting that the pattern has
   before that date.
@@ -62,16 +76,20 @@ Edits
 Breaks
 - A gap that leaves out no meeting isn't a break, so a new pattern may meet in it. Nor is the time
   after an ending, if `f` there only split the series or set an ending that had already passed.
+- Closures are ignored in asking whether a gap leaves out a meeting. So a series that's ended before
+  a closure and resumed after it has a break, which stays if the closure is removed.
 - A break that began with a count follows that count until the ending is next changed. From then on
   every break keeps its days, whatever the pattern becomes.
 - Until then, a break is forgotten if another edit leaves it with no meeting to leave out, or uses
-  up the series' count before it.
+  up the series' count before it. But any stretch of it whose meetings a closure skips is then kept
+  as a break, by its days.
 
 Exceptions
 - A transfer changes the day that a move is said to be from, even if it's held before the edit's
   date.
 - A kept exception is asked about again only for a new reason, and rejoins its meeting if the
   pattern comes back.
+- Newly closing an exception's original day is a new reason, even if that day had left the pattern.
 - A pattern of working days always counts as avoiding holidays.
 - Dropping a move whose original day is still in the pattern puts the meeting back there. If another
   was moved to that day, I'm asked about that one too.
