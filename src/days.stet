@@ -71,11 +71,20 @@ pub fn parse(typed: Str) -> Day? {
 
 // Returns the date in this year that the words name, as "Mar" and "9" do.
 pub fn date_in_year(year: Int, month: Str, day: Str) -> Date? {
-  if month.size < 3 { return none }
-  index =
-    try time.month_names.find_where(name => { name.lower_ascii().starts_with(month.lower_ascii()) })
+  Date.of(year, try parse_month(month), try parse_number(day))
+}
 
-  Date.of(year, index + 1, try parse_number(day))
+pub fn parse_month(word: Str) -> time.Month? {
+  index = try time.month_names.find_where(name => is_short_for(word, name))
+  index + 1
+}
+
+pub fn parse_weekday(word: Str) -> Weekday? {
+  Weekday.all.first_where(weekday => is_short_for(word, weekday.title))
+}
+
+fn is_short_for(word: Str, name: Str) -> Bool {
+  word.size >= 3 and name.lower_ascii().starts_with(word.lower_ascii())
 }
 
 // Reads digits, with no sign.

@@ -137,10 +137,7 @@ pub fn Form.rule(self) -> Rule {
   }
 
   days_off = holidays.parse(@holidays) catch e {
-    fail Mistake {
-      field: :holidays,
-      message: "\"{e.entry}\" isn't a date. Write holidays like this: 25 Dec, 26 Mar 2027",
-    }
+    fail Mistake { field: :holidays, message: "\"{e.entry}\" isn't a holiday. {holiday_advice}" }
   }
 
   Rule { pattern, ending, holidays: days_off, on_holiday: @on_holiday }
@@ -179,6 +176,9 @@ fn Form.chosen_positions(self) -> Positions {
 }
 
 pub const date_advice = "Type a date such as 9 Mar 2027 or 2027-03-09."
+
+const holiday_advice = "Write holidays like this: 25 Dec, 26 Mar 2027, "
+  + "last Mon of May (or first to fourth), Easter, Easter-2 (up to 60 days either side)."
 
 fn read_date(field: Field, typed: Str) -> Day {
   days.parse(typed) else fail Mistake { field, message: date_advice }

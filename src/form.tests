@@ -40,7 +40,7 @@ test "a mistake names its field" {
   expect mistaken_field(Form { ..monthly, day_kind: :numbered, day_number: "32" }) == :day_number
   expect mistaken_field(Form { ..form, ending_kind: :on_date }) == :last_date
   expect mistaken_field(Form { ..form, ending_kind: :after_count, count: "0" }) == :count
-  expect mistaken_field(Form { ..form, holidays: "Easter" }) == :holidays
+  expect mistaken_field(Form { ..form, holidays: "Whitsun" }) == :holidays
 }
 
 test "a hidden field is never the mistake" (generated: Form) {

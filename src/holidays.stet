@@ -1,12 +1,47 @@
 // Holidays, and the working days that they leave.
-import time
-import ./days { Day }
+import time { Date }
+import ./days { Day, Weekday }
 
-pub type Holiday = yearly(month: time.Month, day: time.Day) | once(Day)
+pub type Holiday =
+  | yearly(month: time.Month, day: time.Day)
+  | once(Day)
+  | by_weekday(Week, Weekday, time.Month)
+  | easter(EasterOffset)
+
+pub type Week = first | second | third | fourth | last
+
+// In days after Easter Sunday.
+pub type EasterOffset = Int where -60 <= it <= 60
 
 pub fn is_holiday(holidays: [Holiday], day: Day) -> Bool {
   date = days.date(day)
-  holidays.has(:once(day)) or holidays.has(:yearly(date.month, date.day))
+  holidays.any(holiday => match holiday {
+    :yearly(month, number) => date.month == month and date.day == number
+    :once(only) => day == only
+    :by_weekday(week, weekday, month) =>
+      date.month == month and days.weekday(day) == weekday and week.holds(date)
+    // No offset reaches outside January to June.
+    :easter(offset) => date.month <= 6 and day == easter_sunday(date.year) + offset
+  })
+}
+
+fn Week.holds(self, date: Date) -> Bool {
+  if self is :last {
+    return date.day + 7 > time.days_in_month(date.year, date.month)
+  }
+
+  (date.day - 1) / 7 == Int(self)
+}
+
+// Western Easter, by Lichtenberg's form of Gauss's rule. Its days are counted from 1 March.
+fn easter_sunday(year: time.Year) -> Int {
+  (century, golden) = (year / 100, year % 19)
+  dropped_leap_days = (3 * century + 3) / 4
+  moon = (19 * golden + 15 + dropped_leap_days - (8 * century + 13) / 25) % 30
+  full_moon = 21 + moon - (moon + golden / 11) / 29
+  first_sunday = 7 - (year + year / 4 + 2 - dropped_leap_days) % 7
+  sunday = full_moon + 7 - (full_moon - first_sunday) % 7
+  Date { year, month: 3, day: 1 }.day_number() + sunday - 1
 }
 
 pub fn is_working_day(holidays: [Holiday], day: Day) -> Bool {
@@ -19,13 +54,18 @@ pub fn text(holidays: [Holiday]) -> Text {
     .map(holiday => match holiday {
       :yearly(month, day) => days.day_and_month_text(day, month)
       :once(day) => days.text(day)
+      :by_weekday(week, weekday, month) => "{week.name} {weekday.title.first_bytes(3)} of "
+        + time.month_names[month - 1].first_bytes(3)
+      :easter(0) => "Easter"
+      :easter(offset) => if offset > 0 { "Easter+{offset}" } else { "Easter{offset}" }
     })
     .join(", ")
 }
 
 pub data Unreadable { entry: Text }
 
-// Reads a list such as "25 Dec, 26 Mar 2027", in which a date with no year comes every year.
+// Reads a list such as "25 Dec, 26 Mar 2027, last Mon of May, Easter+1", in which an entry with no
+// year comes every year.
 pub fn parse(typed: Str) -> List<Holiday> {
   var holidays = List<Holiday>()
   for entry in typed.split(',') {
@@ -39,7 +79,25 @@ pub fn parse(typed: Str) -> List<Holiday> {
 const leap_year = 2000
 
 fn parse_one(entry: Str) -> Holiday? {
-  [day, month] = entry.words().list() else return :once(try days.parse(entry))
-  date = try days.date_in_year(leap_year, month, day)
-  :yearly(date.month, date.day)
+  lower = entry.trim().lower_ascii()
+  if lower.strip_prefix("easter") is some(rest) { return :easter(try parse_offset(rest.trim())) }
+  match lower.words().list() {
+    [day, month] => {
+      date = try days.date_in_year(leap_year, month, day)
+      :yearly(date.month, date.day)
+    }
+    [week, weekday, "of", month] => :by_weekday(
+      try Week.from_name(week),
+      try days.parse_weekday(weekday),
+      try days.parse_month(month),
+    )
+    else => :once(try days.parse(entry))
+  }
+}
+
+fn parse_offset(typed: Str) -> EasterOffset? {
+  if typed.is_empty() { return 0 }
+  digits = try (typed.strip_prefix("+") else typed.strip_prefix("-"))
+  distance = try days.parse_number(digits.trim())
+  EasterOffset.of(if typed.starts_with("-") { -distance } else { distance })
 }

@@ -2,7 +2,7 @@
 // each period's meetings and then moves them, where the real code asks about one day at a time.
 import time { Date }
 import ./days { Day, Weekday }
-import ./holidays { Holiday }
+import ./holidays { EasterOffset, Holiday, Week }
 import ./pattern { DaysOfMonth, Pattern, Position, Positions, Repeat, Weekdays }
 import ./rule { OnHoliday, Revision, Rule }
 
@@ -17,6 +17,7 @@ pub const last_near: Day = near(99) + 60
 
 pub type Few = Int where 1 <= it <= 4
 pub type SampleEnding = never_ends | on(Near) | after(Few, Few)
+pub type SampleHoliday = by_weekday(Week, Weekday, month: Few) | easter(EasterOffset)
 
 pub data SampleRule {
   start: Near,
@@ -25,6 +26,7 @@ pub data SampleRule {
   ending: SampleEnding,
   // Each is the first of a few holidays in a row.
   breaks: List<(Near, Few)>,
+  moving: List<SampleHoliday>,
   on_holiday: OnHoliday,
 }
 
@@ -32,6 +34,13 @@ pub fn SampleRule.rule(self) -> Rule {
   var days_off: List<Holiday> = [:yearly(12, 25), :yearly(1, 1)]
   for (first, length) in @breaks.first_items(6) {
     for day in near(first)..near(first) + length { days_off.push_unique(:once(day)) }
+  }
+
+  for holiday in @moving.first_items(6) {
+    days_off.push_unique(match holiday {
+      :by_weekday(week, weekday, month) => :by_weekday(week, weekday, month)
+      :easter(offset) => :easter(offset)
+    })
   }
 
   Rule {
@@ -133,7 +142,21 @@ fn is_off(rule: Rule, date: Date) -> Bool {
   rule.holidays.any(holiday => match holiday {
     :yearly(month, day) => date.month == month and date.day == day
     :once(day) => date.day_number() == day
+    :by_weekday(week, weekday, month) => date.month == month and {
+      position = Position.from_name(week.name) else panic("each week is a position")
+      in_month(rule, date, 0, :weekdays([position], [weekday])).has(date)
+    }
+    :easter(offset) => plus(easter(date.year), offset) == date
   })
+}
+
+// By Meeus's method, which isn't the one that the real code uses.
+pub fn easter(year: Int) -> Date {
+  (a, b, c) = (year % 19, year / 100, year % 100)
+  h = (19 * a + b - b / 4 - (b - (b + 8) / 25 + 1) / 3 + 15) % 30
+  l = (32 + 2 * (b % 4) + 2 * (c / 4) - h - c % 4) % 7
+  n = h + l - 7 * ((a + 11 * h + 22 * l) / 451) + 114
+  Date.of(year, n / 31, n % 31 + 1) else panic("it's in March or April")
 }
 
 // Takes some of a rule's settings.
