@@ -177,7 +177,7 @@ fn Form.chosen_positions(self) -> Positions {
 
 pub const date_advice = "Type a date such as 9 Mar 2027 or 2027-03-09."
 
-const holiday_advice = "Write holidays like this: 25 Dec, 26 Mar 2027, "
+const holiday_advice = "Write holidays like this: 25 Dec, 26 Mar 2027, 25 Dec observed, "
   + "last Mon of May (or first to fourth), Easter, Easter-2 (up to 60 days either side)."
 
 fn read_date(field: Field, typed: Str) -> Day {

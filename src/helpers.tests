@@ -10,6 +10,9 @@ pub const down = "\x1b[B"
 pub const right = "\x1b[C"
 pub const left = "\x1b[D"
 
+pub const bank_holidays = "1 Jan observed, Easter-2, Easter+1, first Mon of May, last Mon of May, "
+  + "last Mon of Aug, 25 Dec observed, 26 Dec observed"
+
 pub fn on(typed: Str) -> Day { days.parse(typed) else panic("{typed} isn't a date") }
 
 // Such as "9 Mar, 16 Mar".

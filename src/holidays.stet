@@ -7,6 +7,8 @@ pub type Holiday =
   | once(Day)
   | by_weekday(Week, Weekday, time.Month)
   | easter(EasterOffset)
+  // At a weekend, this also gives the next Monday to Friday that isn't already a holiday.
+  | observed(month: time.Month, day: time.Day)
 
 pub type Week = first | second | third | fourth | last
 
@@ -14,15 +16,56 @@ pub type Week = first | second | third | fourth | last
 pub type EasterOffset = Int where -60 <= it <= 60
 
 pub fn is_holiday(holidays: [Holiday], day: Day) -> Bool {
+  is_listed(holidays, day) or is_extra_day(holidays, day)
+}
+
+fn is_listed(holidays: [Holiday], day: Day) -> Bool {
   date = days.date(day)
   holidays.any(holiday => match holiday {
-    :yearly(month, number) => date.month == month and date.day == number
+    :yearly(month, number) | :observed(month, number) => date.month == month and date.day == number
     :once(only) => day == only
     :by_weekday(week, weekday, month) =>
       date.month == month and days.weekday(day) == weekday and week.holds(date)
     // No offset reaches outside January to June.
     :easter(offset) => date.month <= 6 and day == easter_sunday(date.year) + offset
   })
+}
+
+// Observed dates at weekends queue for the weekdays that aren't listed. So one of those is taken
+// if, since some earlier day, there have been more such dates than there were weekdays to take.
+fn is_extra_day(holidays: [Holiday], day: Day) -> Bool {
+  if days.weekday(day).is_weekend or not holidays.any(it => it is :observed(_, _)) { return false }
+  most = most_served(holidays)
+
+  // This many dates have to be in the queue as `earlier` begins, for one of them to reach `day`.
+  var needed = 1, earlier = day
+  while 0 < needed <= most and earlier > days.first_day {
+    earlier -= 1
+    if days.weekday(earlier).is_weekend {
+      date = days.date(earlier)
+      if holidays.has(:observed(date.month, date.day)) { needed -= 1 }
+    } else if not is_listed(holidays, earlier) {
+      needed += 1
+    }
+  }
+
+  needed == 0
+}
+
+// No entry comes twice within 50 weeks, not even Easter.
+const weekdays_in_50_weeks = 250
+
+// Returns the most that the queue can shrink by, which is how far it has to be traced back.
+// An entry can be in it twice only if 50 weeks went by with no working day. It takes dated
+// entries to fill the weekdays that the others spare.
+fn most_served(holidays: [Holiday]) -> Int {
+  dated = holidays.count(it => it is :once(_))
+  spare = weekdays_in_50_weeks - (holidays.size - dated)
+
+  // With none to spare, the queue may grow year on year, and never empty. But over any run of years
+  // each date has its share of weekends to within three, so it can't shrink by more than this.
+  if spare <= 0 { return 3 * 366 + holidays.size }
+  holidays.count(it => it is :observed(_, _)) * (1 + dated / spare)
 }
 
 fn Week.holds(self, date: Date) -> Bool {
@@ -56,6 +99,7 @@ pub fn text(holidays: [Holiday]) -> Text {
       :once(day) => days.text(day)
       :by_weekday(week, weekday, month) => "{week.name} {weekday.title.first_bytes(3)} of "
         + time.month_names[month - 1].first_bytes(3)
+      :observed(month, day) => "{days.day_and_month_text(day, month)} observed"
       :easter(0) => "Easter"
       :easter(offset) => if offset > 0 { "Easter+{offset}" } else { "Easter{offset}" }
     })
@@ -85,6 +129,10 @@ fn parse_one(entry: Str) -> Holiday? {
     [day, month] => {
       date = try days.date_in_year(leap_year, month, day)
       :yearly(date.month, date.day)
+    }
+    [day, month, "observed"] => {
+      date = try days.date_in_year(leap_year, month, day)
+      :observed(date.month, date.day)
     }
     [week, weekday, "of", month] => :by_weekday(
       try Week.from_name(week),

@@ -17,7 +17,11 @@ pub const last_near: Day = near(99) + 60
 
 pub type Few = Int where 1 <= it <= 4
 pub type SampleEnding = never_ends | on(Near) | after(Few, Few)
-pub type SampleHoliday = by_weekday(Week, Weekday, month: Few) | easter(EasterOffset)
+
+pub type SampleHoliday =
+  | by_weekday(Week, Weekday, month: Few)
+  | easter(EasterOffset)
+  | observed(Near)
 
 pub data SampleRule {
   start: Near,
@@ -40,6 +44,7 @@ pub fn SampleRule.rule(self) -> Rule {
     days_off.push_unique(match holiday {
       :by_weekday(week, weekday, month) => :by_weekday(week, weekday, month)
       :easter(offset) => :easter(offset)
+      :observed(offset) => :observed(days.date(near(offset)).month, days.date(near(offset)).day)
     })
   }
 
@@ -56,7 +61,8 @@ pub fn SampleRule.rule(self) -> Rule {
 }
 
 // Gives each day that a meeting is due on, with the day that the holidays put it on.
-pub fn placements(rule: Rule) -> Map<Day, Day> {
+pub fn placements(given: Rule) -> Map<Day, Day> {
+  rule = with_extra_days(given, 2027, 2028)
   start = Date.from_day_number(rule.pattern.start)
   var placed = Map<Day, Day>()
   for period in 0..200 by rule.pattern.interval {
@@ -138,9 +144,10 @@ fn held_on(rule: Rule, due: Date) -> Date? {
 
 fn is_worked(rule: Rule, date: Date) -> Bool { date.weekday() <= 5 and not is_off(rule, date) }
 
-fn is_off(rule: Rule, date: Date) -> Bool {
+// This knows only the extra days that `with_extra_days` has listed.
+pub fn is_off(rule: Rule, date: Date) -> Bool {
   rule.holidays.any(holiday => match holiday {
-    :yearly(month, day) => date.month == month and date.day == day
+    :yearly(month, day) | :observed(month, day) => date.month == month and date.day == day
     :once(day) => date.day_number() == day
     :by_weekday(week, weekday, month) => date.month == month and {
       position = Position.from_name(week.name) else panic("each week is a position")
@@ -148,6 +155,19 @@ fn is_off(rule: Rule, date: Date) -> Bool {
     }
     :easter(offset) => plus(easter(date.year), offset) == date
   })
+}
+
+// Hands out the extra days of these years' observed dates, earliest first, and lists them by date.
+pub fn with_extra_days(rule: Rule, first_year: Int, last_year: Int) -> Rule {
+  var listed = copy rule
+  for day in days.month_start(first_year * 12)..=days.month_end(last_year * 12 + 11) {
+    var date = Date.from_day_number(day)
+    if date.weekday() <= 5 or not rule.holidays.has(:observed(date.month, date.day)) { continue }
+    while not is_worked(listed, date) { date = plus(date, 1) }
+    listed.holidays.push(:once(date.day_number()))
+  }
+
+  listed
 }
 
 // By Meeus's method, which isn't the one that the real code uses.

@@ -1,6 +1,7 @@
-import ./helpers { listed, on, tuesdays, weekly }
+import ./helpers { bank_holidays, listed, on, tuesdays, weekly }
 import ./model { Near, SampleRevision, SampleRule, last_near, near }
 import ./holidays
+import ./pattern { Pattern, Repeat }
 
 fn all_dates(schedule: Schedule) -> Text { listed(schedule.planned(days.first_day, days.last_day)) }
 
@@ -96,4 +97,32 @@ test "parts that a change makes alike are joined" {
   revision = Revision { pattern: weekly(:monday) }
   changed = thursdays_from_19_january().revised_from(days.first_day, revision)
   expect changed.parts.size == 1 and all_dates(changed) == "4 Jan, 11 Jan, 18 Jan, 25 Jan"
+}
+
+fn with_bank_holidays(repeat: Repeat) -> Rule {
+  pattern = Pattern { start: on("6 Jan 2027"), repeat }
+  Rule { ..tuesdays(), pattern, holidays: holidays.parse(bank_holidays) }
+}
+
+fn between(rule: Rule, first: Str, last: Str) -> List<Day> {
+  Schedule.new(rule).planned(on(first), on(last))
+}
+
+fn in_year(rule: Rule, year: Int) -> List<Day> { between(rule, "1 Jan {year}", "31 Dec {year}") }
+
+test "a Monday club skips each year's bank holidays" {
+  (year, skipped) = each(
+    (2027, "29 Mar, 3 May, 31 May, 30 Aug, 27 Dec"),
+    (2028, "3 Jan, 17 Apr, 1 May, 29 May, 28 Aug, 25 Dec"),
+  )
+  rule = with_bank_holidays(:weekly([:monday]))
+  met = in_year(rule, year)
+  expect met.size == 46
+  expect listed(in_year(Rule { ..rule, holidays: [] }, year).filter(day => not met.has(day)))
+    == skipped
+}
+
+test "a moving holiday isn't a working day" {
+  schedule = Schedule.new(with_bank_holidays(:monthly(:working_days([:last]))))
+  expect schedule.has_meeting_on(on(each("28 May 2027", "29 Mar 2029")))
 }
