@@ -10,6 +10,11 @@ pub const last_day: Day = 2_932_896
 // A count of months from January of the year 0.
 pub type Month = Int where 0 <= it < 120_000
 
+// A date with no year. They're ordered from January to December.
+pub data DayOfYear { month: time.Month, day: time.Day }
+
+pub DayOfYear is Ordered
+
 pub table Weekday | title: Str  | is_weekend: Bool {
   monday          | "Monday"    | false
   tuesday         | "Tuesday"   | false
@@ -26,6 +31,11 @@ pub fn weekday(day: Day) -> Weekday { Weekday.all[(day + 3).floor_mod(7)] }
 pub fn week_number(day: Day) -> Int { (day + 3).floor_div(7) }
 
 pub fn date(day: Day) -> Date { Date.from_day_number(day) }
+
+pub fn day_of_year(day: Day) -> DayOfYear {
+  parts = date(day)
+  DayOfYear { month: parts.month, day: parts.day }
+}
 
 pub fn month_of(day: Day) -> Month {
   parts = date(day)
@@ -69,8 +79,14 @@ pub fn parse(typed: Str) -> Day? {
   }
 }
 
+const leap_year = 2000
+
+pub fn parse_day_of_year(day: Str, month: Str) -> DayOfYear? {
+  day_of_year((try date_in_year(leap_year, month, day)).day_number())
+}
+
 // Returns the date in this year that the words name, as "Mar" and "9" do.
-pub fn date_in_year(year: Int, month: Str, day: Str) -> Date? {
+fn date_in_year(year: Int, month: Str, day: Str) -> Date? {
   Date.of(year, try parse_month(month), try parse_number(day))
 }
 

@@ -120,18 +120,16 @@ pub fn parse(typed: Str) -> List<Holiday> {
   holidays
 }
 
-const leap_year = 2000
-
 fn parse_one(entry: Str) -> Holiday? {
   lower = entry.trim().lower_ascii()
   if lower.strip_prefix("easter") is some(rest) { return :easter(try parse_offset(rest.trim())) }
   match lower.words().list() {
     [day, month] => {
-      date = try days.date_in_year(leap_year, month, day)
+      date = try days.parse_day_of_year(day, month)
       :yearly(date.month, date.day)
     }
     [day, month, "observed"] => {
-      date = try days.date_in_year(leap_year, month, day)
+      date = try days.parse_day_of_year(day, month)
       :observed(date.month, date.day)
     }
     [week, weekday, "of", month] => :by_weekday(
