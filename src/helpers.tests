@@ -13,6 +13,9 @@ pub const left = "\x1b[D"
 pub const bank_holidays = "1 Jan observed, Easter-2, Easter+1, first Mon of May, last Mon of May, "
   + "last Mon of Aug, 25 Dec observed, 26 Dec observed"
 
+pub const summer = "1 Jul to 31 Aug"
+pub const summer_and_winter = "{summer}, 20 Dec to 5 Jan"
+
 pub fn on(typed: Str) -> Day { days.parse(typed) else panic("{typed} isn't a date") }
 
 // Such as "9 Mar, 16 Mar".

@@ -1,7 +1,8 @@
-// All that the form sets for a stretch of meetings: a pattern, an ending and what to do about
-// holidays.
+// All that the form sets for a stretch of meetings: a pattern, an ending, closures and what to do
+// about holidays.
 part proofs/rule
 
+import ./closures { Closure, is_closed }
 import ./days { Day }
 import ./holidays { Holiday, is_holiday, is_working_day }
 import ./pattern { Pattern }
@@ -20,6 +21,7 @@ pub data Rule {
   ending: Ending,
   holidays: List<Holiday>,
   on_holiday: OnHoliday,
+  closures: List<Closure> = [],
   // A paused rule has no meetings, whatever its settings become. The form doesn't show this.
   is_paused: Bool = false,
 }
@@ -31,6 +33,7 @@ pub fn Rule.meets_on(self, day: Day, count: Int) -> Bool {
 
 // Between the start and the end, a meeting is on its due day unless that's a holiday that the rule
 // avoids. Then it's on the nearest working day in the direction that was chosen, if any was.
+// It's skipped if either of those days is closed.
 pub proof fn holidays_are_handled_as_chosen(rule: Rule, day: Day, count: Int) {
   spec is_running = not rule.is_paused and day >= rule.pattern.start and match rule.ending {
     :never_ends => true
@@ -45,7 +48,8 @@ pub proof fn holidays_are_handled_as_chosen(rule: Rule, day: Day, count: Int) {
       or (rule.on_holiday is :later and is_due_beside(rule, day, -1, holiday))
   }
 
-  claim rule.meets_on(day, count) == (is_running and (stays or is_shifted_here))
+  claim rule.meets_on(day, count)
+    == (is_running and not is_closed(rule.closures, day) and (stays or is_shifted_here))
 }
 
 pub fn Ending.has_passed(self, day: Day, count: Int) -> Bool {
@@ -56,8 +60,11 @@ pub fn Ending.has_passed(self, day: Day, count: Int) -> Bool {
   }
 }
 
-// Whether the pattern and the holidays give this day a meeting, whatever the start and the ending.
+pub fn Rule.is_closed(self, day: Day) -> Bool { is_closed(@closures, day) }
+
+// Whether the rule gives this day a meeting, whatever the start and the ending.
 pub fn Rule.falls_on(self, day: Day) -> Bool {
+  if @is_closed(day) { return false }
   if @pattern.is_due(@holidays, day) {
     return @on_holiday is :meet or not is_holiday(@holidays, day)
   }
@@ -65,9 +72,9 @@ pub fn Rule.falls_on(self, day: Day) -> Bool {
   @holiday_behind(day) is not none
 }
 
-// Whether a meeting is due on this day, and no holiday takes it away.
+// Whether a meeting is due on this day, and no holiday or closure takes it away.
 pub fn Rule.stays_on(self, day: Day) -> Bool {
-  @pattern.is_due(@holidays, day) and not @avoids(day)
+  @pattern.is_due(@holidays, day) and not @avoids(day) and not @is_closed(day)
 }
 
 // Lists every holiday whose meeting is taken to this day.
@@ -88,24 +95,27 @@ pub fn Rule.avoids(self, day: Day) -> Bool {
 
 // Returns the holiday whose meeting is taken to this day, if there is one.
 pub fn Rule.holiday_behind(self, day: Day) -> Day? {
-  if @on_holiday is :meet | :skip or not is_working_day(@holidays, day) { return none }
+  if @on_holiday is :meet | :skip or @is_closed(day) { return none }
+  if not is_working_day(@holidays, day) { return none }
   @due_holiday_beside(day, if @on_holiday is :earlier { 1 } else { -1 })
 }
 
 spec fn is_between(day: Int, a: Int, b: Int) -> Bool { a < day < b or b < day < a }
 
-// Whether a meeting is due on this holiday, with only days off between it and `day`.
+// Whether a meeting is due on this holiday, which isn't closed, with only days off between it and
+// `day`.
 spec fn is_due_beside(rule: Rule, day: Day, step: Int, holiday: Day) -> Bool {
   (if step > 0 { holiday > day } else { holiday < day })
     and is_holiday(rule.holidays, holiday)
     and rule.pattern.is_due(rule.holidays, holiday)
+    and not is_closed(rule.closures, holiday)
     and every other: Day {
       not is_between(other, day, holiday) or not is_working_day(rule.holidays, other)
     }
 }
 
 // Looks through the days off that are next to this one, forward for a step of 1 and back for -1,
-// and returns the nearest holiday that a meeting is due on.
+// and returns the nearest holiday that a meeting is due on and that isn't closed.
 fn Rule.due_holiday_beside(self, day: Day, step: Int) -> Day? {
   require step == 1 or step == -1
   claim if result is some(found) { is_due_beside(self, day, step, found) }
@@ -119,13 +129,19 @@ fn Rule.due_holiday_beside(self, day: Day, step: Int) -> Day? {
     invariant every passed: Day {
       if is_between(passed, day, day + step * distance) {
         not is_working_day(@holidays, passed)
-          and not (is_holiday(@holidays, passed) and @pattern.is_due(@holidays, passed))
+          and not (is_holiday(@holidays, passed)
+            and @pattern.is_due(@holidays, passed)
+            and not @is_closed(passed))
       }
     }
 
     other = try Day.of(day + step * distance)
     if is_working_day(@holidays, other) { break }
-    if is_holiday(@holidays, other) and @pattern.is_due(@holidays, other) { return other }
+    if is_holiday(@holidays, other)
+        and @pattern.is_due(@holidays, other)
+        and not @is_closed(other) {
+      return other
+    }
   }
 
   none
@@ -172,6 +188,8 @@ pub data Revision {
   on_holiday: OnHoliday? = none,
   added_holidays: List<Holiday> = [],
   removed_holidays: List<Holiday> = [],
+  added_closures: List<Closure> = [],
+  removed_closures: List<Closure> = [],
 }
 
 pub fn Revision.between(before: Rule, after: Rule) -> Revision {
@@ -182,12 +200,20 @@ pub fn Revision.between(before: Rule, after: Rule) -> Revision {
       and result.removed_holidays.has(holiday) == (was_off and not is_off)
   }
 
+  claim every closure: Closure {
+    (had, has) = (before.closures.has(closure), after.closures.has(closure))
+    result.added_closures.has(closure) == (has and not had)
+      and result.removed_closures.has(closure) == (had and not has)
+  }
+
   Revision {
     pattern: if after.pattern != before.pattern { after.pattern } else { none },
     ending: if after.ending != before.ending { after.ending } else { none },
     on_holiday: if after.on_holiday != before.on_holiday { after.on_holiday } else { none },
     added_holidays: after.holidays.filter(holiday => not before.holidays.has(holiday)),
     removed_holidays: before.holidays.filter(holiday => not after.holidays.has(holiday)),
+    added_closures: after.closures.filter(closure => not before.closures.has(closure)),
+    removed_closures: before.closures.filter(closure => not after.closures.has(closure)),
   }
 }
 
@@ -204,12 +230,23 @@ pub fn Rule.revised(self, revision: Revision) -> Rule {
         or (@holidays.has(holiday) and not revision.removed_holidays.has(holiday)))
   }
 
-  kept = @holidays.filter(holiday => not revision.removed_holidays.has(holiday))
+  claim every closure: Closure {
+    result.closures.has(closure)
+      == (revision.added_closures.has(closure)
+        or (@closures.has(closure) and not revision.removed_closures.has(closure)))
+  }
+
   Rule {
     pattern: revision.pattern else @pattern,
     ending: revision.ending else @ending,
-    holidays: kept + revision.added_holidays.filter(holiday => not kept.has(holiday)),
+    holidays: edited(@holidays, revision.added_holidays, revision.removed_holidays),
     on_holiday: revision.on_holiday else @on_holiday,
+    closures: edited(@closures, revision.added_closures, revision.removed_closures),
     is_paused: @is_paused,
   }
+}
+
+fn edited<T: Copy + Equal + Owned>(entries: [T], added: [T], removed: [T]) -> List<T> {
+  kept = entries.filter(entry => not removed.has(entry))
+  kept + added.filter(entry => not kept.has(entry))
 }

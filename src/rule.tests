@@ -52,8 +52,15 @@ test "the calendar's ends are no trouble" (rule: Rule) {
 
 test "the revision between two rules turns one into the other" (before: Rule, after: Rule) {
   revised = before.revised(Revision.between(before, after))
-  expect Rule { ..revised, holidays: after.holidays, is_paused: after.is_paused } == after
+  expect Rule {
+    ..revised,
+    holidays: after.holidays,
+    closures: after.closures,
+    is_paused: after.is_paused,
+  } == after
+
   expect revised.is_paused == before.is_paused
   expect Set.of(revised.holidays) == Set.of(after.holidays)
+  expect Set.of(revised.closures) == Set.of(after.closures)
   expect Revision.between(before, before).is_empty()
 }

@@ -1,7 +1,9 @@
-import ./helpers { bank_holidays, listed, on, tuesdays, weekly }
+import ./closures
+import ./helpers { bank_holidays, listed, on, summer_and_winter, tuesdays, wednesdays, weekly }
 import ./model { Near, SampleRevision, SampleRule, last_near, near }
 import ./holidays
 import ./pattern { Pattern, Repeat }
+import ./rule { OnHoliday }
 
 fn all_dates(schedule: Schedule) -> Text { listed(schedule.planned(days.first_day, days.last_day)) }
 
@@ -125,4 +127,41 @@ test "a Monday club skips each year's bank holidays" {
 test "a moving holiday isn't a working day" {
   schedule = Schedule.new(with_bank_holidays(:monthly(:working_days([:last]))))
   expect schedule.has_meeting_on(on(each("28 May 2027", "29 Mar 2029")))
+}
+
+fn closed(rule: Rule, typed: Str) -> Rule { Rule { ..rule, closures: closures.parse(typed) } }
+
+test "a closure doesn't change which days are working days" {
+  rule = closed(with_bank_holidays(:monthly(:working_days([:last]))), summer_and_winter)
+  expect listed(between(rule, "1 Jun 2027", "31 Jan 2028"))
+    == "30 Jun, 30 Sep, 29 Oct, 30 Nov, 31 Jan"
+}
+
+test "a closure skips its meetings whatever is done about holidays, and they don't count" {
+  open = wednesdays(on_holiday: each(OnHoliday.all))
+  rule = closed(open.schedule.last_rule(), summer_and_winter)
+  expect in_year(rule, 2027).size == 42 and in_year(rule, 2028).size == 40
+  expect listed(between(rule, "30 Jun 2027", "1 Sep 2027")) == "30 Jun, 1 Sep"
+  expect listed(between(rule, "15 Dec 2027", "12 Jan 2028")) == "15 Dec, 12 Jan"
+  expect listed(between(rule, "28 Jun 2028", "6 Sep 2028")) == "28 Jun, 6 Sep"
+  expect between(Rule { ..rule, ending: :after(30) }, "1 Jan 2027", "31 Dec 9999").last()
+    == on("22 Sep 2027")
+}
+
+fn mondays_around(first: Str, on_holiday: OnHoliday, closure: Str) -> Text {
+  rule = closed(Rule { ..with_bank_holidays(:weekly([:monday])), on_holiday }, closure)
+  listed(between(rule, first, "31 Dec 2027").first_items(3))
+}
+
+// A holiday shifts a meeting neither into a closure nor out of one.
+test mondays_around {
+  "22 Mar 2027", :later, "30 Mar 2027 to 2 Apr 2027"   => "22 Mar, 5 Apr, 12 Apr"
+  "22 Mar 2027", :earlier, "30 Mar 2027 to 2 Apr 2027" => "22 Mar, 25 Mar, 5 Apr"
+  "28 Jun 2027", :later, "1 Jul to 30 Aug"             => "28 Jun, 6 Sep, 13 Sep"
+  "22 Mar 2027", :earlier, "26 Mar to 28 Mar"          => "22 Mar, 25 Mar, 5 Apr"
+}
+
+test "a closure keeps a fortnight's rhythm" {
+  rule = closed(Rule { ..tuesdays(), pattern: weekly(:friday, 2) }, "11 Jan to 17 Jan")
+  expect listed(between(rule, "1 Jan 2027", "12 Feb 2027")) == "1 Jan, 29 Jan, 12 Feb"
 }

@@ -2,6 +2,7 @@
 import io
 import json { Json }
 import time { Date }
+import ./closures
 import ./days { Day }
 import ./holidays
 import ./pattern { Interval, Pattern, Repeat }
@@ -28,6 +29,7 @@ data SavedPart {
   holidays: Text,
   on_holiday: OnHoliday,
   is_paused: Bool = false,
+  closures: Text = "",
 }
 
 type SavedEnding = never_ends | on(Date) | after(Count)
@@ -99,6 +101,7 @@ fn saved_part(part: Part) -> SavedPart {
     holidays: holidays.text(rule.holidays),
     on_holiday: rule.on_holiday,
     is_paused: rule.is_paused,
+    closures: closures.text(rule.closures),
   }
 }
 
@@ -133,6 +136,9 @@ fn read_part(saved: SavedPart) -> Part {
       fail Damaged { reason: "the holiday {e.entry} isn't a date" }
     },
     on_holiday: saved.on_holiday,
+    closures: closures.parse(saved.closures) catch e {
+      fail Damaged { reason: "the closure {e.entry} isn't a range of dates" }
+    },
     is_paused: saved.is_paused,
   }
 

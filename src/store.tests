@@ -60,6 +60,7 @@ test "a damaged file is refused, and never overwritten" {
     sample.replace(`"from":"2027-01-20",`, ""),
     sample.replace("26 Feb", "30 Feb"),
     sample.replace(`"interval":1`, `"interval":1,"is_paused":true`),
+    sample.replace(`"interval":1`, `"interval":1,"closures":"1 Jul"`),
   )
   expect load_text(damaged) fails Damaged { .. }
   expect save("club.json", none, four_tuesdays()) fails Damaged { .. }

@@ -14,6 +14,7 @@ proof fn later_start_keeps_meetings(rule: Rule, start: Day, from: Day) {
 
 proof fn same_shifts(rule: Rule, restarted: Rule, from: Day, day: Day) {
   require restarted.holidays == rule.holidays and restarted.on_holiday == rule.on_holiday
+  require restarted.closures == rule.closures
   require restarted.pattern.start <= from <= day
   require rule.on_holiday is not :later
     or restarted.pattern.start <= (rule.due_holiday_beside(from, -1) else from)
