@@ -1,3 +1,4 @@
+import ./closures
 import ./helpers { on }
 import ./pattern { Pattern }
 import ./rule { Ending, OnHoliday, Revision, Rule }
@@ -74,4 +75,13 @@ test "a meeting that the new ending rules out is neither doubled nor lost" {
 test "an edit that undoes a doubling loses nothing, and a mere split isn't warned of" {
   doubled = Change.new(firsts_of_months(:meet), new_year + 1, Revision { on_holiday: :later }).draft
   expect fate(doubled, 1, each(Revision { on_holiday: :earlier }, Revision {})) == ""
+}
+
+test "a meeting that a closure skips is neither doubled nor lost" {
+  (was, chosen, closure): (OnHoliday, OnHoliday, Text) = each(
+    (:earlier, :later, each("1 Jan to 1 Jan", "3 Jan to 3 Jan")),
+    (:later, :earlier, each("1 Jan to 1 Jan", "31 Dec to 31 Dec")),
+  )
+  revision = Revision { on_holiday: chosen, added_closures: closures.parse(closure) }
+  expect fate(firsts_of_months(was), 0, revision) == ""
 }

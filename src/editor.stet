@@ -1,5 +1,6 @@
 // The form while it's open, and the change that saving it would make.
 import ./change { Change }
+import ./closures { Closure }
 import ./days { Day, Weekday }
 import ./form { Field, Form, Mistake }
 import ./holidays { Holiday }
@@ -146,6 +147,11 @@ pub spec fn has_edits(after: Rule, before: Rule, shown: Rule, typed: Rule, own: 
       is_untouched = typed.holidays.has(holiday) == shown.holidays.has(holiday)
       after.holidays.has(holiday)
         == (if is_untouched { before } else { typed }).holidays.has(holiday)
+    }
+    and every closure: Closure {
+      is_untouched = typed.closures.has(closure) == shown.closures.has(closure)
+      after.closures.has(closure)
+        == (if is_untouched { before } else { typed }).closures.has(closure)
     }
 }
 

@@ -135,6 +135,7 @@ fn control(edit editor: Editor, field: Field) {
     :count => _ = ui.text_input(name, edit form.count)
     :holidays => _ = ui.text_input(name, edit form.holidays, placeholder: "none", max_rows: 3)
     :on_holiday => choice(name, OnHoliday.all, edit form.on_holiday, it => on_holiday_title(it))
+    :closures => _ = ui.text_input(name, edit form.closures, placeholder: "none", max_rows: 3)
   }
 }
 
@@ -164,8 +165,9 @@ fn hint(editor: Editor, field: Field) -> Text {
     :positions => "Space ticks the {editor.position_cursor.name} in the month."
     :weekdays => "Space ticks {editor.weekday_cursor.title}."
     :count => "In the whole series, counting any that you cancel."
-    :holidays => "Put commas between dates. One with no year comes every year."
+    :holidays => "Such as 1 Jan, 26 Mar 2027, Easter+1, last Mon of May, 25 Dec observed"
     :on_holiday => "What happens to a meeting that falls on a holiday."
+    :closures => "Such as 1 Jul to 31 Aug,\n5 Apr 2027 to 16 Apr 2027"
     :title | :frequency | :interval | :month | :day_kind | :ending_kind => ""
   }
 }

@@ -1,4 +1,4 @@
-import ./helpers { all_dates, down, january, left, right, up }
+import ./helpers { all_dates, down, january, left, on, right, up }
 import ./model { SampleRule, near }
 import ./rule { Revision, Rule }
 import ./schedule { Schedule }
@@ -44,7 +44,7 @@ test "each choice about holidays is named, restated and applied alike" {
     (3, "meet anyway", "Holidays make no difference.", "6 Jan, 13 Jan"),
   )
   typed =
-    after_typing("{up}{up}{up}{left}{down}\x152{down}\x1513 Jan{down}{right.repeat(presses)}\r")
+    after_typing("{up.repeat(4)}{left}{down}\x152{down}\x1513 Jan{down}{right.repeat(presses)}\r")
   expect typed.screen.contains(label) and typed.screen.words().list().join(" ").contains(sentence)
   expect typed.outcome is some(:submitted(change)) and all_dates(change.draft) == dates
 }
@@ -65,7 +65,8 @@ test "a mistake is explained, and Enter goes to it" {
 }
 
 test "a series can't end before it starts" {
-  expect after_typing("{up}{up}{up}{right}{down}1 Jan 2027").screen.contains("is before the start")
+  expect after_typing("{up.repeat(4)}{right}{down}1 Jan 2027").screen
+    .contains("is before the start")
 }
 
 test "the page keys show later and earlier months" {
@@ -76,7 +77,7 @@ test "the page keys show later and earlier months" {
 
 test "on a short screen, the fields scroll to the one with the focus" {
   expect not after_typing("", rows: 15).screen.contains("On those")
-  expect after_typing(up, rows: 15).screen.contains("›On those")
+  expect after_typing("{up}{up}", rows: 15).screen.contains("›On those")
 }
 
 // Whether the meeting that's due on this day has become one with another day's own.
@@ -130,4 +131,38 @@ test "from any date, the form names just the meetings that new holiday settings 
     expect (days_warned_of(change, "twice"), days_warned_of(change, "lost"))
       == expected_crossings(before, after, from)
   }
+}
+
+test "a mistake in a list names the field and the entry, shows how to write it and isn't saved" {
+  (keys, label, entry, example) = each(
+    (
+      up.repeat(3),
+      "Holidays",
+      each("Easter+61", "fifth Mon of May", "25 Dec 2027 observed"),
+      "25 Dec observed, last Mon of May",
+    ),
+    (
+      up.repeat(1),
+      "Closed",
+      each("1 Jul", "1 Jul to 31 Aug 2027", "16 Apr 2027 to 5 Apr 2027", "1 Jun to 31 Jun"),
+      "1 Jul to 31 Aug, 5 Apr 2027 to 16 Apr 2027",
+    ),
+  )
+  typed = after_typing("{keys}, {entry}\r")
+  said = typed.screen.words().list().join(" ")
+  expect said.contains("{label}: \"{entry}\"") and said.contains(example) and typed.outcome is none
+}
+
+test "the lists take full names in any case, and dates in numbers" {
+  keys = "{up}{up}{up}, LAST monday OF august{down}{down}2027-04-05 to 2027-04-16\r"
+  expect after_typing(keys).outcome is some(:submitted(change))
+    and change.draft.schedule.last_rule().holidays.has(:by_weekday(:last, :monday, 8))
+    and change.draft.meeting_after(on("31 Mar 2027")) == on("21 Apr 2027")
+}
+
+test "a daily series can be closed from 29 February, in a leap year or not" {
+  year = each(2027, 2028)
+  expect after_typing("{up}29 Feb to 2 Mar{down}{down}{down}{left}\r").outcome
+      is some(:submitted(change))
+    and change.draft.coming(on("28 Feb {year}"), 2) == [on("28 Feb {year}"), on("3 Mar {year}")]
 }

@@ -1,5 +1,6 @@
 // What has been entered in the form, and the rule that it stands for.
 import time
+import ./closures
 import ./days { Day, Weekday }
 import ./holidays
 import ./pattern { DaysOfMonth, Pattern, Position, Positions, Repeat, Weekdays }
@@ -20,6 +21,7 @@ pub table Field | label: Str {
   count         | "Meetings"
   holidays      | "Holidays"
   on_holiday    | "On those"
+  closures      | "Closed"
 }
 
 pub table Frequency | unit: Str {
@@ -48,6 +50,7 @@ pub data Form {
   count: Text = "10",
   holidays: Text = "1 Jan, 25 Dec",
   on_holiday: OnHoliday = :skip,
+  closures: Text = "",
 }
 
 pub data Mistake { field: Field, message: Text }
@@ -73,6 +76,7 @@ pub fn Form.of(title: Str, rule: Rule) -> Form {
     interval: "{rule.pattern.interval}",
     holidays: holidays.text(rule.holidays),
     on_holiday: rule.on_holiday,
+    closures: closures.text(rule.closures),
   }
 
   match rule.pattern.repeat {
@@ -110,7 +114,7 @@ fn Form.set_days_of_month(edit self, chosen: DaysOfMonth) {
 pub fn Form.uses(self, field: Field) -> Bool {
   is_by_month = @frequency is :monthly | :yearly
   match field {
-    :title | :start | :frequency | :interval | :ending_kind | :holidays => true
+    :title | :start | :frequency | :interval | :ending_kind | :holidays | :closures => true
     :month => @frequency is :yearly
     :day_kind => is_by_month
     :day_number => is_by_month and @day_kind is :numbered
@@ -140,7 +144,11 @@ pub fn Form.rule(self) -> Rule {
     fail Mistake { field: :holidays, message: "\"{e.entry}\" isn't a holiday. {holiday_advice}" }
   }
 
-  Rule { pattern, ending, holidays: days_off, on_holiday: @on_holiday }
+  closed = closures.parse(@closures) catch e {
+    fail Mistake { field: :closures, message: "\"{e.entry}\" {e.flaw.message}. {closure_advice}" }
+  }
+
+  Rule { pattern, ending, holidays: days_off, on_holiday: @on_holiday, closures: closed }
 }
 
 fn Form.repeat(self) -> Repeat {
@@ -179,6 +187,8 @@ pub const date_advice = "Type a date such as 9 Mar 2027 or 2027-03-09."
 
 const holiday_advice = "Write holidays like this: 25 Dec, 26 Mar 2027, 25 Dec observed, "
   + "last Mon of May (or first to fourth), Easter, Easter-2 (up to 60 days either side)."
+
+const closure_advice = "Write closures like this: 1 Jul to 31 Aug, 5 Apr 2027 to 16 Apr 2027."
 
 fn read_date(field: Field, typed: Str) -> Day {
   days.parse(typed) else fail Mistake { field, message: date_advice }

@@ -41,6 +41,7 @@ test "a mistake names its field" {
   expect mistaken_field(Form { ..form, ending_kind: :on_date }) == :last_date
   expect mistaken_field(Form { ..form, ending_kind: :after_count, count: "0" }) == :count
   expect mistaken_field(Form { ..form, holidays: "Whitsun" }) == :holidays
+  expect mistaken_field(Form { ..form, closures: "1 Jul" }) == :closures
 }
 
 test "a hidden field is never the mistake" (generated: Form) {

@@ -1,6 +1,7 @@
 // A slow and obvious account of the dates that a rule gives, and small rules to generate. It lists
 // each period's meetings and then moves them, where the real code asks about one day at a time.
 import time { Date }
+import ./closures { Closure }
 import ./days { Day, Weekday }
 import ./holidays { EasterOffset, Holiday, Week }
 import ./pattern { DaysOfMonth, Pattern, Position, Positions, Repeat, Weekdays }
@@ -32,6 +33,18 @@ pub data SampleRule {
   breaks: List<(Near, Few)>,
   moving: List<SampleHoliday>,
   on_holiday: OnHoliday,
+  closures: List<SampleClosure>,
+}
+
+pub data SampleClosure { first: Near, length: (Few, Few), is_yearly: Bool }
+
+pub fn SampleClosure.closure(self) -> Closure {
+  (first, last) = (near(@first), Day(near(@first) + @length.0 * @length.1 - 1))
+  if @is_yearly {
+    :yearly(days.day_of_year(first), days.day_of_year(last))
+  } else {
+    :once(first, last)
+  }
 }
 
 pub fn SampleRule.rule(self) -> Rule {
@@ -57,6 +70,7 @@ pub fn SampleRule.rule(self) -> Rule {
     },
     holidays: days_off,
     on_holiday: @on_holiday,
+    closures: Set.of(@closures.first_items(2).map(sample => sample.closure())).keys(),
   }
 }
 
@@ -64,6 +78,7 @@ pub fn SampleRule.rule(self) -> Rule {
 pub fn placements(given: Rule) -> Map<Day, Day> {
   rule = with_extra_days(given, 2027, 2028)
   start = Date.from_day_number(rule.pattern.start)
+  closed = closed_days(rule.closures)
   var placed = Map<Day, Day>()
   for period in 0..200 by rule.pattern.interval {
     for due in due_in_period(rule, start, period) {
@@ -73,7 +88,29 @@ pub fn placements(given: Rule) -> Map<Day, Day> {
     }
   }
 
+  placed.retain((due, held) => not closed.has(due) and not closed.has(held))
   placed
+}
+
+// Walks through each range, of those that come once or begin in 2027 or 2028.
+pub fn closed_days(ranges: [Closure]) -> Set<Day> {
+  spans = ranges.flat_map(closure => match closure {
+    :once(first, last) => List.filled(1, (first, last))
+    :yearly(first, last) => [2027, 2028].map(year => {
+      last_year = if (last.month, last.day) < (first.month, first.day) { year + 1 } else { year }
+      begin = Date.of(year, first.month, first.day) else Date { year, month: 3, day: 1 }
+      end = Date.of(last_year, last.month, last.day)
+        else Date { year: last_year, month: 2, day: 28 }
+      (begin.day_number(), end.day_number())
+    })
+  })
+
+  var closed = Set<Day>()
+  for (first, last) in spans {
+    for day in first..=last { closed.add(day) }
+  }
+
+  closed
 }
 
 // Lists the meetings up to `last_near`.
@@ -180,7 +217,13 @@ pub fn easter(year: Int) -> Date {
 }
 
 // Takes some of a rule's settings.
-pub data SampleRevision { to: SampleRule, has_pattern: Bool, has_ending: Bool, has_holidays: Bool }
+pub data SampleRevision {
+  to: SampleRule,
+  has_pattern: Bool,
+  has_ending: Bool,
+  has_holidays: Bool,
+  has_closures: Bool,
+}
 
 pub fn SampleRevision.revision(self) -> Revision {
   rule = @to.rule()
@@ -190,5 +233,6 @@ pub fn SampleRevision.revision(self) -> Revision {
     on_holiday: if @has_holidays { rule.on_holiday } else { none },
     added_holidays: if @has_holidays { rule.holidays[2..] } else { [] },
     removed_holidays: if @has_holidays { [:yearly(1, 1)] } else { [] },
+    added_closures: if @has_closures { rule.closures } else { [] },
   }
 }

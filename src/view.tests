@@ -1,8 +1,8 @@
 // These tests type into the whole interface, with a fake disk, on Wednesday 6 January 2027.
 import system { FakeDisk }
 import ./helpers {
-  all_dates, down, four_tuesdays, january, left, listed, on, right, tuesdays, up, wednesdays,
-  weekly,
+  all_dates, bank_holidays, down, four_tuesdays, january, left, listed, on, right, summer, tuesdays,
+  up, wednesdays, weekly,
 }
 import ./rule { Revision }
 import ./schedule { Schedule }
@@ -195,12 +195,12 @@ test "the form warns of a meeting that would be held on both sides of its date, 
   expect saved_dates() == "1 Nov, 1 Dec, 31 Dec, 1 Feb, 1 Mar"
   expect not unwrapped(user.press("g1 Jan 2028\rf")).contains(advice)
 
-  screen = unwrapped(user.press("{up}{right}"))
+  screen = unwrapped(user.press("{up}{up}{right}"))
   expect screen.contains("The meeting due on 1 Jan 2028 would be held twice. {advice}")
   _ = user.press("\r")
   expect saved_dates() == "1 Nov, 1 Dec, 31 Dec, 3 Jan, 1 Feb"
 
-  expect not unwrapped(user.press("ug31 Dec 2027\rf{up}{right}")).contains(advice)
+  expect not unwrapped(user.press("ug31 Dec 2027\rf{up}{up}{right}")).contains(advice)
   _ = user.press("\r")
   expect saved_dates() == "1 Nov, 1 Dec, 3 Jan, 1 Feb, 1 Mar"
 }
@@ -209,7 +209,7 @@ test "the form warns of a meeting that would be lost to a day before its date, a
   store.save("club.json", none, wednesdays(on_holiday: :earlier))
   var user = User.new()
   (from, is_lost, dates) = each((10, true, "3 Mar, 17 Mar"), (9, false, "3 Mar, 9 Mar, 17 Mar"))
-  screen = unwrapped(user.press("g{from} Mar 2027\rf{up}{up}, 10 Mar 2027"))
+  screen = unwrapped(user.press("g{from} Mar 2027\rf{up}{up}{up}, 10 Mar 2027"))
   expect screen.contains("The meeting due on 10 Mar 2027 would be lost. {advice}") == is_lost
   expect screen.contains(advice) == is_lost and user.press("\r").contains("Saved.")
   expect listed(user.app.series().dates(on("1 Mar 2027"), on("20 Mar 2027"))) == dates
@@ -363,8 +363,8 @@ test "h asks about a meeting that was moved to that day" {
 test "a meeting that was moved to a holiday is asked about only once holidays are avoided" {
   var user = after_moving_27_january(wednesdays(on_holiday: :meet), "28 Jan 2027")
   expect user.press("h").contains("Saved.")
-  expect user.press("e{up}{right}\r").contains("Thu 28 Jan 2027 is a holiday.")
-  expect user.press("ke{up}{right}\r").contains("Saved.")
+  expect user.press("e{up}{up}{right}\r").contains("Thu 28 Jan 2027 is a holiday.")
+  expect user.press("ke{up}{up}{right}\r").contains("Saved.")
 }
 
 test "while a question is open, no other key changes the series or the answer" {
@@ -431,5 +431,39 @@ test "whatever is typed, at any size, the series on the screen is the one in the
   for choice in choices.first_items(40) {
     _ = user.press(gestures[choice % gestures.size])
     expect store.load("club.json") == user.app.saved
+  }
+}
+
+fn saved_between(first: Str, last: Str) -> Text? {
+  store.load("club.json").map(series => listed(series.dates(on(first), on(last))))
+}
+
+test "moving holidays are the same when the file is opened again" {
+  var user = User.new()
+  _ = user.press("{down.repeat(4)} {right}{right} {down}{down}\x15{bank_holidays}\r")
+  expect saved_between("20 Dec 2027", "10 Jan 2028") == "20 Dec, 10 Jan"
+
+  var later = User.new()
+  expect later.app.saved == user.app.saved
+  for day in ["26 Mar 2027", "31 May 2027", "25 Dec 2027", "28 Dec 2027", "27 Dec 2033"] {
+    screen = later.press("g{day}\rh")
+    expect screen.contains("{day}: a holiday.") and screen.contains("comes every year")
+  }
+
+  expect store.load("club.json") == user.app.saved
+}
+
+test "only the closures that are added or removed change, in each part from the edit's date on" {
+  store.save("club.json", none, wednesdays())
+  var user = User.new()
+  for (keys, winter) in [
+    ("g20 Jul 2027\rf{up}{summer}\r", "15 Dec, 22 Dec, 29 Dec, 5 Jan, 12 Jan"),
+    ("e{up}20 Dec to 5 Jan\r", "15 Dec, 12 Jan"),
+    ("g29 Dec 2027\rf{up}\x15{summer}\r", "15 Dec, 29 Dec, 5 Jan, 12 Jan"),
+  ] {
+    _ = user.press(keys)
+    expect saved_between("15 Dec 2027", "12 Jan 2028") == winter
+    expect saved_between("1 Jul 2027", "1 Sep 2027") == "7 Jul, 14 Jul, 1 Sep"
+    expect saved_between("1 Jul 2028", "31 Aug 2028") == ""
   }
 }
