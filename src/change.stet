@@ -1,6 +1,7 @@
 // A change to a series' rules, which isn't finished until the user has been asked about each
 // exception that no longer fits.
 import ./breaks { is_in_break, is_stopped_since, keeps_break, paused_rule }
+import ./closures { is_closed }
 import ./days { Day }
 import ./holidays { is_holiday }
 import ./rule { Revision, Rule }
@@ -33,17 +34,18 @@ pub type Change {
   }
   claim @questions.all_distinct(question => question)
 
-// The meeting that it's about has left the pattern, or the day that it was moved to has another
-// meeting or was stranded.
+// The meeting that it's about has left the pattern or had its day closed, or the day that it was
+// moved to has another meeting or was stranded.
 pub spec fn is_misfit(exception: Exception, before: Series, after: Series) -> Bool {
   (is_planned(before.schedule, exception.planned)
       and not is_planned(after.schedule, exception.planned))
+    or is_newly_closed(exception.planned, before.schedule, after.schedule)
     or (exception.held is some(held)
       and (is_held_as_planned(after, held) or is_stranded(held, before.schedule, after.schedule)))
 }
 
 // Why an exception is asked about.
-pub type Reason = clash | left_pattern | past_end(Day) | holiday(Day)
+pub type Reason = clash | left_pattern | past_end(Day) | holiday(Day) | closed(Day)
 
 // `transfer` applies the exception to the meeting that `Change.substitute` names.
 pub type Answer = keep | drop | transfer
@@ -121,10 +123,19 @@ pub fn Change.new(take original: Series, from: Day, revision: Revision) -> Chang
     }
   }
 
-  // So is one that's newly left after the last date, or on a holiday that the series avoids.
+  // So is one that's newly left after the last date, on a holiday that the series avoids or on a
+  // closed day.
   claim every held, planned in original.moved {
     if is_stranded(held, original.schedule, result.draft.schedule) {
       result.questions.has(Exception { planned, held })
+    }
+  }
+
+  // So is any exception whose original day is newly closed.
+  claim every exception: Exception {
+    if has_exception(original, exception)
+        and is_newly_closed(exception.planned, original.schedule, result.draft.schedule) {
+      result.questions.has(exception)
     }
   }
 
@@ -149,6 +160,11 @@ pub fn Change.new(take original: Series, from: Day, revision: Revision) -> Chang
 pub spec fn is_stranded(day: Day, before: Schedule, after: Schedule) -> Bool {
   (is_past_end(after, day) and not is_past_end(before, day))
     or (is_day_off(after, day) and not is_day_off(before, day))
+    or is_newly_closed(day, before, after)
+}
+
+pub spec fn is_newly_closed(day: Day, before: Schedule, after: Schedule) -> Bool {
+  is_closed(after.rule_on(day).closures, day) and not is_closed(before.rule_on(day).closures, day)
 }
 
 // An ending by count has no last date.
@@ -169,11 +185,13 @@ pub spec fn rule_to_revise(schedule: Schedule, from: Day, revision: Revision, da
   if revision.ending is none { schedule.rule_on(day) } else { paused_rule(schedule, from, day) }
 }
 
-// An exception no longer fits if the meeting that it's about has left the pattern, or if the
-// pattern has put another meeting on the day that it was moved to, or if that day was stranded.
+// An exception no longer fits if the meeting that it's about has left the pattern or had its day
+// closed, or if the pattern has put another meeting on the day that it was moved to, or if that day
+// was stranded.
 pub spec fn stops_fitting(exception: Exception, before: Series, after: Series) -> Bool {
   (is_planned(before.schedule, exception.planned)
       and not is_planned(after.schedule, exception.planned))
+    or is_newly_closed(exception.planned, before.schedule, after.schedule)
     or (exception.held is some(held)
       and not is_planned(before.schedule, held)
       and is_held_as_planned(after, held))
@@ -209,10 +227,12 @@ fn misfits(before: Series, after: Series) -> List<Exception> {
       return true
     }
 
+    if newly_closes(exception.planned, before.schedule, after.schedule) { return true }
     held = exception.held else return false
     (will_be_planned.has(held) and not was_planned.has(held) and not after.vacated.has(held))
       or newly_ends_before(held, before.schedule, after.schedule)
       or newly_avoids(held, before.schedule, after.schedule)
+      or newly_closes(held, before.schedule, after.schedule)
   })
 }
 
@@ -226,6 +246,12 @@ fn newly_avoids(day: Day, before: Schedule, after: Schedule) -> Bool {
   claim result == (is_day_off(after, day) and not is_day_off(before, day))
 
   after.rule_on(day).avoids(day) and not before.rule_on(day).avoids(day)
+}
+
+fn newly_closes(day: Day, before: Schedule, after: Schedule) -> Bool {
+  claim result == is_newly_closed(day, before, after)
+
+  after.rule_on(day).is_closed(day) and not before.rule_on(day).is_closed(day)
 }
 
 fn last_day_of(exceptions: [Exception]) -> Day {
@@ -267,14 +293,15 @@ pub fn Change.is_clash(self, exception: Exception) -> Bool {
   @draft.schedule.has_meeting_on(held) and not @draft.vacated.has(held)
 }
 
-// Lists what this change did to the exception. A clash is given in place of its leaving the
-// pattern.
+// Lists what this change did to the exception. A clash, or the closing of its original day, is
+// given in place of its leaving the pattern.
 pub fn Change.reasons(self, exception: Exception) -> List<Reason> {
   claim result.is_empty() == not is_misfit(exception, @original, @draft)
   claim every reason: Reason {
     result.has(reason) == match reason {
       :clash => @is_clash(exception)
       :left_pattern => not @is_clash(exception)
+        and not is_newly_closed(exception.planned, @original.schedule, @draft.schedule)
         and is_planned(@original.schedule, exception.planned)
         and not is_planned(@draft.schedule, exception.planned)
       :past_end(day) => day == exception.held
@@ -283,19 +310,27 @@ pub fn Change.reasons(self, exception: Exception) -> List<Reason> {
       :holiday(day) => day == exception.held
         and is_day_off(@draft.schedule, day)
         and not is_day_off(@original.schedule, day)
+      :closed(day) => (day == exception.planned or day == exception.held)
+        and is_newly_closed(day, @original.schedule, @draft.schedule)
     }
   }
 
   var reasons = List<Reason>()
-  if @is_clash(exception) {
-    reasons.push(:clash)
-  } else if @original.schedule.has_meeting_on(exception.planned) and not @keeps_place(exception) {
+  if @is_clash(exception) { reasons.push(:clash) }
+  if newly_closes(exception.planned, @original.schedule, @draft.schedule) {
+    reasons.push(:closed(exception.planned))
+  }
+
+  if reasons.is_empty()
+      and @original.schedule.has_meeting_on(exception.planned)
+      and not @keeps_place(exception) {
     reasons.push(:left_pattern)
   }
 
   held = exception.held else return reasons
   if newly_ends_before(held, @original.schedule, @draft.schedule) { reasons.push(:past_end(held)) }
   if newly_avoids(held, @original.schedule, @draft.schedule) { reasons.push(:holiday(held)) }
+  if newly_closes(held, @original.schedule, @draft.schedule) { reasons.push_unique(:closed(held)) }
   reasons
 }
 

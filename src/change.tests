@@ -86,6 +86,24 @@ test "a move that was kept is asked about again only for a new reason, and only 
   expect change.questions.map(question => change.reasons(question)) == [[:holiday(january(27))]]
 }
 
+fn closing(series: Series, first: Int, last: Int, from: Day = days.first_day) -> Change {
+  Change.new(series, from, Revision { added_closures: [:once(january(first), january(last))] })
+}
+
+test "closing an exception's original day is asked about, even if it had left the pattern" {
+  var cancelled = four_tuesdays(), kept = to_thursdays(with_move(12, 13))
+  cancelled.cancel(january(12))
+  kept.answer(:keep)
+  change = closing(each(cancelled, kept.draft), 12, 12)
+  expect change.questions.map(question => change.reasons(question)) == [[:closed(january(12))]]
+}
+
+test "a move into a closure from before the edit's date can only be kept" {
+  var change = closing(with_move(12, 28), 1, 31, january(27))
+  change.answer(each(:drop, :transfer))
+  expect dates_after(change, :keep) == "5 Jan, 19 Jan, 26 Jan, 28 Jan"
+}
+
 test "a stranded move from before the edit's date can only be kept" {
   var change = Change.new(with_move(12, 28), january(20), Revision { ending: :on(january(27)) })
   change.answer(each(:drop, :transfer))

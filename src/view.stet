@@ -101,6 +101,7 @@ fn reason_text(reason: Reason, planned: Day) -> Text {
     :left_pattern => "The new pattern has no meeting on {days.full_text(planned)}."
     :past_end(held) => "{days.full_text(held)} is after the last date."
     :holiday(held) => "{days.full_text(held)} is a holiday."
+    :closed(day) => "{days.full_text(day)} is closed."
   }
 }
 

@@ -467,3 +467,29 @@ test "only the closures that are added or removed change, in each part from the 
     expect saved_between("1 Jul 2028", "31 Aug 2028") == ""
   }
 }
+
+test "a closure asks once about each move to or from its days, and removing it asks nothing" {
+  store.save("club.json", none, wednesdays())
+  var user = User.new()
+  _ = user.press("g30 Jun 2027\rm{right}{right}\rg7 Jul 2027\rm{right}\r")
+  first = user.press("e{up}{summer}\r")
+  expect first.contains("Fri 2 Jul 2027 is closed.") and first.contains("1 more after this")
+  expect not first.contains("Transfer")
+  second = user.press("d")
+  expect second.contains("Wed 7 Jul 2027 is closed.")
+    and second.contains("Thu 8 Jul 2027 is closed.")
+  expect second.contains("in place of Wed 30 Jun 2027")
+
+  _ = user.press("k")
+  expect saved_between("23 Jun 2027", "1 Sep 2027") == "23 Jun, 30 Jun, 8 Jul, 1 Sep"
+  expect user.press("e{up}\x151 Jul to 30 Aug\r").contains("Saved.")
+  expect user.press("e{up}\x15\r").contains("Saved.")
+  expect saved_between("30 Jun 2027", "14 Jul 2027") == "30 Jun, 8 Jul, 14 Jul"
+}
+
+test "a meeting can be moved onto a closed day by hand" {
+  store.save("club.json", none, wednesdays())
+  var user = User.new()
+  expect user.press("e{up}{summer}\rg30 Jun 2027\rm{right}\r").contains("Moved, and saved.")
+  expect saved_between("30 Jun 2027", "1 Sep 2027") == "1 Jul, 1 Sep"
+}
