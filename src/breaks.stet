@@ -32,10 +32,10 @@ spec fn is_stopped(schedule: Schedule, day: Day) -> Bool {
   }
 }
 
-// Whether there'd be a meeting on this day, if the series weren't stopped. A pause stays a break
-// whatever its pattern becomes.
+// Whether there'd be a meeting on this day, if the series were neither stopped nor closed. A pause
+// stays a break whatever its pattern becomes.
 spec fn is_missed(rule: Rule, day: Day) -> Bool {
-  rule.is_paused or Rule { ..rule, ending: :never_ends }.meets_on(day, 0)
+  rule.is_paused or Rule { ..rule, ending: :never_ends, closures: [] }.meets_on(day, 0)
 }
 
 // Whether this day of a break is still paused, or under the same ending. It then has no meeting,
@@ -106,7 +106,7 @@ pub fn find(schedule: Schedule) -> List<Break> {
 
     rule = schedule.rule_on(day)
     if stops_on(schedule, day, count) {
-      if rule.is_paused or (day >= rule.pattern.start and rule.falls_on(day)) { missed = day }
+      if missed is none and (rule.is_paused or falls_if_open(rule, day)) { missed = day }
       continue
     }
 
@@ -148,6 +148,10 @@ pub fn has_unpaused(schedule: Schedule, from: Day) -> Bool {
   }
 
   false
+}
+
+fn falls_if_open(rule: Rule, day: Day) -> Bool {
+  day >= rule.pattern.start and Rule { ..rule, closures: [] }.falls_on(day)
 }
 
 fn stops_on(schedule: Schedule, day: Day, count: Int) -> Bool {

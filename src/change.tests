@@ -232,6 +232,9 @@ test "an ending that changed no earlier date acts alike, from whichever date it 
   onward = with_ending(series, near(set_from), other.rule().ending)
   whole = with_ending(series, days.first_day, other.rule().ending)
   if onward.dates(days.first_day, last_near) != whole.dates(days.first_day, last_near) { return }
+
+  // A break changes no date while a closure covers it, but it's a break all the same.
+  if not sample.closures.is_empty() and not breaks.find(onward.schedule).is_empty() { return }
   expect with_other_edit(onward, near(from), change, is_daily).dates(days.first_day, last_near)
     == with_other_edit(whole, near(from), change, is_daily).dates(days.first_day, last_near)
 }

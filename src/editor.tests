@@ -1,5 +1,5 @@
 import ./helpers {
-  all_dates, four_tuesdays, january, listed, on, tuesdays, weekly, with_summer_break,
+  all_dates, four_tuesdays, january, listed, on, summer, tuesdays, weekly, with_summer_break,
 }
 import ./model { Near, SampleRevision, SampleRule, last_near, near }
 import ./pattern { Interval, Pattern }
@@ -287,6 +287,33 @@ test "a new count keeps a break that began on a date" {
   var editor = Editor.of(ended_twice(:on(january(12)), on("1 Mar 2027"), :after(4)), days.first_day)
   editor.form.count = "5"
   expect all_dates(editor.change().draft) == "5 Jan, 12 Jan, 2 Mar, 9 Mar, 16 Mar"
+}
+
+fn with_closures(series: Series, typed: Str) -> Series {
+  var editor = Editor.of(series, days.first_day)
+  editor.form.closures = typed
+  editor.change().draft
+}
+
+test "a break isn't forgotten while a closure covers it" {
+  closed = with_closures(with_summer_break(), summer)
+  (edited, count) = each((closed, 42), (with_last_date(closed, "22 Dec 2027"), 43))
+  opened = with_closures(edited, "")
+  expect meetings(opened).size == count
+  expect opened.meeting_after(on("30 Jun 2027")) == on("1 Sep 2027")
+}
+
+test "no ending lifts a closure, or turns it into a break" {
+  closed = with_closures(helpers.wednesdays(), summer)
+  ended = with_last_date(closed, "22 Dec 2027", each(days.first_day, on("20 Jul 2027")))
+  expect meetings(ended).size == 43 and meetings(with_closures(ended, "")).size == 51
+}
+
+test "resuming from inside a break that's closed lifts the break, and not the closure" {
+  closed = with_closures(with_summer_break(), summer)
+  resumed = with_last_date(closed, "22 Dec 2027", on("18 Aug 2027"))
+  expect resumed.meeting_after(on("30 Jun 2027")) == on("1 Sep 2027")
+  expect with_closures(resumed, "").meeting_after(on("30 Jun 2027")) == on("18 Aug 2027")
 }
 
 test "a meeting that was moved to after a new last date is put to the user" {
