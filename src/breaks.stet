@@ -215,3 +215,38 @@ pub fn paused(schedule: Schedule, from: Day) -> Schedule {
   proof same_meetings_give_same_dates(schedule, kept, from)
   kept
 }
+
+// A closure can keep a count from running out before the series resumes, which leaves no trace of
+// the break that began with it. So if an edit from `from` has lost a break, this pauses each
+// stretch of it whose meetings a closure skips.
+pub fn with_covered_paused(before: Schedule, after: Schedule, from: Day) -> Schedule {
+  claim every day: Day { is_planned(result, day) == is_planned(after, day) }
+  claim every day: Day {
+    result.rule_on(day) == after.rule_on(day)
+      or (result.rule_on(day) == Rule { ..after.rule_on(day), is_paused: true }
+        and day >= from
+        and is_in_break(before, day)
+        and after.has_closures())
+  }
+
+  var kept = copy after
+  if not after.has_closures() { return kept }
+  left = find(after)
+  for found in find(before) {
+    if left.any(other => other.first < found.resumed and found.first < other.resumed) { continue }
+    var first: Int = max(found.first, from)
+    for end in after.planned(Day(first), Day(found.resumed - 1)) + [found.resumed] {
+      if any day in first..end { is_skipped_as_closed(after.rule_on(Day(day)), Day(day)) } {
+        kept = kept.with_pause(Day(first), end, true)
+      }
+
+      first = end + 1
+    }
+  }
+
+  kept
+}
+
+fn is_skipped_as_closed(rule: Rule, day: Day) -> Bool {
+  falls_if_open(rule, day) and not rule.falls_on(day)
+}

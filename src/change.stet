@@ -62,13 +62,19 @@ pub fn Change.new(take original: Series, from: Day, revision: Revision) -> Chang
     }
   }
 
-  // Anything but a split takes effect from that day on.
+  // Anything but a split takes effect from that day on. Where there are closures, a day in a break
+  // may be paused as well.
   claim if not revision.is_empty() {
     every day: Day {
+      applied = original.schedule.with_own_ending(from, revision)
+      revised = rule_to_revise(original.schedule, from, revision, day).revised(applied)
       day < from
-        or result.draft.schedule.rule_on(day)
-          == rule_to_revise(original.schedule, from, revision, day)
-            .revised(original.schedule.with_own_ending(from, revision))
+        or result.draft.schedule.rule_on(day) == revised
+        or (result.draft.schedule.rule_on(day) == Rule { ..revised, is_paused: true }
+          and revision.ending is none
+          and is_in_break(original.schedule, day)
+          and original.schedule.revised_from(from, applied).has_closures()
+          and not is_planned(original.schedule.revised_from(from, applied), day))
     }
   }
 
@@ -145,13 +151,19 @@ pub fn Change.new(take original: Series, from: Day, revision: Revision) -> Chang
   }
 
   applied = original.schedule.with_own_ending(from, revision)
-  kept = if revision.ending is none {
-    original.schedule
+  schedule = if revision.ending is not none {
+    breaks.paused(original.schedule, from).revised_from(from, applied)
+  } else if revision.is_empty() {
+    original.schedule.revised_from(from, applied)
   } else {
-    breaks.paused(original.schedule, from)
+    breaks.with_covered_paused(
+      original.schedule,
+      original.schedule.revised_from(from, applied),
+      from,
+    )
   }
 
-  draft = Series { ..original, schedule: kept.revised_from(from, applied) }
+  draft = Series { ..original, schedule }
   questions = misfits(original, draft)
   prove if questions.first() is some(question) { stops_fitting(question, original, draft) }
   Change { original, from, draft, questions }

@@ -303,6 +303,30 @@ test "a break isn't forgotten while a closure covers it" {
   expect opened.meeting_after(on("30 Jun 2027")) == on("1 Sep 2027")
 }
 
+// The same dates as `with_summer_break`, since 30 June has the 26th meeting.
+fn with_break_after_count() -> Series {
+  with_last_date(helpers.wednesdays(:after(26)), "15 Dec 2027", on("1 Sep 2027"))
+}
+
+test "a break isn't forgotten though a closure keeps its count from running out" {
+  closed = with_closures(with_break_after_count(), each("1 Jun to 31 Aug", "1 Jan to 31 Dec"))
+  edited = each(closed, with_last_date(closed, "16 Dec 2027"))
+  expect meetings(with_closures(edited, "")) == meetings(with_summer_break())
+}
+
+test "a break under a closure isn't forgotten when a holiday puts off the end of its count" {
+  closed = with_closures(with_break_after_count(), summer)
+  revision = Revision { added_holidays: [:once(on("23 Jun 2027"))] }
+  opened = with_closures(Change.new(closed, days.first_day, revision).draft, "")
+  expect listed(opened.coming(on("16 Jun 2027"), 3)) == "16 Jun, 30 Jun, 1 Sep"
+}
+
+test "a break that began with a count follows it past the meetings that a closure skips" {
+  closed = with_closures(with_break_after_count(), "24 Jun to 7 Jul")
+  expect listed(closed.coming(on("23 Jun 2027"), 3)) == "23 Jun, 14 Jul, 1 Sep"
+  expect with_closures(closed, "") == with_break_after_count()
+}
+
 test "no ending lifts a closure, or turns it into a break" {
   closed = with_closures(helpers.wednesdays(), summer)
   ended = with_last_date(closed, "22 Dec 2027", each(days.first_day, on("20 Jul 2027")))

@@ -61,6 +61,8 @@ pub fn Schedule.rule_on(self, day: Day) -> read Rule { @parts[@index_on(day)].ru
 
 pub fn Schedule.last_rule(self) -> read Rule { @parts[@parts.size - 1].rule }
 
+pub fn Schedule.has_closures(self) -> Bool { @parts.any(part => not part.rule.closures.is_empty()) }
+
 // The day on which the last part begins.
 pub fn Schedule.last_change(self) -> Day { @parts[@parts.size - 1].from }
 
