@@ -11,6 +11,7 @@ pub table Mark | symbol: Str | meaning: Str | style: Style {
   moved_here   | ">"         | "moved here" | Style { color: :cyan, bold: true }
   vacated      | "x"         | "off"        | Style { color: :red }
   holiday      | "~"         | "holiday"    | Style { color: :magenta }
+  closed       | "#"         | "closed"     | Style { color: :blue }
   added        | "+"         | "new"        | Style { color: :yellow, bold: true }
   removed      | "-"         | "gone"       | Style { color: :red, strike: true }
 }
@@ -122,7 +123,9 @@ fn mark_on(series: Series, day: Day, has_meeting: Bool, had_meeting: Bool) -> Ma
   }
 
   if series.vacated.has(day) { return :vacated }
-  if is_holiday(series.schedule.rule_on(day).holidays, day) { :holiday } else { none }
+  rule = series.schedule.rule_on(day)
+  if is_holiday(rule.holidays, day) { return :holiday }
+  if rule.is_closed(day) { :closed } else { none }
 }
 
 // Draws the months in the room that there is. Today is underlined.

@@ -28,6 +28,20 @@ test "meetings, exceptions and holidays are marked" {
   ]
 }
 
+test "closed days are marked, but any other mark comes first" {
+  var before = four_tuesdays()
+  before.move(january(12), january(14))
+  revision = Revision {
+    added_holidays: [:yearly(1, 15)],
+    added_closures: [:once(january(11), january(20))],
+  }
+
+  series = Series { ..before, schedule: before.schedule.revised_from(days.first_day, revision) }
+  expect drawn(marked([january_2027], series, before), (21, 8))
+    .text()
+    .contains("11#12x13#14>15~16#17#\n18#19-20#21 22")
+}
+
 test "a preview marks the dates that a change adds and removes" {
   var series = four_tuesdays()
   series.schedule = series.schedule.revised_from(january(20), Revision { pattern: weekly(:monday) })

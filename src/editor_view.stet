@@ -37,6 +37,7 @@ pub fn show(edit editor: Editor, today: Day) -> Outcome? {
     coming_dates(editor, preview, today)
   })
 
+  legend(editor)
   ui.column(height: :fixed(summary_height), padding: (1, 0), () => summary(preview, today))
   ui.label(
     " ↑↓ field  ←→ choose  Space tick  PgUp/PgDn months  Enter save  Esc cancel",
@@ -174,23 +175,25 @@ fn hint(editor: Editor, field: Field) -> Text {
 
 fn coming_dates(editor: Editor, preview: Preview, today: Day) {
   first = editor.onward_from() else today
-  ui.column(width: :fill, () => {
-    ui.with_size((columns, rows) => {
-      count = calendars.capacity(columns, rows)
-      page = match preview {
-        :ready(change) => preview_page(change, first, editor.page, count)
-        :mistaken(_) => calendars.Page {
-          months: calendars.months_from(days.month_of(first), count),
-        }
-      }
+  ui.with_size((columns, rows) => {
+    count = calendars.capacity(columns, rows)
+    page = match preview {
+      :ready(change) => preview_page(change, first, editor.page, count)
+      :mistaken(_) => calendars.Page { months: calendars.months_from(days.month_of(first), count) }
+    }
 
-      calendars.show(page, today)
-    })
+    calendars.show(page, today)
+  })
+}
 
+// It has the whole width, since a second row would leave no room for two rows of months.
+fn legend(editor: Editor) {
+  ui.row(() => {
+    ui.spacer()
     if editor.subject is none {
-      calendars.legend([:meeting, :holiday])
+      calendars.legend([:meeting, :holiday, :closed])
     } else {
-      calendars.legend([:meeting, :added, :removed, :holiday])
+      calendars.legend(calendars.Mark.all)
     }
   })
 }

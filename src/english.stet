@@ -22,7 +22,8 @@ pub fn describe(schedule: Schedule, from: Day) -> List<Text> {
       paragraphs.push(no_meetings_text(part.from, last))
     } else {
       span = span_text(part.rule.pattern, first) + ending_text(part.rule.ending, at == 0, last)
-      paragraphs.push("{pattern_text(part.rule.pattern)}, {span}. {holiday_text(part.rule)}")
+      days_off = holiday_text(part.rule) + closures_text(part.rule)
+      paragraphs.push("{pattern_text(part.rule.pattern)}, {span}. {days_off}")
     }
   }
 
@@ -106,6 +107,11 @@ fn holiday_text(rule: Rule) -> Str {
   }
 }
 
+fn closures_text(rule: Rule) -> Text {
+  if rule.closures.is_empty() { return "" }
+  " Closed {list_text(rule.closures.map(closure => closure.text()))}."
+}
+
 // Says how many meetings there are, or if the end is out of sight, when the next one is.
 pub fn outlook(series: Series, today: Day) -> Text {
   if not series.schedule.has_ended_by(horizon(today)) {
@@ -130,8 +136,14 @@ pub fn meeting_note(series: Series, day: Day) -> Text {
   "In place of the holiday on {days.full_text(holiday)}"
 }
 
-// Says what happens on this day.
+// Says what happens on this day, in words that fit on one line.
 pub fn day_text(series: Series, day: Day) -> Text {
+  events = events_text(series, day)
+  if not series.schedule.rule_on(day).is_closed(day) { return events }
+  if events == days.full_text(day) { "{events}: closed." } else { "A closed day. {events}" }
+}
+
+fn events_text(series: Series, day: Day) -> Text {
   date = days.full_text(day)
   if series.has_meeting_on(day) {
     note = meeting_note(series, day)

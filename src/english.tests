@@ -1,4 +1,5 @@
-import ./helpers { four_tuesdays, january, on, tuesdays, weekly }
+import ./closures
+import ./helpers { four_tuesdays, january, on, summer_and_winter, tuesdays, weekly }
 import ./model { Near, SampleRevision, SampleRule, last_near, near }
 import ./pattern { Interval, Repeat }
 import ./rule { Revision }
@@ -76,6 +77,34 @@ test "a day's text says why a meeting is or isn't there" {
     "The meeting of Tue 19 Jan 2027 was cancelled.",
     "Tue 26 Jan 2027: a meeting.",
     "Wed 27 Jan 2027",
+  ]
+}
+
+test "the closures are named" {
+  rule = Rule {
+    ..tuesdays(),
+    closures: closures.parse("{summer_and_winter}, 2027-04-05 to 2027-04-16"),
+  }
+
+  expect describe(Schedule.new(rule), days.first_day)[0]
+    .ends_with("skipped. Closed 1 Jul to 31 Aug, 20 Dec to 5 Jan and 5 Apr 2027 to 16 Apr 2027.")
+}
+
+test "a day's text says that it's closed, along with anything else" {
+  rule = Rule {
+    ..tuesdays(),
+    holidays: [:yearly(1, 1)],
+    closures: closures.parse("1 Jan to 6 Jan"),
+  }
+
+  var series = Series { title: "", schedule: Schedule.new(rule) }
+  series.add(Exception { planned: january(5), held: january(6) })
+  expect [1, 2, 5, 6, 7].map(day => day_text(series, january(day))) == [
+    "A closed day. Fri 1 Jan 2027: a holiday.",
+    "Sat 2 Jan 2027: closed.",
+    "A closed day. The meeting of Tue 5 Jan 2027 was moved to Wed 6 Jan 2027.",
+    "A closed day. Wed 6 Jan 2027: a meeting. Moved from Tue 5 Jan 2027.",
+    "Thu 7 Jan 2027",
   ]
 }
 

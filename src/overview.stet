@@ -68,7 +68,7 @@ fn months(app: App) {
       calendars.show(page, app.today, if app.has_dialog() { none } else { app.cursor })
     })
 
-    calendars.legend([:meeting, :moved_here, :vacated, :holiday])
+    calendars.legend([:meeting, :moved_here, :vacated, :holiday, :closed])
   })
 }
 

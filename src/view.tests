@@ -1,5 +1,6 @@
 // These tests type into the whole interface, with a fake disk, on Wednesday 6 January 2027.
 import system { FakeDisk }
+import ./calendars
 import ./helpers {
   all_dates, bank_holidays, down, four_tuesdays, january, left, listed, on, right, summer, tuesdays,
   up, wednesdays, weekly,
@@ -492,4 +493,16 @@ test "a meeting can be moved onto a closed day by hand" {
   var user = User.new()
   expect user.press("e{up}{summer}\rg30 Jun 2027\rm{right}\r").contains("Moved, and saved.")
   expect saved_between("30 Jun 2027", "1 Sep 2027") == "1 Jul, 1 Sep"
+}
+
+test "each legend explains its marks, and leaves room for four months" {
+  var user = secretary()
+  overview = user.press("m{right}\r")
+  form = user.press("e{up}18 Jan to 20 Jan")
+  for mark in calendars.Mark.all {
+    entry = "{mark.symbol}\u{a0}{mark.meaning}"
+    expect form.contains(entry) and overview.contains(entry) == (mark is not :added | :removed)
+  }
+
+  expect [overview, form].all(screen => screen.contains("April 2027"))
 }
