@@ -16,25 +16,46 @@ pub type Week = first | second | third | fourth | last
 pub type EasterOffset = Int where -60 <= it <= 60
 
 pub fn is_holiday(holidays: [Holiday], day: Day) -> Bool {
-  is_listed(holidays, day) or is_extra_day(holidays, day)
+  date = days.date(day)
+  var may_be_extra = false
+  for holiday in holidays {
+    if holiday.is_on(day, date) { return true }
+    if holiday is :observed(month, number) and may_reach(month, number, date, holidays.size) {
+      may_be_extra = true
+    }
+  }
+
+  may_be_extra and is_extra_day(holidays, day)
 }
 
+// This leaves out the extra days.
 fn is_listed(holidays: [Holiday], day: Day) -> Bool {
   date = days.date(day)
-  holidays.any(holiday => match holiday {
+  holidays.any(holiday => holiday.is_on(day, date))
+}
+
+inline fn Holiday.is_on(self, day: Day, date: Date) -> Bool {
+  match self {
     :yearly(month, number) | :observed(month, number) => date.month == month and date.day == number
     :once(only) => day == only
     :by_weekday(week, weekday, month) =>
       date.month == month and days.weekday(day) == weekday and week.holds(date)
-    // No offset reaches outside January to June.
-    :easter(offset) => date.month <= 6 and day == easter_sunday(date.year) + offset
-  })
+    :easter(offset) => Day.of(day - offset) is some(sunday)
+      and days.weekday(sunday) is :sunday
+      and sunday == easter_sunday(date.year)
+  }
+}
+
+// A quick test that spares most days the search for an extra day. Each entry puts one off by a
+// weekday at most, and taking every month as 31 days adds a week at most.
+fn may_reach(month: time.Month, number: time.Day, date: Date, entries: Size) -> Bool {
+  (31 * (date.month - month) + date.day - number).floor_mod(12 * 31) <= 2 * entries + 7
 }
 
 // Observed dates at weekends queue for the weekdays that aren't listed. So one of those is taken
 // if, since some earlier day, there have been more such dates than there were weekdays to take.
 fn is_extra_day(holidays: [Holiday], day: Day) -> Bool {
-  if days.weekday(day).is_weekend or not holidays.any(it => it is :observed(_, _)) { return false }
+  if days.weekday(day).is_weekend { return false }
   most = most_served(holidays)
 
   // This many dates have to be in the queue as `earlier` begins, for one of them to reach `day`.
