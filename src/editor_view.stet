@@ -38,7 +38,12 @@ pub fn show(edit editor: Editor, today: Day) -> Outcome? {
   })
 
   legend(editor)
-  ui.column(height: :fixed(summary_height), padding: (1, 0), () => summary(preview, today))
+  ui.row(height: :fit, () => {
+    // This props the summary open. It's taller only if a mistake or the warnings need the room.
+    ui.column(width: :fixed(0), height: :fixed(summary_height), () => {})
+    ui.column(width: :fill, padding: (1, 0), () => summary(preview, today))
+  })
+
   ui.label(
     " ↑↓ field  ←→ choose  Space tick  PgUp/PgDn months  Enter save  Esc cancel",
     style: ui.theme().muted,
@@ -166,7 +171,8 @@ fn hint(editor: Editor, field: Field) -> Text {
     :positions => "Space ticks the {editor.position_cursor.name} in the month."
     :weekdays => "Space ticks {editor.weekday_cursor.title}."
     :count => "In the whole series, counting any that you cancel."
-    :holidays => "Such as 1 Jan, 26 Mar 2027, Easter+1, last Mon of May, 25 Dec observed"
+    :holidays =>
+      "Such as 1 Jan, 26 Mar 2027, Easter+1, last Mon of May, 25 Dec observed. ↑↓ scrolls."
     :on_holiday => "What happens to a meeting that falls on a holiday."
     :closures => "Such as 1 Jul to 31 Aug,\n5 Apr 2027 to 16 Apr 2027"
     :title | :frequency | :interval | :month | :day_kind | :ending_kind => ""
@@ -215,11 +221,14 @@ fn summary(preview: Preview, today: Day) {
       ui.text("{mistake.field.label}: {mistake.message}", style: ui.theme().error)
     :ready(change) => {
       paragraphs = english.describe(change.draft.schedule, change.from)
-      ui.column(height: :fill, () => {
+      outlook = english.outlook(change.draft, max(today, change.from))
+      is_warning = outlook == english.none_in_sight or outlook == english.none_at_all
+      ui.with_size((_, _) => {
         ui.text(paragraphs.join("\n"), style: Style { bold: true })
-        ui.text(english.outlook(change.draft, max(today, change.from)))
+        if not is_warning { ui.text(outlook) }
       })
 
+      if is_warning { ui.text(outlook) }
       sentences = cautions(change)
       if not sentences.is_empty() {
         ui.text(sentences.join(" "), style: Style { color: :yellow })

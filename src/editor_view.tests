@@ -1,4 +1,4 @@
-import ./helpers { all_dates, down, january, left, on, right, up }
+import ./helpers { all_dates, bank_holidays, down, january, left, on, right, summer_and_winter, up }
 import ./model { SampleRule, near }
 import ./rule { Revision, Rule }
 import ./schedule { Schedule }
@@ -165,4 +165,45 @@ test "a daily series can be closed from 29 February, in a leap year or not" {
   expect after_typing("{up}29 Feb to 2 Mar{down}{down}{down}{left}\r").outcome
       is some(:submitted(change))
     and change.draft.coming(on("28 Feb {year}"), 2) == [on("28 Feb {year}"), on("3 Mar {year}")]
+}
+
+test "in the tallest form, Up reaches every field and every row of both lists" {
+  var editor = Editor.new(january(6)), session = ui.Session.new((80, 24)), seen = ""
+  (editor.form.frequency, editor.form.ending_kind) = (:yearly, :after_count)
+  (editor.form.holidays, editor.form.closures) = (bank_holidays, summer_and_winter)
+  for _ in 0..21 {
+    session.send_keys(up)
+    frame = session.render((edit provider) => with ui.View = edit provider {
+      _ = show(edit editor, january(6))
+    })
+
+    seen.add(frame.text().lines().filter(line => line.starts_with("│")).join("\n"))
+  }
+
+  unused: List<Field> = [:day_number, :last_date]
+  expect Field.all.all(field => unused.has(field) or seen.contains("›{field.label}"))
+  rows = [
+    "1 Jan observed,",
+    "Easter-2, Easter+1,",
+    "first Mon of May,",
+    "  last Mon of May,",
+    "last Mon of Aug, 25",
+    "Dec observed, 26 Dec",
+    "  observed",
+    "1 Jul to 31 Aug, 20",
+    "Dec to 5 Jan",
+  ]
+  for row in rows { expect seen.contains(row) }
+}
+
+test "a long list of closures doesn't hide that there are no meetings" {
+  years = List.filled_by(20, at => "1 Jan {2027 + at} to 1 Feb {2027 + at}").join(", ")
+  screen = after_typing("{up}\x1b[200~{years}, 1 Jan to 31 Dec\x1b[201~").screen
+  expect screen.contains("No meeting is in sight.") and screen.contains("April 2027")
+}
+
+test "a long entry doesn't hide how to write it" {
+  entry = bank_holidays.replace(",", ";").repeat(4)
+  screen = after_typing("{up}{up}{up}\x1b[200~{entry}\x1b[201~").screen
+  expect screen.words().list().join(" ").contains("(up to 60 days either side).")
 }

@@ -112,15 +112,18 @@ fn closures_text(rule: Rule) -> Text {
   " Closed {list_text(rule.closures.map(closure => closure.text()))}."
 }
 
+pub const none_in_sight = "No meeting is in sight."
+pub const none_at_all = "That gives no meetings."
+
 // Says how many meetings there are, or if the end is out of sight, when the next one is.
 pub fn outlook(series: Series, today: Day) -> Text {
   if not series.schedule.has_ended_by(horizon(today)) {
-    next = series.coming(today, 1).first() else return "No meeting is in sight."
+    next = series.coming(today, 1).first() else return none_in_sight
     return "The next meeting is on {days.full_text(next)}."
   }
 
   match series.dates(days.first_day, days.last_day) {
-    [] => "That gives no meetings."
+    [] => none_at_all
     [only] => "That's one meeting, on {days.full_text(only)}."
     dates => "That's {dates.size.with_commas()} meetings, from {days.full_text(dates[0])} "
       + "to {days.full_text(dates[dates.size - 1])}."

@@ -2,8 +2,8 @@
 import system { FakeDisk }
 import ./calendars
 import ./helpers {
-  all_dates, bank_holidays, down, four_tuesdays, january, left, listed, on, right, summer, tuesdays,
-  up, wednesdays, weekly,
+  all_dates, bank_holidays, down, four_tuesdays, january, left, listed, on, right, summer,
+  summer_and_winter, tuesdays, up, wednesdays, weekly,
 }
 import ./rule { Revision }
 import ./schedule { Schedule }
@@ -223,7 +223,8 @@ test "that warning is shown along with the others" {
     series.schedule.revised_from(on("1 Jun 2027"), Revision { pattern: weekly(:friday) })
   store.save("club.json", none, series)
   var user = User.new()
-  screen = unwrapped(user.press("g10 Mar 2027\rf{down}{down}\x152{down}{down}{down}, 10 Mar 2027"))
+  _ = user.press("g10 Mar 2027\rf{down}{down}\x152{down}{down}{down}, 10 Mar 2027")
+  screen = unwrapped(user.press(each("", ", {bank_holidays}\t\t{summer_and_winter}")))
   expect screen.contains("This replaces the other pattern that begins on 1 Jun 2027.")
   expect screen.contains("You'll be asked about 1 moved or cancelled meeting that won't fit.")
   expect screen.contains("The meeting due on 10 Mar 2027 would be lost. {advice}")
