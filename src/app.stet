@@ -162,6 +162,10 @@ pub fn App.toggle_holiday(edit self) {
   }
 
   @submit(Change.new(@series(), days.first_day, revision))
+  left = @series().schedule.rule_on(@cursor).holidays
+  if @notice?.is_error == false and is_holiday(left, @cursor) and not left.has(holiday) {
+    @notice = Notice { text: "Saved, but that holiday also comes every year." }
+  }
 }
 
 // Saves the change, or holds it for review if it has questions left.

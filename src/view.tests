@@ -507,3 +507,10 @@ test "each legend explains its marks, and leaves room for four months" {
 
   expect [overview, form].all(screen => screen.contains("April 2027"))
 }
+
+test "h removes a dated holiday, and says so if that day also comes every year" {
+  var user = secretary()
+  screen = user.press("g26 Mar 2027\rhe{up}{up}{up}, Easter-2\rh")
+  expect screen.contains("Saved, but that holiday also comes every year.")
+  expect user.app.series().schedule.last_rule().holidays == [:easter(-2)]
+}
