@@ -221,21 +221,22 @@ pub fn paused(schedule: Schedule, from: Day) -> Schedule {
 // stretch of it whose meetings a closure skips.
 pub fn with_covered_paused(before: Schedule, after: Schedule, from: Day) -> Schedule {
   claim every day: Day { is_planned(result, day) == is_planned(after, day) }
-  claim every day: Day {
-    result.rule_on(day) == after.rule_on(day)
-      or (result.rule_on(day) == Rule { ..after.rule_on(day), is_paused: true }
-        and day >= from
-        and is_in_break(before, day)
-        and after.has_closures())
-  }
+  claim has_only_empty_days_paused(result, before, after, from)
+  claim after.has_closures() or result == after
 
   var kept = copy after
   if not after.has_closures() { return kept }
   left = find(after)
   for found in find(before) {
+    invariant has_only_empty_days_paused(kept, before, after, from)
+
     if left.any(other => other.first < found.resumed and found.first < other.resumed) { continue }
     var first: Int = max(found.first, from)
-    for end in after.planned(Day(first), Day(found.resumed - 1)) + [found.resumed] {
+    ends = after.planned(Day(first), Day(found.resumed - 1)) + [found.resumed]
+    for at, end in ends {
+      invariant first == if at == 0 { max(found.first, from) } else { ends[at - 1] + 1 }
+      invariant has_only_empty_days_paused(kept, before, after, from)
+
       if any day in first..end { is_skipped_as_closed(after.rule_on(Day(day)), Day(day)) } {
         kept = kept.with_pause(Day(first), end, true)
       }
@@ -244,7 +245,23 @@ pub fn with_covered_paused(before: Schedule, after: Schedule, from: Day) -> Sche
     }
   }
 
+  proof same_meetings_give_same_dates(after, kept, days.last_day)
   kept
+}
+
+spec fn has_only_empty_days_paused(
+  kept: Schedule,
+  before: Schedule,
+  after: Schedule,
+  from: Day,
+) -> Bool {
+  every day: Day {
+    kept.rule_on(day) == after.rule_on(day)
+      or (kept.rule_on(day) == Rule { ..after.rule_on(day), is_paused: true }
+        and day >= from
+        and is_in_break(before, day)
+        and not is_planned(after, day))
+  }
 }
 
 fn is_skipped_as_closed(rule: Rule, day: Day) -> Bool {

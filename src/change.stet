@@ -145,6 +145,16 @@ pub fn Change.new(take original: Series, from: Day, revision: Revision) -> Chang
     }
   }
 
+  // A meeting is on a closed day only if it was moved there, and then it's asked about unless that
+  // day was closed already.
+  claim every day: Day {
+    if is_held(result.draft, day) and is_closed(result.draft.schedule.rule_on(day).closures, day) {
+      original.moved.get(day) is some(planned)
+        and (is_closed(original.schedule.rule_on(day).closures, day)
+          or result.questions.has(Exception { planned, held: day }))
+    }
+  }
+
   // Nothing else is asked about, so an exception that was kept doesn't come up again.
   claim every question in result.questions {
     has_exception(original, question) and stops_fitting(question, original, result.draft)

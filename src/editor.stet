@@ -132,7 +132,54 @@ pub fn Editor.change(self) -> Change fails Mistake {
   }
 
   title = if @onward_from() is none { @title() } else { subject.series.title }
-  Change.new(Series { ..subject.series, title }, subject.from, revision)
+  change = Change.new(Series { ..subject.series, title }, subject.from, revision)
+  spec schedule = subject.series.schedule
+  spec own = schedule.last_rule().ending
+  spec applied = schedule.with_own_ending(subject.from, revision)
+  prove every day: Day {
+    day < subject.from
+      or has_edits(
+        change.draft.schedule.rule_on(day),
+        schedule.rule_on(day),
+        subject.shown,
+        rule,
+        own,
+      )
+  } by {
+    if day >= subject.from {
+      revising_makes_edits(
+        change.draft.schedule.rule_on(day),
+        schedule.rule_on(day),
+        subject.shown,
+        rule,
+        own,
+        applied,
+      )
+    }
+  }
+
+  change
+}
+
+proof fn revising_makes_edits(
+  after: Rule,
+  before: Rule,
+  shown: Rule,
+  typed: Rule,
+  own: Ending,
+  applied: Revision,
+) {
+  spec revision = Revision.between(shown, typed)
+
+  require applied == revision
+    or (revision.ending is none and applied == Revision { ..revision, ending: own })
+  require if revision.is_empty() {
+    after == before
+  } else {
+    after == Rule { ..before.revised(applied), is_paused: after.is_paused }
+  }
+
+  claim has_edits(after, before, shown, typed, own)
 }
 
 // Whether `after` has each setting that was changed from `shown` to `typed`, and the rest of

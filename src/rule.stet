@@ -52,6 +52,32 @@ pub proof fn holidays_are_handled_as_chosen(rule: Rule, day: Day, count: Int) {
     == (is_running and not is_closed(rule.closures, day) and (stays or is_shifted_here))
 }
 
+// Whether this day is closed, or a holiday whose meeting `open` takes to it is.
+pub spec fn is_due_or_held_in(ranges: [Closure], open: Rule, day: Day) -> Bool {
+  is_closed(ranges, day)
+    or (not open.pattern.is_due(open.holidays, day)
+      and open.holiday_behind(day) is some(holiday)
+      and is_closed(ranges, holiday))
+}
+
+// New closures add no meeting, and take away only those that are due or would be held in them.
+pub proof fn closures_take_only_their_own(rule: Rule, added_closures: List<Closure>, day: Day) {
+  spec closed = rule.revised(Revision { added_closures })
+  claim if closed.falls_on(day) { rule.falls_on(day) and not is_closed(added_closures, day) }
+  claim if rule.falls_on(day) {
+    closed.falls_on(day) or is_due_or_held_in(added_closures, rule, day)
+  }
+
+  prove every other: Day {
+    closed.is_closed(other) == (rule.is_closed(other) or is_closed(added_closures, other))
+  }
+
+  spec step = if rule.on_holiday is :earlier { 1 } else { -1 }
+  if rule.holiday_behind(day) is some(holiday) and not is_closed(added_closures, holiday) {
+    prove is_due_beside(closed, day, step, holiday)
+  }
+}
+
 pub fn Ending.has_passed(self, day: Day, count: Int) -> Bool {
   match self {
     :never_ends => false

@@ -6,8 +6,9 @@
 part proofs/schedule
 
 import ./breaks { is_in_break }
+import ./closures { Closure }
 import ./days { Day }
-import ./rule { Ending, Revision, Rule }
+import ./rule { Ending, Revision, Rule, closures_take_only_their_own, is_due_or_held_in }
 
 // A rule governs from this day until the next part begins.
 pub data Part { from: Day, rule: Rule }
@@ -213,6 +214,30 @@ pub fn Schedule.revised_from(self, from: Day, revision: Revision) -> Schedule {
   }
 
   revised
+}
+
+// New closures take away only the meetings that are due or would be held in them, whatever the
+// parts and their endings are.
+pub proof fn closures_spare_other_meetings(
+  schedule: Schedule,
+  from: Day,
+  added_closures: List<Closure>,
+  day: Day,
+) {
+  spec closed = schedule.revised_from(from, Revision { added_closures })
+  claim if is_planned(schedule, day) and not is_planned(closed, day) {
+    day >= from and is_due_or_held_in(added_closures, schedule.rule_on(day), day)
+  }
+
+  // They add no meeting, so a count can't run out any sooner.
+  prove every other: Day {
+    meets_no_more(closed.rule_on(other), schedule.rule_on(other), other)
+  } by {
+    closures_take_only_their_own(schedule.rule_on(other), added_closures, other)
+  }
+
+  fewer_meetings_count_less(closed, schedule, day)
+  closures_take_only_their_own(schedule.rule_on(day), added_closures, day)
 }
 
 // Pauses the days from `first` to the one before `end`, or lets them have meetings again.

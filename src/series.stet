@@ -40,6 +40,12 @@ pub spec fn is_held_as_planned(series: Series, day: Day) -> Bool {
   is_planned(series.schedule, day) and not series.vacated.has(day)
 }
 
+pub proof fn only_a_move_meets_when_closed(series: Series, day: Day) {
+  claim if is_held(series, day) and series.schedule.rule_on(day).is_closed(day) {
+    series.moved.has(day)
+  }
+}
+
 // Whether the series has this move or cancellation.
 pub spec fn has_exception(series: Series, exception: Exception) -> Bool {
   if exception.held is some(held) { return series.moved.get(held) == exception.planned }

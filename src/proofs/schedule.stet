@@ -35,3 +35,15 @@ pub proof fn same_meetings_give_same_dates(a: Schedule, b: Schedule, end: Day) {
 
   if end > days.first_day { same_meetings_give_same_dates(a, b, end - 1) }
 }
+
+spec fn meets_no_more(a: Rule, b: Rule, day: Day) -> Bool {
+  every count: Int { b.meets_on(day, count) or not a.meets_on(day, count) }
+}
+
+proof fn fewer_meetings_count_less(a: Schedule, b: Schedule, end: Day) {
+  require every day: Day { meets_no_more(a.rule_on(day), b.rule_on(day), day) }
+  claim count_before(a, end) <= count_before(b, end)
+  decreases end - days.first_day
+
+  if end > days.first_day { fewer_meetings_count_less(a, b, end - 1) }
+}
