@@ -1,5 +1,5 @@
 import ./helpers { all_dates, four_tuesdays, january, tuesdays, weekly }
-import ./model { Near, SampleRevision, SampleRule, last_near, near }
+import ./model { Near, SampleClosure, SampleRevision, SampleRule, last_near, near }
 import ./pattern { Pattern }
 import ./rule { Ending, Rule }
 import ./schedule { Schedule }
@@ -274,5 +274,29 @@ test "through any new endings, the dates are the pattern's own outside the break
       :on(last) => expected.filter(day => day <= last)
       :after(count) => copy expected.first_items(Size(count))
     }
+  }
+}
+
+test "however a series got its ending, a closure takes away only what's due or held in it" (
+  sample: SampleRule,
+  endings: List<(Near, SampleRule)>,
+  from: Near,
+  added: SampleClosure,
+) {
+  var series = Series { title: "", schedule: Schedule.new(sample.rule()) }
+  for (day, other) in endings.first_items(3) {
+    // The form refuses an ending that's too soon for the earlier meetings.
+    (ending, earlier) = (other.rule().ending, series.dates(days.first_day, near(day) - 1))
+    if earlier.last() is some(last) and ending.has_passed(last, earlier.size - 1) { continue }
+    series = with_ending(series, near(day), ending)
+  }
+
+  closed = model.closed_days([added.closure()])
+  spared = model.placements(sample.rule())
+    .filter_map((due, held) => if closed.has(due) or closed.has(held) { none } else { held })
+  draft = Change.new(series, near(from), Revision { added_closures: [added.closure()] }).draft
+  left = draft.dates(days.first_day, last_near)
+  for day in series.dates(days.first_day, last_near) {
+    expect left.has(day) == (day < near(from) or spared.has(day))
   }
 }

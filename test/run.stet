@@ -1,5 +1,6 @@
 // Types into the built program, PROGRAM, on a terminal of its own. It makes the longest series that
-// the calendar allows, moves a meeting and exports every date.
+// the calendar allows, moves a meeting and exports every date. Then it does so with the English
+// bank holidays and two closures, and last with the whole year closed.
 import exec
 import io
 import net
@@ -30,6 +31,9 @@ fn check_export() {
   if not contents.ends_with("9999-12-31,Friday,Vigil,\r\n") { panic("the export ends too soon") }
 }
 
+const bank_holidays = "1 Jan observed, Easter-2, Easter+1, first Mon of May, last Mon of May, "
+  + "last Mon of Aug, 25 Dec observed, 26 Dec observed"
+
 fn main() {
   program = settings.program("PROGRAM") else panic("PROGRAM isn't set")
   options = exec.Start {
@@ -51,6 +55,12 @@ fn main() {
   press(terminal, edit screen, "g2 Jan 0000\rm\x1b[D\r", "Moved, and saved.")
   press(terminal, edit screen, "x\r", "Exported 3,652,424 dates")
   check_export()
+
+  // Three presses of Up reach Holidays, and one reaches Closed.
+  lists = "e\x1b[A\x1b[A\x1b[A{bank_holidays}\t\t1 Jul to 31 Aug, 20 Dec to 5 Jan\r"
+  press(terminal, edit screen, lists, "Sat 1 Jan 0000 is closed.")
+  press(terminal, edit screen, "dx\r\r", "Exported 2,822,425 dates")
+  press(terminal, edit screen, "e\x1b[A, 1 Jan to 31 Dec\rn", "There's no later meeting.")
   terminal.add("q".bytes)
 
   // Read to the end, since it can't end while the terminal's buffer is full.
