@@ -1,9 +1,10 @@
 # Notes
 
 ## Open questions
-- **Does a closure that's added from a date skip a meeting that was due just before that date?** Here
-  it does, if the range holds the due day and a holiday had put the meeting off until the edit's date
-  or later. So `f` on 31 Aug 2027, closed `1 Jul to 30 Aug`, skips the meeting put off from the 30th.
+- **Does a closure that's added from a date skip a meeting that was due just before that date?**
+  Here it does, if the range holds the due day and a holiday had put the meeting off until the
+  edit's date or later. So `f` on 31 Aug 2027, closed `1 Jul to 30 Aug`, skips the meeting that was
+  put off from the 30th.
 
 ## Rules that must always hold
 1. Changing the series from a date onward never adds, moves or removes a meeting before that date.
@@ -43,8 +44,8 @@ Patterns
 Holidays and closures
 - A month or a weekday may be cut to three letters or more.
 - `29 Feb observed` is a holiday only in leap years, and `29 Feb to 29 Feb` closes nothing in others.
-- `h` on a day that's listed by its date, and also comes every year, removes the dated entry and says
-  that the day is still a holiday.
+- `h` on a day that's listed by its date, and also comes every year, removes the dated entry and
+  says that the day is still a holiday.
 - Closures don't change which days are working days, or the rhythm of "every 2 weeks".
 
 Edits
