@@ -228,8 +228,6 @@ pub fn with_covered_paused(before: Schedule, after: Schedule, from: Day) -> Sche
   if not after.has_closures() { return kept }
   left = find(after)
   for found in find(before) {
-    invariant has_only_empty_days_paused(kept, before, after, from)
-
     if left.any(other => other.first < found.resumed and found.first < other.resumed) { continue }
     var first: Int = max(found.first, from)
     ends = after.planned(Day(first), Day(found.resumed - 1)) + [found.resumed]

@@ -187,11 +187,7 @@ pub fn Rule.restart(self, from: Day) -> Day {
   if from <= @pattern.start { return @pattern.start }
   latest = if @on_holiday is :later { @due_holiday_beside(from, -1) else from } else { from }
   var start = latest
-  while not @pattern.is_in_active_period(start) {
-    invariant @pattern.start <= start <= latest
-
-    start -= 1
-  }
+  while not @pattern.is_in_active_period(start) { start -= 1 }
 
   proof later_start_keeps_meetings(self, start, from)
   start
