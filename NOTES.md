@@ -43,7 +43,8 @@ Patterns
 
 Holidays and closures
 - A month or a weekday may be cut to three letters or more.
-- `29 Feb observed` is a holiday only in leap years, and `29 Feb to 29 Feb` closes nothing in others.
+- `29 Feb observed` is a holiday only in leap years, and `29 Feb to 29 Feb` closes nothing in
+  others.
 - `h` on a day that's listed by its date, and also comes every year, removes the dated entry and
   says that the day is still a holiday.
 - Closures don't change which days are working days, or the rhythm of "every 2 weeks".
