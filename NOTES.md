@@ -1,10 +1,11 @@
 # Notes
 
 ## Open questions
-- **Does a closure that's added from a date skip a meeting that was due just before that date?**
-  Here it does, if the range holds the due day and a holiday had put the meeting off until the
-  edit's date or later. So `f` on 31 Aug 2027, closed `1 Jul to 30 Aug`, skips the meeting that was
-  put off from the 30th.
+- **May `a` put an extra meeting on a closed day without asking?** Here it may not, since rule 9
+  forbids it. So on a closed day `a` asks first, and saves only if I keep the meeting.
+- **What if an edit puts a regular meeting on an extra meeting's day?** Here nothing is asked, and
+  the day is listed once, as the extra meeting. Both are remembered, and the regular one counts as
+  usual. `m` and `c` take just the extra one, and leave the regular one there.
 
 ## Rules that must always hold
 1. Changing the series from a date onward never adds, moves or removes a meeting before that date.
@@ -22,6 +23,8 @@
    it.
 10. A closure takes away only the meetings that are due or would be held in it.
 11. No ending lifts a closure, and a break isn't forgotten because a closure covers it.
+12. Adding an extra meeting adds that one date, and changes no other.
+13. An extra meeting is never lost unless I say so.
 
 ## Other rules
 Patterns
@@ -48,6 +51,9 @@ Holidays and closures
 - `h` on a day that's listed by its date, and also comes every year, removes the dated entry and
   says that the day is still a holiday.
 - Closures don't change which days are working days, or the rhythm of "every 2 weeks".
+- A closure that's added from a date skips a meeting that was due in it just before that date, if a
+  holiday had put the meeting off until that date or later. So `f` on 31 Aug 2027, closed
+  `1 Jul to 30 Aug`, skips the meeting that was put off from the 30th.
 
 Edits
 - A split makes two parts of one series, in one file, so "the whole series" and the export still
@@ -73,7 +79,8 @@ Edits
 - A start that's typed can't be after the last date.
 - An edit from a date can't rename the series, or end it before a meeting that the pattern has
   before that date.
-- `f` on or before the very start edits the whole series. `h` always applies to the whole series.
+- `f` on or before the very start edits the whole series, unless a moved or extra meeting is earlier
+  still. `h` always applies to the whole series.
 
 Breaks
 - A gap that leaves out no meeting isn't a break, so a new pattern may meet in it. Nor is the time
@@ -95,7 +102,17 @@ Exceptions
 - A pattern of working days always counts as avoiding holidays.
 - Dropping a move whose original day is still in the pattern puts the meeting back there. If another
   was moved to that day, I'm asked about that one too.
-- A transfer is offered only to a meeting within 31 days that has no exception of its own.
+- A transfer is offered only to a meeting within 31 days that has no exception of its own, and no
+  extra meeting on its day.
+
+Extra meetings
+- An extra meeting is no part of the pattern. It doesn't count towards an ending, and no start,
+  ending, break or holiday affects it. An edit asks about it only if it newly closes its day.
+- Moving or removing one leaves no trace of it on the old day.
+- One may go on a day whose meeting was moved away or cancelled. That move or cancellation stays,
+  and `r` can't restore it while the extra meeting is there.
+- A move that's kept after an edit is still a move, and not an extra meeting.
+- The form's total, as in "That's 6 meetings", includes the extra ones.
 
 Files
 - A change that can't be saved isn't made. If another program has changed the file, its series is
