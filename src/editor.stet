@@ -108,6 +108,7 @@ pub fn Editor.change(self) -> Change fails Mistake {
     result.questions.is_empty()
       and result.draft.moved.is_empty()
       and result.draft.vacated.is_empty()
+      and result.draft.extras.is_empty()
       and every day: Day { result.draft.schedule.rule_on(day) == @form.rule() }
   }
 

@@ -132,6 +132,7 @@ pub fn outlook(series: Series, today: Day) -> Text {
 
 // Says why a meeting isn't on its usual day, or nothing if it is.
 pub fn meeting_note(series: Series, day: Day) -> Text {
+  if series.extras.has(day) { return "Extra meeting" }
   if series.moved.get(day) is some(planned) { return "Moved from {days.full_text(planned)}" }
   rule = series.schedule.rule_on(day)
   if rule.pattern.is_due(rule.holidays, day) { return "" }

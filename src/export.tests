@@ -17,10 +17,12 @@ test "each meeting has a row, which says why it isn't on its usual day" {
   series.schedule = series.schedule.revised_from(days.first_day, revision)
   series.move(january(5), january(14))
   series.cancel(january(19))
+  series.add_extra(january(16))
   expect rows(series) == [
     ["Date", "Weekday", "Event", "Note"],
     ["2027-01-12", "Tuesday", series.title, ""],
     ["2027-01-14", "Thursday", series.title, "Moved from Tue 5 Jan 2027"],
+    ["2027-01-16", "Saturday", series.title, "Extra meeting"],
     ["2027-01-25", "Monday", series.title, "In place of the holiday on Tue 26 Jan 2027"],
   ]
 }

@@ -1,4 +1,5 @@
-// A series of meetings: what its rules plan, and the exceptions that were made by hand.
+// A series of meetings: what its rules plan, and the exceptions and extra meetings that were made
+// by hand.
 import ./days { Day }
 import ./schedule { Schedule, is_planned }
 
@@ -18,6 +19,8 @@ pub data Series {
   moved: Map<Day, Day> = Map(),
   // The days whose planned meeting was moved away or cancelled.
   vacated: Set<Day> = Set(),
+  // The days of the one-off meetings, which are no part of the pattern.
+  extras: Set<Day> = Set(),
 }
 
 // A meeting that was moved, or cancelled if `held` is none.
@@ -33,6 +36,11 @@ pub table Refusal    | message: Str {
 
 // What it means for a meeting to be held. The claims are stated in these terms.
 pub spec fn is_held(series: Series, day: Day) -> Bool {
+  series.extras.has(day) or is_regular(series, day)
+}
+
+// Whether one of the pattern's meetings is held on this day, wherever it was planned.
+pub spec fn is_regular(series: Series, day: Day) -> Bool {
   series.moved.has(day) or is_held_as_planned(series, day)
 }
 
@@ -40,9 +48,9 @@ pub spec fn is_held_as_planned(series: Series, day: Day) -> Bool {
   is_planned(series.schedule, day) and not series.vacated.has(day)
 }
 
-pub proof fn only_a_move_meets_when_closed(series: Series, day: Day) {
+pub proof fn only_a_move_or_an_extra_meets_when_closed(series: Series, day: Day) {
   claim if is_held(series, day) and series.schedule.rule_on(day).is_closed(day) {
-    series.moved.has(day)
+    series.moved.has(day) or series.extras.has(day)
   }
 }
 
@@ -68,6 +76,8 @@ pub fn Series.dates(self, first: Day, last: Day) -> List<Day> {
   var dates = @schedule.planned(first, last)
   dates.retain(day => not @vacated.has(day) and not @moved.has(day))
   dates.append(@moved.keys().filter(day => first <= day <= last))
+  dates.retain(day => not @extras.has(day))
+  dates.append(@extras.keys().filter(day => first <= day <= last))
   dates.sort()
   dates
 }
@@ -75,7 +85,7 @@ pub fn Series.dates(self, first: Day, last: Day) -> List<Day> {
 pub fn Series.has_meeting_on(self, day: Day) -> Bool {
   claim result == is_held(self, day)
 
-  @moved.has(day) or (@schedule.has_meeting_on(day) and not @vacated.has(day))
+  @extras.has(day) or @moved.has(day) or (@schedule.has_meeting_on(day) and not @vacated.has(day))
 }
 
 // Lists the first `count` meetings from this day on, as far as its `horizon`.
@@ -194,6 +204,24 @@ pub fn Series.exception_on(self, day: Day) -> Exception? {
   }
 
   @exceptions().first_where(exception => exception.planned == day)
+}
+
+pub fn Series.add_extra(edit self, day: Day) {
+  claim succeeds == not is_held(old self, day)
+  claim if fails { identical(self, old self) }
+  claim every other: Day {
+    is_held(self, other) == (other == day or is_held(old self, other))
+  }
+
+  claim identical(self, Series { ..old self, extras: @extras })
+  claim if succeeds {
+    every other: Day {
+      @extras.has(other) == (other == day or (old @extras).has(other))
+    }
+  }
+
+  if @has_meeting_on(day) { fail Refusal.day_taken }
+  @extras.add(day)
 }
 
 pub fn Series.cancel(edit self, day: Day) {

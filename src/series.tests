@@ -59,6 +59,14 @@ test "two meetings that swapped days are put back by way of a free one" {
   expect series == four_tuesdays()
 }
 
+test "an extra meeting goes on any free day, and doesn't count towards the ending" {
+  var series = four_tuesdays()
+  for day in [january(30), january(2), january(16)] { series.add_extra(day) }
+  expect all_dates(series) == "2 Jan, 5 Jan, 12 Jan, 16 Jan, 19 Jan, 26 Jan, 30 Jan"
+  expect series.add_extra(january(each(12, 16))) fails :day_taken
+  expect series.move(january(12), january(16)) fails :day_taken
+}
+
 // The first number picks one of the meetings.
 type Step = move(u8, Near) | cancel(u8)
 

@@ -16,6 +16,7 @@ data SavedSeries {
   parts: List<SavedPart>,
   moved: Map<Date, Date>,
   vacated: List<Date>,
+  extras: List<Date> = [],
 }
 
 SavedSeries is Json { is_saved = true }
@@ -81,6 +82,7 @@ fn encode(series: Series) -> Text {
       held => (days.date(held), days.date(series.moved[held])),
     ),
     vacated: series.vacated.keys().sorted().map(day => days.date(day)),
+    extras: series.extras.keys().sorted().map(day => days.date(day)),
   }
 
   json.pretty(json.encode(saved)) + "\n"
@@ -117,6 +119,7 @@ fn decode(contents: [u8]) -> Series {
       saved.moved.map((held, planned) => (held.day_number(), planned.day_number()))
     ),
     vacated: Set.of(saved.vacated.map(date => date.day_number())),
+    extras: Set.of(saved.extras.map(date => date.day_number())),
   }
 }
 

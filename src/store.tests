@@ -26,6 +26,15 @@ test "a saved file is read" {
   expect load_text(sample).map(series => all_dates(series)) == "5 Jan, 13 Jan, 29 Jan, 25 Feb"
 }
 
+test "a file from before extra meetings has none, and a move that left the pattern is a move" {
+  // The second is what's saved if a kept move is then moved to its original day.
+  held = each(13, 12)
+  kept = sample.replace("tuesday", "thursday").replace(`"2027-01-13":`, "\"2027-01-{held}\":")
+  series = load_text(kept) else panic("it was just written")
+  expect series.extras.is_empty() and series.moved.get(january(held)) == january(12)
+  expect all_dates(series) == "7 Jan, {held} Jan, 14 Jan, 29 Jan, 25 Feb, 31 Mar"
+}
+
 test "a missing file is a new series" { expect load("club.json") is none }
 
 test "a series reads back as it was saved" (
@@ -33,8 +42,10 @@ test "a series reads back as it was saved" (
   rule: SampleRule,
   changes: List<(Near, SampleRevision)>,
   exceptions: List<(Near, Near?)>,
+  extras: List<Near>,
 ) {
   var series = Series { title, schedule: Schedule.new(rule.rule()) }
+  series.extras.extend(extras.map(offset => near(offset)))
   for (from, change) in changes.first_items(3) {
     series.schedule = series.schedule.revised_from(near(from), change.revision())
   }
@@ -61,6 +72,7 @@ test "a damaged file is refused, and never overwritten" {
     sample.replace("26 Feb", "30 Feb"),
     sample.replace(`"interval":1`, `"interval":1,"is_paused":true`),
     sample.replace(`"interval":1`, `"interval":1,"closures":"1 Jul"`),
+    sample.replace(`"vacated"`, `"extras":["2027-02-30"],"vacated"`),
   )
   expect load_text(damaged) fails Damaged { .. }
   expect save("club.json", none, four_tuesdays()) fails Damaged { .. }
