@@ -7,7 +7,7 @@ import ./export
 import ./form
 import ./holidays { Holiday, is_holiday }
 import ./rule { Revision }
-import ./series { Refusal, Series, is_held, is_without }
+import ./series { Refusal, Series, is_held, is_left, is_without }
 import ./store
 
 pub type Mode = browsing | moving(from: Day) | editing(Editor) | exporting(export.Request)
@@ -77,7 +77,7 @@ pub fn App.begin_move(edit self) {
 pub fn App.move_to_cursor(edit self, from: Day) {
   claim before store.save(_, before, after) {
     before is some(was) and every day: Day {
-      is_held(after, day) == (day == old @cursor or (day != from and is_held(was, day)))
+      is_held(after, day) == (day == old @cursor or is_left(was, from, day))
     }
   }
 
@@ -88,14 +88,20 @@ pub fn App.move_to_cursor(edit self, from: Day) {
 
 pub fn App.cancel_meeting(edit self) {
   claim before store.save(_, before, after) {
-    before is some(was) and every day: Day {
-      is_held(after, day) == (day != old @cursor and is_held(was, day))
-    }
+    before is some(was) and every day: Day { is_held(after, day) == is_left(was, old @cursor, day) }
   }
 
   var series = copy @series()
   series.cancel(@cursor) catch refusal { return @warn(refusal.message) }
-  _ = @apply(series, "Cancelled, and saved.")
+  message = if not @series().extras.has(@cursor) {
+    "Cancelled, and saved."
+  } else if series.has_meeting_on(@cursor) {
+    "The extra meeting is removed, but that day still has its regular one."
+  } else {
+    "Removed, and saved."
+  }
+
+  _ = @apply(series, message)
 }
 
 const restored_message = "Restored, and saved."

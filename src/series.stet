@@ -48,6 +48,17 @@ pub spec fn is_held_as_planned(series: Series, day: Day) -> Bool {
   is_planned(series.schedule, day) and not series.vacated.has(day)
 }
 
+// An edit can put a regular meeting on an extra one's day. That's listed once, and still has the
+// regular meeting after the extra one is moved or removed.
+pub spec fn is_shared(series: Series, day: Day) -> Bool {
+  series.extras.has(day) and is_regular(series, day)
+}
+
+// Whether `day` still has a meeting once one is taken off `taken`.
+pub spec fn is_left(series: Series, taken: Day, day: Day) -> Bool {
+  if day == taken { is_shared(series, day) } else { is_held(series, day) }
+}
+
 pub proof fn only_a_move_or_an_extra_meets_when_closed(series: Series, day: Day) {
   claim if is_held(series, day) and series.schedule.rule_on(day).is_closed(day) {
     series.moved.has(day) or series.extras.has(day)
@@ -226,9 +237,7 @@ pub fn Series.add_extra(edit self, day: Day) {
 
 pub fn Series.cancel(edit self, day: Day) {
   claim succeeds == is_held(old self, day)
-  claim every other: Day {
-    is_held(self, other) == (other != day and is_held(old self, other))
-  }
+  claim every other: Day { is_held(self, other) == is_left(old self, day, other) }
 
   claim identical(@schedule, old @schedule) and @title == old @title
   claim if fails { identical(self, old self) }
@@ -240,9 +249,23 @@ pub fn Series.cancel(edit self, day: Day) {
         and @vacated.has(other) == (old @vacated).has(other))
   }
 
-  claim @vacated.has(day) == ((old @vacated).has(day) or is_planned(@schedule, day))
+  // An extra meeting leaves no trace, and no other is lost.
+  claim every other: Day {
+    @extras.has(other) == (other != day and (old @extras).has(other))
+  }
+
+  claim if (old @extras).has(day) {
+    identical(self, Series { ..old self, extras: @extras })
+  } else {
+    @vacated.has(day) == ((old @vacated).has(day) or is_planned(@schedule, day))
+  }
 
   if not @has_meeting_on(day) { fail Refusal.no_meeting }
+  if @extras.has(day) {
+    _ = @extras.swap_remove(day)
+    return
+  }
+
   _ = @moved.swap_remove(day)
   if @schedule.has_meeting_on(day) { @vacated.add(day) }
 }
@@ -252,16 +275,26 @@ pub fn Series.move(edit self, from: Day, to: Day) {
   claim if fails { identical(self, old self) }
   claim if succeeds {
     every day: Day {
-      is_held(self, day) == (day == to or (day != from and is_held(old self, day)))
+      is_held(self, day) == (day == to or is_left(old self, from, day))
     }
   }
 
   claim identical(@schedule, old @schedule) and @title == old @title
 
-  // However often it's moved, it keeps its original day, until it's back there in the pattern.
+  // An extra meeting is simply one on the new day, and no other is lost.
+  spec was_extra = (old @extras).has(from)
+  claim if was_extra { identical(self, Series { ..old self, extras: @extras }) }
+  claim if succeeds {
+    every day: Day {
+      @extras.has(day) == if day == to { was_extra } else { day != from and (old @extras).has(day) }
+    }
+  }
+
+  // However often any other is moved, it keeps its original day, until it's back there in the
+  // pattern.
   spec origin = (old @moved).get(from) else from
   spec is_back = to == origin and is_planned(old @schedule, to)
-  claim if succeeds {
+  claim if succeeds and not was_extra {
     @moved.get(to) == if is_back { none } else { origin }
   }
 
@@ -270,7 +303,7 @@ pub fn Series.move(edit self, from: Day, to: Day) {
     other == from or other == to or @moved.get(other) == (old @moved).get(other)
   }
 
-  claim if succeeds {
+  claim if succeeds and not was_extra {
     every day: Day {
       @vacated.has(day)
         == (((old @vacated).has(day) and not (is_back and day == to))
@@ -281,8 +314,11 @@ pub fn Series.move(edit self, from: Day, to: Day) {
   if not @has_meeting_on(from) { fail Refusal.no_meeting }
   if @has_meeting_on(to) { fail Refusal.day_taken }
   planned = @moved.get(from) else from
+  is_extra = @extras.has(from)
   @cancel(from)
-  if to == planned and @schedule.has_meeting_on(to) {
+  if is_extra {
+    @extras.add(to)
+  } else if to == planned and @schedule.has_meeting_on(to) {
     _ = @vacated.swap_remove(to)
   } else {
     @moved[to] = planned
@@ -294,6 +330,7 @@ pub fn Series.restore(edit self, day: Day) {
   claim succeeds == ((old self).exception_on(day) is some(found) and can_restore(old self, found))
   claim if fails { identical(self, old self) }
   claim identical(@schedule, old @schedule) and @title == old @title
+  claim identical(@extras, old @extras)
   claim if succeeds and (old self).exception_on(day) is some(restored) {
     is_without(self, old self, restored)
   }
@@ -315,14 +352,20 @@ pub fn Series.restore(edit self, day: Day) {
     if held != exception.planned and @moved.has(exception.planned) { fail Refusal.origin_taken }
   }
 
+  if @extras.has(exception.planned) {
+    fail if day == exception.planned { Refusal.day_taken } else { Refusal.origin_taken }
+  }
+
   @forget(exception)
 }
 
-// A moved meeting needs its original day to be in the pattern, and free.
+// A moved meeting needs its original day to be in the pattern, and free. No meeting goes back to
+// an extra one's day.
 pub spec fn can_restore(series: Series, exception: Exception) -> Bool {
-  exception.held is none
-    or (is_planned(series.schedule, exception.planned)
-      and (exception.held == exception.planned or not series.moved.has(exception.planned)))
+  not series.extras.has(exception.planned)
+    and (exception.held is none
+      or (is_planned(series.schedule, exception.planned)
+        and (exception.held == exception.planned or not series.moved.has(exception.planned))))
 }
 
 // Whether `after` has the exceptions of `before`, apart from this one.

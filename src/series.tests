@@ -67,15 +67,59 @@ test "an extra meeting goes on any free day, and doesn't count towards the endin
   expect series.move(january(12), january(16)) fails :day_taken
 }
 
-// The first number picks one of the meetings.
-type Step = move(u8, Near) | cancel(u8)
+test "an extra meeting leaves no trace when it's moved or removed" {
+  var series = four_tuesdays()
+  series.add_extra(january(16))
+  series.move(january(16), january(18))
+  expect series == Series { ..four_tuesdays(), extras: Set.of([january(18)]) }
+  expect series.restore(january(each(16, 18))) fails :nothing_to_restore
+  series.cancel(january(18))
+  expect series == four_tuesdays()
+}
 
-test "moves and cancellations agree with a plain list" (sample: SampleRule, steps: List<Step>) {
+test "a regular meeting that shares its day stays when the extra one is moved or removed" {
+  var series = Series { ..four_tuesdays(), extras: Set.of([january(12)]) }
+  expect all_dates(series) == "5 Jan, 12 Jan, 19 Jan, 26 Jan"
+  if each(true, false) {
+    series.move(january(12), january(13))
+    series.cancel(january(13))
+  } else {
+    series.cancel(january(12))
+  }
+
+  expect series == four_tuesdays()
+}
+
+test "an extra meeting on a day that was vacated keeps that exception, and stops its restoring" {
+  var series = four_tuesdays()
+  series.move(january(12), january(14))
+  series.cancel(january(19))
+  before = copy series
+  for day in [january(12), january(19)] { series.add_extra(day) }
+  expect series.restore(january(each(12, 19))) fails :day_taken
+  expect series.restore(january(14)) fails :origin_taken
+
+  for day in [january(12), january(19)] { series.cancel(day) }
+  expect series == before
+}
+
+// The first number picks one of the meetings.
+type Step = move(u8, Near) | cancel(u8) | add(Near)
+
+test "moves, cancellations and extras agree with a plain list" (
+  sample: SampleRule,
+  steps: List<Step>,
+) {
   var series = Series { title: "", schedule: Schedule.new(sample.rule()) }
   var expected = model.expected_dates(sample.rule())
   for step in steps.first_items(12) {
-    if expected.is_empty() { break }
+    if expected.is_empty() and step is not :add(_) { continue }
     match step {
+      :add(day) if expected.has(near(day)) => expect series.add_extra(near(day)) fails :day_taken
+      :add(day) => {
+        series.add_extra(near(day))
+        expected.push(near(day))
+      }
       :cancel(pick) => series.cancel(expected.remove(pick % expected.size))
       :move(pick, to) if expected.has(near(to)) => {
         expect series.move(expected[pick % expected.size], near(to)) fails :day_taken
