@@ -1,5 +1,5 @@
 // A change to a series' rules, which isn't finished until the user has been asked about each
-// exception that no longer fits.
+// exception or extra meeting that no longer fits.
 import ./breaks { is_in_break, is_stopped_since, keeps_break, paused_rule }
 import ./closures { is_closed }
 import ./days { Day }
@@ -11,12 +11,15 @@ import ./series { Exception, Series, has_exception, is_held, is_held_as_planned,
 // How far from an exception to look for a meeting of the new pattern that it could apply to.
 const days_to_search = 31
 
+// An extra meeting is no part of the pattern, so it's in question only if its day is newly closed.
+pub type Question = misfit(Exception) | closed_extra(Day)
+
 pub type Change {
   pub readonly original: Series,
   pub readonly from: Day,
-  // The series as it will be if every exception that's still in question is kept.
+  // The series as it will be if everything that's still in question is kept.
   pub readonly draft: Series,
-  pub readonly questions: List<Exception>,
+  pub readonly questions: List<Question>,
 }
   // Whatever is answered, the meetings before `from` stay as they were.
   claim every day: Day {
@@ -28,9 +31,15 @@ pub type Change {
       or not (is_stranded(day, @original.schedule, @draft.schedule)
         and is_planned(@draft.schedule, day))
   }
-  // Each question is about one of the draft's exceptions, and no answer makes another one stale.
+  // Each question is about something in the draft, and no answer makes another one stale.
   claim every question in @questions {
-    has_exception(@draft, question) and is_misfit(question, @original, @draft)
+    match question {
+      :misfit(exception) =>
+        has_exception(@draft, exception) and is_misfit(exception, @original, @draft)
+      :closed_extra(day) => day >= @from
+        and @draft.extras.has(day)
+        and is_newly_closed(day, @original.schedule, @draft.schedule)
+    }
   }
   claim @questions.all_distinct(question => question)
 
@@ -54,6 +63,7 @@ pub fn Change.new(take original: Series, from: Day, revision: Revision) -> Chang
   claim identical(result.original, original) and result.from == from
   claim identical(result.draft.moved, original.moved)
     and identical(result.draft.vacated, original.vacated)
+    and identical(result.draft.extras, original.extras)
 
   claim result.draft.title == original.title
   claim every day: Day {
@@ -109,7 +119,7 @@ pub fn Change.new(take original: Series, from: Day, revision: Revision) -> Chang
   // A moved meeting whose place has left the pattern is put to the user.
   claim every held, planned in original.moved {
     if is_planned(original.schedule, planned) and not is_planned(result.draft.schedule, planned) {
-      result.questions.has(Exception { planned, held })
+      result.questions.has(:misfit(Exception { planned, held }))
     }
   }
 
@@ -118,14 +128,14 @@ pub fn Change.new(take original: Series, from: Day, revision: Revision) -> Chang
     if has_exception(original, Exception { planned, held: none })
         and is_planned(original.schedule, planned)
         and not is_planned(result.draft.schedule, planned) {
-      result.questions.has(Exception { planned, held: none })
+      result.questions.has(:misfit(Exception { planned, held: none }))
     }
   }
 
   // So is a meeting that was moved to a day that the pattern now takes.
   claim every held, planned in original.moved {
     if not is_held_as_planned(original, held) and is_held_as_planned(result.draft, held) {
-      result.questions.has(Exception { planned, held })
+      result.questions.has(:misfit(Exception { planned, held }))
     }
   }
 
@@ -133,7 +143,7 @@ pub fn Change.new(take original: Series, from: Day, revision: Revision) -> Chang
   // closed day.
   claim every held, planned in original.moved {
     if is_stranded(held, original.schedule, result.draft.schedule) {
-      result.questions.has(Exception { planned, held })
+      result.questions.has(:misfit(Exception { planned, held }))
     }
   }
 
@@ -141,23 +151,29 @@ pub fn Change.new(take original: Series, from: Day, revision: Revision) -> Chang
   claim every exception: Exception {
     if has_exception(original, exception)
         and is_newly_closed(exception.planned, original.schedule, result.draft.schedule) {
-      result.questions.has(exception)
+      result.questions.has(:misfit(exception))
     }
   }
 
-  // A meeting is on a closed day only if it was moved there, and then it's asked about unless that
-  // day was closed already.
+  // A meeting is on a closed day only if it's extra or was moved there, and then it's asked about
+  // unless that day was closed already.
   claim every day: Day {
     if is_held(result.draft, day) and is_closed(result.draft.schedule.rule_on(day).closures, day) {
-      original.moved.get(day) is some(planned)
-        and (is_closed(original.schedule.rule_on(day).closures, day)
-          or result.questions.has(Exception { planned, held: day }))
+      was_closed = is_closed(original.schedule.rule_on(day).closures, day)
+      (original.extras.has(day) and (was_closed or result.questions.has(:closed_extra(day))))
+        or (original.moved.get(day) is some(planned)
+          and (was_closed or result.questions.has(:misfit(Exception { planned, held: day }))))
     }
   }
 
-  // Nothing else is asked about, so an exception that was kept doesn't come up again.
+  // Nothing else is asked about, so what was kept doesn't come up again.
   claim every question in result.questions {
-    has_exception(original, question) and stops_fitting(question, original, result.draft)
+    match question {
+      :misfit(exception) =>
+        has_exception(original, exception) and stops_fitting(exception, original, result.draft)
+      :closed_extra(day) =>
+        original.extras.has(day) and is_newly_closed(day, original.schedule, result.draft.schedule)
+    }
   }
 
   applied = original.schedule.with_own_ending(from, revision)
@@ -174,9 +190,25 @@ pub fn Change.new(take original: Series, from: Day, revision: Revision) -> Chang
   }
 
   draft = Series { ..original, schedule }
-  questions = misfits(original, draft)
-  prove if questions.first() is some(question) { stops_fitting(question, original, draft) }
+  questions = questions_about(original, draft)
   Change { original, from, draft, questions }
+}
+
+fn questions_about(before: Series, after: Series) -> List<Question> {
+  claim every question: Question {
+    result.has(question) == match question {
+      :misfit(exception) =>
+        has_exception(before, exception) and stops_fitting(exception, before, after)
+      :closed_extra(day) =>
+        before.extras.has(day) and is_newly_closed(day, before.schedule, after.schedule)
+    }
+  }
+
+  claim result.all_distinct(question => question)
+
+  closed = before.extras.keys().filter(day => newly_closes(day, before.schedule, after.schedule))
+  misfits(before, after).map(exception => Question.misfit(exception))
+    + closed.sorted().map(day => Question.closed_extra(day))
 }
 
 pub spec fn is_stranded(day: Day, before: Schedule, after: Schedule) -> Bool {
@@ -363,12 +395,14 @@ pub fn Change.keeps_place(self, exception: Exception) -> Bool {
   @draft.schedule.has_meeting_on(exception.planned)
 }
 
-// Whether the pattern has a meeting near this exception on this day, with no exception of its own.
+// Whether the pattern has a meeting near this exception on this day, with no exception of its own
+// and no extra meeting beside it.
 pub spec fn can_stand_in(change: Change, exception: Exception, day: Day) -> Bool {
   day >= change.from
     and -31 <= day - exception.planned <= 31
     and is_held_as_planned(change.draft, day)
     and not change.draft.moved.has(day)
+    and not change.draft.extras.has(day)
 }
 
 // Returns the new pattern's nearest meeting that has no exception yet, or the later of two that are
@@ -390,7 +424,11 @@ pub fn Change.substitute(self, exception: Exception) -> Day? {
   first = max(exception.planned - days_to_search, @from)
   last = min(exception.planned + days_to_search, days.last_day)
   @draft.schedule.planned(first, last)
-    .filter(day => not @draft.vacated.has(day) and not @draft.moved.has(day))
+    .filter(
+      day => not @draft.vacated.has(day)
+        and not @draft.moved.has(day)
+        and not @draft.extras.has(day)
+    )
     .min_by(day => ((day - exception.planned).abs(), -day))
 }
 
@@ -413,25 +451,28 @@ pub spec fn is_transferred(
 pub fn Change.answer(edit self, answer: Answer) {
   require not @questions.is_empty()
   claim identical(@original, old @original) and @from == old @from
+
+  spec question = (old @questions)[0]
   claim @questions == (old @questions)[1..]
     or (answer is not :keep and identical(self, old self))
     or (answer is :drop
-      and @questions.last() is some(added)
-      and added.held == (old @questions)[0].planned
-      and @questions == (old @questions)[1..] + [added])
+      and question is :misfit(asked)
+      and @questions.last() is some(:misfit(added))
+      and added.held == asked.planned
+      and @questions == (old @questions)[1..] + [Question.misfit(added)])
 
   claim identical(@draft.schedule, old @draft.schedule) and @draft.title == old @draft.title
-
-  spec asked = (old @questions)[0]
-  spec is_dropped = answer is :drop and (old self).can_drop(asked)
   claim if answer is :keep { identical(@draft, old @draft) }
-  claim if is_dropped {
-    is_without(@draft, old @draft, asked) and not @questions.has(asked)
+  claim if answer is :drop and question is :misfit(asked) {
+    if (old self).can_drop(asked) {
+      is_without(@draft, old @draft, asked) and not @questions.has(question)
+    } else {
+      identical(self, old self)
+    }
   }
 
-  claim if answer is :drop and not is_dropped { identical(self, old self) }
   claim if answer is :transfer {
-    if (old self).substitute(asked) is some(substitute) {
+    if question is :misfit(asked) and (old self).substitute(asked) is some(substitute) {
       @questions == (old @questions)[1..] and is_transferred(@draft, old @draft, asked, substitute)
     } else {
       identical(self, old self)
@@ -439,49 +480,64 @@ pub fn Change.answer(edit self, answer: Answer) {
   }
 
   // In dates, a drop leaves the day that was moved to empty, unless the pattern has a meeting
-  // there.
-  claim if is_dropped and asked.held is some(held) {
-    is_held(@draft, held) == is_held_as_planned(old @draft, held)
+  // there or there's an extra one.
+  claim if answer is :drop
+      and question is :misfit(asked)
+      and (old self).can_drop(asked)
+      and asked.held is some(held) {
+    is_held(@draft, held) == (is_held_as_planned(old @draft, held) or @draft.extras.has(held))
   }
 
   // A transfer takes away the substitute, and changes no other date.
-  claim if answer is :transfer {
+  claim if answer is :transfer and question is :misfit(asked) {
     every day: Day {
       is_held(@draft, day) == (is_held(old @draft, day) and day != (old self).substitute(asked))
     }
   }
 
-  // No answer brings two meetings together on one day without a question.
+  // No answer brings a moved meeting and another together on one day without a question.
   claim every held, planned in @draft.moved {
     if is_held_as_planned(@draft, held) and not is_held_as_planned(old @draft, held) {
-      @questions.has(Exception { planned, held })
+      @questions.has(:misfit(Exception { planned, held }))
     }
   }
 
-  // The only way to lose a moved meeting is to be asked about it and to say so.
+  // The only way to lose a moved or an extra meeting is to be asked about it and to say so.
   claim every held, _ in old @draft.moved {
-    @draft.moved.has(held) or (answer is :drop and (old @questions)[0].held == held)
+    @draft.moved.has(held)
+      or (answer is :drop and question is :misfit(asked) and asked.held == held)
+  }
+
+  claim every day: Day {
+    @draft.extras.has(day)
+      == ((old @draft).extras.has(day) and not (answer is :drop and question == :closed_extra(day)))
   }
 
   // An answer leaves the other exceptions alone.
   claim every day in old @draft.vacated {
-    @draft.vacated.has(day) or (answer is not :keep and (old @questions)[0].planned == day)
+    @draft.vacated.has(day)
+      or (answer is not :keep and question is :misfit(asked) and asked.planned == day)
   }
 
-  exception = @questions[0]
-  match answer {
-    :keep => {}
-    :drop => {
+  claim if question is :closed_extra(_) {
+    identical(@draft, Series { ..old @draft, extras: @draft.extras })
+  }
+
+  match (answer, @questions[0]) {
+    (:keep, _) => {}
+    (:drop, :closed_extra(day)) => _ = @draft.extras.swap_remove(day)
+    (:drop, :misfit(exception)) => {
       if not @can_drop(exception) { return }
       @draft.forget(exception)
 
       // A meeting that goes back to its own day may find that another was moved there.
       if @draft.moved.get(exception.planned) is some(planned)
           and @draft.schedule.has_meeting_on(exception.planned) {
-        @questions.push_unique(Exception { planned, held: exception.planned })
+        @questions.push_unique(:misfit(Exception { planned, held: exception.planned }))
       }
     }
-    :transfer => {
+    (:transfer, :closed_extra(_)) => return
+    (:transfer, :misfit(exception)) => {
       planned = @substitute(exception) else return
       @draft.forget(exception)
       @draft.add(Exception { planned, held: exception.held })

@@ -14,6 +14,12 @@ fn to_thursdays(series: Series, from: Day = days.first_day) -> Change {
   Change.new(series, from, Revision { pattern: weekly(:thursday) })
 }
 
+// Returns the exception that's asked about next.
+fn Change.asked(self) -> Exception {
+  :misfit(exception) = @questions[0] else panic("it's about an extra meeting")
+  exception
+}
+
 fn dates_after(take change: Change, answer: Answer) -> Text {
   expect change.questions.size == 1 and change.finished() is none
   change.answer(answer)
@@ -49,7 +55,7 @@ test "a kept move isn't asked about again, and rejoins the pattern if that comes
 test "a move onto a day that the new pattern also takes is put to the user" {
   pattern = Pattern { start: january(1), repeat: :weekly([:tuesday, :thursday]) }
   change = Change.new(with_move(12, 14), days.first_day, Revision { pattern })
-  expect change.substitute(change.questions[0]) is none
+  expect change.substitute(change.asked()) is none
   expect dates_after(change, :keep) == "5 Jan, 7 Jan, 14 Jan"
   expect dates_after(change, :drop) == "5 Jan, 7 Jan, 12 Jan, 14 Jan"
 }
@@ -61,7 +67,7 @@ test "a drop that puts a meeting back on a day that another moved to asks about 
   pattern = Pattern { start: january(1), repeat: :weekly([:tuesday, :wednesday]) }
   var change = Change.new(series, days.first_day, Revision { pattern, ending: :after(4) })
   change.answer(:drop)
-  expect change.questions == [Exception { planned: january(5), held: january(12) }]
+  expect change.questions == [:misfit(Exception { planned: january(5), held: january(12) })]
   expect dates_after(change, :keep) == "6 Jan, 12 Jan, 13 Jan"
   expect dates_after(change, :drop) == "5 Jan, 6 Jan, 12 Jan, 13 Jan"
 }
@@ -74,7 +80,7 @@ test "an earlier ending puts a moved meeting to the user" {
 test "a move is asked about once, with every reason that the edit gave it" {
   revision = Revision { ending: :on(january(20)), added_holidays: [:once(january(27))] }
   change = Change.new(with_move(26, 27), days.first_day, revision)
-  expect change.reasons(change.questions[0])
+  expect change.reasons(change.asked())
     == [:left_pattern, :past_end(january(27)), :holiday(january(27))]
   expect dates_after(change, :transfer) == "5 Jan, 12 Jan, 27 Jan"
 }
@@ -83,7 +89,7 @@ test "a move that was kept is asked about again only for a new reason, and only 
   var kept = Change.new(with_move(26, 27), days.first_day, Revision { ending: :on(january(20)) })
   kept.answer(:keep)
   change = Change.new(kept.draft, days.first_day, Revision { added_holidays: [:once(january(27))] })
-  expect change.questions.map(question => change.reasons(question)) == [[:holiday(january(27))]]
+  expect change.questions.size == 1 and change.reasons(change.asked()) == [:holiday(january(27))]
 }
 
 fn closing(series: Series, first: Int, last: Int, from: Day = days.first_day) -> Change {
@@ -95,7 +101,7 @@ test "closing an exception's original day is asked about, even if it had left th
   cancelled.cancel(january(12))
   kept.answer(:keep)
   change = closing(each(cancelled, kept.draft), 12, 12)
-  expect change.questions.map(question => change.reasons(question)) == [[:closed(january(12))]]
+  expect change.questions.size == 1 and change.reasons(change.asked()) == [:closed(january(12))]
 }
 
 test "a move into a closure from before the edit's date can only be kept" {
@@ -116,7 +122,7 @@ test "a pattern of working days avoids holidays, whatever its hidden choice abou
   var series = Series { title: "", schedule: Schedule.new(rule) }
   series.move(january(29), january(20))
   change = Change.new(series, days.first_day, Revision { added_holidays: [:once(january(20))] })
-  expect change.questions.map(question => change.reasons(question)) == [[:holiday(january(20))]]
+  expect change.questions.size == 1 and change.reasons(change.asked()) == [:holiday(january(20))]
 }
 
 test "a meeting that was moved across the date of the change stays as it is" {
@@ -135,7 +141,7 @@ test "a drop that would alter the earlier meetings leaves the question open" {
 
 test "a transfer never reaches an earlier meeting" {
   change = Change.new(with_move(19, 20), january(19), Revision { ending: :after(2) })
-  expect change.substitute(change.questions[0]) is none
+  expect change.substitute(change.asked()) is none
 }
 
 test "a transfer with no substitute leaves the question open" {
@@ -150,14 +156,64 @@ test "of two meetings that are equally near, the later is the substitute" {
   expect dates_after(change, :transfer) == "4 Jan, 6 Jan, 11 Jan, 15 Jan"
 }
 
-data Round { moves: List<(u8, Near)>, from: Near, change: SampleRevision, answers: [Answer; 3] }
+fn with_extra(day: Int, take series: Series = four_tuesdays()) -> Series {
+  series.add_extra(january(day))
+  series
+}
 
-test "through any changes, earlier meetings stay and only a drop loses a moved one" (
+test "newly closing an extra meeting's day asks, once" {
+  var change = closing(with_extra(16), 15, 17)
+  change.answer(:transfer)
+  expect change.questions == [:closed_extra(january(16))]
+  expect dates_after(change, :keep) == "5 Jan, 12 Jan, 16 Jan, 19 Jan, 26 Jan"
+  expect dates_after(change, :drop) == "5 Jan, 12 Jan, 19 Jan, 26 Jan"
+
+  change.answer(:keep)
+  expect closing(change.draft, 14, 16).questions.is_empty()
+  expect closing(with_extra(16), 15, 17, from: january(17)).questions.is_empty()
+}
+
+test "no start, ending or holiday affects an extra meeting, or asks about it" {
+  revision = each(
+    Revision { pattern: Pattern { ..weekly(:tuesday), start: january(20) } },
+    Revision { ending: :on(january(10)) },
+    Revision { ending: :after(1) },
+    Revision { added_holidays: [:once(january(16))] },
+  )
+  change = Change.new(with_extra(16), each(days.first_day, january(8)), revision)
+  expect change.finished()?.has_meeting_on(january(16)) == true
+}
+
+test "an extra meeting outlasts a pattern that takes its day" {
+  thursdays = to_thursdays(with_extra(14)).finished() else panic("nothing is asked")
+  expect all_dates(thursdays) == "7 Jan, 14 Jan, 21 Jan, 28 Jan"
+  back = Change.new(thursdays, days.first_day, Revision { pattern: weekly(:tuesday) })
+  expect back.finished() == with_extra(14)
+}
+
+test "a transfer passes over an extra meeting's day" {
+  change = to_thursdays(with_extra(14, with_move(12, 13)))
+  expect dates_after(change, :transfer) == "13 Jan, 14 Jan, 21 Jan, 28 Jan"
+}
+
+data Round {
+  extras: List<Near>,
+  moves: List<(u8, Near)>,
+  from: Near,
+  change: SampleRevision,
+  answers: [Answer; 3],
+}
+
+test "through any changes, earlier meetings stay and only a drop loses a moved or extra one" (
   sample: SampleRule,
   rounds: List<Round>,
 ) {
   var series = Series { title: "", schedule: Schedule.new(sample.rule()) }
   for round in rounds.first_items(3) {
+    for day in round.extras.first_items(3) {
+      if not series.has_meeting_on(near(day)) { series.add_extra(near(day)) }
+    }
+
     for (pick, to) in round.moves.first_items(5) {
       dates = series.dates(days.first_day, last_near)
       if dates.is_empty() or dates.has(near(to)) { continue }
@@ -170,17 +226,28 @@ test "through any changes, earlier meetings stay and only a drop loses a moved o
     expect split.map(it => it.dates(days.first_day, last_near)) == before
 
     var change = Change.new(series, from, round.change.revision()), kept = series.moved.keys()
+    var extras = series.extras.keys()
     while change.questions.first() is some(question) {
       var answer = round.answers[change.questions.size % 3]
-      if answer is :transfer and change.substitute(question) is none { answer = :keep }
-      if answer is :drop and not change.can_drop(question) { answer = :keep }
-      if answer is :drop { kept.retain(day => day != question.held) }
+      match question {
+        :misfit(exception) => {
+          if answer is :transfer and change.substitute(exception) is none { answer = :keep }
+          if answer is :drop and not change.can_drop(exception) { answer = :keep }
+          if answer is :drop { kept.retain(day => day != exception.held) }
+        }
+        :closed_extra(closed) => {
+          if answer is :transfer { answer = :keep }
+          if answer is :drop { extras.retain(day => day != closed) }
+        }
+      }
+
       change.answer(answer)
     }
 
     series = change.finished() else panic("every question was answered")
     expect series.dates(days.first_day, from - 1) == before.filter(day => day < from)
-    expect kept.all(day => series.has_meeting_on(day))
+    expect (kept + extras).all(day => series.has_meeting_on(day))
+    expect series.extras == Set.of(extras)
   }
 }
 

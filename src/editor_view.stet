@@ -243,10 +243,12 @@ fn cautions(change: Change) -> List<Text> {
     sentences.push("This replaces the other pattern that begins on {days.text(day)}.")
   }
 
-  if not change.questions.is_empty() {
-    meetings =
-      change.questions.size.with_noun("moved or cancelled meeting", "moved or cancelled meetings")
-    sentences.push("You'll be asked about {meetings} that won't fit.")
+  extras = change.questions.count(question => question is :closed_extra(_))
+  asked = [(change.questions.size - extras, "moved or cancelled"), (extras, "extra")]
+    .filter(((count, _)) => count > 0)
+    .map(((count, kind)) => count.with_noun("{kind} meeting", "{kind} meetings"))
+  if not asked.is_empty() {
+    sentences.push("You'll be asked about {asked.join(" and ")} that won't fit.")
   }
 
   crossed = crossings.find(change)

@@ -7,6 +7,7 @@ import ./days { Day }
 import ./editor_view
 import ./english
 import ./overview
+import ./series { Exception }
 
 // This runs several times for each key, so it changes the state only inside a handler.
 pub fn show(edit app: App) {
@@ -52,8 +53,6 @@ fn question_dialog(edit app: App, change: Change) {
     }
   }
 
-  exception = change.questions[0]
-  is_clash = change.is_clash(exception)
   left = if change.questions.size > 1 {
     " ({change.questions.size - 1} more after this)"
   } else {
@@ -61,37 +60,57 @@ fn question_dialog(edit app: App, change: Change) {
   }
 
   ui.dialog("question", "This no longer fits{left}", width: :fixed(66), gap: 1, () => {
-    ui.text(english.exception_text(exception), style: Style { bold: true })
-    ui.text(
-      change.reasons(exception).map(reason => reason_text(reason, exception.planned)).join("\n")
-    )
+    match change.questions[0] {
+      :misfit(exception) => ask_about_exception(edit app, change, exception)
+      :closed_extra(day) => ask_about_extra(edit app, day)
+    }
 
-    ui.column(() => {
-      (keep, drop) = if is_clash {
-        ("Keep the move, and hold one meeting that day", "Drop the move")
-      } else if exception.held is none {
-        ("Keep the cancellation, in case that day comes back", "Drop the cancellation")
-      } else if change.keeps_place(exception) {
-        ("Keep the move", "Drop the move, and meet on the original day")
+    if ui.is_pressed(:escape) { app.abandon_review() }
+  })
+}
+
+const escape_option = "Esc  Go back, and change nothing"
+
+fn ask_about_exception(edit app: App, change: Change, exception: Exception) {
+  ui.text(english.exception_text(exception), style: Style { bold: true })
+  ui.text(
+    change.reasons(exception).map(reason => reason_text(reason, exception.planned)).join("\n")
+  )
+
+  (keep, drop) = if change.is_clash(exception) {
+    ("Keep the move, and hold one meeting that day", "Drop the move")
+  } else if exception.held is none {
+    ("Keep the cancellation, in case that day comes back", "Drop the cancellation")
+  } else if change.keeps_place(exception) {
+    ("Keep the move", "Drop the move, and meet on the original day")
+  } else {
+    ("Keep it, as a moved meeting", "Drop the meeting")
+  }
+
+  ui.column(() => {
+    if option('k', keep) { app.answer(:keep) }
+    if change.substitute(exception) is some(day) {
+      action = if exception.held is none {
+        "Transfer it: cancel"
       } else {
-        ("Keep it, as an extra meeting", "Drop the meeting")
+        "Transfer it: hold it in place of"
       }
 
-      if option('k', keep) { app.answer(:keep) }
-      if change.substitute(exception) is some(day) {
-        action = if exception.held is none {
-          "Transfer it: cancel"
-        } else {
-          "Transfer it: hold it in place of"
-        }
+      if option('t', "{action} {days.full_text(day)}") { app.answer(:transfer) }
+    }
 
-        if option('t', "{action} {days.full_text(day)}") { app.answer(:transfer) }
-      }
+    if change.can_drop(exception) and option('d', drop) { app.answer(:drop) }
+    ui.label(escape_option)
+  })
+}
 
-      if change.can_drop(exception) and option('d', drop) { app.answer(:drop) }
-      ui.label("Esc  Go back, and change nothing")
-      if ui.is_pressed(:escape) { app.abandon_review() }
-    })
+fn ask_about_extra(edit app: App, day: Day) {
+  ui.text("There's an extra meeting on {days.full_text(day)}.", style: Style { bold: true })
+  ui.text(reason_text(:closed(day), day))
+  ui.column(() => {
+    if option('k', "Keep the meeting") { app.answer(:keep) }
+    if option('d', "Drop the meeting") { app.answer(:drop) }
+    ui.label(escape_option)
   })
 }
 

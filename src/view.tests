@@ -514,3 +514,26 @@ test "h removes a dated holiday, and says so if that day also comes every year" 
   expect screen.contains("Saved, but that holiday also comes every year.")
   expect user.app.series().schedule.last_rule().holidays == [:easter(-2)]
 }
+
+test "a closure asks about an extra meeting, and saves nothing until it has an answer" {
+  store.save("club.json", none, Series { ..wednesdays(), extras: Set.of([on("10 Jul 2027")]) })
+  var user = User.new()
+  form = user.press("g7 Jul 2027\rce{up}{summer}")
+  expect unwrapped(form)
+    .contains("1 moved or cancelled meeting and 1 extra meeting that won't fit.")
+  expect user.press("\r").contains("1 more after this")
+  screen = user.press("k\rt")
+  expect screen.contains("There's an extra meeting on Sat 10 Jul 2027.")
+  expect screen.contains("Sat 10 Jul 2027 is closed.") and not screen.contains("Transfer")
+
+  (key, dates) = each(("k", "30 Jun, 10 Jul"), ("d", "30 Jun"), (escape, "30 Jun, 10 Jul, 14 Jul"))
+  _ = user.press(key)
+  expect user.app.review is none and saved_between("30 Jun 2027", "14 Jul 2027") == dates
+}
+
+test "a move that's kept after an edit is still a move" {
+  var user = secretary()
+  expect user.press("m{right}\re{down}{to_thursdays}\r").contains("Keep it, as a moved meeting")
+  screen = user.press("k")
+  expect screen.contains("12x13>14*") and screen.contains("Moved from Tue 12 Jan 2027")
+}
