@@ -1,6 +1,7 @@
 // The state of the interface, and what the user can do to it.
 import io
 import ./change { Answer, Change }
+import ./closures { is_closed }
 import ./days { Day }
 import ./editor { Editor }
 import ./export
@@ -10,7 +11,12 @@ import ./rule { Revision }
 import ./series { Refusal, Series, is_held, is_left, is_without }
 import ./store
 
-pub type Mode = browsing | moving(from: Day) | editing(Editor) | exporting(export.Request)
+pub type Mode =
+  | browsing
+  | moving(from: Day)
+  | confirming_extra(closed: Day)
+  | editing(Editor)
+  | exporting(export.Request)
 
 pub data Notice { text: Text, is_error: Bool = false }
 
@@ -46,7 +52,7 @@ fn nearest_meeting(series: Series, day: Day) -> Day {
 pub fn App.series(self) -> read Series { @saved else panic("a series has been saved") }
 
 pub fn App.has_dialog(self) -> Bool {
-  @sought_date is not none or @review is not none or @mode is :exporting(_)
+  @sought_date is not none or @review is not none or @mode is :confirming_extra(_) | :exporting(_)
 }
 
 // The cursor stays where it is at either end of the calendar.
@@ -67,6 +73,30 @@ pub fn App.go_to_previous_meeting(edit self) {
 pub fn App.go_to(edit self, typed: Str) {
   @cursor = days.parse(typed) else return @warn(form.date_advice)
   @sought_date = none
+}
+
+// On a closed day this asks first, and it's called again if the user says to keep the meeting.
+pub fn App.add_extra(edit self) {
+  spec was = old @series()
+  spec day = old @cursor
+  spec may_add = not is_closed(was.schedule.rule_on(day).closures, day)
+    or (old @mode is :confirming_extra(asked) and asked == day)
+  claim (store.save called) == (not is_held(was, day) and may_add)
+  claim before store.save(_, _, after) {
+    identical(after, Series { ..was, extras: after.extras }) and every other: Day {
+      after.extras.has(other) == (other == day or was.extras.has(other))
+    }
+  }
+
+  var series = copy @series()
+  series.add_extra(@cursor) catch refusal { return @warn(refusal.message) }
+  is_confirmed = @mode is :confirming_extra(closed) and closed == @cursor
+  if series.schedule.rule_on(@cursor).is_closed(@cursor) and not is_confirmed {
+    @mode = :confirming_extra(@cursor)
+    return
+  }
+
+  _ = @apply(series, "Added, and saved.")
 }
 
 pub fn App.begin_move(edit self) {

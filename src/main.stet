@@ -25,6 +25,7 @@ claim never uses store.save except [App.save]
 
 claim never uses App.save except [
   App.submit,
+  App.add_extra,
   App.move_to_cursor,
   App.cancel_meeting,
   App.restore_meeting,

@@ -11,8 +11,8 @@ const side_width = 35
 
 const moving_help = "Arrows, PgUp/PgDn  t today  g go to  Enter move it here  Esc leave it"
 const browsing_help = """
-  Arrows, PgUp/PgDn  n/p next/previous meeting  t today  g go to  u undo  q quit
-  m move  c cancel  r restore  h holiday  e edit all  f edit from here  x export
+  Arrows, PgUp/PgDn  n/p next/prev  t today  g go to  x export  u undo  q quit
+  a extra  m move  c cancel  r restore  h holiday  e edit all  f edit from here
   """
 
 pub fn show(edit app: App) {
@@ -51,7 +51,14 @@ fn side_panels(series: Series, cursor: Day) {
     coming = series.coming(cursor, rows)
     if coming.is_empty() { ui.label("None in sight.", style: ui.theme().muted) }
     for day in coming {
-      remark = if series.moved.has(day) { "  moved" } else { "" }
+      remark = if series.extras.has(day) {
+        "  extra"
+      } else if series.moved.has(day) {
+        "  moved"
+      } else {
+        ""
+      }
+
       ui.label("{days.full_text(day)}{remark}")
     }
   }))
@@ -86,6 +93,7 @@ fn cursor_keys(edit app: App) {
 }
 
 fn browsing_keys(edit app: App) {
+  if is_typed('a') { app.add_extra() }
   if is_typed('m') { app.begin_move() }
   if is_typed('c') { app.cancel_meeting() }
   if is_typed('r') { app.restore_meeting() }

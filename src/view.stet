@@ -17,11 +17,12 @@ pub fn show(edit app: App) {
   })
 
   match app.mode {
-    :browsing | :moving(_) | :exporting(_) => overview.show(edit app)
+    :browsing | :moving(_) | :confirming_extra(_) | :exporting(_) => overview.show(edit app)
     :editing(_) => form(edit app)
   }
 
   if app.review is some(change) { question_dialog(edit app, change) }
+  if app.mode is :confirming_extra(day) { closed_day_dialog(edit app, day) }
   if app.notice is some(notice) {
     style = if notice.is_error { ui.theme().error } else { Style { color: :green } }
     ui.column(padding: (1, 0), () => ui.text(notice.text, style: style))
@@ -111,6 +112,20 @@ fn ask_about_extra(edit app: App, day: Day) {
     if option('k', "Keep the meeting") { app.answer(:keep) }
     if option('d', "Drop the meeting") { app.answer(:drop) }
     ui.label(escape_option)
+  })
+}
+
+fn closed_day_dialog(edit app: App, day: Day) {
+  claim before App.add_extra(_) { last option('k', _) returned true }
+
+  ui.dialog("closed day", "Add an extra meeting?", gap: 1, () => {
+    ui.text(reason_text(:closed(day), day), style: Style { bold: true })
+    ui.column(() => {
+      if option('k', "Keep the meeting, and add it anyway") { app.add_extra() }
+      ui.label(escape_option)
+    })
+
+    if ui.is_pressed(:escape) { app.mode = :browsing }
   })
 }
 

@@ -5,7 +5,7 @@ import ./helpers {
   all_dates, bank_holidays, down, four_tuesdays, january, left, listed, on, right, summer,
   summer_and_winter, tuesdays, up, wednesdays, weekly,
 }
-import ./rule { Revision }
+import ./rule { Ending, Revision }
 import ./schedule { Schedule }
 import ./series { Series }
 import ./store
@@ -375,7 +375,7 @@ test "while a question is open, no other key changes the series or the answer" {
     ("{left}h", "5 Jan, 13 Jan, 19 Jan, 26 Jan, 2 Feb"),
     ("e{down}{to_thursdays}\r", "7 Jan, 13 Jan, 14 Jan, 21 Jan, 28 Jan"),
   )
-  expect user.press("m{right}\r{keys}ucrhefx {down}{right}m{right}\r").contains("no longer fits")
+  expect user.press("m{right}\r{keys}uacrhefx {down}{right}am{right}\r").contains("no longer fits")
   expect saved_dates() == "5 Jan, 13 Jan, 19 Jan, 26 Jan"
   _ = user.press("k")
   expect saved_dates() == dates
@@ -406,6 +406,7 @@ const gestures: List<Text> = [
   "\x1b[6~",
   "n",
   "p",
+  "a",
   "m",
   "c",
   "r",
@@ -418,6 +419,7 @@ const gestures: List<Text> = [
   "k",
   "t",
   "d",
+  "{right}a",
   "m{right}\r",
   "f{to_thursdays}\r",
   "e{down}{down}{right}\r",
@@ -536,4 +538,116 @@ test "a move that's kept after an edit is still a move" {
   expect user.press("m{right}\re{down}{to_thursdays}\r").contains("Keep it, as a moved meeting")
   screen = user.press("k")
   expect screen.contains("12x13>14*") and screen.contains("Moved from Tue 12 Jan 2027")
+}
+
+// Opens Club, which is every Wednesday from 6 January 2027.
+fn club(ending: Ending = :never_ends) -> User {
+  store.save("club.json", none, Series { ..wednesdays(ending), title: "Club" })
+  User.new()
+}
+
+const add_16_january = "g16 Jan 2027\ra"
+
+fn saved_january() -> Text? { saved_between("1 Jan 2027", "31 Jan 2027") }
+
+// Returns the rows of dates.
+fn User.export_january(edit self) -> List<Text> {
+  expect @press("x{down}\x1531 Jan 2027\r").contains("Exported")
+  Fs.files["dates.csv"].utf8_lossy().lines()[1..].map(row => copy row)
+}
+
+test "a adds an extra meeting, which is the same when the file is opened again" {
+  var user = club()
+  expect user.press(add_16_january).contains("Added, and saved.")
+  if each(false, true) { user = User.new() }
+
+  screen = user.press("g13 Jan 2027\rn")
+  expect user.app.cursor == january(16) and screen.contains("13*14 15 16*17")
+  expect screen.contains("Sat 16 Jan 2027: a meeting. Extra meeting.")
+  expect screen.contains("Sat 16 Jan 2027  extra")
+  expect user.press("np").contains("Extra meeting")
+  expect user.export_january() == [
+    "2027-01-06,Wednesday,Club,",
+    "2027-01-13,Wednesday,Club,",
+    "2027-01-16,Saturday,Club,Extra meeting",
+    "2027-01-20,Wednesday,Club,",
+    "2027-01-27,Wednesday,Club,",
+  ]
+}
+
+test "a on a day that has a meeting says so, and u undoes the one that was added" {
+  var user = club()
+  _ = user.press(add_16_january)
+  before = copy Fs.files["club.json"]
+  expect user.press("g{each(13, 16)} Jan 2027\ra").contains("already a meeting on that day")
+  expect Fs.files["club.json"] == before
+  expect user.press("u").contains("Undone") and saved_january() == "6 Jan, 13 Jan, 20 Jan, 27 Jan"
+}
+
+test "extra meetings may be before the start or after the end, and aren't counted" {
+  var user = club(:after(3))
+  _ = user.press("g4 Jan 2027\ra{add_16_january}g6 Feb 2027\rax")
+  expect saved_dates() == "4 Jan, 6 Jan, 13 Jan, 16 Jan, 20 Jan, 6 Feb"
+  expect user.app.mode is :exporting(request) and request.last_date == "6 Feb 2027"
+}
+
+test "m moves an extra meeting and c removes it, and neither leaves a mark" {
+  var user = club()
+  screen = user.press("{add_16_january}m{right}{right}\r")
+  expect screen.contains("13*14 15 16 17") and screen.contains("18*19 20*")
+  expect user.export_january()[2] == "2027-01-18,Monday,Club,Extra meeting"
+
+  removed = user.press("c")
+  expect removed.contains("Removed, and saved.") and removed.contains("18 19 20*")
+  expect saved_january() == "6 Jan, 13 Jan, 20 Jan, 27 Jan"
+  expect user.press("u").contains("Mon 18 Jan 2027: a meeting. Extra meeting.")
+  expect saved_january() == "6 Jan, 13 Jan, 18 Jan, 20 Jan, 27 Jan"
+}
+
+test "a new pattern or last date keeps an extra meeting, and asks nothing" {
+  var user = club()
+  screen = user.press("{add_16_january}e{down.repeat(4)}{right}{right} {right} \r")
+  expect screen.contains("Saved.") and saved_january() == "7 Jan, 14 Jan, 16 Jan, 21 Jan, 28 Jan"
+  expect user.press("e{to_ends}{right}{down}10 Jan 2027\r").contains("Saved.")
+  expect saved_dates() == "7 Jan, 16 Jan"
+}
+
+test "c says so if an extra meeting's day still has a regular one" {
+  var user = club()
+  expect user.press("{add_16_january}e{down.repeat(4)}{left}{left} \r").contains("Extra meeting")
+  screen = user.press("c")
+  expect screen.contains("still has its regular one") and not screen.contains("Extra meeting")
+  expect screen.contains("13*14 15 16*17")
+}
+
+test "an extra meeting that can't be saved isn't added, and overwrites no other" {
+  var user = club(), other = User.new()
+  Fs.free_bytes = 0
+  screen = user.press(add_16_january)
+  expect screen.contains("Not saved") and screen.contains("13*14 15 16 17")
+
+  Fs.free_bytes = 1 << 20
+  _ = other.press("{right}a")
+  expect user.press("a").contains("the file has changed")
+  _ = user.press("a")
+  expect saved_january() == "6 Jan, 7 Jan, 13 Jan, 16 Jan, 20 Jan, 27 Jan"
+}
+
+test "a on a closed day asks first, and only k adds the meeting" {
+  var user = club()
+  screen = user.press("e{up}{summer}\rg10 Jul 2027\raa\r{right}u")
+  expect screen.contains("Sat 10 Jul 2027 is closed.")
+  expect saved_between("1 Jul 2027", "31 Aug 2027") == ""
+
+  (key, dates) = each(("k", "10 Jul"), (escape, ""))
+  expect not user.press(key).contains("is closed.")
+  expect saved_between("1 Jul 2027", "31 Aug 2027") == dates
+}
+
+test "the help gives every key, on the last two rows" {
+  var user = club()
+  expect user.press("").lines().last_items(2).map(line => copy line.trim()) == [
+    "Arrows, PgUp/PgDn  n/p next/prev  t today  g go to  x export  u undo  q quit",
+    "a extra  m move  c cancel  r restore  h holiday  e edit all  f edit from here",
+  ]
 }
