@@ -167,14 +167,7 @@ pub fn Change.new(take original: Series, from: Day, revision: Revision) -> Chang
   }
 
   // Nothing else is asked about, so what was kept doesn't come up again.
-  claim every question in result.questions {
-    match question {
-      :misfit(exception) =>
-        has_exception(original, exception) and stops_fitting(exception, original, result.draft)
-      :closed_extra(day) =>
-        original.extras.has(day) and is_newly_closed(day, original.schedule, result.draft.schedule)
-    }
-  }
+  claim every question in result.questions { needs_asking(question, original, result.draft) }
 
   applied = original.schedule.with_own_ending(from, revision)
   schedule = if revision.ending is not none {
@@ -191,24 +184,48 @@ pub fn Change.new(take original: Series, from: Day, revision: Revision) -> Chang
 
   draft = Series { ..original, schedule }
   questions = questions_about(original, draft)
+  prove if questions.first() is some(question) { needs_asking(question, original, draft) }
   Change { original, from, draft, questions }
+}
+
+pub spec fn needs_asking(question: Question, before: Series, after: Series) -> Bool {
+  match question {
+    :misfit(exception) =>
+      has_exception(before, exception) and stops_fitting(exception, before, after)
+    :closed_extra(day) =>
+      before.extras.has(day) and is_newly_closed(day, before.schedule, after.schedule)
+  }
 }
 
 fn questions_about(before: Series, after: Series) -> List<Question> {
   claim every question: Question {
-    result.has(question) == match question {
-      :misfit(exception) =>
-        has_exception(before, exception) and stops_fitting(exception, before, after)
-      :closed_extra(day) =>
-        before.extras.has(day) and is_newly_closed(day, before.schedule, after.schedule)
-    }
+    result.has(question) == needs_asking(question, before, after)
   }
 
   claim result.all_distinct(question => question)
 
-  closed = before.extras.keys().filter(day => newly_closes(day, before.schedule, after.schedule))
-  misfits(before, after).map(exception => Question.misfit(exception))
-    + closed.sorted().map(day => Question.closed_extra(day))
+  exceptions = misfits(before, after).map(exception => Question.misfit(exception))
+  extras = closed_extras(before, after).map(day => Question.closed_extra(day))
+  prove every question: Question {
+    exceptions.has(question) == (question is :misfit(_) and needs_asking(question, before, after))
+  }
+
+  prove every question: Question {
+    extras.has(question) == (question is :closed_extra(_) and needs_asking(question, before, after))
+  }
+
+  exceptions + extras
+}
+
+fn closed_extras(before: Series, after: Series) -> List<Day> {
+  claim every day: Day {
+    result.has(day)
+      == (before.extras.has(day) and is_newly_closed(day, before.schedule, after.schedule))
+  }
+
+  claim result.all_distinct(day => day)
+
+  before.extras.keys().filter(day => newly_closes(day, before.schedule, after.schedule)).sorted()
 }
 
 pub spec fn is_stranded(day: Day, before: Schedule, after: Schedule) -> Bool {

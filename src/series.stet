@@ -84,11 +84,10 @@ pub fn Series.dates(self, first: Day, last: Day) -> List<Day> {
 
   claim result.is_sorted() and result.all_distinct(day => day)
 
+  by_hand = Set.of(@moved.keys()).union(@extras)
   var dates = @schedule.planned(first, last)
-  dates.retain(day => not @vacated.has(day) and not @moved.has(day))
-  dates.append(@moved.keys().filter(day => first <= day <= last))
-  dates.retain(day => not @extras.has(day))
-  dates.append(@extras.keys().filter(day => first <= day <= last))
+  dates.retain(day => not @vacated.has(day) and not by_hand.has(day))
+  dates.append(by_hand.keys().filter(day => first <= day <= last))
   dates.sort()
   dates
 }
