@@ -85,6 +85,7 @@ pub fn App.add_extra(edit self) {
   claim before store.save(_, _, after) {
     identical(after, Series { ..was, extras: after.extras }) and every other: Day {
       after.extras.has(other) == (other == day or was.extras.has(other))
+        and is_held(after, other) == (other == day or is_held(was, other))
     }
   }
 
@@ -111,6 +112,13 @@ pub fn App.move_to_cursor(edit self, from: Day) {
     }
   }
 
+  // No extra meeting is lost on the way.
+  claim before store.save(_, before, after) {
+    before is some(was) and every day in was.extras {
+      after.extras.has(if day == from { old @cursor } else { day })
+    }
+  }
+
   var series = copy @series()
   series.move(from, @cursor) catch refusal { return @warn(refusal.message) }
   _ = @apply(series, "Moved, and saved.")
@@ -119,6 +127,11 @@ pub fn App.move_to_cursor(edit self, from: Day) {
 pub fn App.cancel_meeting(edit self) {
   claim before store.save(_, before, after) {
     before is some(was) and every day: Day { is_held(after, day) == is_left(was, old @cursor, day) }
+  }
+
+  // No other day's extra meeting is lost.
+  claim before store.save(_, before, after) {
+    before is some(was) and every day in was.extras { day == old @cursor or after.extras.has(day) }
   }
 
   var series = copy @series()
@@ -143,6 +156,7 @@ pub fn App.restore_meeting(edit self) {
       and was.exception_on(old @cursor) is some(restored)
       and is_without(after, was, restored)
       and identical(after.schedule, was.schedule)
+      and identical(after.extras, was.extras)
       and (message == restored_message) == is_held(after, restored.planned)
   }
 

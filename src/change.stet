@@ -155,6 +155,13 @@ pub fn Change.new(take original: Series, from: Day, revision: Revision) -> Chang
     }
   }
 
+  // So is an extra meeting whose day is newly closed.
+  claim every day in original.extras {
+    if is_newly_closed(day, original.schedule, result.draft.schedule) {
+      result.questions.has(:closed_extra(day))
+    }
+  }
+
   // A meeting is on a closed day only if it's extra or was moved there, and then it's asked about
   // unless that day was closed already.
   claim every day: Day {

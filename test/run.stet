@@ -1,6 +1,7 @@
 // Types into the built program, PROGRAM, on a terminal of its own. It makes the longest series that
 // the calendar allows, moves a meeting and exports every date. Then it does so with the English
-// bank holidays and two closures, and last with the whole year closed.
+// bank holidays and two closures, then with an extra meeting too, and last with the whole year
+// closed.
 import exec
 import io
 import net
@@ -60,6 +61,8 @@ fn main() {
   lists = "e\x1b[A\x1b[A\x1b[A{bank_holidays}\t\t1 Jul to 31 Aug, 20 Dec to 5 Jan\r"
   press(terminal, edit screen, lists, "Sat 1 Jan 0000 is closed.")
   press(terminal, edit screen, "dx\r\r", "Exported 2,822,425 dates")
+  press(terminal, edit screen, "a", "Add an extra meeting?")
+  press(terminal, edit screen, "kx\r\r", "Exported 2,822,426 dates")
   press(terminal, edit screen, "e\x1b[A, 1 Jan to 31 Dec\rn", "There's no later meeting.")
   terminal.add("q".bytes)
 
