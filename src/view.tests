@@ -651,3 +651,10 @@ test "the help gives every key, on the last two rows" {
     "a extra  m move  c cancel  r restore  h holiday  e edit all  f edit from here",
   ]
 }
+
+test "f at the very start leaves an earlier extra meeting alone, even if it closes that day" {
+  var user = club()
+  expect user.press("g4 Jan 2027\ranf").contains("From Wed 6 Jan 2027 onward")
+  expect user.press("{up}1 Jan to 20 Jan\r").contains("Saved.")
+  expect saved_january() == "4 Jan, 27 Jan"
+}
