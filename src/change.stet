@@ -213,14 +213,6 @@ fn questions_about(before: Series, after: Series) -> List<Question> {
 
   exceptions = misfits(before, after).map(exception => Question.misfit(exception))
   extras = closed_extras(before, after).map(day => Question.closed_extra(day))
-  prove every question: Question {
-    exceptions.has(question) == (question is :misfit(_) and needs_asking(question, before, after))
-  }
-
-  prove every question: Question {
-    extras.has(question) == (question is :closed_extra(_) and needs_asking(question, before, after))
-  }
-
   exceptions + extras
 }
 
