@@ -1,11 +1,7 @@
 # Notes
 
 ## Open questions
-- **May `a` put an extra meeting on a closed day without asking?** Here it may not, since rule 9
-  forbids it. So on a closed day `a` asks first, and saves only if I keep the meeting.
-- **What if an edit puts a regular meeting on an extra meeting's day?** Here nothing is asked, and
-  the day is listed once, as the extra meeting. Both are remembered, and the regular one counts as
-  usual. `m` and `c` take just the extra one, and leave the regular one there.
+None.
 
 ## Rules that must always hold
 1. Changing the series from a date onward never adds, moves or removes a meeting before that date.
@@ -108,6 +104,10 @@ Exceptions
 Extra meetings
 - An extra meeting is no part of the pattern. It doesn't count towards an ending, and no start,
   ending, break or holiday affects it. An edit asks about it only if it newly closes its day.
+- On a closed day `a` asks first, and saves only if I keep the meeting.
+- If an edit puts a regular meeting on its day, nothing is asked, and the day is listed once, as the
+  extra meeting. Both are remembered, and the regular one counts as usual. `m` and `c` take just the
+  extra one, and leave the regular one there.
 - Moving or removing one leaves no trace of it on the old day.
 - One may go on a day whose meeting was moved away or cancelled. That move or cancellation stays,
   and `r` can't restore it while the extra meeting is there.
