@@ -5,7 +5,7 @@ import ./helpers {
   all_dates, bank_holidays, down, four_tuesdays, january, left, listed, on, right, summer,
   summer_and_winter, tuesdays, up, wednesdays, weekly,
 }
-import ./rule { Ending, Revision }
+import ./rule { Ending, OnHoliday, Revision }
 import ./schedule { Schedule }
 import ./series { Series }
 import ./store
@@ -541,8 +541,8 @@ test "a move that's kept after an edit is still a move" {
 }
 
 // Opens Club, which is every Wednesday from 6 January 2027.
-fn club(ending: Ending = :never_ends) -> User {
-  store.save("club.json", none, Series { ..wednesdays(ending), title: "Club" })
+fn club(ending: Ending = :never_ends, on_holiday: OnHoliday = :skip) -> User {
+  store.save("club.json", none, Series { ..wednesdays(ending, on_holiday), title: "Club" })
   User.new()
 }
 
@@ -657,4 +657,49 @@ test "f at the very start leaves an earlier extra meeting alone, even if it clos
   expect user.press("g4 Jan 2027\ranf").contains("From Wed 6 Jan 2027 onward")
   expect user.press("{up}1 Jan to 20 Jan\r").contains("Saved.")
   expect saved_january() == "4 Jan, 27 Jan"
+}
+
+// Moves 13 January to the 15th, changes to Tuesdays and keeps the move. The cursor is on the 12th.
+fn with_kept_move() -> User {
+  var user = club(on_holiday: :later)
+  _ = user.press("nm{right}{right}\re{down.repeat(4)}{right} {right} \rkg12 Jan 2027\r")
+  expect saved_january() == "12 Jan, 15 Jan, 19 Jan, 26 Jan"
+  user
+}
+
+const shift_question = "The meeting due on Tue 12 Jan 2027 would go to Wed 13 Jan 2027."
+
+test "h asks, once, about a meeting that it shifts to the day of a move" {
+  var user = with_kept_move()
+  before = store.load("club.json")
+  screen = user.press("h")
+  expect screen.contains(shift_question) and screen.contains("was moved to Fri 15 Jan 2027.")
+  expect user.press("t\r").contains(shift_question) and store.load("club.json") == before
+
+  (key, dates) = each(("k", "13 Jan, 15 Jan"), ("d", "15 Jan"))
+  expect user.press(key).contains("Saved.") and saved_january() == "{dates}, 19 Jan, 26 Jan"
+  var later = User.new()
+  expect later.press("g19 Jan 2027\rh").contains("Saved.")
+  expect saved_january() == "{dates}, 20 Jan, 26 Jan"
+}
+
+test "Esc at that question changes nothing, and u undoes the holiday along with its answer" {
+  var user = with_kept_move()
+  before = store.load("club.json")
+  expect not user.press(each("h{escape}", "hku", "hdu")).contains(shift_question)
+  expect store.load("club.json") == before and user.app.saved == before
+}
+
+test "a meeting that's held on a cancelled day leaves the cancellation as it was" {
+  var user = club(on_holiday: :later)
+  screen = user.press("e{down.repeat(4)}{right} \rg13 Jan 2027\rc{left}h")
+  expect screen.contains(shift_question) and screen.contains("was cancelled.")
+  _ = user.press("k")
+  expect saved_between("11 Jan 2027", "17 Jan 2027") == "13 Jan"
+  expect user.export_january()[1]
+    == "2027-01-13,Wednesday,Club,In place of the holiday on Tue 12 Jan 2027"
+
+  expect user.press("h").contains("Saved.")
+  expect saved_between("11 Jan 2027", "17 Jan 2027") == "12 Jan"
+  expect user.press("h").contains(shift_question)
 }
