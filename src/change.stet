@@ -5,7 +5,7 @@ import ./closures { is_closed }
 import ./days { Day }
 import ./holidays { is_holiday }
 import ./rule { Revision, Rule }
-import ./schedule { Schedule, is_planned, overruns }
+import ./schedule { Schedule, Shift, is_planned, is_shifted, overruns }
 import ./series { Exception, Series, has_exception, is_held, is_held_as_planned, is_without }
 
 // How far from an exception to look for a meeting of the new pattern that it could apply to.
@@ -114,6 +114,15 @@ pub fn Change.new(take original: Series, from: Day, revision: Revision) -> Chang
   claim if revision.is_empty() {
     result.questions.is_empty()
       and every day: Day { is_held(result.draft, day) == is_held(original, day) }
+  }
+
+  // No move or cancellation takes away a meeting that's newly shifted to its day.
+  claim every shift: Shift {
+    if shift.day >= from
+        and is_shifted(result.draft.schedule, shift)
+        and not is_shifted(original.schedule, shift) {
+      is_held(result.draft, shift.day)
+    }
   }
 
   // A moved meeting whose place has left the pattern is put to the user.

@@ -367,3 +367,37 @@ test "however a series got its ending, a closure takes away only what's due or h
     expect left.has(day) == (day < near(from) or spared.has(day))
   }
 }
+
+// Lists the meetings that a holiday takes to another day, as the model has them.
+fn expected_shifts(rule: Rule) -> List<Shift> {
+  dates = model.expected_dates(rule)
+  model.placements(rule)
+    .map((due, day) => Shift { due, day })
+    .filter(shift => shift.due != shift.day and dates.has(shift.day))
+}
+
+test "whatever was cancelled, a meeting that's newly shifted is held unless it's dropped" (
+  sample: SampleRule,
+  edits: List<SampleRevision>,
+  is_daily: Bool,
+  is_kept: Bool,
+) {
+  var rule = sample.rule()
+  if is_daily { rule.pattern = Pattern { start: near(0), repeat: :daily } }
+  var series = Series { title: "", schedule: Schedule.new(rule) }
+  for sampled in edits.first_items(3) {
+    for day in series.dates(days.first_day, last_near) { series.cancel(day) }
+    var change = Change.new(series, days.first_day, sampled.revision())
+    (earlier, cancelled) = (expected_shifts(rule), copy series.vacated)
+    rule = rule.revised(sampled.revision())
+    while not change.questions.is_empty() {
+      change.answer(if is_kept or change.questions[0] is :misfit(_) { :keep } else { :drop })
+    }
+
+    series = change.draft
+    arrivals = expected_shifts(rule).filter(shift => not earlier.has(shift)).map(shift => shift.day)
+    expect series.vacated == cancelled
+    expect series.dates(days.first_day, last_near) == model.expected_dates(rule)
+      .filter(day => not cancelled.has(day) or (is_kept and arrivals.has(day)))
+  }
+}

@@ -103,10 +103,27 @@ pub fn Rule.stays_on(self, day: Day) -> Bool {
   @pattern.is_due(@holidays, day) and not @avoids(day) and not @is_closed(day)
 }
 
+// Whether the meeting that's due on a holiday is taken to this day, whatever the start and the
+// ending.
+pub spec fn takes(rule: Rule, holiday: Day, day: Day) -> Bool {
+  is_working_day(rule.holidays, day)
+    and not is_closed(rule.closures, day)
+    and ((rule.on_holiday is :earlier and is_due_beside(rule, day, 1, holiday))
+      or (rule.on_holiday is :later and is_due_beside(rule, day, -1, holiday)))
+}
+
 // Lists every holiday whose meeting is taken to this day.
 pub fn Rule.shifted_to(self, day: Day) -> List<Day> {
+  claim every holiday: Day { result.has(holiday) == takes(self, holiday, day) }
+
   var shifted = List<Day>(), next = @holiday_behind(day)
   while next is some(holiday) {
+    invariant if next is some(nearest) { takes(self, nearest, day) }
+    invariant every other: Day {
+      shifted.has(other)
+        == (takes(self, other, day) and (if next is some(nearest) { is_between(other, day, nearest) }))
+    }
+
     shifted.push(holiday)
     next = @due_holiday_beside(holiday, if holiday > day { 1 } else { -1 })
   }

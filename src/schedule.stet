@@ -8,7 +8,7 @@ part proofs/schedule
 import ./breaks { is_in_break }
 import ./closures { Closure }
 import ./days { Day }
-import ./rule { Ending, Revision, Rule, closures_take_only_their_own, is_due_or_held_in }
+import ./rule { Ending, Revision, Rule, closures_take_only_their_own, is_due_or_held_in, takes }
 
 // A rule governs from this day until the next part begins.
 pub data Part { from: Day, rule: Rule }
@@ -31,6 +31,13 @@ pub spec fn count_before(schedule: Schedule, day: Day) -> Int {
   if day == days.first_day { return 0 }
   count = count_before(schedule, day - 1)
   if schedule.rule_on(day - 1).meets_on(day - 1, count) { count + 1 } else { count }
+}
+
+// A holiday takes the meeting that's due on one day to another.
+pub data Shift { due: Day, day: Day }
+
+pub spec fn is_shifted(schedule: Schedule, shift: Shift) -> Bool {
+  is_planned(schedule, shift.day) and takes(schedule.rule_on(shift.day), shift.due, shift.day)
 }
 
 // Whether any meeting is planned past this ending.
