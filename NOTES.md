@@ -21,6 +21,8 @@ None.
 11. No ending lifts a closure, and a break isn't forgotten because a closure covers it.
 12. Adding an extra meeting adds that one date, and changes no other.
 13. An extra meeting is never lost unless I say so.
+14. My move or cancellation never takes away a meeting that a holiday later shifts to its day,
+    unless I say so.
 
 ## Other rules
 Patterns
@@ -100,6 +102,11 @@ Exceptions
   was moved to that day, I'm asked about that one too.
 - A transfer is offered only to a meeting within 31 days that has no exception of its own, and no
   extra meeting on its day.
+- My answer about a shifted meeting lasts while it's shifted to that day. If it goes elsewhere and
+  comes back, that's a new reason, even if it's the very meeting that I moved or cancelled there.
+- If I hold it there, `c` leaves it out after all, and `m` moves it as the meeting of the day that
+  it was due. Neither touches that day's own move or cancellation, which `r` can't restore while
+  it's held there.
 
 Extra meetings
 - An extra meeting is no part of the pattern. It doesn't count towards an ending, and no start,

@@ -1,18 +1,21 @@
 // A change to a series' rules, which isn't finished until the user has been asked about each
-// exception or extra meeting that no longer fits.
+// exception or extra meeting that no longer fits, and each meeting that's newly shifted to a day
+// whose own was moved or cancelled.
 import ./breaks { is_in_break, is_stopped_since, keeps_break, paused_rule }
 import ./closures { is_closed }
 import ./days { Day }
 import ./holidays { is_holiday }
 import ./rule { Revision, Rule }
 import ./schedule { Schedule, Shift, is_planned, is_shifted, overruns }
-import ./series { Exception, Series, has_exception, is_held, is_held_as_planned, is_without }
+import ./series {
+  Exception, Series, has_exception, is_held, is_held_as_planned, is_spared, is_without,
+}
 
 // How far from an exception to look for a meeting of the new pattern that it could apply to.
 const days_to_search = 31
 
 // An extra meeting is no part of the pattern, so it's in question only if its day is newly closed.
-pub type Question = misfit(Exception) | closed_extra(Day)
+pub type Question = misfit(Exception) | closed_extra(Day) | shifted(Shift)
 
 pub type Change {
   pub readonly original: Series,
@@ -39,6 +42,7 @@ pub type Change {
       :closed_extra(day) => day >= @from
         and @draft.extras.has(day)
         and is_newly_closed(day, @original.schedule, @draft.schedule)
+      :shifted(shift) => shift.day >= @from and is_newly_shifted(shift, @original, @draft)
     }
   }
   claim @questions.all_distinct(question => question)
@@ -51,6 +55,12 @@ pub spec fn is_misfit(exception: Exception, before: Series, after: Series) -> Bo
     or is_newly_closed(exception.planned, before.schedule, after.schedule)
     or (exception.held is some(held)
       and (is_held_as_planned(after, held) or is_stranded(held, before.schedule, after.schedule)))
+}
+
+pub spec fn is_newly_shifted(shift: Shift, before: Series, after: Series) -> Bool {
+  before.vacated.has(shift.day)
+    and is_shifted(after.schedule, shift)
+    and not is_shifted(before.schedule, shift)
 }
 
 // Why an exception is asked about.
@@ -116,12 +126,14 @@ pub fn Change.new(take original: Series, from: Day, revision: Revision) -> Chang
       and every day: Day { is_held(result.draft, day) == is_held(original, day) }
   }
 
-  // No move or cancellation takes away a meeting that's newly shifted to its day.
+  // No move or cancellation takes away a meeting that's newly shifted to its day. That's put to
+  // the user.
   claim every shift: Shift {
     if shift.day >= from
         and is_shifted(result.draft.schedule, shift)
         and not is_shifted(original.schedule, shift) {
       is_held(result.draft, shift.day)
+        and (result.questions.has(:shifted(shift)) or not original.vacated.has(shift.day))
     }
   }
 
@@ -183,7 +195,7 @@ pub fn Change.new(take original: Series, from: Day, revision: Revision) -> Chang
   }
 
   // Nothing else is asked about, so what was kept doesn't come up again.
-  claim every question in result.questions { needs_asking(question, original, result.draft) }
+  claim every question in result.questions { needs_asking(question, original, result.draft, from) }
 
   applied = original.schedule.with_own_ending(from, revision)
   schedule = if revision.ending is not none {
@@ -198,31 +210,62 @@ pub fn Change.new(take original: Series, from: Day, revision: Revision) -> Chang
     )
   }
 
-  draft = Series { ..original, schedule }
-  questions = questions_about(original, draft)
-  prove if questions.first() is some(question) { needs_asking(question, original, draft) }
+  draft = rescheduled(original, schedule, from)
+  questions = questions_about(original, draft, from)
+  prove if questions.first() is some(question) { needs_asking(question, original, draft, from) }
   Change { original, from, draft, questions }
 }
 
-pub spec fn needs_asking(question: Question, before: Series, after: Series) -> Bool {
+// A meeting that's newly shifted to a vacated day is spared, until it's dropped or no longer
+// shifted there.
+fn rescheduled(series: Series, take schedule: Schedule, from: Day) -> Series {
+  claim identical(result, Series { ..series, schedule: old schedule, spared: result.spared })
+  claim every shift: Shift {
+    is_now = is_shifted(result.schedule, shift)
+    has_changed = shift.day >= from
+      and series.vacated.has(shift.day)
+      and is_now != is_shifted(series.schedule, shift)
+    result.spared.has(shift) == if has_changed { is_now } else { series.spared.has(shift) }
+  }
+
+  var after = Series { ..series, schedule }
+  (gone, arrived) = (new_shifts(after, series, from), new_shifts(series, after, from))
+  after.spared = series.spared.difference(gone).union(arrived)
+  after
+}
+
+fn new_shifts(before: Series, after: Series, from: Day) -> Set<Shift> {
+  claim every shift: Shift {
+    result.has(shift) == (shift.day >= from and is_newly_shifted(shift, before, after))
+  }
+
+  Set.of(before.vacated.keys().filter(day => day >= from).sorted().flat_map(day => {
+    after.schedule.shifts_to(day).filter(shift => not before.schedule.shifts_to(day).has(shift))
+  }))
+}
+
+pub spec fn needs_asking(question: Question, before: Series, after: Series, from: Day) -> Bool {
   match question {
     :misfit(exception) =>
       has_exception(before, exception) and stops_fitting(exception, before, after)
     :closed_extra(day) =>
       before.extras.has(day) and is_newly_closed(day, before.schedule, after.schedule)
+    :shifted(shift) => shift.day >= from and is_newly_shifted(shift, before, after)
   }
 }
 
-fn questions_about(before: Series, after: Series) -> List<Question> {
+// The shifted meetings come first, while the exception on each one's day is still there.
+fn questions_about(before: Series, after: Series, from: Day) -> List<Question> {
   claim every question: Question {
-    result.has(question) == needs_asking(question, before, after)
+    result.has(question) == needs_asking(question, before, after, from)
   }
 
   claim result.all_distinct(question => question)
 
+  shifts = new_shifts(before, after, from).keys().map(shift => Question.shifted(shift))
   exceptions = misfits(before, after).map(exception => Question.misfit(exception))
   extras = closed_extras(before, after).map(day => Question.closed_extra(day))
-  exceptions + extras
+  shifts + exceptions + extras
 }
 
 fn closed_extras(before: Series, after: Series) -> List<Day> {
@@ -505,12 +548,15 @@ pub fn Change.answer(edit self, answer: Answer) {
   }
 
   // In dates, a drop leaves the day that was moved to empty, unless the pattern has a meeting
-  // there or there's an extra one.
+  // there or there's a spared or an extra one.
   claim if answer is :drop
       and question is :misfit(asked)
       and (old self).can_drop(asked)
       and asked.held is some(held) {
-    is_held(@draft, held) == (is_held_as_planned(old @draft, held) or @draft.extras.has(held))
+    is_held(@draft, held)
+      == (is_held_as_planned(old @draft, held)
+        or is_spared(old @draft, held)
+        or @draft.extras.has(held))
   }
 
   // A transfer takes away the substitute, and changes no other date.
@@ -538,6 +584,20 @@ pub fn Change.answer(edit self, answer: Answer) {
       == ((old @draft).extras.has(day) and not (answer is :drop and question == :closed_extra(day)))
   }
 
+  // So it is with a meeting that was shifted to a vacated day.
+  claim every shift in old @draft.spared {
+    if is_planned(@draft.schedule, shift.day) and (old @draft).vacated.has(shift.day) {
+      is_held(@draft, shift.day) or (answer is :drop and question == :shifted(shift))
+    }
+  }
+
+  claim if question is :shifted(asked) {
+    identical(@draft, Series { ..old @draft, spared: @draft.spared }) and every shift: Shift {
+      @draft.spared.has(shift)
+        == ((old @draft).spared.has(shift) and not (answer is :drop and shift == asked))
+    }
+  }
+
   // An answer leaves the other exceptions alone.
   claim every day in old @draft.vacated {
     @draft.vacated.has(day)
@@ -551,6 +611,7 @@ pub fn Change.answer(edit self, answer: Answer) {
   match (answer, @questions[0]) {
     (:keep, _) => {}
     (:drop, :closed_extra(day)) => _ = @draft.extras.swap_remove(day)
+    (:drop, :shifted(shift)) => _ = @draft.spared.swap_remove(shift)
     (:drop, :misfit(exception)) => {
       if not @can_drop(exception) { return }
       @draft.forget(exception)
@@ -561,7 +622,7 @@ pub fn Change.answer(edit self, answer: Answer) {
         @questions.push_unique(:misfit(Exception { planned, held: exception.planned }))
       }
     }
-    (:transfer, :closed_extra(_)) => return
+    (:transfer, :closed_extra(_) | :shifted(_)) => return
     (:transfer, :misfit(exception)) => {
       planned = @substitute(exception) else return
       @draft.forget(exception)

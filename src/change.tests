@@ -1,4 +1,5 @@
 import ./helpers { all_dates, four_tuesdays, january, tuesdays, weekly }
+import ./holidays { Holiday }
 import ./model { Near, SampleClosure, SampleRevision, SampleRule, last_near, near }
 import ./pattern { Pattern }
 import ./rule { Ending, Rule }
@@ -239,6 +240,7 @@ test "through any changes, earlier meetings stay and only a drop loses a moved o
           if answer is :transfer { answer = :keep }
           if answer is :drop { extras.retain(day => day != closed) }
         }
+        :shifted(_) => if answer is :transfer { answer = :keep }
       }
 
       change.answer(answer)
@@ -366,6 +368,67 @@ test "however a series got its ending, a closure takes away only what's due or h
   for day in series.dates(days.first_day, last_near) {
     expect left.has(day) == (day < near(from) or spared.has(day))
   }
+}
+
+// Meets on 11, 12 and 13 January, but the last is moved to the 15th or else cancelled.
+fn without_13_january(is_moved: Bool) -> Series {
+  pattern = Pattern { start: january(11), repeat: :weekly([:monday, :tuesday, :wednesday]) }
+  rule = Rule { pattern, ending: :on(january(17)), holidays: [], on_holiday: :later }
+  var series = Series { title: "", schedule: Schedule.new(rule) }
+  if is_moved { series.move(january(13), january(15)) } else { series.cancel(january(13)) }
+  series
+}
+
+// Makes a day of January a holiday or an ordinary day again, and gives each question this answer.
+fn toggled(series: Series, day: Int, answer: Answer = :keep) -> Series {
+  holiday = Holiday.once(january(day))
+  revision = if series.schedule.last_rule().holidays.has(holiday) {
+    Revision { removed_holidays: [holiday] }
+  } else {
+    Revision { added_holidays: [holiday] }
+  }
+
+  var change = Change.new(series, days.first_day, revision)
+  while not change.questions.is_empty() { change.answer(answer) }
+  change.draft
+}
+
+test "a spared meeting is moved or cancelled apart from its day's own" {
+  is_moved = each(false, true)
+  (before, rest) = (without_13_january(is_moved), if is_moved { ", 15 Jan" } else { "" })
+  var moved = toggled(before, 12), cancelled = toggled(before, 12)
+  moved.move(january(13), january(14))
+  expect all_dates(moved) == "11 Jan, 14 Jan{rest}"
+  var ordinary = toggled(moved, 12)
+  expect all_dates(ordinary) == "11 Jan, 14 Jan{rest}"
+  ordinary.restore(january(14))
+  expect ordinary == before
+
+  cancelled.cancel(january(13))
+  expect cancelled == toggled(before, 12, :drop) and all_dates(cancelled) == "11 Jan{rest}"
+}
+
+test "no meeting is restored to a spared one's day" {
+  var series = toggled(without_13_january(true), 12)
+  expect series.restore(january(15)) fails :origin_taken
+  expect series.restore(january(13)) fails :day_taken
+}
+
+test "of two meetings that are shifted to one day, each has its own answer" {
+  (first, second, dates): (Answer, Answer, Text) =
+    each((:keep, :drop, "11 Jan, 13 Jan"), (:drop, :keep, "11 Jan"))
+  both = toggled(toggled(without_13_january(false), 12, first), 11, second)
+  expect all_dates(both) == "13 Jan" and all_dates(toggled(both, 11)) == dates
+}
+
+test "a shifted meeting is asked about before the move on its day, which may then be dropped" {
+  revision = Revision { added_holidays: [:once(january(12)), :once(january(15))] }
+  var change = Change.new(without_13_january(true), days.first_day, revision)
+  expect change.questions[0] == :shifted(Shift { due: january(12), day: january(13) })
+  change.answer(:keep)
+  expect dates_after(change, :keep) == "11 Jan, 13 Jan, 15 Jan"
+  change.answer(:drop)
+  expect all_dates(change.draft) == "11 Jan, 13 Jan" and change.draft.spared.is_empty()
 }
 
 // Lists the meetings that a holiday takes to another day, as the model has them.

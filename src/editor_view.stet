@@ -244,11 +244,13 @@ fn cautions(change: Change) -> List<Text> {
   }
 
   extras = change.questions.count(question => question is :closed_extra(_))
-  asked = [(change.questions.size - extras, "moved or cancelled"), (extras, "extra")]
+  shifted = change.questions.count(question => question is :shifted(_))
+  misfits = change.questions.size - extras - shifted
+  asked = [(shifted, "shifted"), (misfits, "moved or cancelled"), (extras, "extra")]
     .filter(((count, _)) => count > 0)
     .map(((count, kind)) => count.with_noun("{kind} meeting", "{kind} meetings"))
   if not asked.is_empty() {
-    sentences.push("You'll be asked about {asked.join(" and ")} that won't fit.")
+    sentences.push("You'll be asked about {english.list_text(asked)} that won't fit.")
   }
 
   crossed = crossings.find(change)

@@ -135,8 +135,9 @@ pub fn meeting_note(series: Series, day: Day) -> Text {
   if series.extras.has(day) { return "Extra meeting" }
   if series.moved.get(day) is some(planned) { return "Moved from {days.full_text(planned)}" }
   rule = series.schedule.rule_on(day)
-  if rule.pattern.is_due(rule.holidays, day) { return "" }
-  holiday = rule.holiday_behind(day) else return ""
+  spared = series.spared_on(day)
+  if spared is none and rule.pattern.is_due(rule.holidays, day) { return "" }
+  holiday = spared else rule.holiday_behind(day) else return ""
   "In place of the holiday on {days.full_text(holiday)}"
 }
 
@@ -177,7 +178,7 @@ fn positions_text(positions: Positions) -> Text {
 }
 
 // Such as "a, b and c".
-fn list_text(words: [Text]) -> Text {
+pub fn list_text(words: [Text]) -> Text {
   require words.size > 0
 
   last = words.size - 1

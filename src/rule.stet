@@ -121,7 +121,8 @@ pub fn Rule.shifted_to(self, day: Day) -> List<Day> {
     invariant if next is some(nearest) { takes(self, nearest, day) }
     invariant every other: Day {
       shifted.has(other)
-        == (takes(self, other, day) and (if next is some(nearest) { is_between(other, day, nearest) }))
+        == (takes(self, other, day)
+          and (if next is some(nearest) { is_between(other, day, nearest) }))
     }
 
     shifted.push(holiday)

@@ -128,6 +128,17 @@ pub fn Schedule.has_meeting_on(self, day: Day) -> Bool {
   @planned(day, day).has(day)
 }
 
+// Lists the meetings that a holiday puts on this day.
+pub fn Schedule.shifts_to(self, day: Day) -> List<Shift> {
+  claim every shift: Shift {
+    result.has(shift) == (shift.day == day and is_shifted(self, shift))
+  }
+
+  holidays = @rule_on(day).shifted_to(day)
+  if holidays.is_empty() or not @has_meeting_on(day) { return [] }
+  holidays.map(due => Shift { due, day })
+}
+
 // No meeting is planned before this day.
 pub fn Schedule.earliest_start(self) -> Day {
   claim every part in @parts { result <= part.rule.pattern.start }

@@ -1,7 +1,7 @@
 // A series of meetings: what its rules plan, and the exceptions and extra meetings that were made
 // by hand.
 import ./days { Day }
-import ./schedule { Schedule, is_planned }
+import ./schedule { Schedule, Shift, is_planned }
 
 const days_in_first_search = 31
 const search_growth = 8
@@ -19,6 +19,9 @@ pub data Series {
   moved: Map<Day, Day> = Map(),
   // The days whose planned meeting was moved away or cancelled.
   vacated: Set<Day> = Set(),
+  // The meetings that a holiday later shifted to a vacated day, and that are held there all the
+  // same.
+  spared: Set<Shift> = Set(),
   // The days of the one-off meetings, which are no part of the pattern.
   extras: Set<Day> = Set(),
 }
@@ -41,7 +44,11 @@ pub spec fn is_held(series: Series, day: Day) -> Bool {
 
 // Whether one of the pattern's meetings is held on this day, wherever it was planned.
 pub spec fn is_regular(series: Series, day: Day) -> Bool {
-  series.moved.has(day) or is_held_as_planned(series, day)
+  series.moved.has(day) or is_held_as_planned(series, day) or is_spared(series, day)
+}
+
+pub spec fn is_spared(series: Series, day: Day) -> Bool {
+  is_planned(series.schedule, day) and any shift in series.spared { shift.day == day }
 }
 
 pub spec fn is_held_as_planned(series: Series, day: Day) -> Bool {
@@ -86,7 +93,7 @@ pub fn Series.dates(self, first: Day, last: Day) -> List<Day> {
 
   by_hand = Set.of(@moved.keys()).union(@extras)
   var dates = @schedule.planned(first, last)
-  dates.retain(day => not @vacated.has(day) and not by_hand.has(day))
+  dates.retain(day => not @is_off(day) and not by_hand.has(day))
   dates.append(by_hand.keys().filter(day => first <= day <= last))
   dates.sort()
   dates
@@ -95,7 +102,17 @@ pub fn Series.dates(self, first: Day, last: Day) -> List<Day> {
 pub fn Series.has_meeting_on(self, day: Day) -> Bool {
   claim result == is_held(self, day)
 
-  @extras.has(day) or @moved.has(day) or (@schedule.has_meeting_on(day) and not @vacated.has(day))
+  @extras.has(day) or @moved.has(day) or (@schedule.has_meeting_on(day) and not @is_off(day))
+}
+
+// Whether a move or a cancellation takes away all that's planned for this day.
+fn Series.is_off(self, day: Day) -> Bool { @vacated.has(day) and @spared_on(day) is none }
+
+// Returns the day that a meeting was due on, if it's spared on this one.
+pub fn Series.spared_on(self, day: Day) -> Day? {
+  claim (result is not none) == any shift in @spared { shift.day == day }
+
+  @spared.filter(shift => shift.day == day).keys().map(shift => shift.due).min()
 }
 
 // Lists the first `count` meetings from this day on, as far as its `horizon`.
@@ -266,7 +283,7 @@ pub fn Series.cancel(edit self, day: Day) {
   }
 
   _ = @moved.swap_remove(day)
-  if @schedule.has_meeting_on(day) { @vacated.add(day) }
+  if @schedule.has_meeting_on(day) { @vacate(day) }
 }
 
 pub fn Series.move(edit self, from: Day, to: Day) {
@@ -290,8 +307,8 @@ pub fn Series.move(edit self, from: Day, to: Day) {
   }
 
   // However often any other is moved, it keeps its original day, until it's back there in the
-  // pattern.
-  spec origin = (old @moved).get(from) else from
+  // pattern. A spared meeting's is the day that it was due, since its own has an exception already.
+  spec origin = (old @moved).get(from) else (old self).spared_on(from) else from
   spec is_back = to == origin and is_planned(old @schedule, to)
   claim if succeeds and not was_extra {
     @moved.get(to) == if is_back { none } else { origin }
@@ -306,14 +323,15 @@ pub fn Series.move(edit self, from: Day, to: Day) {
     every day: Day {
       @vacated.has(day)
         == (((old @vacated).has(day) and not (is_back and day == to))
-          or (day == from and is_planned(@schedule, day)))
+          or (day == from and is_planned(@schedule, day))
+          or (day == origin and not (old @moved).has(from) and not is_planned(@schedule, day)))
     }
   }
 
   if not @has_meeting_on(from) { fail Refusal.no_meeting }
   if @has_meeting_on(to) { fail Refusal.day_taken }
-  planned = @moved.get(from) else from
-  is_extra = @extras.has(from)
+  planned = @moved.get(from) else @spared_on(from) else from
+  (is_extra, was_moved) = (@extras.has(from), @moved.has(from))
   @cancel(from)
   if is_extra {
     @extras.add(to)
@@ -321,6 +339,9 @@ pub fn Series.move(edit self, from: Day, to: Day) {
     _ = @vacated.swap_remove(to)
   } else {
     @moved[to] = planned
+
+    // A spared meeting stays moved if its holiday is removed.
+    if not was_moved and not @schedule.has_meeting_on(planned) { @vacated.add(planned) }
   }
 }
 
@@ -351,7 +372,7 @@ pub fn Series.restore(edit self, day: Day) {
     if held != exception.planned and @moved.has(exception.planned) { fail Refusal.origin_taken }
   }
 
-  if @extras.has(exception.planned) {
+  if @extras.has(exception.planned) or @spared_on(exception.planned) is not none {
     fail if day == exception.planned { Refusal.day_taken } else { Refusal.origin_taken }
   }
 
@@ -359,9 +380,10 @@ pub fn Series.restore(edit self, day: Day) {
 }
 
 // A moved meeting needs its original day to be in the pattern, and free. No meeting goes back to
-// an extra one's day.
+// the day of an extra or a spared one.
 pub spec fn can_restore(series: Series, exception: Exception) -> Bool {
   not series.extras.has(exception.planned)
+    and not series.spared.any(shift => shift.day == exception.planned)
     and (exception.held is none
       or (is_planned(series.schedule, exception.planned)
         and (exception.held == exception.planned or not series.moved.has(exception.planned))))
@@ -378,9 +400,15 @@ pub spec fn is_without(after: Series, before: Series, exception: Exception) -> B
 pub fn Series.forget(edit self, exception: Exception) {
   if exception.held is some(held) { _ = @moved.swap_remove(held) }
   _ = @vacated.swap_remove(exception.planned)
+  @spared.retain(shift => shift.day != exception.planned)
 }
 
 pub fn Series.add(edit self, exception: Exception) {
   if exception.held is some(held) { @moved[held] = exception.planned }
-  @vacated.add(exception.planned)
+  @vacate(exception.planned)
+}
+
+fn Series.vacate(edit self, day: Day) {
+  @vacated.add(day)
+  @spared.retain(shift => shift.day != day)
 }

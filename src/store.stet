@@ -7,7 +7,7 @@ import ./days { Day }
 import ./holidays
 import ./pattern { Interval, Pattern, Repeat }
 import ./rule { Count, OnHoliday, Rule }
-import ./schedule { Part, Schedule }
+import ./schedule { Part, Schedule, Shift }
 import ./series { Series }
 
 // The file has dates where the program has day numbers, so that a person can read it.
@@ -17,6 +17,7 @@ data SavedSeries {
   moved: Map<Date, Date>,
   vacated: List<Date>,
   extras: List<Date> = [],
+  spared: List<SavedShift> = [],
 }
 
 SavedSeries is Json { is_saved = true }
@@ -32,6 +33,8 @@ data SavedPart {
   is_paused: Bool = false,
   closures: Text = "",
 }
+
+data SavedShift { due: Date, day: Date }
 
 type SavedEnding = never_ends | on(Date) | after(Count)
 
@@ -83,6 +86,9 @@ fn encode(series: Series) -> Text {
     ),
     vacated: series.vacated.keys().sorted().map(day => days.date(day)),
     extras: series.extras.keys().sorted().map(day => days.date(day)),
+    spared: series.spared.keys()
+      .sorted_by(shift => (shift.day, shift.due))
+      .map(shift => SavedShift { due: days.date(shift.due), day: days.date(shift.day) }),
   }
 
   json.pretty(json.encode(saved)) + "\n"
@@ -120,6 +126,10 @@ fn decode(contents: [u8]) -> Series {
     ),
     vacated: Set.of(saved.vacated.map(date => date.day_number())),
     extras: Set.of(saved.extras.map(date => date.day_number())),
+    spared: Set.of(saved.spared.map(shift => Shift {
+      due: shift.due.day_number(),
+      day: shift.day.day_number(),
+    })),
   }
 }
 

@@ -7,6 +7,7 @@ import ./days { Day }
 import ./editor_view
 import ./english
 import ./overview
+import ./schedule { Shift }
 import ./series { Exception }
 
 // This runs several times for each key, so it changes the state only inside a handler.
@@ -60,10 +61,11 @@ fn question_dialog(edit app: App, change: Change) {
     ""
   }
 
-  ui.dialog("question", "This no longer fits{left}", width: :fixed(66), gap: 1, () => {
+  ui.dialog("question", "This no longer fits{left}", width: :fixed(68), gap: 1, () => {
     match change.questions[0] {
       :misfit(exception) => ask_about_exception(edit app, change, exception)
       :closed_extra(day) => ask_about_extra(edit app, day)
+      :shifted(shift) => ask_about_shift(edit app, change, shift)
     }
 
     if ui.is_pressed(:escape) { app.abandon_review() }
@@ -111,6 +113,26 @@ fn ask_about_extra(edit app: App, day: Day) {
   ui.column(() => {
     if option('k', "Keep the meeting") { app.answer(:keep) }
     if option('d', "Drop the meeting") { app.answer(:drop) }
+    ui.label(escape_option)
+  })
+}
+
+fn ask_about_shift(edit app: App, change: Change, shift: Shift) {
+  day = days.full_text(shift.day)
+  ui.text("The meeting due on {days.full_text(shift.due)} would go to {day}.", style: Style {
+    bold: true,
+  })
+
+  exception = change.original.exceptions().first_where(it => it.planned == shift.day)
+    else panic("that day was vacated")
+  ui.text("{english.exception_text(exception)} That stays, either way.")
+  if change.draft.moved.has(shift.day) or change.draft.extras.has(shift.day) {
+    ui.text("That day has another meeting, and the two would become one.")
+  }
+
+  ui.column(() => {
+    if option('k', "Keep the meeting, and hold it on {day}") { app.answer(:keep) }
+    if option('d', "Drop the meeting, and leave it out") { app.answer(:drop) }
     ui.label(escape_option)
   })
 }

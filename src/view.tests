@@ -703,3 +703,10 @@ test "a meeting that's held on a cancelled day leaves the cancellation as it was
   expect saved_between("11 Jan 2027", "17 Jan 2027") == "12 Jan"
   expect user.press("h").contains(shift_question)
 }
+
+test "the form says that a shifted meeting will be asked about, and shows it" {
+  var user = with_kept_move()
+  screen = user.press("e{up.repeat(3)}, 12 Jan 2027")
+  expect screen.contains("asked about 1 shifted meeting") and screen.contains("12-13+14 15>")
+  expect user.press("\r").contains(shift_question)
+}
