@@ -710,3 +710,38 @@ test "the form says that a shifted meeting will be asked about, and shows it" {
   expect screen.contains("asked about 1 shifted meeting") and screen.contains("12-13+14 15>")
   expect user.press("\r").contains(shift_question)
 }
+
+// Resumes Club from this day, with no end. Its ending is a date or a count.
+fn resumed(ending: Ending, from: Str) -> User {
+  var user = club(ending)
+  to_never = if ending is :on(_) { left } else { right }
+  expect user.press("g{from}\rf{down.repeat(4)}{to_never}\r").contains("Saved.")
+  user
+}
+
+test "a break is back when an edit that left it nothing to leave out is changed back" {
+  var user = resumed(:after(10), "1 May 2027")
+  _ = user.press("e{down.repeat(3)}\x152\r")
+  expect saved_between("1 Mar 2027", "15 May 2027")
+    == "3 Mar, 17 Mar, 31 Mar, 14 Apr, 28 Apr, 12 May"
+
+  var later = User.new()
+  _ = later.press("e{down.repeat(3)}\x151\r")
+  expect saved_between("1 Mar 2027", "5 May 2027") == "3 Mar, 10 Mar, 5 May"
+}
+
+test "h twice on the one meeting that a break leaves out keeps the break" {
+  var user = resumed(:on(january(13)), "27 Jan 2027")
+  expect user.press("g20 Jan 2027\rhh").contains("Saved.")
+  expect saved_january() == "6 Jan, 13 Jan, 27 Jan"
+}
+
+test "a break is back, and follows its count, once a closure that filled it is removed" {
+  var user = resumed(:after(3), "1 Mar 2027")
+  _ = user.press("e{up}10 Jan 2027 to 20 Feb 2027\r")
+  expect saved_between("1 Jan 2027", "3 Mar 2027") == "6 Jan, 24 Feb, 3 Mar"
+  _ = user.press("e{up}\x15\r")
+  expect saved_between("1 Jan 2027", "3 Mar 2027") == "6 Jan, 13 Jan, 20 Jan, 3 Mar"
+  _ = user.press("e{down.repeat(3)}\x152\r")
+  expect saved_between("1 Jan 2027", "3 Mar 2027") == "6 Jan, 20 Jan, 3 Feb, 3 Mar"
+}
