@@ -1,6 +1,6 @@
 import ./helpers { all_dates, four_tuesdays, january, tuesdays, weekly }
 import ./holidays { Holiday }
-import ./model { Near, SampleClosure, SampleRevision, SampleRule, last_near, near }
+import ./model { Few, Near, SampleClosure, SampleRevision, SampleRule, last_near, near }
 import ./pattern { Pattern }
 import ./rule { Ending, Rule }
 import ./schedule { Schedule }
@@ -344,6 +344,43 @@ test "through any new endings, the dates are the pattern's own outside the break
       :after(count) => copy expected.first_items(Size(count))
     }
   }
+}
+
+test "after any edits that leave the ending alone, the old settings give the old dates" (
+  sample: SampleRule,
+  ended: Near,
+  length: Near,
+  is_counted: Bool,
+  more: Few?,
+  edits: List<(Near?, SampleRevision, Bool)>,
+) {
+  // The break begins after `ended`, and it leaves out a meeting.
+  endless = Rule { ..sample.rule(), ending: :never_ends }
+  all = model.expected_dates(endless)
+  missed = all.first_where(day => day > near(ended)) else return
+  had = all.count(day => day <= near(ended))
+  first: Ending = if is_counted and had > 0 { :after(had) } else { :on(near(ended)) }
+  last = more.map(count => Ending.after(had + count)) else :never_ends
+
+  var series = Series { title: "", schedule: Schedule.new(Rule { ..endless, ending: first }) }
+  series = with_ending(series, Day(missed + 1 + length % 20), last)
+  expected = series.dates(days.first_day, last_near)
+  for (from, change, is_daily) in edits.first_items(3) {
+    series =
+      with_other_edit(series, from.map(day => near(day)) else days.first_day, change, is_daily)
+  }
+
+  rules = series.schedule.parts.map(part => part.rule)
+  back = Revision {
+    pattern: endless.pattern,
+    on_holiday: endless.on_holiday,
+    added_holidays: endless.holidays,
+    removed_holidays: rules.flat_map(rule => rule.holidays),
+    added_closures: endless.closures,
+    removed_closures: rules.flat_map(rule => rule.closures),
+  }
+
+  expect Change.new(series, days.first_day, back).draft.dates(days.first_day, last_near) == expected
 }
 
 test "however a series got its ending, a closure takes away only what's due or held in it" (
