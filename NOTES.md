@@ -23,6 +23,7 @@ None.
 13. An extra meeting is never lost unless I say so.
 14. My move or cancellation never takes away a meeting that a holiday later shifts to its day,
     unless I say so.
+15. An edit that leaves the ending alone never forgets a break.
 
 ## Other rules
 Patterns
@@ -62,8 +63,8 @@ Edits
   belongs to the pattern, and the form warns if a later part's pattern will be replaced. Of the
   holidays and closures, only the entries that were added or removed change.
 - The form shows the last part's ending, and any edit applies that to every part from its date on.
-  But if the series was resumed and its ending hasn't been changed since, the parts keep their own
-  endings and so their break, unless the ending is edited or the series would run past it.
+  But if the series stopped short of that ending and was never resumed, the parts keep their own
+  endings, unless the ending is edited or the series would run past it.
 - From a date onward, the form's start is that date. It's earlier if the date is in a week, month or
   year that the pattern leaves out, or follows a holiday whose meeting is still to be held. A new
   "Every" counts from that start, so a meeting that a holiday brought forward counts in the month
@@ -81,15 +82,14 @@ Edits
   still. `h` always applies to the whole series.
 
 Breaks
-- A gap that leaves out no meeting isn't a break, so a new pattern may meet in it. Nor is the time
-  after an ending, if `f` there only split the series or set an ending that had already passed.
+- A gap that left out no meeting when I resumed isn't a break, so a new pattern may meet in it. Nor
+  is the time after an ending, if `f` there only split the series or set an ending that had passed.
 - Closures are ignored in asking whether a gap leaves out a meeting. So a series that's ended before
   a closure and resumed after it has a break, which stays if the closure is removed.
-- A break that began with a count follows that count until the ending is next changed. From then on
-  every break keeps its days, whatever the pattern becomes.
-- Until then, a break is forgotten if another edit leaves it with no meeting to leave out, or uses
-  up the series' count before it. But any stretch of it whose meetings a closure skips is then kept
-  as a break, by its days.
+- A break that began with a count follows that count, even under a closure, until the ending is
+  changed while the break has days. From then on it keeps those days, whatever the pattern becomes.
+- If a closure keeps that count from running out, `f` is still inside the break on a day that would
+  be in it without the closures.
 
 Exceptions
 - A transfer changes the day that a move is said to be from, even if it's held before the edit's

@@ -1,14 +1,15 @@
 // A break runs from where a series ended to where it was resumed. At first it's just what follows
-// an earlier part's ending. A new ending would replace that one, so the break is paused beforehand.
+// an earlier part's ending. An edit could replace that one, or leave it nothing to leave out, so
+// the break is first put on record in the rules: by its days, or by the count that it began with.
 import ./days { Day }
-import ./rule { Rule }
+import ./rule { Count, Revision, Rule, settings_of }
 import ./schedule { Schedule, count_before, is_planned, same_meetings_give_same_dates }
 
 // What it means for a day to be in a break. A gap that leaves out no meeting isn't one, since
 // that's just a series which was extended from its next meeting.
 pub spec fn is_in_break(schedule: Schedule, day: Day) -> Bool {
   any missed: Day {
-    is_missed(schedule.rule_on(missed), missed)
+    is_missed(schedule, missed)
       and is_stopped_throughout(schedule, min(day, missed), max(day, missed))
   }
 }
@@ -22,32 +23,36 @@ spec fn is_stopped_throughout(schedule: Schedule, first: Day, last: Day) -> Bool
   every day: Day { day < first or day > last or is_stopped(schedule, day) }
 }
 
-// Whether the series is paused on this day, or had ended by it and a later part has an ending
-// that's still to come.
+// Whether this day is in a break that's on record, or the series had ended by it and a later part
+// has an ending that's still to come.
 spec fn is_stopped(schedule: Schedule, day: Day) -> Bool {
   (rule, count) = (schedule.rule_on(day), count_before(schedule, day))
-  if rule.is_paused { return day < schedule.last_change() }
+  if rule.is_on_break(count) { return day < schedule.last_change() }
   rule.ending.has_passed(day, count) and any part in schedule.parts {
     part.from > day and not part.rule.ending.has_passed(part.from, count)
   }
 }
 
-// Whether there'd be a meeting on this day, if the series were neither stopped nor closed. A pause
-// stays a break whatever its pattern becomes.
-spec fn is_missed(rule: Rule, day: Day) -> Bool {
-  rule.is_paused or Rule { ..rule, ending: :never_ends, closures: [] }.meets_on(day, 0)
+// Whether there'd be a meeting on this day, if the series were neither stopped nor closed. A break
+// that's on record stays one whatever its pattern becomes.
+spec fn is_missed(schedule: Schedule, day: Day) -> Bool {
+  rule = schedule.rule_on(day)
+  rule.is_on_break(count_before(schedule, day))
+    or Rule { ..settings_of(rule), ending: :never_ends, closures: [] }.meets_on(day, 0)
 }
 
-// Whether this day of a break is still paused, or under the same ending. It then has no meeting,
-// unless that's a count which an edit has made last longer.
-pub spec fn keeps_break(after: Schedule, before: Schedule, day: Day) -> Bool {
+// Whether `kept` has this day's break on record, with the same days or the same count, and forgets
+// none that was on record. It stops no meeting that the old ending allowed.
+pub spec fn keeps_break(kept: Rule, before: Schedule, day: Day) -> Bool {
   rule = before.rule_on(day)
-  if rule.is_paused {
-    return after.rule_on(day).is_paused and not is_planned(after, day)
+  every count: Int {
+    was_stopped = rule.is_on_break(count) or rule.ending.has_passed(day, count)
+    if is_in_break(before, day) or rule.is_on_break(count) {
+      kept.is_on_break(count) == was_stopped
+    } else {
+      was_stopped or not kept.is_on_break(count)
+    }
   }
-
-  after.rule_on(day).ending == rule.ending
-    and (not is_planned(after, day) or rule.ending is :after(_))
 }
 
 pub data Break { first: Day, resumed: Day }
@@ -73,7 +78,9 @@ pub fn find(schedule: Schedule) -> List<Break> {
 
   var breaks = List<Break>()
   ending = schedule.last_rule().ending
-  if schedule.parts.all(part => part.rule.ending == ending and not part.rule.is_paused) {
+  if schedule.parts.all(
+    part => part.rule.ending == ending and not part.rule.is_paused and part.rule.break_after is none
+  ) {
     return breaks
   }
 
@@ -86,27 +93,22 @@ pub fn find(schedule: Schedule) -> List<Break> {
     invariant every other: Day { other != first - 1 or not is_stopped(schedule, other) }
     invariant every other: Day {
       if first <= other < day {
-        is_stopped(schedule, other)
-          and (missed is not none or not is_missed(schedule.rule_on(other), other))
+        is_stopped(schedule, other) and (missed is not none or not is_missed(schedule, other))
       }
     }
 
-    invariant if missed is some(other) {
-      first <= other < day and is_missed(schedule.rule_on(other), other)
-    }
+    invariant if missed is some(other) { first <= other < day and is_missed(schedule, other) }
 
     invariant every found in breaks { is_whole(schedule, found) }
     invariant every other: Day {
-      if other < first
-          and is_stopped(schedule, other)
-          and is_missed(schedule.rule_on(other), other) {
+      if other < first and is_stopped(schedule, other) and is_missed(schedule, other) {
         breaks.any(found => found.first <= other < found.resumed)
       }
     }
 
     rule = schedule.rule_on(day)
     if stops_on(schedule, day, count) {
-      if missed is none and (rule.is_paused or falls_if_open(rule, day)) { missed = day }
+      if missed is none and (rule.is_on_break(count) or falls_if_open(rule, day)) { missed = day }
       continue
     }
 
@@ -116,38 +118,12 @@ pub fn find(schedule: Schedule) -> List<Break> {
   }
 
   prove every day: Day {
-    if is_stopped(schedule, day) and is_missed(schedule.rule_on(day), day) {
+    if is_stopped(schedule, day) and is_missed(schedule, day) {
       breaks.any(found => found.first <= day < found.resumed)
     }
   }
 
   breaks
-}
-
-// Whether a day from `from` on is in a break that only its part's own ending keeps.
-pub fn has_unpaused(schedule: Schedule, from: Day) -> Bool {
-  claim result or every day: Day {
-    day < from or not is_in_break(schedule, day) or schedule.rule_on(day).is_paused
-  }
-
-  breaks = find(schedule)
-  for at, found in breaks {
-    invariant every day: Day {
-      if day >= from and breaks[..at].any(done => done.first <= day < done.resumed) {
-        schedule.rule_on(day).is_paused
-      }
-    }
-
-    for day in max(found.first, from)..found.resumed {
-      invariant every other: Day {
-        if max(found.first, from) <= other < day { schedule.rule_on(other).is_paused }
-      }
-
-      if not schedule.rule_on(day).is_paused { return true }
-    }
-  }
-
-  false
 }
 
 fn falls_if_open(rule: Rule, day: Day) -> Bool {
@@ -156,7 +132,7 @@ fn falls_if_open(rule: Rule, day: Day) -> Bool {
 
 fn stops_on(schedule: Schedule, day: Day, count: Int) -> Bool {
   rule = schedule.rule_on(day)
-  if rule.is_paused { return day < schedule.last_change() }
+  if rule.is_on_break(count) { return day < schedule.last_change() }
   rule.ending.has_passed(day, count)
     and schedule.parts.any(
       part => part.from > day and not part.rule.ending.has_passed(part.from, count)
@@ -181,22 +157,109 @@ fn first_day_of_note(schedule: Schedule) -> Day {
   first
 }
 
+// Puts every break on record, ready for an edit that leaves the ending alone.
+pub fn remembered(schedule: Schedule) -> Schedule {
+  claim every day: Day {
+    settings_of(result.rule_on(day)) == settings_of(schedule.rule_on(day))
+      and keeps_break(result.rule_on(day), schedule, day)
+  }
+
+  claim every day: Day { is_planned(result, day) == is_planned(schedule, day) }
+
+  var kept = copy schedule
+  breaks = find(schedule)
+  for at in 1..schedule.parts.size {
+    (part, end) = (schedule.parts[at - 1], schedule.parts[at].from)
+    if part.rule.is_paused { continue }
+    if not breaks.any(found => found.first < end and part.from < found.resumed) { continue }
+    match part.rule.ending {
+      :on(last) if last + 1 < end => kept = kept.with_pause(max(part.from, last + 1), end, true)
+      :after(count) if not part.rule.is_on_break(count) => {
+        // Under other settings, the count may run out in an earlier part.
+        kept = kept.with_breaks_after(days.first_day, end, rule => {
+          if rule.ending is :after(own) and own <= count and not rule.is_on_break(count) {
+            count
+          } else {
+            rule.break_after
+          }
+        })
+      }
+      else => {}
+    }
+  }
+
+  proof same_meetings_give_same_dates(schedule, kept, days.last_day)
+  kept
+}
+
 // The rule of this day, once the breaks have been made ready for a new ending from `from` on.
 pub spec fn paused_rule(schedule: Schedule, from: Day, day: Day) -> Rule {
   rule = schedule.rule_on(day)
-  if not is_in_break(schedule, day) { return rule }
-  Rule { ..rule, is_paused: not is_stopped_since(schedule, from, day) }
+  is_settled = day < schedule.last_change()
+    and rule.break_after is some(count)
+    and (has_begun(schedule, count) or (day >= from and covered_count(schedule, from) == count))
+  Rule {
+    ..rule,
+    is_paused: if is_in_break(schedule, day) {
+      not is_stopped_since(schedule, from, day)
+    } else {
+      rule.is_paused
+    },
+    break_after: if is_settled { none } else { rule.break_after },
+  }
+}
+
+// Whether the break that follows this count has any days.
+spec fn has_begun(schedule: Schedule, count: Count) -> Bool {
+  any day: Day {
+    day < schedule.last_change()
+      and schedule.rule_on(day).break_after == count
+      and count_before(schedule, day) >= count
+  }
+}
+
+fn counts_that_ran_out(schedule: Schedule) -> Set<Count> {
+  claim every count: Count { result.has(count) == has_begun(schedule, count) }
+
+  var counts = Set<Count>(), had = 0
+  if schedule.parts.all(part => part.rule.break_after is none) { return counts }
+  for day in schedule.earliest_start()..schedule.last_change() {
+    invariant day > schedule.last_change() or had == count_before(schedule, day)
+
+    rule = schedule.rule_on(day)
+    if rule.break_after is some(count) and had >= count { counts.add(count) }
+    if rule.meets_on(day, had) { had += 1 }
+  }
+
+  counts
+}
+
+// Returns the count of the break that this day is in, or would be in but for the closures.
+fn covered_count(schedule: Schedule, day: Day) -> Count? {
+  count = try schedule.rule_on(day).break_after
+  removed_closures = schedule.parts.flat_map(part => part.rule.closures)
+  open = schedule.revised_from(days.first_day, Revision { removed_closures })
+  if open.planned(days.first_day, day).count(other => other < day) >= count { count } else { none }
 }
 
 // Pauses every break, so that a new ending leaves it empty. One that holds `from` is cut short
-// there.
+// there. One that has no days to pause goes on following its count.
 pub fn paused(schedule: Schedule, from: Day) -> Schedule {
   claim every day: Day { result.rule_on(day) == paused_rule(schedule, from, day) }
   claim every day: Day {
     day >= from or is_planned(result, day) == is_planned(schedule, day)
   }
 
-  var kept = copy schedule
+  (settled, lifted) = (counts_that_ran_out(schedule), covered_count(schedule, from))
+  uncounted = schedule
+    .with_breaks_after(days.first_day, schedule.last_change(), rule => {
+      if rule.break_after is some(count) and settled.has(count) { none } else { rule.break_after }
+    })
+    .with_breaks_after(from, schedule.last_change(), rule => {
+      if rule.break_after == lifted { none } else { rule.break_after }
+    })
+
+  var kept = copy uncounted
   breaks = find(schedule)
   for at, found in breaks {
     invariant every day: Day {
@@ -204,7 +267,7 @@ pub fn paused(schedule: Schedule, from: Day) -> Schedule {
         == if breaks[..at].any(done => done.first <= day < done.resumed) {
           paused_rule(schedule, from, day)
         } else {
-          schedule.rule_on(day)
+          uncounted.rule_on(day)
         }
     }
 
@@ -214,54 +277,4 @@ pub fn paused(schedule: Schedule, from: Day) -> Schedule {
 
   proof same_meetings_give_same_dates(schedule, kept, from)
   kept
-}
-
-// A closure can keep a count from running out before the series resumes, which leaves no trace of
-// the break that began with it. So if an edit from `from` has lost a break, this pauses each
-// stretch of it whose meetings a closure skips.
-pub fn with_covered_paused(before: Schedule, after: Schedule, from: Day) -> Schedule {
-  claim every day: Day { is_planned(result, day) == is_planned(after, day) }
-  claim has_only_empty_days_paused(result, before, after, from)
-  claim after.has_closures() or result == after
-
-  var kept = copy after
-  if not after.has_closures() { return kept }
-  left = find(after)
-  for found in find(before) {
-    if left.any(other => other.first < found.resumed and found.first < other.resumed) { continue }
-    var first: Int = max(found.first, from)
-    ends = after.planned(Day(first), Day(found.resumed - 1)) + [found.resumed]
-    for at, end in ends {
-      invariant first == if at == 0 { max(found.first, from) } else { ends[at - 1] + 1 }
-      invariant has_only_empty_days_paused(kept, before, after, from)
-
-      if any day in first..end { is_skipped_as_closed(after.rule_on(Day(day)), Day(day)) } {
-        kept = kept.with_pause(Day(first), end, true)
-      }
-
-      first = end + 1
-    }
-  }
-
-  proof same_meetings_give_same_dates(after, kept, days.last_day)
-  kept
-}
-
-spec fn has_only_empty_days_paused(
-  kept: Schedule,
-  before: Schedule,
-  after: Schedule,
-  from: Day,
-) -> Bool {
-  every day: Day {
-    kept.rule_on(day) == after.rule_on(day)
-      or (kept.rule_on(day) == Rule { ..after.rule_on(day), is_paused: true }
-        and day >= from
-        and is_in_break(before, day)
-        and not is_planned(after, day))
-  }
-}
-
-fn is_skipped_as_closed(rule: Rule, day: Day) -> Bool {
-  falls_if_open(rule, day) and not rule.falls_on(day)
 }

@@ -5,8 +5,8 @@ import ./breaks { is_in_break, is_stopped_since, keeps_break, paused_rule }
 import ./closures { is_closed }
 import ./days { Day }
 import ./holidays { is_holiday }
-import ./rule { Revision, Rule }
-import ./schedule { Schedule, Shift, is_planned, is_shifted, overruns }
+import ./rule { Revision, Rule, settings_of }
+import ./schedule { Schedule, Shift, is_planned, is_shifted }
 import ./series {
   Exception, Series, has_exception, is_held, is_held_as_planned, is_spared, is_without,
 }
@@ -76,49 +76,7 @@ pub fn Change.new(take original: Series, from: Day, revision: Revision) -> Chang
     and identical(result.draft.extras, original.extras)
 
   claim result.draft.title == original.title
-  claim every day: Day {
-    if day < from or revision.is_empty() {
-      result.draft.schedule.rule_on(day) == rule_to_revise(original.schedule, from, revision, day)
-    }
-  }
-
-  // Anything but a split takes effect from that day on. Where there are closures, a day in a break
-  // may be paused as well.
-  claim if not revision.is_empty() {
-    every day: Day {
-      applied = original.schedule.with_own_ending(from, revision)
-      revised = rule_to_revise(original.schedule, from, revision, day).revised(applied)
-      day < from
-        or result.draft.schedule.rule_on(day) == revised
-        or (result.draft.schedule.rule_on(day) == Rule { ..revised, is_paused: true }
-          and revision.ending is none
-          and is_in_break(original.schedule, day)
-          and original.schedule.revised_from(from, applied).has_closures()
-          and not is_planned(original.schedule.revised_from(from, applied), day))
-    }
-  }
-
-  // A new ending puts no meeting in a break, unless it's set from inside that break.
-  claim if revision.ending is not none {
-    every day: Day {
-      if is_in_break(original.schedule, day) and is_planned(result.draft.schedule, day) {
-        is_stopped_since(original.schedule, from, day)
-      }
-    }
-  }
-
-  // Any other edit keeps a break, unless the series would then run past its ending.
-  claim if revision.ending is none
-      and not overruns(
-        original.schedule.revised_from(from, revision),
-        original.schedule.last_rule().ending,
-      ) {
-    every day: Day {
-      if is_in_break(original.schedule, day) {
-        keeps_break(result.draft.schedule, original.schedule, day)
-      }
-    }
-  }
+  claim identical(result.draft.schedule, edited(original.schedule, from, revision))
 
   // A split leaves exactly the same dates, with nothing to ask.
   claim if revision.is_empty() {
@@ -197,23 +155,66 @@ pub fn Change.new(take original: Series, from: Day, revision: Revision) -> Chang
   // Nothing else is asked about, so what was kept doesn't come up again.
   claim every question in result.questions { needs_asking(question, original, result.draft, from) }
 
-  applied = original.schedule.with_own_ending(from, revision)
-  schedule = if revision.ending is not none {
-    breaks.paused(original.schedule, from).revised_from(from, applied)
-  } else if revision.is_empty() {
-    original.schedule.revised_from(from, applied)
-  } else {
-    breaks.with_covered_paused(
-      original.schedule,
-      original.schedule.revised_from(from, applied),
-      from,
-    )
-  }
-
+  schedule = edited(original.schedule, from, revision)
   draft = rescheduled(original, schedule, from)
   questions = questions_about(original, draft, from)
   prove if questions.first() is some(question) { needs_asking(question, original, draft, from) }
   Change { original, from, draft, questions }
+}
+
+// Revises the schedule from this day on, and keeps its breaks.
+pub fn edited(schedule: Schedule, from: Day, revision: Revision) -> Schedule {
+  claim every day: Day {
+    if day < from or revision.is_empty() {
+      is_planned(result, day) == is_planned(schedule, day)
+        and settings_of(result.rule_on(day)) == settings_of(schedule.rule_on(day))
+    }
+  }
+
+  claim if revision.is_empty() {
+    every day: Day { result.rule_on(day) == schedule.rule_on(day) }
+  }
+
+  // Anything but a split takes effect from that day on, and may bring the series' ending with it.
+  claim if not revision.is_empty() {
+    every day: Day {
+      (settings, revised) =
+        (settings_of(result.rule_on(day)), settings_of(schedule.rule_on(day)).revised(revision))
+      day < from
+        or settings == revised
+        or (revision.ending is none
+          and settings == Rule { ..revised, ending: schedule.last_rule().ending })
+    }
+  }
+
+  // A new ending puts no meeting in a break, unless it's set from inside that break.
+  claim if revision.ending is not none {
+    every day: Day {
+      if is_in_break(schedule, day) and is_planned(result, day) {
+        is_stopped_since(schedule, from, day)
+      }
+    }
+  }
+
+  claim if revision.ending is not none {
+    every day: Day {
+      (rule, ready) = (result.rule_on(day), paused_rule(schedule, from, day))
+      rule.is_paused == ready.is_paused and rule.break_after == ready.break_after
+    }
+  }
+
+  // Any other edit leaves every break on record, even if it has nothing left to leave out.
+  claim if revision.ending is none and not revision.is_empty() {
+    every day: Day { keeps_break(result.rule_on(day), schedule, day) }
+  }
+
+  if revision.is_empty() { return schedule.revised_from(from, revision) }
+  if revision.ending is not none {
+    return breaks.paused(schedule, from).revised_from(from, revision)
+  }
+
+  kept = breaks.remembered(schedule)
+  kept.revised_from(from, kept.with_own_ending(from, revision))
 }
 
 // A meeting that's newly shifted to a vacated day is spared, until it's dropped or no longer
@@ -300,11 +301,6 @@ pub spec fn is_day_off(schedule: Schedule, day: Day) -> Bool {
   is_holiday(rule.holidays, day)
     and (rule.on_holiday is :skip | :earlier | :later
       or rule.pattern.repeat is :monthly(:working_days(_)) | :yearly(_, :working_days(_)))
-}
-
-// Only a new ending pauses a break, or resumes one.
-pub spec fn rule_to_revise(schedule: Schedule, from: Day, revision: Revision, day: Day) -> Rule {
-  if revision.ending is none { schedule.rule_on(day) } else { paused_rule(schedule, from, day) }
 }
 
 // An exception no longer fits if the meeting that it's about has left the pattern or had its day

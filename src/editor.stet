@@ -5,7 +5,7 @@ import ./days { Day, Weekday }
 import ./form { Field, Form, Mistake }
 import ./holidays { Holiday }
 import ./pattern { Position }
-import ./rule { Ending, Revision, Rule }
+import ./rule { Ending, Revision, Rule, settings_of }
 import ./schedule { Schedule }
 import ./series { Series, is_held }
 
@@ -136,7 +136,6 @@ pub fn Editor.change(self) -> Change fails Mistake {
   change = Change.new(Series { ..subject.series, title }, subject.from, revision)
   spec schedule = subject.series.schedule
   spec own = schedule.last_rule().ending
-  spec applied = schedule.with_own_ending(subject.from, revision)
   prove every day: Day {
     day < subject.from
       or has_edits(
@@ -154,7 +153,6 @@ pub fn Editor.change(self) -> Change fails Mistake {
         subject.shown,
         rule,
         own,
-        applied,
       )
     }
   }
@@ -162,22 +160,15 @@ pub fn Editor.change(self) -> Change fails Mistake {
   change
 }
 
-proof fn revising_makes_edits(
-  after: Rule,
-  before: Rule,
-  shown: Rule,
-  typed: Rule,
-  own: Ending,
-  applied: Revision,
-) {
+proof fn revising_makes_edits(after: Rule, before: Rule, shown: Rule, typed: Rule, own: Ending) {
   spec revision = Revision.between(shown, typed)
+  spec revised = settings_of(before).revised(revision)
 
-  require applied == revision
-    or (revision.ending is none and applied == Revision { ..revision, ending: own })
   require if revision.is_empty() {
     after == before
   } else {
-    after == Rule { ..before.revised(applied), is_paused: after.is_paused }
+    settings_of(after) == revised
+      or (revision.ending is none and settings_of(after) == Rule { ..revised, ending: own })
   }
 
   claim has_edits(after, before, shown, typed, own)

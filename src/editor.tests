@@ -289,6 +289,35 @@ test "a new count keeps a break that began on a date" {
   expect all_dates(editor.change().draft) == "5 Jan, 12 Jan, 2 Mar, 9 Mar, 16 Mar"
 }
 
+fn with_interval(series: Series, interval: Int) -> Series {
+  var editor = Editor.of(series, days.first_day)
+  editor.form.interval = "{interval}"
+  editor.change().draft
+}
+
+// Meets weekly from 5 January to 9 March, which is the 10th meeting, and again from 4 May.
+fn with_spring_break() -> Series { ended_twice(:after(10), on("1 May 2027"), :never_ends) }
+
+test "a break that has no days follows its count through a new ending" {
+  ended = with_last_date(with_interval(with_spring_break(), 2), "31 May 2027")
+  expect with_interval(ended, 1).meeting_after(on("9 Mar 2027")) == on("4 May 2027")
+}
+
+test "a break that's back keeps its days from the next new ending on, or is lifted by it" {
+  back = with_interval(with_interval(with_spring_break(), 2), 1)
+  fixed = with_interval(with_last_date(back, "31 May 2027"), 2)
+  expect listed(meetings(fixed)[4..]) == "9 Mar, 4 May, 18 May"
+  lifted = with_last_date(back, "31 May 2027", on("20 Apr 2027"))
+  expect listed(lifted.coming(on("9 Mar 2027"), 3)) == "9 Mar, 20 Apr, 27 Apr"
+}
+
+test "a gap that left out no meeting isn't a break, even beside one that is" {
+  extended = ended_twice(each(:after(2), :on(january(12))), january(19), :after(4))
+  var editor = Editor.of(with_last_date(extended, "10 Mar 2027", on("1 Mar 2027")), days.first_day)
+  editor.form.weekdays = [:thursday]
+  expect all_dates(editor.change().draft) == "7 Jan, 14 Jan, 21 Jan, 28 Jan, 4 Mar"
+}
+
 fn with_closures(series: Series, typed: Str) -> Series {
   var editor = Editor.of(series, days.first_day)
   editor.form.closures = typed
@@ -318,13 +347,21 @@ test "a break under a closure isn't forgotten when a holiday puts off the end of
   closed = with_closures(with_break_after_count(), summer)
   revision = Revision { added_holidays: [:once(on("23 Jun 2027"))] }
   opened = with_closures(Change.new(closed, days.first_day, revision).draft, "")
-  expect listed(opened.coming(on("16 Jun 2027"), 3)) == "16 Jun, 30 Jun, 1 Sep"
+  expect listed(opened.coming(on("16 Jun 2027"), 4)) == "16 Jun, 30 Jun, 7 Jul, 1 Sep"
 }
 
 test "a break that began with a count follows it past the meetings that a closure skips" {
   closed = with_closures(with_break_after_count(), "24 Jun to 7 Jul")
   expect listed(closed.coming(on("23 Jun 2027"), 3)) == "23 Jun, 14 Jul, 1 Sep"
-  expect with_closures(closed, "") == with_break_after_count()
+  expect with_closures(closed, "").schedule.parts.map(part => part.rule.break_after) == [26, none]
+  expect meetings(with_closures(closed, "")) == meetings(with_break_after_count())
+}
+
+test "a break can be resumed from inside, though a closure keeps its count from running out" {
+  closed = with_closures(with_break_after_count(), "1 Jun to 31 Aug")
+  (from, next) = each(("30 Jun", "1 Sep"), ("1 Jul", "7 Jul"), ("18 Aug", "18 Aug"))
+  resumed = with_last_date(closed, "22 Dec 2027", on("{from} 2027"))
+  expect with_closures(resumed, "").meeting_after(on("30 Jun 2027")) == on("{next} 2027")
 }
 
 test "no ending lifts a closure, or turns it into a break" {

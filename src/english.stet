@@ -21,7 +21,7 @@ pub fn describe(schedule: Schedule, from: Day) -> List<Text> {
         or (last is some(day) and day < first) {
       paragraphs.push(no_meetings_text(part.from, last))
     } else {
-      span = span_text(part.rule.pattern, first) + ending_text(part.rule.ending, at == 0, last)
+      span = span_text(part.rule.pattern, first) + stop_text(part.rule, at == 0, last)
       days_off = holiday_text(part.rule) + closures_text(part.rule)
       paragraphs.push("{pattern_text(part.rule.pattern)}, {span}. {days_off}")
     }
@@ -81,6 +81,16 @@ fn short_month_text(chosen: DaysOfMonth, shortest_month: Int) -> Str {
 fn span_text(pattern: Pattern, first: Day) -> Text {
   if pattern.interval == 1 or first == pattern.start { return "from {days.text(first)}" }
   "from {days.text(first)} (counting from {days.text(pattern.start)})"
+}
+
+// A part stops at its ending, or where its break begins.
+fn stop_text(rule: Rule, is_first_part: Bool, last: Day?) -> Text {
+  count = rule.break_after else return ending_text(rule.ending, is_first_part, last)
+  match rule.ending {
+    :never_ends => ending_text(:after(count), is_first_part, last)
+    :on(end) => ending_text(:after(count), is_first_part, min(end, last else end))
+    :after(total) => ending_text(:after(min(count, total)), is_first_part, last)
+  }
 }
 
 // `last` is the day before the next part begins.

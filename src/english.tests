@@ -50,6 +50,18 @@ test "a part runs until its ending or the next part, whichever is first" {
   expect describe(schedule, days.first_day)[0].starts_with("Every Tuesday, from 1 Jan 2027 {span}")
 }
 
+test "a part runs until its break's count, if that comes before its ending" {
+  (ending, span): (Ending, Text) = each(
+    (each(:never_ends, :after(5), :on(january(26))), "until 18 Jan 2027 or the 3rd meeting."),
+    (:on(january(12)), "until 12 Jan 2027 or the 3rd meeting."),
+    (:after(2), "until 18 Jan 2027 or the 2nd meeting."),
+  )
+  schedule = Schedule.new(Rule { ..tuesdays(), ending })
+    .revised_from(january(19), Revision {})
+    .with_breaks_after(days.first_day, january(19), _ => 3)
+  expect describe(schedule, days.first_day)[0].starts_with("Every Tuesday, from 1 Jan 2027 {span}")
+}
+
 test "a pause has a paragraph of its own only from inside it" {
   schedule = Schedule.new(tuesdays()).with_pause(january(13), january(26), true)
   skipped = "A meeting on a holiday is skipped."

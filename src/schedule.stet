@@ -5,10 +5,11 @@
 // the same rule to both sides, can't shift a fortnight or restart a count.
 part proofs/schedule
 
-import ./breaks { is_in_break }
 import ./closures { Closure }
 import ./days { Day }
-import ./rule { Ending, Revision, Rule, closures_take_only_their_own, is_due_or_held_in, takes }
+import ./rule {
+  Count, Ending, Revision, Rule, closures_take_only_their_own, is_due_or_held_in, takes,
+}
 
 // A rule governs from this day until the next part begins.
 pub data Part { from: Day, rule: Rule }
@@ -41,7 +42,7 @@ pub spec fn is_shifted(schedule: Schedule, shift: Shift) -> Bool {
 }
 
 // Whether any meeting is planned past this ending.
-pub spec fn overruns(schedule: Schedule, ending: Ending) -> Bool {
+spec fn overruns(schedule: Schedule, ending: Ending) -> Bool {
   any day: Day {
     is_planned(schedule, day) and ending.has_passed(day, count_before(schedule, day))
   }
@@ -69,7 +70,10 @@ pub fn Schedule.rule_on(self, day: Day) -> read Rule { @parts[@index_on(day)].ru
 
 pub fn Schedule.last_rule(self) -> read Rule { @parts[@parts.size - 1].rule }
 
-pub fn Schedule.has_closures(self) -> Bool { @parts.any(part => not part.rule.closures.is_empty()) }
+// Whether a meeting can depend on how many came before it.
+pub fn Schedule.is_counted(self) -> Bool {
+  @parts.any(part => part.rule.ending is :after(_) or part.rule.break_after is not none)
+}
 
 // The day on which the last part begins.
 pub fn Schedule.last_change(self) -> Day { @parts[@parts.size - 1].from }
@@ -88,8 +92,7 @@ pub fn Schedule.planned(self, first: Day, last: Day) -> List<Day> {
     count_before(self, day) == result.size - 1
   }
 
-  // Meetings before `first` matter only to an ending that counts them.
-  is_counted = @parts.any(part => part.rule.ending is :after(_))
+  is_counted = @is_counted()
   begin = if is_counted { @earliest_start() } else { max(first, @earliest_start()) }
   var dates = List<Day>(), count = 0
   for day in begin..last + 1 {
@@ -163,27 +166,21 @@ fn Schedule.is_over(self, day: Day, count: Int) -> Bool {
 
 // The series' ending is that of its last part. An earlier part may still have one that was
 // replaced, which other settings could run into, or past the series' own. So this adds the series'
-// ending to the revision, unless that would fill in a break and isn't needed to end the series.
+// ending to the revision, unless that would fill in a gap and isn't needed to end the series. A
+// break has to be remembered first.
 pub fn Schedule.with_own_ending(self, from: Day, revision: Revision) -> Revision {
   claim result == revision
     or (not revision.is_empty()
       and revision.ending is none
       and result == Revision { ..revision, ending: @last_rule().ending })
 
-  claim if result != revision and not overruns(@revised_from(from, revision), @last_rule().ending) {
-    every day: Day {
-      day < from or not is_in_break(self, day) or @rule_on(day).is_paused
-    }
-  }
-
   ending = @last_rule().ending
   if revision.is_empty() or revision.ending is not none { return revision }
   if @parts.all(part => part.rule.ending == ending) { return revision }
 
-  // The second test is for days that the series stopped short of its ending, and never resumed.
+  // The series may have stopped short of its ending, and never resumed.
   last = @last_change()
-  has_gap = breaks.has_unpaused(self, from)
-    or @revised_from(from, Revision { ending }).planned(from, last) != @planned(from, last)
+  has_gap = @revised_from(from, Revision { ending }).planned(from, last) != @planned(from, last)
   if has_gap and not @revised_from(from, revision).runs_past(ending, last) { return revision }
   Revision { ..revision, ending }
 }
@@ -269,6 +266,24 @@ pub fn Schedule.with_pause(self, first: Day, end: Day, is_paused: Bool) -> Sched
     parts: @split_at(first).split_at(end).parts.map(part => {
       if first <= part.from < end {
         Part { ..part, rule: Rule { ..part.rule, is_paused } }
+      } else {
+        part
+      }
+    }),
+  }
+}
+
+// Gives the days from `first` to the one before `end` the count that's chosen for their break.
+pub fn Schedule.with_breaks_after(
+  self,
+  first: Day,
+  end: Day,
+  choose: fn(Rule) -> Count?,
+) -> Schedule {
+  Schedule {
+    parts: @split_at(first).split_at(end).parts.map(part => {
+      if first <= part.from < end {
+        Part { ..part, rule: Rule { ..part.rule, break_after: choose(part.rule) } }
       } else {
         part
       }

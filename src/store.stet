@@ -32,6 +32,7 @@ data SavedPart {
   on_holiday: OnHoliday,
   is_paused: Bool = false,
   closures: Text = "",
+  break_after: Count? = none,
 }
 
 data SavedShift { due: Date, day: Date }
@@ -110,6 +111,7 @@ fn saved_part(part: Part) -> SavedPart {
     on_holiday: rule.on_holiday,
     is_paused: rule.is_paused,
     closures: closures.text(rule.closures),
+    break_after: rule.break_after,
   }
 }
 
@@ -117,7 +119,11 @@ fn decode(contents: [u8]) -> Series {
   saved = json.decode_saved<SavedSeries>(contents) catch e { fail Damaged { reason: "{e}" } }
   schedule = Schedule.of(saved.parts.map(part => read_part(part)))
     else fail Damaged { reason: "its parts are missing or out of order" }
-  if schedule.last_rule().is_paused { fail Damaged { reason: "its last part is paused" } }
+  last = schedule.last_rule()
+  if last.is_paused or last.break_after is not none {
+    fail Damaged { reason: "its last part is paused" }
+  }
+
   Series {
     title: saved.title,
     schedule,
@@ -153,6 +159,7 @@ fn read_part(saved: SavedPart) -> Part {
       fail Damaged { reason: "the closure {e.entry} isn't a range of dates" }
     },
     is_paused: saved.is_paused,
+    break_after: saved.break_after,
   }
 
   Part { from: saved.from.map(date => date.day_number()) else days.first_day, rule }

@@ -59,8 +59,10 @@ test "a series reads back as it was saved" (
   expect decode(encode(series)) == series
 }
 
-test "a pause reads back as it was saved" {
-  schedule = four_tuesdays().schedule.with_pause(january(6), january(19), true)
+test "a break reads back as it was saved" {
+  schedule = four_tuesdays().schedule
+    .with_pause(january(6), january(19), true)
+    .with_breaks_after(days.first_day, january(6), _ => 2)
   series = Series { ..four_tuesdays(), schedule }
   expect decode(encode(series)) == series
 }
@@ -73,6 +75,7 @@ test "a damaged file is refused, and never overwritten" {
     sample.replace(`"from":"2027-01-20",`, ""),
     sample.replace("26 Feb", "30 Feb"),
     sample.replace(`"interval":1`, `"interval":1,"is_paused":true`),
+    sample.replace(`"interval":1`, `"interval":1,"break_after":3`),
     sample.replace(`"interval":1`, `"interval":1,"closures":"1 Jul"`),
     sample.replace(`"vacated"`, `"extras":["2027-02-30"],"vacated"`),
   )
