@@ -745,3 +745,71 @@ test "a break is back, and follows its count, once a closure that filled it is r
   _ = user.press("e{down.repeat(3)}\x152\r")
   expect saved_between("1 Jan 2027", "3 Mar 2027") == "6 Jan, 20 Jan, 3 Feb, 3 Mar"
 }
+
+// From the Starts field of a weekly form, these go to Weekdays.
+const to_weekdays = "{down}{down}{down}"
+
+// Edits Club from a day of March with these keys, and leaves the cursor on Wednesday the 3rd.
+fn edited_in_march(on_holiday: OnHoliday, from: Int, keys: Str) -> User {
+  var user = club(on_holiday: on_holiday)
+  expect user.press("g{from} Mar 2027\rf{keys}\r").contains("Saved.")
+  _ = user.press("g3 Mar 2027\r")
+  user
+}
+
+fn with_saturdays() -> User { edited_in_march(:later, 4, "{to_weekdays}{left}{left} ") }
+
+fn saved_early_march() -> Text? { saved_between("24 Feb 2027", "6 Mar 2027") }
+
+// Returns the words in the dialog with this title.
+fn dialog_text(screen: Str, title: Str) -> Text {
+  rows = screen.lines().map(line => line.char_list())
+  top = screen.lines().find_where(line => line.contains("╭ {title}")) else return ""
+  bottom = top + (rows[top..].find_where(row => row.get(6) == '╰') else panic("it doesn't fit"))
+  unwrapped(rows[top + 1..bottom].map(row => row[7..73].map(it => "{it}").join("")).join(" "))
+}
+
+fn warning(screen: Str) -> Text { dialog_text(screen, "Before this is saved") }
+
+const due_3_march = "The meeting due on Wed 3 Mar 2027 would be"
+
+test "h warns of a meeting that's lost at an earlier edit's date, and waits for Enter" {
+  var user = with_saturdays()
+  before = copy Fs.files["club.json"]
+  expect warning(user.press("h")).contains("{due_3_march} lost.")
+  expect warning(user.press("hkducef{right}")).contains("{due_3_march} lost.")
+  expect warning(user.press(escape)).is_empty() and Fs.files["club.json"] == before
+  expect saved_early_march() == "24 Feb, 3 Mar, 6 Mar"
+
+  expect user.press("h\r").contains("Saved.") and saved_early_march() == "24 Feb, 6 Mar"
+  expect user.press("u").contains("Undone") and Fs.files["club.json"] == before
+}
+
+test "the form warns of a meeting that's lost at an earlier edit's date, and one Enter saves" {
+  var user = with_saturdays()
+  screen = unwrapped(user.press("{each("e", "g1 Feb 2027\rf")}{up.repeat(3)}, 3 Mar 2027"))
+  expect screen.contains("{due_3_march} lost.") and not screen.contains(advice)
+  expect user.press("\r").contains("Saved.") and saved_early_march() == "24 Feb, 6 Mar"
+}
+
+test "h warns of a meeting that it adds before an edit's date, and then of losing it" {
+  var user = edited_in_march(:earlier, 3, "{to_weekdays}{right}{right} {right}{right} ")
+  expect warning(user.press("h")).contains("{due_3_march} added, on Tue 2 Mar 2027.")
+  expect user.press("\r").contains("Saved.") and saved_early_march() == "24 Feb, 2 Mar, 5 Mar"
+  expect warning(user.press("h")).contains("{due_3_march} lost.")
+}
+
+test "h warns of a meeting that it doubles, and not again at the next holiday" {
+  var user = edited_in_march(:earlier, 3, "{up}{up}{right}")
+  expect warning(user.press("h"))
+    .contains("{due_3_march} held twice, on both Tue 2 Mar 2027 and Thu 4 Mar 2027.")
+  expect user.press("\r").contains("Saved.") and saved_early_march() == "24 Feb, 2 Mar, 4 Mar"
+  expect user.press("g17 Mar 2027\rh").contains("Saved.")
+  expect saved_between("11 Mar 2027", "23 Mar 2027") == "18 Mar"
+}
+
+test "h saves at once if a meeting only crosses a split" {
+  var user = edited_in_march(:later, 4, "")
+  expect user.press("h").contains("Saved.")
+  expect saved_between("24 Feb 2027", "10 Mar 2027") == "24 Feb, 4 Mar, 10 Mar"
+}
