@@ -1,6 +1,8 @@
 import ./helpers { all_dates, bank_holidays, down, january, left, on, right, summer_and_winter, up }
-import ./model { SampleRule, near }
-import ./rule { Revision, Rule }
+import ./holidays { Holiday }
+import ./model { Near, SampleRule, near }
+import ./pattern { Pattern, Position, Repeat }
+import ./rule { OnHoliday, Revision, Rule }
 import ./schedule { Schedule }
 import ./series { Series }
 
@@ -131,6 +133,90 @@ test "from any date, the form names just the meetings that new holiday settings 
     expect (days_warned_of(change, "twice"), days_warned_of(change, "lost"))
       == expected_crossings(before, after, from)
   }
+}
+
+// A pattern whose meetings are too far apart for one holiday to bring two together.
+type Sparse = weekly(Weekday) | numbered(time.Day) | working_day(Position)
+
+fn sparse_rule(sparse: Sparse, on_holiday: OnHoliday) -> Rule {
+  repeat: Repeat = match sparse {
+    :weekly(weekday) => :weekly([weekday])
+    :numbered(number) => :monthly(:numbered(number))
+    :working_day(position) => :monthly(:working_days([position]))
+  }
+
+  Rule {
+    pattern: Pattern { start: near(0), repeat },
+    ending: :never_ends,
+    holidays: [],
+    on_holiday,
+  }
+}
+
+// Gives each due day's meetings under one rule until `from`, and another from then on.
+fn held_by_due_day(earlier: Rule, later: Rule, from: Day, holiday: Day?) -> Map<Day, List<Day>> {
+  var held = Map<Day, List<Day>>()
+  for (rule, is_later) in [(earlier, false), (later, true)] {
+    holidays: List<Holiday> = if holiday is some(day) { [:once(day)] } else { [] }
+    for due, day in model.placements_by_due_day(Rule { ..rule, holidays }) {
+      if (day >= from) == is_later and day < near(99) { held.get_or_insert(due, []).push(day) }
+    }
+  }
+
+  held
+}
+
+test "no holiday changes how often a meeting is held around an earlier edit, unless the form says so" (
+  patterns: (Sparse, Sparse?),
+  choices: (OnHoliday, OnHoliday),
+  offset: Near,
+) {
+  set_time_limit(120s)
+  shifting =
+    [choices.0, choices.1].map(choice => if choice is :skip { OnHoliday.later } else { choice })
+  (earlier, later) =
+    (sparse_rule(patterns.0, shifting[0]), sparse_rule(patterns.1 else patterns.0, shifting[1]))
+  from = near(20 + offset % 50)
+  schedule = Schedule.new(earlier).revised_from(from, Revision.between(earlier, later))
+  for holiday in Day(from - 4)..Day(from + 4) {
+    adding = Change.new(Series { title: "", schedule }, days.first_day, Revision {
+      added_holidays: [:once(holiday)],
+    })
+
+    removing =
+      Change.new(adding.draft, days.first_day, Revision { removed_holidays: [:once(holiday)] })
+    (plain, off) =
+      (held_by_due_day(earlier, later, from, none), held_by_due_day(earlier, later, from, holiday))
+    for (change, was, now) in [(adding, plain, off), (removing, off, plain)] {
+      said = cautions(change).join(" ")
+      for due in Set.of(was.keys() + now.keys()) {
+        (had, has) = (was.get(due) else [], now.get(due) else [])
+        warning = "due on {days.full_text(due)} would be"
+        if has.size == 2 and had.size < 2 {
+          expect said.contains(
+            "{warning} held twice, on both {days.full_text(has[0])} and {days.full_text(has[1])}."
+          )
+        } else if had.is_empty() == has.is_empty() {
+          expect not said.contains(warning)
+        } else if has is [day] {
+          expect said.contains("{warning} added, on {days.full_text(day)}.")
+            or is_merging(change, due)
+        } else {
+          expect said.contains("{warning} lost.") or is_merging(change, due)
+        }
+      }
+    }
+  }
+}
+
+// Whether either rule puts this meeting on a day that has another, before or after the change.
+fn is_merging(change: Change, due: Day) -> Bool {
+  [change.original, change.draft].any(series => series.schedule.parts.any(part => {
+    day = model.placements_by_due_day(part.rule).get(due) else return false
+    series.has_meeting_on(day)
+      and model.placements_by_due_day(series.schedule.rule_on(day))
+        .any((other, held) => other != due and held == day)
+  }))
 }
 
 test "a mistake in a list names the field and the entry, shows how to write it and isn't saved" {

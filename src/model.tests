@@ -92,6 +92,23 @@ pub fn placements(given: Rule) -> Map<Day, Day> {
   placed
 }
 
+// The same, but a meeting that's on a month's nth working day is due on its nth Monday to Friday.
+pub fn placements_by_due_day(given: Rule) -> Map<Day, Day> {
+  (:monthly(:working_days(positions)) | :yearly(_, :working_days(positions))) = given.pattern.repeat
+    else return placements(given)
+  rule = with_extra_days(given, 2027, 2028)
+  var placed = Map<Day, Day>()
+  for held in placements(given).values() {
+    for position in positions {
+      (date, chosen) = (days.date(held), DaysOfMonth.working_days([position]))
+      if in_month(rule, date, 0, chosen) != [date] { continue }
+      placed[in_month(Rule { ..rule, holidays: [] }, date, 0, chosen)[0].day_number()] = held
+    }
+  }
+
+  placed
+}
+
 // Walks through each range, of those that come once or begin in 2027 or 2028.
 pub fn closed_days(ranges: [Closure]) -> Set<Day> {
   spans = ranges.flat_map(closure => match closure {
