@@ -1,7 +1,9 @@
 # Notes
 
 ## Open questions
-None.
+- **Is a meeting that `f` adds at its own date warned of, though the form used to say nothing?** Here
+  it is, since rule 16 asks for it. So is one on a month's nth working day that's lost or doubled
+  there, and one that's lost because the meeting it would join was cancelled.
 
 ## Rules that must always hold
 1. Changing the series from a date onward never adds, moves or removes a meeting before that date.
@@ -24,6 +26,8 @@ None.
 14. My move or cancellation never takes away a meeting that a holiday later shifts to its day,
     unless I say so.
 15. An edit that leaves the ending alone never forgets a break.
+16. No change newly loses, adds or doubles a shifted meeting at any edit's date without telling me
+    first.
 
 ## Other rules
 Patterns
@@ -70,11 +74,15 @@ Edits
   "Every" counts from that start, so a meeting that a holiday brought forward counts in the month
   that it's held in.
 - Later parts that an edit makes alike are joined.
-- An edit from a date governs the days on which meetings are held. So a holiday can't shift a
-  meeting back before that date, and one that was already shifted there stays.
-- The form doesn't warn of a doubled or lost meeting if it becomes one with another day's own, or
-  was cancelled. Nor is a moved one "lost", since that's asked about, or one that wasn't going to be
-  held, or one that a closure skips.
+- An edit from a date governs the days on which meetings are held, so one that was already shifted
+  to before that date stays. A later change to both sides can shift another there, with a warning.
+- There's no warning of a lost, added or doubled meeting if it becomes one with another day's own,
+  or was cancelled. Nor is a moved one "lost", since that's asked about, or one that wasn't going to
+  be held, or one that's skipped by choice, by a closure or by the start of a break.
+- A lost meeting that comes back, since a holiday no longer takes it across, is warned of as added.
+- In a warning, a month's nth working day is "due" on its nth Monday to Friday. A holiday that was
+  there before a new pattern's start doesn't count as shifting it.
+- Warnings come before questions, six to a screen. Enter shows any more before it saves.
 - A start that's typed can't be after the last date.
 - An edit from a date can't rename the series, or end it before a meeting that the pattern has
   before that date.

@@ -2,6 +2,7 @@
 import io
 import ./change { Answer, Change }
 import ./closures { is_closed }
+import ./crossings { Crossing }
 import ./days { Day }
 import ./editor { Editor }
 import ./export
@@ -20,6 +21,9 @@ pub type Mode =
 
 pub data Notice { text: Text, is_error: Bool = false }
 
+// A change that loses, adds or doubles these meetings. The user has seen the first `told` of them.
+pub data Warning { change: Change, crossed: List<Crossing>, told: Size }
+
 pub type App {
   file: Path,
   pub readonly today: Day,
@@ -29,6 +33,8 @@ pub type App {
   history: List<Frozen<Series>> = [],
   pub mode: Mode,
   pub cursor: Day,
+  // A change that's waiting for the user to accept what it does. That comes before any question.
+  pub readonly warning: Warning? = none,
   // A change that's waiting for the user's answers. It has at least one question.
   pub readonly review: Change? = none,
   // What's been typed, while the user is being asked for a date to go to.
@@ -52,7 +58,10 @@ fn nearest_meeting(series: Series, day: Day) -> Day {
 pub fn App.series(self) -> read Series { @saved else panic("a series has been saved") }
 
 pub fn App.has_dialog(self) -> Bool {
-  @sought_date is not none or @review is not none or @mode is :confirming_extra(_) | :exporting(_)
+  @sought_date is not none
+    or @warning is not none
+    or @review is not none
+    or @mode is :confirming_extra(_) | :exporting(_)
 }
 
 // The cursor stays where it is at either end of the calendar.
@@ -201,6 +210,8 @@ pub fn App.edit_from_cursor(edit self) {
 
 // Makes the cursor's day a holiday for the whole series, or an ordinary day again.
 pub fn App.toggle_holiday(edit self) {
+  claim before App.propose(_, _, told) { told == 0 }
+
   holidays = @series().schedule.rule_on(@cursor).holidays
   holiday = Holiday.once(@cursor)
   revision = if holidays.has(holiday) {
@@ -211,12 +222,35 @@ pub fn App.toggle_holiday(edit self) {
     Revision { added_holidays: [holiday] }
   }
 
-  @submit(Change.new(@series(), days.first_day, revision))
+  @propose(Change.new(@series(), days.first_day, revision), told: 0)
   left = @series().schedule.rule_on(@cursor).holidays
   if @notice?.is_error == false and is_holiday(left, @cursor) and not left.has(holiday) {
     @notice = Notice { text: "Saved, but that holiday also comes every year." }
   }
 }
+
+// Submits the change once the user has been told of each meeting that it loses, adds or doubles.
+pub fn App.propose(edit self, take change: Change, told: Size) {
+  claim before App.submit(_, submitted) { identical(submitted, change) }
+  claim (App.submit called) == (crossings.find(change).size <= told)
+
+  crossed = crossings.find(change)
+  if crossed.size <= told { return @submit(change) }
+  @warning = Warning { change, crossed, told }
+}
+
+pub fn App.accept_warning(edit self) {
+  claim before App.propose(_, change, told) {
+    old @warning is some(shown)
+      and identical(change, shown.change)
+      and told == shown.told + crossings.per_screen
+  }
+
+  shown = @warning.take() else panic("a warning is being shown")
+  @propose(shown.change, shown.told + crossings.per_screen)
+}
+
+pub fn App.abandon_warning(edit self) { @warning = none }
 
 // Saves the change, or holds it for review if it has questions left.
 pub fn App.submit(edit self, take change: Change) {

@@ -1,77 +1,202 @@
 // Each side of an edit's date follows its own rule. So if a holiday takes a meeting across that
-// date under just one of them, the meeting is held twice or not at all. This finds those meetings.
+// date under just one of them, the meeting is lost, added or held twice. This finds the meetings
+// that a change newly does that to, at its own date or any other edit's.
 import ./change { Change }
 import ./days { Day }
-import ./holidays { is_holiday, is_working_day }
-import ./schedule { Schedule }
+import ./holidays { Holiday, is_holiday, is_working_day }
+import ./rule { Rule }
+import ./schedule { Shift }
 import ./series { Series, days_in_century, horizon }
 
-// Each meeting is named by the day that it's due on.
-pub data Crossings { doubled: List<Day> = [], lost: List<Day> = [] }
+// The days are those that the meeting would be held on.
+pub type Fate = lost | added(Day) | doubled(List<Day>)
 
-data Meeting { due: Day, planned: Day }
+// `is_avoidable` means that it's lost or doubled at the change's own date, so that an earlier one
+// would do better.
+pub data Crossing { due: Day, fate: Fate, is_avoidable: Bool = false }
 
-pub fn find(change: Change) -> Crossings {
-  (from, before, after) = (change.from, change.original.schedule, change.draft.schedule)
-  if from == days.first_day or after.rule_on(from) == before.rule_on(from) { return Crossings {} }
+// How many of them there's room for on a screen of 80 by 24.
+pub const per_screen = 6
 
-  // No holiday takes a meeting past a day that's worked under every rule.
-  days_off = (before.parts + after.parts).flat_map(part => part.rule.holidays)
-  earliest = max(from - days_in_century, days.first_day)
-  var first = Day(from - 1), last = from
-  while first > earliest and not is_working_day(days_off, first) { first -= 1 }
-  while last < horizon(from) and not is_working_day(days_off, last) { last += 1 }
-  if not any day in first..=last { is_holiday(days_off, day) } { return Crossings {} }
+// Lists them in the order that they're due.
+pub fn find(change: Change) -> List<Crossing> {
+  (before, after) = (change.original.schedule, change.draft.schedule)
+  parts = before.parts + after.parts
+  dates = Set.of(parts.map(part => part.from)).keys().filter(day => day >= change.from).sorted()
+  if dates.all(day => after.rule_on(day) == before.rule_on(day)) { return [] }
 
-  Crossings { doubled: doubled(change, first, last), lost: lost(change, first, last) }
-}
-
-fn doubled(change: Change, first: Day, last: Day) -> List<Day> {
-  held = meetings(change.draft.schedule, first, last)
-    .filter(meeting => not is_cancelled(change.draft, meeting.planned))
-  earlier = Set.of(due_days(held.filter(meeting => meeting.planned < change.from)))
-  due_days(held.filter(meeting => meeting.planned >= change.from and earlier.has(meeting.due)))
-}
-
-// A meeting that was moved or cancelled is asked about instead.
-fn lost(change: Change, first: Day, last: Day) -> List<Day> {
-  unheld = put_before(change.draft.schedule, first, change.from)
-    .difference(Set.of(due_days(meetings(change.draft.schedule, first, last))))
-  due_days(meetings(change.original.schedule, change.from, last).filter(meeting => {
-    unheld.has(meeting.due) and not change.original.vacated.has(meeting.planned)
-  }))
-}
-
-// Returns the due days whose meetings the rule at `from` puts on an earlier day that's empty. One
-// that it puts on another meeting's day becomes one with that, and one past its ending isn't
-// wanted.
-fn put_before(schedule: Schedule, first: Day, from: Day) -> Set<Day> {
-  rule = schedule.rule_on(from)
-  planned = schedule.planned(if rule.ending is :after(_) { days.first_day } else { first }, from)
-  var due = Set<Day>()
-  for day in first..from {
-    count = planned.partition_point(other => other < day)
-    if planned.get(count) == day or rule.ending.has_passed(day, count) { continue }
-    if rule.stays_on(day) { due.add(day) }
-    due.extend(rule.shifted_to(day))
+  days_off = Set.of(parts.flat_map(part => part.rule.holidays)).keys()
+  stretches = stretches_around(
+    dates,
+    days_off,
+    parts.any(part => part.rule.pattern.repeat.is_by_working_day()),
+  )
+  [first, ..] = stretches else return []
+  whole = Stretch { first: first.first, last: stretches[stretches.size - 1].last }.widened(days_off)
+  var was = Version.new(change.original, whole), now = Version.new(change.draft, whole)
+  var found = List<Crossing>()
+  for stretch in stretches {
+    was.look_at(stretch.widened(days_off))
+    now.look_at(stretch.widened(days_off))
+    for due in stretch.first..=stretch.last {
+      if crossing(was, now, due, change.from) is some(one) { found.push(one) }
+    }
   }
 
-  due
+  found
 }
 
-// A day that has a meeting of its own absorbs any that are shifted to it.
-fn meetings(schedule: Schedule, first: Day, last: Day) -> List<Meeting> {
-  schedule.planned(first, last).flat_map(planned => {
-    rule = schedule.rule_on(planned)
-    due: List<Day> = if rule.stays_on(planned) { [planned] } else { rule.shifted_to(planned) }
-    due.map(day => Meeting { due: day, planned })
+data Stretch { first: Day, last: Day }
+
+// Lists the stretches in which a meeting could be due that a holiday takes across one of these
+// dates. A holiday anywhere in a month can move its nth working day.
+fn stretches_around(dates: [Day], days_off: [Holiday], is_by_month: Bool) -> List<Stretch> {
+  var stretches = List<Stretch>()
+  for date in dates {
+    eve = Day.of(date - 1) else continue
+    var stretch = Stretch { first: eve, last: date }.widened(days_off)
+    if is_by_month {
+      stretch.first = days.month_start(days.month_of(stretch.first))
+      stretch.last = days.month_end(days.month_of(stretch.last))
+    }
+
+    if not any day in stretch.first..=stretch.last { is_holiday(days_off, day) } { continue }
+    if stretches.last() is some(previous) and stretch.first <= previous.last {
+      stretches[stretches.size - 1].last = stretch.last
+    } else {
+      stretches.push(stretch)
+    }
+  }
+
+  stretches
+}
+
+// No holiday shifts a meeting past a day that's worked under every rule.
+fn Stretch.widened(self, days_off: [Holiday]) -> Stretch {
+  var first = @first, last = @last
+  earliest = max(@first - days_in_century, days.first_day)
+  while first > earliest and not is_working_day(days_off, first) { first -= 1 }
+  while last < horizon(@last) and not is_working_day(days_off, last) { last += 1 }
+  Stretch { first, last }
+}
+
+// The series before or after the change.
+type Version {
+  series: read Series,
+  // It goes back to the first meeting, if any rule counts them.
+  planned: List<Day>,
+  // For each part in the stretch that's being looked at, the day that its rule puts each due
+  // meeting on, whether or not the part governs that day.
+  placed: Map<Size, Map<Day, Day>> = Map(),
+}
+
+fn Version.new(series: Series, stretch: Stretch) -> Version {
+  first = if series.schedule.is_counted() { days.first_day } else { stretch.first }
+  Version { series, planned: series.schedule.planned(first, stretch.last) }
+}
+
+fn Version.look_at(edit self, stretch: Stretch) {
+  schedule = @series.schedule
+  @placed = Map()
+  for at in schedule.index_on(stretch.first)..=schedule.index_on(stretch.last) {
+    edit placed = @placed.get_or_insert(at, Map())
+    for day in stretch.first..=stretch.last {
+      for due in schedule.parts[at].rule.due_days_of(day) { placed[due] = day }
+    }
+  }
+}
+
+fn Version.rule_on(self, day: Day) -> read Rule { @series.schedule.rule_on(day) }
+
+fn Version.count_before(self, day: Day) -> Size { @planned.partition_point(other => other < day) }
+
+fn Version.is_planned(self, day: Day) -> Bool { @planned.get(@count_before(day)) == day }
+
+// Returns the day that one day's rule puts this meeting on, unless it has ended or is on a break by
+// then.
+fn Version.wanted_by(self, ruling: Day, due: Day) -> Day? {
+  day = try @placed[@series.schedule.index_on(ruling)].get(due)
+  (rule, count) = (@rule_on(ruling), @count_before(day))
+  if rule.is_on_break(count) or rule.ending.has_passed(day, count) { none } else { day }
+}
+
+// Lists the days that this meeting is planned on, in order.
+fn Version.planned_days(self, due: Day) -> List<Day> {
+  @placed.filter_map((at, placed) => {
+    day = try placed.get(due)
+    if @series.schedule.index_on(day) == at and @is_planned(day) { day } else { none }
   })
 }
 
-fn is_cancelled(series: Series, planned: Day) -> Bool {
-  series.vacated.has(planned) and not series.moved.any((_, origin) => origin == planned)
+// The same, without a day whose own meeting absorbs this one.
+fn Version.own_days(self, due: Day) -> List<Day> {
+  @planned_days(due)
+    .filter(day => not (@rule_on(day).stays_on(day) and @rule_on(day).shifted_to(day).has(due)))
 }
 
-fn due_days(meetings: [Meeting]) -> List<Day> {
-  Set.of(meetings.map(meeting => meeting.due)).keys().sorted()
+// Returns where the meeting that's planned on this day is held, or none if it was cancelled.
+fn Version.held_on(self, due: Day, day: Day) -> Day? {
+  if not @series.vacated.has(day) or @series.spared.has(Shift { due, day }) { return day }
+  @series.moved.keys().first_where(held => @series.moved[held] == day)
+}
+
+fn Version.held_days(self, due: Day) -> List<Day> {
+  @own_days(due).filter_map(day => @held_on(due, day))
+}
+
+// A meeting that was moved or cancelled is asked about instead.
+fn Version.undisturbed_days(self, due: Day) -> List<Day> {
+  @own_days(due).filter(day => @held_on(due, day) == day)
+}
+
+// Whether there's an edit between these days. The start of a break is more like an ending.
+fn Version.is_across(self, day: Day, other: Day) -> Bool {
+  (rule, beyond) = (@rule_on(day), @rule_on(other))
+  beyond != rule and (other < day or beyond != Rule { ..rule, is_paused: true })
+}
+
+// If the meeting is planned nowhere, because this day's rule puts it on an empty day across an
+// edit's date, returns that day.
+fn Version.lost_to(self, due: Day, day: Day) -> Day? {
+  other = try @wanted_by(day, due)
+  is_merged = @is_planned(other) and not @series.is_off(other)
+  is_skipped = other > day and @rule_on(other).is_closed(other)
+  if is_merged or is_skipped or not @is_across(day, other) { return none }
+  if @planned_days(due).is_empty() { other } else { none }
+}
+
+fn crossing(was: Version, now: Version, due: Day, from: Day) -> Crossing? {
+  if now.own_days(due).any(day => is_opening(was.rule_on(day), now.rule_on(day), due)) {
+    return none
+  }
+
+  held = now.held_days(due)
+  if held.size > max(was.held_days(due).size, 1) {
+    return Crossing { due, fate: :doubled(held), is_avoidable: now.own_days(due)[0] < from }
+  }
+
+  if was.undisturbed_days(due).filter_map(day => now.lost_to(due, day)).first() is some(day) {
+    return Crossing { due, fate: :lost, is_avoidable: day < from }
+  }
+
+  day = try now.undisturbed_days(due).first_where(day => {
+    was.lost_to(due, day) is not none or is_brought_across(was, now, due, day)
+  })
+
+  Crossing { due, fate: :added(day) }
+}
+
+// A new pattern's nth working day isn't shifted by a holiday that was there before it started.
+fn is_opening(before: Rule, after: Rule, due: Day) -> Bool {
+  due < after.pattern.start
+    and after.pattern != before.pattern
+    and after.holidays == before.holidays
+}
+
+// Whether this day newly has a meeting from across an edit's date, which the rule there wouldn't
+// put on it. One that joins a meeting which was planned already adds nothing.
+fn is_brought_across(was: Version, now: Version, due: Day, day: Day) -> Bool {
+  now.is_across(day, due)
+    and now.wanted_by(due, due) != day
+    and now.rule_on(day).due_days_of(day).all(other => was.planned_days(other).is_empty())
 }

@@ -1,7 +1,9 @@
 import ./closures
-import ./helpers { on }
-import ./pattern { Pattern }
+import ./helpers { on, wednesdays }
+import ./holidays
+import ./pattern { Pattern, Position, Repeat }
 import ./rule { Ending, OnHoliday, Revision, Rule }
+import ./schedule { Schedule }
 
 // Saturday 1 January 2028 is a holiday, between the working days of 31 December and 3 January.
 const new_year = on("1 Jan 2028")
@@ -15,10 +17,14 @@ fn firsts_of_months(on_holiday: OnHoliday) -> Series {
 // Says what an edit from this many days after New Year's Day does to that day's meeting.
 fn fate(series: Series, offset: Int, revision: Revision) -> Text {
   found = find(Change.new(series, Day(new_year + offset), revision))
-  if found == Crossings { doubled: [new_year] } { return "doubled" }
-  if found == Crossings { lost: [new_year] } { return "lost" }
-  expect found == Crossings {}
-  ""
+  crossed = found.first() else return ""
+  expect found.size == 1 and crossed.due == new_year
+  expect crossed.is_avoidable == (crossed.fate is not :added(_))
+  match crossed.fate {
+    :doubled(_) => "doubled"
+    :lost => "lost"
+    :added(_) => "added"
+  }
 }
 
 fn fate_of_choice(was: OnHoliday, offset: Int, chosen: OnHoliday) -> Text {
@@ -41,6 +47,8 @@ test fate_of_choice {
   :later, 1, :meet     => "lost"
   :later, 0, :skip     => ""
   :skip, 0, :earlier   => ""
+  :skip, -1, :earlier  => ""
+  :skip, 1, :later     => "added"
 }
 
 test "removing a holiday can double or lose its meeting" {
@@ -84,4 +92,65 @@ test "a meeting that a closure skips is neither doubled nor lost" {
   )
   revision = Revision { on_holiday: chosen, added_closures: closures.parse(closure) }
   expect fate(firsts_of_months(was), 0, revision) == ""
+}
+
+fn edited(series: Series, from: Str, revision: Revision) -> Series {
+  Change.new(series, on(from), revision).draft
+}
+
+fn repeating(start: Str, repeat: Repeat) -> Revision {
+  Revision { pattern: Pattern { start: on(start), repeat } }
+}
+
+fn with_holidays(series: Series, typed: Str) -> List<Crossing> {
+  find(Change.new(series, days.first_day, Revision { added_holidays: holidays.parse(typed) }))
+}
+
+fn on_working_day(position: Position) -> Repeat { :monthly(:working_days([position])) }
+
+test "a new choice for the whole series can add a meeting before an earlier edit" {
+  series =
+    edited(firsts_of_months(:skip), "1 Jan 2028", repeating("1 Jan 2028", :monthly(:numbered(15))))
+  expect find(Change.new(series, days.first_day, Revision { on_holiday: :earlier }))
+    == [Crossing { due: new_year, fate: :added(new_year - 1) }]
+}
+
+test "a holiday can take a month's last working day across an edit" {
+  last = edited(wednesdays(), "1 Jan 2027", repeating("6 Jan 2027", on_working_day(:last)))
+  series = edited(last, "31 Mar 2027", repeating("31 Mar 2027", on_working_day(:first)))
+  expect with_holidays(series, "31 Mar 2027")
+    == [Crossing { due: on("31 Mar 2027"), fate: :added(on("30 Mar 2027")) }]
+  expect with_holidays(series, "30 Mar 2027, 1 Apr 2027").is_empty()
+}
+
+test "a new pattern's first working day isn't a shifted meeting" {
+  revision = repeating("4 Jan 2027", on_working_day(:first))
+  expect find(Change.new(wednesdays(), on("4 Jan 2027"), revision)).is_empty()
+}
+
+test "at an earlier edit, a meeting isn't lost if it's moved, cancelled, merged or closed out" {
+  var series = wednesdays(on_holiday: :later)
+  var revision = repeating("4 Mar 2027", :weekly([:wednesday, :saturday]))
+  match each(0..4) {
+    0 => series.cancel(on("3 Mar 2027"))
+    1 => series.move(on("3 Mar 2027"), on("1 Mar 2027"))
+    2 => revision = repeating("4 Mar 2027", :weekly([:wednesday, :thursday]))
+    else => revision.added_closures = closures.parse("4 Mar to 5 Mar")
+  }
+
+  expect with_holidays(edited(series, "4 Mar 2027", revision), "3 Mar 2027").is_empty()
+}
+
+test "a meeting is lost if the one that it would join was cancelled" {
+  thursdays = repeating("4 Mar 2027", :weekly([:thursday]))
+  var series = edited(wednesdays(on_holiday: :later), "4 Mar 2027", thursdays)
+  series.cancel(on("4 Mar 2027"))
+  expect with_holidays(series, "3 Mar 2027") == [Crossing { due: on("3 Mar 2027"), fate: :lost }]
+}
+
+test "a holiday can cross the day that a series resumed, but its break begins like an ending" {
+  ended = wednesdays(:on(on("30 Jun 2027")), :later)
+  series = edited(ended, "2 Sep 2027", Revision { ending: :never_ends })
+  expect with_holidays(series, "30 Jun 2027, 1 Sep 2027")
+    == [Crossing { due: on("1 Sep 2027"), fate: :added(on("2 Sep 2027")) }]
 }

@@ -67,7 +67,7 @@ fn heading(editor: Editor) -> Text {
 }
 
 // A text input would take Enter for itself, and the scrolling fields would take the page keys.
-fn is_intercepted(key: Key) -> Bool {
+pub fn is_intercepted(key: Key) -> Bool {
   var is_pressed = false
   ui.intercept_keys(event => {
     is_pressed = event == :key(key, :plain)
@@ -254,11 +254,9 @@ fn cautions(change: Change) -> List<Text> {
   }
 
   crossed = crossings.find(change)
-  for (due, fate) in [(crossed.doubled, "held twice"), (crossed.lost, "lost")] {
-    if due.is_empty() { continue }
-    sentences.push(
-      "{english.due_meetings_text(due)} would be {fate}. To avoid that, edit from an earlier date."
-    )
+  sentences.append(english.crossings_text(crossed.first_items(crossings.per_screen)))
+  if crossed.size > crossings.per_screen {
+    sentences.push("Enter shows {crossed.size - crossings.per_screen} more before it saves.")
   }
 
   sentences

@@ -83,18 +83,23 @@ test "on a short screen, the fields scroll to the one with the focus" {
 }
 
 // Whether the meeting that's due on this day has become one with another day's own.
-fn is_merged(placed: Map<Day, Day>, due: Day) -> Bool {
-  placed[due] != due and placed.get(placed[due]) == placed[due]
+fn is_merged(rule: Rule, placed: Map<Day, Day>, due: Day) -> Bool {
+  not rule.pattern.repeat.is_by_working_day()
+    and placed[due] != due
+    and placed.get(placed[due]) == placed[due]
 }
 
 // Lists the due days whose meetings a change of rule on this day doubles, and those that it loses.
 fn expected_crossings(before: Rule, after: Rule, from: Day) -> (List<Day>, List<Day>) {
-  (old_days, new_days) = (model.placements(before), model.placements(after))
+  (old_days, new_days) = (model.placements_by_due_day(before), model.placements_by_due_day(after))
+  is_new_pattern =
+    after.pattern != before.pattern and Set.of(after.holidays) == Set.of(before.holidays)
   var doubled = List<Day>(), lost = List<Day>()
   for due in old_days.keys().sorted() {
     (was, some(will_be)) = (old_days[due], new_days.get(due)) else continue
-    if was < before.pattern.start or is_merged(old_days, due) { continue }
-    if was < from <= will_be and will_be >= after.pattern.start and not is_merged(new_days, due) {
+    if was < before.pattern.start or is_merged(before, old_days, due) { continue }
+    is_own = will_be >= after.pattern.start and not is_merged(after, new_days, due)
+    if was < from <= will_be and is_own and (due >= after.pattern.start or not is_new_pattern) {
       doubled.push(due)
     }
 
@@ -104,10 +109,13 @@ fn expected_crossings(before: Rule, after: Rule, from: Day) -> (List<Day>, List<
   (doubled, lost)
 }
 
-// Lists the days that are named in the warning which says this.
+// Lists the due days that are named in the warnings which say this.
 fn days_warned_of(change: Change, fate: Str) -> List<Day> {
-  warning = cautions(change).first_where(sentence => sentence.contains(fate)) else return []
-  words = warning.replace(",", "").words().map(word => Text(word))
+  warnings =
+    english.crossings_text(crossings.find(change)).filter(sentence => sentence.contains(fate))
+  if warnings.is_empty() { return [] }
+  named = warnings.map(sentence => Text(sentence.cut_text(" would be").0)).join(" ")
+  words = named.replace(",", "").words().map(word => Text(word))
   List
     .filled_by(Size(words.size - 2), at => days.parse(words[at..at + 3].join(" ")))
     .filter_map(day => day)
@@ -118,6 +126,7 @@ test "from any date, the form names just the meetings that new holiday settings 
   other: SampleRule,
   is_every_week: Bool,
   has_new_pattern: Bool,
+  position: Position?,
 ) {
   set_time_limit(120s)
   var before = Rule { ..sample.rule(), ending: :never_ends }
@@ -125,6 +134,7 @@ test "from any date, the form names just the meetings that new holiday settings 
     (before.pattern.start, before.pattern.interval) = (near(0), 1)
   }
 
+  if position is some(nth) { before.pattern.repeat = :monthly(:working_days([nth])) }
   series = Series { title: "", schedule: Schedule.new(before) }
   pattern = if has_new_pattern { other.rule().pattern } else { before.pattern }
   after = Rule { ..other.rule(), pattern, ending: :never_ends }

@@ -1,5 +1,6 @@
 // Restates rules and exceptions in plain English.
 import time
+import ./crossings { Crossing }
 import ./days { Day }
 import ./holidays { is_holiday }
 import ./pattern { DaysOfMonth, Pattern, Positions, Weekdays }
@@ -175,11 +176,24 @@ pub fn exception_text(exception: Exception) -> Text {
   "The meeting of {days.full_text(exception.planned)} was {fate}."
 }
 
-// Such as "The meeting due on 1 Jan 2028".
-pub fn due_meetings_text(due: [Day]) -> Text {
-  noun = if due.size == 1 { "meeting" } else { "meetings" }
-  "The {noun} due on {list_text(due.map(day => days.text(day)))}"
+// Such as "The meeting due on Sat 1 Jan 2028 would be lost." Neighbors that fare alike share a
+// sentence.
+pub fn crossings_text(found: [Crossing]) -> List<Text> {
+  found.chunks_by(crossing => (crossing.fate, crossing.is_avoidable)).map(alike => {
+    noun = if alike.size == 1 { "meeting" } else { "meetings" }
+    fate = match alike[0].fate {
+      :lost => "lost"
+      :added(day) => "added, on {days.full_text(day)}"
+      :doubled(held) if held.size == 2 => "held twice, on both {dates_text(held)}"
+      :doubled(held) => "held {held.size} times, on {dates_text(held)}"
+    }
+
+    advice = if alike[0].is_avoidable { " To avoid that, edit from an earlier date." } else { "" }
+    "The {noun} due on {dates_text(alike.map(crossing => crossing.due))} would be {fate}.{advice}"
+  })
 }
+
+fn dates_text(dates: [Day]) -> Text { list_text(dates.map(day => days.full_text(day))) }
 
 fn weekdays_text(weekdays: Weekdays) -> Text { list_text(weekdays.map(weekday => weekday.title)) }
 

@@ -32,7 +32,8 @@ claim never uses App.save except [
   App.undo,
 ]
 
-claim never uses App.submit except [view.form, App.answer, App.toggle_holiday]
+claim never uses App.submit except [App.propose, App.answer]
+claim never uses App.propose except [view.form, App.toggle_holiday, App.accept_warning]
 claim never uses change.Change.answer except [view.question_dialog]
 
 // How long the program has to finish after a signal such as SIGTERM.

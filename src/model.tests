@@ -94,8 +94,8 @@ pub fn placements(given: Rule) -> Map<Day, Day> {
 
 // The same, but a meeting that's on a month's nth working day is due on its nth Monday to Friday.
 pub fn placements_by_due_day(given: Rule) -> Map<Day, Day> {
-  (:monthly(:working_days(positions)) | :yearly(_, :working_days(positions))) = given.pattern.repeat
-    else return placements(given)
+  (:monthly(:working_days(positions)) | :yearly(_, :working_days(positions))) =
+    given.pattern.repeat else return placements(given)
   rule = with_extra_days(given, 2027, 2028)
   var placed = Map<Day, Day>()
   for held in placements(given).values() {

@@ -42,6 +42,24 @@ pub fn Repeat.is_by_working_day(self) -> Bool {
   self is :monthly(:working_days(_)) | :yearly(_, :working_days(_))
 }
 
+// Lists the days that this due day's meetings would be due on if there were no holidays. That's
+// just the day itself, unless the pattern counts working days.
+pub fn Pattern.usual_days(self, holidays: [Holiday], day: Day) -> List<Day> {
+  (:monthly(:working_days(positions)) | :yearly(_, :working_days(positions))) =
+    @repeat else return [day]
+  month = days.month_of(day)
+  var usual = List<Day>()
+  for position in positions {
+    chosen = DaysOfMonth.working_days([position])
+    if not chosen.includes(holidays, day) { continue }
+    for other in days.month_start(month)..=days.month_end(month) {
+      if chosen.includes([], other) { usual.push(other) }
+    }
+  }
+
+  usual
+}
+
 fn Repeat.period_number(self, day: Day) -> Int {
   match self {
     :daily => day

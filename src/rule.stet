@@ -145,6 +145,13 @@ pub fn Rule.shifted_to(self, day: Day) -> List<Day> {
   shifted
 }
 
+// Lists the meetings that the rule gives this day, each by the day that it's due before any holiday
+// moves it.
+pub fn Rule.due_days_of(self, day: Day) -> List<Day> {
+  own: List<Day> = if @stays_on(day) { @pattern.usual_days(@holidays, day) } else { [] }
+  own + @shifted_to(day)
+}
+
 // Whether this day is a holiday that the rule skips or shifts meetings from.
 pub fn Rule.avoids(self, day: Day) -> Bool {
   is_holiday(@holidays, day) and (@on_holiday is not :meet or @pattern.repeat.is_by_working_day())

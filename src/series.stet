@@ -106,7 +106,7 @@ pub fn Series.has_meeting_on(self, day: Day) -> Bool {
 }
 
 // Whether a move or a cancellation takes away all that's planned for this day.
-fn Series.is_off(self, day: Day) -> Bool { @vacated.has(day) and @spared_on(day) is none }
+pub fn Series.is_off(self, day: Day) -> Bool { @vacated.has(day) and @spared_on(day) is none }
 
 // Returns the day that a meeting was due on, if it's spared on this one.
 pub fn Series.spared_on(self, day: Day) -> Day? {

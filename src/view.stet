@@ -1,8 +1,9 @@
 // Chooses the screen to show, and passes what the user decides there to the app.
 import extra/term_ui as ui
 import extra/tui { Style }
-import ./app { App }
+import ./app { App, Warning }
 import ./change { Change, Reason }
+import ./crossings
 import ./days { Day }
 import ./editor_view
 import ./english
@@ -17,11 +18,14 @@ pub fn show(edit app: App) {
     false
   })
 
+  // This comes first, since the form sees Enter even under a dialog.
+  if app.warning is not none and editor_view.is_intercepted(:enter) { app.accept_warning() }
   match app.mode {
     :browsing | :moving(_) | :confirming_extra(_) | :exporting(_) => overview.show(edit app)
     :editing(_) => form(edit app)
   }
 
+  if app.warning is some(warning) { warning_dialog(edit app, warning) }
   if app.review is some(change) { question_dialog(edit app, change) }
   if app.mode is :confirming_extra(day) { closed_day_dialog(edit app, day) }
   if app.notice is some(notice) {
@@ -31,8 +35,10 @@ pub fn show(edit app: App) {
 }
 
 fn form(edit app: App) {
-  claim before App.submit(_, change) {
-    old app.mode is :editing(opened) and identical(change, opened.change())
+  claim before App.propose(_, change, told) {
+    old app.mode is :editing(opened)
+      and identical(change, opened.change())
+      and told == crossings.per_screen
   }
 
   today = app.today
@@ -40,9 +46,29 @@ fn form(edit app: App) {
   outcome = editor_view.show(edit editor, today) else return
   match outcome {
     // The form sees Enter even under a dialog.
-    :submitted(change) => if app.review is none { app.submit(change) }
+    :submitted(change) => if app.review is none { app.propose(change, told: crossings.per_screen) }
     :abandoned => if app.saved is none { ui.quit() } else { app.mode = :browsing }
   }
+}
+
+fn warning_dialog(edit app: App, warning: Warning) {
+  untold = warning.crossed[warning.told..]
+  left = untold.size - crossings.per_screen
+  ui.dialog("warning", "Before this is saved", width: :fixed(68), gap: 1, () => {
+    ui.text(
+      english.crossings_text(untold.first_items(crossings.per_screen)).join("\n"),
+      style: Style { bold: true },
+    )
+    ui.text(
+      "A holiday takes it across an edit's date, or no longer does.\nYou can put the dates right afterwards, with a or c."
+    )
+    ui.column(() => {
+      ui.label(if left > 0 { "Enter  Show {left} more" } else { "Enter  Save it anyway" })
+      ui.label("  {escape_option}")
+    })
+
+    if ui.is_pressed(:escape) { app.abandon_warning() }
+  })
 }
 
 // Each answer has a letter of its own, so that an Enter meant for the form can't drop a meeting.

@@ -197,7 +197,9 @@ test "the form warns of a meeting that would be held on both sides of its date, 
   expect not unwrapped(user.press("g1 Jan 2028\rf")).contains(advice)
 
   screen = unwrapped(user.press("{up}{up}{right}"))
-  expect screen.contains("The meeting due on 1 Jan 2028 would be held twice. {advice}")
+  expect screen.contains(
+    "The meeting due on Sat 1 Jan 2028 would be held twice, on both Fri 31 Dec 2027 and Mon 3 Jan 2028. {advice}"
+  )
   _ = user.press("\r")
   expect saved_dates() == "1 Nov, 1 Dec, 31 Dec, 3 Jan, 1 Feb"
 
@@ -211,7 +213,7 @@ test "the form warns of a meeting that would be lost to a day before its date, a
   var user = User.new()
   (from, is_lost, dates) = each((10, true, "3 Mar, 17 Mar"), (9, false, "3 Mar, 9 Mar, 17 Mar"))
   screen = unwrapped(user.press("g{from} Mar 2027\rf{up}{up}{up}, 10 Mar 2027"))
-  expect screen.contains("The meeting due on 10 Mar 2027 would be lost. {advice}") == is_lost
+  expect screen.contains("The meeting due on Wed 10 Mar 2027 would be lost. {advice}") == is_lost
   expect screen.contains(advice) == is_lost and user.press("\r").contains("Saved.")
   expect listed(user.app.series().dates(on("1 Mar 2027"), on("20 Mar 2027"))) == dates
 }
@@ -227,7 +229,7 @@ test "that warning is shown along with the others" {
   screen = unwrapped(user.press(each("", ", {bank_holidays}\t\t{summer_and_winter}")))
   expect screen.contains("This replaces the other pattern that begins on 1 Jun 2027.")
   expect screen.contains("You'll be asked about 1 moved or cancelled meeting that won't fit.")
-  expect screen.contains("The meeting due on 10 Mar 2027 would be lost. {advice}")
+  expect screen.contains("The meeting due on Wed 10 Mar 2027 would be lost. {advice}")
 }
 
 test "f at the very start edits the whole series, unless a meeting was moved to before it" {
@@ -812,4 +814,43 @@ test "h saves at once if a meeting only crosses a split" {
   var user = edited_in_march(:later, 4, "")
   expect user.press("h").contains("Saved.")
   expect saved_between("24 Feb 2027", "10 Mar 2027") == "24 Feb, 4 Mar, 10 Mar"
+}
+
+test "h warns before it asks, and u undoes it all in one step" {
+  var user = edited_in_march(:earlier, 3, "{up}{up}{right}")
+  _ = user.press("c")
+  before = store.load("club.json")
+  expect warning(user.press("h")).contains("held twice")
+  expect user.press("\r\r").contains("was cancelled") and store.load("club.json") == before
+  _ = user.press(each(escape, "ku"))
+  expect store.load("club.json") == before and not user.app.has_dialog()
+}
+
+test "however many meetings are doubled, each is named on the screen before any is saved" {
+  var series = wednesdays(on_holiday: :earlier)
+  due = List.filled_by(14, at => Day(on("3 Mar 2027") + 14 * at))
+  for day in due {
+    series.schedule = series.schedule
+      .revised_from(day, Revision { on_holiday: :later })
+      .revised_from(day + 5, Revision { on_holiday: :earlier })
+  }
+
+  store.save("club.json", none, series)
+  var user = User.new()
+  typed = due.map(day => days.text(day)).join(", ")
+  form = unwrapped(user.press("e{up.repeat(3)}\x1b[200~, {typed}\x1b[201~"))
+  expect form.contains("Enter shows 8 more") and form.contains("Esc cancel")
+  pages = [form, warning(user.press("\r")), warning(user.press("\r"))]
+  expect pages[1].contains("Enter Show 2 more Esc")
+    and pages[2].contains("Enter Save it anyway Esc")
+  for at, day in due {
+    expect pages[at / 6].contains(
+      "{days.full_text(day)} would be held twice, on both {days.full_text(day - 1)} and {days.full_text(day + 1)}."
+    )
+  }
+
+  expect store.load("club.json") == series
+  (key, text) = each(("\r", "Saved."), (escape, "Enter shows"))
+  expect user.press(key).contains(text) and not user.app.has_dialog()
+  expect (store.load("club.json") == series) == (key == escape)
 }
