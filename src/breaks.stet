@@ -45,13 +45,20 @@ spec fn is_missed(schedule: Schedule, day: Day) -> Bool {
 // none that was on record. It stops no meeting that the old ending allowed.
 pub spec fn keeps_break(kept: Rule, before: Schedule, day: Day) -> Bool {
   rule = before.rule_on(day)
+  has_only_ending_added(kept, rule, day)
+    and (has_ending_on_record(kept, rule, day) or not is_in_break(before, day))
+}
+
+spec fn has_only_ending_added(kept: Rule, rule: Rule, day: Day) -> Bool {
   every count: Int {
-    was_stopped = rule.is_on_break(count) or rule.ending.has_passed(day, count)
-    if is_in_break(before, day) or rule.is_on_break(count) {
-      kept.is_on_break(count) == was_stopped
-    } else {
-      was_stopped or not kept.is_on_break(count)
-    }
+    kept.is_on_break(count) == rule.is_on_break(count)
+      or (kept.is_on_break(count) and rule.ending.has_passed(day, count))
+  }
+}
+
+spec fn has_ending_on_record(kept: Rule, rule: Rule, day: Day) -> Bool {
+  every count: Int {
+    kept.is_on_break(count) or not rule.ending.has_passed(day, count)
   }
 }
 
@@ -169,7 +176,25 @@ pub fn remembered(schedule: Schedule) -> Schedule {
   var kept = copy schedule
   breaks = find(schedule)
   for at in 1..schedule.parts.size {
+    invariant every day: Day {
+      settings_of(kept.rule_on(day)) == settings_of(schedule.rule_on(day))
+    }
+
+    invariant every day: Day {
+      has_only_ending_added(kept.rule_on(day), schedule.rule_on(day), day)
+    }
+
+    invariant every day: Day {
+      if day < schedule.parts[at - 1].from and is_in_break(schedule, day) {
+        has_ending_on_record(kept.rule_on(day), schedule.rule_on(day), day)
+      }
+    }
+
     (part, end) = (schedule.parts[at - 1], schedule.parts[at].from)
+    prove every day: Day {
+      day < part.from or day >= end or schedule.rule_on(day) == part.rule
+    }
+
     if part.rule.is_paused { continue }
     if not breaks.any(found => found.first < end and part.from < found.resumed) { continue }
     match part.rule.ending {
@@ -186,6 +211,14 @@ pub fn remembered(schedule: Schedule) -> Schedule {
       }
       else => {}
     }
+  }
+
+  prove every day: Day {
+    day < schedule.last_change() or not is_in_break(schedule, day)
+  }
+
+  prove every day: Day {
+    kept.rule_on(day).meets_on(day, count_before(schedule, day)) == is_planned(schedule, day)
   }
 
   proof same_meetings_give_same_dates(schedule, kept, days.last_day)
@@ -223,8 +256,18 @@ fn counts_that_ran_out(schedule: Schedule) -> Set<Count> {
 
   var counts = Set<Count>(), had = 0
   if schedule.parts.all(part => part.rule.break_after is none) { return counts }
-  for day in schedule.earliest_start()..schedule.last_change() {
+  begin = schedule.earliest_start()
+  prove every day: Day { day > begin or count_before(schedule, day) == 0 }
+  for day in begin..schedule.last_change() {
     invariant day > schedule.last_change() or had == count_before(schedule, day)
+    invariant every count in counts { has_begun(schedule, count) }
+    invariant every other: Day {
+      if other < day
+          and schedule.rule_on(other).break_after is some(count)
+          and count_before(schedule, other) >= count {
+        counts.has(count)
+      }
+    }
 
     rule = schedule.rule_on(day)
     if rule.break_after is some(count) and had >= count { counts.add(count) }

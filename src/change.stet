@@ -157,6 +157,16 @@ pub fn Change.new(take original: Series, from: Day, revision: Revision) -> Chang
 
   schedule = edited(original.schedule, from, revision)
   draft = rescheduled(original, schedule, from)
+  prove every shift: Shift {
+    if shift.day < from or revision.is_empty() {
+      draft.spared.has(shift) == original.spared.has(shift)
+    }
+  }
+
+  prove every day: Day {
+    if day < from or revision.is_empty() { is_spared(draft, day) == is_spared(original, day) }
+  }
+
   questions = questions_about(original, draft, from)
   prove if questions.first() is some(question) { needs_asking(question, original, draft, from) }
   Change { original, from, draft, questions }
@@ -214,7 +224,16 @@ pub fn edited(schedule: Schedule, from: Day, revision: Revision) -> Schedule {
   }
 
   kept = breaks.remembered(schedule)
-  kept.revised_from(from, kept.with_own_ending(from, revision))
+  prove kept.last_rule() == kept.rule_on(days.last_day)
+    and schedule.last_rule() == schedule.rule_on(days.last_day)
+  prove kept.last_rule().ending == schedule.last_rule().ending
+  revised = kept.revised_from(from, kept.with_own_ending(from, revision))
+  prove every day: Day {
+    revised.rule_on(day).is_paused == kept.rule_on(day).is_paused
+      and revised.rule_on(day).break_after == kept.rule_on(day).break_after
+  }
+
+  revised
 }
 
 // A meeting that's newly shifted to a vacated day is spared, until it's dropped or no longer
@@ -240,9 +259,18 @@ fn new_shifts(before: Series, after: Series, from: Day) -> Set<Shift> {
     result.has(shift) == (shift.day >= from and is_newly_shifted(shift, before, after))
   }
 
-  Set.of(before.vacated.keys().filter(day => day >= from).sorted().flat_map(day => {
-    after.schedule.shifts_to(day).filter(shift => not before.schedule.shifts_to(day).has(shift))
-  }))
+  var shifts = Set<Shift>()
+  vacated = before.vacated.keys().filter(day => day >= from).sorted()
+  for at, day in vacated {
+    invariant every shift: Shift {
+      shifts.has(shift) == (vacated[..at].has(shift.day) and is_newly_shifted(shift, before, after))
+    }
+
+    earlier = before.schedule.shifts_to(day)
+    shifts.extend(after.schedule.shifts_to(day).filter(shift => not earlier.has(shift)))
+  }
+
+  shifts
 }
 
 pub spec fn needs_asking(question: Question, before: Series, after: Series, from: Day) -> Bool {
@@ -266,7 +294,13 @@ fn questions_about(before: Series, after: Series, from: Day) -> List<Question> {
   shifts = new_shifts(before, after, from).keys().map(shift => Question.shifted(shift))
   exceptions = misfits(before, after).map(exception => Question.misfit(exception))
   extras = closed_extras(before, after).map(day => Question.closed_extra(day))
-  shifts + exceptions + extras
+  prove every shift: Shift {
+    shifts.has(:shifted(shift)) == needs_asking(:shifted(shift), before, after, from)
+  }
+
+  prove every question in shifts { question is :shifted(_) }
+  prove every question in exceptions + extras { question is not :shifted(_) }
+  shifts + (exceptions + extras)
 }
 
 fn closed_extras(before: Series, after: Series) -> List<Day> {
@@ -581,9 +615,9 @@ pub fn Change.answer(edit self, answer: Answer) {
   }
 
   // So it is with a meeting that was shifted to a vacated day.
-  claim every shift in old @draft.spared {
-    if is_planned(@draft.schedule, shift.day) and (old @draft).vacated.has(shift.day) {
-      is_held(@draft, shift.day) or (answer is :drop and question == :shifted(shift))
+  claim every day in old @draft.vacated {
+    if is_spared(old @draft, day) {
+      is_held(@draft, day) or (answer is :drop and question is :shifted(asked) and asked.day == day)
     }
   }
 

@@ -280,6 +280,12 @@ pub fn Schedule.with_breaks_after(
   end: Day,
   choose: fn(Rule) -> Count?,
 ) -> Schedule {
+  claim every day: Day {
+    rule = @rule_on(day)
+    result.rule_on(day)
+      == if first <= day < end { Rule { ..rule, break_after: choose(rule) } } else { rule }
+  }
+
   Schedule {
     parts: @split_at(first).split_at(end).parts.map(part => {
       if first <= part.from < end {

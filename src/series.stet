@@ -398,12 +398,21 @@ pub spec fn is_without(after: Series, before: Series, exception: Exception) -> B
 }
 
 pub fn Series.forget(edit self, exception: Exception) {
+  claim is_without(self, old self, exception)
+  claim every day: Day {
+    is_spared(self, day) == (day != exception.planned and is_spared(old self, day))
+  }
+
   if exception.held is some(held) { _ = @moved.swap_remove(held) }
   _ = @vacated.swap_remove(exception.planned)
   @spared.retain(shift => shift.day != exception.planned)
 }
 
 pub fn Series.add(edit self, exception: Exception) {
+  claim every day: Day {
+    is_spared(self, day) == (day != exception.planned and is_spared(old self, day))
+  }
+
   if exception.held is some(held) { @moved[held] = exception.planned }
   @vacate(exception.planned)
 }
