@@ -53,6 +53,8 @@ Holidays and closures
   others.
 - `h` on a day that's listed by its date, and also comes every year, removes the dated entry and
   says that the day is still a holiday.
+- In a question or a warning, a month's nth working day is "due" on its nth Monday to Friday, and
+  it's shifted if holidays put it on another day.
 - Closures don't change which days are working days, or the rhythm of "every 2 weeks".
 - A closure that's added from a date skips a meeting that was due in it just before that date, if a
   holiday had put the meeting off until that date or later. So `f` on 31 Aug 2027, closed
@@ -80,8 +82,8 @@ Edits
   or was cancelled. Nor is a moved one "lost", since that's asked about, or one that wasn't going to
   be held, or one that's skipped by choice, by a closure or by the start of a break.
 - A lost meeting that comes back, since a holiday no longer takes it across, is warned of as added.
-- In a warning, a month's nth working day is "due" on its nth Monday to Friday. A holiday that was
-  there before a new pattern's start doesn't count as shifting it.
+- A holiday that was there before a new pattern's start isn't warned of as shifting that pattern's
+  nth working day.
 - Warnings come before questions, six to a screen. Enter shows any more before it saves.
 - A start that's typed can't be after the last date.
 - An edit from a date can't rename the series, or end it before a meeting that the pattern has

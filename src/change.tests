@@ -468,10 +468,29 @@ test "a shifted meeting is asked about before the move on its day, which may the
   expect all_dates(change.draft) == "11 Jan, 13 Jan" and change.draft.spared.is_empty()
 }
 
+test "a holiday shifts a month's nth working day too, and that's asked about" {
+  pattern = Pattern { start: january(1), repeat: :monthly(:working_days([:second, :third])) }
+  rule = Rule { ..tuesdays(), pattern, ending: :on(january(31)) }
+  var series = Series { title: "", schedule: Schedule.new(rule) }
+  series.cancel(january(5))
+  expect all_dates(toggled(series, 1, :drop)) == "6 Jan"
+  expect all_dates(toggled(series, 1)) == "5 Jan, 6 Jan"
+}
+
+test "a spared meeting that was moved isn't restored to a day that has another" {
+  pattern = Pattern { start: january(1), repeat: :monthly(:working_days([:first, :second])) }
+  var series = Series { title: "", schedule: Schedule.new(Rule { ..tuesdays(), pattern }) }
+  series.vacated.add(january(5))
+  series = toggled(series, 1)
+  series.move(january(5), january(8))
+  expect series.dates(january(1), january(31)) == [january(4), january(8)]
+  expect series.restore(january(8)) fails :origin_taken
+}
+
 // Lists the meetings that a holiday takes to another day, as the model has them.
 fn expected_shifts(rule: Rule) -> List<Shift> {
   dates = model.expected_dates(rule)
-  model.placements(rule)
+  model.placements_by_due_day(rule)
     .map((due, day) => Shift { due, day })
     .filter(shift => shift.due != shift.day and dates.has(shift.day))
 }

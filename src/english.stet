@@ -146,6 +146,7 @@ pub fn meeting_note(series: Series, day: Day) -> Text {
   if series.extras.has(day) { return "Extra meeting" }
   if series.moved.get(day) is some(planned) { return "Moved from {days.full_text(planned)}" }
   rule = series.schedule.rule_on(day)
+  if rule.pattern.repeat.is_by_working_day() { return "" }
   spared = series.spared_on(day)
   if spared is none and rule.pattern.is_due(rule.holidays, day) { return "" }
   holiday = spared else rule.holiday_behind(day) else return ""

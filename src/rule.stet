@@ -118,7 +118,7 @@ pub fn Rule.stays_on(self, day: Day) -> Bool {
 
 // Whether the meeting that's due on a holiday is taken to this day, whatever the start and the
 // ending.
-pub spec fn takes(rule: Rule, holiday: Day, day: Day) -> Bool {
+spec fn takes(rule: Rule, holiday: Day, day: Day) -> Bool {
   is_working_day(rule.holidays, day)
     and not is_closed(rule.closures, day)
     and ((rule.on_holiday is :earlier and is_due_beside(rule, day, 1, holiday))
@@ -145,9 +145,16 @@ pub fn Rule.shifted_to(self, day: Day) -> List<Day> {
   shifted
 }
 
+pub spec fn is_given(rule: Rule, due: Day, day: Day) -> Bool {
+  takes(rule, due, day)
+    or (rule.stays_on(day) and rule.pattern.usual_days(rule.holidays, day).has(due))
+}
+
 // Lists the meetings that the rule gives this day, each by the day that it's due before any holiday
 // moves it.
 pub fn Rule.due_days_of(self, day: Day) -> List<Day> {
+  claim every due: Day { result.has(due) == is_given(self, due, day) }
+
   own: List<Day> = if @stays_on(day) { @pattern.usual_days(@holidays, day) } else { [] }
   own + @shifted_to(day)
 }

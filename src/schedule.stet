@@ -8,7 +8,7 @@ part proofs/schedule
 import ./closures { Closure }
 import ./days { Day }
 import ./rule {
-  Count, Ending, Revision, Rule, closures_take_only_their_own, is_due_or_held_in, takes,
+  Count, Ending, Revision, Rule, closures_take_only_their_own, is_due_or_held_in, is_given,
 }
 
 // A rule governs from this day until the next part begins.
@@ -38,7 +38,9 @@ pub spec fn count_before(schedule: Schedule, day: Day) -> Int {
 pub data Shift { due: Day, day: Day }
 
 pub spec fn is_shifted(schedule: Schedule, shift: Shift) -> Bool {
-  is_planned(schedule, shift.day) and takes(schedule.rule_on(shift.day), shift.due, shift.day)
+  is_planned(schedule, shift.day)
+    and shift.due != shift.day
+    and is_given(schedule.rule_on(shift.day), shift.due, shift.day)
 }
 
 // Whether any meeting is planned past this ending.
@@ -137,9 +139,9 @@ pub fn Schedule.shifts_to(self, day: Day) -> List<Shift> {
     result.has(shift) == (shift.day == day and is_shifted(self, shift))
   }
 
-  holidays = @rule_on(day).shifted_to(day)
-  if holidays.is_empty() or not @has_meeting_on(day) { return [] }
-  holidays.map(due => Shift { due, day })
+  others = @rule_on(day).due_days_of(day).filter(due => due != day)
+  if others.is_empty() or not @has_meeting_on(day) { return [] }
+  others.map(due => Shift { due, day })
 }
 
 // No meeting is planned before this day.

@@ -370,6 +370,7 @@ pub fn Series.restore(edit self, day: Day) {
   if exception.held is some(held) {
     if not @schedule.has_meeting_on(exception.planned) { fail Refusal.origin_gone }
     if held != exception.planned and @moved.has(exception.planned) { fail Refusal.origin_taken }
+    if not @vacated.has(exception.planned) { fail Refusal.origin_taken }
   }
 
   if @extras.has(exception.planned) or @spared_on(exception.planned) is not none {
@@ -386,6 +387,7 @@ pub spec fn can_restore(series: Series, exception: Exception) -> Bool {
     and not series.spared.any(shift => shift.day == exception.planned)
     and (exception.held is none
       or (is_planned(series.schedule, exception.planned)
+        and series.vacated.has(exception.planned)
         and (exception.held == exception.planned or not series.moved.has(exception.planned))))
 }
 
