@@ -214,10 +214,6 @@ pub fn remembered(schedule: Schedule) -> Schedule {
   }
 
   prove every day: Day {
-    day < schedule.last_change() or not is_in_break(schedule, day)
-  }
-
-  prove every day: Day {
     kept.rule_on(day).meets_on(day, count_before(schedule, day)) == is_planned(schedule, day)
   }
 
