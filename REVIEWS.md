@@ -1,4 +1,6 @@
 # Reviews
+The four bugs below have since been dealt with, and so have the first review's first two points for
+the owner. README.md says what happens now.
 
 ## 7 Jan 2027, at 60008b4
 W is every Wednesday from 6 Jan 2027, with no end. All dates are in 2027.
