@@ -1,9 +1,9 @@
 # Notes
 
 ## Open questions
-- **Is a meeting that `f` adds at its own date warned of, though the form used to say nothing?** Here
-  it is, since rule 16 asks for it. So is one on a month's nth working day that's lost or doubled
-  there, and one that's lost because the meeting it would join was cancelled.
+- **Is a meeting that `f` adds at its own date warned of, though the form used to say nothing?**
+  Here it is, since rule 16 asks for it. So is one on a month's nth working day that's lost or
+  doubled there, and one that's lost because the meeting that it would join was cancelled.
 
 ## Rules that must always hold
 1. Changing the series from a date onward never adds, moves or removes a meeting before that date.
