@@ -1,7 +1,6 @@
-import ./helpers { four_tuesdays, january, tuesdays, weekly }
+import ./helpers { four_tuesdays, january, revised, series_of, tuesdays, weekly }
 import ./pattern { Pattern }
 import ./rule { Revision, Rule }
-import ./schedule { Schedule }
 
 const january_2027: Month = 2027 * 12
 
@@ -36,7 +35,7 @@ test "closed days are marked, but any other mark comes first" {
     added_closures: [:once(january(11), january(20))],
   }
 
-  series = Series { ..before, schedule: before.schedule.revised_from(days.first_day, revision) }
+  series = revised(before, days.first_day, revision)
   expect drawn(marked([january_2027], series, before), (21, 8))
     .text()
     .contains("11#12x13#14>15~16#17#\n18#19-20#21 22")
@@ -51,10 +50,7 @@ test "a preview marks the dates that a change adds and removes" {
 
 test "empty months are left out until the meetings run out" {
   pattern = Pattern { start: january(1), repeat: :yearly(3, :numbered(9)) }
-  series = Series {
-    title: "",
-    schedule: Schedule.new(Rule { ..tuesdays(), pattern, ending: :after(2) }),
-  }
+  series = series_of(Rule { ..tuesdays(), pattern, ending: :after(2) })
 
   expect months_with_meetings(series, series, january_2027, 3).map(month => days.month_text(month))
     == ["March 2027", "March 2028", "April 2028"]
@@ -62,16 +58,16 @@ test "empty months are left out until the meetings run out" {
 
 test "a month that a change empties isn't left out" {
   pattern = Pattern { start: january(1), interval: 3, repeat: :monthly(:numbered(9)) }
-  quarterly = Series { title: "", schedule: Schedule.new(Rule { ..tuesdays(), pattern }) }
+  quarterly = series_of(Rule { ..tuesdays(), pattern })
   revision = Revision { pattern: Pattern { ..pattern, interval: 5 } }
-  changed = Series { title: "", schedule: quarterly.schedule.revised_from(january(1), revision) }
+  changed = revised(quarterly, january(1), revision)
   expect months_with_meetings(changed, quarterly, january_2027, 4)
       .map(month => days.month_text(month))
     == ["January 2027", "April 2027", "June 2027", "July 2027"]
 }
 
 test "the months stop where the calendar does" {
-  series = Series { title: "", schedule: Schedule.new(tuesdays()) }
+  series = series_of(tuesdays())
   expect months_with_meetings(series, series, 119_999, 4) == [119_999]
   expect months_from(119_998, 4) == [119_998, 119_999]
 }

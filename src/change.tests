@@ -1,4 +1,4 @@
-import ./helpers { all_dates, four_tuesdays, january, tuesdays, weekly }
+import ./helpers { all_dates, four_tuesdays, january, series_of, tuesdays, weekly }
 import ./holidays { Holiday }
 import ./model { Few, Near, SampleClosure, SampleRevision, SampleRule, last_near, near }
 import ./pattern { Pattern }
@@ -17,7 +17,7 @@ fn to_thursdays(series: Series, from: Day = days.first_day) -> Change {
 
 // Returns the exception that's asked about next.
 fn Change.asked(self) -> Exception {
-  :misfit(exception) = @questions[0] else panic("it's about an extra meeting")
+  :misfit(exception) = @questions[0] else panic("the question is about no move or cancellation")
   exception
 }
 
@@ -62,7 +62,7 @@ test "a move onto a day that the new pattern also takes is put to the user" {
 }
 
 test "a drop that puts a meeting back on a day that another moved to asks about that one" {
-  var series = Series { title: "", schedule: Schedule.new(tuesdays()) }
+  var series = series_of(tuesdays())
   series.move(january(12), january(13))
   series.move(january(5), january(12))
   pattern = Pattern { start: january(1), repeat: :weekly([:tuesday, :wednesday]) }
@@ -120,7 +120,7 @@ test "a stranded move from before the edit's date can only be kept" {
 test "a pattern of working days avoids holidays, whatever its hidden choice about them" {
   pattern = Pattern { start: january(1), repeat: :monthly(:working_days([:last])) }
   rule = Rule { ..tuesdays(), pattern, on_holiday: each(:meet, :skip) }
-  var series = Series { title: "", schedule: Schedule.new(rule) }
+  var series = series_of(rule)
   series.move(january(29), january(20))
   change = Change.new(series, days.first_day, Revision { added_holidays: [:once(january(20))] })
   expect change.questions.size == 1 and change.reasons(change.asked()) == [:holiday(january(20))]
@@ -209,7 +209,7 @@ test "through any changes, earlier meetings stay and only a drop loses a moved o
   sample: SampleRule,
   rounds: List<Round>,
 ) {
-  var series = Series { title: "", schedule: Schedule.new(sample.rule()) }
+  var series = series_of(sample.rule())
   for round in rounds.first_items(3) {
     for day in round.extras.first_items(3) {
       if not series.has_meeting_on(near(day)) { series.add_extra(near(day)) }
@@ -274,7 +274,7 @@ test "however a series got its ending, no edit plans a meeting past it" (
   change: SampleRevision,
   is_daily: Bool,
 ) {
-  var series = Series { title: "", schedule: Schedule.new(sample.rule()) }
+  var series = series_of(sample.rule())
   for (day, other) in endings.first_items(3) {
     series = with_ending(series, near(day), other.rule().ending)
   }
@@ -297,7 +297,7 @@ test "an ending that changed no earlier date acts alike, from whichever date it 
   change: SampleRevision,
   is_daily: Bool,
 ) {
-  series = Series { title: "", schedule: Schedule.new(sample.rule()) }
+  series = series_of(sample.rule())
   onward = with_ending(series, near(set_from), other.rule().ending)
   whole = with_ending(series, days.first_day, other.rule().ending)
   if onward.dates(days.first_day, last_near) != whole.dates(days.first_day, last_near) { return }
@@ -309,10 +309,7 @@ test "an ending that changed no earlier date acts alike, from whichever date it 
 }
 
 test "a count that was used up when it was set makes no break" {
-  ended = Series {
-    title: "",
-    schedule: Schedule.new(Rule { ..tuesdays(), ending: :on(january(12)) }),
-  }
+  ended = series_of(Rule { ..tuesdays(), ending: :on(january(12)) })
 
   series = with_ending(ended, january(26), :after(2))
   change = Change.new(series, days.first_day, Revision { added_holidays: [:once(january(12))] })
@@ -334,7 +331,7 @@ test "through any new endings, the dates are the pattern's own outside the break
   had = all.count(day => day <= near(ended))
   first: Ending = if length % 2 == 0 and had > 0 { :after(had) } else { :on(near(ended)) }
 
-  var series = Series { title: "", schedule: Schedule.new(Rule { ..endless, ending: first }) }
+  var series = series_of(Rule { ..endless, ending: first })
   series = with_ending(series, resumed, :never_ends)
   for other in endings.first_items(4) {
     series = with_ending(series, days.first_day, other.rule().ending)
@@ -362,7 +359,7 @@ test "after any edits that leave the ending alone, the old settings give the old
   first: Ending = if is_counted and had > 0 { :after(had) } else { :on(near(ended)) }
   last = more.map(count => Ending.after(had + count)) else :never_ends
 
-  var series = Series { title: "", schedule: Schedule.new(Rule { ..endless, ending: first }) }
+  var series = series_of(Rule { ..endless, ending: first })
   series = with_ending(series, Day(missed + 1 + length % 20), last)
   expected = series.dates(days.first_day, last_near)
   for (from, change, is_daily) in edits.first_items(3) {
@@ -389,7 +386,7 @@ test "however a series got its ending, a closure takes away only what's due or h
   from: Near,
   added: SampleClosure,
 ) {
-  var series = Series { title: "", schedule: Schedule.new(sample.rule()) }
+  var series = series_of(sample.rule())
   for (day, other) in endings.first_items(3) {
     // The form refuses an ending that's too soon for the earlier meetings.
     (ending, earlier) = (other.rule().ending, series.dates(days.first_day, near(day) - 1))
@@ -411,7 +408,7 @@ test "however a series got its ending, a closure takes away only what's due or h
 fn without_13_january(is_moved: Bool) -> Series {
   pattern = Pattern { start: january(11), repeat: :weekly([:monday, :tuesday, :wednesday]) }
   rule = Rule { pattern, ending: :on(january(17)), holidays: [], on_holiday: :later }
-  var series = Series { title: "", schedule: Schedule.new(rule) }
+  var series = series_of(rule)
   if is_moved { series.move(january(13), january(15)) } else { series.cancel(january(13)) }
   series
 }
@@ -471,7 +468,7 @@ test "a shifted meeting is asked about before the move on its day, which may the
 test "a holiday shifts a month's nth working day too, and that's asked about" {
   pattern = Pattern { start: january(1), repeat: :monthly(:working_days([:second, :third])) }
   rule = Rule { ..tuesdays(), pattern, ending: :on(january(31)) }
-  var series = Series { title: "", schedule: Schedule.new(rule) }
+  var series = series_of(rule)
   series.cancel(january(5))
   expect all_dates(toggled(series, 1, :drop)) == "6 Jan"
   expect all_dates(toggled(series, 1)) == "5 Jan, 6 Jan"
@@ -479,7 +476,7 @@ test "a holiday shifts a month's nth working day too, and that's asked about" {
 
 test "a spared meeting that was moved isn't restored to a day that has another" {
   pattern = Pattern { start: january(1), repeat: :monthly(:working_days([:first, :second])) }
-  var series = Series { title: "", schedule: Schedule.new(Rule { ..tuesdays(), pattern }) }
+  var series = series_of(Rule { ..tuesdays(), pattern })
   series.vacated.add(january(5))
   series = toggled(series, 1)
   series.move(january(5), january(8))
@@ -503,7 +500,7 @@ test "whatever was cancelled, a meeting that's newly shifted is held unless it's
 ) {
   var rule = sample.rule()
   if is_daily { rule.pattern = Pattern { start: near(0), repeat: :daily } }
-  var series = Series { title: "", schedule: Schedule.new(rule) }
+  var series = series_of(rule)
   for sampled in edits.first_items(3) {
     for day in series.dates(days.first_day, last_near) { series.cancel(day) }
     var change = Change.new(series, days.first_day, sampled.revision())

@@ -1,18 +1,10 @@
 import ./closures
-import ./helpers { on, wednesdays }
+import ./helpers { firsts_of_months, on, series_of, wednesdays }
 import ./holidays
 import ./pattern { Pattern, Position, Repeat }
 import ./rule { Ending, OnHoliday, Revision, Rule }
-import ./schedule { Schedule }
 
-// Saturday 1 January 2028 is a holiday, between the working days of 31 December and 3 January.
 const new_year = on("1 Jan 2028")
-
-fn firsts_of_months(on_holiday: OnHoliday) -> Series {
-  pattern = Pattern { start: on("1 Nov 2027"), repeat: :monthly(:numbered(1)) }
-  rule = Rule { pattern, ending: :never_ends, holidays: [:yearly(1, 1)], on_holiday }
-  Series { title: "", schedule: Schedule.new(rule) }
-}
 
 // Says what an edit from this many days after New Year's Day does to that day's meeting.
 fn fate(series: Series, offset: Int, revision: Revision) -> Text {

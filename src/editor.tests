@@ -1,5 +1,6 @@
 import ./helpers {
-  all_dates, four_tuesdays, january, listed, on, summer, tuesdays, weekly, with_summer_break,
+  all_dates, firsts_of_months, four_tuesdays, january, listed, on, revised, series_of, summer,
+  tuesdays, weekly, with_summer_break,
 }
 import ./model { Near, SampleRevision, SampleRule, last_near, near }
 import ./pattern { Interval, Pattern }
@@ -10,7 +11,7 @@ test "an untouched form splits the series and changes no date" (
   changes: List<(Near, SampleRevision)>,
   from: Near?,
 ) {
-  var series = Series { title: "Chess club", schedule: Schedule.new(sample.rule()) }
+  var series = series_of(sample.rule())
   for (day, change) in changes.first_items(3) {
     series.schedule = series.schedule.revised_from(near(day), change.revision())
   }
@@ -24,10 +25,7 @@ test "an untouched form splits the series and changes no date" (
 
 test "a fortnightly meeting keeps its weeks when its weekday changes, even from a week off" {
   pattern = Pattern { ..weekly(:tuesday, 2), start: january(5) }
-  series = Series {
-    title: "",
-    schedule: Schedule.new(Rule { ..tuesdays(), pattern, ending: :after(3) }),
-  }
+  series = series_of(Rule { ..tuesdays(), pattern, ending: :after(3) })
 
   var editor = Editor.of(series, january(each(8..=19)))
   editor.form.weekdays = [:thursday]
@@ -36,44 +34,35 @@ test "a fortnightly meeting keeps its weeks when its weekday changes, even from 
 
 test "an edit from a week off applies to that week" {
   pattern = Pattern { ..weekly(:tuesday, 2), start: january(5) }
-  series = Series { title: "", schedule: Schedule.new(Rule { ..tuesdays(), pattern }) }
+  series = series_of(Rule { ..tuesdays(), pattern })
   var editor = Editor.of(series, january(11))
   editor.form.interval = "1"
   expect listed(editor.change().draft.coming(january(1), 3)) == "5 Jan, 12 Jan, 19 Jan"
 }
 
-// Saturday 1 January 2028 is a holiday, between the working days of 31 December and 3 January.
-fn firsts_of_months(interval: Interval, on_holiday: OnHoliday) -> Series {
-  rule = Rule {
-    pattern: Pattern { start: on("1 Nov 2027"), interval, repeat: :monthly(:numbered(1)) },
-    ending: :after(4),
-    holidays: [:yearly(1, 1), :yearly(12, 25)],
-    on_holiday,
-  }
-
-  Series { title: "", schedule: Schedule.new(rule) }
-}
-
 test "an edit keeps a meeting that a holiday put off until after its date" {
-  var editor = Editor.of(firsts_of_months(1, :later), on(each("2 Jan 2028", "3 Jan 2028")))
+  var editor = Editor.of(firsts_of_months(:later, :after(4)), on(each("2 Jan 2028", "3 Jan 2028")))
   editor.form.interval = "2"
   expect all_dates(editor.change().draft) == "1 Nov, 1 Dec, 3 Jan, 1 Mar"
 }
 
 test "an edit keeps a meeting that a holiday brought forward into a month off" {
-  var editor = Editor.of(firsts_of_months(2, :earlier), on(each("2 Dec 2027", "31 Dec 2027")))
+  var editor = Editor.of(
+    firsts_of_months(:earlier, :after(4), interval: 2),
+    on(each("2 Dec 2027", "31 Dec 2027")),
+  )
   editor.form.interval = "1"
   expect all_dates(editor.change().draft) == "1 Nov, 31 Dec, 1 Feb, 1 Mar"
 }
 
 test "a new interval counts from the month in which a meeting that was brought forward is held" {
-  var editor = Editor.of(firsts_of_months(1, :earlier), on("31 Dec 2027"))
+  var editor = Editor.of(firsts_of_months(:earlier, :after(4)), on("31 Dec 2027"))
   editor.form.interval = "2"
   expect all_dates(editor.change().draft) == "1 Nov, 1 Dec, 1 Feb, 1 Apr"
 }
 
 test "a start in an earlier month that should count keeps a meeting that was brought forward" {
-  var editor = Editor.of(firsts_of_months(1, :earlier), on("31 Dec 2027"))
+  var editor = Editor.of(firsts_of_months(:earlier, :after(4)), on("31 Dec 2027"))
   (editor.form.interval, editor.form.start) = ("2", "1 Nov 2027")
   expect all_dates(editor.change().draft) == "1 Nov, 1 Dec, 31 Dec, 1 Mar"
 }
@@ -83,13 +72,13 @@ test "a new choice for holidays can double or lose a meeting that's shifted acro
     (:earlier, :later, "1 Nov, 1 Dec, 31 Dec, 3 Jan"),
     (:later, :earlier, "1 Nov, 1 Dec, 1 Feb, 1 Mar"),
   )
-  var editor = Editor.of(firsts_of_months(1, was), on("1 Jan 2028"))
+  var editor = Editor.of(firsts_of_months(was, :after(4)), on("1 Jan 2028"))
   editor.form.on_holiday = chosen
   expect all_dates(editor.change().draft) == dates
 }
 
 test "a meeting that's due after the last date is held if a holiday brings it forward" {
-  var editor = Editor.of(firsts_of_months(1, :earlier), days.first_day)
+  var editor = Editor.of(firsts_of_months(:earlier, :after(4)), days.first_day)
   (editor.form.ending_kind, editor.form.last_date) = (:on_date, "31 Dec 2027")
   expect all_dates(editor.change().draft) == "1 Nov, 1 Dec, 31 Dec"
 }
@@ -98,7 +87,7 @@ test "the start that's filled in gives the same meetings from the form's date on
   sample: SampleRule,
 ) {
   rule = Rule { ..sample.rule(), ending: :never_ends }
-  series = Series { title: "", schedule: Schedule.new(rule) }
+  series = series_of(rule)
   expected = model.expected_dates(rule)
   for from in near(0)..=near(99) {
     shown = Schedule.new(Editor.of(series, from).form.rule())
@@ -132,8 +121,8 @@ test "the whole series can't end before it starts" {
 }
 
 test "a start can't be put after a last date that was left alone" {
-  schedule = Schedule.new(Rule { ..tuesdays(), ending: :on(january(26)) })
-  var editor = Editor.of(Series { title: "", schedule }, each(days.first_day, january(19)))
+  series = series_of(Rule { ..tuesdays(), ending: :on(january(26)) })
+  var editor = Editor.of(series, each(days.first_day, january(19)))
   editor.form.start = "27 Jan 2027"
   expect editor.change() fails Mistake { field: :last_date, .. }
   editor.form.start = "26 Jan 2027"
@@ -142,8 +131,7 @@ test "a start can't be put after a last date that was left alone" {
 
 // Meets every Tuesday from 5 January, with one ending at first and another that's set from a date.
 fn ended_twice(first: Ending, from: Day, second: Ending) -> Series {
-  schedule = Schedule.new(Rule { ..tuesdays(), ending: first })
-  Series { title: "", schedule: schedule.revised_from(from, Revision { ending: second }) }
+  revised(series_of(Rule { ..tuesdays(), ending: first }), from, Revision { ending: second })
 }
 
 test "a new pattern stops at the ending in the form, though that was set from a later date" {

@@ -1,10 +1,11 @@
-import ./helpers { all_dates, bank_holidays, down, january, left, on, right, summer_and_winter, up }
+import ./helpers {
+  all_dates, bank_holidays, down, january, left, on, revised, right, series_of, summer_and_winter,
+  unwrapped, up,
+}
 import ./holidays { Holiday }
 import ./model { Near, SampleRule, near }
 import ./pattern { Pattern, Position, Repeat }
 import ./rule { OnHoliday, Revision, Rule }
-import ./schedule { Schedule }
-import ./series { Series }
 
 data Typed { screen: Text, focus: Text?, outcome: Outcome? }
 
@@ -47,7 +48,7 @@ test "each choice about holidays is named, restated and applied alike" {
   )
   typed =
     after_typing("{up.repeat(4)}{left}{down}\x152{down}\x1513 Jan{down}{right.repeat(presses)}\r")
-  expect typed.screen.contains(label) and typed.screen.words().list().join(" ").contains(sentence)
+  expect typed.screen.contains(label) and unwrapped(typed.screen).contains(sentence)
   expect typed.outcome is some(:submitted(change)) and all_dates(change.draft) == dates
 }
 
@@ -135,7 +136,7 @@ test "from any date, the form names just the meetings that new holiday settings 
   }
 
   if position is some(nth) { before.pattern.repeat = :monthly(:working_days([nth])) }
-  series = Series { title: "", schedule: Schedule.new(before) }
+  series = series_of(before)
   pattern = if has_new_pattern { other.rule().pattern } else { before.pattern }
   after = Rule { ..other.rule(), pattern, ending: :never_ends }
   for from in near(0)..near(30) {
@@ -187,12 +188,9 @@ test "no holiday changes how often a meeting is held around an earlier edit, unl
   (earlier, later) =
     (sparse_rule(patterns.0, shifting[0]), sparse_rule(patterns.1 else patterns.0, shifting[1]))
   from = near(20 + offset % 50)
-  schedule = Schedule.new(earlier).revised_from(from, Revision.between(earlier, later))
+  series = revised(series_of(earlier), from, Revision.between(earlier, later))
   for holiday in Day(from - 4)..Day(from + 4) {
-    adding = Change.new(Series { title: "", schedule }, days.first_day, Revision {
-      added_holidays: [:once(holiday)],
-    })
-
+    adding = Change.new(series, days.first_day, Revision { added_holidays: [:once(holiday)] })
     removing =
       Change.new(adding.draft, days.first_day, Revision { removed_holidays: [:once(holiday)] })
     (plain, off) =
@@ -245,7 +243,7 @@ test "a mistake in a list names the field and the entry, shows how to write it a
     ),
   )
   typed = after_typing("{keys}, {entry}\r")
-  said = typed.screen.words().list().join(" ")
+  said = unwrapped(typed.screen)
   expect said.contains("{label}: \"{entry}\"") and said.contains(example) and typed.outcome is none
 }
 
@@ -301,5 +299,5 @@ test "a long list of closures doesn't hide that there are no meetings" {
 test "a long entry doesn't hide how to write it" {
   entry = bank_holidays.replace(",", ";").repeat(4)
   screen = after_typing("{up}{up}{up}\x1b[200~{entry}\x1b[201~").screen
-  expect screen.words().list().join(" ").contains("(up to 60 days either side).")
+  expect unwrapped(screen).contains("(up to 60 days either side).")
 }

@@ -1,5 +1,5 @@
 import ./closures
-import ./helpers { four_tuesdays, january, on, summer_and_winter, tuesdays, weekly }
+import ./helpers { four_tuesdays, january, on, series_of, summer_and_winter, tuesdays, weekly }
 import ./model { Near, SampleRevision, SampleRule, last_near, near }
 import ./pattern { Interval, Repeat }
 import ./rule { Revision }
@@ -78,7 +78,7 @@ test "any rule can be restated" (rule: Rule, from: Day) {
 
 test "a day's text says why a meeting is or isn't there" {
   rule = Rule { ..tuesdays(), holidays: [:yearly(1, 5)], on_holiday: :later }
-  var series = Series { title: "", schedule: Schedule.new(rule) }
+  var series = series_of(rule)
   series.move(january(12), january(14))
   series.cancel(january(19))
   expect [5, 6, 12, 14, 19, 26, 27].map(day => day_text(series, january(day))) == [
@@ -109,7 +109,7 @@ test "a day's text says that it's closed, along with anything else" {
     closures: closures.parse("1 Jan to 6 Jan"),
   }
 
-  var series = Series { title: "", schedule: Schedule.new(rule) }
+  var series = series_of(rule)
   series.add(Exception { planned: january(5), held: january(6) })
   expect [1, 2, 5, 6, 7].map(day => day_text(series, january(day))) == [
     "A closed day. Fri 1 Jan 2027: a holiday.",
@@ -126,9 +126,7 @@ test "a later part's count is plainly of the whole series" {
     .starts_with("Every Tuesday, from 19 Jan 2027 until the 4th meeting of the series.")
 }
 
-fn outlook_for(rule: Rule) -> Text {
-  outlook(Series { title: "", schedule: Schedule.new(rule) }, january(6))
-}
+fn outlook_for(rule: Rule) -> Text { outlook(series_of(rule), january(6)) }
 
 test "the outlook counts the meetings, unless the end is out of sight" {
   expect outlook_for(Rule { ..tuesdays(), ending: each(:after(3), :on(january(25))) })

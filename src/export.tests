@@ -1,8 +1,7 @@
 import system { FakeDisk }
-import ./helpers { four_tuesdays, january, on, tuesdays }
+import ./helpers { four_tuesdays, january, on, series_of, tuesdays }
 import ./model { SampleRule, last_near }
 import ./rule { Revision }
-import ./schedule { Schedule }
 
 with Fs, Disk, FileInfo, FileControl = FakeDisk.new()
 
@@ -28,7 +27,7 @@ test "each meeting has a row, which says why it isn't on its usual day" {
 }
 
 test "the rows have the model's dates" (sample: SampleRule) {
-  series = Series { title: "", schedule: Schedule.new(sample.rule()) }
+  series = series_of(sample.rule())
   var request = Request { last_date: "" }
   request.save(series, series.dates(days.first_day, last_near), "club.json")
   written = csv.rows(io.read_text("dates.csv").trim_prefix(byte_order_mark), ',')
@@ -40,7 +39,7 @@ test "a name can't run as a formula" {
 }
 
 test "the suggested last date covers the series, or a year of an endless one" {
-  endless = Series { title: "", schedule: Schedule.new(tuesdays()) }
+  endless = series_of(tuesdays())
   expect Request.new(four_tuesdays(), january(6)).last_date == "26 Jan 2027"
   expect Request.new(endless, january(6)).last_date == "12 Jan 2028"
 }

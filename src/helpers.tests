@@ -32,25 +32,46 @@ pub fn weekly(weekday: Weekday, interval: Interval = 1) -> Pattern {
   Pattern { start: on("1 Jan 2027"), interval, repeat: :weekly([weekday]) }
 }
 
+pub fn series_of(rule: Rule, title: Str = "Club") -> Series {
+  Series { title, schedule: Schedule.new(rule) }
+}
+
+// Revises just the rules. Unlike a Change, this puts no break on record and asks nothing.
+pub fn revised(series: Series, from: Day, revision: Revision) -> Series {
+  Series { ..series, schedule: series.schedule.revised_from(from, revision) }
+}
+
 // Meets on 5, 12, 19 and 26 January 2027.
 pub fn four_tuesdays() -> Series {
-  Series { title: "Chess club", schedule: Schedule.new(Rule { ..tuesdays(), ending: :after(4) }) }
+  series_of(Rule { ..tuesdays(), ending: :after(4) }, "Chess club")
 }
 
 // Every Wednesday from 6 January 2027, with the holidays that a new form has.
 pub fn wednesdays(ending: Ending = :never_ends, on_holiday: OnHoliday = :skip) -> Series {
   pattern = Pattern { start: january(6), repeat: :weekly([:wednesday]) }
-  rule = Rule { pattern, ending, holidays: [:yearly(1, 1), :yearly(12, 25)], on_holiday }
-  Series { title: "Chess club", schedule: Schedule.new(rule) }
+  series_of(Rule { pattern, ending, holidays: [:yearly(1, 1), :yearly(12, 25)], on_holiday })
+}
+
+// The 1st of the month from November 2027. Saturday 1 January 2028 is a holiday, between the
+// working days of 31 December and 3 January.
+pub fn firsts_of_months(
+  on_holiday: OnHoliday,
+  ending: Ending = :never_ends,
+  interval: Interval = 1,
+) -> Series {
+  pattern = Pattern { start: on("1 Nov 2027"), interval, repeat: :monthly(:numbered(1)) }
+  series_of(Rule { pattern, ending, holidays: [:yearly(1, 1), :yearly(12, 25)], on_holiday })
 }
 
 // Those Wednesdays until 30 June, and again from 1 September until 15 December.
 pub fn with_summer_break() -> Series {
-  resumption = Revision { ending: :on(on("15 Dec 2027")) }
   spring = wednesdays(:on(on("30 Jun 2027")))
-  Series { ..spring, schedule: spring.schedule.revised_from(on("1 Sep 2027"), resumption) }
+  revised(spring, on("1 Sep 2027"), Revision { ending: :on(on("15 Dec 2027")) })
 }
 
 pub fn all_dates(series: Series) -> Text { listed(series.dates(days.first_day, days.last_day)) }
 
 pub fn january(day: Int) -> Day { on("{day} Jan 2027") }
+
+// Joins the lines, so that a sentence is found wherever it wraps.
+pub fn unwrapped(screen: Str) -> Text { screen.words().list().join(" ") }

@@ -30,7 +30,7 @@ pub data SampleRule {
   repeat: Repeat,
   ending: SampleEnding,
   // Each is the first of a few holidays in a row.
-  breaks: List<(Near, Few)>,
+  holiday_runs: List<(Near, Few)>,
   moving: List<SampleHoliday>,
   on_holiday: OnHoliday,
   closures: List<SampleClosure>,
@@ -49,7 +49,7 @@ pub fn SampleClosure.closure(self) -> Closure {
 
 pub fn SampleRule.rule(self) -> Rule {
   var days_off: List<Holiday> = [:yearly(12, 25), :yearly(1, 1)]
-  for (first, length) in @breaks.first_items(6) {
+  for (first, length) in @holiday_runs.first_items(6) {
     for day in near(first)..near(first) + length { days_off.push_unique(:once(day)) }
   }
 

@@ -1,4 +1,4 @@
-import ./helpers { all_dates, four_tuesdays, january, weekly }
+import ./helpers { all_dates, four_tuesdays, january, series_of, weekly }
 import ./model { Near, SampleRule, last_near, near }
 import ./rule { Revision }
 
@@ -110,7 +110,7 @@ test "moves, cancellations and extras agree with a plain list" (
   sample: SampleRule,
   steps: List<Step>,
 ) {
-  var series = Series { title: "", schedule: Schedule.new(sample.rule()) }
+  var series = series_of(sample.rule())
   var expected = model.expected_dates(sample.rule())
   for step in steps.first_items(12) {
     if expected.is_empty() and step is not :add(_) { continue }

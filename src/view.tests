@@ -2,11 +2,10 @@
 import system { FakeDisk }
 import ./calendars
 import ./helpers {
-  all_dates, bank_holidays, down, four_tuesdays, january, left, listed, on, right, summer,
-  summer_and_winter, tuesdays, up, wednesdays, weekly,
+  all_dates, bank_holidays, down, four_tuesdays, january, left, listed, on, right, series_of,
+  summer, summer_and_winter, tuesdays, unwrapped, up, wednesdays, weekly,
 }
 import ./rule { Ending, OnHoliday, Revision }
-import ./schedule { Schedule }
 import ./series { Series }
 import ./store
 
@@ -166,7 +165,7 @@ test "a change from a date onward is previewed, and leaves the earlier meetings"
 }
 
 test "the preview shows the meetings that go, even if their month has no others" {
-  store.save("club.json", none, Series { title: "", schedule: Schedule.new(tuesdays()) })
+  store.save("club.json", none, series_of(tuesdays()))
   var user = User.new()
   screen = user.press("g2 Feb 2027\rf\x151 Mar 2027")
   expect screen.contains("February 2027") and screen.contains("15 16-17")
@@ -183,9 +182,6 @@ test "f on a meeting that a holiday put off keeps it when only Every is changed"
   _ = user.press("\r")
   expect saved_dates() == "1 Nov, 1 Dec, 3 Jan, 1 Mar"
 }
-
-// Joins the lines, so that a sentence is found wherever it wraps.
-fn unwrapped(screen: Str) -> Text { screen.words().list().join(" ") }
 
 const advice = "To avoid that, edit from an earlier date."
 
@@ -544,7 +540,7 @@ test "a move that's kept after an edit is still a move" {
 
 // Opens Club, which is every Wednesday from 6 January 2027.
 fn club(ending: Ending = :never_ends, on_holiday: OnHoliday = :skip) -> User {
-  store.save("club.json", none, Series { ..wednesdays(ending, on_holiday), title: "Club" })
+  store.save("club.json", none, wednesdays(ending, on_holiday))
   User.new()
 }
 
