@@ -8,24 +8,9 @@ import ./helpers {
 import ./rule { Ending, OnHoliday, Revision }
 import ./series { Series }
 import ./store
+import ./user { User, escape, saved_between, saved_dates, saved_january }
 
 with Fs, Disk, FileInfo, FileControl = FakeDisk.new()
-
-const escape = "\x1b"
-
-type User { app: App, session: ui.Session }
-
-fn User.new(size: (Int, Int) = (80, 24)) -> User {
-  User { app: App.open("club.json", january(6)), session: ui.Session.new(size) }
-}
-
-// Returns the screen after these keys.
-fn User.press(edit self, keys: Str) -> Text {
-  @session.send_keys(keys, uses_alt: false)
-  @session.render((edit provider) => with ui.View = edit provider { show(edit @app) }).text()
-}
-
-fn saved_dates() -> Text? { store.load("club.json").map(series => all_dates(series)) }
 
 test "with no file it opens the form, and Enter saves" {
   var user = User.new()
@@ -38,14 +23,16 @@ test "with no file it opens the form, and Enter saves" {
 test "leaving the first form quits without saving" {
   var user = User.new()
   _ = user.press("Chess club{escape}")
-  expect user.session.has_quit() and saved_dates() is none
+  expect user.session.has_quit() and store.load("club.json") is none
 }
 
 test "a form that can't be saved stays open, to try again" {
   var user = User.new()
   Fs.free_bytes = 0
   screen = user.press("Chess club\r")
-  expect screen.contains("Not saved") and screen.contains("New series") and saved_dates() is none
+  expect screen.contains("Not saved")
+    and screen.contains("New series")
+    and store.load("club.json") is none
 
   Fs.free_bytes = 1 << 20
   expect user.press("\r").contains("Saved.")
@@ -59,21 +46,15 @@ test "a series that someone else saved meanwhile is shown, and not overwritten" 
   expect store.load("club.json") == four_tuesdays()
 }
 
-// Opens a series that meets on 5, 12, 19 and 26 January. The cursor starts on the 12th.
-fn secretary(size: (Int, Int) = (80, 24)) -> User {
-  store.save("club.json", none, four_tuesdays())
-  User.new(size)
-}
-
 test "a saved series opens at its next meeting" {
-  var user = secretary()
+  var user = User.open(four_tuesdays())
   screen = user.press("")
   expect screen.contains("Tue 12 Jan 2027: a meeting.") and screen.contains("25 26*27")
   expect screen.contains("Tue 26 Jan 2027") and not screen.contains("Tue 5 Jan 2027")
 }
 
 test "the cursor goes by days, weeks, months and meetings" {
-  var user = secretary()
+  var user = User.open(four_tuesdays())
   expect user.press("{right}{down}{down}{up}").contains("Wed 20 Jan 2027")
   expect user.press("nn").contains("no later meeting") and user.app.cursor == january(26)
   expect user.press("pppp").contains("no earlier meeting") and user.app.cursor == january(5)
@@ -82,14 +63,14 @@ test "the cursor goes by days, weeks, months and meetings" {
 }
 
 test "g goes to any date, and the cursor stops at the calendar's ends" {
-  var user = secretary()
+  var user = User.open(four_tuesdays())
   expect user.press("gsoon\r").contains("Type a date such as")
   expect user.press("\x1531 Dec 9999\r{right}{down}\x1b[6~n").contains("Fri 31 Dec 9999")
   expect user.press("g0000-01-01\r{left}{up}\x1b[5~p").contains("Sat 1 Jan 0000")
 }
 
 test "a meeting is moved to the day that's chosen, and restored" {
-  var user = secretary()
+  var user = User.open(four_tuesdays())
   expect user.press("m").contains("Choose a new day for the meeting of Tue 12 Jan 2027")
   expect user.press("{down}\r").contains("already a meeting on that day")
   screen = user.press("{right}\r")
@@ -101,14 +82,14 @@ test "a meeting is moved to the day that's chosen, and restored" {
 }
 
 test "Esc leaves a meeting where it is" {
-  var user = secretary()
+  var user = User.open(four_tuesdays())
   expect user.press("m{right}{escape}\r").contains("Tue 12 Jan 2027: a meeting.")
   expect store.load("club.json") == four_tuesdays()
   expect user.press("{right}{each("m", "c")}").contains("no meeting on that day")
 }
 
 test "changes are undone one at a time" {
-  var user = secretary()
+  var user = User.open(four_tuesdays())
   _ = user.press("cnc")
   expect saved_dates() == "5 Jan, 26 Jan"
   _ = user.press("u")
@@ -117,14 +98,14 @@ test "changes are undone one at a time" {
 }
 
 test "a change that isn't saved isn't shown" {
-  var user = secretary()
+  var user = User.open(four_tuesdays())
   Fs.free_bytes = 0
   screen = user.press("c")
   expect screen.contains("Not saved") and screen.contains("11 12*13")
 }
 
 test "an undo that can't be saved can be tried again" {
-  var user = secretary()
+  var user = User.open(four_tuesdays())
   _ = user.press("c")
   Fs.free_bytes = 0
   expect user.press("u").contains("Not saved") and saved_dates() == "5 Jan, 19 Jan, 26 Jan"
@@ -133,7 +114,7 @@ test "an undo that can't be saved can be tried again" {
 }
 
 test "answers don't overwrite a change that someone else saved while they were being given" {
-  var user = secretary()
+  var user = User.open(four_tuesdays())
   expect user.press("m{right}\re{down}{to_thursdays}\r").contains("no longer fits")
   var other = User.new()
   _ = other.press("nc")
@@ -144,7 +125,7 @@ test "answers don't overwrite a change that someone else saved while they were b
 }
 
 test "an undo doesn't take back someone else's change" {
-  var user = secretary(), other = User.new()
+  var user = User.open(four_tuesdays()), other = User.new()
   _ = user.press("c")
   expect other.press("nc").contains("the file has changed")
   _ = other.press("c")
@@ -156,7 +137,7 @@ test "an undo doesn't take back someone else's change" {
 const to_thursdays = "{down}{down}{down}{right} {right}{right} "
 
 test "a change from a date onward is previewed, and leaves the earlier meetings" {
-  var user = secretary()
+  var user = User.open(four_tuesdays())
   screen = user.press("nf{to_thursdays}")
   expect screen.contains("From Tue 19 Jan 2027 onward") and screen.contains("Every Thursday")
   expect screen.contains("11 12*13 14 15") and screen.contains("18 19-20 21+22")
@@ -165,8 +146,7 @@ test "a change from a date onward is previewed, and leaves the earlier meetings"
 }
 
 test "the preview shows the meetings that go, even if their month has no others" {
-  store.save("club.json", none, series_of(tuesdays()))
-  var user = User.new()
+  var user = User.open(series_of(tuesdays()))
   screen = user.press("g2 Feb 2027\rf\x151 Mar 2027")
   expect screen.contains("February 2027") and screen.contains("15 16-17")
 }
@@ -205,8 +185,7 @@ test "the form warns of a meeting that would be held on both sides of its date, 
 }
 
 test "the form warns of a meeting that would be lost to a day before its date, and still saves" {
-  store.save("club.json", none, wednesdays(on_holiday: :earlier))
-  var user = User.new()
+  var user = User.open(wednesdays(on_holiday: :earlier))
   (from, is_lost, dates) = each((10, true, "3 Mar, 17 Mar"), (9, false, "3 Mar, 9 Mar, 17 Mar"))
   screen = unwrapped(user.press("g{from} Mar 2027\rf{up}{up}{up}, 10 Mar 2027"))
   expect screen.contains("The meeting due on Wed 10 Mar 2027 would be lost. {advice}") == is_lost
@@ -219,8 +198,7 @@ test "that warning is shown along with the others" {
   series.cancel(on("17 Mar 2027"))
   series.schedule =
     series.schedule.revised_from(on("1 Jun 2027"), Revision { pattern: weekly(:friday) })
-  store.save("club.json", none, series)
-  var user = User.new()
+  var user = User.open(series)
   _ = user.press("g10 Mar 2027\rf{down}{down}\x152{down}{down}{down}, 10 Mar 2027")
   screen = unwrapped(user.press(each("", ", {bank_holidays}\t\t{summer_and_winter}")))
   expect screen.contains("This replaces the other pattern that begins on 1 Jun 2027.")
@@ -229,21 +207,21 @@ test "that warning is shown along with the others" {
 }
 
 test "f at the very start edits the whole series, unless a meeting was moved to before it" {
-  var user = secretary()
+  var user = User.open(four_tuesdays())
   expect user.press("g1 Jan 2027\rf").contains("The whole series")
   screen = user.press("{escape}nm{up}\rg1 Jan 2027\rf")
   expect screen.contains("From Fri 1 Jan 2027 onward")
 }
 
 test "f and Enter split the series, with the same dates" {
-  var user = secretary()
+  var user = User.open(four_tuesdays())
   screen = user.press("f\r")
   expect screen.contains("Saved.") and user.app.series().schedule.parts.size == 2
   expect saved_dates() == "5 Jan, 12 Jan, 19 Jan, 26 Jan"
 }
 
 test "a change to the whole series warns that it replaces a later pattern" {
-  var user = secretary()
+  var user = User.open(four_tuesdays())
   screen = user.press("nf{to_thursdays}\re{down}{down}{down}{down} ")
   expect screen.contains("This replaces the other pattern that begins on 19 Jan 2027.")
   _ = user.press("\r")
@@ -251,7 +229,7 @@ test "a change to the whole series warns that it replaces a later pattern" {
 }
 
 test "a moved meeting that no longer fits is put to the user before anything is saved" {
-  var user = secretary()
+  var user = User.open(four_tuesdays())
   expect user.press("m{right}\re{down}{to_thursdays}").contains("asked about 1 moved or cancelled")
   screen = user.press("\r\r\r")
   expect screen.contains("The meeting of Tue 12 Jan 2027 was moved to Wed 13 Jan 2027.")
@@ -269,7 +247,7 @@ test "a moved meeting that no longer fits is put to the user before anything is 
 }
 
 test "a meeting that was put off past an edit's date isn't merged with another unasked" {
-  var user = secretary()
+  var user = User.open(four_tuesdays())
   screen = user.press("mg21 Jan 2027\r\rg15 Jan 2027\rf{to_thursdays}\r")
   expect screen.contains("The new pattern puts another meeting on the day that it moved")
 
@@ -280,7 +258,7 @@ test "a meeting that was put off past an edit's date isn't merged with another u
 }
 
 test "a meeting that was brought forward past an edit's date isn't held twice unasked" {
-  var user = secretary()
+  var user = User.open(four_tuesdays())
   screen = user.press("nmg13 Jan 2027\r\rg15 Jan 2027\rf{to_thursdays}\r")
   expect screen.contains("The new pattern has no meeting on Tue 19 Jan 2027.")
   expect not user.press("d").contains("Drop") and saved_dates() == "5 Jan, 12 Jan, 13 Jan, 26 Jan"
@@ -292,14 +270,14 @@ test "a meeting that was brought forward past an edit's date isn't held twice un
 }
 
 test "r doesn't say that a meeting is restored if its day has left the pattern" {
-  var user = secretary()
+  var user = User.open(four_tuesdays())
   screen = user.press("ce{down}{to_thursdays}\rkr")
   expect saved_dates() == "7 Jan, 14 Jan, 21 Jan, 28 Jan" and user.app.series().vacated.is_empty()
   expect not screen.contains("Restored") and screen.contains("the pattern has no meeting that day")
 }
 
 test "going back at the second question takes back the first answer" {
-  var user = secretary()
+  var user = User.open(four_tuesdays())
   expect user.press("m{right}\rnce{down}{to_thursdays}\r").contains("1 more after this")
   expect user.press("d\r").contains("was cancelled")
   _ = user.press("{escape}\rkt")
@@ -307,7 +285,7 @@ test "going back at the second question takes back the first answer" {
 }
 
 test "h makes a holiday, and asks about a meeting that was moved from it" {
-  var user = secretary()
+  var user = User.open(four_tuesdays())
   _ = user.press("h")
   expect saved_dates() == "5 Jan, 19 Jan, 26 Jan, 2 Feb"
   expect user.press("hm{right}\r{left}h").contains("no longer fits")
@@ -317,8 +295,7 @@ test "h makes a holiday, and asks about a meeting that was moved from it" {
 
 // Opens a series of Wednesdays, and moves the meeting of 27 January. The cursor is left on it.
 fn after_moving_27_january(take series: Series, to: Str) -> User {
-  store.save("club.json", none, series)
-  var user = User.new()
+  var user = User.open(series)
   _ = user.press("g27 Jan 2027\rmg{to}\r\r")
   user
 }
@@ -368,7 +345,7 @@ test "a meeting that was moved to a holiday is asked about only once holidays ar
 }
 
 test "while a question is open, no other key changes the series or the answer" {
-  var user = secretary()
+  var user = User.open(four_tuesdays())
   (keys, dates) = each(
     ("{left}h", "5 Jan, 13 Jan, 19 Jan, 26 Jan, 2 Feb"),
     ("e{down}{to_thursdays}\r", "7 Jan, 13 Jan, 14 Jan, 21 Jan, 28 Jan"),
@@ -380,7 +357,7 @@ test "while a question is open, no other key changes the series or the answer" {
 }
 
 test "x exports the dates up to the one that's typed" {
-  var user = secretary()
+  var user = User.open(four_tuesdays())
   expect user.press("x\r").contains("Exported 4 dates to dates.csv.")
   expect user.press("x{down}\x15soon\r").contains("Type a date such as")
   expect user.press("\x1519 Jan 2027\r").contains("Press Enter again to replace it")
@@ -429,15 +406,11 @@ test "whatever is typed, at any size, the series on the screen is the one in the
   rows: u8,
 ) {
   set_time_limit(120s)
-  var user = secretary((Int(columns) % 130, Int(rows) % 45))
+  var user = User.open(four_tuesdays(), (Int(columns) % 130, Int(rows) % 45))
   for choice in choices.first_items(40) {
     _ = user.press(gestures[choice % gestures.size])
     expect store.load("club.json") == user.app.saved
   }
-}
-
-fn saved_between(first: Str, last: Str) -> Text? {
-  store.load("club.json").map(series => listed(series.dates(on(first), on(last))))
 }
 
 test "moving holidays are the same when the file is opened again" {
@@ -456,8 +429,7 @@ test "moving holidays are the same when the file is opened again" {
 }
 
 test "only the closures that are added or removed change, in each part from the edit's date on" {
-  store.save("club.json", none, wednesdays())
-  var user = User.new()
+  var user = User.open(wednesdays())
   for (keys, winter) in [
     ("g20 Jul 2027\rf{up}{summer}\r", "15 Dec, 22 Dec, 29 Dec, 5 Jan, 12 Jan"),
     ("e{up}20 Dec to 5 Jan\r", "15 Dec, 12 Jan"),
@@ -471,8 +443,7 @@ test "only the closures that are added or removed change, in each part from the 
 }
 
 test "a closure asks once about each move to or from its days, and removing it asks nothing" {
-  store.save("club.json", none, wednesdays())
-  var user = User.new()
+  var user = User.open(wednesdays())
   _ = user.press("g30 Jun 2027\rm{right}{right}\rg7 Jul 2027\rm{right}\r")
   first = user.press("e{up}{summer}\r")
   expect first.contains("Fri 2 Jul 2027 is closed.") and first.contains("1 more after this")
@@ -490,14 +461,13 @@ test "a closure asks once about each move to or from its days, and removing it a
 }
 
 test "a meeting can be moved onto a closed day by hand" {
-  store.save("club.json", none, wednesdays())
-  var user = User.new()
+  var user = User.open(wednesdays())
   expect user.press("e{up}{summer}\rg30 Jun 2027\rm{right}\r").contains("Moved, and saved.")
   expect saved_between("30 Jun 2027", "1 Sep 2027") == "1 Jul, 1 Sep"
 }
 
 test "each legend explains its marks, and leaves room for four months" {
-  var user = secretary()
+  var user = User.open(four_tuesdays())
   overview = user.press("m{right}\r")
   form = user.press("e{up}18 Jan to 20 Jan")
   for mark in calendars.Mark.all {
@@ -509,157 +479,30 @@ test "each legend explains its marks, and leaves room for four months" {
 }
 
 test "h removes a dated holiday, and says so if that day also comes every year" {
-  var user = secretary()
+  var user = User.open(four_tuesdays())
   screen = user.press("g26 Mar 2027\rhe{up}{up}{up}, Easter-2\rh")
   expect screen.contains("Saved, but that holiday also comes every year.")
   expect user.app.series().schedule.last_rule().holidays == [:easter(-2)]
 }
 
-test "a closure asks about an extra meeting, and saves nothing until it has an answer" {
-  store.save("club.json", none, Series { ..wednesdays(), extras: Set.of([on("10 Jul 2027")]) })
-  var user = User.new()
-  form = user.press("g7 Jul 2027\rce{up}{summer}")
-  expect unwrapped(form)
-    .contains("1 moved or cancelled meeting and 1 extra meeting that won't fit.")
-  expect user.press("\r").contains("1 more after this")
-  screen = user.press("k\rt")
-  expect screen.contains("There's an extra meeting on Sat 10 Jul 2027.")
-  expect screen.contains("Sat 10 Jul 2027 is closed.") and not screen.contains("Transfer")
-
-  (key, dates) = each(("k", "30 Jun, 10 Jul"), ("d", "30 Jun"), (escape, "30 Jun, 10 Jul, 14 Jul"))
-  _ = user.press(key)
-  expect user.app.review is none and saved_between("30 Jun 2027", "14 Jul 2027") == dates
-}
-
 test "a move that's kept after an edit is still a move" {
-  var user = secretary()
+  var user = User.open(four_tuesdays())
   expect user.press("m{right}\re{down}{to_thursdays}\r").contains("Keep it, as a moved meeting")
   screen = user.press("k")
   expect screen.contains("12x13>14*") and screen.contains("Moved from Tue 12 Jan 2027")
 }
 
-// Opens Club, which is every Wednesday from 6 January 2027.
-fn club(ending: Ending = :never_ends, on_holiday: OnHoliday = :skip) -> User {
-  store.save("club.json", none, wednesdays(ending, on_holiday))
-  User.new()
-}
-
-const add_16_january = "g16 Jan 2027\ra"
-
-fn saved_january() -> Text? { saved_between("1 Jan 2027", "31 Jan 2027") }
-
-// Returns the rows of dates.
-fn User.export_january(edit self) -> List<Text> {
-  expect @press("x{down}\x1531 Jan 2027\r").contains("Exported")
-  Fs.files["dates.csv"].utf8_lossy().lines()[1..].map(row => copy row)
-}
-
-test "a adds an extra meeting, which is the same when the file is opened again" {
-  var user = club()
-  expect user.press(add_16_january).contains("Added, and saved.")
-  if each(false, true) { user = User.new() }
-
-  screen = user.press("g13 Jan 2027\rn")
-  expect user.app.cursor == january(16) and screen.contains("13*14 15 16*17")
-  expect screen.contains("Sat 16 Jan 2027: a meeting. Extra meeting.")
-  expect screen.contains("Sat 16 Jan 2027  extra")
-  expect user.press("np").contains("Extra meeting")
-  expect user.export_january() == [
-    "2027-01-06,Wednesday,Club,",
-    "2027-01-13,Wednesday,Club,",
-    "2027-01-16,Saturday,Club,Extra meeting",
-    "2027-01-20,Wednesday,Club,",
-    "2027-01-27,Wednesday,Club,",
-  ]
-}
-
-test "a on a day that has a meeting says so, and u undoes the one that was added" {
-  var user = club()
-  _ = user.press(add_16_january)
-  before = copy Fs.files["club.json"]
-  expect user.press("g{each(13, 16)} Jan 2027\ra").contains("already a meeting on that day")
-  expect Fs.files["club.json"] == before
-  expect user.press("u").contains("Undone") and saved_january() == "6 Jan, 13 Jan, 20 Jan, 27 Jan"
-}
-
-test "extra meetings may be before the start or after the end, and aren't counted" {
-  var user = club(:after(3))
-  _ = user.press("g4 Jan 2027\ra{add_16_january}g6 Feb 2027\rax")
-  expect saved_dates() == "4 Jan, 6 Jan, 13 Jan, 16 Jan, 20 Jan, 6 Feb"
-  expect user.app.mode is :exporting(request) and request.last_date == "6 Feb 2027"
-}
-
-test "m moves an extra meeting and c removes it, and neither leaves a mark" {
-  var user = club()
-  screen = user.press("{add_16_january}m{right}{right}\r")
-  expect screen.contains("13*14 15 16 17") and screen.contains("18*19 20*")
-  expect user.export_january()[2] == "2027-01-18,Monday,Club,Extra meeting"
-
-  removed = user.press("c")
-  expect removed.contains("Removed, and saved.") and removed.contains("18 19 20*")
-  expect saved_january() == "6 Jan, 13 Jan, 20 Jan, 27 Jan"
-  expect user.press("u").contains("Mon 18 Jan 2027: a meeting. Extra meeting.")
-  expect saved_january() == "6 Jan, 13 Jan, 18 Jan, 20 Jan, 27 Jan"
-}
-
-test "a new pattern or last date keeps an extra meeting, and asks nothing" {
-  var user = club()
-  screen = user.press("{add_16_january}e{down.repeat(4)}{right}{right} {right} \r")
-  expect screen.contains("Saved.") and saved_january() == "7 Jan, 14 Jan, 16 Jan, 21 Jan, 28 Jan"
-  expect user.press("e{to_ends}{right}{down}10 Jan 2027\r").contains("Saved.")
-  expect saved_dates() == "7 Jan, 16 Jan"
-}
-
-test "c says so if an extra meeting's day still has a regular one" {
-  var user = club()
-  expect user.press("{add_16_january}e{down.repeat(4)}{left}{left} \r").contains("Extra meeting")
-  screen = user.press("c")
-  expect screen.contains("still has its regular one") and not screen.contains("Extra meeting")
-  expect screen.contains("13*14 15 16*17")
-}
-
-test "an extra meeting that can't be saved isn't added, and overwrites no other" {
-  var user = club(), other = User.new()
-  Fs.free_bytes = 0
-  screen = user.press(add_16_january)
-  expect screen.contains("Not saved") and screen.contains("13*14 15 16 17")
-
-  Fs.free_bytes = 1 << 20
-  _ = other.press("{right}a")
-  expect user.press("a").contains("the file has changed")
-  _ = user.press("a")
-  expect saved_january() == "6 Jan, 7 Jan, 13 Jan, 16 Jan, 20 Jan, 27 Jan"
-}
-
-test "a on a closed day asks first, and only k adds the meeting" {
-  var user = club()
-  screen = user.press("e{up}{summer}\rg10 Jul 2027\raa\r{right}u")
-  expect screen.contains("Sat 10 Jul 2027 is closed.")
-  expect saved_between("1 Jul 2027", "31 Aug 2027") == ""
-
-  (key, dates) = each(("k", "10 Jul"), (escape, ""))
-  expect not user.press(key).contains("is closed.")
-  expect saved_between("1 Jul 2027", "31 Aug 2027") == dates
-}
-
 test "the help gives every key, on the last two rows" {
-  var user = club()
+  var user = User.open(wednesdays())
   expect user.press("").lines().last_items(2).map(line => copy line.trim()) == [
     "Arrows, PgUp/PgDn  n/p next/prev  t today  g go to  x export  u undo  q quit",
     "a extra  m move  c cancel  r restore  h holiday  e edit all  f edit from here",
   ]
 }
 
-test "f at the very start leaves an earlier extra meeting alone, even if it closes that day" {
-  var user = club()
-  expect user.press("g4 Jan 2027\ranf").contains("From Wed 6 Jan 2027 onward")
-  expect user.press("{up}1 Jan to 20 Jan\r").contains("Saved.")
-  expect saved_january() == "4 Jan, 27 Jan"
-}
-
 // Moves 13 January to the 15th, changes to Tuesdays and keeps the move. The cursor is on the 12th.
 fn with_kept_move() -> User {
-  var user = club(on_holiday: :later)
+  var user = User.open(wednesdays(on_holiday: :later))
   _ = user.press("nm{right}{right}\re{down.repeat(4)}{right} {right} \rkg12 Jan 2027\r")
   expect saved_january() == "12 Jan, 15 Jan, 19 Jan, 26 Jan"
   user
@@ -689,12 +532,12 @@ test "Esc at that question changes nothing, and u undoes the holiday along with 
 }
 
 test "a meeting that's held on a cancelled day leaves the cancellation as it was" {
-  var user = club(on_holiday: :later)
+  var user = User.open(wednesdays(on_holiday: :later))
   screen = user.press("e{down.repeat(4)}{right} \rg13 Jan 2027\rc{left}h")
   expect screen.contains(shift_question) and screen.contains("was cancelled.")
   _ = user.press("k")
   expect saved_between("11 Jan 2027", "17 Jan 2027") == "13 Jan"
-  expect user.export_january()[1]
+  expect user.export("31 Jan 2027")[1]
     == "2027-01-13,Wednesday,Club,In place of the holiday on Tue 12 Jan 2027"
 
   expect user.press("h").contains("Saved.")
@@ -711,7 +554,7 @@ test "the form says that a shifted meeting will be asked about, and shows it" {
 
 // Resumes Club from this day, with no end. Its ending is a date or a count.
 fn resumed(ending: Ending, from: Str) -> User {
-  var user = club(ending)
+  var user = User.open(wednesdays(ending))
   to_never = if ending is :on(_) { left } else { right }
   expect user.press("g{from}\rf{down.repeat(4)}{to_never}\r").contains("Saved.")
   user
@@ -749,7 +592,7 @@ const to_weekdays = "{down}{down}{down}"
 
 // Edits Club from a day of March with these keys, and leaves the cursor on Wednesday the 3rd.
 fn edited_in_march(on_holiday: OnHoliday, from: Int, keys: Str) -> User {
-  var user = club(on_holiday: on_holiday)
+  var user = User.open(wednesdays(on_holiday: on_holiday))
   expect user.press("g{from} Mar 2027\rf{keys}\r").contains("Saved.")
   _ = user.press("g3 Mar 2027\r")
   user
@@ -831,8 +674,7 @@ test "however many meetings are doubled, each is named on the screen before any 
       .revised_from(day + 5, Revision { on_holiday: :earlier })
   }
 
-  store.save("club.json", none, series)
-  var user = User.new()
+  var user = User.open(series)
   typed = due.map(day => days.text(day)).join(", ")
   form = unwrapped(user.press("e{up.repeat(3)}\x1b[200~, {typed}\x1b[201~"))
   expect form.contains("Enter shows 8 more") and form.contains("Esc cancel")
