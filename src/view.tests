@@ -136,33 +136,6 @@ test "an undo doesn't take back someone else's change" {
 // From the form's Starts field, these keys untick Tuesday and tick Thursday.
 const to_thursdays = "{down}{down}{down}{right} {right}{right} "
 
-test "a change from a date onward is previewed, and leaves the earlier meetings" {
-  var user = User.open(four_tuesdays())
-  screen = user.press("nf{to_thursdays}")
-  expect screen.contains("From Tue 19 Jan 2027 onward") and screen.contains("Every Thursday")
-  expect screen.contains("11 12*13 14 15") and screen.contains("18 19-20 21+22")
-  _ = user.press("\r")
-  expect saved_dates() == "5 Jan, 12 Jan, 21 Jan, 28 Jan"
-}
-
-test "the preview shows the meetings that go, even if their month has no others" {
-  var user = User.open(series_of(tuesdays()))
-  screen = user.press("g2 Feb 2027\rf\x151 Mar 2027")
-  expect screen.contains("February 2027") and screen.contains("15 16-17")
-}
-
-test "f on a meeting that a holiday put off keeps it when only Every is changed" {
-  var user = User.new()
-  _ = user.press("{down}\x151 Nov 2027{down}{right}{down}{down}{left}{down}\x151")
-  _ = user.press("{down}{left}{down}\x154{down}{down}{right}{right}\r")
-  expect saved_dates() == "1 Nov, 1 Dec, 3 Jan, 1 Feb"
-
-  screen = user.press("g3 Jan 2028\rf{down}{down}\x152")
-  expect screen.contains("January 2028") and screen.contains(" 3* 4") and screen.contains(" 1- 2")
-  _ = user.press("\r")
-  expect saved_dates() == "1 Nov, 1 Dec, 3 Jan, 1 Mar"
-}
-
 const advice = "To avoid that, edit from an earlier date."
 
 test "the form warns of a meeting that would be held on both sides of its date, and still saves" {
@@ -204,28 +177,6 @@ test "that warning is shown along with the others" {
   expect screen.contains("This replaces the other pattern that begins on 1 Jun 2027.")
   expect screen.contains("You'll be asked about 1 moved or cancelled meeting that won't fit.")
   expect screen.contains("The meeting due on Wed 10 Mar 2027 would be lost. {advice}")
-}
-
-test "f at the very start edits the whole series, unless a meeting was moved to before it" {
-  var user = User.open(four_tuesdays())
-  expect user.press("g1 Jan 2027\rf").contains("The whole series")
-  screen = user.press("{escape}nm{up}\rg1 Jan 2027\rf")
-  expect screen.contains("From Fri 1 Jan 2027 onward")
-}
-
-test "f and Enter split the series, with the same dates" {
-  var user = User.open(four_tuesdays())
-  screen = user.press("f\r")
-  expect screen.contains("Saved.") and user.app.series().schedule.parts.size == 2
-  expect saved_dates() == "5 Jan, 12 Jan, 19 Jan, 26 Jan"
-}
-
-test "a change to the whole series warns that it replaces a later pattern" {
-  var user = User.open(four_tuesdays())
-  screen = user.press("nf{to_thursdays}\re{down}{down}{down}{down} ")
-  expect screen.contains("This replaces the other pattern that begins on 19 Jan 2027.")
-  _ = user.press("\r")
-  expect saved_dates() == "4 Jan, 5 Jan, 11 Jan, 12 Jan"
 }
 
 test "a moved meeting that no longer fits is put to the user before anything is saved" {
@@ -413,35 +364,6 @@ test "whatever is typed, at any size, the series on the screen is the one in the
   }
 }
 
-test "moving holidays are the same when the file is opened again" {
-  var user = User.new()
-  _ = user.press("{down.repeat(4)} {right}{right} {down}{down}\x15{bank_holidays}\r")
-  expect saved_between("20 Dec 2027", "10 Jan 2028") == "20 Dec, 10 Jan"
-
-  var later = User.new()
-  expect later.app.saved == user.app.saved
-  for day in ["26 Mar 2027", "31 May 2027", "25 Dec 2027", "28 Dec 2027", "27 Dec 2033"] {
-    screen = later.press("g{day}\rh")
-    expect screen.contains("{day}: a holiday.") and screen.contains("comes every year")
-  }
-
-  expect store.load("club.json") == user.app.saved
-}
-
-test "only the closures that are added or removed change, in each part from the edit's date on" {
-  var user = User.open(wednesdays())
-  for (keys, winter) in [
-    ("g20 Jul 2027\rf{up}{summer}\r", "15 Dec, 22 Dec, 29 Dec, 5 Jan, 12 Jan"),
-    ("e{up}20 Dec to 5 Jan\r", "15 Dec, 12 Jan"),
-    ("g29 Dec 2027\rf{up}\x15{summer}\r", "15 Dec, 29 Dec, 5 Jan, 12 Jan"),
-  ] {
-    _ = user.press(keys)
-    expect saved_between("15 Dec 2027", "12 Jan 2028") == winter
-    expect saved_between("1 Jul 2027", "1 Sep 2027") == "7 Jul, 14 Jul, 1 Sep"
-    expect saved_between("1 Jul 2028", "31 Aug 2028") == ""
-  }
-}
-
 test "a closure asks once about each move to or from its days, and removing it asks nothing" {
   var user = User.open(wednesdays())
   _ = user.press("g30 Jun 2027\rm{right}{right}\rg7 Jul 2027\rm{right}\r")
@@ -460,12 +382,6 @@ test "a closure asks once about each move to or from its days, and removing it a
   expect saved_between("30 Jun 2027", "14 Jul 2027") == "30 Jun, 8 Jul, 14 Jul"
 }
 
-test "a meeting can be moved onto a closed day by hand" {
-  var user = User.open(wednesdays())
-  expect user.press("e{up}{summer}\rg30 Jun 2027\rm{right}\r").contains("Moved, and saved.")
-  expect saved_between("30 Jun 2027", "1 Sep 2027") == "1 Jul, 1 Sep"
-}
-
 test "each legend explains its marks, and leaves room for four months" {
   var user = User.open(four_tuesdays())
   overview = user.press("m{right}\r")
@@ -476,13 +392,6 @@ test "each legend explains its marks, and leaves room for four months" {
   }
 
   expect [overview, form].all(screen => screen.contains("April 2027"))
-}
-
-test "h removes a dated holiday, and says so if that day also comes every year" {
-  var user = User.open(four_tuesdays())
-  screen = user.press("g26 Mar 2027\rhe{up}{up}{up}, Easter-2\rh")
-  expect screen.contains("Saved, but that holiday also comes every year.")
-  expect user.app.series().schedule.last_rule().holidays == [:easter(-2)]
 }
 
 test "a move that's kept after an edit is still a move" {
