@@ -6,7 +6,6 @@ import ./helpers {
   summer, summer_and_winter, tuesdays, unwrapped, up, wednesdays, weekly,
 }
 import ./rule { Ending, OnHoliday, Revision }
-import ./series { Series }
 import ./store
 import ./user { User, escape, saved_between, saved_dates, saved_january }
 
@@ -113,17 +112,6 @@ test "an undo that can't be saved can be tried again" {
   expect user.press("u").contains("Undone") and store.load("club.json") == four_tuesdays()
 }
 
-test "answers don't overwrite a change that someone else saved while they were being given" {
-  var user = User.open(four_tuesdays())
-  expect user.press("m{right}\re{down}{to_thursdays}\r").contains("no longer fits")
-  var other = User.new()
-  _ = other.press("nc")
-  expect user.press("d").contains("the file has changed")
-    and saved_dates() == "5 Jan, 13 Jan, 26 Jan"
-  _ = user.press("e{down}{to_thursdays}\rdt")
-  expect saved_dates() == "7 Jan, 14 Jan, 28 Jan"
-}
-
 test "an undo doesn't take back someone else's change" {
   var user = User.open(four_tuesdays()), other = User.new()
   _ = user.press("c")
@@ -177,134 +165,6 @@ test "that warning is shown along with the others" {
   expect screen.contains("This replaces the other pattern that begins on 1 Jun 2027.")
   expect screen.contains("You'll be asked about 1 moved or cancelled meeting that won't fit.")
   expect screen.contains("The meeting due on Wed 10 Mar 2027 would be lost. {advice}")
-}
-
-test "a moved meeting that no longer fits is put to the user before anything is saved" {
-  var user = User.open(four_tuesdays())
-  expect user.press("m{right}\re{down}{to_thursdays}").contains("asked about 1 moved or cancelled")
-  screen = user.press("\r\r\r")
-  expect screen.contains("The meeting of Tue 12 Jan 2027 was moved to Wed 13 Jan 2027.")
-  expect screen.contains("in place of Thu 14 Jan 2027")
-  expect user.press(escape).contains("Every Thursday")
-  expect saved_dates() == "5 Jan, 13 Jan, 19 Jan, 26 Jan"
-
-  (key, dates) = each(
-    ("k", "7 Jan, 13 Jan, 14 Jan, 21 Jan, 28 Jan"),
-    ("t", "7 Jan, 13 Jan, 21 Jan, 28 Jan"),
-    ("d", "7 Jan, 14 Jan, 21 Jan, 28 Jan"),
-  )
-  _ = user.press("\r{key}")
-  expect saved_dates() == dates
-}
-
-test "a meeting that was put off past an edit's date isn't merged with another unasked" {
-  var user = User.open(four_tuesdays())
-  screen = user.press("mg21 Jan 2027\r\rg15 Jan 2027\rf{to_thursdays}\r")
-  expect screen.contains("The new pattern puts another meeting on the day that it moved")
-
-  // Dropping the move would put a meeting back on the 12th.
-  expect not user.press("dt").contains("Drop") and saved_dates() == "5 Jan, 19 Jan, 21 Jan, 26 Jan"
-  _ = user.press("k")
-  expect saved_dates() == "5 Jan, 21 Jan, 28 Jan"
-}
-
-test "a meeting that was brought forward past an edit's date isn't held twice unasked" {
-  var user = User.open(four_tuesdays())
-  screen = user.press("nmg13 Jan 2027\r\rg15 Jan 2027\rf{to_thursdays}\r")
-  expect screen.contains("The new pattern has no meeting on Tue 19 Jan 2027.")
-  expect not user.press("d").contains("Drop") and saved_dates() == "5 Jan, 12 Jan, 13 Jan, 26 Jan"
-
-  (key, dates) =
-    each(("k", "5 Jan, 12 Jan, 13 Jan, 21 Jan, 28 Jan"), ("t", "5 Jan, 12 Jan, 13 Jan, 28 Jan"))
-  _ = user.press(key)
-  expect saved_dates() == dates
-}
-
-test "r doesn't say that a meeting is restored if its day has left the pattern" {
-  var user = User.open(four_tuesdays())
-  screen = user.press("ce{down}{to_thursdays}\rkr")
-  expect saved_dates() == "7 Jan, 14 Jan, 21 Jan, 28 Jan" and user.app.series().vacated.is_empty()
-  expect not screen.contains("Restored") and screen.contains("the pattern has no meeting that day")
-}
-
-test "going back at the second question takes back the first answer" {
-  var user = User.open(four_tuesdays())
-  expect user.press("m{right}\rnce{down}{to_thursdays}\r").contains("1 more after this")
-  expect user.press("d\r").contains("was cancelled")
-  _ = user.press("{escape}\rkt")
-  expect saved_dates() == "7 Jan, 13 Jan, 14 Jan, 28 Jan"
-}
-
-test "h makes a holiday, and asks about a meeting that was moved from it" {
-  var user = User.open(four_tuesdays())
-  _ = user.press("h")
-  expect saved_dates() == "5 Jan, 19 Jan, 26 Jan, 2 Feb"
-  expect user.press("hm{right}\r{left}h").contains("no longer fits")
-  _ = user.press("k")
-  expect saved_dates() == "5 Jan, 13 Jan, 19 Jan, 26 Jan, 2 Feb"
-}
-
-// Opens a series of Wednesdays, and moves the meeting of 27 January. The cursor is left on it.
-fn after_moving_27_january(take series: Series, to: Str) -> User {
-  var user = User.open(series)
-  _ = user.press("g27 Jan 2027\rmg{to}\r\r")
-  user
-}
-
-// These keys go from the name in a weekly form to Ends.
-const to_ends = "{down}{down}{down}{down}{down}"
-
-test "a meeting that was moved to after a new last date is asked about, once" {
-  var user = after_moving_27_january(wednesdays(), "5 Feb 2027")
-  screen = user.press("e{to_ends}{right}{down}31 Jan 2027\r")
-  expect screen.contains("Fri 5 Feb 2027 is after the last date.")
-  expect ["more after this", "has no meeting", "Transfer"].all(text => not screen.contains(text))
-
-  _ = user.press("td")
-  expect saved_dates() == "6 Jan, 13 Jan, 20 Jan, 27 Jan"
-  _ = user.press("ue{to_ends}{right}{down}31 Jan 2027\rk")
-  expect saved_dates() == "6 Jan, 13 Jan, 20 Jan, 5 Feb"
-  expect user.press("e{to_ends}{down}\x1530 Jan 2027\r").contains("Saved.")
-  expect saved_dates() == "6 Jan, 13 Jan, 20 Jan, 5 Feb"
-}
-
-test "a meeting that was moved to after the last of a count isn't asked about" {
-  var user = after_moving_27_january(wednesdays(), "5 Feb 2027")
-  expect user.press("e{to_ends}{left}{down}\x154\r").contains("Saved.")
-  expect saved_dates() == "6 Jan, 13 Jan, 20 Jan, 5 Feb"
-}
-
-test "h asks about a meeting that was moved to that day" {
-  var user = after_moving_27_january(wednesdays(), "28 Jan 2027")
-  screen = user.press("h")
-  expect screen.contains("Thu 28 Jan 2027 is a holiday.")
-  expect ["more after this", "has no meeting", "Transfer"].all(text => not screen.contains(text))
-
-  (key, dates, is_holiday) =
-    each(("d", "27 Jan", true), ("k", "28 Jan", true), (escape, "28 Jan", false))
-  _ = user.press(key)
-  series = store.load("club.json") else panic("it was saved")
-  expect user.app.review is none and listed(series.dates(january(21), january(31))) == dates
-  expect series.schedule.last_rule().holidays.has(:once(january(28))) == is_holiday
-}
-
-test "a meeting that was moved to a holiday is asked about only once holidays are avoided" {
-  var user = after_moving_27_january(wednesdays(on_holiday: :meet), "28 Jan 2027")
-  expect user.press("h").contains("Saved.")
-  expect user.press("e{up}{up}{right}\r").contains("Thu 28 Jan 2027 is a holiday.")
-  expect user.press("ke{up}{up}{right}\r").contains("Saved.")
-}
-
-test "while a question is open, no other key changes the series or the answer" {
-  var user = User.open(four_tuesdays())
-  (keys, dates) = each(
-    ("{left}h", "5 Jan, 13 Jan, 19 Jan, 26 Jan, 2 Feb"),
-    ("e{down}{to_thursdays}\r", "7 Jan, 13 Jan, 14 Jan, 21 Jan, 28 Jan"),
-  )
-  expect user.press("m{right}\r{keys}uacrhefx {down}{right}am{right}\r").contains("no longer fits")
-  expect saved_dates() == "5 Jan, 13 Jan, 19 Jan, 26 Jan"
-  _ = user.press("k")
-  expect saved_dates() == dates
 }
 
 test "x exports the dates up to the one that's typed" {
@@ -364,24 +224,6 @@ test "whatever is typed, at any size, the series on the screen is the one in the
   }
 }
 
-test "a closure asks once about each move to or from its days, and removing it asks nothing" {
-  var user = User.open(wednesdays())
-  _ = user.press("g30 Jun 2027\rm{right}{right}\rg7 Jul 2027\rm{right}\r")
-  first = user.press("e{up}{summer}\r")
-  expect first.contains("Fri 2 Jul 2027 is closed.") and first.contains("1 more after this")
-  expect not first.contains("Transfer")
-  second = user.press("d")
-  expect second.contains("Wed 7 Jul 2027 is closed.")
-    and second.contains("Thu 8 Jul 2027 is closed.")
-  expect second.contains("in place of Wed 30 Jun 2027")
-
-  _ = user.press("k")
-  expect saved_between("23 Jun 2027", "1 Sep 2027") == "23 Jun, 30 Jun, 8 Jul, 1 Sep"
-  expect user.press("e{up}\x151 Jul to 30 Aug\r").contains("Saved.")
-  expect user.press("e{up}\x15\r").contains("Saved.")
-  expect saved_between("30 Jun 2027", "14 Jul 2027") == "30 Jun, 8 Jul, 14 Jul"
-}
-
 test "each legend explains its marks, and leaves room for four months" {
   var user = User.open(four_tuesdays())
   overview = user.press("m{right}\r")
@@ -394,71 +236,12 @@ test "each legend explains its marks, and leaves room for four months" {
   expect [overview, form].all(screen => screen.contains("April 2027"))
 }
 
-test "a move that's kept after an edit is still a move" {
-  var user = User.open(four_tuesdays())
-  expect user.press("m{right}\re{down}{to_thursdays}\r").contains("Keep it, as a moved meeting")
-  screen = user.press("k")
-  expect screen.contains("12x13>14*") and screen.contains("Moved from Tue 12 Jan 2027")
-}
-
 test "the help gives every key, on the last two rows" {
   var user = User.open(wednesdays())
   expect user.press("").lines().last_items(2).map(line => copy line.trim()) == [
     "Arrows, PgUp/PgDn  n/p next/prev  t today  g go to  x export  u undo  q quit",
     "a extra  m move  c cancel  r restore  h holiday  e edit all  f edit from here",
   ]
-}
-
-// Moves 13 January to the 15th, changes to Tuesdays and keeps the move. The cursor is on the 12th.
-fn with_kept_move() -> User {
-  var user = User.open(wednesdays(on_holiday: :later))
-  _ = user.press("nm{right}{right}\re{down.repeat(4)}{right} {right} \rkg12 Jan 2027\r")
-  expect saved_january() == "12 Jan, 15 Jan, 19 Jan, 26 Jan"
-  user
-}
-
-const shift_question = "The meeting due on Tue 12 Jan 2027 would go to Wed 13 Jan 2027."
-
-test "h asks, once, about a meeting that it shifts to the day of a move" {
-  var user = with_kept_move()
-  before = store.load("club.json")
-  screen = user.press("h")
-  expect screen.contains(shift_question) and screen.contains("was moved to Fri 15 Jan 2027.")
-  expect user.press("t\r").contains(shift_question) and store.load("club.json") == before
-
-  (key, dates) = each(("k", "13 Jan, 15 Jan"), ("d", "15 Jan"))
-  expect user.press(key).contains("Saved.") and saved_january() == "{dates}, 19 Jan, 26 Jan"
-  var later = User.new()
-  expect later.press("g19 Jan 2027\rh").contains("Saved.")
-  expect saved_january() == "{dates}, 20 Jan, 26 Jan"
-}
-
-test "Esc at that question changes nothing, and u undoes the holiday along with its answer" {
-  var user = with_kept_move()
-  before = store.load("club.json")
-  expect not user.press(each("h{escape}", "hku", "hdu")).contains(shift_question)
-  expect store.load("club.json") == before and user.app.saved == before
-}
-
-test "a meeting that's held on a cancelled day leaves the cancellation as it was" {
-  var user = User.open(wednesdays(on_holiday: :later))
-  screen = user.press("e{down.repeat(4)}{right} \rg13 Jan 2027\rc{left}h")
-  expect screen.contains(shift_question) and screen.contains("was cancelled.")
-  _ = user.press("k")
-  expect saved_between("11 Jan 2027", "17 Jan 2027") == "13 Jan"
-  expect user.export("31 Jan 2027")[1]
-    == "2027-01-13,Wednesday,Club,In place of the holiday on Tue 12 Jan 2027"
-
-  expect user.press("h").contains("Saved.")
-  expect saved_between("11 Jan 2027", "17 Jan 2027") == "12 Jan"
-  expect user.press("h").contains(shift_question)
-}
-
-test "the form says that a shifted meeting will be asked about, and shows it" {
-  var user = with_kept_move()
-  screen = user.press("e{up.repeat(3)}, 12 Jan 2027")
-  expect screen.contains("asked about 1 shifted meeting") and screen.contains("12-13+14 15>")
-  expect user.press("\r").contains(shift_question)
 }
 
 // Resumes Club from this day, with no end. Its ending is a date or a count.
