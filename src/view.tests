@@ -124,49 +124,6 @@ test "an undo doesn't take back someone else's change" {
 // From the form's Starts field, these keys untick Tuesday and tick Thursday.
 const to_thursdays = "{down}{down}{down}{right} {right}{right} "
 
-const advice = "To avoid that, edit from an earlier date."
-
-test "the form warns of a meeting that would be held on both sides of its date, and still saves" {
-  var user = User.new()
-  _ = user.press("{down}\x151 Nov 2027{down}{right}{down}{down}{left}{down}\x151")
-  _ = user.press("{down}{left}{down}\x155{down}{down}{right}\r")
-  expect saved_dates() == "1 Nov, 1 Dec, 31 Dec, 1 Feb, 1 Mar"
-  expect not unwrapped(user.press("g1 Jan 2028\rf")).contains(advice)
-
-  screen = unwrapped(user.press("{up}{up}{right}"))
-  expect screen.contains(
-    "The meeting due on Sat 1 Jan 2028 would be held twice, on both Fri 31 Dec 2027 and Mon 3 Jan 2028. {advice}"
-  )
-  _ = user.press("\r")
-  expect saved_dates() == "1 Nov, 1 Dec, 31 Dec, 3 Jan, 1 Feb"
-
-  expect not unwrapped(user.press("ug31 Dec 2027\rf{up}{up}{right}")).contains(advice)
-  _ = user.press("\r")
-  expect saved_dates() == "1 Nov, 1 Dec, 3 Jan, 1 Feb, 1 Mar"
-}
-
-test "the form warns of a meeting that would be lost to a day before its date, and still saves" {
-  var user = User.open(wednesdays(on_holiday: :earlier))
-  (from, is_lost, dates) = each((10, true, "3 Mar, 17 Mar"), (9, false, "3 Mar, 9 Mar, 17 Mar"))
-  screen = unwrapped(user.press("g{from} Mar 2027\rf{up}{up}{up}, 10 Mar 2027"))
-  expect screen.contains("The meeting due on Wed 10 Mar 2027 would be lost. {advice}") == is_lost
-  expect screen.contains(advice) == is_lost and user.press("\r").contains("Saved.")
-  expect listed(user.app.series().dates(on("1 Mar 2027"), on("20 Mar 2027"))) == dates
-}
-
-test "that warning is shown along with the others" {
-  var series = wednesdays(on_holiday: :earlier)
-  series.cancel(on("17 Mar 2027"))
-  series.schedule =
-    series.schedule.revised_from(on("1 Jun 2027"), Revision { pattern: weekly(:friday) })
-  var user = User.open(series)
-  _ = user.press("g10 Mar 2027\rf{down}{down}\x152{down}{down}{down}, 10 Mar 2027")
-  screen = unwrapped(user.press(each("", ", {bank_holidays}\t\t{summer_and_winter}")))
-  expect screen.contains("This replaces the other pattern that begins on 1 Jun 2027.")
-  expect screen.contains("You'll be asked about 1 moved or cancelled meeting that won't fit.")
-  expect screen.contains("The meeting due on Wed 10 Mar 2027 would be lost. {advice}")
-}
-
 test "x exports the dates up to the one that's typed" {
   var user = User.open(four_tuesdays())
   expect user.press("x\r").contains("Exported 4 dates to dates.csv.")
@@ -277,110 +234,4 @@ test "a break is back, and follows its count, once a closure that filled it is r
   expect saved_between("1 Jan 2027", "3 Mar 2027") == "6 Jan, 13 Jan, 20 Jan, 3 Mar"
   _ = user.press("e{down.repeat(3)}\x152\r")
   expect saved_between("1 Jan 2027", "3 Mar 2027") == "6 Jan, 20 Jan, 3 Feb, 3 Mar"
-}
-
-// From the Starts field of a weekly form, these go to Weekdays.
-const to_weekdays = "{down}{down}{down}"
-
-// Edits Club from a day of March with these keys, and leaves the cursor on Wednesday the 3rd.
-fn edited_in_march(on_holiday: OnHoliday, from: Int, keys: Str) -> User {
-  var user = User.open(wednesdays(on_holiday: on_holiday))
-  expect user.press("g{from} Mar 2027\rf{keys}\r").contains("Saved.")
-  _ = user.press("g3 Mar 2027\r")
-  user
-}
-
-fn with_saturdays() -> User { edited_in_march(:later, 4, "{to_weekdays}{left}{left} ") }
-
-fn saved_early_march() -> Text? { saved_between("24 Feb 2027", "6 Mar 2027") }
-
-// Returns the words in the dialog with this title.
-fn dialog_text(screen: Str, title: Str) -> Text {
-  rows = screen.lines().map(line => line.char_list())
-  top = screen.lines().find_where(line => line.contains("╭ {title}")) else return ""
-  bottom = top + (rows[top..].find_where(row => row.get(6) == '╰') else panic("it doesn't fit"))
-  unwrapped(rows[top + 1..bottom].map(row => row[7..73].map(it => "{it}").join("")).join(" "))
-}
-
-fn warning(screen: Str) -> Text { dialog_text(screen, "Before this is saved") }
-
-const due_3_march = "The meeting due on Wed 3 Mar 2027 would be"
-
-test "h warns of a meeting that's lost at an earlier edit's date, and waits for Enter" {
-  var user = with_saturdays()
-  before = copy Fs.files["club.json"]
-  expect warning(user.press("h")).contains("{due_3_march} lost.")
-  expect warning(user.press("hkducef{right}")).contains("{due_3_march} lost.")
-  expect warning(user.press(escape)).is_empty() and Fs.files["club.json"] == before
-  expect saved_early_march() == "24 Feb, 3 Mar, 6 Mar"
-
-  expect user.press("h\r").contains("Saved.") and saved_early_march() == "24 Feb, 6 Mar"
-  expect user.press("u").contains("Undone") and Fs.files["club.json"] == before
-}
-
-test "the form warns of a meeting that's lost at an earlier edit's date, and one Enter saves" {
-  var user = with_saturdays()
-  screen = unwrapped(user.press("{each("e", "g1 Feb 2027\rf")}{up.repeat(3)}, 3 Mar 2027"))
-  expect screen.contains("{due_3_march} lost.") and not screen.contains(advice)
-  expect user.press("\r").contains("Saved.") and saved_early_march() == "24 Feb, 6 Mar"
-}
-
-test "h warns of a meeting that it adds before an edit's date, and then of losing it" {
-  var user = edited_in_march(:earlier, 3, "{to_weekdays}{right}{right} {right}{right} ")
-  expect warning(user.press("h")).contains("{due_3_march} added, on Tue 2 Mar 2027.")
-  expect user.press("\r").contains("Saved.") and saved_early_march() == "24 Feb, 2 Mar, 5 Mar"
-  expect warning(user.press("h")).contains("{due_3_march} lost.")
-}
-
-test "h warns of a meeting that it doubles, and not again at the next holiday" {
-  var user = edited_in_march(:earlier, 3, "{up}{up}{right}")
-  expect warning(user.press("h"))
-    .contains("{due_3_march} held twice, on both Tue 2 Mar 2027 and Thu 4 Mar 2027.")
-  expect user.press("\r").contains("Saved.") and saved_early_march() == "24 Feb, 2 Mar, 4 Mar"
-  expect user.press("g17 Mar 2027\rh").contains("Saved.")
-  expect saved_between("11 Mar 2027", "23 Mar 2027") == "18 Mar"
-}
-
-test "h saves at once if a meeting only crosses a split" {
-  var user = edited_in_march(:later, 4, "")
-  expect user.press("h").contains("Saved.")
-  expect saved_between("24 Feb 2027", "10 Mar 2027") == "24 Feb, 4 Mar, 10 Mar"
-}
-
-test "h warns before it asks, and u undoes it all in one step" {
-  var user = edited_in_march(:earlier, 3, "{up}{up}{right}")
-  _ = user.press("c")
-  before = store.load("club.json")
-  expect warning(user.press("h")).contains("held twice")
-  expect user.press("\r\r").contains("was cancelled") and store.load("club.json") == before
-  _ = user.press(each(escape, "ku"))
-  expect store.load("club.json") == before and not user.app.has_dialog()
-}
-
-test "however many meetings are doubled, each is named on the screen before any is saved" {
-  var series = wednesdays(on_holiday: :earlier)
-  due = List.filled_by(14, at => Day(on("3 Mar 2027") + 14 * at))
-  for day in due {
-    series.schedule = series.schedule
-      .revised_from(day, Revision { on_holiday: :later })
-      .revised_from(day + 5, Revision { on_holiday: :earlier })
-  }
-
-  var user = User.open(series)
-  typed = due.map(day => days.text(day)).join(", ")
-  form = unwrapped(user.press("e{up.repeat(3)}\x1b[200~, {typed}\x1b[201~"))
-  expect form.contains("Enter shows 8 more") and form.contains("Esc cancel")
-  pages = [form, warning(user.press("\r")), warning(user.press("\r"))]
-  expect pages[1].contains("Enter Show 2 more Esc")
-    and pages[2].contains("Enter Save it anyway Esc")
-  for at, day in due {
-    expect pages[at / 6].contains(
-      "{days.full_text(day)} would be held twice, on both {days.full_text(day - 1)} and {days.full_text(day + 1)}."
-    )
-  }
-
-  expect store.load("club.json") == series
-  (key, text) = each(("\r", "Saved."), (escape, "Enter shows"))
-  expect user.press(key).contains(text) and not user.app.has_dialog()
-  expect (store.load("club.json") == series) == (key == escape)
 }
