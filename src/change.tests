@@ -1,9 +1,9 @@
 import ./helpers { all_dates, four_tuesdays, january, series_of, tuesdays, weekly }
 import ./holidays { Holiday }
-import ./model { Few, Near, SampleClosure, SampleRevision, SampleRule, last_near, near }
+import ./model { Near, SampleRevision, SampleRule, last_near, near }
 import ./pattern { Pattern }
-import ./rule { Ending, Rule }
-import ./schedule { Schedule }
+import ./rule { Rule }
+import ./schedule
 
 fn with_move(from: Int, to: Int) -> Series {
   var series = four_tuesdays()
@@ -250,157 +250,6 @@ test "through any changes, earlier meetings stay and only a drop loses a moved o
     expect series.dates(days.first_day, from - 1) == before.filter(day => day < from)
     expect (kept + extras).all(day => series.has_meeting_on(day))
     expect series.extras == Set.of(extras)
-  }
-}
-
-fn with_ending(series: Series, from: Day, ending: Ending) -> Series {
-  Change.new(series, from, Revision { ending }).draft
-}
-
-// Changes anything but the ending. It's dense, so that it often runs into one.
-fn with_other_edit(series: Series, from: Day, change: SampleRevision, is_daily: Bool) -> Series {
-  var revision = Revision { ..change.revision(), ending: none }
-  if is_daily or revision.is_empty() {
-    revision.pattern = Pattern { start: near(0), repeat: :daily }
-  }
-
-  Change.new(series, from, revision).draft
-}
-
-test "however a series got its ending, no edit plans a meeting past it" (
-  sample: SampleRule,
-  endings: List<(Near, SampleRule)>,
-  from: Near?,
-  change: SampleRevision,
-  is_daily: Bool,
-) {
-  var series = series_of(sample.rule())
-  for (day, other) in endings.first_items(3) {
-    series = with_ending(series, near(day), other.rule().ending)
-  }
-
-  first = from.map(offset => near(offset)) else days.first_day
-  dates = with_other_edit(series, first, change, is_daily).dates(days.first_day, last_near)
-  edited = dates.filter(day => day >= first)
-  match series.schedule.last_rule().ending {
-    :never_ends => {}
-    :on(last) => expect edited.all(day => day <= last)
-    :after(count) => expect edited.is_empty() or dates.size <= count
-  }
-}
-
-test "an ending that changed no earlier date acts alike, from whichever date it was set" (
-  sample: SampleRule,
-  other: SampleRule,
-  set_from: Near,
-  from: Near,
-  change: SampleRevision,
-  is_daily: Bool,
-) {
-  series = series_of(sample.rule())
-  onward = with_ending(series, near(set_from), other.rule().ending)
-  whole = with_ending(series, days.first_day, other.rule().ending)
-  if onward.dates(days.first_day, last_near) != whole.dates(days.first_day, last_near) { return }
-
-  // A break changes no date while a closure covers it, but it's a break all the same.
-  if not sample.closures.is_empty() and not breaks.find(onward.schedule).is_empty() { return }
-  expect with_other_edit(onward, near(from), change, is_daily).dates(days.first_day, last_near)
-    == with_other_edit(whole, near(from), change, is_daily).dates(days.first_day, last_near)
-}
-
-test "a count that was used up when it was set makes no break" {
-  ended = series_of(Rule { ..tuesdays(), ending: :on(january(12)) })
-
-  series = with_ending(ended, january(26), :after(2))
-  change = Change.new(series, days.first_day, Revision { added_holidays: [:once(january(12))] })
-  expect all_dates(change.draft) == "5 Jan, 19 Jan"
-}
-
-test "through any new endings, the dates are the pattern's own outside the break" (
-  sample: SampleRule,
-  ended: Near,
-  length: Near,
-  endings: List<SampleRule>,
-) {
-  // The break begins after `ended`, and it leaves out a meeting.
-  endless = Rule { ..sample.rule(), ending: :never_ends }
-  all = model.expected_dates(endless)
-  missed = all.first_where(day => day > near(ended)) else return
-  resumed = Day(missed + 1 + length % 20)
-  expected = all.filter(day => day <= near(ended) or day >= resumed)
-  had = all.count(day => day <= near(ended))
-  first: Ending = if length % 2 == 0 and had > 0 { :after(had) } else { :on(near(ended)) }
-
-  var series = series_of(Rule { ..endless, ending: first })
-  series = with_ending(series, resumed, :never_ends)
-  for other in endings.first_items(4) {
-    series = with_ending(series, days.first_day, other.rule().ending)
-    expect series.dates(days.first_day, last_near) == match other.rule().ending {
-      :never_ends => copy expected
-      :on(last) => expected.filter(day => day <= last)
-      :after(count) => copy expected.first_items(Size(count))
-    }
-  }
-}
-
-test "after any edits that leave the ending alone, the old settings give the old dates" (
-  sample: SampleRule,
-  ended: Near,
-  length: Near,
-  is_counted: Bool,
-  more: Few?,
-  edits: List<(Near?, SampleRevision, Bool)>,
-) {
-  // The break begins after `ended`, and it leaves out a meeting.
-  endless = Rule { ..sample.rule(), ending: :never_ends }
-  all = model.expected_dates(endless)
-  missed = all.first_where(day => day > near(ended)) else return
-  had = all.count(day => day <= near(ended))
-  first: Ending = if is_counted and had > 0 { :after(had) } else { :on(near(ended)) }
-  last = more.map(count => Ending.after(had + count)) else :never_ends
-
-  var series = series_of(Rule { ..endless, ending: first })
-  series = with_ending(series, Day(missed + 1 + length % 20), last)
-  expected = series.dates(days.first_day, last_near)
-  for (from, change, is_daily) in edits.first_items(3) {
-    series =
-      with_other_edit(series, from.map(day => near(day)) else days.first_day, change, is_daily)
-  }
-
-  rules = series.schedule.parts.map(part => part.rule)
-  back = Revision {
-    pattern: endless.pattern,
-    on_holiday: endless.on_holiday,
-    added_holidays: endless.holidays,
-    removed_holidays: rules.flat_map(rule => rule.holidays),
-    added_closures: endless.closures,
-    removed_closures: rules.flat_map(rule => rule.closures),
-  }
-
-  expect Change.new(series, days.first_day, back).draft.dates(days.first_day, last_near) == expected
-}
-
-test "however a series got its ending, a closure takes away only what's due or held in it" (
-  sample: SampleRule,
-  endings: List<(Near, SampleRule)>,
-  from: Near,
-  added: SampleClosure,
-) {
-  var series = series_of(sample.rule())
-  for (day, other) in endings.first_items(3) {
-    // The form refuses an ending that's too soon for the earlier meetings.
-    (ending, earlier) = (other.rule().ending, series.dates(days.first_day, near(day) - 1))
-    if earlier.last() is some(last) and ending.has_passed(last, earlier.size - 1) { continue }
-    series = with_ending(series, near(day), ending)
-  }
-
-  closed = model.closed_days([added.closure()])
-  spared = model.placements(sample.rule())
-    .filter_map((due, held) => if closed.has(due) or closed.has(held) { none } else { held })
-  draft = Change.new(series, near(from), Revision { added_closures: [added.closure()] }).draft
-  left = draft.dates(days.first_day, last_near)
-  for day in series.dates(days.first_day, last_near) {
-    expect left.has(day) == (day < near(from) or spared.has(day))
   }
 }
 

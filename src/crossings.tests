@@ -1,8 +1,8 @@
 import ./closures
-import ./helpers { firsts_of_months, on, series_of, wednesdays }
+import ./helpers { firsts_of_months, on, wednesdays }
 import ./holidays
 import ./pattern { Pattern, Position, Repeat }
-import ./rule { Ending, OnHoliday, Revision, Rule }
+import ./rule { Ending, OnHoliday, Revision }
 
 const new_year = on("1 Jan 2028")
 

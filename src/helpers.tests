@@ -63,12 +63,6 @@ pub fn firsts_of_months(
   series_of(Rule { pattern, ending, holidays: [:yearly(1, 1), :yearly(12, 25)], on_holiday })
 }
 
-// Those Wednesdays until 30 June, and again from 1 September until 15 December.
-pub fn with_summer_break() -> Series {
-  spring = wednesdays(:on(on("30 Jun 2027")))
-  revised(spring, on("1 Sep 2027"), Revision { ending: :on(on("15 Dec 2027")) })
-}
-
 pub fn all_dates(series: Series) -> Text { listed(series.dates(days.first_day, days.last_day)) }
 
 pub fn january(day: Int) -> Day { on("{day} Jan 2027") }

@@ -1,5 +1,5 @@
 import ./helpers { bank_holidays, listed, on, tuesdays }
-import ./model { Near, SampleRule, first_near, last_near, near }
+import ./model { Near, SampleRule, last_near, near }
 import ./rule { Rule }
 
 test "a holiday comes every year unless it names one" {

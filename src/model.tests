@@ -4,7 +4,7 @@ import time { Date }
 import ./closures { Closure }
 import ./days { Day, Weekday }
 import ./holidays { EasterOffset, Holiday, Week }
-import ./pattern { DaysOfMonth, Pattern, Position, Positions, Repeat, Weekdays }
+import ./pattern { DaysOfMonth, Pattern, Position, Repeat }
 import ./rule { OnHoliday, Revision, Rule }
 
 // Generated days are close together, so that they often collide. They run from 20 December 2027

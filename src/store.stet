@@ -3,7 +3,7 @@ import io
 import json { Json }
 import time { Date }
 import ./closures
-import ./days { Day }
+import ./days
 import ./holidays
 import ./pattern { Interval, Pattern, Repeat }
 import ./rule { Count, OnHoliday, Rule }

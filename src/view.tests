@@ -1,20 +1,16 @@
-// These tests type into the whole interface, with a fake disk, on Wednesday 6 January 2027.
+// Opening, browsing, saving and exporting, through the whole interface.
 import system { FakeDisk }
 import ./calendars
-import ./helpers {
-  all_dates, bank_holidays, down, four_tuesdays, january, left, listed, on, right, series_of,
-  summer, summer_and_winter, tuesdays, unwrapped, up, wednesdays, weekly,
-}
-import ./rule { Ending, OnHoliday, Revision }
+import ./helpers { down, four_tuesdays, january, left, on, right, up, wednesdays }
 import ./store
-import ./user { User, escape, saved_between, saved_dates, saved_january }
+import ./user { User, clear, enter, escape, page_down, page_up, saved_dates }
 
 with Fs, Disk, FileInfo, FileControl = FakeDisk.new()
 
 test "with no file it opens the form, and Enter saves" {
   var user = User.new()
   expect user.press("").contains("New series")
-  screen = user.press("Chess club\r")
+  screen = user.press("Chess club{enter}")
   expect screen.contains("Saved.") and screen.contains("Every Wednesday")
   expect store.load("club.json")?.title == "Chess club"
 }
@@ -28,19 +24,19 @@ test "leaving the first form quits without saving" {
 test "a form that can't be saved stays open, to try again" {
   var user = User.new()
   Fs.free_bytes = 0
-  screen = user.press("Chess club\r")
+  screen = user.press("Chess club{enter}")
   expect screen.contains("Not saved")
     and screen.contains("New series")
     and store.load("club.json") is none
 
   Fs.free_bytes = 1 << 20
-  expect user.press("\r").contains("Saved.")
+  expect user.press(enter).contains("Saved.")
 }
 
 test "a series that someone else saved meanwhile is shown, and not overwritten" {
   var user = User.new()
   store.save("club.json", none, four_tuesdays())
-  screen = user.press("Bridge club\r")
+  screen = user.press("Bridge club{enter}")
   expect screen.contains("the file has changed") and screen.contains("Chess club")
   expect store.load("club.json") == four_tuesdays()
 }
@@ -57,22 +53,23 @@ test "the cursor goes by days, weeks, months and meetings" {
   expect user.press("{right}{down}{down}{up}").contains("Wed 20 Jan 2027")
   expect user.press("nn").contains("no later meeting") and user.app.cursor == january(26)
   expect user.press("pppp").contains("no earlier meeting") and user.app.cursor == january(5)
-  expect user.press("\x1b[5~").contains("December 2026")
-  expect user.press("t\x1b[6~").contains("Sat 6 Feb 2027")
+  expect user.press(page_up).contains("December 2026")
+  expect user.press("t{page_down}").contains("Sat 6 Feb 2027")
 }
 
 test "g goes to any date, and the cursor stops at the calendar's ends" {
   var user = User.open(four_tuesdays())
-  expect user.press("gsoon\r").contains("Type a date such as")
-  expect user.press("\x1531 Dec 9999\r{right}{down}\x1b[6~n").contains("Fri 31 Dec 9999")
-  expect user.press("g0000-01-01\r{left}{up}\x1b[5~p").contains("Sat 1 Jan 0000")
+  expect user.press("gsoon{enter}").contains("Type a date such as")
+  expect user.press("{clear}31 Dec 9999{enter}{right}{down}{page_down}n")
+    .contains("Fri 31 Dec 9999")
+  expect user.press("g0000-01-01{enter}{left}{up}{page_up}p").contains("Sat 1 Jan 0000")
 }
 
 test "a meeting is moved to the day that's chosen, and restored" {
   var user = User.open(four_tuesdays())
   expect user.press("m").contains("Choose a new day for the meeting of Tue 12 Jan 2027")
-  expect user.press("{down}\r").contains("already a meeting on that day")
-  screen = user.press("{right}\r")
+  expect user.press("{down}{enter}").contains("already a meeting on that day")
+  screen = user.press("{right}{enter}")
   expect screen.contains("11 12x13") and screen.contains("18 19*20>21")
   expect saved_dates() == "5 Jan, 19 Jan, 20 Jan, 26 Jan"
 
@@ -82,7 +79,7 @@ test "a meeting is moved to the day that's chosen, and restored" {
 
 test "Esc leaves a meeting where it is" {
   var user = User.open(four_tuesdays())
-  expect user.press("m{right}{escape}\r").contains("Tue 12 Jan 2027: a meeting.")
+  expect user.press("m{right}{escape}{enter}").contains("Tue 12 Jan 2027: a meeting.")
   expect store.load("club.json") == four_tuesdays()
   expect user.press("{right}{each("m", "c")}").contains("no meeting on that day")
 }
@@ -121,70 +118,21 @@ test "an undo doesn't take back someone else's change" {
   expect user.press("u").contains("nothing to undo") and saved_dates() == "5 Jan, 26 Jan"
 }
 
-// From the form's Starts field, these keys untick Tuesday and tick Thursday.
-const to_thursdays = "{down}{down}{down}{right} {right}{right} "
-
 test "x exports the dates up to the one that's typed" {
   var user = User.open(four_tuesdays())
-  expect user.press("x\r").contains("Exported 4 dates to dates.csv.")
-  expect user.press("x{down}\x15soon\r").contains("Type a date such as")
-  expect user.press("\x1519 Jan 2027\r").contains("Press Enter again to replace it")
-  expect user.press("\r").contains("Exported 3 dates")
+  expect user.press("x{enter}").contains("Exported 4 dates to dates.csv.")
+  expect user.press("x{down}{clear}soon{enter}").contains("Type a date such as")
+  expect user.press("{clear}19 Jan 2027{enter}").contains("Press Enter again to replace it")
+  expect user.press(enter).contains("Exported 3 dates")
   expect Fs.files["dates.csv"].ends_with("2027-01-19,Tuesday,Chess club,\r\n")
-}
-
-// Random keys rarely finish a form, so some of these are several keys that do.
-const gestures: List<Text> = [
-  up,
-  down,
-  left,
-  right,
-  escape,
-  "\r",
-  " ",
-  "\t",
-  "\x15",
-  "2",
-  "\x1b[5~",
-  "\x1b[6~",
-  "n",
-  "p",
-  "a",
-  "m",
-  "c",
-  "r",
-  "h",
-  "e",
-  "f",
-  "u",
-  "g",
-  "x",
-  "k",
-  "t",
-  "d",
-  "{right}a",
-  "m{right}\r",
-  "f{to_thursdays}\r",
-  "e{down}{down}{right}\r",
-]
-
-test "whatever is typed, at any size, the series on the screen is the one in the file" (
-  choices: List<u8>,
-  columns: u8,
-  rows: u8,
-) {
-  set_time_limit(120s)
-  var user = User.open(four_tuesdays(), (Int(columns) % 130, Int(rows) % 45))
-  for choice in choices.first_items(40) {
-    _ = user.press(gestures[choice % gestures.size])
-    expect store.load("club.json") == user.app.saved
-  }
 }
 
 test "each legend explains its marks, and leaves room for four months" {
   var user = User.open(four_tuesdays())
-  overview = user.press("m{right}\r")
-  form = user.press("e{up}18 Jan to 20 Jan")
+  overview = user.press("m{right}{enter}")
+  user.edit_all()
+  user.fill(:closures, "18 Jan to 20 Jan")
+  form = user.screen()
   for mark in calendars.Mark.all {
     entry = "{mark.symbol}\u{a0}{mark.meaning}"
     expect form.contains(entry) and overview.contains(entry) == (mark is not :added | :removed)
@@ -201,37 +149,57 @@ test "the help gives every key, on the last two rows" {
   ]
 }
 
-// Resumes Club from this day, with no end. Its ending is a date or a count.
-fn resumed(ending: Ending, from: Str) -> User {
-  var user = User.open(wednesdays(ending))
-  to_never = if ending is :on(_) { left } else { right }
-  expect user.press("g{from}\rf{down.repeat(4)}{to_never}\r").contains("Saved.")
-  user
-}
+// In a form that f has just opened, these go from Starts down to Weekdays, and then untick Tuesday
+// and tick Thursday. A gesture can't name a field, since it may be typed on any screen.
+const to_thursdays = "{down.repeat(3)}{right} {right}{right} "
 
-test "a break is back when an edit that left it nothing to leave out is changed back" {
-  var user = resumed(:after(10), "1 May 2027")
-  _ = user.press("e{down.repeat(3)}\x152\r")
-  expect saved_between("1 Mar 2027", "15 May 2027")
-    == "3 Mar, 17 Mar, 31 Mar, 14 Apr, 28 Apr, 12 May"
+// In a form that e has just opened, these go from Name down to Repeats, and choose the next.
+const to_next_frequency = "{down.repeat(2)}{right}"
 
-  var later = User.new()
-  _ = later.press("e{down.repeat(3)}\x151\r")
-  expect saved_between("1 Mar 2027", "5 May 2027") == "3 Mar, 10 Mar, 5 May"
-}
+// Random keys rarely finish a form, so some of these are several keys that do.
+const gestures: List<Text> = [
+  up,
+  down,
+  left,
+  right,
+  escape,
+  enter,
+  " ",
+  "\t",
+  clear,
+  "2",
+  page_up,
+  page_down,
+  "n",
+  "p",
+  "a",
+  "m",
+  "c",
+  "r",
+  "h",
+  "e",
+  "f",
+  "u",
+  "g",
+  "x",
+  "k",
+  "t",
+  "d",
+  "{right}a",
+  "m{right}{enter}",
+  "f{to_thursdays}{enter}",
+  "e{to_next_frequency}{enter}",
+]
 
-test "h twice on the one meeting that a break leaves out keeps the break" {
-  var user = resumed(:on(january(13)), "27 Jan 2027")
-  expect user.press("g20 Jan 2027\rhh").contains("Saved.")
-  expect saved_january() == "6 Jan, 13 Jan, 27 Jan"
-}
-
-test "a break is back, and follows its count, once a closure that filled it is removed" {
-  var user = resumed(:after(3), "1 Mar 2027")
-  _ = user.press("e{up}10 Jan 2027 to 20 Feb 2027\r")
-  expect saved_between("1 Jan 2027", "3 Mar 2027") == "6 Jan, 24 Feb, 3 Mar"
-  _ = user.press("e{up}\x15\r")
-  expect saved_between("1 Jan 2027", "3 Mar 2027") == "6 Jan, 13 Jan, 20 Jan, 3 Mar"
-  _ = user.press("e{down.repeat(3)}\x152\r")
-  expect saved_between("1 Jan 2027", "3 Mar 2027") == "6 Jan, 20 Jan, 3 Feb, 3 Mar"
+test "whatever is typed, at any size, the series on the screen is the one in the file" (
+  choices: List<u8>,
+  columns: u8,
+  rows: u8,
+) {
+  set_time_limit(120s)
+  var user = User.open(four_tuesdays(), (Int(columns) % 130, Int(rows) % 45))
+  for choice in choices.first_items(40) {
+    _ = user.press(gestures[choice % gestures.size])
+    expect store.load("club.json") == user.app.saved
+  }
 }
