@@ -1,6 +1,10 @@
+import time
 import ./closures
-import ./helpers { firsts_of_months, on, wednesdays }
+import ./days { Weekday }
+import ./english
+import ./helpers { firsts_of_months, on, revised, series_of, wednesdays }
 import ./holidays
+import ./model { Near, SampleRule, near }
 import ./pattern { Pattern, Position, Repeat }
 import ./rule { Ending, OnHoliday, Revision }
 
@@ -145,4 +149,147 @@ test "a holiday can cross the day that a series resumed, but its break begins li
   series = edited(ended, "2 Sep 2027", Revision { ending: :never_ends })
   expect with_holidays(series, "30 Jun 2027, 1 Sep 2027")
     == [Crossing { due: on("1 Sep 2027"), fate: :added(on("2 Sep 2027")) }]
+}
+
+// Whether the meeting that's due on this day has become one with another day's own.
+fn is_merged(rule: Rule, placed: Map<Day, Day>, due: Day) -> Bool {
+  not rule.pattern.repeat.is_by_working_day()
+    and placed[due] != due
+    and placed.get(placed[due]) == placed[due]
+}
+
+// Lists the due days whose meetings a change of rule on this day doubles, and those that it loses.
+fn expected_crossings(before: Rule, after: Rule, from: Day) -> (List<Day>, List<Day>) {
+  (old_days, new_days) = (model.placements_by_due_day(before), model.placements_by_due_day(after))
+  is_new_pattern =
+    after.pattern != before.pattern and Set.of(after.holidays) == Set.of(before.holidays)
+  var doubled = List<Day>(), lost = List<Day>()
+  for due in old_days.keys().sorted() {
+    (was, some(will_be)) = (old_days[due], new_days.get(due)) else continue
+    if was < before.pattern.start or is_merged(before, old_days, due) { continue }
+    is_own = will_be >= after.pattern.start and not is_merged(after, new_days, due)
+    if was < from <= will_be and is_own and (due >= after.pattern.start or not is_new_pattern) {
+      doubled.push(due)
+    }
+
+    if will_be < from <= was and not model.expected_dates(before).has(will_be) { lost.push(due) }
+  }
+
+  (doubled, lost)
+}
+
+// Lists the due days that are named in the warnings which say this.
+fn days_warned_of(change: Change, fate: Str) -> List<Day> {
+  warnings = english.crossings_text(find(change)).filter(sentence => sentence.contains(fate))
+  if warnings.is_empty() { return [] }
+  named = warnings.map(sentence => Text(sentence.cut_text(" would be").0)).join(" ")
+  words = named.replace(",", "").words().map(word => Text(word))
+  List
+    .filled_by(Size(words.size - 2), at => days.parse(words[at..at + 3].join(" ")))
+    .filter_map(day => day)
+}
+
+test "from any date, the form names just the meetings that new holiday settings double or lose" (
+  sample: SampleRule,
+  other: SampleRule,
+  is_every_week: Bool,
+  has_new_pattern: Bool,
+  position: Position?,
+) {
+  set_time_limit(120s)
+  var before = Rule { ..sample.rule(), ending: :never_ends }
+  if is_every_week {
+    (before.pattern.start, before.pattern.interval) = (near(0), 1)
+  }
+
+  if position is some(nth) { before.pattern.repeat = :monthly(:working_days([nth])) }
+  series = series_of(before)
+  pattern = if has_new_pattern { other.rule().pattern } else { before.pattern }
+  after = Rule { ..other.rule(), pattern, ending: :never_ends }
+  for from in near(0)..near(30) {
+    change = Change.new(series, from, Revision.between(before, after))
+    expect (days_warned_of(change, "twice"), days_warned_of(change, "lost"))
+      == expected_crossings(before, after, from)
+  }
+}
+
+// A pattern whose meetings are too far apart for one holiday to bring two together.
+type Sparse = weekly(Weekday) | numbered(time.Day) | working_day(Position)
+
+fn sparse_rule(sparse: Sparse, on_holiday: OnHoliday) -> Rule {
+  repeat: Repeat = match sparse {
+    :weekly(weekday) => :weekly([weekday])
+    :numbered(number) => :monthly(:numbered(number))
+    :working_day(position) => :monthly(:working_days([position]))
+  }
+
+  Rule {
+    pattern: Pattern { start: near(0), repeat },
+    ending: :never_ends,
+    holidays: [],
+    on_holiday,
+  }
+}
+
+// Gives each due day's meetings under one rule until `from`, and another from then on.
+fn held_by_due_day(earlier: Rule, later: Rule, from: Day, holiday: Day?) -> Map<Day, List<Day>> {
+  var held = Map<Day, List<Day>>()
+  for (rule, is_later) in [(earlier, false), (later, true)] {
+    holidays: List<Holiday> = if holiday is some(day) { [:once(day)] } else { [] }
+    for due, day in model.placements_by_due_day(Rule { ..rule, holidays }) {
+      if (day >= from) == is_later and day < near(99) { held.get_or_insert(due, []).push(day) }
+    }
+  }
+
+  held
+}
+
+test "no holiday changes how often a meeting is held around an earlier edit, unless the form says so" (
+  patterns: (Sparse, Sparse?),
+  choices: (OnHoliday, OnHoliday),
+  offset: Near,
+) {
+  set_time_limit(120s)
+  shifting =
+    [choices.0, choices.1].map(choice => if choice is :skip { OnHoliday.later } else { choice })
+  (earlier, later) =
+    (sparse_rule(patterns.0, shifting[0]), sparse_rule(patterns.1 else patterns.0, shifting[1]))
+  from = near(20 + offset % 50)
+  series = revised(series_of(earlier), from, Revision.between(earlier, later))
+  for holiday in Day(from - 4)..Day(from + 4) {
+    adding = Change.new(series, days.first_day, Revision { added_holidays: [:once(holiday)] })
+    removing =
+      Change.new(adding.draft, days.first_day, Revision { removed_holidays: [:once(holiday)] })
+    (plain, off) =
+      (held_by_due_day(earlier, later, from, none), held_by_due_day(earlier, later, from, holiday))
+    for (change, was, now) in [(adding, plain, off), (removing, off, plain)] {
+      said = english.cautions(change).join(" ")
+      for due in Set.of(was.keys() + now.keys()) {
+        (had, has) = (was.get(due) else [], now.get(due) else [])
+        warning = "due on {days.full_text(due)} would be"
+        if has.size == 2 and had.size < 2 {
+          expect said.contains(
+            "{warning} held twice, on both {days.full_text(has[0])} and {days.full_text(has[1])}."
+          )
+        } else if had.is_empty() == has.is_empty() {
+          expect not said.contains(warning)
+        } else if has is [day] {
+          expect said.contains("{warning} added, on {days.full_text(day)}.")
+            or is_merging(change, due)
+        } else {
+          expect said.contains("{warning} lost.") or is_merging(change, due)
+        }
+      }
+    }
+  }
+}
+
+// Whether either rule puts this meeting on a day that has another, before or after the change.
+fn is_merging(change: Change, due: Day) -> Bool {
+  [change.original, change.draft].any(series => series.schedule.parts.any(part => {
+    day = model.placements_by_due_day(part.rule).get(due) else return false
+    series.has_meeting_on(day)
+      and model.placements_by_due_day(series.schedule.rule_on(day))
+        .any((other, held) => other != due and held == day)
+  }))
 }

@@ -229,35 +229,10 @@ fn summary(preview: Preview, today: Day) {
       })
 
       if is_warning { ui.text(outlook) }
-      sentences = cautions(change)
+      sentences = english.cautions(change)
       if not sentences.is_empty() {
         ui.text(sentences.join(" "), style: Style { color: :yellow })
       }
     }
   }
-}
-
-fn cautions(change: Change) -> List<Text> {
-  var sentences = List<Text>()
-  if change.first_replaced_pattern() is some(day) {
-    sentences.push("This replaces the other pattern that begins on {days.text(day)}.")
-  }
-
-  extras = change.questions.count(question => question is :closed_extra(_))
-  shifted = change.questions.count(question => question is :shifted(_))
-  misfits = change.questions.size - extras - shifted
-  asked = [(shifted, "shifted"), (misfits, "moved or cancelled"), (extras, "extra")]
-    .filter(((count, _)) => count > 0)
-    .map(((count, kind)) => count.with_noun("{kind} meeting", "{kind} meetings"))
-  if not asked.is_empty() {
-    sentences.push("You'll be asked about {english.list_text(asked)} that won't fit.")
-  }
-
-  crossed = crossings.find(change)
-  sentences.append(english.crossings_text(crossed.first_items(crossings.per_screen)))
-  if crossed.size > crossings.per_screen {
-    sentences.push("Enter shows {crossed.size - crossings.per_screen} more before it saves.")
-  }
-
-  sentences
 }

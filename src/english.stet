@@ -1,5 +1,6 @@
 // Restates rules and exceptions in plain English.
 import time
+import ./change { Change }
 import ./crossings { Crossing }
 import ./days { Day }
 import ./holidays { is_holiday }
@@ -177,6 +178,32 @@ pub fn exception_text(exception: Exception) -> Text {
   "The meeting of {days.full_text(exception.planned)} was {fate}."
 }
 
+// Lists what the user should know before saving this change.
+pub fn cautions(change: Change) -> List<Text> {
+  var sentences = List<Text>()
+  if change.first_replaced_pattern() is some(day) {
+    sentences.push("This replaces the other pattern that begins on {days.text(day)}.")
+  }
+
+  extras = change.questions.count(question => question is :closed_extra(_))
+  shifted = change.questions.count(question => question is :shifted(_))
+  misfits = change.questions.size - extras - shifted
+  asked = [(shifted, "shifted"), (misfits, "moved or cancelled"), (extras, "extra")]
+    .filter(((count, _)) => count > 0)
+    .map(((count, kind)) => count.with_noun("{kind} meeting", "{kind} meetings"))
+  if not asked.is_empty() {
+    sentences.push("You'll be asked about {list_text(asked)} that won't fit.")
+  }
+
+  crossed = crossings.find(change)
+  sentences.append(crossings_text(crossed.first_items(crossings.per_screen)))
+  if crossed.size > crossings.per_screen {
+    sentences.push("Enter shows {crossed.size - crossings.per_screen} more before it saves.")
+  }
+
+  sentences
+}
+
 // Such as "The meeting due on Sat 1 Jan 2028 would be lost." Neighbors that fare alike share a
 // sentence.
 pub fn crossings_text(found: [Crossing]) -> List<Text> {
@@ -203,7 +230,7 @@ fn positions_text(positions: Positions) -> Text {
 }
 
 // Such as "a, b and c".
-pub fn list_text(words: [Text]) -> Text {
+fn list_text(words: [Text]) -> Text {
   require words.size > 0
 
   last = words.size - 1
