@@ -9,6 +9,8 @@ import server/scenarios {
   HostProcess, becomes_true, power_loss, wait, read_file, run_command, set_disk_fault,
   start_command, write_file,
 }
+import ./helpers { left }
+import ./user { clear }
 
 fn on_machine(scene: fn()) { scenarios.run(main, autostart: false, scene) }
 
@@ -38,11 +40,23 @@ test "a series is there the next time" with scenarios {
   })
 }
 
-const four_mondays = "Chess club\t\t\t\t\t\x1b[D\t\x154\r"
+// Presses Tab until the form's focus is on the field with this label.
+fn tab_to(program: HostProcess, label: Str) {
+  while not screen(program).contains("›{label}") {
+    before = screen(program)
+    program.type_text("\t")
+    expect becomes_true(5s, () => screen(program) != before)
+  }
+}
 
+// Saves a series of four Mondays.
 fn create_series() {
   program = start_command("", has_terminal: true)
-  press(program, four_mondays, "Saved.")
+  press(program, "Chess club", "Chess club")
+  tab_to(program, "Ends")
+  press(program, left, "after so many")
+  tab_to(program, "Meetings")
+  press(program, "{clear}4\r", "Saved.")
   program.type_text("q")
   expect program.wait_for_exit(5s) == 0
 }

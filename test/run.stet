@@ -22,6 +22,16 @@ fn press(terminal: net.Conn, edit screen: tui.Pane, keys: Str, expected: Str) {
   wait_for(terminal, edit screen, expected)
 }
 
+// Presses the key once for each of these labels, and waits for the focus to reach that field.
+fn go_through(terminal: net.Conn, edit screen: tui.Pane, key: Str, labels: [Str]) {
+  for label in labels { press(terminal, edit screen, key, "›{label}") }
+}
+
+const up = "\x1b[A"
+const right = "\x1b[C"
+const left = "\x1b[D"
+const clear = "\x15"  // Ctrl-U
+
 fn check_export() {
   contents = io.read_text("dates.csv")
   next_row = "\r\n0000-01-03,Monday,Vigil,\r\n"
@@ -50,20 +60,28 @@ fn main() {
   var screen = tui.Pane.new(80, 24, 0)
   wait_for(terminal, edit screen, "New series")
 
-  // Ctrl-U clears a field. The arrows choose "daily" and "on a date".
-  press(terminal, edit screen, "Vigil\t\x152 Jan 0000\t\x1b[D", "Every day, from 2 Jan 0000")
-  press(terminal, edit screen, "\t\t\x1b[C\t31 Dec 9999\t\x15\r", "Saved.")
-  press(terminal, edit screen, "g2 Jan 0000\rm\x1b[D\r", "Moved, and saved.")
+  press(terminal, edit screen, "Vigil\t", "›Starts")
+  press(terminal, edit screen, "{clear}2 Jan 0000\t", "›Repeats")
+  press(terminal, edit screen, left, "Every day, from 2 Jan 0000")
+  go_through(terminal, edit screen, "\t", ["Every", "Ends"])
+  press(terminal, edit screen, right, "on a date")
+  go_through(terminal, edit screen, "\t", ["Last date"])
+  press(terminal, edit screen, "31 Dec 9999\t", "›Holidays")
+  press(terminal, edit screen, "{clear}\r", "Saved.")
+  press(terminal, edit screen, "g2 Jan 0000\rm{left}\r", "Moved, and saved.")
   press(terminal, edit screen, "x\r", "Exported 3,652,424 dates")
   check_export()
 
-  // Three presses of Up reach Holidays, and one reaches Closed.
-  lists = "e\x1b[A\x1b[A\x1b[A{bank_holidays}\t\t1 Jul to 31 Aug, 20 Dec to 5 Jan\r"
-  press(terminal, edit screen, lists, "Sat 1 Jan 0000 is closed.")
+  press(terminal, edit screen, "e", "The whole series")
+  go_through(terminal, edit screen, up, ["Closed", "On those", "Holidays"])
+  press(terminal, edit screen, "{bank_holidays}\t", "›On those")
+  go_through(terminal, edit screen, "\t", ["Closed"])
+  press(terminal, edit screen, "1 Jul to 31 Aug, 20 Dec to 5 Jan\r", "Sat 1 Jan 0000 is closed.")
   press(terminal, edit screen, "dx\r\r", "Exported 2,822,425 dates")
   press(terminal, edit screen, "a", "Add an extra meeting?")
   press(terminal, edit screen, "kx\r\r", "Exported 2,822,426 dates")
-  press(terminal, edit screen, "e\x1b[A, 1 Jan to 31 Dec\rn", "There's no later meeting.")
+  press(terminal, edit screen, "e{up}", "›Closed")
+  press(terminal, edit screen, ", 1 Jan to 31 Dec\rn", "There's no later meeting.")
   terminal.add("q".bytes)
 
   // Read to the end, since it can't end while the terminal's buffer is full.
