@@ -127,6 +127,14 @@ test "x exports the dates up to the one that's typed" {
   expect Fs.files["dates.csv"].ends_with("2027-01-19,Tuesday,Chess club,\r\n")
 }
 
+test "the export is of the series on the screen, though someone else has changed the file" {
+  var user = User.open(wednesdays()), other = User.new()
+  expect other.press_on("13 Jan 2027", "c").contains("Cancelled, and saved.")
+  expect user.export("20 Jan 2027").map(row => copy row[..10])
+    == ["2027-01-06", "2027-01-13", "2027-01-20"]
+  expect user.screen().contains("11 12 13*14")
+}
+
 test "each legend explains its marks, and leaves room for four months" {
   var user = User.open(four_tuesdays())
   overview = user.press("m{right}{enter}")

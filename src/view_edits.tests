@@ -75,6 +75,16 @@ test "a change to the whole series warns that it replaces a later pattern" {
   expect saved_dates() == "4 Jan, 5 Jan, 11 Jan, 12 Jan"
 }
 
+test "e shows the first part's pattern, even if that has no meetings" {
+  var user = User.open(wednesdays())
+  _ = user.press_on("4 Jan 2027", "a")
+  user.edit_from("6 Jan 2027")
+  user.tick_weekdays([:thursday])
+  user.save()
+  expect saved_between("1 Jan 2027", "14 Jan 2027") == "4 Jan, 7 Jan, 14 Jan"
+  expect user.press("e").contains("M  T [W] T  F")
+}
+
 test "moving holidays are the same when the file is opened again" {
   var user = User.new()
   user.tick_weekdays([:monday])
@@ -126,4 +136,29 @@ test "a meeting can be moved onto a closed day by hand" {
   user.save()
   user.move("30 Jun 2027", "1 Jul 2027")
   expect saved_between("30 Jun 2027", "1 Sep 2027") == "1 Jul, 1 Sep"
+}
+
+test "a committee's holidays, closure, move and later pattern all reach the export" {
+  var user = User.new()
+  user.fill(:title, "Committee")
+  user.fill(:start, "1 Mar 2027")
+  user.choose(:frequency, "monthly")
+  user.choose(:day_kind, "a working day")
+  user.tick_positions([:last])
+  user.fill(:holidays, bank_holidays)
+  user.fill(:closures, "1 Aug to 31 Aug")
+  user.save()
+  user.move("30 Apr 2027", "28 Apr 2027")
+  user.edit_from("1 Jul 2027")
+  user.tick_positions([:first])
+  user.save()
+  expect user.export("31 Oct 2027") == [
+    "2027-03-31,Wednesday,Committee,",
+    "2027-04-28,Wednesday,Committee,Moved from Fri 30 Apr 2027",
+    "2027-05-28,Friday,Committee,",
+    "2027-06-30,Wednesday,Committee,",
+    "2027-07-01,Thursday,Committee,",
+    "2027-09-01,Wednesday,Committee,",
+    "2027-10-01,Friday,Committee,",
+  ]
 }

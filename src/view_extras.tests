@@ -92,6 +92,16 @@ test "c says so if an extra meeting's day still has a regular one" {
   expect screen.contains("13*14 15 16*17")
 }
 
+test "a move that's dropped shares its original day with an extra meeting" {
+  var user = User.open(wednesdays())
+  user.move("13 Jan 2027", "14 Jan 2027")
+  _ = user.press_on("13 Jan 2027", "a")
+  expect user.press_on("14 Jan 2027", "hd").contains("Saved.")
+  expect user.export("19 Jan 2027")[1..] == ["2027-01-13,Wednesday,Club,Extra meeting"]
+  _ = user.press_on("13 Jan 2027", "c")
+  expect user.export("19 Jan 2027")[1..] == ["2027-01-13,Wednesday,Club,"]
+}
+
 test "a on a closed day asks first, and only k adds the meeting" {
   var user = User.open(wednesdays())
   user.edit_all()

@@ -41,6 +41,39 @@ test "a move that's kept after an edit is still a move" {
   expect screen.contains("12x13>14*") and screen.contains("Moved from Tue 12 Jan 2027")
 }
 
+test "a kept move whose day has left the pattern doesn't count towards the ending" {
+  var user = User.open(wednesdays(:after(4)))
+  user.move("13 Jan 2027", "15 Jan 2027")
+  _ = user.press_on("13 Jan 2027", "hk")
+  expect saved_dates() == "6 Jan, 15 Jan, 20 Jan, 27 Jan, 3 Feb"
+}
+
+test "a kept move that's moved back to its original day is still moved from there" {
+  var user = User.open(wednesdays())
+  user.move("13 Jan 2027", "15 Jan 2027")
+  _ = user.submit_thursdays()
+  _ = user.press("k")
+  user.move("15 Jan 2027", "13 Jan 2027")
+  user.edit_all()
+  user.tick_weekdays([:wednesday])
+  user.save()
+  expect user.export("13 Jan 2027")[1] == "2027-01-13,Wednesday,Club,Moved from Wed 13 Jan 2027"
+}
+
+test "moving a kept move off a day that the pattern took leaves that day's own cancelled" {
+  var user = User.open(wednesdays())
+  user.move("13 Jan 2027", "14 Jan 2027")
+  user.edit_all()
+  user.tick_weekdays([:wednesday, :thursday])
+  _ = user.press("{enter}k")
+  user.move("14 Jan 2027", "15 Jan 2027")
+  _ = user.press("r")
+  expect saved_between("11 Jan 2027", "17 Jan 2027") == "13 Jan"
+  expect user.press_on("14 Jan 2027", "").contains("The meeting of Thu 14 Jan 2027 was cancelled.")
+  expect user.press("r").contains("Restored")
+  expect saved_between("11 Jan 2027", "17 Jan 2027") == "13 Jan, 14 Jan"
+}
+
 test "a meeting that was put off past an edit's date isn't merged with another unasked" {
   var user = User.open(four_tuesdays())
   user.move("12 Jan 2027", "21 Jan 2027")
@@ -147,6 +180,15 @@ test "a meeting that was moved to after the last of a count isn't asked about" {
   user.end_after(4)
   user.save()
   expect saved_dates() == "6 Jan, 13 Jan, 20 Jan, 5 Feb"
+}
+
+test "a meeting that was moved to before a new start isn't asked about" {
+  var user = User.open(wednesdays())
+  user.move("3 Feb 2027", "29 Jan 2027")
+  user.edit_all()
+  user.fill(:start, "1 Feb 2027")
+  user.save()
+  expect saved_between("1 Jan 2027", "10 Feb 2027") == "29 Jan, 10 Feb"
 }
 
 test "h makes a holiday, and asks about a meeting that was moved from it" {
@@ -272,4 +314,40 @@ test "a meeting that's held on a cancelled day leaves the cancellation as it was
   expect user.press("h").contains("Saved.")
   expect saved_between("11 Jan 2027", "17 Jan 2027") == "12 Jan"
   expect user.press("h").contains(shift_question)
+}
+
+fn User.export_week_of_11_january(edit self) -> List<Text> {
+  @export("17 Jan 2027").filter(row => row >= "2027-01-11")
+}
+
+test "a shifted meeting that's held on an extra one's day stays when that's removed" {
+  var user = User.open(wednesdays(on_holiday: :later))
+  user.edit_all()
+  user.tick_weekdays([:tuesday, :wednesday])
+  user.save()
+  _ = user.press_on("13 Jan 2027", "ca")
+  screen = user.press_on("12 Jan 2027", "h")
+  expect screen.contains(shift_question)
+  expect screen.contains("That day has another meeting, and the two would become one.")
+
+  _ = user.press("k")
+  expect user.export_week_of_11_january() == ["2027-01-13,Wednesday,Club,Extra meeting"]
+  _ = user.press_on("13 Jan 2027", "c")
+  expect user.export_week_of_11_january()
+    == ["2027-01-13,Wednesday,Club,In place of the holiday on Tue 12 Jan 2027"]
+}
+
+test "of two meetings that are shifted to a cancelled day, the one that's kept is named" {
+  var user = User.open(wednesdays(on_holiday: :later))
+  user.edit_all()
+  user.tick_weekdays([:monday, :tuesday, :wednesday])
+  user.save()
+  _ = user.press_on("13 Jan 2027", "c")
+  user.edit_all()
+  user.paste(:holidays, ", 11 Jan 2027, 12 Jan 2027")
+  expect user.screen().contains("You'll be asked about 2 shifted meetings that won't fit.")
+  expect user.press(enter).contains(shift_question)
+  expect user.press("dk").contains("Saved.")
+  expect user.export_week_of_11_january()
+    == ["2027-01-13,Wednesday,Club,In place of the holiday on Mon 11 Jan 2027"]
 }

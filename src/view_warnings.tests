@@ -131,6 +131,21 @@ test "h warns of a meeting that it doubles, and not again at the next holiday" {
   expect saved_between("11 Mar 2027", "23 Mar 2027") == "18 Mar"
 }
 
+test "h warns of a meeting that would be held three times, and c puts that right" {
+  var user = User.open(wednesdays(on_holiday: :earlier))
+  for (from, choice) in [("3 Mar 2027", "meet anyway"), ("4 Mar 2027", "workday after")] {
+    user.edit_from(from)
+    user.choose(:on_holiday, choice)
+    user.save()
+  }
+
+  expect warning(user.press_on("3 Mar 2027", "h"))
+    .contains("{due_3_march} held 3 times, on Tue 2 Mar 2027, Wed 3 Mar 2027 and Thu 4 Mar 2027.")
+  user.save()
+  for date in ["2 Mar 2027", "3 Mar 2027"] { _ = user.press_on(date, "c") }
+  expect saved_between("24 Feb 2027", "10 Mar 2027") == "24 Feb, 4 Mar, 10 Mar"
+}
+
 test "h saves at once if a meeting only crosses a split" {
   var user = User.open(wednesdays(on_holiday: :later))
   user.edit_from("4 Mar 2027")
