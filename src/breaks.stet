@@ -2,8 +2,8 @@
 // an earlier part's ending. An edit could replace that one, or leave it nothing to leave out, so
 // the break is first put on record in the rules: by its days, or by the count that it began with.
 import ./days { Day }
-import ./rule { Count, Revision, Rule, settings_of }
-import ./schedule { Schedule, count_before, is_planned, same_meetings_give_same_dates }
+import ./rule { Count, Revision, Rule }
+import ./schedule { BreakRecord, Schedule, count_before, is_planned, same_meetings_give_same_dates }
 
 // What it means for a day to be in a break. A gap that leaves out no meeting isn't one, since
 // that's just a series which was extended from its next meeting.
@@ -26,9 +26,9 @@ spec fn is_stopped_throughout(schedule: Schedule, first: Day, last: Day) -> Bool
 // Whether this day is in a break that's on record, or the series had ended by it and a later part
 // has an ending that's still to come.
 spec fn is_stopped(schedule: Schedule, day: Day) -> Bool {
-  (rule, count) = (schedule.rule_on(day), count_before(schedule, day))
-  if rule.is_on_break(count) { return day < schedule.last_change() }
-  rule.ending.has_passed(day, count) and any part in schedule.parts {
+  count = count_before(schedule, day)
+  if schedule.record_on(day).holds(count) { return day < schedule.last_change() }
+  schedule.rule_on(day).ending.has_passed(day, count) and any part in schedule.parts {
     part.from > day and not part.rule.ending.has_passed(part.from, count)
   }
 }
@@ -36,29 +36,27 @@ spec fn is_stopped(schedule: Schedule, day: Day) -> Bool {
 // Whether there'd be a meeting on this day, if the series were neither stopped nor closed. A break
 // that's on record stays one whatever its pattern becomes.
 spec fn is_missed(schedule: Schedule, day: Day) -> Bool {
-  rule = schedule.rule_on(day)
-  rule.is_on_break(count_before(schedule, day))
-    or Rule { ..settings_of(rule), ending: :never_ends, closures: [] }.meets_on(day, 0)
+  schedule.record_on(day).holds(count_before(schedule, day))
+    or Rule { ..schedule.rule_on(day), ending: :never_ends, closures: [] }.meets_on(day, 0)
 }
 
 // Whether `kept` has this day's break on record, with the same days or the same count, and forgets
 // none that was on record. It stops no meeting that the old ending allowed.
-pub spec fn keeps_break(kept: Rule, before: Schedule, day: Day) -> Bool {
-  rule = before.rule_on(day)
-  has_only_ending_added(kept, rule, day)
-    and (has_ending_on_record(kept, rule, day) or not is_in_break(before, day))
+pub spec fn keeps_break(kept: BreakRecord, before: Schedule, day: Day) -> Bool {
+  has_only_ending_added(kept, before, day)
+    and (has_ending_on_record(kept, before, day) or not is_in_break(before, day))
 }
 
-spec fn has_only_ending_added(kept: Rule, rule: Rule, day: Day) -> Bool {
+spec fn has_only_ending_added(kept: BreakRecord, before: Schedule, day: Day) -> Bool {
   every count: Int {
-    kept.is_on_break(count) == rule.is_on_break(count)
-      or (kept.is_on_break(count) and rule.ending.has_passed(day, count))
+    kept.holds(count) == before.record_on(day).holds(count)
+      or (kept.holds(count) and before.rule_on(day).ending.has_passed(day, count))
   }
 }
 
-spec fn has_ending_on_record(kept: Rule, rule: Rule, day: Day) -> Bool {
+spec fn has_ending_on_record(kept: BreakRecord, before: Schedule, day: Day) -> Bool {
   every count: Int {
-    kept.is_on_break(count) or not rule.ending.has_passed(day, count)
+    kept.holds(count) or not before.rule_on(day).ending.has_passed(day, count)
   }
 }
 
@@ -85,9 +83,7 @@ pub fn find(schedule: Schedule) -> List<Break> {
 
   var breaks = List<Break>()
   ending = schedule.last_rule().ending
-  if schedule.parts.all(
-    part => part.rule.ending == ending and not part.rule.is_paused and part.rule.break_after is none
-  ) {
+  if schedule.parts.all(part => part.rule.ending == ending and part.record == BreakRecord {}) {
     return breaks
   }
 
@@ -113,15 +109,14 @@ pub fn find(schedule: Schedule) -> List<Break> {
       }
     }
 
-    rule = schedule.rule_on(day)
     if stops_on(schedule, day, count) {
-      if missed is none and (rule.is_on_break(count) or falls_if_open(rule, day)) { missed = day }
+      if missed is none and misses_meeting(schedule, day, count) { missed = day }
       continue
     }
 
     if missed is not none { breaks.push(Break { first: Day(first), resumed: day }) }
     (first, missed) = (day + 1, none)
-    if rule.meets_on(day, count) { count += 1 }
+    if schedule.meets_on(day, count) { count += 1 }
   }
 
   prove every day: Day {
@@ -133,14 +128,16 @@ pub fn find(schedule: Schedule) -> List<Break> {
   breaks
 }
 
-fn falls_if_open(rule: Rule, day: Day) -> Bool {
-  day >= rule.pattern.start and Rule { ..rule, closures: [] }.falls_on(day)
+fn misses_meeting(schedule: Schedule, day: Day, count: Int) -> Bool {
+  rule = schedule.rule_on(day)
+  schedule.record_on(day).holds(count)
+    or (day >= rule.pattern.start and Rule { ..rule, closures: [] }.falls_on(day))
 }
 
 fn stops_on(schedule: Schedule, day: Day, count: Int) -> Bool {
-  rule = schedule.rule_on(day)
-  if rule.is_on_break(count) { return day < schedule.last_change() }
-  rule.ending.has_passed(day, count)
+  own = schedule.part_on(day)
+  if own.record.holds(count) { return day < schedule.last_change() }
+  own.rule.ending.has_passed(day, count)
     and schedule.parts.any(
       part => part.from > day and not part.rule.ending.has_passed(part.from, count)
     )
@@ -151,13 +148,13 @@ fn first_day_of_note(schedule: Schedule) -> Day {
   claim result <= schedule.last_change()
   claim every part in schedule.parts {
     result <= part.rule.pattern.start
-      and (not part.rule.is_paused or result <= part.from)
+      and (not part.record.by_days or result <= part.from)
       and not part.rule.ending.has_passed(result, 0)
   }
 
   var first = min(schedule.earliest_start(), schedule.last_change())
   for part in schedule.parts {
-    if part.rule.is_paused { first = min(first, part.from) }
+    if part.record.by_days { first = min(first, part.from) }
     if part.rule.ending is :on(last) { first = min(first, last) }
   }
 
@@ -167,8 +164,8 @@ fn first_day_of_note(schedule: Schedule) -> Day {
 // Puts every break on record, ready for an edit that leaves the ending alone.
 pub fn remembered(schedule: Schedule) -> Schedule {
   claim every day: Day {
-    settings_of(result.rule_on(day)) == settings_of(schedule.rule_on(day))
-      and keeps_break(result.rule_on(day), schedule, day)
+    result.rule_on(day) == schedule.rule_on(day)
+      and keeps_break(result.record_on(day), schedule, day)
   }
 
   claim every day: Day { is_planned(result, day) == is_planned(schedule, day) }
@@ -176,36 +173,38 @@ pub fn remembered(schedule: Schedule) -> Schedule {
   var kept = copy schedule
   breaks = find(schedule)
   for at in 1..schedule.parts.size {
-    invariant every day: Day {
-      settings_of(kept.rule_on(day)) == settings_of(schedule.rule_on(day))
-    }
+    invariant every day: Day { kept.rule_on(day) == schedule.rule_on(day) }
 
-    invariant every day: Day {
-      has_only_ending_added(kept.rule_on(day), schedule.rule_on(day), day)
-    }
+    invariant every day: Day { has_only_ending_added(kept.record_on(day), schedule, day) }
 
     invariant every day: Day {
       if day < schedule.parts[at - 1].from and is_in_break(schedule, day) {
-        has_ending_on_record(kept.rule_on(day), schedule.rule_on(day), day)
+        has_ending_on_record(kept.record_on(day), schedule, day)
       }
     }
 
     (part, end) = (schedule.parts[at - 1], schedule.parts[at].from)
     prove every day: Day {
-      day < part.from or day >= end or schedule.rule_on(day) == part.rule
+      day < part.from
+        or day >= end
+        or (schedule.rule_on(day) == part.rule and schedule.record_on(day) == part.record)
     }
 
-    if part.rule.is_paused { continue }
+    if part.record.by_days { continue }
     if not breaks.any(found => found.first < end and part.from < found.resumed) { continue }
     match part.rule.ending {
-      :on(last) if last + 1 < end => kept = kept.with_pause(max(part.from, last + 1), end, true)
-      :after(count) if not part.rule.is_on_break(count) => {
+      :on(last) if last + 1 < end => {
+        kept = kept.with_records(max(part.from, last + 1), end, (_, record) => {
+          BreakRecord { ..record, by_days: true }
+        })
+      }
+      :after(count) if not part.record.holds(count) => {
         // Under other settings, the count may run out in an earlier part.
-        kept = kept.with_breaks_after(days.first_day, end, rule => {
-          if rule.ending is :after(own) and own <= count and not rule.is_on_break(count) {
-            count
+        kept = kept.with_records(days.first_day, end, (rule, record) => {
+          if rule.ending is :after(own) and own <= count and not record.holds(count) {
+            BreakRecord { ..record, by_count: count }
           } else {
-            rule.break_after
+            record
           }
         })
       }
@@ -214,27 +213,26 @@ pub fn remembered(schedule: Schedule) -> Schedule {
   }
 
   prove every day: Day {
-    kept.rule_on(day).meets_on(day, count_before(schedule, day)) == is_planned(schedule, day)
+    kept.meets_on(day, count_before(schedule, day)) == is_planned(schedule, day)
   }
 
   proof same_meetings_give_same_dates(schedule, kept, days.last_day)
   kept
 }
 
-// The rule of this day, once the breaks have been made ready for a new ending from `from` on.
-pub spec fn paused_rule(schedule: Schedule, from: Day, day: Day) -> Rule {
-  rule = schedule.rule_on(day)
+// This day's record, once the breaks have been made ready for a new ending from `from` on.
+pub spec fn fixed_record(schedule: Schedule, from: Day, day: Day) -> BreakRecord {
+  record = schedule.record_on(day)
   is_settled = day < schedule.last_change()
-    and rule.break_after is some(count)
+    and record.by_count is some(count)
     and (has_begun(schedule, count) or (day >= from and covered_count(schedule, from) == count))
-  Rule {
-    ..rule,
-    is_paused: if is_in_break(schedule, day) {
+  BreakRecord {
+    by_days: if is_in_break(schedule, day) {
       not is_stopped_since(schedule, from, day)
     } else {
-      rule.is_paused
+      record.by_days
     },
-    break_after: if is_settled { none } else { rule.break_after },
+    by_count: if is_settled { none } else { record.by_count },
   }
 }
 
@@ -242,7 +240,7 @@ pub spec fn paused_rule(schedule: Schedule, from: Day, day: Day) -> Rule {
 spec fn has_begun(schedule: Schedule, count: Count) -> Bool {
   any day: Day {
     day < schedule.last_change()
-      and schedule.rule_on(day).break_after == count
+      and schedule.record_on(day).by_count == count
       and count_before(schedule, day) >= count
   }
 }
@@ -251,7 +249,7 @@ fn counts_that_ran_out(schedule: Schedule) -> Set<Count> {
   claim every count: Count { result.has(count) == has_begun(schedule, count) }
 
   var counts = Set<Count>(), had = 0
-  if schedule.parts.all(part => part.rule.break_after is none) { return counts }
+  if schedule.parts.all(part => part.record.by_count is none) { return counts }
   begin = schedule.earliest_start()
   prove every day: Day { day > begin or count_before(schedule, day) == 0 }
   for day in begin..schedule.last_change() {
@@ -259,15 +257,15 @@ fn counts_that_ran_out(schedule: Schedule) -> Set<Count> {
     invariant every count in counts { has_begun(schedule, count) }
     invariant every other: Day {
       if other < day
-          and schedule.rule_on(other).break_after is some(count)
+          and schedule.record_on(other).by_count is some(count)
           and count_before(schedule, other) >= count {
         counts.has(count)
       }
     }
 
-    rule = schedule.rule_on(day)
-    if rule.break_after is some(count) and had >= count { counts.add(count) }
-    if rule.meets_on(day, had) { had += 1 }
+    part = schedule.part_on(day)
+    if part.record.by_count is some(count) and had >= count { counts.add(count) }
+    if part.meets_on(day, had) { had += 1 }
   }
 
   counts
@@ -275,7 +273,7 @@ fn counts_that_ran_out(schedule: Schedule) -> Set<Count> {
 
 // Returns the count of the break that this day is in, or would be in but for the closures.
 fn covered_count(schedule: Schedule, day: Day) -> Count? {
-  count = try schedule.rule_on(day).break_after
+  count = try schedule.record_on(day).by_count
   removed_closures = schedule.parts.flat_map(part => part.rule.closures)
   open = schedule.revised_from(days.first_day, Revision { removed_closures })
   if open.planned(days.first_day, day).count(other => other < day) >= count { count } else { none }
@@ -284,34 +282,39 @@ fn covered_count(schedule: Schedule, day: Day) -> Count? {
 // Pauses every break, so that a new ending leaves it empty. One that holds `from` is cut short
 // there. One that has no days to pause goes on following its count.
 pub fn paused(schedule: Schedule, from: Day) -> Schedule {
-  claim every day: Day { result.rule_on(day) == paused_rule(schedule, from, day) }
+  claim every day: Day { result.rule_on(day) == schedule.rule_on(day) }
+  claim every day: Day { result.record_on(day) == fixed_record(schedule, from, day) }
   claim every day: Day {
     day >= from or is_planned(result, day) == is_planned(schedule, day)
   }
 
   (settled, lifted) = (counts_that_ran_out(schedule), covered_count(schedule, from))
   uncounted = schedule
-    .with_breaks_after(days.first_day, schedule.last_change(), rule => {
-      if rule.break_after is some(count) and settled.has(count) { none } else { rule.break_after }
+    .with_records(days.first_day, schedule.last_change(), (_, record) => {
+      is_settled = record.by_count is some(count) and settled.has(count)
+      if is_settled { BreakRecord { ..record, by_count: none } } else { record }
     })
-    .with_breaks_after(from, schedule.last_change(), rule => {
-      if rule.break_after == lifted { none } else { rule.break_after }
+    .with_records(from, schedule.last_change(), (_, record) => {
+      if record.by_count == lifted { BreakRecord { ..record, by_count: none } } else { record }
     })
 
   var kept = copy uncounted
   breaks = find(schedule)
   for at, found in breaks {
+    invariant every day: Day { kept.rule_on(day) == schedule.rule_on(day) }
     invariant every day: Day {
-      kept.rule_on(day)
+      kept.record_on(day)
         == if breaks[..at].any(done => done.first <= day < done.resumed) {
-          paused_rule(schedule, from, day)
+          fixed_record(schedule, from, day)
         } else {
-          uncounted.rule_on(day)
+          uncounted.record_on(day)
         }
     }
 
     end = if found.first <= from < found.resumed { from } else { found.resumed }
-    kept = kept.with_pause(found.first, end, true).with_pause(end, found.resumed, false)
+    kept = kept
+      .with_records(found.first, end, (_, record) => BreakRecord { ..record, by_days: true })
+      .with_records(end, found.resumed, (_, record) => BreakRecord { ..record, by_days: false })
   }
 
   proof same_meetings_give_same_dates(schedule, kept, from)

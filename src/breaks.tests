@@ -232,7 +232,7 @@ test "a break under a closure isn't forgotten when a holiday puts off the end of
 test "a break that began with a count follows it past the meetings that a closure skips" {
   closed = with_closures(with_break_after_count(), "24 Jun to 7 Jul")
   expect listed(closed.coming(on("23 Jun 2027"), 3)) == "23 Jun, 14 Jul, 1 Sep"
-  expect with_closures(closed, "").schedule.parts.map(part => part.rule.break_after) == [26, none]
+  expect with_closures(closed, "").schedule.parts.map(part => part.record.by_count) == [26, none]
   expect meetings(with_closures(closed, "")) == meetings(with_break_after_count())
 }
 

@@ -1,12 +1,12 @@
 // A change to a series' rules, which isn't finished until the user has been asked about each
 // exception or extra meeting that no longer fits, and each meeting that's newly shifted to a day
 // whose own was moved or cancelled.
-import ./breaks { is_in_break, is_stopped_since, keeps_break, paused_rule }
+import ./breaks { fixed_record, is_in_break, is_stopped_since, keeps_break }
 import ./closures { is_closed }
 import ./days { Day }
 import ./holidays { is_holiday }
-import ./rule { Revision, Rule, settings_of }
-import ./schedule { Schedule, Shift, is_planned, is_shifted }
+import ./rule { Revision, Rule }
+import ./schedule { Schedule, Shift, agree_on, is_planned, is_shifted }
 import ./series {
   Exception, Series, has_exception, is_held, is_held_as_planned, is_spared, is_without,
 }
@@ -177,19 +177,18 @@ pub fn edited(schedule: Schedule, from: Day, revision: Revision) -> Schedule {
   claim every day: Day {
     if day < from or revision.is_empty() {
       is_planned(result, day) == is_planned(schedule, day)
-        and settings_of(result.rule_on(day)) == settings_of(schedule.rule_on(day))
+        and result.rule_on(day) == schedule.rule_on(day)
     }
   }
 
   claim if revision.is_empty() {
-    every day: Day { result.rule_on(day) == schedule.rule_on(day) }
+    every day: Day { agree_on(result, schedule, day) }
   }
 
   // Anything but a split takes effect from that day on, and may bring the series' ending with it.
   claim if not revision.is_empty() {
     every day: Day {
-      (settings, revised) =
-        (settings_of(result.rule_on(day)), settings_of(schedule.rule_on(day)).revised(revision))
+      (settings, revised) = (result.rule_on(day), schedule.rule_on(day).revised(revision))
       day < from
         or settings == revised
         or (revision.ending is none
@@ -207,15 +206,12 @@ pub fn edited(schedule: Schedule, from: Day, revision: Revision) -> Schedule {
   }
 
   claim if revision.ending is not none {
-    every day: Day {
-      (rule, ready) = (result.rule_on(day), paused_rule(schedule, from, day))
-      rule.is_paused == ready.is_paused and rule.break_after == ready.break_after
-    }
+    every day: Day { result.record_on(day) == fixed_record(schedule, from, day) }
   }
 
   // Any other edit leaves every break on record, even if it has nothing left to leave out.
   claim if revision.ending is none and not revision.is_empty() {
-    every day: Day { keeps_break(result.rule_on(day), schedule, day) }
+    every day: Day { keeps_break(result.record_on(day), schedule, day) }
   }
 
   if revision.is_empty() { return schedule.revised_from(from, revision) }
@@ -227,13 +223,7 @@ pub fn edited(schedule: Schedule, from: Day, revision: Revision) -> Schedule {
   prove kept.last_rule() == kept.rule_on(days.last_day)
     and schedule.last_rule() == schedule.rule_on(days.last_day)
   prove kept.last_rule().ending == schedule.last_rule().ending
-  revised = kept.revised_from(from, kept.with_own_ending(from, revision))
-  prove every day: Day {
-    revised.rule_on(day).is_paused == kept.rule_on(day).is_paused
-      and revised.rule_on(day).break_after == kept.rule_on(day).break_after
-  }
-
-  revised
+  kept.revised_from(from, kept.with_own_ending(from, revision))
 }
 
 // A meeting that's newly shifted to a vacated day is spared, until it's dropped or no longer

@@ -23,7 +23,7 @@ pub fn find(change: Change) -> List<Crossing> {
   (before, after) = (change.original.schedule, change.draft.schedule)
   parts = before.parts + after.parts
   dates = Set.of(parts.map(part => part.from)).keys().filter(day => day >= change.from).sorted()
-  if dates.all(day => after.rule_on(day) == before.rule_on(day)) { return [] }
+  if dates.all(day => after.part_on(day).is_like(before.part_on(day))) { return [] }
 
   days_off = Set.of(parts.flat_map(part => part.rule.holidays)).keys()
   stretches = stretches_around(
@@ -116,8 +116,8 @@ fn Version.is_planned(self, day: Day) -> Bool { @planned.get(@count_before(day))
 // then.
 fn Version.wanted_by(self, ruling: Day, due: Day) -> Day? {
   day = try @placed[@series.schedule.index_on(ruling)].get(due)
-  (rule, count) = (@rule_on(ruling), @count_before(day))
-  if rule.is_on_break(count) or rule.ending.has_passed(day, count) { none } else { day }
+  (part, count) = (@series.schedule.part_on(ruling), @count_before(day))
+  if part.record.holds(count) or part.rule.ending.has_passed(day, count) { none } else { day }
 }
 
 // Lists the days that this meeting is planned on, in order.
@@ -149,19 +149,13 @@ fn Version.undisturbed_days(self, due: Day) -> List<Day> {
   @own_days(due).filter(day => @held_on(due, day) == day)
 }
 
-// Whether there's an edit between these days. The start of a break is more like an ending.
-fn Version.is_across(self, day: Day, other: Day) -> Bool {
-  (rule, beyond) = (@rule_on(day), @rule_on(other))
-  beyond != rule and (other < day or beyond != Rule { ..rule, is_paused: true })
-}
-
 // If the meeting is planned nowhere, because this day's rule puts it on an empty day across an
 // edit's date, returns that day.
 fn Version.lost_to(self, due: Day, day: Day) -> Day? {
   other = try @wanted_by(day, due)
   is_merged = @is_planned(other) and not @series.is_off(other)
   is_skipped = other > day and @rule_on(other).is_closed(other)
-  if is_merged or is_skipped or not @is_across(day, other) { return none }
+  if is_merged or is_skipped or not @series.schedule.has_edit_between(day, other) { return none }
   if @planned_days(due).is_empty() { other } else { none }
 }
 
@@ -196,7 +190,7 @@ fn is_opening(before: Rule, after: Rule, due: Day) -> Bool {
 // Whether this day newly has a meeting from across an edit's date, which the rule there wouldn't
 // put on it. One that joins a meeting which was planned already adds nothing.
 fn is_brought_across(was: Version, now: Version, due: Day, day: Day) -> Bool {
-  now.is_across(day, due)
+  now.series.schedule.has_edit_between(day, due)
     and now.wanted_by(due, due) != day
     and now.rule_on(day).due_days_of(day).all(other => was.planned_days(other).is_empty())
 }

@@ -5,8 +5,8 @@ import ./days { Day, Weekday }
 import ./form { Field, Form, Mistake }
 import ./holidays { Holiday }
 import ./pattern { Position }
-import ./rule { Ending, Revision, Rule, settings_of }
-import ./schedule { Schedule }
+import ./rule { Ending, Revision, Rule }
+import ./schedule { BreakRecord, Schedule }
 import ./series { Series, is_held }
 
 // A saved series that's being changed from a day onward. `shown` is what the form said at first.
@@ -109,7 +109,10 @@ pub fn Editor.change(self) -> Change fails Mistake {
       and result.draft.moved.is_empty()
       and result.draft.vacated.is_empty()
       and result.draft.extras.is_empty()
-      and every day: Day { result.draft.schedule.rule_on(day) == @form.rule() }
+      and every day: Day {
+        result.draft.schedule.rule_on(day) == @form.rule()
+          and result.draft.schedule.record_on(day) == BreakRecord {}
+      }
   }
 
   rule = @form.rule()
@@ -162,13 +165,12 @@ pub fn Editor.change(self) -> Change fails Mistake {
 
 proof fn revising_makes_edits(after: Rule, before: Rule, shown: Rule, typed: Rule, own: Ending) {
   spec revision = Revision.between(shown, typed)
-  spec revised = settings_of(before).revised(revision)
+  spec revised = before.revised(revision)
 
   require if revision.is_empty() {
     after == before
   } else {
-    settings_of(after) == revised
-      or (revision.ending is none and settings_of(after) == Rule { ..revised, ending: own })
+    after == revised or (revision.ending is none and after == Rule { ..revised, ending: own })
   }
 
   claim has_edits(after, before, shown, typed, own)

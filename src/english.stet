@@ -6,24 +6,24 @@ import ./days { Day }
 import ./holidays { is_holiday }
 import ./pattern { DaysOfMonth, Pattern, Positions, Weekdays }
 import ./rule { Ending, Rule }
-import ./schedule { Schedule }
+import ./schedule { Part, Schedule }
 import ./series { Exception, Series, horizon }
 
 // Returns a paragraph for each part of the schedule, beginning with the one that governs `from`.
-// A later pause needs none, since the dates on either side of it show it.
+// A later break needs none, since the dates on either side of it show it.
 pub fn describe(schedule: Schedule, from: Day) -> List<Text> {
   var paragraphs = List<Text>()
   for at in schedule.index_on(from)..schedule.parts.size {
     part = schedule.parts[at]
-    if part.rule.is_paused and part.from > from { continue }
+    if part.record.by_days and part.from > from { continue }
     first = max(part.from, part.rule.pattern.start)
     last = if schedule.parts.get(at + 1) is some(next) { Day(next.from - 1) } else { none }
-    if part.rule.is_paused
+    if part.record.by_days
         or part.rule.ending.has_passed(first, 0)
         or (last is some(day) and day < first) {
       paragraphs.push(no_meetings_text(part.from, last))
     } else {
-      span = span_text(part.rule.pattern, first) + stop_text(part.rule, at == 0, last)
+      span = span_text(part.rule.pattern, first) + stop_text(part, at == 0, last)
       days_off = holiday_text(part.rule) + closures_text(part.rule)
       paragraphs.push("{pattern_text(part.rule.pattern)}, {span}. {days_off}")
     }
@@ -86,9 +86,9 @@ fn span_text(pattern: Pattern, first: Day) -> Text {
 }
 
 // A part stops at its ending, or where its break begins.
-fn stop_text(rule: Rule, is_first_part: Bool, last: Day?) -> Text {
-  count = rule.break_after else return ending_text(rule.ending, is_first_part, last)
-  match rule.ending {
+fn stop_text(part: Part, is_first_part: Bool, last: Day?) -> Text {
+  count = part.record.by_count else return ending_text(part.rule.ending, is_first_part, last)
+  match part.rule.ending {
     :never_ends => ending_text(:after(count), is_first_part, last)
     :on(end) => ending_text(:after(count), is_first_part, min(end, last else end))
     :after(total) => ending_text(:after(min(count, total)), is_first_part, last)

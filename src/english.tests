@@ -3,6 +3,7 @@ import ./helpers { four_tuesdays, january, on, series_of, summer_and_winter, tue
 import ./model { Near, SampleRevision, SampleRule, last_near, near }
 import ./pattern { Interval, Repeat }
 import ./rule { Revision }
+import ./schedule { BreakRecord }
 
 fn said(interval: Interval, repeat: Repeat) -> Text {
   pattern_text(Pattern { start: january(1), interval, repeat })
@@ -58,12 +59,13 @@ test "a part runs until its break's count, if that comes before its ending" {
   )
   schedule = Schedule.new(Rule { ..tuesdays(), ending })
     .revised_from(january(19), Revision {})
-    .with_breaks_after(days.first_day, january(19), _ => 3)
+    .with_records(days.first_day, january(19), (_, _) => BreakRecord { by_count: 3 })
   expect describe(schedule, days.first_day)[0].starts_with("Every Tuesday, from 1 Jan 2027 {span}")
 }
 
-test "a pause has a paragraph of its own only from inside it" {
-  schedule = Schedule.new(tuesdays()).with_pause(january(13), january(26), true)
+test "a break has a paragraph of its own only from inside it" {
+  schedule = Schedule.new(tuesdays())
+    .with_records(january(13), january(26), (_, _) => BreakRecord { by_days: true })
   skipped = "A meeting on a holiday is skipped."
   resumed = "Every Tuesday, from 26 Jan 2027, with no end. {skipped}"
   expect describe(schedule, january(12))
@@ -72,8 +74,10 @@ test "a pause has a paragraph of its own only from inside it" {
     == ["No meetings from 13 Jan 2027 until 25 Jan 2027.", resumed]
 }
 
-test "any rule can be restated" (rule: Rule, from: Day) {
-  expect describe(Schedule.new(rule).revised_from(from, Revision {}), from).size == 1
+test "any rule can be restated" (rule: Rule, record: BreakRecord, from: Day) {
+  schedule =
+    Schedule.of([Part { from: days.first_day, rule, record }]) else panic("it has one part")
+  expect describe(schedule.revised_from(from, Revision {}), from).size == 1
 }
 
 test "a day's text says why a meeting is or isn't there" {

@@ -22,33 +22,18 @@ pub data Rule {
   holidays: List<Holiday>,
   on_holiday: OnHoliday,
   closures: List<Closure> = [],
-  // A paused rule has no meetings, whatever its settings become. The form doesn't show this.
-  is_paused: Bool = false,
-  // It's as good as paused once the series has had this many meetings. Nor does the form show this.
-  break_after: Count? = none,
 }
-
-pub fn Rule.is_on_break(self, count: Int) -> Bool {
-  @is_paused or (@break_after is some(total) and count >= total)
-}
-
-// Just what the form sets.
-pub spec fn settings_of(rule: Rule) -> Rule { Rule { ..rule, is_paused: false, break_after: none } }
 
 // Whether there's a meeting on this day, if the series has had `count` before it.
 pub fn Rule.meets_on(self, day: Day, count: Int) -> Bool {
-  not @is_on_break(count)
-    and not @ending.has_passed(day, count)
-    and day >= @pattern.start
-    and @falls_on(day)
+  not @ending.has_passed(day, count) and day >= @pattern.start and @falls_on(day)
 }
 
 // Between the start and the end, a meeting is on its due day unless that's a holiday that the rule
 // avoids. Then it's on the nearest working day in the direction that was chosen, if any was.
 // It's skipped if either of those days is closed.
 pub proof fn holidays_are_handled_as_chosen(rule: Rule, day: Day, count: Int) {
-  spec is_active = not rule.is_paused and not (rule.break_after is some(had) and count >= had)
-  spec is_running = is_active and day >= rule.pattern.start and match rule.ending {
+  spec is_running = day >= rule.pattern.start and match rule.ending {
     :never_ends => true
     :on(last) => day <= last
     :after(total) => count < total
@@ -290,7 +275,6 @@ pub fn Rule.revised(self, revision: Revision) -> Rule {
   claim result.pattern == (revision.pattern else @pattern)
   claim result.ending == (revision.ending else @ending)
   claim result.on_holiday == (revision.on_holiday else @on_holiday)
-  claim result.is_paused == @is_paused and result.break_after == @break_after
   claim every holiday: Holiday {
     result.holidays.has(holiday)
       == (revision.added_holidays.has(holiday)
@@ -309,8 +293,6 @@ pub fn Rule.revised(self, revision: Revision) -> Rule {
     holidays: edited(@holidays, revision.added_holidays, revision.removed_holidays),
     on_holiday: revision.on_holiday else @on_holiday,
     closures: edited(@closures, revision.added_closures, revision.removed_closures),
-    is_paused: @is_paused,
-    break_after: @break_after,
   }
 }
 

@@ -52,15 +52,7 @@ test "the calendar's ends are no trouble" (rule: Rule) {
 
 test "the revision between two rules turns one into the other" (before: Rule, after: Rule) {
   revised = before.revised(Revision.between(before, after))
-  expect Rule {
-    ..revised,
-    holidays: after.holidays,
-    closures: after.closures,
-    is_paused: after.is_paused,
-    break_after: after.break_after,
-  } == after
-
-  expect revised.is_paused == before.is_paused and revised.break_after == before.break_after
+  expect Rule { ..revised, holidays: after.holidays, closures: after.closures } == after
   expect Set.of(revised.holidays) == Set.of(after.holidays)
   expect Set.of(revised.closures) == Set.of(after.closures)
   expect Revision.between(before, before).is_empty()

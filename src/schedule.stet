@@ -1,6 +1,6 @@
 // The rules of a series over time, and the dates that they plan.
 //
-// Each day is governed by one rule, and whether it has a meeting depends only on that rule and on
+// Each day is governed by one part, and whether it has a meeting depends only on that part and on
 // how many meetings came before. That's why a change can't reach back, and why a split, which gives
 // the same rule to both sides, can't shift a fortnight or restart a count.
 part proofs/schedule
@@ -11,8 +11,29 @@ import ./rule {
   Count, Ending, Revision, Rule, closures_take_only_their_own, is_due_or_held_in, is_given,
 }
 
-// A rule governs from this day until the next part begins.
-pub data Part { from: Day, rule: Rule }
+// A part governs from this day until the next begins.
+pub data Part { from: Day, rule: Rule, record: BreakRecord = BreakRecord {} }
+
+// What's on record about a break in one part. The form doesn't show it, and no revision touches it.
+// breaks.stet says how it gets there. It can be both, since a count still holds if the days go.
+pub data BreakRecord {
+  // All the part's days are in a break.
+  by_days: Bool = false,
+  // They are once the series has had this many meetings.
+  by_count: Count? = none,
+}
+
+// Whether the break is under way, if the series has had this many meetings.
+pub fn BreakRecord.holds(self, count: Int) -> Bool {
+  @by_days or (@by_count is some(total) and count >= total)
+}
+
+pub fn Part.meets_on(self, day: Day, count: Int) -> Bool {
+  not @record.holds(count) and @rule.meets_on(day, count)
+}
+
+// Whether nothing but the day that they begin on tells them apart.
+pub fn Part.is_like(self, other: Part) -> Bool { @rule == other.rule and @record == other.record }
 
 pub type Schedule { pub readonly parts: List<Part> }
   claim @parts.size > 0 and @parts[0].from == days.first_day
@@ -22,7 +43,12 @@ pub type Schedule { pub readonly parts: List<Part> }
 
 // What it means for a day to be planned. The claims are stated in these terms.
 pub spec fn is_planned(schedule: Schedule, day: Day) -> Bool {
-  schedule.rule_on(day).meets_on(day, count_before(schedule, day))
+  schedule.meets_on(day, count_before(schedule, day))
+}
+
+// Whether two schedules have the same rule for this day, and the same break on record.
+pub spec fn agree_on(a: Schedule, b: Schedule, day: Day) -> Bool {
+  a.rule_on(day) == b.rule_on(day) and a.record_on(day) == b.record_on(day)
 }
 
 pub spec fn count_before(schedule: Schedule, day: Day) -> Int {
@@ -31,7 +57,7 @@ pub spec fn count_before(schedule: Schedule, day: Day) -> Int {
 
   if day == days.first_day { return 0 }
   count = count_before(schedule, day - 1)
-  if schedule.rule_on(day - 1).meets_on(day - 1, count) { count + 1 } else { count }
+  if schedule.meets_on(day - 1, count) { count + 1 } else { count }
 }
 
 // A holiday takes the meeting that's due on one day to another.
@@ -68,13 +94,35 @@ pub fn Schedule.index_on(self, day: Day) -> Size {
   @parts.find_last_where(part => part.from <= day) else panic("the first part has no beginning")
 }
 
-pub fn Schedule.rule_on(self, day: Day) -> read Rule { @parts[@index_on(day)].rule }
+pub fn Schedule.part_on(self, day: Day) -> read Part { @parts[@index_on(day)] }
+
+pub fn Schedule.rule_on(self, day: Day) -> read Rule { @part_on(day).rule }
+
+pub fn Schedule.record_on(self, day: Day) -> BreakRecord { @part_on(day).record }
+
+// Whether there's a meeting on this day, if the series has had `count` before it.
+pub fn Schedule.meets_on(self, day: Day, count: Int) -> Bool {
+  spec record = @record_on(day)
+  spec is_on_break = record.by_days or (record.by_count is some(had) and count >= had)
+  claim result == (not is_on_break and @rule_on(day).meets_on(day, count))
+
+  @part_on(day).meets_on(day, count)
+}
+
+// Whether the series was edited between these days. A break that begins on the way from the first
+// to the second is more like an ending.
+pub fn Schedule.has_edit_between(self, day: Day, other: Day) -> Bool {
+  if @rule_on(other) != @rule_on(day) { return true }
+  (near, far) = (@record_on(day), @record_on(other))
+  is_break_beginning = other > day and far.by_days
+  far.by_count != near.by_count or (far.by_days != near.by_days and not is_break_beginning)
+}
 
 pub fn Schedule.last_rule(self) -> read Rule { @parts[@parts.size - 1].rule }
 
 // Whether a meeting can depend on how many came before it.
 pub fn Schedule.is_counted(self) -> Bool {
-  @parts.any(part => part.rule.ending is :after(_) or part.rule.break_after is not none)
+  @parts.any(part => part.rule.ending is :after(_) or part.record.by_count is not none)
 }
 
 // The day on which the last part begins.
@@ -119,7 +167,7 @@ pub fn Schedule.planned(self, first: Day, last: Day) -> List<Day> {
       break
     }
 
-    if not @rule_on(day).meets_on(day, count) { continue }
+    if not @meets_on(day, count) { continue }
     count += 1
     if day >= first { dates.push(day) }
   }
@@ -210,6 +258,8 @@ pub fn Schedule.revised_from(self, from: Day, revision: Revision) -> Schedule {
     if day < from or revision.is_empty() { result.rule_on(day) == @rule_on(day) }
   }
 
+  claim every day: Day { result.record_on(day) == @record_on(day) }
+
   claim if not revision.is_empty() {
     every day: Day {
       day < from or result.rule_on(day) == @rule_on(day).revised(revision)
@@ -247,9 +297,7 @@ pub proof fn closures_spare_other_meetings(
   }
 
   // They add no meeting, so a count can't run out any sooner.
-  prove every other: Day {
-    meets_no_more(closed.rule_on(other), schedule.rule_on(other), other)
-  } by {
+  prove every other: Day { meets_no_more(closed, schedule, other) } by {
     closures_take_only_their_own(schedule.rule_on(other), added_closures, other)
   }
 
@@ -257,41 +305,23 @@ pub proof fn closures_spare_other_meetings(
   closures_take_only_their_own(schedule.rule_on(day), added_closures, day)
 }
 
-// Pauses the days from `first` to the one before `end`, or lets them have meetings again.
-pub fn Schedule.with_pause(self, first: Day, end: Day, is_paused: Bool) -> Schedule {
-  claim every day: Day {
-    result.rule_on(day)
-      == if first <= day < end { Rule { ..@rule_on(day), is_paused } } else { @rule_on(day) }
-  }
-
-  Schedule {
-    parts: @split_at(first).split_at(end).parts.map(part => {
-      if first <= part.from < end {
-        Part { ..part, rule: Rule { ..part.rule, is_paused } }
-      } else {
-        part
-      }
-    }),
-  }
-}
-
-// Gives the days from `first` to the one before `end` the count that's chosen for their break.
-pub fn Schedule.with_breaks_after(
+// Gives each day from `first` to the one before `end` the record that's chosen for its part.
+pub fn Schedule.with_records(
   self,
   first: Day,
   end: Day,
-  choose: fn(Rule) -> Count?,
+  choose: fn(Rule, BreakRecord) -> BreakRecord,
 ) -> Schedule {
+  claim every day: Day { result.rule_on(day) == @rule_on(day) }
   claim every day: Day {
-    rule = @rule_on(day)
-    result.rule_on(day)
-      == if first <= day < end { Rule { ..rule, break_after: choose(rule) } } else { rule }
+    result.record_on(day)
+      == if first <= day < end { choose(@rule_on(day), @record_on(day)) } else { @record_on(day) }
   }
 
   Schedule {
     parts: @split_at(first).split_at(end).parts.map(part => {
       if first <= part.from < end {
-        Part { ..part, rule: Rule { ..part.rule, break_after: choose(part.rule) } }
+        Part { ..part, record: choose(part.rule, part.record) }
       } else {
         part
       }
@@ -302,12 +332,12 @@ pub fn Schedule.with_breaks_after(
 fn Schedule.split_at(self, from: Day) -> Schedule {
   claim result.parts.any(part => part.from == from)
   claim every kept in @parts { result.parts.any(part => part.from == kept.from) }
-  claim every day: Day { result.rule_on(day) == @rule_on(day) }
+  claim every day: Day { agree_on(result, self, day) }
 
   at = @index_on(from)
   if @parts[at].from == from { return self }
   var parts = copy @parts
-  parts.insert(at + 1, Part { from, rule: @parts[at].rule })
+  parts.insert(at + 1, Part { ..@parts[at], from })
   Schedule { parts }
 }
 
@@ -316,6 +346,8 @@ fn Schedule.with_later_parts_revised(self, from: Day, revision: Revision) -> Sch
   claim every day: Day {
     result.rule_on(day) == if day < from { @rule_on(day) } else { @rule_on(day).revised(revision) }
   }
+
+  claim every day: Day { result.record_on(day) == @record_on(day) }
 
   Schedule {
     parts: @parts.map(part => {
@@ -326,14 +358,12 @@ fn Schedule.with_later_parts_revised(self, from: Day, revision: Revision) -> Sch
 
 // A revision can leave nothing to tell a later part from the one before it.
 fn Schedule.joined_after(self, from: Day) -> Schedule {
-  claim every day: Day { result.rule_on(day) == @rule_on(day) }
+  claim every day: Day { agree_on(result, self, day) }
 
   var joined = copy self
   for at in reverse 1..@parts.size {
     part = joined.parts[at]
-    if part.from > from and part.rule == joined.parts[at - 1].rule {
-      joined = joined.without_part(at)
-    }
+    if part.from > from and part.is_like(joined.parts[at - 1]) { joined = joined.without_part(at) }
   }
 
   joined
@@ -342,8 +372,8 @@ fn Schedule.joined_after(self, from: Day) -> Schedule {
 fn Schedule.without_part(self, at: Size) -> Schedule {
   require 1 <= at < @parts.size
   claim result.parts.size == @parts.size - 1
-  claim if @parts[at].rule == @parts[at - 1].rule {
-    every day: Day { result.rule_on(day) == @rule_on(day) }
+  claim if @parts[at].is_like(@parts[at - 1]) {
+    every day: Day { agree_on(result, self, day) }
   }
 
   var parts = copy @parts

@@ -1,5 +1,7 @@
 import ./closures
-import ./helpers { bank_holidays, listed, on, summer_and_winter, tuesdays, wednesdays, weekly }
+import ./helpers {
+  bank_holidays, january, listed, on, summer_and_winter, tuesdays, wednesdays, weekly,
+}
 import ./model { Near, SampleRevision, SampleRule, last_near, near }
 import ./holidays
 import ./pattern { Pattern, Repeat }
@@ -70,12 +72,23 @@ test "a later ending doesn't bring back the meetings before the change" {
   expect all_dates(resumed) == "5 Jan, 12 Jan, 2 Mar, 9 Mar"
 }
 
-test "a paused part has no meetings under any revision, and a count goes on across it" {
-  paused = Schedule.new(tuesdays()).with_pause(on("12 Jan 2027"), on("26 Jan 2027"), true)
-  counted = paused.revised_from(days.first_day, Revision { ending: :after(3) })
+test "a break that's on record has no meetings under any revision, and a count goes on across it" {
+  broken = Schedule.new(tuesdays())
+    .with_records(january(12), january(26), (_, _) => BreakRecord { by_days: true })
+  counted = broken.revised_from(days.first_day, Revision { ending: :after(3) })
   expect all_dates(counted) == "5 Jan, 26 Jan, 2 Feb"
-  expect all_dates(counted.with_pause(on("19 Jan 2027"), on("26 Jan 2027"), false))
+  expect all_dates(counted.with_records(january(19), january(26), (_, _) => BreakRecord {}))
     == "5 Jan, 19 Jan, 26 Jan"
+}
+
+test "no revision touches what's on record" (
+  record: BreakRecord,
+  from: Near,
+  change: SampleRevision,
+) {
+  schedule = Schedule.new(tuesdays()).with_records(near(20), near(60), (_, _) => record)
+  revised = schedule.revised_from(near(from), change.revision())
+  for day in near(0)..near(99) { expect revised.record_on(day) == schedule.record_on(day) }
 }
 
 test "a holiday can't take a meeting back before the change" {

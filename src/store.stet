@@ -7,7 +7,7 @@ import ./days
 import ./holidays
 import ./pattern { Interval, Pattern, Repeat }
 import ./rule { Count, OnHoliday, Rule }
-import ./schedule { Part, Schedule, Shift }
+import ./schedule { BreakRecord, Part, Schedule, Shift }
 import ./series { Series }
 
 // The file has dates where the program has day numbers, so that a person can read it.
@@ -109,9 +109,9 @@ fn saved_part(part: Part) -> SavedPart {
     },
     holidays: holidays.text(rule.holidays),
     on_holiday: rule.on_holiday,
-    is_paused: rule.is_paused,
+    is_paused: part.record.by_days,
     closures: closures.text(rule.closures),
-    break_after: rule.break_after,
+    break_after: part.record.by_count,
   }
 }
 
@@ -119,8 +119,7 @@ fn decode(contents: [u8]) -> Series {
   saved = json.decode_saved<SavedSeries>(contents) catch e { fail Damaged { reason: "{e}" } }
   schedule = Schedule.of(saved.parts.map(part => read_part(part)))
     else fail Damaged { reason: "its parts are missing or out of order" }
-  last = schedule.last_rule()
-  if last.is_paused or last.break_after is not none {
+  if schedule.record_on(days.last_day) != BreakRecord {} {
     fail Damaged { reason: "its last part is paused" }
   }
 
@@ -158,9 +157,11 @@ fn read_part(saved: SavedPart) -> Part {
     closures: closures.parse(saved.closures) catch e {
       fail Damaged { reason: "the closure {e.entry} isn't a range of dates" }
     },
-    is_paused: saved.is_paused,
-    break_after: saved.break_after,
   }
 
-  Part { from: saved.from.map(date => date.day_number()) else days.first_day, rule }
+  Part {
+    from: saved.from.map(date => date.day_number()) else days.first_day,
+    rule,
+    record: BreakRecord { by_days: saved.is_paused, by_count: saved.break_after },
+  }
 }

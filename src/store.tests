@@ -61,8 +61,8 @@ test "a series reads back as it was saved" (
 
 test "a break reads back as it was saved" {
   schedule = four_tuesdays().schedule
-    .with_pause(january(6), january(19), true)
-    .with_breaks_after(days.first_day, january(6), _ => 2)
+    .with_records(january(6), january(19), (_, _) => BreakRecord { by_days: true })
+    .with_records(days.first_day, january(6), (_, _) => BreakRecord { by_count: 2 })
   series = Series { ..four_tuesdays(), schedule }
   expect decode(encode(series)) == series
 }

@@ -16,7 +16,7 @@ proof fn none_once_over(schedule: Schedule, day: Day, later: Day) {
 }
 
 proof fn same_rules_give_same_dates(a: Schedule, b: Schedule, last: Day) {
-  require every day: Day { day > last or a.rule_on(day) == b.rule_on(day) }
+  require every day: Day { day > last or agree_on(a, b, day) }
   claim count_before(a, last) == count_before(b, last)
   claim every day: Day { day > last or is_planned(a, day) == is_planned(b, day) }
   decreases last - days.first_day
@@ -26,7 +26,7 @@ proof fn same_rules_give_same_dates(a: Schedule, b: Schedule, last: Day) {
 
 pub proof fn same_meetings_give_same_dates(a: Schedule, b: Schedule, end: Day) {
   require every day: Day {
-    day >= end or b.rule_on(day).meets_on(day, count_before(a, day)) == is_planned(a, day)
+    day >= end or b.meets_on(day, count_before(a, day)) == is_planned(a, day)
   }
 
   claim count_before(a, end) == count_before(b, end)
@@ -36,12 +36,12 @@ pub proof fn same_meetings_give_same_dates(a: Schedule, b: Schedule, end: Day) {
   if end > days.first_day { same_meetings_give_same_dates(a, b, end - 1) }
 }
 
-spec fn meets_no_more(a: Rule, b: Rule, day: Day) -> Bool {
+spec fn meets_no_more(a: Schedule, b: Schedule, day: Day) -> Bool {
   every count: Int { b.meets_on(day, count) or not a.meets_on(day, count) }
 }
 
 proof fn fewer_meetings_count_less(a: Schedule, b: Schedule, end: Day) {
-  require every day: Day { meets_no_more(a.rule_on(day), b.rule_on(day), day) }
+  require every day: Day { meets_no_more(a, b, day) }
   claim count_before(a, end) <= count_before(b, end)
   decreases end - days.first_day
 
