@@ -1,31 +1,89 @@
-// A break runs from where a series ended to where it was resumed. At first it's just what follows
-// an earlier part's ending. An edit could replace that one, or leave it nothing to leave out, so
-// the break is first put on record in the rules: by its days, or by the count that it began with.
+// Finds a schedule's breaks, and keeps them through an edit.
+//
+// A gap runs from where a series ended to where it was resumed, and it's a break if it leaves out a
+// meeting. At first nothing marks it but an earlier part's ending. An edit could replace that
+// ending, or leave it nothing to leave out, so `apply` first puts the break in its parts'
+// BreakRecord:
+// - Before most edits, `recorded` writes it down as it began, by its days or by its count.
+// - Before a new ending, `fixed` pins it to its days, or lifts the rest if the edit is inside it.
 import ./days { Day }
-import ./rule { Count, Revision, Rule }
-import ./schedule { BreakRecord, Schedule, count_before, is_planned, same_meetings_give_same_dates }
+import ./rule { Count, Ending, Revision, Rule }
+import ./schedule {
+  BreakRecord, Schedule, agree_on, count_before, is_planned, same_meetings_give_same_dates,
+}
+
+// Applies an edit to the schedule from this day on, and keeps its breaks.
+pub fn apply(schedule: Schedule, from: Day, revision: Revision) -> Schedule {
+  claim every day: Day {
+    if day < from or revision.is_empty() {
+      is_planned(result, day) == is_planned(schedule, day)
+        and result.rule_on(day) == schedule.rule_on(day)
+    }
+  }
+
+  claim if revision.is_empty() {
+    every day: Day { agree_on(result, schedule, day) }
+  }
+
+  // Anything but a split takes effect from that day on, and may bring the series' ending with it.
+  claim if not revision.is_empty() {
+    every day: Day {
+      (rule, revised) = (result.rule_on(day), schedule.rule_on(day).revised(revision))
+      day < from
+        or rule == revised
+        or (revision.ending is none
+          and rule == Rule { ..revised, ending: schedule.last_rule().ending })
+    }
+  }
+
+  // A new ending puts no meeting in a break, unless it's set from inside that break.
+  claim if revision.ending is not none {
+    every day: Day {
+      if is_in_break(schedule, day) and is_planned(result, day) {
+        is_in_gap_since(schedule, from, day)
+      }
+    }
+  }
+
+  claim if revision.ending is not none {
+    every day: Day { result.record_on(day) == fixed_record(schedule, from, day) }
+  }
+
+  // Any other edit leaves every break on record, even if it has nothing left to leave out.
+  claim if revision.ending is none and not revision.is_empty() {
+    every day: Day { keeps_break(result.record_on(day), schedule, day) }
+  }
+
+  if revision.is_empty() { return schedule.revised_from(from, revision) }
+  if revision.ending is not none { return fixed(schedule, from).revised_from(from, revision) }
+
+  kept = recorded(schedule)
+  prove kept.last_rule() == kept.rule_on(days.last_day)
+    and schedule.last_rule() == schedule.rule_on(days.last_day)
+  prove kept.last_rule().ending == schedule.last_rule().ending
+  kept.revised_from(from, with_own_ending(kept, from, revision))
+}
 
 // What it means for a day to be in a break. A gap that leaves out no meeting isn't one, since
 // that's just a series which was extended from its next meeting.
 pub spec fn is_in_break(schedule: Schedule, day: Day) -> Bool {
   any missed: Day {
-    is_missed(schedule, missed)
-      and is_stopped_throughout(schedule, min(day, missed), max(day, missed))
+    is_missed(schedule, missed) and is_one_gap(schedule, min(day, missed), max(day, missed))
   }
 }
 
 // Whether this day is in the same gap as `from`, and not before it.
-pub spec fn is_stopped_since(schedule: Schedule, from: Day, day: Day) -> Bool {
-  from <= day and is_stopped_throughout(schedule, from, day)
+pub spec fn is_in_gap_since(schedule: Schedule, from: Day, day: Day) -> Bool {
+  from <= day and is_one_gap(schedule, from, day)
 }
 
-spec fn is_stopped_throughout(schedule: Schedule, first: Day, last: Day) -> Bool {
-  every day: Day { day < first or day > last or is_stopped(schedule, day) }
+spec fn is_one_gap(schedule: Schedule, first: Day, last: Day) -> Bool {
+  every day: Day { day < first or day > last or is_in_gap(schedule, day) }
 }
 
 // Whether this day is in a break that's on record, or the series had ended by it and a later part
 // has an ending that's still to come.
-spec fn is_stopped(schedule: Schedule, day: Day) -> Bool {
+spec fn is_in_gap(schedule: Schedule, day: Day) -> Bool {
   count = count_before(schedule, day)
   if schedule.record_on(day).holds(count) { return day < schedule.last_change() }
   schedule.rule_on(day).ending.has_passed(day, count) and any part in schedule.parts {
@@ -33,11 +91,112 @@ spec fn is_stopped(schedule: Schedule, day: Day) -> Bool {
   }
 }
 
-// Whether there'd be a meeting on this day, if the series were neither stopped nor closed. A break
+// Whether there'd be a meeting on this day, if the series were neither in a gap nor closed. A break
 // that's on record stays one whatever its pattern becomes.
 spec fn is_missed(schedule: Schedule, day: Day) -> Bool {
   schedule.record_on(day).holds(count_before(schedule, day))
     or Rule { ..schedule.rule_on(day), ending: :never_ends, closures: [] }.meets_on(day, 0)
+}
+
+pub data Break { first: Day, resumed: Day }
+
+// Whether this is the whole of one break.
+spec fn is_whole(schedule: Schedule, found: Break) -> Bool {
+  found.first < found.resumed
+    and (found.first == days.first_day or not is_in_gap(schedule, found.first - 1))
+    and not is_in_gap(schedule, found.resumed)
+    and every day: Day {
+      if found.first <= day < found.resumed {
+        is_in_gap(schedule, day) and is_in_break(schedule, day)
+      }
+    }
+}
+
+// Lists the breaks in order.
+pub fn find(schedule: Schedule) -> List<Break> {
+  claim every found in result { is_whole(schedule, found) }
+  claim every day: Day {
+    is_in_break(schedule, day) == result.any(found => found.first <= day < found.resumed)
+  }
+
+  var breaks = List<Break>()
+  ending = schedule.last_rule().ending
+  if schedule.parts.all(part => part.rule.ending == ending and part.record == BreakRecord {}) {
+    return breaks
+  }
+
+  // The days since `first` are in a gap, and `missed` is one of them that leaves out a meeting.
+  begin = first_day_of_note(schedule)
+  var first: Int = begin, missed: Day? = none, count = 0
+  for day in begin..schedule.last_change() + 1 {
+    invariant if day <= schedule.last_change() { count == count_before(schedule, day) }
+    invariant begin <= first <= day
+    invariant every other: Day { other != first - 1 or not is_in_gap(schedule, other) }
+    invariant every other: Day {
+      if first <= other < day {
+        is_in_gap(schedule, other) and (missed is not none or not is_missed(schedule, other))
+      }
+    }
+
+    invariant if missed is some(other) { first <= other < day and is_missed(schedule, other) }
+
+    invariant every found in breaks { is_whole(schedule, found) }
+    invariant every other: Day {
+      if other < first and is_in_gap(schedule, other) and is_missed(schedule, other) {
+        breaks.any(found => found.first <= other < found.resumed)
+      }
+    }
+
+    if has_gap_on(schedule, day, count) {
+      if missed is none and misses_meeting(schedule, day, count) { missed = day }
+      continue
+    }
+
+    if missed is not none { breaks.push(Break { first: Day(first), resumed: day }) }
+    (first, missed) = (day + 1, none)
+    if schedule.meets_on(day, count) { count += 1 }
+  }
+
+  prove every day: Day {
+    if is_in_gap(schedule, day) and is_missed(schedule, day) {
+      breaks.any(found => found.first <= day < found.resumed)
+    }
+  }
+
+  breaks
+}
+
+fn misses_meeting(schedule: Schedule, day: Day, count: Int) -> Bool {
+  rule = schedule.rule_on(day)
+  schedule.record_on(day).holds(count)
+    or (day >= rule.pattern.start and Rule { ..rule, closures: [] }.falls_on(day))
+}
+
+fn has_gap_on(schedule: Schedule, day: Day, count: Int) -> Bool {
+  own = schedule.part_on(day)
+  if own.record.holds(count) { return day < schedule.last_change() }
+  own.rule.ending.has_passed(day, count)
+    and schedule.parts.any(
+      part => part.from > day and not part.rule.ending.has_passed(part.from, count)
+    )
+}
+
+// Before this day, the series has had neither a meeting nor a gap.
+fn first_day_of_note(schedule: Schedule) -> Day {
+  claim result <= schedule.last_change()
+  claim every part in schedule.parts {
+    result <= part.rule.pattern.start
+      and (not part.record.by_days or result <= part.from)
+      and not part.rule.ending.has_passed(result, 0)
+  }
+
+  var first = min(schedule.earliest_start(), schedule.last_change())
+  for part in schedule.parts {
+    if part.record.by_days { first = min(first, part.from) }
+    if part.rule.ending is :on(last) { first = min(first, last) }
+  }
+
+  first
 }
 
 // Whether `kept` has this day's break on record, with the same days or the same count, and forgets
@@ -60,109 +219,8 @@ spec fn has_ending_on_record(kept: BreakRecord, before: Schedule, day: Day) -> B
   }
 }
 
-pub data Break { first: Day, resumed: Day }
-
-// Whether this is the whole of one break.
-spec fn is_whole(schedule: Schedule, found: Break) -> Bool {
-  found.first < found.resumed
-    and (found.first == days.first_day or not is_stopped(schedule, found.first - 1))
-    and not is_stopped(schedule, found.resumed)
-    and every day: Day {
-      if found.first <= day < found.resumed {
-        is_stopped(schedule, day) and is_in_break(schedule, day)
-      }
-    }
-}
-
-// Lists the breaks in order.
-pub fn find(schedule: Schedule) -> List<Break> {
-  claim every found in result { is_whole(schedule, found) }
-  claim every day: Day {
-    is_in_break(schedule, day) == result.any(found => found.first <= day < found.resumed)
-  }
-
-  var breaks = List<Break>()
-  ending = schedule.last_rule().ending
-  if schedule.parts.all(part => part.rule.ending == ending and part.record == BreakRecord {}) {
-    return breaks
-  }
-
-  // The days since `first` are stopped, and `missed` is one of them that leaves out a meeting.
-  begin = first_day_of_note(schedule)
-  var first: Int = begin, missed: Day? = none, count = 0
-  for day in begin..schedule.last_change() + 1 {
-    invariant if day <= schedule.last_change() { count == count_before(schedule, day) }
-    invariant begin <= first <= day
-    invariant every other: Day { other != first - 1 or not is_stopped(schedule, other) }
-    invariant every other: Day {
-      if first <= other < day {
-        is_stopped(schedule, other) and (missed is not none or not is_missed(schedule, other))
-      }
-    }
-
-    invariant if missed is some(other) { first <= other < day and is_missed(schedule, other) }
-
-    invariant every found in breaks { is_whole(schedule, found) }
-    invariant every other: Day {
-      if other < first and is_stopped(schedule, other) and is_missed(schedule, other) {
-        breaks.any(found => found.first <= other < found.resumed)
-      }
-    }
-
-    if stops_on(schedule, day, count) {
-      if missed is none and misses_meeting(schedule, day, count) { missed = day }
-      continue
-    }
-
-    if missed is not none { breaks.push(Break { first: Day(first), resumed: day }) }
-    (first, missed) = (day + 1, none)
-    if schedule.meets_on(day, count) { count += 1 }
-  }
-
-  prove every day: Day {
-    if is_stopped(schedule, day) and is_missed(schedule, day) {
-      breaks.any(found => found.first <= day < found.resumed)
-    }
-  }
-
-  breaks
-}
-
-fn misses_meeting(schedule: Schedule, day: Day, count: Int) -> Bool {
-  rule = schedule.rule_on(day)
-  schedule.record_on(day).holds(count)
-    or (day >= rule.pattern.start and Rule { ..rule, closures: [] }.falls_on(day))
-}
-
-fn stops_on(schedule: Schedule, day: Day, count: Int) -> Bool {
-  own = schedule.part_on(day)
-  if own.record.holds(count) { return day < schedule.last_change() }
-  own.rule.ending.has_passed(day, count)
-    and schedule.parts.any(
-      part => part.from > day and not part.rule.ending.has_passed(part.from, count)
-    )
-}
-
-// Before this day, the series has neither met nor stopped.
-fn first_day_of_note(schedule: Schedule) -> Day {
-  claim result <= schedule.last_change()
-  claim every part in schedule.parts {
-    result <= part.rule.pattern.start
-      and (not part.record.by_days or result <= part.from)
-      and not part.rule.ending.has_passed(result, 0)
-  }
-
-  var first = min(schedule.earliest_start(), schedule.last_change())
-  for part in schedule.parts {
-    if part.record.by_days { first = min(first, part.from) }
-    if part.rule.ending is :on(last) { first = min(first, last) }
-  }
-
-  first
-}
-
 // Puts every break on record, ready for an edit that leaves the ending alone.
-pub fn remembered(schedule: Schedule) -> Schedule {
+fn recorded(schedule: Schedule) -> Schedule {
   claim every day: Day {
     result.rule_on(day) == schedule.rule_on(day)
       and keeps_break(result.record_on(day), schedule, day)
@@ -220,15 +278,55 @@ pub fn remembered(schedule: Schedule) -> Schedule {
   kept
 }
 
+// The series' ending is that of its last part. An earlier part may still have one that was
+// replaced, which other settings could run into, or past the series' own. So this adds the series'
+// ending to the revision, unless that would fill in a gap and isn't needed to end the series. The
+// breaks have to be on record first.
+fn with_own_ending(schedule: Schedule, from: Day, revision: Revision) -> Revision {
+  claim result == revision
+    or (not revision.is_empty()
+      and revision.ending is none
+      and result == Revision { ..revision, ending: schedule.last_rule().ending })
+
+  ending = schedule.last_rule().ending
+  if revision.is_empty() or revision.ending is not none { return revision }
+  if schedule.parts.all(part => part.rule.ending == ending) { return revision }
+
+  // The series may have stopped short of its ending, and never resumed.
+  last = schedule.last_change()
+  stops_short = schedule.revised_from(from, Revision { ending }).planned(from, last)
+    != schedule.planned(from, last)
+  if stops_short and not runs_past(schedule.revised_from(from, revision), ending, last) {
+    return revision
+  }
+
+  Revision { ..revision, ending }
+}
+
+// Whether a meeting that's planned on or before `last` is past this ending.
+fn runs_past(schedule: Schedule, ending: Ending, last: Day) -> Bool {
+  claim if result { overruns(schedule, ending) }
+
+  dates = schedule.planned(days.first_day, last)
+  dates.last() is some(day) and ending.has_passed(day, dates.size - 1)
+}
+
+// Whether any meeting is planned past this ending.
+spec fn overruns(schedule: Schedule, ending: Ending) -> Bool {
+  any day: Day {
+    is_planned(schedule, day) and ending.has_passed(day, count_before(schedule, day))
+  }
+}
+
 // This day's record, once the breaks have been made ready for a new ending from `from` on.
 pub spec fn fixed_record(schedule: Schedule, from: Day, day: Day) -> BreakRecord {
   record = schedule.record_on(day)
   is_settled = day < schedule.last_change()
     and record.by_count is some(count)
-    and (has_begun(schedule, count) or (day >= from and covered_count(schedule, from) == count))
+    and (has_begun(schedule, count) or (day >= from and count_of_break_on(schedule, from) == count))
   BreakRecord {
     by_days: if is_in_break(schedule, day) {
-      not is_stopped_since(schedule, from, day)
+      not is_in_gap_since(schedule, from, day)
     } else {
       record.by_days
     },
@@ -272,23 +370,23 @@ fn counts_that_ran_out(schedule: Schedule) -> Set<Count> {
 }
 
 // Returns the count of the break that this day is in, or would be in but for the closures.
-fn covered_count(schedule: Schedule, day: Day) -> Count? {
+fn count_of_break_on(schedule: Schedule, day: Day) -> Count? {
   count = try schedule.record_on(day).by_count
   removed_closures = schedule.parts.flat_map(part => part.rule.closures)
   open = schedule.revised_from(days.first_day, Revision { removed_closures })
   if open.planned(days.first_day, day).count(other => other < day) >= count { count } else { none }
 }
 
-// Pauses every break, so that a new ending leaves it empty. One that holds `from` is cut short
-// there. One that has no days to pause goes on following its count.
-pub fn paused(schedule: Schedule, from: Day) -> Schedule {
+// Puts every break on record by its days, so that a new ending leaves it empty. One that holds
+// `from` is cut short there. One that has no days goes on following its count.
+fn fixed(schedule: Schedule, from: Day) -> Schedule {
   claim every day: Day { result.rule_on(day) == schedule.rule_on(day) }
   claim every day: Day { result.record_on(day) == fixed_record(schedule, from, day) }
   claim every day: Day {
     day >= from or is_planned(result, day) == is_planned(schedule, day)
   }
 
-  (settled, lifted) = (counts_that_ran_out(schedule), covered_count(schedule, from))
+  (settled, lifted) = (counts_that_ran_out(schedule), count_of_break_on(schedule, from))
   uncounted = schedule
     .with_records(days.first_day, schedule.last_change(), (_, record) => {
       is_settled = record.by_count is some(count) and settled.has(count)

@@ -103,7 +103,7 @@ test "an ending in or before a break adds no meeting there" {
   expect meetings(with_last_date(with_summer_break(), "31 Jul 2027")).last() == on("30 Jun 2027")
 }
 
-test "a break is remembered through an ending in or before it" {
+test "a break is kept through an ending in or before it" {
   series = with_summer_break()
   shortened = each(
     with_count(series, each(10, 26)),
@@ -116,7 +116,7 @@ test "a break is remembered through an ending in or before it" {
   expect resumed.meeting_after(on("17 Aug 2027")) == on("18 Aug 2027")
 }
 
-test "a count that was raised from a later date leaves no new gap beside a paused break" {
+test "a count that was raised from a later date leaves no new gap beside a break that's on record" {
   var raised = Editor.of(with_count(with_summer_break(), 30), on("22 Sep 2027"))
   raised.form.count = "53"
   var editor = Editor.of(raised.change().draft, days.first_day)

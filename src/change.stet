@@ -1,12 +1,12 @@
 // A change to a series' rules, which isn't finished until the user has been asked about each
 // exception or extra meeting that no longer fits, and each meeting that's newly shifted to a day
 // whose own was moved or cancelled.
-import ./breaks { fixed_record, is_in_break, is_stopped_since, keeps_break }
+import ./breaks
 import ./closures { is_closed }
 import ./days { Day }
 import ./holidays { is_holiday }
-import ./rule { Revision, Rule }
-import ./schedule { Schedule, Shift, agree_on, is_planned, is_shifted }
+import ./rule { Revision }
+import ./schedule { Schedule, Shift, is_planned, is_shifted }
 import ./series {
   Exception, Series, has_exception, is_held, is_held_as_planned, is_spared, is_without,
 }
@@ -76,7 +76,7 @@ pub fn Change.new(take original: Series, from: Day, revision: Revision) -> Chang
     and identical(result.draft.extras, original.extras)
 
   claim result.draft.title == original.title
-  claim identical(result.draft.schedule, edited(original.schedule, from, revision))
+  claim identical(result.draft.schedule, breaks.apply(original.schedule, from, revision))
 
   // A split leaves exactly the same dates, with nothing to ask.
   claim if revision.is_empty() {
@@ -155,7 +155,7 @@ pub fn Change.new(take original: Series, from: Day, revision: Revision) -> Chang
   // Nothing else is asked about, so what was kept doesn't come up again.
   claim every question in result.questions { needs_asking(question, original, result.draft, from) }
 
-  schedule = edited(original.schedule, from, revision)
+  schedule = breaks.apply(original.schedule, from, revision)
   draft = rescheduled(original, schedule, from)
   prove every shift: Shift {
     if shift.day < from or revision.is_empty() {
@@ -170,60 +170,6 @@ pub fn Change.new(take original: Series, from: Day, revision: Revision) -> Chang
   questions = questions_about(original, draft, from)
   prove if questions.first() is some(question) { needs_asking(question, original, draft, from) }
   Change { original, from, draft, questions }
-}
-
-// Revises the schedule from this day on, and keeps its breaks.
-pub fn edited(schedule: Schedule, from: Day, revision: Revision) -> Schedule {
-  claim every day: Day {
-    if day < from or revision.is_empty() {
-      is_planned(result, day) == is_planned(schedule, day)
-        and result.rule_on(day) == schedule.rule_on(day)
-    }
-  }
-
-  claim if revision.is_empty() {
-    every day: Day { agree_on(result, schedule, day) }
-  }
-
-  // Anything but a split takes effect from that day on, and may bring the series' ending with it.
-  claim if not revision.is_empty() {
-    every day: Day {
-      (settings, revised) = (result.rule_on(day), schedule.rule_on(day).revised(revision))
-      day < from
-        or settings == revised
-        or (revision.ending is none
-          and settings == Rule { ..revised, ending: schedule.last_rule().ending })
-    }
-  }
-
-  // A new ending puts no meeting in a break, unless it's set from inside that break.
-  claim if revision.ending is not none {
-    every day: Day {
-      if is_in_break(schedule, day) and is_planned(result, day) {
-        is_stopped_since(schedule, from, day)
-      }
-    }
-  }
-
-  claim if revision.ending is not none {
-    every day: Day { result.record_on(day) == fixed_record(schedule, from, day) }
-  }
-
-  // Any other edit leaves every break on record, even if it has nothing left to leave out.
-  claim if revision.ending is none and not revision.is_empty() {
-    every day: Day { keeps_break(result.record_on(day), schedule, day) }
-  }
-
-  if revision.is_empty() { return schedule.revised_from(from, revision) }
-  if revision.ending is not none {
-    return breaks.paused(schedule, from).revised_from(from, revision)
-  }
-
-  kept = breaks.remembered(schedule)
-  prove kept.last_rule() == kept.rule_on(days.last_day)
-    and schedule.last_rule() == schedule.rule_on(days.last_day)
-  prove kept.last_rule().ending == schedule.last_rule().ending
-  kept.revised_from(from, kept.with_own_ending(from, revision))
 }
 
 // A meeting that's newly shifted to a vacated day is spared, until it's dropped or no longer
@@ -419,10 +365,10 @@ pub fn Change.can_drop(self, exception: Exception) -> Bool {
 // Returns the first later day on which the series had gone over to a different pattern, if this
 // change does away with that one too.
 pub fn Change.first_replaced_pattern(self) -> Day? {
-  edited = @original.schedule.rule_on(@from).pattern
+  shown = @original.schedule.rule_on(@from).pattern
   @original.schedule.parts.first_where(part => {
     part.from > @from
-      and part.rule.pattern != edited
+      and part.rule.pattern != shown
       and part.rule.pattern != @draft.schedule.rule_on(part.from).pattern
   })?.from
 }

@@ -94,7 +94,7 @@ test "the start that's filled in gives the same meetings from the form's date on
   }
 }
 
-test "a later start makes a pause" {
+test "a later start leaves out the meetings before it" {
   var editor = Editor.of(four_tuesdays(), january(19))
   editor.form.start = "1 Mar 2027"
   expect all_dates(editor.change().draft) == "5 Jan, 12 Jan, 2 Mar, 9 Mar"

@@ -290,13 +290,13 @@ pub fn Rule.revised(self, revision: Revision) -> Rule {
   Rule {
     pattern: revision.pattern else @pattern,
     ending: revision.ending else @ending,
-    holidays: edited(@holidays, revision.added_holidays, revision.removed_holidays),
+    holidays: with_entries(@holidays, revision.added_holidays, revision.removed_holidays),
     on_holiday: revision.on_holiday else @on_holiday,
-    closures: edited(@closures, revision.added_closures, revision.removed_closures),
+    closures: with_entries(@closures, revision.added_closures, revision.removed_closures),
   }
 }
 
-fn edited<T: Copy + Equal + Owned>(entries: [T], added: [T], removed: [T]) -> List<T> {
+fn with_entries<T: Copy + Equal + Owned>(entries: [T], added: [T], removed: [T]) -> List<T> {
   kept = entries.filter(entry => not removed.has(entry))
   kept + added.filter(entry => not kept.has(entry))
 }

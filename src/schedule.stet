@@ -7,9 +7,7 @@ part proofs/schedule
 
 import ./closures { Closure }
 import ./days { Day }
-import ./rule {
-  Count, Ending, Revision, Rule, closures_take_only_their_own, is_due_or_held_in, is_given,
-}
+import ./rule { Count, Revision, Rule, closures_take_only_their_own, is_due_or_held_in, is_given }
 
 // A part governs from this day until the next begins.
 pub data Part { from: Day, rule: Rule, record: BreakRecord = BreakRecord {} }
@@ -67,13 +65,6 @@ pub spec fn is_shifted(schedule: Schedule, shift: Shift) -> Bool {
   is_planned(schedule, shift.day)
     and shift.due != shift.day
     and is_given(schedule.rule_on(shift.day), shift.due, shift.day)
-}
-
-// Whether any meeting is planned past this ending.
-spec fn overruns(schedule: Schedule, ending: Ending) -> Bool {
-  any day: Day {
-    is_planned(schedule, day) and ending.has_passed(day, count_before(schedule, day))
-  }
 }
 
 pub fn Schedule.new(take rule: Rule) -> Schedule {
@@ -212,35 +203,6 @@ pub fn Schedule.has_ended_by(self, day: Day) -> Bool {
 
 fn Schedule.is_over(self, day: Day, count: Int) -> Bool {
   day >= @last_change() and @last_rule().ending.has_passed(day, count)
-}
-
-// The series' ending is that of its last part. An earlier part may still have one that was
-// replaced, which other settings could run into, or past the series' own. So this adds the series'
-// ending to the revision, unless that would fill in a gap and isn't needed to end the series. A
-// break has to be remembered first.
-pub fn Schedule.with_own_ending(self, from: Day, revision: Revision) -> Revision {
-  claim result == revision
-    or (not revision.is_empty()
-      and revision.ending is none
-      and result == Revision { ..revision, ending: @last_rule().ending })
-
-  ending = @last_rule().ending
-  if revision.is_empty() or revision.ending is not none { return revision }
-  if @parts.all(part => part.rule.ending == ending) { return revision }
-
-  // The series may have stopped short of its ending, and never resumed.
-  last = @last_change()
-  has_gap = @revised_from(from, Revision { ending }).planned(from, last) != @planned(from, last)
-  if has_gap and not @revised_from(from, revision).runs_past(ending, last) { return revision }
-  Revision { ..revision, ending }
-}
-
-// Whether a meeting that's planned on or before `last` is past this ending.
-fn Schedule.runs_past(self, ending: Ending, last: Day) -> Bool {
-  claim if result { overruns(self, ending) }
-
-  dates = @planned(days.first_day, last)
-  dates.last() is some(day) and ending.has_passed(day, dates.size - 1)
 }
 
 // Applies the revision to every day from `from` on. From `days.first_day`, that's the whole series.
