@@ -1,21 +1,16 @@
-// A change to a series' rules, which isn't finished until the user has been asked about each
-// exception or extra meeting that no longer fits, and each meeting that's newly shifted to a day
-// whose own was moved or cancelled.
+// A change to a series' rules, which isn't finished until each of its questions has an answer.
+// breaks.stet edits the schedule, questions.stet finds what to ask, and this applies the answers.
 import ./breaks
 import ./closures { is_closed }
 import ./days { Day }
-import ./holidays { is_holiday }
+import ./misfits { Reason, is_misfit, is_newly_closed, is_stranded }
+import ./questions { Question, is_newly_shifted, needs_asking, new_shifts }
 import ./rule { Revision }
 import ./schedule { Schedule, Shift, is_planned, is_shifted }
 import ./series {
   Exception, Series, has_exception, is_held, is_held_as_planned, is_spared, is_without,
 }
-
-// How far from an exception to look for a meeting of the new pattern that it could apply to.
-const days_to_search = 31
-
-// An extra meeting is no part of the pattern, so it's in question only if its day is newly closed.
-pub type Question = misfit(Exception) | closed_extra(Day) | shifted(Shift)
+import ./substitutes
 
 pub type Change {
   pub readonly original: Series,
@@ -46,25 +41,6 @@ pub type Change {
     }
   }
   claim @questions.all_distinct(question => question)
-
-// The meeting that it's about has left the pattern or had its day closed, or the day that it was
-// moved to has another meeting or was stranded.
-pub spec fn is_misfit(exception: Exception, before: Series, after: Series) -> Bool {
-  (is_planned(before.schedule, exception.planned)
-      and not is_planned(after.schedule, exception.planned))
-    or is_newly_closed(exception.planned, before.schedule, after.schedule)
-    or (exception.held is some(held)
-      and (is_held_as_planned(after, held) or is_stranded(held, before.schedule, after.schedule)))
-}
-
-pub spec fn is_newly_shifted(shift: Shift, before: Series, after: Series) -> Bool {
-  before.vacated.has(shift.day)
-    and is_shifted(after.schedule, shift)
-    and not is_shifted(before.schedule, shift)
-}
-
-// Why an exception is asked about.
-pub type Reason = clash | left_pattern | past_end(Day) | holiday(Day) | closed(Day)
 
 // `transfer` applies the exception to the meeting that `Change.substitute` names.
 pub type Answer = keep | drop | transfer
@@ -167,9 +143,9 @@ pub fn Change.new(take original: Series, from: Day, revision: Revision) -> Chang
     if day < from or revision.is_empty() { is_spared(draft, day) == is_spared(original, day) }
   }
 
-  questions = questions_about(original, draft, from)
-  prove if questions.first() is some(question) { needs_asking(question, original, draft, from) }
-  Change { original, from, draft, questions }
+  asked = questions.find(original, draft, from)
+  prove if asked.first() is some(question) { needs_asking(question, original, draft, from) }
+  Change { original, from, draft, questions: asked }
 }
 
 // A meeting that's newly shifted to a vacated day is spared, until it's dropped or no longer
@@ -190,171 +166,6 @@ fn rescheduled(series: Series, take schedule: Schedule, from: Day) -> Series {
   after
 }
 
-fn new_shifts(before: Series, after: Series, from: Day) -> Set<Shift> {
-  claim every shift: Shift {
-    result.has(shift) == (shift.day >= from and is_newly_shifted(shift, before, after))
-  }
-
-  var shifts = Set<Shift>()
-  vacated = before.vacated.keys().filter(day => day >= from).sorted()
-  for at, day in vacated {
-    invariant every shift: Shift {
-      shifts.has(shift) == (vacated[..at].has(shift.day) and is_newly_shifted(shift, before, after))
-    }
-
-    earlier = before.schedule.shifts_to(day)
-    shifts.extend(after.schedule.shifts_to(day).filter(shift => not earlier.has(shift)))
-  }
-
-  shifts
-}
-
-pub spec fn needs_asking(question: Question, before: Series, after: Series, from: Day) -> Bool {
-  match question {
-    :misfit(exception) =>
-      has_exception(before, exception) and stops_fitting(exception, before, after)
-    :closed_extra(day) =>
-      before.extras.has(day) and is_newly_closed(day, before.schedule, after.schedule)
-    :shifted(shift) => shift.day >= from and is_newly_shifted(shift, before, after)
-  }
-}
-
-// The shifted meetings come first, while the exception on each one's day is still there.
-fn questions_about(before: Series, after: Series, from: Day) -> List<Question> {
-  claim every question: Question {
-    result.has(question) == needs_asking(question, before, after, from)
-  }
-
-  claim result.all_distinct(question => question)
-
-  shifts = new_shifts(before, after, from).keys().map(shift => Question.shifted(shift))
-  exceptions = misfits(before, after).map(exception => Question.misfit(exception))
-  extras = closed_extras(before, after).map(day => Question.closed_extra(day))
-  prove every shift: Shift {
-    shifts.has(:shifted(shift)) == needs_asking(:shifted(shift), before, after, from)
-  }
-
-  prove every question in shifts { question is :shifted(_) }
-  prove every question in exceptions + extras { question is not :shifted(_) }
-  shifts + (exceptions + extras)
-}
-
-fn closed_extras(before: Series, after: Series) -> List<Day> {
-  claim every day: Day {
-    result.has(day)
-      == (before.extras.has(day) and is_newly_closed(day, before.schedule, after.schedule))
-  }
-
-  claim result.all_distinct(day => day)
-
-  before.extras.keys().filter(day => newly_closes(day, before.schedule, after.schedule)).sorted()
-}
-
-pub spec fn is_stranded(day: Day, before: Schedule, after: Schedule) -> Bool {
-  (is_past_end(after, day) and not is_past_end(before, day))
-    or (is_day_off(after, day) and not is_day_off(before, day))
-    or is_newly_closed(day, before, after)
-}
-
-pub spec fn is_newly_closed(day: Day, before: Schedule, after: Schedule) -> Bool {
-  is_closed(after.rule_on(day).closures, day) and not is_closed(before.rule_on(day).closures, day)
-}
-
-// An ending by count has no last date.
-pub spec fn is_past_end(schedule: Schedule, day: Day) -> Bool {
-  schedule.rule_on(days.last_day).ending is :on(last) and day > last
-}
-
-// A pattern of working days avoids holidays by itself, and its form hides the choice about them.
-pub spec fn is_day_off(schedule: Schedule, day: Day) -> Bool {
-  rule = schedule.rule_on(day)
-  is_holiday(rule.holidays, day)
-    and (rule.on_holiday is :skip | :earlier | :later
-      or rule.pattern.repeat is :monthly(:working_days(_)) | :yearly(_, :working_days(_)))
-}
-
-// An exception no longer fits if the meeting that it's about has left the pattern or had its day
-// closed, or if the pattern has put another meeting on the day that it was moved to, or if that day
-// was stranded.
-pub spec fn stops_fitting(exception: Exception, before: Series, after: Series) -> Bool {
-  (is_planned(before.schedule, exception.planned)
-      and not is_planned(after.schedule, exception.planned))
-    or is_newly_closed(exception.planned, before.schedule, after.schedule)
-    or (exception.held is some(held)
-      and not is_planned(before.schedule, held)
-      and is_held_as_planned(after, held))
-    or (exception.held is some(day) and is_stranded(day, before.schedule, after.schedule))
-}
-
-fn misfits(before: Series, after: Series) -> List<Exception> {
-  claim every exception: Exception {
-    result.has(exception)
-      == (has_exception(before, exception) and stops_fitting(exception, before, after))
-  }
-
-  claim result.all_distinct(exception => exception)
-
-  exceptions = before.exceptions()
-  last = last_day_of(exceptions)
-  was_planned = Set.of(before.schedule.planned(days.first_day, last))
-  will_be_planned = Set.of(after.schedule.planned(days.first_day, last))
-  prove every exception in exceptions {
-    was_planned.has(exception.planned) == is_planned(before.schedule, exception.planned)
-      and will_be_planned.has(exception.planned) == is_planned(after.schedule, exception.planned)
-  }
-
-  prove every exception in exceptions {
-    if exception.held is some(held) {
-      was_planned.has(held) == is_planned(before.schedule, held)
-        and will_be_planned.has(held) == is_planned(after.schedule, held)
-    }
-  }
-
-  exceptions.filter(exception => {
-    if was_planned.has(exception.planned) and not will_be_planned.has(exception.planned) {
-      return true
-    }
-
-    if newly_closes(exception.planned, before.schedule, after.schedule) { return true }
-    held = exception.held else return false
-    (will_be_planned.has(held) and not was_planned.has(held) and not after.vacated.has(held))
-      or newly_ends_before(held, before.schedule, after.schedule)
-      or newly_avoids(held, before.schedule, after.schedule)
-      or newly_closes(held, before.schedule, after.schedule)
-  })
-}
-
-fn newly_ends_before(day: Day, before: Schedule, after: Schedule) -> Bool {
-  claim result == (is_past_end(after, day) and not is_past_end(before, day))
-
-  after.last_rule().ending.has_passed(day, 0) and not before.last_rule().ending.has_passed(day, 0)
-}
-
-fn newly_avoids(day: Day, before: Schedule, after: Schedule) -> Bool {
-  claim result == (is_day_off(after, day) and not is_day_off(before, day))
-
-  after.rule_on(day).avoids(day) and not before.rule_on(day).avoids(day)
-}
-
-fn newly_closes(day: Day, before: Schedule, after: Schedule) -> Bool {
-  claim result == is_newly_closed(day, before, after)
-
-  after.rule_on(day).is_closed(day) and not before.rule_on(day).is_closed(day)
-}
-
-fn last_day_of(exceptions: [Exception]) -> Day {
-  claim every exception in exceptions {
-    exception.planned <= result and (exception.held else result) <= result
-  }
-
-  var last = days.first_day
-  for exception in exceptions {
-    last = max(last, max(exception.planned, exception.held else last))
-  }
-
-  last
-}
-
 // Dropping a move that has a day before the change's date would alter the earlier meetings.
 pub fn Change.can_drop(self, exception: Exception) -> Bool {
   claim result == not (exception.planned < @from or (exception.held is some(held) and held < @from))
@@ -373,97 +184,12 @@ pub fn Change.first_replaced_pattern(self) -> Day? {
   })?.from
 }
 
-// Whether the new pattern has a meeting of its own on the day that this one was moved to.
-pub fn Change.is_clash(self, exception: Exception) -> Bool {
-  claim result == (exception.held is some(day) and is_held_as_planned(@draft, day))
-
-  held = exception.held else return false
-  @draft.schedule.has_meeting_on(held) and not @draft.vacated.has(held)
-}
-
-// Lists what this change did to the exception. A clash, or the closing of its original day, is
-// given in place of its leaving the pattern.
 pub fn Change.reasons(self, exception: Exception) -> List<Reason> {
-  claim result.is_empty() == not is_misfit(exception, @original, @draft)
-  claim every reason: Reason {
-    result.has(reason) == match reason {
-      :clash => @is_clash(exception)
-      :left_pattern => not @is_clash(exception)
-        and not is_newly_closed(exception.planned, @original.schedule, @draft.schedule)
-        and is_planned(@original.schedule, exception.planned)
-        and not is_planned(@draft.schedule, exception.planned)
-      :past_end(day) => day == exception.held
-        and is_past_end(@draft.schedule, day)
-        and not is_past_end(@original.schedule, day)
-      :holiday(day) => day == exception.held
-        and is_day_off(@draft.schedule, day)
-        and not is_day_off(@original.schedule, day)
-      :closed(day) => (day == exception.planned or day == exception.held)
-        and is_newly_closed(day, @original.schedule, @draft.schedule)
-    }
-  }
-
-  var reasons = List<Reason>()
-  if @is_clash(exception) { reasons.push(:clash) }
-  if newly_closes(exception.planned, @original.schedule, @draft.schedule) {
-    reasons.push(:closed(exception.planned))
-  }
-
-  if reasons.is_empty()
-      and @original.schedule.has_meeting_on(exception.planned)
-      and not @keeps_place(exception) {
-    reasons.push(:left_pattern)
-  }
-
-  held = exception.held else return reasons
-  if newly_ends_before(held, @original.schedule, @draft.schedule) { reasons.push(:past_end(held)) }
-  if newly_avoids(held, @original.schedule, @draft.schedule) { reasons.push(:holiday(held)) }
-  if newly_closes(held, @original.schedule, @draft.schedule) { reasons.push_unique(:closed(held)) }
-  reasons
+  misfits.reasons(exception, @original, @draft)
 }
 
-// Whether the meeting that it's about is still in the pattern.
-pub fn Change.keeps_place(self, exception: Exception) -> Bool {
-  claim result == is_planned(@draft.schedule, exception.planned)
-
-  @draft.schedule.has_meeting_on(exception.planned)
-}
-
-// Whether the pattern has a meeting near this exception on this day, with no exception of its own
-// and no extra meeting beside it.
-pub spec fn can_stand_in(change: Change, exception: Exception, day: Day) -> Bool {
-  day >= change.from
-    and -31 <= day - exception.planned <= 31
-    and is_held_as_planned(change.draft, day)
-    and not change.draft.moved.has(day)
-    and not change.draft.extras.has(day)
-}
-
-// Returns the new pattern's nearest meeting that has no exception yet, or the later of two that are
-// equally near. A meeting that's still in the pattern needs none.
 pub fn Change.substitute(self, exception: Exception) -> Day? {
-  claim if result is some(day) {
-    can_stand_in(self, exception, day) and not @is_clash(exception) and not @keeps_place(exception)
-  }
-
-  claim every other: Day {
-    if can_stand_in(self, exception, other)
-        and not @is_clash(exception)
-        and not @keeps_place(exception) {
-      result is some(day) and (day - exception.planned).abs() <= (other - exception.planned).abs()
-    }
-  }
-
-  if @is_clash(exception) or @keeps_place(exception) { return none }
-  first = max(exception.planned - days_to_search, @from)
-  last = min(exception.planned + days_to_search, days.last_day)
-  @draft.schedule.planned(first, last)
-    .filter(
-      day => not @draft.vacated.has(day)
-        and not @draft.moved.has(day)
-        and not @draft.extras.has(day)
-    )
-    .min_by(day => ((day - exception.planned).abs(), -day))
+  substitutes.find(@draft, @from, exception)
 }
 
 // Whether `after` has the exceptions of `before`, with this one applied to `substitute` instead.

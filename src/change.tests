@@ -3,29 +3,8 @@ import ./holidays { Holiday }
 import ./model { Near, SampleRevision, SampleRule, last_near, near }
 import ./pattern { Pattern }
 import ./rule { Rule }
-import ./schedule
-
-fn with_move(from: Int, to: Int) -> Series {
-  var series = four_tuesdays()
-  series.move(january(from), january(to))
-  series
-}
-
-fn to_thursdays(series: Series, from: Day = days.first_day) -> Change {
-  Change.new(series, from, Revision { pattern: weekly(:thursday) })
-}
-
-// Returns the exception that's asked about next.
-fn Change.asked(self) -> Exception {
-  :misfit(exception) = @questions[0] else panic("the question is about no move or cancellation")
-  exception
-}
-
-fn dates_after(take change: Change, answer: Answer) -> Text {
-  expect change.questions.size == 1 and change.finished() is none
-  change.answer(answer)
-  all_dates(change.finished() else panic("there was one question"))
-}
+import ./sample_changes { asked_about, closing, dates_after, to_thursdays, with_extra, with_move }
+import ./schedule { Shift }
 
 test "a move that still fits is kept with no question" {
   pattern = Pattern { start: january(1), repeat: :weekly([:tuesday, :saturday]) }
@@ -56,7 +35,7 @@ test "a kept move isn't asked about again, and rejoins the pattern if that comes
 test "a move onto a day that the new pattern also takes is put to the user" {
   pattern = Pattern { start: january(1), repeat: :weekly([:tuesday, :thursday]) }
   change = Change.new(with_move(12, 14), days.first_day, Revision { pattern })
-  expect change.substitute(change.asked()) is none
+  expect change.substitute(asked_about(change)) is none
   expect dates_after(change, :keep) == "5 Jan, 7 Jan, 14 Jan"
   expect dates_after(change, :drop) == "5 Jan, 7 Jan, 12 Jan, 14 Jan"
 }
@@ -78,33 +57,6 @@ test "an earlier ending puts a moved meeting to the user" {
   expect dates_after(change, :drop) == "5 Jan, 12 Jan, 19 Jan"
 }
 
-test "a move is asked about once, with every reason that the edit gave it" {
-  revision = Revision { ending: :on(january(20)), added_holidays: [:once(january(27))] }
-  change = Change.new(with_move(26, 27), days.first_day, revision)
-  expect change.reasons(change.asked())
-    == [:left_pattern, :past_end(january(27)), :holiday(january(27))]
-  expect dates_after(change, :transfer) == "5 Jan, 12 Jan, 27 Jan"
-}
-
-test "a move that was kept is asked about again only for a new reason, and only that is given" {
-  var kept = Change.new(with_move(26, 27), days.first_day, Revision { ending: :on(january(20)) })
-  kept.answer(:keep)
-  change = Change.new(kept.draft, days.first_day, Revision { added_holidays: [:once(january(27))] })
-  expect change.questions.size == 1 and change.reasons(change.asked()) == [:holiday(january(27))]
-}
-
-fn closing(series: Series, first: Int, last: Int, from: Day = days.first_day) -> Change {
-  Change.new(series, from, Revision { added_closures: [:once(january(first), january(last))] })
-}
-
-test "closing an exception's original day is asked about, even if it had left the pattern" {
-  var cancelled = four_tuesdays(), kept = to_thursdays(with_move(12, 13))
-  cancelled.cancel(january(12))
-  kept.answer(:keep)
-  change = closing(each(cancelled, kept.draft), 12, 12)
-  expect change.questions.size == 1 and change.reasons(change.asked()) == [:closed(january(12))]
-}
-
 test "a move into a closure from before the edit's date can only be kept" {
   var change = closing(with_move(12, 28), 1, 31, january(27))
   change.answer(each(:drop, :transfer))
@@ -115,15 +67,6 @@ test "a stranded move from before the edit's date can only be kept" {
   var change = Change.new(with_move(12, 28), january(20), Revision { ending: :on(january(27)) })
   change.answer(each(:drop, :transfer))
   expect dates_after(change, :keep) == "5 Jan, 19 Jan, 26 Jan, 28 Jan"
-}
-
-test "a pattern of working days avoids holidays, whatever its hidden choice about them" {
-  pattern = Pattern { start: january(1), repeat: :monthly(:working_days([:last])) }
-  rule = Rule { ..tuesdays(), pattern, on_holiday: each(:meet, :skip) }
-  var series = series_of(rule)
-  series.move(january(29), january(20))
-  change = Change.new(series, days.first_day, Revision { added_holidays: [:once(january(20))] })
-  expect change.questions.size == 1 and change.reasons(change.asked()) == [:holiday(january(20))]
 }
 
 test "a meeting that was moved across the date of the change stays as it is" {
@@ -140,49 +83,10 @@ test "a drop that would alter the earlier meetings leaves the question open" {
   expect change == unanswered and change.questions.size == 1
 }
 
-test "a transfer never reaches an earlier meeting" {
-  change = Change.new(with_move(19, 20), january(19), Revision { ending: :after(2) })
-  expect change.substitute(change.asked()) is none
-}
-
 test "a transfer with no substitute leaves the question open" {
   var change = Change.new(with_move(19, 20), january(19), Revision { ending: :after(2) })
   change.answer(:transfer)
   expect dates_after(change, :keep) == "5 Jan, 12 Jan, 20 Jan"
-}
-
-test "of two meetings that are equally near, the later is the substitute" {
-  pattern = Pattern { start: january(1), repeat: :weekly([:monday, :wednesday]) }
-  change = Change.new(with_move(12, 15), days.first_day, Revision { pattern })
-  expect dates_after(change, :transfer) == "4 Jan, 6 Jan, 11 Jan, 15 Jan"
-}
-
-fn with_extra(day: Int, take series: Series = four_tuesdays()) -> Series {
-  series.add_extra(january(day))
-  series
-}
-
-test "newly closing an extra meeting's day asks, once" {
-  var change = closing(with_extra(16), 15, 17)
-  change.answer(:transfer)
-  expect change.questions == [:closed_extra(january(16))]
-  expect dates_after(change, :keep) == "5 Jan, 12 Jan, 16 Jan, 19 Jan, 26 Jan"
-  expect dates_after(change, :drop) == "5 Jan, 12 Jan, 19 Jan, 26 Jan"
-
-  change.answer(:keep)
-  expect closing(change.draft, 14, 16).questions.is_empty()
-  expect closing(with_extra(16), 15, 17, from: january(17)).questions.is_empty()
-}
-
-test "no start, ending or holiday affects an extra meeting, or asks about it" {
-  revision = each(
-    Revision { pattern: Pattern { ..weekly(:tuesday), start: january(20) } },
-    Revision { ending: :on(january(10)) },
-    Revision { ending: :after(1) },
-    Revision { added_holidays: [:once(january(16))] },
-  )
-  change = Change.new(with_extra(16), each(days.first_day, january(8)), revision)
-  expect change.finished()?.has_meeting_on(january(16)) == true
 }
 
 test "an extra meeting outlasts a pattern that takes its day" {
@@ -190,11 +94,6 @@ test "an extra meeting outlasts a pattern that takes its day" {
   expect all_dates(thursdays) == "7 Jan, 14 Jan, 21 Jan, 28 Jan"
   back = Change.new(thursdays, days.first_day, Revision { pattern: weekly(:tuesday) })
   expect back.finished() == with_extra(14)
-}
-
-test "a transfer passes over an extra meeting's day" {
-  change = to_thursdays(with_extra(14, with_move(12, 13)))
-  expect dates_after(change, :transfer) == "13 Jan, 14 Jan, 21 Jan, 28 Jan"
 }
 
 data Round {
@@ -331,38 +230,4 @@ test "a spared meeting that was moved isn't restored to a day that has another" 
   series.move(january(5), january(8))
   expect series.dates(january(1), january(31)) == [january(4), january(8)]
   expect series.restore(january(8)) fails :origin_taken
-}
-
-// Lists the meetings that a holiday takes to another day, as the model has them.
-fn expected_shifts(rule: Rule) -> List<Shift> {
-  dates = model.expected_dates(rule)
-  model.placements_by_due_day(rule)
-    .map((due, day) => Shift { due, day })
-    .filter(shift => shift.due != shift.day and dates.has(shift.day))
-}
-
-test "whatever was cancelled, a meeting that's newly shifted is held unless it's dropped" (
-  sample: SampleRule,
-  edits: List<SampleRevision>,
-  is_daily: Bool,
-  is_kept: Bool,
-) {
-  var rule = sample.rule()
-  if is_daily { rule.pattern = Pattern { start: near(0), repeat: :daily } }
-  var series = series_of(rule)
-  for sampled in edits.first_items(3) {
-    for day in series.dates(days.first_day, last_near) { series.cancel(day) }
-    var change = Change.new(series, days.first_day, sampled.revision())
-    (earlier, cancelled) = (expected_shifts(rule), copy series.vacated)
-    rule = rule.revised(sampled.revision())
-    while not change.questions.is_empty() {
-      change.answer(if is_kept or change.questions[0] is :misfit(_) { :keep } else { :drop })
-    }
-
-    series = change.draft
-    arrivals = expected_shifts(rule).filter(shift => not earlier.has(shift)).map(shift => shift.day)
-    expect series.vacated == cancelled
-    expect series.dates(days.first_day, last_near) == model.expected_dates(rule)
-      .filter(day => not cancelled.has(day) or (is_kept and arrivals.has(day)))
-  }
 }

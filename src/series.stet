@@ -233,6 +233,14 @@ pub fn Series.exception_on(self, day: Day) -> Exception? {
   @exceptions().first_where(exception => exception.planned == day)
 }
 
+// Whether the pattern has a meeting of its own on the day that this one was moved to.
+pub fn Series.has_clash(self, exception: Exception) -> Bool {
+  claim result == (exception.held is some(day) and is_held_as_planned(self, day))
+
+  held = exception.held else return false
+  @schedule.has_meeting_on(held) and not @vacated.has(held)
+}
+
 pub fn Series.add_extra(edit self, day: Day) {
   claim succeeds == not is_held(old self, day)
   claim if fails { identical(self, old self) }

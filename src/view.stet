@@ -2,11 +2,12 @@
 import extra/term_ui as ui
 import extra/tui { Style }
 import ./app { App, Warning }
-import ./change { Change, Reason }
+import ./change { Change }
 import ./crossings
 import ./days { Day }
 import ./editor_view
 import ./english
+import ./misfits { Reason }
 import ./overview
 import ./schedule { Shift }
 import ./series { Exception }
@@ -106,11 +107,11 @@ fn ask_about_exception(edit app: App, change: Change, exception: Exception) {
     change.reasons(exception).map(reason => reason_text(reason, exception.planned)).join("\n")
   )
 
-  (keep, drop) = if change.is_clash(exception) {
+  (keep, drop) = if change.draft.has_clash(exception) {
     ("Keep the move, and hold one meeting that day", "Drop the move")
   } else if exception.held is none {
     ("Keep the cancellation, in case that day comes back", "Drop the cancellation")
-  } else if change.keeps_place(exception) {
+  } else if change.draft.schedule.has_meeting_on(exception.planned) {
     ("Keep the move", "Drop the move, and meet on the original day")
   } else {
     ("Keep it, as a moved meeting", "Drop the meeting")
