@@ -12,12 +12,18 @@ import ./rule { Revision }
 import ./series { Refusal, Series, is_held, is_left, is_without }
 import ./store
 
-pub type Mode =
-  | browsing
-  | moving(from: Day)
-  | confirming_extra(closed: Day)
-  | editing(Editor)
-  | exporting(export.Request)
+pub type Mode = browsing | moving(from: Day) | editing(Editor)
+
+// A box over the mode's screen, which takes the keys until it's closed.
+pub type Dialog =
+  | go_to(typed: Text)
+  | export(export.Request)
+  // Asks whether to add an extra meeting on this day.
+  | closed_day(Day)
+  // A change is waiting for the user to accept what it does. That comes before any question.
+  | warning(Warning)
+  // A change is waiting for the user's answers. It has at least one question.
+  | question(Change)
 
 pub data Notice { text: Text, is_error: Bool = false }
 
@@ -33,12 +39,7 @@ pub type App {
   history: List<Frozen<Series>> = [],
   pub mode: Mode,
   pub cursor: Day,
-  // A change that's waiting for the user to accept what it does. That comes before any question.
-  pub readonly warning: Warning? = none,
-  // A change that's waiting for the user's answers. It has at least one question.
-  pub readonly review: Change? = none,
-  // What's been typed, while the user is being asked for a date to go to.
-  pub sought_date: Text? = none,
+  pub readonly dialog: Dialog? = none,
   pub notice: Notice? = none,
 }
 
@@ -57,11 +58,16 @@ fn nearest_meeting(series: Series, day: Day) -> Day {
 // Only the first form is shown without a series.
 pub fn App.series(self) -> read Series { @saved else panic("a series has been saved") }
 
-pub fn App.has_dialog(self) -> Bool {
-  @sought_date is not none
-    or @warning is not none
-    or @review is not none
-    or @mode is :confirming_extra(_) | :exporting(_)
+// Whatever was waiting in it is left undone.
+pub fn App.close_dialog(edit self) { @dialog = none }
+
+// These two are what can be typed into, while their dialogs are open.
+pub fn App.sought_date(self) -> edit Text? {
+  if edit @dialog is some(:go_to(typed)) { typed } else { none }
+}
+
+pub fn App.export_request(self) -> edit export.Request? {
+  if edit @dialog is some(:export(request)) { request } else { none }
 }
 
 // The cursor stays where it is at either end of the calendar.
@@ -79,9 +85,11 @@ pub fn App.go_to_previous_meeting(edit self) {
   @cursor = @series().meeting_before(@cursor) else return @warn("There's no earlier meeting.")
 }
 
+pub fn App.begin_go_to(edit self) { @dialog = :go_to("") }
+
 pub fn App.go_to(edit self, typed: Str) {
   @cursor = days.parse(typed) else return @warn(form.date_advice)
-  @sought_date = none
+  @dialog = none
 }
 
 // On a closed day this asks first, and it's called again if the user says to keep the meeting.
@@ -89,7 +97,7 @@ pub fn App.add_extra(edit self) {
   spec was = old @series()
   spec day = old @cursor
   spec may_add = not is_closed(was.schedule.rule_on(day).closures, day)
-    or (old @mode is :confirming_extra(asked) and asked == day)
+    or (old @dialog is some(:closed_day(asked)) and asked == day)
   claim (store.save called) == (not is_held(was, day) and may_add)
   claim before store.save(_, _, after) {
     identical(after, Series { ..was, extras: after.extras }) and every other: Day {
@@ -100,9 +108,9 @@ pub fn App.add_extra(edit self) {
 
   var series = copy @series()
   series.add_extra(@cursor) catch refusal { return @warn(refusal.message) }
-  is_confirmed = @mode is :confirming_extra(closed) and closed == @cursor
+  is_confirmed = @dialog is some(:closed_day(closed)) and closed == @cursor
   if series.schedule.rule_on(@cursor).is_closed(@cursor) and not is_confirmed {
-    @mode = :confirming_extra(@cursor)
+    @dialog = :closed_day(@cursor)
     return
   }
 
@@ -236,23 +244,21 @@ pub fn App.propose(edit self, take change: Change, told: Size) {
 
   crossed = crossings.find(change)
   if crossed.size <= told { return @submit(change) }
-  @warning = Warning { change, crossed, told }
+  @dialog = :warning(Warning { change, crossed, told })
 }
 
 pub fn App.accept_warning(edit self) {
   claim before App.propose(_, change, told) {
-    old @warning is some(shown)
+    old @dialog is some(:warning(shown))
       and identical(change, shown.change)
       and told == shown.told + crossings.per_screen
   }
 
-  shown = @warning.take() else panic("a warning is being shown")
+  some(:warning(shown)) = @dialog.take() else panic("a warning is being shown")
   @propose(shown.change, shown.told + crossings.per_screen)
 }
 
-pub fn App.abandon_warning(edit self) { @warning = none }
-
-// Saves the change, or holds it for review if it has questions left.
+// Saves the change, or asks the first of the questions that it has left.
 pub fn App.submit(edit self, take change: Change) {
   // A change to an older version of the series would undo what was done since.
   require if @saved is some(current) {
@@ -266,7 +272,7 @@ pub fn App.submit(edit self, take change: Change) {
   claim if change.questions.is_empty() {
     store.save called
   } else {
-    @review is some(held) and identical(held, change) and identical(@saved, old @saved)
+    @dialog is some(:question(held)) and identical(held, change) and identical(@saved, old @saved)
   }
 
   // The meetings before the change's date are saved just as they were.
@@ -279,7 +285,7 @@ pub fn App.submit(edit self, take change: Change) {
   }
 
   series = change.finished() else {
-    @review = change
+    @dialog = :question(change)
     return
   }
 
@@ -289,12 +295,13 @@ pub fn App.submit(edit self, take change: Change) {
 
 pub fn App.answer(edit self, answer: Answer) {
   claim before App.submit(_, change) {
-    old @review is some(asked) and identical(change, answered(asked, answer))
+    old @dialog is some(:question(asked)) and identical(change, answered(asked, answer))
   }
 
   claim App.submit.calls.size == 1
 
-  @submit(answered(@review.take() else panic("a question is being asked"), answer))
+  some(:question(change)) = @dialog.take() else panic("a question is being asked")
+  @submit(answered(change, answer))
 }
 
 fn answered(take change: Change, answer: Answer) -> Change {
@@ -302,9 +309,7 @@ fn answered(take change: Change, answer: Answer) -> Change {
   change
 }
 
-pub fn App.abandon_review(edit self) { @review = none }
-
-pub fn App.begin_export(edit self) { @mode = :exporting(export.Request.new(@series(), @today)) }
+pub fn App.begin_export(edit self) { @dialog = :export(export.Request.new(@series(), @today)) }
 
 pub fn App.export(edit self) {
   // It exports every meeting up to the date that was typed, in order and once each.
@@ -318,7 +323,7 @@ pub fn App.export(edit self) {
   }
 
   series = @saved else panic("a series has been saved")
-  :exporting(request) = edit @mode else return
+  some(:export(request)) = edit @dialog else return
   last = days.parse(request.last_date) else return @warn(form.date_advice)
   dates = series.dates(days.first_day, last)
   request.save(series, dates, @file) catch e {
@@ -332,7 +337,7 @@ pub fn App.export(edit self) {
     text: "Exported {dates.size.with_noun("date", "dates")} to {request.name.trim()}.",
   }
 
-  @mode = :browsing
+  @dialog = none
 }
 
 pub fn App.warn(edit self, message: Str) { @notice = Notice { text: message, is_error: true } }
@@ -346,7 +351,7 @@ fn App.apply(edit self, series: Series, message: Str) -> Bool {
 }
 
 // Every change goes through here, and takes effect only once it's in the file. If the disk fails,
-// the mode is left as it is, so that the user can try again.
+// the screen is left as it is, so that the user can try again.
 fn App.save(edit self, series: Series, message: Str) -> Bool {
   claim before store.save(path, before, after) {
     path == old @file and identical(before, old @saved) and identical(after, series)
@@ -366,7 +371,7 @@ fn App.save(edit self, series: Series, message: Str) -> Bool {
       store.Damaged(damage) => @warn("Not saved, since the file is damaged: {damage.reason}")
       store.Changed(changed) => {
         // An undo would take the other program's change with it.
-        (@saved, @mode, @history) = (changed.found, :browsing, [])
+        (@saved, @mode, @dialog, @history) = (changed.found, :browsing, none, [])
         @warn("Not saved: the file has changed. This is what it holds now, so check and try again.")
       }
     }
@@ -374,6 +379,6 @@ fn App.save(edit self, series: Series, message: Str) -> Bool {
     return false
   }
 
-  (@saved, @mode, @notice) = (series, :browsing, Notice { text: message })
+  (@saved, @mode, @dialog, @notice) = (series, :browsing, none, Notice { text: message })
   true
 }

@@ -23,7 +23,7 @@ const summary_height = 6
 const all_months: List<time.Month> = [1, 2, 3, 4, 5, 6, 7, 8, 9, 10, 11, 12]
 
 // Returns an outcome when the user is done with the form.
-pub fn show(edit editor: Editor, today: Day) -> Outcome? {
+pub fn show(edit editor: Editor, today: Day, is_under_dialog: Bool) -> Outcome? {
   // No key changes which series is being edited, or from when.
   claim identical(editor.subject, old editor.subject)
   claim if result is some(:submitted(change)) { identical(change, (old editor).change()) }
@@ -52,7 +52,7 @@ pub fn show(edit editor: Editor, today: Day) -> Outcome? {
   if is_intercepted(:page_down) { editor.page += 1 }
   if is_intercepted(:page_up) { editor.page -= 1 }
   if ui.is_pressed(:escape) { return :abandoned }
-  if not is_intercepted(:enter) { return none }
+  if is_under_dialog or not is_intercepted(:enter) { return none }
   match preview {
     :ready(change) => return :submitted(change)
     :mistaken(mistake) => ui.focus(mistake.field.name)
@@ -67,7 +67,8 @@ fn heading(editor: Editor) -> Text {
 }
 
 // A text input would take Enter for itself, and the scrolling fields would take the page keys.
-pub fn is_intercepted(key: Key) -> Bool {
+// This comes before a dialog too, so it mustn't be called for a key that a dialog needs.
+fn is_intercepted(key: Key) -> Bool {
   var is_pressed = false
   ui.intercept_keys(event => {
     is_pressed = event == :key(key, :plain)

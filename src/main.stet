@@ -10,6 +10,7 @@ import zone
 import extra/term_ui as ui
 import ./app { App }
 import ./change
+import ./dialogs
 import ./export
 import ./store
 import ./view
@@ -34,7 +35,7 @@ claim never uses App.save except [
 
 claim never uses App.submit except [App.propose, App.answer]
 claim never uses App.propose except [view.form, App.toggle_holiday, App.accept_warning]
-claim never uses change.Change.answer except [view.question_dialog]
+claim never uses change.Change.answer except [dialogs.ask]
 
 // How long the program has to finish after a signal such as SIGTERM.
 const time_to_stop = 5s

@@ -36,8 +36,6 @@ pub fn show(edit app: App) {
 
   cursor_keys(edit app)
   if app.mode is :moving(from) { moving_keys(edit app, from) } else { browsing_keys(edit app) }
-  if app.sought_date is not none { go_to_dialog(edit app) }
-  if app.mode is :exporting(_) { export_dialog(edit app) }
 }
 
 fn is_typed(letter: Char) -> Bool { ui.is_pressed(:char(letter)) }
@@ -72,7 +70,7 @@ fn months(app: App) {
       month = days.month_of(app.cursor)
       first = Month(max(month - (month - days.month_of(app.today)).floor_mod(count), 0))
       page = calendars.marked(calendars.months_from(first, count), app.series())
-      calendars.show(page, app.today, if app.has_dialog() { none } else { app.cursor })
+      calendars.show(page, app.today, if app.dialog is none { app.cursor } else { none })
     })
 
     calendars.legend([:meeting, :moved_here, :vacated, :holiday, :closed])
@@ -89,7 +87,7 @@ fn cursor_keys(edit app: App) {
   if is_typed('n') { app.go_to_next_meeting() }
   if is_typed('p') { app.go_to_previous_meeting() }
   if is_typed('t') { app.cursor = app.today }
-  if is_typed('g') { app.sought_date = "" }
+  if is_typed('g') { app.begin_go_to() }
 }
 
 fn browsing_keys(edit app: App) {
@@ -108,38 +106,4 @@ fn browsing_keys(edit app: App) {
 fn moving_keys(edit app: App, from: Day) {
   if ui.is_pressed(:enter) { app.move_to_cursor(from) }
   if ui.is_pressed(:escape) { (app.mode, app.cursor) = (:browsing, from) }
-}
-
-fn go_to_dialog(edit app: App) {
-  ui.dialog("go to", "Go to a date", () => {
-    edit typed = app.sought_date else return
-    if ui.text_input("date", edit typed, placeholder: days.text(app.today)) {
-      app.go_to(copy typed)
-    }
-
-    ui.label("Enter go  Esc cancel", style: ui.theme().muted)
-    if ui.is_pressed(:escape) { app.sought_date = none }
-  })
-}
-
-fn export_dialog(edit app: App) {
-  ui.dialog("export", "Export the dates as CSV", gap: 1, () => {
-    :exporting(request) = edit app.mode else return
-    is_name_entered = labeled_input("File", edit request.name)
-    is_date_entered = labeled_input("Up to", edit request.last_date)
-    ui.label("↑↓ field  Enter export  Esc cancel", style: ui.theme().muted)
-    if is_name_entered or is_date_entered { app.export() }
-    if ui.is_pressed(:escape) { app.mode = :browsing }
-  })
-}
-
-// Returns true when Enter is pressed in it.
-fn labeled_input(label: Str, edit value: Text) -> Bool {
-  var is_entered = false
-  ui.row(() => {
-    ui.label(label, width: :fixed(7))
-    is_entered = ui.text_input(label, edit value)
-  })
-
-  is_entered
 }

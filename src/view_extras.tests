@@ -129,7 +129,7 @@ test "a closure asks about an extra meeting, and saves nothing until it has an a
 
   (key, dates) = each(("k", "30 Jun, 10 Jul"), ("d", "30 Jun"), (escape, "30 Jun, 10 Jul, 14 Jul"))
   _ = user.press(key)
-  expect not user.app.has_dialog() and saved_between("30 Jun 2027", "14 Jul 2027") == dates
+  expect user.app.dialog is none and saved_between("30 Jun 2027", "14 Jul 2027") == dates
 }
 
 test "f at the very start leaves an earlier extra meeting alone, even if it closes that day" {

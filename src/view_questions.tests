@@ -211,7 +211,7 @@ test "h asks about a meeting that was moved to that day" {
   (key, dates, is_holiday) =
     each(("d", "27 Jan", true), ("k", "28 Jan", true), (escape, "28 Jan", false))
   _ = user.press(key)
-  expect not user.app.has_dialog() and saved_between("21 Jan 2027", "31 Jan 2027") == dates
+  expect user.app.dialog is none and saved_between("21 Jan 2027", "31 Jan 2027") == dates
   expect saved().schedule.last_rule().holidays.has(:once(january(28))) == is_holiday
 }
 

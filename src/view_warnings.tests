@@ -162,7 +162,7 @@ test "h warns before it asks, and u undoes it all in one step" {
   expect warning(user.press("h")).contains("held twice")
   expect user.press(enter.repeat(2)).contains("was cancelled") and saved() == before
   _ = user.press(each(escape, "ku"))
-  expect saved() == before and not user.app.has_dialog()
+  expect saved() == before and user.app.dialog is none
 }
 
 test "however many meetings are doubled, each is named on the screen before any is saved" {
@@ -190,6 +190,6 @@ test "however many meetings are doubled, each is named on the screen before any 
 
   expect saved() == series
   (key, text) = each((enter, "Saved."), (escape, "Enter shows"))
-  expect user.press(key).contains(text) and not user.app.has_dialog()
+  expect user.press(key).contains(text) and user.app.dialog is none
   expect (saved() == series) == (key == escape)
 }
