@@ -2,12 +2,13 @@
 import io
 import ./change { Answer, Change }
 import ./closures { is_closed }
-import ./crossings { Crossing }
+import ./crossings
 import ./days { Day }
 import ./editor { Editor }
 import ./export
 import ./form
 import ./holidays { Holiday, is_holiday }
+import ./proposal { Proposal }
 import ./rule { Revision }
 import ./series { Refusal, Series, is_held, is_left, is_without }
 import ./store
@@ -21,14 +22,11 @@ pub type Dialog =
   // Asks whether to add an extra meeting on this day.
   | closed_day(Day)
   // A change is waiting for the user to accept what it does. That comes before any question.
-  | warning(Warning)
+  | warning(Proposal)
   // A change is waiting for the user's answers. It has at least one question.
   | question(Change)
 
 pub data Notice { text: Text, is_error: Bool = false }
-
-// A change that loses, adds or doubles these meetings. The user has seen the first `told` of them.
-pub data Warning { change: Change, crossed: List<Crossing>, told: Size }
 
 pub type App {
   file: Path,
@@ -218,7 +216,7 @@ pub fn App.edit_from_cursor(edit self) {
 
 // Makes the cursor's day a holiday for the whole series, or an ordinary day again.
 pub fn App.toggle_holiday(edit self) {
-  claim before App.propose(_, _, told) { told == 0 }
+  claim before App.propose(_, proposal) { proposal.told == 0 }
 
   holidays = @series().schedule.rule_on(@cursor).holidays
   holiday = Holiday.once(@cursor)
@@ -230,36 +228,36 @@ pub fn App.toggle_holiday(edit self) {
     Revision { added_holidays: [holiday] }
   }
 
-  @propose(Change.new(@series(), days.first_day, revision), told: 0)
+  is_saved = @propose(Proposal.new(Change.new(@series(), days.first_day, revision)))
   left = @series().schedule.rule_on(@cursor).holidays
-  if @notice?.is_error == false and is_holiday(left, @cursor) and not left.has(holiday) {
+  if is_saved and is_holiday(left, @cursor) and not left.has(holiday) {
     @notice = Notice { text: "Saved, but that holiday also comes every year." }
   }
 }
 
 // Submits the change once the user has been told of each meeting that it loses, adds or doubles.
-pub fn App.propose(edit self, take change: Change, told: Size) {
-  claim before App.submit(_, submitted) { identical(submitted, change) }
-  claim (App.submit called) == (crossings.find(change).size <= told)
+// Returns whether it's saved yet.
+pub fn App.propose(edit self, take proposal: Proposal) -> Bool {
+  claim before App.submit(_, submitted) { identical(submitted, proposal.change) }
+  claim (App.submit called) == (crossings.find(proposal.change).size <= proposal.told)
 
-  crossed = crossings.find(change)
-  if crossed.size <= told { return @submit(change) }
-  @dialog = :warning(Warning { change, crossed, told })
+  if proposal.is_all_told() { return @submit(proposal.change) }
+  @dialog = :warning(proposal)
+  false
 }
 
 pub fn App.accept_warning(edit self) {
-  claim before App.propose(_, change, told) {
-    old @dialog is some(:warning(shown))
-      and identical(change, shown.change)
-      and told == shown.told + crossings.per_screen
+  claim before App.propose(_, proposal) {
+    old @dialog is some(:warning(shown)) and identical(proposal, shown.turned())
   }
 
   some(:warning(shown)) = @dialog.take() else panic("a warning is being shown")
-  @propose(shown.change, shown.told + crossings.per_screen)
+  _ = @propose(shown.turned())
 }
 
-// Saves the change, or asks the first of the questions that it has left.
-pub fn App.submit(edit self, take change: Change) {
+// Saves the change, or asks the first of the questions that it has left. Returns whether it's
+// saved.
+pub fn App.submit(edit self, take change: Change) -> Bool {
   // A change to an older version of the series would undo what was done since.
   require if @saved is some(current) {
     change.original == Series { ..current, title: change.original.title }
@@ -286,11 +284,13 @@ pub fn App.submit(edit self, take change: Change) {
 
   series = change.finished() else {
     @dialog = :question(change)
-    return
+    return false
   }
 
   is_new = @saved is none
-  if @apply(series, "Saved.") and is_new { @cursor = nearest_meeting(series, @today) }
+  is_saved = @apply(series, "Saved.")
+  if is_saved and is_new { @cursor = nearest_meeting(series, @today) }
+  is_saved
 }
 
 pub fn App.answer(edit self, answer: Answer) {
@@ -301,7 +301,7 @@ pub fn App.answer(edit self, answer: Answer) {
   claim App.submit.calls.size == 1
 
   some(:question(change)) = @dialog.take() else panic("a question is being asked")
-  @submit(answered(change, answer))
+  _ = @submit(answered(change, answer))
 }
 
 fn answered(take change: Change, answer: Answer) -> Change {

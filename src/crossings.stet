@@ -15,9 +15,6 @@ pub type Fate = lost | added(Day) | doubled(List<Day>)
 // would do better.
 pub data Crossing { due: Day, fate: Fate, is_avoidable: Bool = false }
 
-// How many of them there's room for on a screen of 80 by 24.
-pub const per_screen = 6
-
 // Lists them in the order that they're due.
 pub fn find(change: Change) -> List<Crossing> {
   (before, after) = (change.original.schedule, change.draft.schedule)

@@ -6,6 +6,7 @@ import ./helpers { firsts_of_months, on, revised, series_of, wednesdays }
 import ./holidays
 import ./model { Near, SampleRule, near }
 import ./pattern { Pattern, Position, Repeat }
+import ./proposal { Proposal }
 import ./rule { Ending, OnHoliday, Revision }
 
 const new_year = on("1 Jan 2028")
@@ -263,7 +264,7 @@ test "no holiday changes how often a meeting is held around an earlier edit, unl
     (plain, off) =
       (held_by_due_day(earlier, later, from, none), held_by_due_day(earlier, later, from, holiday))
     for (change, was, now) in [(adding, plain, off), (removing, off, plain)] {
-      said = english.cautions(change).join(" ")
+      said = english.cautions(Proposal.new(change)).join(" ")
       for due in Set.of(was.keys() + now.keys()) {
         (had, has) = (was.get(due) else [], now.get(due) else [])
         warning = "due on {days.full_text(due)} would be"

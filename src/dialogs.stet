@@ -1,12 +1,12 @@
 // Draws the dialog that's open, and passes what the user decides there to the app.
 import extra/term_ui as ui
 import extra/tui { Style }
-import ./app { App, Dialog, Warning }
+import ./app { App, Dialog }
 import ./change { Change }
-import ./crossings
 import ./days { Day }
 import ./english
 import ./misfits { Reason }
+import ./proposal { Proposal }
 import ./schedule { Shift }
 import ./series { Exception }
 
@@ -21,7 +21,7 @@ pub fn show(edit app: App, dialog: Dialog) {
       :go_to(_) => go_to(edit app)
       :export(_) => export(edit app)
       :closed_day(day) => confirm_extra(edit app, day)
-      :warning(warning) => warn(edit app, warning)
+      :warning(proposal) => warn(edit app, proposal)
       :question(change) => ask(edit app, change)
     }
 
@@ -81,13 +81,9 @@ fn confirm_extra(edit app: App, day: Day) {
   })
 }
 
-fn warn(edit app: App, warning: Warning) {
-  untold = warning.crossed[warning.told..]
-  left = untold.size - crossings.per_screen
-  ui.text(
-    english.crossings_text(untold.first_items(crossings.per_screen)).join("\n"),
-    style: Style { bold: true },
-  )
+fn warn(edit app: App, proposal: Proposal) {
+  left = proposal.later_count()
+  ui.text(english.crossings_text(proposal.page()).join("\n"), style: Style { bold: true })
   ui.text(
     "A holiday takes it across an edit's date, or no longer does.\nYou can put the dates right afterwards, with a or c."
   )

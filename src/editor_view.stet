@@ -5,17 +5,17 @@ import extra/tui { Key, Style }
 import ./calendars
 import ./change { Change }
 import ./controls { choice, ticks }
-import ./crossings
 import ./days { Day, Month, Weekday }
 import ./editor { Editor }
 import ./english
 import ./form { DayKind, EndingKind, Field, Frequency, Mistake }
 import ./pattern { Position }
+import ./proposal { Proposal }
 import ./rule { OnHoliday }
 
-pub type Outcome = submitted(Change) | abandoned
+pub type Outcome = submitted(Proposal) | abandoned
 
-type Preview = ready(Change) | mistaken(Mistake)
+type Preview = ready(Proposal) | mistaken(Mistake)
 
 const form_width = 35
 const label_width = 11
@@ -26,9 +26,11 @@ const all_months: List<time.Month> = [1, 2, 3, 4, 5, 6, 7, 8, 9, 10, 11, 12]
 pub fn show(edit editor: Editor, today: Day, is_under_dialog: Bool) -> Outcome? {
   // No key changes which series is being edited, or from when.
   claim identical(editor.subject, old editor.subject)
-  claim if result is some(:submitted(change)) { identical(change, (old editor).change()) }
+  claim if result is some(:submitted(proposal)) {
+    identical(proposal.change, (old editor).change()) and proposal.told == 0
+  }
 
-  preview = Preview.ready(editor.change()) catch mistake { Preview.mistaken(mistake) }
+  preview = Preview.ready(Proposal.new(editor.change())) catch mistake { Preview.mistaken(mistake) }
   ui.row(height: :fill, gap: 1, () => {
     ui.panel(heading(editor), width: :fixed(form_width), height: :fill, () => {
       fields(edit editor, if preview is :mistaken(mistake) { mistake.field } else { none })
@@ -54,7 +56,7 @@ pub fn show(edit editor: Editor, today: Day, is_under_dialog: Bool) -> Outcome? 
   if ui.is_pressed(:escape) { return :abandoned }
   if is_under_dialog or not is_intercepted(:enter) { return none }
   match preview {
-    :ready(change) => return :submitted(change)
+    :ready(proposal) => return :submitted(proposal)
     :mistaken(mistake) => ui.focus(mistake.field.name)
   }
 
@@ -185,7 +187,7 @@ fn coming_dates(editor: Editor, preview: Preview, today: Day) {
   ui.with_size((columns, rows) => {
     count = calendars.capacity(columns, rows)
     page = match preview {
-      :ready(change) => preview_page(change, first, editor.page, count)
+      :ready(proposal) => preview_page(proposal.change, first, editor.page, count)
       :mistaken(_) => calendars.Page { months: calendars.months_from(days.month_of(first), count) }
     }
 
@@ -220,20 +222,25 @@ fn summary(preview: Preview, today: Day) {
   match preview {
     :mistaken(mistake) =>
       ui.text("{mistake.field.label}: {mistake.message}", style: ui.theme().error)
-    :ready(change) => {
+    :ready(proposal) => {
+      change = proposal.change
       paragraphs = english.describe(change.draft.schedule, change.from)
       outlook = english.outlook(change.draft, max(today, change.from))
-      is_warning = outlook == english.none_in_sight or outlook == english.none_at_all
-      ui.with_size((_, _) => {
+      in_spare_room(() => {
         ui.text(paragraphs.join("\n"), style: Style { bold: true })
-        if not is_warning { ui.text(outlook) }
+        if not outlook.is_warning { ui.text(outlook.text) }
       })
 
-      if is_warning { ui.text(outlook) }
-      sentences = english.cautions(change)
+      if outlook.is_warning { ui.text(outlook.text) }
+      sentences = english.cautions(proposal)
       if not sentences.is_empty() {
         ui.text(sentences.join(" "), style: Style { color: :yellow })
       }
     }
   }
 }
+
+// Cuts its children to the room that the warnings leave. A column would ask for room for all of
+// them, and push the calendars off the screen, but the height of `with_size` doesn't depend on
+// them.
+fn in_spare_room(children: fn()) { ui.with_size((_, _) => children()) }

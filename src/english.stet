@@ -1,10 +1,10 @@
 // Restates rules and exceptions in plain English.
 import time
-import ./change { Change }
 import ./crossings { Crossing }
 import ./days { Day }
 import ./holidays { is_holiday }
 import ./pattern { DaysOfMonth, Pattern, Positions, Weekdays }
+import ./proposal { Proposal }
 import ./rule { Ending, Rule }
 import ./schedule { Part, Schedule }
 import ./series { Exception, Series, horizon }
@@ -124,21 +124,24 @@ fn closures_text(rule: Rule) -> Text {
   " Closed {list_text(rule.closures.map(closure => closure.text()))}."
 }
 
-pub const none_in_sight = "No meeting is in sight."
-pub const none_at_all = "That gives no meetings."
+// It's a warning if there's no meeting to speak of.
+pub data Outlook { text: Text, is_warning: Bool = false }
 
 // Says how many meetings there are, or if the end is out of sight, when the next one is.
-pub fn outlook(series: Series, today: Day) -> Text {
+pub fn outlook(series: Series, today: Day) -> Outlook {
   if not series.schedule.has_ended_by(horizon(today)) {
-    next = series.coming(today, 1).first() else return none_in_sight
-    return "The next meeting is on {days.full_text(next)}."
+    next = series.coming(today, 1).first()
+      else return Outlook { text: "No meeting is in sight.", is_warning: true }
+    return Outlook { text: "The next meeting is on {days.full_text(next)}." }
   }
 
   match series.dates(days.first_day, days.last_day) {
-    [] => none_at_all
-    [only] => "That's one meeting, on {days.full_text(only)}."
-    dates => "That's {dates.size.with_commas()} meetings, from {days.full_text(dates[0])} "
-      + "to {days.full_text(dates[dates.size - 1])}."
+    [] => Outlook { text: "That gives no meetings.", is_warning: true }
+    [only] => Outlook { text: "That's one meeting, on {days.full_text(only)}." }
+    dates => Outlook {
+      text: "That's {dates.size.with_commas()} meetings, from {days.full_text(dates[0])} "
+        + "to {days.full_text(dates[dates.size - 1])}.",
+    }
   }
 }
 
@@ -179,7 +182,8 @@ pub fn exception_text(exception: Exception) -> Text {
 }
 
 // Lists what the user should know before saving this change.
-pub fn cautions(change: Change) -> List<Text> {
+pub fn cautions(proposal: Proposal) -> List<Text> {
+  change = proposal.change
   var sentences = List<Text>()
   if change.first_replaced_pattern() is some(day) {
     sentences.push("This replaces the other pattern that begins on {days.text(day)}.")
@@ -195,12 +199,9 @@ pub fn cautions(change: Change) -> List<Text> {
     sentences.push("You'll be asked about {list_text(asked)} that won't fit.")
   }
 
-  crossed = crossings.find(change)
-  sentences.append(crossings_text(crossed.first_items(crossings.per_screen)))
-  if crossed.size > crossings.per_screen {
-    sentences.push("Enter shows {crossed.size - crossings.per_screen} more before it saves.")
-  }
-
+  sentences.append(crossings_text(proposal.page()))
+  left = proposal.later_count()
+  if left > 0 { sentences.push("Enter shows {left} more before it saves.") }
   sentences
 }
 

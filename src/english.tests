@@ -130,7 +130,11 @@ test "a later part's count is plainly of the whole series" {
     .starts_with("Every Tuesday, from 19 Jan 2027 until the 4th meeting of the series.")
 }
 
-fn outlook_for(rule: Rule) -> Text { outlook(series_of(rule), january(6)) }
+fn outlook_for(rule: Rule) -> Text {
+  found = outlook(series_of(rule), january(6))
+  expect found.is_warning == not found.text.contains("2027")
+  found.text
+}
 
 test "the outlook counts the meetings, unless the end is out of sight" {
   expect outlook_for(Rule { ..tuesdays(), ending: each(:after(3), :on(january(25))) })

@@ -6,6 +6,7 @@ import ./crossings
 import ./dialogs
 import ./editor_view
 import ./overview
+import ./proposal
 
 // This runs several times for each key, so it changes the state only inside a handler.
 pub fn show(edit app: App) {
@@ -27,17 +28,18 @@ pub fn show(edit app: App) {
 }
 
 fn form(edit app: App) {
-  claim before App.propose(_, change, told) {
+  claim before App.propose(_, proposed) {
     old app.mode is :editing(opened)
-      and identical(change, opened.change())
-      and told == crossings.per_screen
+      and identical(proposed.change, opened.change())
+      and proposed.told == min(proposal.per_page, crossings.find(proposed.change).size)
   }
 
   (today, is_under_dialog) = (app.today, app.dialog is not none)
   :editing(editor) = edit app.mode else return
   outcome = editor_view.show(edit editor, today, is_under_dialog) else return
   match outcome {
-    :submitted(change) => app.propose(change, told: crossings.per_screen)
+    // The form has shown the first page of warnings.
+    :submitted(shown) => _ = app.propose(shown.turned())
     :abandoned => if app.saved is none { ui.quit() } else { app.mode = :browsing }
   }
 }
