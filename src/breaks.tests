@@ -441,11 +441,11 @@ test "however a series got its ending, a closure takes away only what's due or h
   }
 
   closed = model.closed_days([added.closure()])
-  spared = model.placements(sample.rule())
+  untouched = model.placements(sample.rule())
     .filter_map((due, held) => if closed.has(due) or closed.has(held) { none } else { held })
   draft = Change.new(series, near(from), Revision { added_closures: [added.closure()] }).draft
   left = draft.dates(days.first_day, last_near)
   for day in series.dates(days.first_day, last_near) {
-    expect left.has(day) == (day < near(from) or spared.has(day))
+    expect left.has(day) == (day < near(from) or untouched.has(day))
   }
 }

@@ -8,7 +8,7 @@ import ./questions { Question, is_newly_shifted, needs_asking, new_shifts }
 import ./rule { Revision }
 import ./schedule { Schedule, Shift, is_planned, is_shifted }
 import ./series {
-  Exception, Series, has_exception, is_held, is_held_as_planned, is_spared, is_without,
+  Exception, Series, has_exception, is_held, is_held_as_planned, has_kept_shift, is_without,
 }
 import ./substitutes
 
@@ -135,12 +135,14 @@ pub fn Change.new(take original: Series, from: Day, revision: Revision) -> Chang
   draft = rescheduled(original, schedule, from)
   prove every shift: Shift {
     if shift.day < from or revision.is_empty() {
-      draft.spared.has(shift) == original.spared.has(shift)
+      draft.kept_shifts.has(shift) == original.kept_shifts.has(shift)
     }
   }
 
   prove every day: Day {
-    if day < from or revision.is_empty() { is_spared(draft, day) == is_spared(original, day) }
+    if day < from or revision.is_empty() {
+      has_kept_shift(draft, day) == has_kept_shift(original, day)
+    }
   }
 
   asked = questions.find(original, draft, from)
@@ -148,21 +150,27 @@ pub fn Change.new(take original: Series, from: Day, revision: Revision) -> Chang
   Change { original, from, draft, questions: asked }
 }
 
-// A meeting that's newly shifted to a vacated day is spared, until it's dropped or no longer
+// A meeting that's newly shifted to a vacated day is kept, until it's dropped or no longer
 // shifted there.
 fn rescheduled(series: Series, take schedule: Schedule, from: Day) -> Series {
-  claim identical(result, Series { ..series, schedule: old schedule, spared: result.spared })
+  claim identical(result, Series {
+    ..series,
+    schedule: old schedule,
+    kept_shifts: result.kept_shifts,
+  })
+
   claim every shift: Shift {
     is_now = is_shifted(result.schedule, shift)
     has_changed = shift.day >= from
       and series.vacated.has(shift.day)
       and is_now != is_shifted(series.schedule, shift)
-    result.spared.has(shift) == if has_changed { is_now } else { series.spared.has(shift) }
+    result.kept_shifts.has(shift)
+      == if has_changed { is_now } else { series.kept_shifts.has(shift) }
   }
 
   var after = Series { ..series, schedule }
   (gone, arrived) = (new_shifts(after, series, from), new_shifts(series, after, from))
-  after.spared = series.spared.difference(gone).union(arrived)
+  after.kept_shifts = series.kept_shifts.difference(gone).union(arrived)
   after
 }
 
@@ -240,14 +248,14 @@ pub fn Change.answer(edit self, answer: Answer) {
   }
 
   // In dates, a drop leaves the day that was moved to empty, unless the pattern has a meeting
-  // there or there's a spared or an extra one.
+  // there or there's an extra one or a kept shift.
   claim if answer is :drop
       and question is :misfit(asked)
       and (old self).can_drop(asked)
       and asked.held is some(held) {
     is_held(@draft, held)
       == (is_held_as_planned(old @draft, held)
-        or is_spared(old @draft, held)
+        or has_kept_shift(old @draft, held)
         or @draft.extras.has(held))
   }
 
@@ -278,16 +286,17 @@ pub fn Change.answer(edit self, answer: Answer) {
 
   // So it is with a meeting that was shifted to a vacated day.
   claim every day in old @draft.vacated {
-    if is_spared(old @draft, day) {
+    if has_kept_shift(old @draft, day) {
       is_held(@draft, day) or (answer is :drop and question is :shifted(asked) and asked.day == day)
     }
   }
 
   claim if question is :shifted(asked) {
-    identical(@draft, Series { ..old @draft, spared: @draft.spared }) and every shift: Shift {
-      @draft.spared.has(shift)
-        == ((old @draft).spared.has(shift) and not (answer is :drop and shift == asked))
-    }
+    identical(@draft, Series { ..old @draft, kept_shifts: @draft.kept_shifts })
+      and every shift: Shift {
+        @draft.kept_shifts.has(shift)
+          == ((old @draft).kept_shifts.has(shift) and not (answer is :drop and shift == asked))
+      }
   }
 
   // An answer leaves the other exceptions alone.
@@ -303,10 +312,10 @@ pub fn Change.answer(edit self, answer: Answer) {
   match (answer, @questions[0]) {
     (:keep, _) => {}
     (:drop, :closed_extra(day)) => _ = @draft.extras.swap_remove(day)
-    (:drop, :shifted(shift)) => _ = @draft.spared.swap_remove(shift)
+    (:drop, :shifted(shift)) => _ = @draft.kept_shifts.swap_remove(shift)
     (:drop, :misfit(exception)) => {
       if not @can_drop(exception) { return }
-      @draft.forget(exception)
+      @draft.remove_exception(exception)
 
       // A meeting that goes back to its own day may find that another was moved there.
       if @draft.moved.get(exception.planned) is some(planned)
@@ -317,8 +326,8 @@ pub fn Change.answer(edit self, answer: Answer) {
     (:transfer, :closed_extra(_) | :shifted(_)) => return
     (:transfer, :misfit(exception)) => {
       planned = @substitute(exception) else return
-      @draft.forget(exception)
-      @draft.add(Exception { planned, held: exception.held })
+      @draft.remove_exception(exception)
+      @draft.add_exception(Exception { planned, held: exception.held })
     }
   }
 

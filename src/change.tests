@@ -175,7 +175,7 @@ fn toggled(series: Series, day: Int, answer: Answer = :keep) -> Series {
   change.draft
 }
 
-test "a spared meeting is moved or cancelled apart from its day's own" {
+test "a kept shift is moved or cancelled apart from its day's own" {
   is_moved = each(false, true)
   (before, rest) = (without_13_january(is_moved), if is_moved { ", 15 Jan" } else { "" })
   var moved = toggled(before, 12), cancelled = toggled(before, 12)
@@ -190,7 +190,7 @@ test "a spared meeting is moved or cancelled apart from its day's own" {
   expect cancelled == toggled(before, 12, :drop) and all_dates(cancelled) == "11 Jan{rest}"
 }
 
-test "no meeting is restored to a spared one's day" {
+test "no meeting is restored to a kept shift's day" {
   var series = toggled(without_13_january(true), 12)
   expect series.restore(january(15)) fails :origin_taken
   expect series.restore(january(13)) fails :day_taken
@@ -210,7 +210,7 @@ test "a shifted meeting is asked about before the move on its day, which may the
   change.answer(:keep)
   expect dates_after(change, :keep) == "11 Jan, 13 Jan, 15 Jan"
   change.answer(:drop)
-  expect all_dates(change.draft) == "11 Jan, 13 Jan" and change.draft.spared.is_empty()
+  expect all_dates(change.draft) == "11 Jan, 13 Jan" and change.draft.kept_shifts.is_empty()
 }
 
 test "a holiday shifts a month's nth working day too, and that's asked about" {
@@ -222,7 +222,7 @@ test "a holiday shifts a month's nth working day too, and that's asked about" {
   expect all_dates(toggled(series, 1)) == "5 Jan, 6 Jan"
 }
 
-test "a spared meeting that was moved isn't restored to a day that has another" {
+test "a kept shift that was moved isn't restored to a day that has another" {
   pattern = Pattern { start: january(1), repeat: :monthly(:working_days([:first, :second])) }
   var series = series_of(Rule { ..tuesdays(), pattern })
   series.vacated.add(january(5))

@@ -22,19 +22,19 @@ pub fn find(change: Change) -> List<Crossing> {
   dates = Set.of(parts.map(part => part.from)).keys().filter(day => day >= change.from).sorted()
   if dates.all(day => after.part_on(day).is_like(before.part_on(day))) { return [] }
 
-  days_off = Set.of(parts.flat_map(part => part.rule.holidays)).keys()
+  holidays = Set.of(parts.flat_map(part => part.rule.holidays)).keys()
   stretches = stretches_around(
     dates,
-    days_off,
+    holidays,
     parts.any(part => part.rule.pattern.repeat.is_by_working_day()),
   )
   [first, ..] = stretches else return []
-  whole = Stretch { first: first.first, last: stretches[stretches.size - 1].last }.widened(days_off)
+  whole = Stretch { first: first.first, last: stretches[stretches.size - 1].last }.widened(holidays)
   var was = Version.new(change.original, whole), now = Version.new(change.draft, whole)
   var found = List<Crossing>()
   for stretch in stretches {
-    was.look_at(stretch.widened(days_off))
-    now.look_at(stretch.widened(days_off))
+    was.look_at(stretch.widened(holidays))
+    now.look_at(stretch.widened(holidays))
     for due in stretch.first..=stretch.last {
       if crossing(was, now, due, change.from) is some(one) { found.push(one) }
     }
@@ -47,17 +47,17 @@ data Stretch { first: Day, last: Day }
 
 // Lists the stretches in which a meeting could be due that a holiday takes across one of these
 // dates. A holiday anywhere in a month can move its nth working day.
-fn stretches_around(dates: [Day], days_off: [Holiday], is_by_month: Bool) -> List<Stretch> {
+fn stretches_around(dates: [Day], holidays: [Holiday], is_by_month: Bool) -> List<Stretch> {
   var stretches = List<Stretch>()
   for date in dates {
     eve = Day.of(date - 1) else continue
-    var stretch = Stretch { first: eve, last: date }.widened(days_off)
+    var stretch = Stretch { first: eve, last: date }.widened(holidays)
     if is_by_month {
       stretch.first = days.month_start(days.month_of(stretch.first))
       stretch.last = days.month_end(days.month_of(stretch.last))
     }
 
-    if not any day in stretch.first..=stretch.last { is_holiday(days_off, day) } { continue }
+    if not any day in stretch.first..=stretch.last { is_holiday(holidays, day) } { continue }
     if stretches.last() is some(previous) and stretch.first <= previous.last {
       stretches[stretches.size - 1].last = stretch.last
     } else {
@@ -69,11 +69,11 @@ fn stretches_around(dates: [Day], days_off: [Holiday], is_by_month: Bool) -> Lis
 }
 
 // No holiday shifts a meeting past a day that's worked under every rule.
-fn Stretch.widened(self, days_off: [Holiday]) -> Stretch {
+fn Stretch.widened(self, holidays: [Holiday]) -> Stretch {
   var first = @first, last = @last
   earliest = max(@first - days_in_century, days.first_day)
-  while first > earliest and not is_working_day(days_off, first) { first -= 1 }
-  while last < horizon(@last) and not is_working_day(days_off, last) { last += 1 }
+  while first > earliest and not is_working_day(holidays, first) { first -= 1 }
+  while last < horizon(@last) and not is_working_day(holidays, last) { last += 1 }
   Stretch { first, last }
 }
 
@@ -133,7 +133,7 @@ fn Version.own_days(self, due: Day) -> List<Day> {
 
 // Returns where the meeting that's planned on this day is held, or none if it was cancelled.
 fn Version.held_on(self, due: Day, day: Day) -> Day? {
-  if not @series.vacated.has(day) or @series.spared.has(Shift { due, day }) { return day }
+  if not @series.vacated.has(day) or @series.kept_shifts.has(Shift { due, day }) { return day }
   @series.moved.keys().first_where(held => @series.moved[held] == day)
 }
 
@@ -150,7 +150,7 @@ fn Version.undisturbed_days(self, due: Day) -> List<Day> {
 // edit's date, returns that day.
 fn Version.lost_to(self, due: Day, day: Day) -> Day? {
   other = try @wanted_by(day, due)
-  is_merged = @is_planned(other) and not @series.is_off(other)
+  is_merged = @is_planned(other) and not @series.is_emptied(other)
   is_skipped = other > day and @rule_on(other).is_closed(other)
   if is_merged or is_skipped or not @series.schedule.has_edit_between(day, other) { return none }
   if @planned_days(due).is_empty() { other } else { none }

@@ -131,7 +131,7 @@ pub fn Editor.change(self) -> Change fails Mistake {
     if subject.from == days.first_day {
       check_ending_follows_start(rule)
     } else {
-      check_ending_spares_earlier(subject, ending)
+      check_ending_allows_earlier(subject, ending)
     }
   }
 
@@ -203,7 +203,7 @@ fn check_ending_follows_start(rule: Rule) {
 }
 
 // The earlier meetings would stay regardless, so the series wouldn't end where the form said.
-fn check_ending_spares_earlier(subject: Subject, ending: Ending) {
+fn check_ending_allows_earlier(subject: Subject, ending: Ending) {
   earlier = subject.series.schedule.planned(days.first_day, Day(subject.from - 1))
   last = earlier.last() else return
   if not ending.has_passed(last, earlier.size - 1) { return }

@@ -226,7 +226,7 @@ fn summary(preview: Preview, today: Day) {
       change = proposal.change
       paragraphs = english.describe(change.draft.schedule, change.from)
       outlook = english.outlook(change.draft, max(today, change.from))
-      in_spare_room(() => {
+      in_leftover_room(() => {
         ui.text(paragraphs.join("\n"), style: Style { bold: true })
         if not outlook.is_warning { ui.text(outlook.text) }
       })
@@ -243,4 +243,4 @@ fn summary(preview: Preview, today: Day) {
 // Cuts its children to the room that the warnings leave. A column would ask for room for all of
 // them, and push the calendars off the screen, but the height of `with_size` doesn't depend on
 // them.
-fn in_spare_room(children: fn()) { ui.with_size((_, _) => children()) }
+fn in_leftover_room(children: fn()) { ui.with_size((_, _) => children()) }

@@ -24,8 +24,8 @@ pub fn describe(schedule: Schedule, from: Day) -> List<Text> {
       paragraphs.push(no_meetings_text(part.from, last))
     } else {
       span = span_text(part.rule.pattern, first) + stop_text(part, at == 0, last)
-      days_off = holiday_text(part.rule) + closures_text(part.rule)
-      paragraphs.push("{pattern_text(part.rule.pattern)}, {span}. {days_off}")
+      caveats = holiday_text(part.rule) + closures_text(part.rule)
+      paragraphs.push("{pattern_text(part.rule.pattern)}, {span}. {caveats}")
     }
   }
 
@@ -151,9 +151,9 @@ pub fn meeting_note(series: Series, day: Day) -> Text {
   if series.moved.get(day) is some(planned) { return "Moved from {days.full_text(planned)}" }
   rule = series.schedule.rule_on(day)
   if rule.pattern.repeat.is_by_working_day() { return "" }
-  spared = series.spared_on(day)
-  if spared is none and rule.pattern.is_due(rule.holidays, day) { return "" }
-  holiday = spared else rule.holiday_behind(day) else return ""
+  kept = series.kept_shift_on(day)
+  if kept is none and rule.pattern.is_due(rule.holidays, day) { return "" }
+  holiday = kept else rule.holiday_behind(day) else return ""
   "In place of the holiday on {days.full_text(holiday)}"
 }
 

@@ -114,7 +114,7 @@ test "a day's text says that it's closed, along with anything else" {
   }
 
   var series = series_of(rule)
-  series.add(Exception { planned: january(5), held: january(6) })
+  series.add_exception(Exception { planned: january(5), held: january(6) })
   expect [1, 2, 5, 6, 7].map(day => day_text(series, january(day))) == [
     "A closed day. Fri 1 Jan 2027: a holiday.",
     "Sat 2 Jan 2027: closed.",

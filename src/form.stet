@@ -140,7 +140,7 @@ pub fn Form.rule(self) -> Rule {
     :after_count => :after(read_count(:count, @count))
   }
 
-  days_off = holidays.parse(@holidays) catch e {
+  holiday_list = holidays.parse(@holidays) catch e {
     fail Mistake { field: :holidays, message: "\"{e.entry}\" isn't a holiday. {holiday_advice}" }
   }
 
@@ -148,7 +148,7 @@ pub fn Form.rule(self) -> Rule {
     fail Mistake { field: :closures, message: "\"{e.entry}\" {e.flaw.message}. {closure_advice}" }
   }
 
-  Rule { pattern, ending, holidays: days_off, on_holiday: @on_holiday, closures: closed }
+  Rule { pattern, ending, holidays: holiday_list, on_holiday: @on_holiday, closures: closed }
 }
 
 fn Form.repeat(self) -> Repeat {

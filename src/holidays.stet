@@ -46,7 +46,7 @@ inline fn Holiday.is_on(self, day: Day, date: Date) -> Bool {
   }
 }
 
-// A quick test that spares most days the search for an extra day. Each entry puts one off by a
+// A quick test that saves most days the search for an extra day. Each entry puts one off by a
 // weekday at most, and taking every month as 31 days adds a week at most.
 fn may_reach(month: time.Month, number: time.Day, date: Date, entries: Size) -> Bool {
   (31 * (date.month - month) + date.day - number).floor_mod(12 * 31) <= 2 * entries + 7

@@ -96,7 +96,7 @@ test holidays_between {
 fn expect_models_holidays(rule: Rule, first_year: Int, last: Day) {
   expected = model.with_extra_days(rule, first_year, days.date(last).year)
   for day in days.month_start(first_year * 12 + 11)..=last {
-    expect is_holiday(rule.holidays, day) == model.is_off(expected, days.date(day))
+    expect is_holiday(rule.holidays, day) == model.is_holiday_of(expected, days.date(day))
   }
 }
 

@@ -48,13 +48,13 @@ pub fn SampleClosure.closure(self) -> Closure {
 }
 
 pub fn SampleRule.rule(self) -> Rule {
-  var days_off: List<Holiday> = [:yearly(12, 25), :yearly(1, 1)]
+  var holiday_list: List<Holiday> = [:yearly(12, 25), :yearly(1, 1)]
   for (first, length) in @holiday_runs.first_items(6) {
-    for day in near(first)..near(first) + length { days_off.push_unique(:once(day)) }
+    for day in near(first)..near(first) + length { holiday_list.push_unique(:once(day)) }
   }
 
   for holiday in @moving.first_items(6) {
-    days_off.push_unique(match holiday {
+    holiday_list.push_unique(match holiday {
       :by_weekday(week, weekday, month) => :by_weekday(week, weekday, month)
       :easter(offset) => :easter(offset)
       :observed(offset) => :observed(days.date(near(offset)).month, days.date(near(offset)).day)
@@ -68,7 +68,7 @@ pub fn SampleRule.rule(self) -> Rule {
       :on(last) => :on(near(last))
       :after(a, b) => :after(a * b)
     },
-    holidays: days_off,
+    holidays: holiday_list,
     on_holiday: @on_holiday,
     closures: Set.of(@closures.first_items(2).map(sample => sample.closure())).keys(),
   }
@@ -183,7 +183,7 @@ fn picked(dates: [Date], positions: [Position]) -> List<Date> {
 }
 
 fn held_on(rule: Rule, due: Date) -> Date? {
-  if not is_off(rule, due) { return due }
+  if not is_holiday_of(rule, due) { return due }
   step = match rule.on_holiday {
     :meet => return due
     :skip => return none
@@ -196,10 +196,12 @@ fn held_on(rule: Rule, due: Date) -> Date? {
   date
 }
 
-fn is_worked(rule: Rule, date: Date) -> Bool { date.weekday() <= 5 and not is_off(rule, date) }
+fn is_worked(rule: Rule, date: Date) -> Bool {
+  date.weekday() <= 5 and not is_holiday_of(rule, date)
+}
 
 // This knows only the extra days that `with_extra_days` has listed.
-pub fn is_off(rule: Rule, date: Date) -> Bool {
+pub fn is_holiday_of(rule: Rule, date: Date) -> Bool {
   rule.holidays.any(holiday => match holiday {
     :yearly(month, day) | :observed(month, day) => date.month == month and date.day == day
     :once(day) => date.day_number() == day

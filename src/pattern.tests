@@ -3,10 +3,10 @@ import ./helpers { listed, on }
 // Lists the days on which the pattern is due from 1 January 2027 to `last`.
 fn due_until(last: Str, repeat: Repeat, interval: Interval = 1, start: Str = "1 Jan 2027") -> Text {
   pattern = Pattern { start: on(start), interval, repeat }
-  days_off = holidays.parse("1 Jan, 31 May 2027")
+  holiday_list = holidays.parse("1 Jan, 31 May 2027")
   var due = List<Day>()
   for day in on("1 Jan 2027")..=on(last) {
-    if pattern.is_due(days_off, day) { due.push(day) }
+    if pattern.is_due(holiday_list, day) { due.push(day) }
   }
 
   listed(due)

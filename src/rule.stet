@@ -158,7 +158,7 @@ pub fn Rule.holiday_behind(self, day: Day) -> Day? {
 
 spec fn is_between(day: Int, a: Int, b: Int) -> Bool { a < day < b or b < day < a }
 
-// Whether a meeting is due on this holiday, which isn't closed, with only days off between it and
+// Whether a meeting is due on this holiday, which isn't closed, with no working day between it and
 // `day`.
 spec fn is_due_beside(rule: Rule, day: Day, step: Int, holiday: Day) -> Bool {
   (if step > 0 { holiday > day } else { holiday < day })
@@ -170,8 +170,8 @@ spec fn is_due_beside(rule: Rule, day: Day, step: Int, holiday: Day) -> Bool {
     }
 }
 
-// Looks through the days off that are next to this one, forward for a step of 1 and back for -1,
-// and returns the nearest holiday that a meeting is due on and that isn't closed.
+// Looks through the weekends and holidays that are next to this one, forward for a step of 1 and
+// back for -1, and returns the nearest holiday that a meeting is due on and that isn't closed.
 fn Rule.due_holiday_beside(self, day: Day, step: Int) -> Day? {
   require step == 1 or step == -1
   claim if result is some(found) { is_due_beside(self, day, step, found) }
@@ -247,9 +247,9 @@ pub data Revision {
 pub fn Revision.between(before: Rule, after: Rule) -> Revision {
   claim if before == after { result.is_empty() }
   claim every holiday: Holiday {
-    (was_off, is_off) = (before.holidays.has(holiday), after.holidays.has(holiday))
-    result.added_holidays.has(holiday) == (is_off and not was_off)
-      and result.removed_holidays.has(holiday) == (was_off and not is_off)
+    (had, has) = (before.holidays.has(holiday), after.holidays.has(holiday))
+    result.added_holidays.has(holiday) == (has and not had)
+      and result.removed_holidays.has(holiday) == (had and not has)
   }
 
   claim every closure: Closure {

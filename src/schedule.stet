@@ -247,7 +247,7 @@ pub fn Schedule.revised_from(self, from: Day, revision: Revision) -> Schedule {
 
 // New closures take away only the meetings that are due or would be held in them, whatever the
 // parts and their endings are.
-pub proof fn closures_spare_other_meetings(
+pub proof fn closures_leave_other_meetings(
   schedule: Schedule,
   from: Day,
   added_closures: List<Closure>,

@@ -19,9 +19,9 @@ pub data Series {
   moved: Map<Day, Day> = Map(),
   // The days whose planned meeting was moved away or cancelled.
   vacated: Set<Day> = Set(),
-  // The meetings that a holiday later shifted to a vacated day, and that are held there all the
-  // same.
-  spared: Set<Shift> = Set(),
+  // The meetings that a holiday later shifted to a vacated day, and that the user chose to keep
+  // there.
+  kept_shifts: Set<Shift> = Set(),
   // The days of the one-off meetings, which are no part of the pattern.
   extras: Set<Day> = Set(),
 }
@@ -44,11 +44,11 @@ pub spec fn is_held(series: Series, day: Day) -> Bool {
 
 // Whether one of the pattern's meetings is held on this day, wherever it was planned.
 pub spec fn is_regular(series: Series, day: Day) -> Bool {
-  series.moved.has(day) or is_held_as_planned(series, day) or is_spared(series, day)
+  series.moved.has(day) or is_held_as_planned(series, day) or has_kept_shift(series, day)
 }
 
-pub spec fn is_spared(series: Series, day: Day) -> Bool {
-  is_planned(series.schedule, day) and any shift in series.spared { shift.day == day }
+pub spec fn has_kept_shift(series: Series, day: Day) -> Bool {
+  is_planned(series.schedule, day) and any shift in series.kept_shifts { shift.day == day }
 }
 
 pub spec fn is_held_as_planned(series: Series, day: Day) -> Bool {
@@ -93,7 +93,7 @@ pub fn Series.dates(self, first: Day, last: Day) -> List<Day> {
 
   by_hand = Set.of(@moved.keys()).union(@extras)
   var dates = @schedule.planned(first, last)
-  dates.retain(day => not @is_off(day) and not by_hand.has(day))
+  dates.retain(day => not @is_emptied(day) and not by_hand.has(day))
   dates.append(by_hand.keys().filter(day => first <= day <= last))
   dates.sort()
   dates
@@ -102,17 +102,19 @@ pub fn Series.dates(self, first: Day, last: Day) -> List<Day> {
 pub fn Series.has_meeting_on(self, day: Day) -> Bool {
   claim result == is_held(self, day)
 
-  @extras.has(day) or @moved.has(day) or (@schedule.has_meeting_on(day) and not @is_off(day))
+  @extras.has(day) or @moved.has(day) or (@schedule.has_meeting_on(day) and not @is_emptied(day))
 }
 
 // Whether a move or a cancellation takes away all that's planned for this day.
-pub fn Series.is_off(self, day: Day) -> Bool { @vacated.has(day) and @spared_on(day) is none }
+pub fn Series.is_emptied(self, day: Day) -> Bool {
+  @vacated.has(day) and @kept_shift_on(day) is none
+}
 
-// Returns the day that a meeting was due on, if it's spared on this one.
-pub fn Series.spared_on(self, day: Day) -> Day? {
-  claim (result is not none) == any shift in @spared { shift.day == day }
+// Returns the day that a meeting was due on, if it was shifted to this vacated one and kept.
+pub fn Series.kept_shift_on(self, day: Day) -> Day? {
+  claim (result is not none) == any shift in @kept_shifts { shift.day == day }
 
-  @spared.filter(shift => shift.day == day).keys().map(shift => shift.due).min()
+  @kept_shifts.filter(shift => shift.day == day).keys().map(shift => shift.due).min()
 }
 
 // Lists the first `count` meetings from this day on, as far as its `horizon`.
@@ -315,8 +317,8 @@ pub fn Series.move(edit self, from: Day, to: Day) {
   }
 
   // However often any other is moved, it keeps its original day, until it's back there in the
-  // pattern. A spared meeting's is the day that it was due, since its own has an exception already.
-  spec origin = (old @moved).get(from) else (old self).spared_on(from) else from
+  // pattern. A kept shift's is the day that it was due, since its own has an exception already.
+  spec origin = (old @moved).get(from) else (old self).kept_shift_on(from) else from
   spec is_back = to == origin and is_planned(old @schedule, to)
   claim if succeeds and not was_extra {
     @moved.get(to) == if is_back { none } else { origin }
@@ -338,7 +340,7 @@ pub fn Series.move(edit self, from: Day, to: Day) {
 
   if not @has_meeting_on(from) { fail Refusal.no_meeting }
   if @has_meeting_on(to) { fail Refusal.day_taken }
-  planned = @moved.get(from) else @spared_on(from) else from
+  planned = @moved.get(from) else @kept_shift_on(from) else from
   (is_extra, was_moved) = (@extras.has(from), @moved.has(from))
   @cancel(from)
   if is_extra {
@@ -348,7 +350,7 @@ pub fn Series.move(edit self, from: Day, to: Day) {
   } else {
     @moved[to] = planned
 
-    // A spared meeting stays moved if its holiday is removed.
+    // A kept shift stays moved if its holiday is removed.
     if not was_moved and not @schedule.has_meeting_on(planned) { @vacated.add(planned) }
   }
 }
@@ -381,18 +383,18 @@ pub fn Series.restore(edit self, day: Day) {
     if not @vacated.has(exception.planned) { fail Refusal.origin_taken }
   }
 
-  if @extras.has(exception.planned) or @spared_on(exception.planned) is not none {
+  if @extras.has(exception.planned) or @kept_shift_on(exception.planned) is not none {
     fail if day == exception.planned { Refusal.day_taken } else { Refusal.origin_taken }
   }
 
-  @forget(exception)
+  @remove_exception(exception)
 }
 
 // A moved meeting needs its original day to be in the pattern, and free. No meeting goes back to
-// the day of an extra or a spared one.
+// the day of an extra one or a kept shift.
 pub spec fn can_restore(series: Series, exception: Exception) -> Bool {
   not series.extras.has(exception.planned)
-    and not series.spared.any(shift => shift.day == exception.planned)
+    and not series.kept_shifts.any(shift => shift.day == exception.planned)
     and (exception.held is none
       or (is_planned(series.schedule, exception.planned)
         and series.vacated.has(exception.planned)
@@ -407,20 +409,20 @@ pub spec fn is_without(after: Series, before: Series, exception: Exception) -> B
   }
 }
 
-pub fn Series.forget(edit self, exception: Exception) {
+pub fn Series.remove_exception(edit self, exception: Exception) {
   claim is_without(self, old self, exception)
   claim every day: Day {
-    is_spared(self, day) == (day != exception.planned and is_spared(old self, day))
+    has_kept_shift(self, day) == (day != exception.planned and has_kept_shift(old self, day))
   }
 
   if exception.held is some(held) { _ = @moved.swap_remove(held) }
   _ = @vacated.swap_remove(exception.planned)
-  @spared.retain(shift => shift.day != exception.planned)
+  @kept_shifts.retain(shift => shift.day != exception.planned)
 }
 
-pub fn Series.add(edit self, exception: Exception) {
+pub fn Series.add_exception(edit self, exception: Exception) {
   claim every day: Day {
-    is_spared(self, day) == (day != exception.planned and is_spared(old self, day))
+    has_kept_shift(self, day) == (day != exception.planned and has_kept_shift(old self, day))
   }
 
   if exception.held is some(held) { @moved[held] = exception.planned }
@@ -429,5 +431,5 @@ pub fn Series.add(edit self, exception: Exception) {
 
 fn Series.vacate(edit self, day: Day) {
   @vacated.add(day)
-  @spared.retain(shift => shift.day != day)
+  @kept_shifts.retain(shift => shift.day != day)
 }

@@ -17,7 +17,7 @@ data SavedSeries {
   moved: Map<Date, Date>,
   vacated: List<Date>,
   extras: List<Date> = [],
-  spared: List<SavedShift> = [],
+  spared: List<SavedShift> = [],  // These are the series' `kept_shifts`.
 }
 
 SavedSeries is Json { is_saved = true }
@@ -30,7 +30,7 @@ data SavedPart {
   ending: SavedEnding,
   holidays: Text,
   on_holiday: OnHoliday,
-  is_paused: Bool = false,
+  is_paused: Bool = false,  // This and `break_after` are its BreakRecord.
   closures: Text = "",
   break_after: Count? = none,
 }
@@ -87,7 +87,7 @@ fn encode(series: Series) -> Text {
     ),
     vacated: series.vacated.keys().sorted().map(day => days.date(day)),
     extras: series.extras.keys().sorted().map(day => days.date(day)),
-    spared: series.spared.keys()
+    spared: series.kept_shifts.keys()
       .sorted_by(shift => (shift.day, shift.due))
       .map(shift => SavedShift { due: days.date(shift.due), day: days.date(shift.day) }),
   }
@@ -131,7 +131,7 @@ fn decode(contents: [u8]) -> Series {
     ),
     vacated: Set.of(saved.vacated.map(date => date.day_number())),
     extras: Set.of(saved.extras.map(date => date.day_number())),
-    spared: Set.of(saved.spared.map(shift => Shift {
+    kept_shifts: Set.of(saved.spared.map(shift => Shift {
       due: shift.due.day_number(),
       day: shift.day.day_number(),
     })),

@@ -43,7 +43,7 @@ test "a series reads back as it was saved" (
   changes: List<(Near, SampleRevision)>,
   exceptions: List<(Near, Near?)>,
   extras: List<Near>,
-  spared: List<(Near, Near)>,
+  kept_shifts: List<(Near, Near)>,
 ) {
   var series = Series { title, schedule: Schedule.new(rule.rule()) }
   series.extras.extend(extras.map(offset => near(offset)))
@@ -52,10 +52,17 @@ test "a series reads back as it was saved" (
   }
 
   for (planned, held) in exceptions {
-    series.add(Exception { planned: near(planned), held: held.map(offset => near(offset)) })
+    series.add_exception(Exception {
+      planned: near(planned),
+      held: held.map(offset => near(offset)),
+    })
   }
 
-  series.spared.extend(spared.map(((due, day)) => Shift { due: near(due), day: near(day) }))
+  series.kept_shifts.extend(kept_shifts.map(((due, day)) => Shift {
+    due: near(due),
+    day: near(day),
+  }))
+
   expect decode(encode(series)) == series
 }
 
