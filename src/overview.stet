@@ -49,12 +49,10 @@ fn side_panels(series: Series, cursor: Day) {
     coming = series.coming(cursor, rows)
     if coming.is_empty() { ui.label("None in sight.", style: ui.theme().muted) }
     for day in coming {
-      remark = if series.extras.has(day) {
-        "  extra"
-      } else if series.moved.has(day) {
-        "  moved"
-      } else {
-        ""
+      remark = match series.kind_on(day) {
+        :extra => "  extra"
+        :moved(_) => "  moved"
+        :kept_shift(_) | :planned => ""
       }
 
       ui.label("{days.full_text(day)}{remark}")

@@ -29,6 +29,9 @@ pub data Series {
 // A meeting that was moved, or cancelled if `held` is none.
 pub data Exception { planned: Day, held: Day? }
 
+// What a day's meeting is. `planned` is the pattern's own, even if a holiday shifted it there.
+pub type Kind = extra | moved(origin: Day) | kept_shift(due: Day) | planned
+
 pub table Refusal    | message: Str {
   no_meeting         | "There's no meeting on that day."
   day_taken          | "There's already a meeting on that day."
@@ -103,6 +106,14 @@ pub fn Series.has_meeting_on(self, day: Day) -> Bool {
   claim result == is_held(self, day)
 
   @extras.has(day) or @moved.has(day) or (@schedule.has_meeting_on(day) and not @is_emptied(day))
+}
+
+// Says which meeting is listed on a day that has one. If several share the day, that's the one that
+// a move or a cancellation takes.
+pub fn Series.kind_on(self, day: Day) -> Kind {
+  if @extras.has(day) { return :extra }
+  if @moved.get(day) is some(origin) { return :moved(origin) }
+  if @kept_shift_on(day) is some(due) { :kept_shift(due) } else { :planned }
 }
 
 // Whether a move or a cancellation takes away all that's planned for this day.
@@ -340,18 +351,28 @@ pub fn Series.move(edit self, from: Day, to: Day) {
 
   if not @has_meeting_on(from) { fail Refusal.no_meeting }
   if @has_meeting_on(to) { fail Refusal.day_taken }
-  planned = @moved.get(from) else @kept_shift_on(from) else from
-  (is_extra, was_moved) = (@extras.has(from), @moved.has(from))
+  kind = @kind_on(from)
   @cancel(from)
-  if is_extra {
-    @extras.add(to)
-  } else if to == planned and @schedule.has_meeting_on(to) {
-    _ = @vacated.swap_remove(to)
-  } else {
-    @moved[to] = planned
+  match kind {
+    :extra => @extras.add(to)
+    :planned => @hold(from, to)
+    :moved(first) => @hold(first, to)
+    :kept_shift(due) => {
+      @hold(due, to)
 
-    // A kept shift stays moved if its holiday is removed.
-    if not was_moved and not @schedule.has_meeting_on(planned) { @vacated.add(planned) }
+      // It stays moved if its holiday is removed.
+      if not @schedule.has_meeting_on(due) { @vacated.add(due) }
+    }
+  }
+}
+
+// Holds the meeting of `origin` on this day. Back in its place in the pattern, it's no longer
+// moved.
+fn Series.hold(edit self, origin: Day, day: Day) {
+  if day == origin and @schedule.has_meeting_on(day) {
+    _ = @vacated.swap_remove(day)
+  } else {
+    @moved[day] = origin
   }
 }
 
@@ -377,17 +398,27 @@ pub fn Series.restore(edit self, day: Day) {
   }
 
   exception = @exception_on(day) else fail Refusal.nothing_to_restore
+  if exception.held is not none and not @schedule.has_meeting_on(exception.planned) {
+    fail Refusal.origin_gone
+  }
+
+  match @in_the_way_of(exception) {
+    none => @remove_exception(exception)
+    some(:extra | :kept_shift(_)) if day == exception.planned => fail Refusal.day_taken
+    some(_) => fail Refusal.origin_taken
+  }
+}
+
+// Returns the other meeting that's on this one's original day.
+fn Series.in_the_way_of(self, exception: Exception) -> Kind? {
+  origin = exception.planned
   if exception.held is some(held) {
-    if not @schedule.has_meeting_on(exception.planned) { fail Refusal.origin_gone }
-    if held != exception.planned and @moved.has(exception.planned) { fail Refusal.origin_taken }
-    if not @vacated.has(exception.planned) { fail Refusal.origin_taken }
+    if not @vacated.has(origin) { return :planned }
+    if held != origin and @moved.get(origin) is some(other) { return :moved(other) }
   }
 
-  if @extras.has(exception.planned) or @kept_shift_on(exception.planned) is not none {
-    fail if day == exception.planned { Refusal.day_taken } else { Refusal.origin_taken }
-  }
-
-  @remove_exception(exception)
+  if @extras.has(origin) { return :extra }
+  :kept_shift(try @kept_shift_on(origin))
 }
 
 // A moved meeting needs its original day to be in the pattern, and free. No meeting goes back to
