@@ -169,7 +169,7 @@ pub fn find(schedule: Schedule) -> List<Break> {
 fn misses_meeting(schedule: Schedule, day: Day, count: Int) -> Bool {
   rule = schedule.rule_on(day)
   schedule.record_on(day).holds(count)
-    or (day >= rule.pattern.start and Rule { ..rule, closures: [] }.falls_on(day))
+    or (day >= rule.pattern.start and Rule { ..rule, closures: [] }.meeting_on(day) is not none)
 }
 
 fn has_gap_on(schedule: Schedule, day: Day, count: Int) -> Bool {

@@ -127,8 +127,7 @@ fn Version.planned_days(self, due: Day) -> List<Day> {
 
 // The same, without a day whose own meeting absorbs this one.
 fn Version.own_days(self, due: Day) -> List<Day> {
-  @planned_days(due)
-    .filter(day => not (@rule_on(day).stays_on(day) and @rule_on(day).shifted_to(day).has(due)))
+  @planned_days(due).filter(day => not @rule_on(day).merges(due, day))
 }
 
 // Returns where the meeting that's planned on this day is held, or none if it was cancelled.

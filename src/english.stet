@@ -145,17 +145,24 @@ pub fn outlook(series: Series, today: Day) -> Outlook {
   }
 }
 
-// Says why a meeting isn't on its usual day, or nothing if it is.
+// Says why a day's meeting isn't on its usual day, or nothing if it is.
 pub fn meeting_note(series: Series, day: Day) -> Text {
-  if series.extras.has(day) { return "Extra meeting" }
-  if series.moved.get(day) is some(planned) { return "Moved from {days.full_text(planned)}" }
   rule = series.schedule.rule_on(day)
-  if rule.pattern.repeat.is_by_working_day() { return "" }
-  kept = series.kept_shift_on(day)
-  if kept is none and rule.pattern.is_due(rule.holidays, day) { return "" }
-  holiday = kept else rule.holiday_behind(day) else return ""
-  "In place of the holiday on {days.full_text(holiday)}"
+  match series.kind_on(day) {
+    :extra => "Extra meeting"
+    :moved(origin) => "Moved from {days.full_text(origin)}"
+    // A month's nth working day is its usual day, wherever the holidays put it.
+    _ if rule.pattern.repeat.is_by_working_day() => ""
+    :kept_shift(due) => in_place_of_text(due)
+    :planned => if rule.meeting_on(day) is some(:in_place_of(holiday)) {
+      in_place_of_text(holiday)
+    } else {
+      ""
+    }
+  }
 }
+
+fn in_place_of_text(holiday: Day) -> Text { "In place of the holiday on {days.full_text(holiday)}" }
 
 // Says what happens on this day, in words that fit on one line.
 pub fn day_text(series: Series, day: Day) -> Text {

@@ -26,7 +26,7 @@ pub data Rule {
 
 // Whether there's a meeting on this day, if the series has had `count` before it.
 pub fn Rule.meets_on(self, day: Day, count: Int) -> Bool {
-  not @ending.has_passed(day, count) and day >= @pattern.start and @falls_on(day)
+  not @ending.has_passed(day, count) and day >= @pattern.start and @meeting_on(day) is not none
 }
 
 // Between the start and the end, a meeting is on its due day unless that's a holiday that the rule
@@ -39,7 +39,7 @@ pub proof fn holidays_are_handled_as_chosen(rule: Rule, day: Day, count: Int) {
     :after(total) => count < total
   }
 
-  spec stays = rule.pattern.is_due(rule.holidays, day)
+  spec is_own = rule.pattern.is_due(rule.holidays, day)
     and (rule.on_holiday is :meet or not is_holiday(rule.holidays, day))
   spec is_shifted_here = is_working_day(rule.holidays, day) and any holiday: Day {
     (rule.on_holiday is :earlier and is_due_beside(rule, day, 1, holiday))
@@ -47,31 +47,31 @@ pub proof fn holidays_are_handled_as_chosen(rule: Rule, day: Day, count: Int) {
   }
 
   claim rule.meets_on(day, count)
-    == (is_running and not is_closed(rule.closures, day) and (stays or is_shifted_here))
+    == (is_running and not is_closed(rule.closures, day) and (is_own or is_shifted_here))
 }
 
 // Whether this day is closed, or a holiday whose meeting `open` takes to it is.
 pub spec fn is_due_or_held_in(ranges: [Closure], open: Rule, day: Day) -> Bool {
   is_closed(ranges, day)
     or (not open.pattern.is_due(open.holidays, day)
-      and open.holiday_behind(day) is some(holiday)
+      and open.nearest_holiday_taken_to(day) is some(holiday)
       and is_closed(ranges, holiday))
 }
 
 // New closures add no meeting, and take away only those that are due or would be held in them.
 pub proof fn closures_take_only_their_own(rule: Rule, added_closures: List<Closure>, day: Day) {
   spec closed = rule.revised(Revision { added_closures })
-  claim if closed.falls_on(day) { rule.falls_on(day) and not is_closed(added_closures, day) }
-  claim if rule.falls_on(day) {
-    closed.falls_on(day) or is_due_or_held_in(added_closures, rule, day)
-  }
+  spec (had, has) = (rule.meeting_on(day) is not none, closed.meeting_on(day) is not none)
+  claim if has { had and not is_closed(added_closures, day) }
+  claim if had { has or is_due_or_held_in(added_closures, rule, day) }
 
   prove every other: Day {
     closed.is_closed(other) == (rule.is_closed(other) or is_closed(added_closures, other))
   }
 
   spec step = if rule.on_holiday is :earlier { 1 } else { -1 }
-  if rule.holiday_behind(day) is some(holiday) and not is_closed(added_closures, holiday) {
+  if rule.nearest_holiday_taken_to(day) is some(holiday)
+      and not is_closed(added_closures, holiday) {
     prove is_due_beside(closed, day, step, holiday)
   }
 }
@@ -86,19 +86,49 @@ pub fn Ending.has_passed(self, day: Day, count: Int) -> Bool {
 
 pub fn Rule.is_closed(self, day: Day) -> Bool { is_closed(@closures, day) }
 
-// Whether the rule gives this day a meeting, whatever the start and the ending.
-pub fn Rule.falls_on(self, day: Day) -> Bool {
-  if @is_closed(day) { return false }
-  if @pattern.is_due(@holidays, day) {
-    return @on_holiday is :meet or not is_holiday(@holidays, day)
-  }
+// The meeting that a rule gives a day. That's the day's own if it has one, or else the one from the
+// nearest holiday.
+pub type Meeting = own | in_place_of(holiday: Day)
 
-  @holiday_behind(day) is not none
+// Returns the day's meeting, whatever the start and the ending. Several can become that one, and
+// `due_days_of` lists them all.
+pub fn Rule.meeting_on(self, day: Day) -> Meeting? {
+  if @is_closed(day) { return none }
+  if not @pattern.is_due(@holidays, day) { return :in_place_of(try @nearest_holiday_taken_to(day)) }
+  if @on_holiday is :meet or not is_holiday(@holidays, day) { :own } else { none }
+}
+
+// Lists the meetings that the rule gives this day, each by the day that it's due before any holiday
+// moves it.
+pub fn Rule.due_days_of(self, day: Day) -> List<Day> {
+  claim every due: Day { result.has(due) == is_given(self, due, day) }
+
+  match @meeting_on(day) {
+    none => []
+    some(:own) => @pattern.usual_days(@holidays, day) + @holidays_taken_to(day)
+    some(:in_place_of(_)) => @holidays_taken_to(day)
+  }
+}
+
+// Whether the meeting that's due on this holiday is taken to a day that has its own, and becomes
+// one with it.
+pub fn Rule.merges(self, holiday: Day, day: Day) -> Bool {
+  @meeting_on(day) is some(:own) and @holidays_taken_to(day).has(holiday)
+}
+
+// Whether this day is a holiday that the rule skips or shifts meetings from.
+pub fn Rule.avoids(self, day: Day) -> Bool {
+  is_holiday(@holidays, day) and (@on_holiday is not :meet or @pattern.repeat.is_by_working_day())
+}
+
+pub spec fn is_given(rule: Rule, due: Day, day: Day) -> Bool {
+  takes(rule, due, day)
+    or (stays(rule, day) and rule.pattern.usual_days(rule.holidays, day).has(due))
 }
 
 // Whether a meeting is due on this day, and no holiday or closure takes it away.
-pub fn Rule.stays_on(self, day: Day) -> Bool {
-  @pattern.is_due(@holidays, day) and not @avoids(day) and not @is_closed(day)
+spec fn stays(rule: Rule, day: Day) -> Bool {
+  rule.pattern.is_due(rule.holidays, day) and not rule.avoids(day) and not rule.is_closed(day)
 }
 
 // Whether the meeting that's due on a holiday is taken to this day, whatever the start and the
@@ -110,11 +140,11 @@ spec fn takes(rule: Rule, holiday: Day, day: Day) -> Bool {
       or (rule.on_holiday is :later and is_due_beside(rule, day, -1, holiday)))
 }
 
-// Lists every holiday whose meeting is taken to this day.
-pub fn Rule.shifted_to(self, day: Day) -> List<Day> {
+// Lists them from the nearest outward.
+fn Rule.holidays_taken_to(self, day: Day) -> List<Day> {
   claim every holiday: Day { result.has(holiday) == takes(self, holiday, day) }
 
-  var shifted = List<Day>(), next = @holiday_behind(day)
+  var shifted = List<Day>(), next = @nearest_holiday_taken_to(day)
   while next is some(holiday) {
     invariant if next is some(nearest) { takes(self, nearest, day) }
     invariant every other: Day {
@@ -130,27 +160,7 @@ pub fn Rule.shifted_to(self, day: Day) -> List<Day> {
   shifted
 }
 
-pub spec fn is_given(rule: Rule, due: Day, day: Day) -> Bool {
-  takes(rule, due, day)
-    or (rule.stays_on(day) and rule.pattern.usual_days(rule.holidays, day).has(due))
-}
-
-// Lists the meetings that the rule gives this day, each by the day that it's due before any holiday
-// moves it.
-pub fn Rule.due_days_of(self, day: Day) -> List<Day> {
-  claim every due: Day { result.has(due) == is_given(self, due, day) }
-
-  own: List<Day> = if @stays_on(day) { @pattern.usual_days(@holidays, day) } else { [] }
-  own + @shifted_to(day)
-}
-
-// Whether this day is a holiday that the rule skips or shifts meetings from.
-pub fn Rule.avoids(self, day: Day) -> Bool {
-  is_holiday(@holidays, day) and (@on_holiday is not :meet or @pattern.repeat.is_by_working_day())
-}
-
-// Returns the holiday whose meeting is taken to this day, if there is one.
-pub fn Rule.holiday_behind(self, day: Day) -> Day? {
+fn Rule.nearest_holiday_taken_to(self, day: Day) -> Day? {
   if @on_holiday is :meet | :skip or @is_closed(day) { return none }
   if not is_working_day(@holidays, day) { return none }
   @due_holiday_beside(day, if @on_holiday is :earlier { 1 } else { -1 })

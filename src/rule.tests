@@ -2,14 +2,17 @@ import ./helpers { listed, on }
 import ./pattern { Repeat }
 
 // Easter 2027 makes four days off in a row, from Friday 26 to Monday 29 March.
-fn around_easter(repeat: Repeat, on_holiday: OnHoliday, start: Str = "1 Jan 2027") -> Text {
-  rule = Rule {
+fn easter_rule(repeat: Repeat, on_holiday: OnHoliday, start: Str = "1 Jan 2027") -> Rule {
+  Rule {
     pattern: Pattern { start: on(start), repeat },
     ending: :never_ends,
     holidays: holidays.parse("26 Mar 2027, 29 Mar 2027"),
     on_holiday,
   }
+}
 
+fn around_easter(repeat: Repeat, on_holiday: OnHoliday, start: Str = "1 Jan 2027") -> Text {
+  rule = easter_rule(repeat, on_holiday, start)
   var met = List<Day>()
   for day in on("22 Mar 2027")..=on("2 Apr 2027") {
     if rule.meets_on(day, met.size) { met.push(day) }
@@ -33,6 +36,17 @@ test "a weekend isn't a holiday" {
 test "meetings that land on one day become one" {
   expect around_easter(:weekly([:monday, :tuesday, :friday]), :later)
     == "22 Mar, 23 Mar, 30 Mar, 2 Apr"
+}
+
+test "a day's meeting is its own, or else the nearest holiday's, and all that become it are listed" {
+  (monday, tuesday, friday) = (on("29 Mar 2027"), on("30 Mar 2027"), on("26 Mar 2027"))
+  shifted = easter_rule(:weekly([:monday, :friday]), :later)
+  expect shifted.meeting_on(monday) is none and shifted.meeting_on(tuesday) == :in_place_of(monday)
+  expect shifted.due_days_of(tuesday) == [monday, friday] and not shifted.merges(monday, tuesday)
+
+  merged = easter_rule(:weekly([:monday, :tuesday]), :later)
+  expect merged.meeting_on(tuesday) == :own and merged.due_days_of(tuesday) == [tuesday, monday]
+  expect merged.merges(monday, tuesday) and not merged.merges(tuesday, tuesday)
 }
 
 test "a holiday doesn't take a meeting across the start" {

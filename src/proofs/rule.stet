@@ -7,7 +7,9 @@ proof fn later_start_keeps_meetings(rule: Rule, start: Day, from: Day) {
   claim meet_alike_from(rule.starting_on(start), rule, from)
 
   restarted = rule.starting_on(start)
-  prove every day: Day { day < from or restarted.falls_on(day) == rule.falls_on(day) } by {
+  prove every day: Day {
+    day < from or (restarted.meeting_on(day) is none) == (rule.meeting_on(day) is none)
+  } by {
     if day >= from { same_shifts(rule, restarted, from, day) }
   }
 }
@@ -23,11 +25,12 @@ proof fn same_shifts(rule: Rule, restarted: Rule, from: Day, day: Day) {
       == (due >= restarted.pattern.start and rule.pattern.is_due(rule.holidays, due))
   }
 
-  claim (restarted.holiday_behind(day) is none) == (rule.holiday_behind(day) is none)
+  claim (restarted.nearest_holiday_taken_to(day) is none)
+    == (rule.nearest_holiday_taken_to(day) is none)
 
   // A holiday before `from` that reaches `day` is beside `from` too. The new start takes in the
   // nearest such holiday, whose meeting goes to the same day.
-  if rule.holiday_behind(day) is some(holiday) and holiday < from {
+  if rule.nearest_holiday_taken_to(day) is some(holiday) and holiday < from {
     prove is_due_beside(rule, from, -1, holiday)
   }
 }
