@@ -117,7 +117,8 @@ fn Version.wanted_by(self, ruling: Day, due: Day) -> Day? {
   if part.record.holds(count) or part.rule.ending.has_passed(day, count) { none } else { day }
 }
 
-// Lists the days that this meeting is planned on, in order.
+// Lists every day that the schedule gives this meeting, in order, even if it becomes one with that
+// day's own.
 fn Version.planned_days(self, due: Day) -> List<Day> {
   @placed.filter_map((at, placed) => {
     day = try placed.get(due)
@@ -125,24 +126,23 @@ fn Version.planned_days(self, due: Day) -> List<Day> {
   })
 }
 
-// The same, without a day whose own meeting absorbs this one.
-fn Version.own_days(self, due: Day) -> List<Day> {
-  @planned_days(due).filter(day => not @rule_on(day).merges(due, day))
+// One time that a meeting is planned. It's `held` elsewhere if it was moved, and nowhere if it was
+// cancelled.
+data Sitting { planned: Day, held: Day? }
+
+fn Sitting.is_untouched(self) -> Bool { @held == @planned }
+
+// A meeting that becomes one with another day's own has no sitting there, since that day has a
+// meeting either way.
+fn Version.sittings(self, due: Day) -> List<Sitting> {
+  @planned_days(due)
+    .filter(day => not @rule_on(day).merges(due, day))
+    .map(planned => Sitting { planned, held: @held_on(due, planned) })
 }
 
-// Returns where the meeting that's planned on this day is held, or none if it was cancelled.
 fn Version.held_on(self, due: Day, day: Day) -> Day? {
   if not @series.vacated.has(day) or @series.kept_shifts.has(Shift { due, day }) { return day }
   @series.moved.keys().first_where(held => @series.moved[held] == day)
-}
-
-fn Version.held_days(self, due: Day) -> List<Day> {
-  @own_days(due).filter_map(day => @held_on(due, day))
-}
-
-// A meeting that was moved or cancelled is asked about instead.
-fn Version.undisturbed_days(self, due: Day) -> List<Day> {
-  @own_days(due).filter(day => @held_on(due, day) == day)
 }
 
 // If the meeting is planned nowhere, because this day's rule puts it on an empty day across an
@@ -155,25 +155,34 @@ fn Version.lost_to(self, due: Day, day: Day) -> Day? {
   if @planned_days(due).is_empty() { other } else { none }
 }
 
+// Compares the sittings of the meeting that's due on this day, before the change and after it.
 fn crossing(was: Version, now: Version, due: Day, from: Day) -> Crossing? {
-  if now.own_days(due).any(day => is_opening(was.rule_on(day), now.rule_on(day), due)) {
+  (had, has) = (was.sittings(due), now.sittings(due))
+  if has.any(it => is_opening(was.rule_on(it.planned), now.rule_on(it.planned), due)) {
     return none
   }
 
-  held = now.held_days(due)
-  if held.size > max(was.held_days(due).size, 1) {
-    return Crossing { due, fate: :doubled(held), is_avoidable: now.own_days(due)[0] < from }
+  // It's doubled by how often it's held, so a sitting that was moved counts, and one that was
+  // cancelled doesn't.
+  held = has.filter_map(it => it.held)
+  if held.size > max(had.count(it => it.held is not none), 1) {
+    return Crossing { due, fate: :doubled(held), is_avoidable: has[0].planned < from }
   }
 
-  if was.undisturbed_days(due).filter_map(day => now.lost_to(due, day)).first() is some(day) {
-    return Crossing { due, fate: :lost, is_avoidable: day < from }
+  // Only an untouched sitting can be lost, since the user is asked about a move or a cancellation.
+  for sitting in had {
+    if sitting.is_untouched() and now.lost_to(due, sitting.planned) is some(day) {
+      return Crossing { due, fate: :lost, is_avoidable: day < from }
+    }
   }
 
-  day = try now.undisturbed_days(due).first_where(day => {
-    was.lost_to(due, day) is not none or is_brought_across(was, now, due, day)
+  // Only an untouched one adds a date. It's either back from being lost, or newly brought across.
+  added = try has.first_where(it => {
+    it.is_untouched()
+      and (was.lost_to(due, it.planned) is not none or is_brought_across(was, now, due, it.planned))
   })
 
-  Crossing { due, fate: :added(day) }
+  Crossing { due, fate: :added(added.planned) }
 }
 
 // A new pattern's nth working day isn't shifted by a holiday that was there before it started.
