@@ -148,21 +148,17 @@ pub fn outlook(series: Series, today: Day) -> Outlook {
 // Says why a day's meeting isn't on its usual day, or nothing if it is.
 pub fn meeting_note(series: Series, day: Day) -> Text {
   rule = series.schedule.rule_on(day)
-  match series.kind_on(day) {
-    :extra => "Extra meeting"
-    :moved(origin) => "Moved from {days.full_text(origin)}"
+  holiday = match series.kind_on(day) {
+    :extra => return "Extra meeting"
+    :moved(origin) => return "Moved from {days.full_text(origin)}"
     // A month's nth working day is its usual day, wherever the holidays put it.
-    _ if rule.pattern.repeat.is_by_working_day() => ""
-    :kept_shift(due) => in_place_of_text(due)
-    :planned => if rule.meeting_on(day) is some(:in_place_of(holiday)) {
-      in_place_of_text(holiday)
-    } else {
-      ""
-    }
+    _ if rule.pattern.repeat.is_by_working_day() => return ""
+    :kept_shift(due) => due
+    :planned => rule.replaced_holiday(day) else return ""
   }
-}
 
-fn in_place_of_text(holiday: Day) -> Text { "In place of the holiday on {days.full_text(holiday)}" }
+  "In place of the holiday on {days.full_text(holiday)}"
+}
 
 // Says what happens on this day, in words that fit on one line.
 pub fn day_text(series: Series, day: Day) -> Text {

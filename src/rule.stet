@@ -98,6 +98,16 @@ pub fn Rule.meeting_on(self, day: Day) -> Meeting? {
   if @on_holiday is :meet or not is_holiday(@holidays, day) { :own } else { none }
 }
 
+// Answers just that part of `meeting_on`. It's quicker for a day's own meeting, and an export asks
+// for every row.
+pub fn Rule.replaced_holiday(self, day: Day) -> Day? {
+  claim every holiday: Day {
+    (result == holiday) == (@meeting_on(day) == :in_place_of(holiday))
+  }
+
+  if @pattern.is_due(@holidays, day) { none } else { @nearest_holiday_taken_to(day) }
+}
+
 // Lists the meetings that the rule gives this day, each by the day that it's due before any holiday
 // moves it.
 pub fn Rule.due_days_of(self, day: Day) -> List<Day> {
