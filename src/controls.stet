@@ -1,6 +1,6 @@
-// Controls of one row each, for the form.
+// Controls of one row each, and keys that work in all of them, for the form.
 import extra/term_ui as ui
-import extra/tui { Run, Style }
+import extra/tui { Key, Run, Style }
 
 // Picks one of `options` with Left, Right or Space.
 pub fn choice<T: Copy + Equal>(name: Str, options: [T], edit chosen: T, title: fn(T) -> Text) {
@@ -48,4 +48,16 @@ pub fn ticks<T: Copy + Equal + Owned>(
 
     ui.styled_text(runs, wraps: false)
   })
+}
+
+// Like `ui.is_pressed`, but it takes the key ahead of any widget, and even of a dialog. The first
+// call for a key wins.
+pub fn is_intercepted(key: Key) -> Bool {
+  var is_pressed = false
+  ui.intercept_keys(event => {
+    is_pressed = event == :key(key, :plain)
+    is_pressed
+  })
+
+  is_pressed
 }

@@ -3,6 +3,7 @@ import extra/term_ui as ui
 import extra/tui { Style }
 import ./app { App, Dialog }
 import ./change { Change }
+import ./controls { is_intercepted }
 import ./days { Day }
 import ./english
 import ./misfits { Reason }
@@ -14,6 +15,16 @@ const narrow = 50
 const wide = 68
 const escape_option = "Esc  Go back, and change nothing"
 
+// The form intercepts Enter even under a dialog. So this is called before the form is shown, and
+// takes it for the two that can be over the form.
+pub fn take_enter(edit app: App) {
+  match app.dialog {
+    some(:warning(_)) => if is_intercepted(:enter) { app.accept_warning() }
+    some(:question(_)) => _ = is_intercepted(:enter)
+    some(:go_to(_) | :export(_) | :closed_day(_)) | none => {}
+  }
+}
+
 pub fn show(edit app: App, dialog: Dialog) {
   frame = frame_of(dialog)
   ui.dialog(frame.name, frame.title, width: :fixed(frame.width), gap: frame.gap, () => {
@@ -21,7 +32,7 @@ pub fn show(edit app: App, dialog: Dialog) {
       :go_to(_) => go_to(edit app)
       :export(_) => export(edit app)
       :closed_day(day) => confirm_extra(edit app, day)
-      :warning(proposal) => warn(edit app, proposal)
+      :warning(proposal) => warn(proposal)
       :question(change) => ask(edit app, change)
     }
 
@@ -81,7 +92,7 @@ fn confirm_extra(edit app: App, day: Day) {
   })
 }
 
-fn warn(edit app: App, proposal: Proposal) {
+fn warn(proposal: Proposal) {
   left = proposal.later_count()
   ui.text(english.crossings_text(proposal.page()).join("\n"), style: Style { bold: true })
   ui.text(
@@ -91,8 +102,6 @@ fn warn(edit app: App, proposal: Proposal) {
     ui.label(if left > 0 { "Enter  Show {left} more" } else { "Enter  Save it anyway" })
     ui.label("  {escape_option}")
   })
-
-  if ui.is_pressed(:enter) { app.accept_warning() }
 }
 
 // The words of a question. An answer that has none isn't offered.

@@ -1,10 +1,10 @@
 // The form's screen: its fields, the coming dates on calendars, and the pattern in plain English.
 import time
 import extra/term_ui as ui
-import extra/tui { Key, Style }
+import extra/tui { Style }
 import ./calendars
 import ./change { Change }
-import ./controls { choice, ticks }
+import ./controls { choice, is_intercepted, ticks }
 import ./days { Day, Month, Weekday }
 import ./editor { Editor }
 import ./english
@@ -23,7 +23,7 @@ const summary_height = 6
 const all_months: List<time.Month> = [1, 2, 3, 4, 5, 6, 7, 8, 9, 10, 11, 12]
 
 // Returns an outcome when the user is done with the form.
-pub fn show(edit editor: Editor, today: Day, is_under_dialog: Bool) -> Outcome? {
+pub fn show(edit editor: Editor, today: Day) -> Outcome? {
   // No key changes which series is being edited, or from when.
   claim identical(editor.subject, old editor.subject)
   claim if result is some(:submitted(proposal)) {
@@ -51,10 +51,11 @@ pub fn show(edit editor: Editor, today: Day, is_under_dialog: Bool) -> Outcome? 
     style: ui.theme().muted,
   )
 
+  // A text input would take Enter for itself, and the scrolling fields would take the page keys.
   if is_intercepted(:page_down) { editor.page += 1 }
   if is_intercepted(:page_up) { editor.page -= 1 }
   if ui.is_pressed(:escape) { return :abandoned }
-  if is_under_dialog or not is_intercepted(:enter) { return none }
+  if not is_intercepted(:enter) { return none }
   match preview {
     :ready(proposal) => return :submitted(proposal)
     :mistaken(mistake) => ui.focus(mistake.field.name)
@@ -66,18 +67,6 @@ pub fn show(edit editor: Editor, today: Day, is_under_dialog: Bool) -> Outcome? 
 fn heading(editor: Editor) -> Text {
   if editor.onward_from() is some(from) { return "From {days.full_text(from)} onward" }
   if editor.subject is none { "New series" } else { "The whole series" }
-}
-
-// A text input would take Enter for itself, and the scrolling fields would take the page keys.
-// This comes before a dialog too, so it mustn't be called for a key that a dialog needs.
-fn is_intercepted(key: Key) -> Bool {
-  var is_pressed = false
-  ui.intercept_keys(event => {
-    is_pressed = event == :key(key, :plain)
-    is_pressed
-  })
-
-  is_pressed
 }
 
 fn fields(edit editor: Editor, mistaken: Field?) {

@@ -15,6 +15,7 @@ pub fn show(edit app: App) {
     false
   })
 
+  dialogs.take_enter(edit app)
   match app.mode {
     :browsing | :moving(_) => overview.show(edit app)
     :editing(_) => form(edit app)
@@ -34,9 +35,9 @@ fn form(edit app: App) {
       and proposed.told == min(proposal.per_page, crossings.find(proposed.change).size)
   }
 
-  (today, is_under_dialog) = (app.today, app.dialog is not none)
+  today = app.today
   :editing(editor) = edit app.mode else return
-  outcome = editor_view.show(edit editor, today, is_under_dialog) else return
+  outcome = editor_view.show(edit editor, today) else return
   match outcome {
     // The form has shown the first page of warnings.
     :submitted(shown) => _ = app.propose(shown.turned())
