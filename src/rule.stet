@@ -116,7 +116,7 @@ pub fn Rule.due_days_of(self, day: Day) -> List<Day> {
   match @meeting_on(day) {
     none => []
     some(:own) => @pattern.usual_days(@holidays, day) + @holidays_taken_to(day)
-    some(:in_place_of(_)) => @holidays_taken_to(day)
+    some(:in_place_of(nearest)) => @holidays_outward_from(nearest, day)
   }
 }
 
@@ -150,11 +150,17 @@ spec fn takes(rule: Rule, holiday: Day, day: Day) -> Bool {
       or (rule.on_holiday is :later and is_due_beside(rule, day, -1, holiday)))
 }
 
-// Lists them from the nearest outward.
 fn Rule.holidays_taken_to(self, day: Day) -> List<Day> {
   claim every holiday: Day { result.has(holiday) == takes(self, holiday, day) }
 
-  var shifted = List<Day>(), next = @nearest_holiday_taken_to(day)
+  @holidays_outward_from(@nearest_holiday_taken_to(day) else return [], day)
+}
+
+fn Rule.holidays_outward_from(self, first: Day, day: Day) -> List<Day> {
+  proved require @nearest_holiday_taken_to(day) == first
+  claim every holiday: Day { result.has(holiday) == takes(self, holiday, day) }
+
+  var shifted = List<Day>(), next: Day? = first
   while next is some(holiday) {
     invariant if next is some(nearest) { takes(self, nearest, day) }
     invariant every other: Day {
