@@ -1,9 +1,10 @@
 // Edits to a saved series that raise no question or warning, through the whole interface.
 import system { FakeDisk }
+import ./days { Day }
 import ./helpers {
-  bank_holidays, firsts_of_months, four_tuesdays, series_of, summer, tuesdays, wednesdays,
+  bank_holidays, firsts_of_months, four_tuesdays, left, series_of, summer, tuesdays, wednesdays,
 }
-import ./user { User, escape, saved, saved_between, saved_dates }
+import ./user { User, enter, escape, saved, saved_between, saved_dates }
 
 with Fs, Disk, FileInfo, FileControl = FakeDisk.new()
 
@@ -161,4 +162,35 @@ test "a committee's holidays, closure, move and later pattern all reach the expo
     "2027-09-01,Wednesday,Committee,",
     "2027-10-01,Friday,Committee,",
   ]
+}
+
+// Today decides what a new form is filled in with, and where the cursor starts.
+test "README.md's example gives the dates that it shows, on any day" (today: Day) {
+  set_time_limit(120s)
+  var user = User.new(today: today)
+  user.fill(:title, "Committee")
+  user.fill(:start, "1 Mar 2027")
+  user.choose(:frequency, "monthly")
+  user.choose(:day_kind, "a working day")
+  user.tick_positions([:last])
+  user.end_after(6)
+  user.fill(:holidays, "last Mon of May")
+  expect user.screen()
+    .contains("The last working day of each month, from 1 Mar 2027, for 6 meetings in all.")
+  user.save()
+  _ = user.press_on("30 Apr 2027", "m{left}{left}{enter}")
+  user.edit_from("1 Jul 2027")
+  user.tick_positions([:first])
+  user.save()
+  _ = user.press("x{enter}q")
+  expect user.session.has_quit()
+    and Fs.files["dates.csv"].utf8_lossy().lines() == [
+      "Date,Weekday,Event,Note",
+      "2027-03-31,Wednesday,Committee,",
+      "2027-04-28,Wednesday,Committee,Moved from Fri 30 Apr 2027",
+      "2027-05-28,Friday,Committee,",
+      "2027-06-30,Wednesday,Committee,",
+      "2027-07-01,Thursday,Committee,",
+      "2027-08-02,Monday,Committee,",
+    ]
 }
