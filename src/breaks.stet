@@ -130,7 +130,6 @@ pub fn find(schedule: Schedule) -> List<Break> {
   var first: Int = begin, missed: Day? = none, count = 0
   for day in begin..schedule.last_change() + 1 {
     invariant if day <= schedule.last_change() { count == count_before(schedule, day) }
-    invariant begin <= first <= day
     invariant every other: Day { other != first - 1 or not is_in_gap(schedule, other) }
     invariant every other: Day {
       if first <= other < day {
@@ -140,6 +139,7 @@ pub fn find(schedule: Schedule) -> List<Break> {
 
     invariant if missed is some(other) { first <= other < day and is_missed(schedule, other) }
 
+    // The breaks so far are whole, and none before `first` is left out.
     invariant every found in breaks { is_whole(schedule, found) }
     invariant every other: Day {
       if other < first and is_in_gap(schedule, other) and is_missed(schedule, other) {
