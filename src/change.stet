@@ -193,10 +193,14 @@ pub fn Change.first_replaced_pattern(self) -> Day? {
 }
 
 pub fn Change.reasons(self, exception: Exception) -> List<Reason> {
+  claim result == misfits.reasons(exception, @original, @draft)
+
   misfits.reasons(exception, @original, @draft)
 }
 
 pub fn Change.substitute(self, exception: Exception) -> Day? {
+  claim result == substitutes.find(@draft, @from, exception)
+
   substitutes.find(@draft, @from, exception)
 }
 
