@@ -9,6 +9,7 @@ import server/scenarios {
   HostProcess, becomes_true, power_loss, wait, read_file, run_command, set_disk_fault,
   start_command, write_file,
 }
+import ./form { Field, Form }
 import ./helpers { left }
 import ./user { clear }
 
@@ -40,23 +41,18 @@ test "a series is there the next time" with scenarios {
   })
 }
 
-// Presses Tab until the form's focus is on the field with this label.
-fn tab_to(program: HostProcess, label: Str) {
-  while not screen(program).contains("›{label}") {
-    before = screen(program)
-    program.type_text("\t")
-    expect becomes_true(5s, () => screen(program) != before)
-  }
+// The Tabs that lead from one field to another, in a weekly form that ends after a count. They're
+// worked out and not waited for one by one, since a longer run leaves time for fewer faults.
+fn tabs(from: Field, to: Field) -> Text {
+  weekly = Form { ..Form.new(0), ending_kind: :after_count }
+  "\t".repeat(Field.all[Int(from)..Int(to)].count(field => weekly.uses(field)))
 }
 
 // Saves a series of four Mondays.
 fn create_series() {
   program = start_command("", has_terminal: true)
-  press(program, "Chess club", "Chess club")
-  tab_to(program, "Ends")
-  press(program, left, "after so many")
-  tab_to(program, "Meetings")
-  press(program, "{clear}4\r", "Saved.")
+  after_four = "{tabs(:title, :ending_kind)}{left}{tabs(:ending_kind, :count)}{clear}4"
+  press(program, "Chess club{after_four}\r", "Saved.")
   program.type_text("q")
   expect program.wait_for_exit(5s) == 0
 }
