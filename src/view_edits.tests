@@ -1,8 +1,8 @@
 // Edits to a saved series that raise no question or warning, through the whole interface.
 import system { FakeDisk }
-import ./days { Day }
+import ./days
 import ./helpers {
-  bank_holidays, firsts_of_months, four_tuesdays, left, series_of, summer, tuesdays, wednesdays,
+  bank_holidays, firsts_of_months, four_tuesdays, left, on, series_of, summer, tuesdays, wednesdays,
 }
 import ./user { User, enter, escape, saved, saved_between, saved_dates }
 
@@ -164,9 +164,14 @@ test "a committee's holidays, closure, move and later pattern all reach the expo
   ]
 }
 
-// Today decides what a new form is filled in with, and where the cursor starts.
-test "README.md's example gives the dates that it shows, on any day" (today: Day) {
-  set_time_limit(120s)
+// Today decides what a new form has ticked, and where the cursor starts. These days tick each place
+// in a month, and are before, among and after the meetings.
+test "README.md's example gives the dates that it shows, on any day" {
+  today = each(
+    days.first_day,
+    on(each("7 Jan 2027", "9 Mar 2027", "15 May 2027", "22 Jul 2027", "29 Feb 2028")),
+    days.last_day,
+  )
   var user = User.new(today: today)
   user.fill(:title, "Committee")
   user.fill(:start, "1 Mar 2027")
